@@ -44,16 +44,26 @@ pub data Tag { trial: Trial, arm: Arm }
 
 pub fn Trial.tags(self) -> List<Tag> { Arm.all.map(arm => Tag { trial: self, arm }) }
 
-pub fn Tag.number(self) -> Int { 2 * Int(@trial) + Int(@arm) + 1 }
+pub const lot_count = 2 * Trial.all.size
 
-pub fn Tag.label(self) -> Text { "L{@number().zero_pad(2)}" }
+// The lot's place in any list of all the lots.
+pub fn Tag.index(self) -> Int { 2 * Int(@trial) + Int(@arm) }
+
+pub fn Tag.from_index(index: Int) -> Tag {
+  require 0 <= index < lot_count
+  claim result.index() == index
+
+  Tag { trial: Trial.all[index / 2], arm: Arm.all[index % 2] }
+}
+
+pub fn Tag.label(self) -> Text { "L{(@index() + 1).zero_pad(2)}" }
 
 pub fn Tag.partner(self) -> Tag {
   Tag { trial: @trial, arm: if @arm == :control { :treatment } else { :control } }
 }
 
-pub proof fn numbers_differ(one: Tag, other: Tag) {
-  claim (one.number() == other.number()) == (one == other)
+pub proof fn indexes_differ(one: Tag, other: Tag) {
+  claim (one.index() == other.index()) == (one == other)
 }
 
 table protocol_of(trial: Trial, arm: Arm) -> Protocol {

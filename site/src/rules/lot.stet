@@ -1,0 +1,80 @@
+// One lot's record. Only the register changes the records that count.
+import ./clock
+import ./moisture { Reading }
+import ./trials { Tag }
+import ./yard { Plot }
+
+// Coffee is safe to store from 10.0% to 12.0%.
+pub const driest_tenths = 100
+pub const wettest_tenths = 120
+
+// A turning is missed once it's this late.
+pub const turning_grace = clock.hour
+
+pub data Spread { plot: Plot, minute: Int }
+
+pub type Stage = unpicked | in_sacks | drying(Spread) | stored(spread: Spread, minute: Int)
+
+pub data Lot {
+  tag: Tag,
+  stage: Stage = :unpicked,
+  readings: List<Reading> = [],
+  // Each minute in which rain fell on the lot, and each at which a turning was missed.
+  wet_minutes: List<Int> = [],
+  missed_turns: List<Int> = [],
+  // This counts working time only, since nobody turns coffee at night.
+  minutes_unturned: Int = 0,
+}
+
+// The sections that the lot takes up now.
+pub fn Lot.plot(self) -> Plot? {
+  if @stage is :drying(spread) { spread.plot } else { none }
+}
+
+// Where and when the lot was spread, even if it has been stored since.
+pub fn Lot.spread(self) -> Spread? {
+  match @stage {
+    :drying(spread) | :stored(spread, _) => spread
+    :unpicked | :in_sacks => none
+  }
+}
+
+pub fn is_in_range(reading: Reading) -> Bool { driest_tenths <= reading.tenths <= wettest_tenths }
+
+// A reading stops counting toward storage if rain has fallen on the lot since.
+fn Lot.counts(self, reading: Reading) -> Bool {
+  is_in_range(reading) and @wet_minutes.all(minute => minute < reading.minute)
+}
+
+// How many of the two readings that storage needs are in hand. They have to be the latest ones.
+pub fn Lot.good_readings(self) -> Int {
+  taken = @readings.size
+  if taken < 1 or not @counts(@readings[taken - 1]) { return 0 }
+  if taken < 2 or not @counts(@readings[taken - 2]) { 1 } else { 2 }
+}
+
+pub fn Lot.can_be_cleared(self) -> Bool { @stage is :drying(_) and @good_readings() == 2 }
+
+// This is zero or less once a turning is due.
+pub fn Lot.minutes_to_turning(self) -> Int { @tag.protocol().turn_every - @minutes_unturned }
+
+// A lot that's left alone misses one more turning for each interval of its protocol.
+pub fn is_turning_missed(minutes_unturned: Int, turn_every: Int) -> Bool {
+  minutes_unturned > turning_grace and (minutes_unturned - turning_grace) % turn_every == 0
+}
+
+pub data Wetting { from: Int, minutes: Int }
+
+// The wet minutes, joined into unbroken spells.
+pub fn Lot.wettings(self) -> List<Wetting> {
+  var spells = List<Wetting>()
+  for minute in @wet_minutes {
+    if spells.last() is some(last) and last.from + last.minutes == minute {
+      spells[spells.size - 1].minutes += 1
+    } else {
+      spells.push(Wetting { from: minute, minutes: 1 })
+    }
+  }
+
+  spells
+}

@@ -1,0 +1,136 @@
+// The register of lots, which keeps the station's three rules. Other files can read it, and can
+// change it only through the methods here, each of which has to keep the claims on its type.
+import ./lot { Lot, Spread, is_turning_missed }
+import ./moisture { Reading }
+import ./trials { Tag, lot_count }
+import ./yard { Bed, Plot }
+
+pub type Register { pub readonly lots: List<Lot> }
+  // No lot is ever lost, duplicated or given another's tag.
+  claim @lots.size == lot_count
+  claim every i, lot in @lots { lot.tag.index() == i }
+  // Two lots never share a bed section.
+  claim every i, one in @lots {
+    every j, other in @lots { i == j or are_apart(one, other) }
+  }
+  // Whatever is in the store was measured dry twice, and hasn't been rained on since.
+  claim every lot in @lots {
+    if lot.stage is :stored(_, _) { was_measured_dry(lot) }
+  }
+  // Nothing is ever taken off a record.
+  claim every method {
+    every i, lot in old @lots { keeps_record(lot, @lots[i]) }
+  }
+
+spec fn are_apart(one: Lot, other: Lot) -> Bool {
+  :drying(a) = one.stage else return true
+  :drying(b) = other.stage else return true
+  a.plot.bed != b.plot.bed
+    or a.plot.first + a.plot.size <= b.plot.first
+    or b.plot.first + b.plot.size <= a.plot.first
+}
+
+spec fn was_measured_dry(lot: Lot) -> Bool {
+  lot.readings.size >= 2 and every i in lot.readings.size - 2..lot.readings.size {
+    100 <= lot.readings[i].tenths <= 120
+      and every wet in lot.wet_minutes { wet < lot.readings[i].minute }
+  }
+}
+
+spec fn keeps_record(was: Lot, now: Lot) -> Bool {
+  now.tag == was.tag
+    and begins_with(now.wet_minutes, was.wet_minutes)
+    and begins_with(now.missed_turns, was.missed_turns)
+    and begins_with(now.readings, was.readings)
+}
+
+spec fn begins_with<T: Equal>(whole: [T], start: [T]) -> Bool {
+  start.size <= whole.size and every i in 0..start.size { whole[i] == start[i] }
+}
+
+pub type Refusal = not_waiting | sections_taken | not_on_a_bed | needs_readings
+
+pub fn Register.new() -> Register {
+  Register { lots: List.filled_by(lot_count, index => Lot { tag: Tag.from_index(index) }) }
+}
+
+pub fn Register.lot(self, tag: Tag) -> read Lot {
+  claim result.tag == tag
+
+  @lots[tag.index()]
+}
+
+pub fn Register.is_free(self, plot: Plot) -> Bool {
+  not @lots.any(lot => lot.plot() is some(taken) and taken.overlaps(plot))
+}
+
+pub fn Register.is_in_use(self, bed: Bed) -> Bool { @lots.any(lot => lot.plot()?.bed == bed) }
+
+pub fn Register.receive(edit self, tag: Tag) {
+  if @lot(tag).stage is :unpicked { @lots[tag.index()].stage = :in_sacks }
+}
+
+pub fn Register.spread(edit self, tag: Tag, plot: Plot, minute: Int) {
+  claim succeeds == old (@lot(tag).stage is :in_sacks and @is_free(plot))
+  claim if fails { identical(self, old self) } else { @lot(tag).plot() == plot }
+
+  if @lot(tag).stage is not :in_sacks { fail Refusal.not_waiting }
+  if not @is_free(plot) { fail Refusal.sections_taken }
+  @lots[tag.index()].stage = :drying(Spread { plot, minute })
+}
+
+// Clears a lot for storage, which frees its sections.
+pub fn Register.clear(edit self, tag: Tag, minute: Int) {
+  claim succeeds == old (@lot(tag).stage is :drying(_) and was_measured_dry(@lot(tag)))
+  claim if fails { identical(self, old self) } else { @lot(tag).stage is :stored(_, _) }
+
+  :drying(spread) = copy @lot(tag).stage else fail Refusal.not_on_a_bed
+  if not @lot(tag).can_be_cleared() { fail Refusal.needs_readings }
+  @lots[tag.index()].stage = :stored(spread, minute)
+}
+
+pub fn Register.note_reading(edit self, tag: Tag, reading: Reading) {
+  claim if old @lot(tag).stage is :drying(_) {
+    @lot(tag).readings == old @lot(tag).readings + [reading]
+  }
+
+  if @lot(tag).stage is :drying(_) { @lots[tag.index()].readings.push(reading) }
+}
+
+pub fn Register.note_turning(edit self, tag: Tag) { @lots[tag.index()].minutes_unturned = 0 }
+
+// Records a minute of rain against every lot that's out in it, and against no other.
+pub fn Register.note_rain(edit self, minute: Int, covered: [Bed]) {
+  claim every i, was in old @lots {
+    is_exposed = was.stage is :drying(spread) and not covered.has(spread.plot.bed)
+    @lots[i].wet_minutes == if is_exposed { was.wet_minutes + [minute] } else { was.wet_minutes }
+  }
+
+  for edit lot in @lots {
+    if lot.plot() is some(plot) and not covered.has(plot.bed) { lot.wet_minutes.push(minute) }
+  }
+}
+
+// Counts a minute of working time against every drying lot, and records the turnings now missed.
+pub fn Register.note_working_minute(edit self, minute: Int) {
+  claim every i, was in old @lots {
+    if was.stage is :drying(_) and was.minutes_unturned + 1 == was.tag.protocol().turn_every + 60 {
+      @lots[i].missed_turns == was.missed_turns + [minute]
+    }
+  }
+
+  // A lot is never blamed before it's an hour overdue.
+  claim every i, was in old @lots {
+    if was.minutes_unturned + 1 < was.tag.protocol().turn_every + 60 {
+      @lots[i].missed_turns == was.missed_turns
+    }
+  }
+
+  for edit lot in @lots {
+    if lot.stage is not :drying(_) { continue }
+    lot.minutes_unturned += 1
+    if is_turning_missed(lot.minutes_unturned, lot.tag.protocol().turn_every) {
+      lot.missed_turns.push(minute)
+    }
+  }
+}

@@ -1,0 +1,69 @@
+import ./lot { Wetting }
+import ./moisture { reading_of }
+
+const first = Tag { trial: :variety, arm: :control }
+const second = Tag { trial: :variety, arm: :treatment }
+const middle_of_a = Plot { bed: :a, first: 1, size: 2 }
+
+fn with_one_spread() -> Register {
+  var register = Register()
+  register.receive(first)
+  register.receive(second)
+  register.spread(first, middle_of_a, 0)
+  register
+}
+
+fn with_readings(tenths: [Int]) -> Register {
+  var register = with_one_spread()
+  for minute, value in tenths {
+    register.note_reading(first, reading_of(value, minute: minute))
+  }
+
+  register
+}
+
+test "a lot can go beside another, but not on top of it, and only once" {
+  var register = with_one_spread()
+  expect register.spread(second, Plot { bed: :a, first: 2, size: 2 }, 0) fails :sections_taken
+  register.spread(second, Plot { bed: :a, first: 3, size: 1 }, 0)
+  expect register.spread(second, Plot { bed: :b, first: 0, size: 1 }, 0) fails :not_waiting
+}
+
+test "storage needs the latest two readings to be from 10.0% to 12.0%" {
+  accepted: List<List<Int>> = [[100, 120], [300, 119, 115]]
+  refused: List<List<Int>> = [[], [110], [121, 120], [100, 99], [110, 125, 110], [110, 110, 125]]
+  for tenths in accepted { expect with_readings(tenths).lot(first).can_be_cleared() }
+  for tenths in refused {
+    var register = with_readings(tenths)
+    expect register.clear(first, 9) fails :needs_readings
+  }
+}
+
+test "rain voids the readings before it, and stays on the record after storage" {
+  var register = with_readings([115, 112])
+  for minute in [5, 6, 9] { register.note_rain(minute, [Bed.b]) }
+  register.note_rain(10, [Bed.a])
+  register.note_reading(first, reading_of(118, minute: 11))
+  expect register.clear(first, 12) fails :needs_readings
+
+  register.note_reading(first, reading_of(117, minute: 13))
+  register.clear(first, 14)
+  expect register.lot(first).wettings()
+    == [Wetting { from: 5, minutes: 2 }, Wetting { from: 9, minutes: 1 }]
+  expect register.lot(second).wet_minutes.is_empty()
+}
+
+test "storing a lot frees its sections, and can't be done twice" {
+  var register = with_readings([115, 112])
+  register.clear(first, 9)
+  register.spread(second, middle_of_a, 9)
+  expect register.clear(first, 9) fails :not_on_a_bed
+}
+
+test "a neglected lot misses a turning every two hours, and turning it erases none" {
+  var register = with_one_spread()
+  for minute in 1..=430 { register.note_working_minute(minute) }
+  register.note_turning(first)
+  expect register.lot(first).missed_turns == [180, 300, 420]
+  expect register.lot(first).minutes_to_turning() == 120
+}

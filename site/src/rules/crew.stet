@@ -1,0 +1,101 @@
+// The three workers, and how they walk to their jobs and do them.
+import ./trials { Tag }
+import ./yard { Bed, Point }
+
+pub const meters_a_minute = 10
+
+pub table Hand | label: Str {
+  almaz        | "Almaz"
+  tolosa       | "Tolosa"
+  chaltu       | "Chaltu"
+}
+
+pub type Job = turn(Tag) | measure(Tag) | cover(Bed) | uncover(Bed)
+
+// A job, with where it's done and how long it takes once someone is there.
+pub data Chore { job: Job, place: Point, minutes: Int }
+
+pub data Duty { chore: Chore, minutes_worked: Int = 0 }
+
+pub data Worker { hand: Hand, position: Point, duty: Duty? = none }
+
+pub fn minutes_to_walk(meters: Int) -> Int { meters.ceil_div(meters_a_minute) }
+
+pub fn Worker.job(self) -> Job? { @duty?.chore.job }
+
+pub fn Worker.meters_to(self, place: Point) -> Int { yard.walking_distance(@position, place) }
+
+// Someone with nothing to do goes back to wait at the store.
+pub fn Worker.destination(self) -> Point { @duty?.chore.place else resting_place(@hand) }
+
+fn resting_place(hand: Hand) -> Point {
+  Point { ..yard.store_door, x: yard.store_door.x + 4 * Int(hand) }
+}
+
+// Returns the job, in the minute that finishes it.
+fn Worker.pass_minute(edit self) -> Job? {
+  if @position != @destination() {
+    @position = yard.walk(@position, @destination(), meters_a_minute)
+    return none
+  }
+
+  edit duty = try @duty
+  duty.minutes_worked += 1
+  if duty.minutes_worked < duty.chore.minutes { none } else { @duty.take()?.chore.job }
+}
+
+// Two workers can't do the same job, and the station has only one meter.
+fn clash(one: Job, other: Job) -> Bool {
+  one == other or (one is :measure(_) and other is :measure(_))
+}
+
+pub type Crew { pub readonly workers: List<Worker> }
+
+pub fn Crew.new() -> Crew {
+  Crew { workers: Hand.all.map(hand => Worker { hand, position: resting_place(hand) }) }
+}
+
+pub fn Crew.worker(self, hand: Hand) -> read Worker { @workers[Int(hand)] }
+
+pub fn Crew.worker_on(self, job: Job) -> read Worker? {
+  @workers.first_where(worker => worker.job() == job)
+}
+
+pub fn Crew.has_idle_hands(self) -> Bool { @workers.any(worker => worker.duty is none) }
+
+pub fn Crew.nearest_idle(self, place: Point) -> Worker? {
+  @workers.filter(worker => worker.duty is none).min_by(worker => worker.meters_to(place))
+}
+
+// Gives each chore in turn to the nearest idle worker, for as long as there is one.
+pub fn Crew.share_out(edit self, chores: [Chore]) {
+  for chore in chores {
+    if @workers.any(worker => worker.job() is some(job) and clash(job, chore.job)) { continue }
+    nearest = @nearest_idle(chore.place) else return
+    @workers[Int(nearest.hand)].duty = Duty { chore }
+  }
+}
+
+// The worker drops whatever they were doing, and takes over from anyone who had this job.
+pub fn Crew.send(edit self, hand: Hand, chore: Chore) {
+  worked = if @worker(hand).job() == chore.job { @worker(hand).duty?.minutes_worked } else { none }
+  @call_off(job => clash(job, chore.job))
+  @workers[Int(hand)].duty = Duty { chore, minutes_worked: worked else 0 }
+}
+
+pub fn Crew.call_off(edit self, is_called_off: fn(Job) -> Bool) {
+  for edit worker in @workers {
+    if worker.job() is some(job) and is_called_off(job) { worker.duty = none }
+  }
+}
+
+pub data Finished { hand: Hand, job: Job }
+
+pub fn Crew.pass_minute(edit self) -> List<Finished> {
+  var finished = List<Finished>()
+  for edit worker in @workers {
+    if worker.pass_minute() is some(job) { finished.push(Finished { hand: worker.hand, job }) }
+  }
+
+  finished
+}

@@ -1,0 +1,116 @@
+// Whether a trial's two lots were handled alike enough for their difference to mean anything.
+import ./clock
+import ./lot { Lot, Spread }
+import ./trials { Factor, Trial, depth_text }
+
+// Working time that a lot spent out of the sun while its partner was on a bed too.
+pub data SunLost { to_trees: Int = 0, to_sheets: Int = 0 }
+
+pub data Handling { lot: Lot, sun_lost: SunLost = SunLost {} }
+
+pub table Verdict | label: Str {
+  sound           | "Sound"
+  doubtful        | "Doubtful"
+  spoiled         | "Spoiled"
+}
+
+// The gap between the two lots that makes a comparison doubtful, and the gap that spoils it.
+pub table Aspect | label: Str        | doubtful_at: Int | spoiled_at: Int {
+  rain           | "Rain"            | 1                | 10
+  turning        | "Missed turnings" | 2                | 4
+  depth          | "Layer depth"     | 1                | 1
+  net            | "Shade net"       | 1                | 1
+  trees          | "Tree shade"      | 6 * clock.hour   | 15 * clock.hour
+  sheets         | "Under a sheet"   | 2 * clock.hour   | 5 * clock.hour
+  start          | "Spread"          | 1 * clock.hour   | 4 * clock.hour
+}
+
+// `control` and `treatment` say in words what each lot got.
+pub data Check { aspect: Aspect, gap: Int, control: Text, treatment: Text }
+
+pub fn Check.verdict(self) -> Verdict {
+  if @gap >= @aspect.spoiled_at { return :spoiled }
+  if @gap >= @aspect.doubtful_at { :doubtful } else { :sound }
+}
+
+pub data Comparison { trial: Trial, checks: List<Check> }
+
+// A comparison is only as good as its worst check.
+pub fn Comparison.verdict(self) -> Verdict {
+  claim (result == :spoiled) == @checks.any(check => check.gap >= check.aspect.spoiled_at)
+
+  if @checks.any(check => check.verdict() == :spoiled) { return :spoiled }
+  if @checks.any(check => check.verdict() == :doubtful) { :doubtful } else { :sound }
+}
+
+// There's nothing to compare until both lots have been spread.
+pub fn compare(control: Handling, treatment: Handling) -> Comparison? {
+  (one, other) = (try control.lot.spread(), try treatment.lot.spread())
+  trial = control.lot.tag.trial
+  checks: List<Check> = [
+    check_rain(control.lot, treatment.lot),
+    check_turning(control.lot, treatment.lot),
+    check_depth(trial.factor, one, other),
+    check_net(trial.factor, one, other),
+    check_time(:trees, control.sun_lost.to_trees, treatment.sun_lost.to_trees),
+    check_time(:sheets, control.sun_lost.to_sheets, treatment.sun_lost.to_sheets),
+    check_start(one, other),
+  ]
+
+  Comparison { trial, checks }
+}
+
+// Rain is even only if it falls on both lots at once, so one shower can't make up for another.
+fn check_rain(control: Lot, treatment: Lot) -> Check {
+  (one, other) = (control.wet_minutes, treatment.wet_minutes)
+  gap = one.count(minute => not other.has(minute)) + other.count(minute => not one.has(minute))
+  Check { aspect: :rain, gap, control: time_text(one.size), treatment: time_text(other.size) }
+}
+
+fn check_turning(control: Lot, treatment: Lot) -> Check {
+  (one, other): (Int, Int) = (control.missed_turns.size, treatment.missed_turns.size)
+  Check { aspect: :turning, gap: (one - other).abs(), control: "{one}", treatment: "{other}" }
+}
+
+// In a trial of depth the control has to be the thinner layer, and in any other they have to match.
+fn check_depth(factor: Factor, control: Spread, treatment: Spread) -> Check {
+  (one, other) = (control.plot.size, treatment.plot.size)
+  is_fair = if factor == :depth { one > other } else { one == other }
+  gap = if is_fair { 0 } else { 1 }
+  Check { aspect: :depth, gap, control: depth_text(one), treatment: depth_text(other) }
+}
+
+// In a trial of shade only the treatment goes under the net, and in any other they have to match.
+fn check_net(factor: Factor, control: Spread, treatment: Spread) -> Check {
+  (one, other) = (control.plot.bed.has_net, treatment.plot.bed.has_net)
+  is_fair = if factor == :shade { other and not one } else { one == other }
+  gap = if is_fair { 0 } else { 1 }
+  Check { aspect: :net, gap, control: yes_or_no(one), treatment: yes_or_no(other) }
+}
+
+fn check_time(aspect: Aspect, one: Int, other: Int) -> Check {
+  Check { aspect, gap: (one - other).abs(), control: time_text(one), treatment: time_text(other) }
+}
+
+fn check_start(control: Spread, treatment: Spread) -> Check {
+  Check {
+    aspect: :start,
+    gap: (control.minute - treatment.minute).abs(),
+    control: clock.date_text(control.minute),
+    treatment: clock.date_text(treatment.minute),
+  }
+}
+
+fn time_text(minutes: Int) -> Text {
+  if minutes == 0 { "None" } else { clock.span_text(minutes) }
+}
+
+fn yes_or_no(is_so: Bool) -> Text {
+  if is_so { "Yes" } else { "No" }
+}
+
+// What a trial measures: the time from spreading until the meter first showed 12.0% or less.
+pub fn drying_time(record: Lot) -> Int? {
+  dry = try record.readings.first_where(reading => reading.tenths <= lot.wettest_tenths)
+  dry.minute - (try record.spread()).minute
+}

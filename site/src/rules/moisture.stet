@@ -23,14 +23,22 @@ const open_air_level = 8.0
 const covered_level = 12.5
 const soaked_level = 62.0
 
+// A thin layer both dries and soaks faster. This is 1 for the usual 3 cm.
+fn thinness(depth_mm: Int) -> F64 { 60.0 / (30.0 + F64(depth_mm)) }
+
+// How many points of moisture a minute of rain adds.
+pub fn soaking(percent: F64, depth_mm: Int) -> F64 {
+  (soaked_level - percent) * soaking_rate * thinness(depth_mm)
+}
+
 // How many points of moisture are gained in a minute, which is negative while the coffee dries.
 fn change(percent: F64, conditions: Conditions, pace: F64) -> F64 {
-  thinness = 60.0 / (30.0 + F64(conditions.depth_mm))
-  if conditions.is_covered { return (covered_level - percent) * covered_rate * thinness }
-  if conditions.is_raining { return (soaked_level - percent) * soaking_rate * thinness }
+  layer = thinness(conditions.depth_mm)
+  if conditions.is_covered { return (covered_level - percent) * covered_rate * layer }
+  if conditions.is_raining { return soaking(percent, conditions.depth_mm) }
 
   freshness = 300.0 / (300.0 + F64(conditions.minutes_unturned))
-  rate = full_sun_rate * (breeze + conditions.light) * thinness * freshness
+  rate = full_sun_rate * (breeze + conditions.light) * layer * freshness
   (open_air_level - percent) * rate * conditions.process.pace * pace
 }
 

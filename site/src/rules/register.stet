@@ -37,7 +37,7 @@ spec fn was_measured_dry(lot: Lot) -> Bool {
   }
 }
 
-spec fn keeps_record(was: Lot, now: Lot) -> Bool {
+pub spec fn keeps_record(was: Lot, now: Lot) -> Bool {
   now.tag == was.tag
     and begins_with(now.wet_minutes, was.wet_minutes)
     and begins_with(now.missed_turns, was.missed_turns)
@@ -65,6 +65,10 @@ pub fn Register.is_free(self, plot: Plot) -> Bool {
 }
 
 pub fn Register.is_in_use(self, bed: Bed) -> Bool { @lots.any(lot => lot.plot()?.bed == bed) }
+
+pub fn Register.tags_on(self, bed: Bed) -> List<Tag> {
+  @lots.filter_map(lot => if lot.plot()?.bed == bed { some(lot.tag) } else { none })
+}
 
 pub fn Register.receive(edit self, tag: Tag) {
   if @lot(tag).stage is :unpicked { @lots[tag.index()].stage = :in_sacks }

@@ -1,0 +1,56 @@
+// The simulated side of a lot: the coffee, the estimate of it, and the history of both. None of
+// this is on the register, so none of it can clear a lot.
+import ./comparison { SunLost }
+import ./moisture { Beans, Conditions, Estimate, Reading }
+import ./sun
+import ./trials { Process }
+import ./yard { Plot }
+
+pub data Sample { minute: Int, estimate: Estimate, true_percent: F64 }
+
+pub data Batch {
+  beans: Beans,
+  estimate: Estimate,
+  samples: List<Sample> = [],
+  minutes_under_trees: F64 = 0.0,
+  minutes_under_sheets: Int = 0,
+}
+
+pub fn Batch.new(process: Process, pace: F64) -> Batch {
+  Batch { beans: Beans(process, pace), estimate: Estimate(process) }
+}
+
+pub fn Batch.pass_minute(edit self, conditions: Conditions) {
+  @beans.pass_minute(conditions)
+  @estimate.pass_minute(conditions)
+}
+
+pub fn Batch.sample(self, minute: Int) -> Sample {
+  Sample { minute, estimate: @estimate, true_percent: @beans.percent }
+}
+
+pub fn Batch.keep_sample(edit self, minute: Int) { @samples.push(@sample(minute)) }
+
+// The history gets the estimate from before and after, so that a chart shows the correction.
+pub fn Batch.measure(edit self, minute: Int, error: Int) -> Reading {
+  reading = @beans.measure(minute, error)
+  @keep_sample(minute)
+  @estimate = Estimate.from_reading(reading)
+  @keep_sample(minute)
+  reading
+}
+
+pub fn Batch.count_lost_sun(edit self, plot: Plot, is_covered: Bool, minute: Int) {
+  if is_covered {
+    @minutes_under_sheets += 1
+  } else {
+    @minutes_under_trees += sun.tree_shade(plot, minute)
+  }
+}
+
+pub fn Batch.sun_lost(self) -> SunLost {
+  SunLost {
+    to_trees: @minutes_under_trees.round().to_int() else panic("a count of minutes is a number"),
+    to_sheets: @minutes_under_sheets,
+  }
+}

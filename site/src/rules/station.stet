@@ -1,0 +1,266 @@
+// The whole station, which moves on a minute at a time. The same seed and the same orders always
+// give the same season.
+import random { Rng }
+import ./batch { Batch }
+import ./clock
+import ./comparison { Comparison, Handling }
+import ./cover { Risk }
+import ./crew { Chore, Crew, Finished, Hand, Job }
+import ./logbook { Entry, Event }
+import ./lot { Lot }
+import ./moisture { Conditions, Estimate }
+import ./register { Register, keeps_record }
+import ./routine
+import ./sun
+import ./trials { Tag, Trial }
+import ./weather { Sky, Weather }
+import ./yard { Bed, Plot }
+
+pub const season_ends = clock.at(weather.last_day, 18)
+
+const minutes_to_turn_a_section = 5
+const minutes_to_measure = 12
+const minutes_to_uncover = 4
+
+pub type Station {
+  pub readonly now: Int,
+  pub readonly register: Register,
+  pub readonly batches: List<Batch>,
+  pub readonly crew: Crew,
+  // The beds that have a sheet on, and those that the crew has been told should have one.
+  pub readonly covered: List<Bed> = [],
+  pub readonly to_cover: List<Bed> = [],
+  pub readonly log: List<Entry> = [],
+  weather: Weather,
+  meter_errors: Rng,
+}
+  // Neither time nor any order takes anything off a lot's record.
+  claim every method {
+    every i, was in old @register.lots { keeps_record(was, @register.lots[i]) }
+  }
+
+pub fn Station.new(seed: Int) -> Station {
+  var paces = random.stream(seed, 1)
+  register = Register()
+  batches = register.lots.map(it => Batch(it.tag.protocol().process, 0.88 + 0.24 * paces.float()))
+  Station {
+    now: clock.work_starts,
+    register,
+    batches,
+    crew: Crew(),
+    weather: Weather(seed),
+    meter_errors: random.stream(seed, 2),
+  }
+}
+
+pub fn Station.sky(self) -> Sky { @weather.sky(@now) }
+
+pub fn Station.cloud(self) -> F64 { @weather.cloud(@now) }
+
+pub fn Station.estimate(self, tag: Tag) -> Estimate { @batches[tag.index()].estimate }
+
+pub fn Station.is_over(self) -> Bool {
+  @now >= season_ends or @register.lots.all(record => record.stage is :stored(_, _))
+}
+
+pub fn Station.comparison(self, trial: Trial) -> Comparison? {
+  comparison.compare(
+    @handling(Tag { trial, arm: :control }),
+    @handling(Tag { trial, arm: :treatment }),
+  )
+}
+
+fn Station.handling(self, tag: Tag) -> Handling {
+  Handling { lot: @register.lot(tag), sun_lost: @batches[tag.index()].sun_lost() }
+}
+
+// The harm is what half an hour of rain would put back into the lot, in tenths of a point. So dry,
+// thin layers come first. It counts double while there's still a comparison to spoil.
+pub fn Station.harm_to(self, tag: Tag) -> Size {
+  plot = @register.lot(tag).plot() else return 0
+  regained = 300.0 * moisture.soaking(@estimate(tag).percent, trials.depth_mm(plot.size))
+  tenths = regained.round().to_int_clamped(1, 1000)
+  if @comparison(tag.trial)?.verdict() == comparison.Verdict.spoiled { tenths } else { 2 * tenths }
+}
+
+// Those of these beds that are open and have coffee on them.
+pub fn Station.risks(self, beds: [Bed]) -> List<Risk> {
+  open = beds.filter(bed => not @covered.has(bed) and @register.is_in_use(bed))
+  open.map(bed => Risk { bed, harm: @register.tags_on(bed).sum(tag => @harm_to(tag)) })
+}
+
+// This is none if the job can't be done now, as when a lot to be turned is under a sheet.
+pub fn Station.chore_for(self, job: Job) -> Chore? {
+  match job {
+    :turn(tag) => {
+      plot = try @register.lot(tag).plot()
+      if @covered.has(plot.bed) { return none }
+      Chore { job, place: plot.stand(), minutes: plot.size * minutes_to_turn_a_section }
+    }
+    :measure(tag) => Chore {
+      job,
+      place: (try @register.lot(tag).plot()).stand(),
+      minutes: minutes_to_measure,
+    }
+    :cover(bed) if @register.is_in_use(bed) and not @covered.has(bed) => cover.covering(bed)
+    :uncover(bed) if @covered.has(bed) => Chore {
+      job,
+      place: bed.stand(),
+      minutes: minutes_to_uncover,
+    }
+    else => none
+  }
+}
+
+pub fn Station.spread(edit self, tag: Tag, plot: Plot) {
+  @register.spread(tag, plot, @now)
+  @batches[tag.index()].keep_sample(@now)
+  @note(:spread(tag, plot))
+}
+
+pub fn Station.clear(edit self, tag: Tag) {
+  @register.clear(tag, @now)
+  @batches[tag.index()].keep_sample(@now)
+  @note(:stored(tag))
+  @drop_impossible_jobs()
+}
+
+pub data CannotBeDone {}
+
+pub fn Station.send(edit self, hand: Hand, job: Job) {
+  chore = @chore_for(job) else fail CannotBeDone {}
+  if job is :cover(bed) and not @to_cover.has(bed) { @to_cover.push(bed) }
+  if job is :uncover(bed) { @to_cover.retain(other => other != bed) }
+  @crew.send(hand, chore)
+}
+
+// Everyone drops their other work, and covers the beds.
+pub fn Station.cover_all(edit self) {
+  @to_cover = Bed.all
+  @crew.call_off(job => job is not :cover(_))
+  cover.dispatch(edit @crew, @risks(@to_cover))
+}
+
+pub fn Station.uncover_all(edit self) {
+  @to_cover = []
+  @crew.call_off(job => job is :cover(_))
+}
+
+// How the beds will be covered. Before that has been ordered, it's how they would be.
+pub fn Station.cover_plan(self) -> List<cover.Step> {
+  var hands = @crew
+  if not @is_covering_all() { hands.call_off(job => job is not :cover(_)) }
+  cover.plan(hands, @risks(Bed.all), @now)
+}
+
+pub fn Station.is_covering_all(self) -> Bool { @to_cover.size == Bed.all.size }
+
+pub fn Station.pass_minute(edit self) {
+  if @is_over() { return }
+
+  @share_out_work()
+  @record_harm()
+  @dry()
+  @now += 1
+  for finished in @crew.pass_minute() { @finish(finished) }
+  @drop_impossible_jobs()
+  @receive_harvests()
+  @watch_the_sky()
+}
+
+fn Station.note(edit self, event: Event) { @log.push(Entry { minute: @now, event }) }
+
+// Covering comes first, then uncovering, and then the day's routine.
+fn Station.share_out_work(edit self) {
+  if not @crew.has_idle_hands() { return }
+  cover.dispatch(edit @crew, @risks(@to_cover))
+
+  var jobs = @covered.filter(bed => not @to_cover.has(bed)).map(bed => Job.uncover(bed))
+  if clock.is_working_time(@now) { jobs += routine.jobs_due(@register.lots, @batches, @now) }
+  @crew.share_out(jobs.filter_map(job => @chore_for(job)))
+}
+
+fn Station.record_harm(edit self) {
+  if @sky() == :raining { @register.note_rain(@now, @covered) }
+  if clock.is_working_time(@now) { @register.note_working_minute(@now) }
+  for record in @register.lots {
+    if record.wet_minutes.last() == @now and not record.wet_minutes.has(@now - 1) {
+      @log.push(Entry { minute: @now, event: :wetted(record.tag) })
+    }
+
+    if record.missed_turns.last() == @now {
+      @log.push(Entry { minute: @now, event: :missed_turning(record.tag) })
+    }
+  }
+}
+
+fn Station.dry(edit self) {
+  (is_raining, through_cloud) = (@sky() == :raining, 1.0 - 0.85 * @cloud())
+  for i, record in @register.lots {
+    plot = record.plot() else continue
+    is_covered = @covered.has(plot.bed)
+    edit batch = @batches[i]
+    if @now % clock.hour == 0 { batch.keep_sample(@now) }
+    batch.pass_minute(Conditions {
+      process: record.tag.protocol().process,
+      depth_mm: trials.depth_mm(plot.size),
+      light: if is_covered { 0.0 } else { through_cloud * sun.light_on(plot, @now) },
+      minutes_unturned: record.minutes_unturned,
+      is_covered,
+      is_raining,
+    })
+
+    if clock.is_working_time(@now) and @register.lot(record.tag.partner()).plot() is not none {
+      batch.count_lost_sun(plot, is_covered, @now)
+    }
+  }
+}
+
+fn Station.finish(edit self, finished: Finished) {
+  match finished.job {
+    :turn(tag) => @register.note_turning(tag)
+    :measure(tag) => @measure(tag, finished.hand)
+    :cover(bed) => @covered.push(bed)
+    :uncover(bed) => @covered.retain(other => other != bed)
+  }
+}
+
+fn Station.measure(edit self, tag: Tag, hand: Hand) {
+  was_ready = @register.lot(tag).can_be_cleared()
+  reading = @batches[tag.index()].measure(@now, @meter_errors.below(5) - 2)
+  @register.note_reading(tag, reading)
+  @note(:measured(tag, hand, reading))
+  if @register.lot(tag).can_be_cleared() and not was_ready { @note(:ready(tag)) }
+}
+
+fn Station.drop_impossible_jobs(edit self) {
+  jobs = @crew.workers.filter_map(worker => worker.job())
+  impossible = jobs.filter(job => @chore_for(job) is none)
+  @crew.call_off(job => impossible.has(job))
+}
+
+fn Station.receive_harvests(edit self) {
+  trial = Trial.all.first_where(it => it.arrives == @now) else return
+  @register.receive(Tag { trial, arm: :control })
+  @register.receive(Tag { trial, arm: :treatment })
+  @note(:harvest(trial))
+}
+
+// The crew needs no telling at dawn or at dusk, or once the rain is actually falling.
+fn Station.watch_the_sky(edit self) {
+  if clock.time_of_day(@now) == clock.work_starts { @uncover_all() }
+  if clock.time_of_day(@now) == clock.work_ends { @to_cover = Bed.all }
+  if @sky() == @weather.sky(@now - 1) { return }
+
+  match @sky() {
+    :building(forecast) => @note(:clouds(forecast))
+    :raining => {
+      @note(:rain)
+      if not @is_covering_all() { @cover_all() }
+    }
+    :clear => {
+      @note(:sky_cleared)
+      @uncover_all()
+    }
+  }
+}

@@ -168,6 +168,10 @@ pub fn Station.pass_minute(edit self) {
   @watch_the_sky()
 }
 
+pub fn Station.run_until(edit self, minute: Int) {
+  while @now < minute and not @is_over() { @pass_minute() }
+}
+
 fn Station.note(edit self, event: Event) { @log.push(Entry { minute: @now, event }) }
 
 // Covering comes first, then uncovering, and then the day's routine.

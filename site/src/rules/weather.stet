@@ -18,10 +18,10 @@ pub const first_clouds = clock.at(3, 13, minutes: 20)
 
 const first_front = Front {
   builds: first_clouds,
-  arrives: first_clouds + 32,
+  arrives: first_clouds + 24,
   ends: first_clouds + 70,
   brings_rain: true,
-  forecast: Forecast { chance: 90, earliest: first_clouds + 28, latest: first_clouds + 43 },
+  forecast: Forecast { chance: 90, earliest: first_clouds + 19, latest: first_clouds + 34 },
 }
 
 const forecast_window = 15
@@ -68,8 +68,8 @@ pub fn Weather.cloud(self, minute: Int) -> F64 {
 test "the first shower builds, falls and clears" (seed: Int) {
   weather = Weather(seed)
   expect weather.sky(first_clouds - 1) == :clear and weather.cloud(first_clouds - 1) == 0.0
-  expect weather.sky(first_clouds + 31) is :building(_)
-  expect weather.sky(first_clouds + 32) == :raining and weather.cloud(first_clouds + 32) == 1.0
+  expect weather.sky(first_clouds + 23) is :building(_)
+  expect weather.sky(first_clouds + 24) == :raining and weather.cloud(first_clouds + 24) == 1.0
   expect weather.sky(first_clouds + 70) == :clear and weather.cloud(first_clouds + 80) == 0.5
 }
 

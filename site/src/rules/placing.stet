@@ -1,0 +1,56 @@
+// Advice on where to spread a new lot. The technician is free to ignore it.
+import ./clock
+import ./register { Register }
+import ./sun
+import ./trials { Tag, depth_text }
+import ./yard { Plot, SectionCount }
+
+pub fn free_plots(register: Register, size: SectionCount) -> List<Plot> {
+  yard.plots_of_size(size).filter(plot => register.is_free(plot))
+}
+
+// The free plot that best suits the lot's protocol and matches its partner's shade. Among equals,
+// it's one on the partner's bed, and then one that leaves the other free sections together.
+pub fn suggest(register: Register, tag: Tag, size: SectionCount) -> Plot? {
+  partner = register.lot(tag.partner()).spread()?.plot
+  wanted_shade = partner.map(sun.daily_tree_shade) else 0
+  free_plots(register, size).min_by(
+    plot => (
+      plot.bed.has_net != tag.protocol().is_netted,
+      (sun.daily_tree_shade(plot) - wanted_shade).abs() / clock.hour,
+      plot.bed != partner?.bed,
+      min(plot.first, yard.sections_per_bed - plot.first - plot.size),
+    )
+  )
+}
+
+// The free plot that takes in this section, and starts as near to it as it can.
+pub fn plot_at(register: Register, bed: yard.Bed, section: Int, size: SectionCount) -> Plot? {
+  free_plots(register, size).last_where(plot => plot.has(bed, section))
+}
+
+// The ways in which this plot would put the lot's comparison at risk.
+pub fn cautions(register: Register, tag: Tag, plot: Plot) -> List<Text> {
+  protocol = tag.protocol()
+  var found = List<Text>()
+  if plot.size != protocol.sections {
+    found.push("The protocol asks for a layer of {depth_text(protocol.sections)}.")
+  }
+
+  if plot.bed.has_net != protocol.is_netted {
+    found.push(
+      "The protocol asks for {if protocol.is_netted { "the shade net" } else { "open sun" }}."
+    )
+  }
+
+  if register.lot(tag.partner()).spread() is some(partner) {
+    gap = (sun.daily_tree_shade(plot) - sun.daily_tree_shade(partner.plot)).abs()
+    if gap >= clock.hour {
+      found.push(
+        "Its tree shade would differ from {tag.partner().label()}'s by {clock.span_text(gap)} a day."
+      )
+    }
+  }
+
+  found
+}

@@ -1,0 +1,31 @@
+const first = Tag { trial: :honey_shade, arm: :control }
+const netted = Tag { trial: :honey_shade, arm: :treatment }
+
+fn with_first_on(plot: Plot) -> Register {
+  var register = Register()
+  register.receive(first)
+  register.spread(first, plot, 0)
+  register
+}
+
+test "the suggestion follows the protocol, and keeps out of the trees" {
+  expect suggest(Register(), first, 2)?.label() == "B1–2"
+  expect suggest(Register(), netted, 2)?.label() == "G1–2"
+}
+
+test "a click on a section picks free sections around it, if there's room" {
+  register = with_first_on(Plot { bed: :b, first: 1, size: 1 })
+  expect plot_at(register, :b, 3, 2)?.label() == "B3–4"
+  expect plot_at(register, :e, 1, 2)?.label() == "E2–3"
+  expect plot_at(register, :b, 0, 2) is none
+}
+
+test "each departure from the protocol or the partner is pointed out" {
+  register = with_first_on(Plot { bed: :b, first: 0, size: 2 })
+  expect cautions(register, netted, Plot { bed: :h, first: 0, size: 2 }).is_empty()
+  expect cautions(register, netted, Plot { bed: :a, first: 0, size: 1 }) == [
+    "The protocol asks for a layer of 3 cm.",
+    "The protocol asks for the shade net.",
+    "Its tree shade would differ from L11's by 4 h a day.",
+  ]
+}

@@ -1,0 +1,87 @@
+// A season is a station and the orders that it has been given. It's saved as just its seed and
+// those orders, and loaded by playing them again, so nothing that's loaded can have broken a rule.
+import json { Json }
+import ./crew { Hand, Job }
+import ./logbook { Event }
+import ./station { Station }
+import ./trials { Tag }
+import ./weather
+import ./yard { Plot }
+
+pub type Order = spread(Tag, Plot) | clear(Tag) | send(Hand, Job) | cover_all | uncover_all
+
+pub data Given { minute: Int, order: Order }
+
+pub data Saved { seed: Int, now: Int, orders: List<Given> }
+pub Saved is Json
+
+pub type Season { seed: Int, pub readonly station: Station, orders: List<Given> = [] }
+
+// Where the lots of the first two days were spread, in the order of their tags.
+const opening_plots: List<Plot> = [
+  Plot { bed: :d, first: 0, size: 2 },
+  Plot { bed: :d, first: 2, size: 2 },
+  Plot { bed: :b, first: 0, size: 3 },
+  Plot { bed: :f, first: 0, size: 1 },
+  Plot { bed: :e, first: 0, size: 2 },
+  Plot { bed: :g, first: 2, size: 2 },
+  Plot { bed: :c, first: 0, size: 2 },
+  Plot { bed: :e, first: 2, size: 2 },
+]
+
+// The technician takes over on the third day, just as the first clouds appear.
+pub fn Season.new(seed: Int) -> Season {
+  var station = Station(seed)
+  for index, plot in opening_plots {
+    tag = Tag.from_index(index)
+    station.run_until(tag.trial.arrives)
+    station.spread(tag, plot) catch _ { panic("the opening's plots don't overlap") }
+  }
+
+  station.run_until(weather.first_clouds)
+  Season { seed, station }
+}
+
+// Returns false, and changes nothing, if the order can't be carried out.
+pub fn Season.give(edit self, order: Order) -> Bool {
+  @carry_out(order) catch _ { return false }
+  @orders.push(Given { minute: @station.now, order })
+  true
+}
+
+fn Season.carry_out(edit self, order: Order) {
+  match order {
+    :spread(tag, plot) => @station.spread(tag, plot)
+    :clear(tag) => @station.clear(tag)
+    :send(hand, job) => @station.send(hand, job)
+    :cover_all => @station.cover_all()
+    :uncover_all => @station.uncover_all()
+  }
+}
+
+// Lets this many minutes pass, or fewer if something needs attention. Returns what happened.
+pub fn Season.advance(edit self, minutes: Int) -> List<Event> {
+  var events = List<Event>()
+  for _ in 0..minutes {
+    logged = @station.log.size
+    @station.pass_minute()
+    events += @station.log[logged..].map(entry => entry.event)
+    if @station.is_over() or events.any(event => event.needs_attention()) { break }
+  }
+
+  events
+}
+
+pub fn Season.saved(self) -> Saved { Saved { seed: @seed, now: @station.now, orders: @orders } }
+
+// This is none if the orders couldn't have been given.
+pub fn Season.restore(saved: Saved) -> Season? {
+  var season = Season(saved.seed)
+  for given in saved.orders {
+    season.station.run_until(given.minute)
+    if season.station.now != given.minute or not season.give(given.order) { return none }
+  }
+
+  season.station.run_until(saved.now)
+  season
+}

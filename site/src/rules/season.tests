@@ -1,0 +1,104 @@
+import ./clock
+import ./comparison { Verdict }
+import ./placing
+import ./trials { Trial }
+
+// Plays a season to its end, spreading and storing promptly, and perhaps heeding the clouds.
+pub fn play(seed: Int, heeds_clouds: Bool) -> Season {
+  var season = Season(seed)
+  while not season.station.is_over() {
+    if heeds_clouds and season.station.sky() is :building(_) { expect season.give(:cover_all) }
+    for record in copy season.station.register.lots {
+      if record.can_be_cleared() { expect season.give(:clear(record.tag)) }
+      if record.stage is not :in_sacks { continue }
+      size = record.tag.protocol().sections
+      plot = placing.suggest(season.station.register, record.tag, size) else continue
+      expect season.give(:spread(record.tag, plot))
+    }
+
+    _ = season.advance(clock.day)
+  }
+
+  season
+}
+
+fn spoiled_count(season: Season) -> Int {
+  Trial.all.count(trial => season.station.comparison(trial)?.verdict() == Verdict.spoiled)
+}
+
+test "the opening is the same in every season, with nothing yet gone wrong" (seed: Int) {
+  station = Season(seed).station
+  expect station.sky() is :building(_)
+  expect station.register.lots.count(record => record.stage is :drying(_)) == 8
+  expect not station.log.any(entry => entry.event.is_harm())
+}
+
+test "heeding the clouds saves the comparisons, and ignoring them doesn't" {
+  for seed in 1..=3 {
+    careful = play(seed, true)
+    expect careful.station.register.lots.all(record => record.stage is :stored(_, _))
+    expect spoiled_count(careful) == 0
+    expect spoiled_count(play(seed, false)) >= 4
+  }
+}
+
+test "the beds are covered at the times that the plan gave" {
+  var season = Season(1)
+  plan = season.station.cover_plan()
+  expect plan.size == 6
+  expect season.give(:cover_all)
+  for _ in 0..24 {
+    _ = season.advance(1)
+    for step in plan {
+      expect season.station.covered.has(step.trip.bed) == (season.station.now >= step.done_at)
+    }
+  }
+}
+
+test "time stops for a harvest, and for good at the season's end" {
+  var season = Season(1)
+  expect season.advance(clock.day).last() == Event.harvest(:process)
+  expect season.station.now == Trial.process.arrives
+  while not season.station.is_over() { _ = season.advance(clock.day) }
+  expect season.advance(5).is_empty() and season.station.now == clock.at(14, 18)
+}
+
+fn are_alike(one: Season, other: Season) -> Bool {
+  (a, b) = (one.station, other.station)
+  one.saved() == other.saved()
+    and (a.register.lots, a.crew.workers, a.log) == (b.register.lots, b.crew.workers, b.log)
+    and (a.batches, a.covered, a.to_cover) == (b.batches, b.covered, b.to_cover)
+}
+
+type Pause = Int where 0 <= it <= 600
+
+test "whatever is ordered, the crew stays consistent and a save plays back" (
+  seed: u8,
+  steps: List<(Order, Pause)>,
+) {
+  var season = Season(seed)
+  for (order, pause) in steps {
+    before = copy season
+    if not season.give(order) { expect are_alike(season, before) }
+    _ = season.advance(pause)
+
+    station = season.station
+    jobs = station.crew.workers.filter_map(worker => worker.job())
+    expect jobs.all(job => station.chore_for(job) is not none and jobs.count(it => it == job) == 1)
+    expect jobs.count(job => job is :measure(_)) <= 1
+    expect station.cover_plan().size == station.risks(yard.Bed.all).size
+  }
+
+  restored = Season.restore(json.decode<Saved>(json.encode(season.saved())))
+  expect restored is some(it) and are_alike(it, season)
+}
+
+test "a save that clears an unmeasured lot, or turns time back, isn't loaded" {
+  now = weather.first_clouds
+  for given in [
+    Given { minute: now, order: :clear(Tag.from_index(0)) },
+    Given { minute: now - 1, order: :cover_all },
+  ] {
+    expect Season.restore(Saved { seed: 1, now, orders: [given] }) is none
+  }
+}

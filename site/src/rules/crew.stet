@@ -17,11 +17,18 @@ pub data Chore { job: Job, place: Point, minutes: Int }
 
 pub data Duty { chore: Chore, minutes_worked: Int = 0 }
 
-pub data Worker { hand: Hand, position: Point, duty: Duty? = none }
+// `came_from` is where the worker was a minute ago.
+pub data Worker { hand: Hand, position: Point, came_from: Point, duty: Duty? = none }
 
 pub fn minutes_to_walk(meters: Int) -> Int { meters.ceil_div(meters_a_minute) }
 
 pub fn Worker.job(self) -> Job? { @duty?.chore.job }
+
+// How much of the job in hand is done, from 0 to 1.
+pub fn Worker.progress(self) -> F64 {
+  duty = @duty else return 0.0
+  F64(duty.minutes_worked) / F64(duty.chore.minutes)
+}
 
 pub fn Worker.meters_to(self, place: Point) -> Int { yard.walking_distance(@position, place) }
 
@@ -34,6 +41,7 @@ fn resting_place(hand: Hand) -> Point {
 
 // Returns the job, in the minute that finishes it.
 fn Worker.pass_minute(edit self) -> Job? {
+  @came_from = @position
   if @position != @destination() {
     @position = yard.walk(@position, @destination(), meters_a_minute)
     return none
@@ -52,7 +60,13 @@ fn clash(one: Job, other: Job) -> Bool {
 pub type Crew { pub readonly workers: List<Worker> }
 
 pub fn Crew.new() -> Crew {
-  Crew { workers: Hand.all.map(hand => Worker { hand, position: resting_place(hand) }) }
+  workers = Hand.all.map(hand => Worker {
+    hand,
+    position: resting_place(hand),
+    came_from: resting_place(hand),
+  })
+
+  Crew { workers }
 }
 
 pub fn Crew.worker(self, hand: Hand) -> read Worker { @workers[Int(hand)] }
@@ -62,6 +76,10 @@ pub fn Crew.worker_on(self, job: Job) -> read Worker? {
 }
 
 pub fn Crew.has_idle_hands(self) -> Bool { @workers.any(worker => worker.duty is none) }
+
+pub fn Crew.is_resting(self) -> Bool {
+  @workers.all(worker => worker.duty is none and worker.position == resting_place(worker.hand))
+}
 
 pub fn Crew.nearest_idle(self, place: Point) -> Worker? {
   @workers.filter(worker => worker.duty is none).min_by(worker => worker.meters_to(place))

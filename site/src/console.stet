@@ -1,0 +1,76 @@
+// The season that's being played, and the clock that drives it.
+import ./rules/clock
+import ./rules/season { Season }
+import ./rules/station { season_ends }
+
+pub table Speed | label: Str | minutes_a_second: F64 {
+  slow          | "Slow"     | 2.0
+  steady        | "Steady"   | 8.0
+  fast          | "Fast"     | 30.0
+}
+
+const night_minutes_a_second = 300.0
+
+var season = Season(Random.below(1_000_000))
+
+pub var is_running = false
+pub var speed = Speed.steady
+
+// How far the screen has got through the latest minute, so that people can be drawn mid-stride.
+pub var minute_fraction = 1.0
+
+pub live station = @season.station
+
+// The nights are skipped through, and a race against the clouds is slowed down.
+pub live is_asleep = not clock.is_working_time(@station.now) and @station.crew.is_resting()
+pub live is_slowed = @station.sky() != :clear and not @station.risks(@station.to_cover).is_empty()
+
+live minutes_a_second = if @is_asleep {
+  night_minutes_a_second
+} else if @is_slowed {
+  Speed.slow.minutes_a_second
+} else {
+  @speed.minutes_a_second
+}
+
+pub fn resume() { @is_running = not @station.is_over() }
+
+pub fn pause() {
+  @is_running = false
+  @minute_fraction = 1.0
+}
+
+pub fn set_speed(chosen: Speed) {
+  @speed = chosen
+  resume()
+}
+
+// Goes straight to the next thing that needs a decision.
+pub fn skip_ahead() { advance(season_ends) }
+
+fn advance(minutes: Int) {
+  events = @season.advance(minutes)
+  if @station.is_over() or events.any(event => event.needs_attention()) { pause() }
+}
+
+task run_clock {
+  run while @is_running
+
+  var last_frame = await Window.next_frame()
+  loop {
+    now = await Window.next_frame()
+
+    // A hidden tab gets no frames, so a long gap counts as a short one.
+    var seconds = min(now - last_frame, 250.0) / 1000.0
+    last_frame = now
+
+    // The rate can change from one minute to the next, as it does at dawn.
+    while @is_running and seconds * @minutes_a_second >= 1.0 - @minute_fraction {
+      seconds -= (1.0 - @minute_fraction) / @minutes_a_second
+      @minute_fraction = 0.0
+      advance(1)
+    }
+
+    if @is_running { @minute_fraction += seconds * @minutes_a_second }
+  }
+}

@@ -1,0 +1,49 @@
+// The title, the station's clock, and the controls that run it.
+import icons { Icon }
+import ../console { Speed }
+import ../rules/clock
+import ../rules/weather
+
+pub view TopBar() {
+  live now = console.station.now
+  live is_over = console.station.is_over()
+
+  <header>
+    <hgroup>
+      <h1>"Coffee Beds Before Rain"</h1>
+      <p>"Drying trials at a research station near Jimma, Ethiopia"</p>
+    </hgroup>
+    <p class="clock">
+      <strong id="time">{clock.time_text(@now)}</strong>
+      <span id="day">"Day {clock.day_of(@now)} of {weather.last_day}"</span>
+    </p>
+    <div class="controls">
+      <button
+        class="run"
+        disabled={@is_over}
+        on.click={if console.is_running { console.pause() } else { console.resume() }}
+      >
+        if console.is_running {
+          <Icon name={icons.pause}/> "Pause"
+        } else {
+          <Icon name={icons.play}/> "Run"
+        }
+      </button>
+      <div class="segmented" role="group" aria-label="Speed">
+        for speed in Speed.all {
+          <button
+            aria-pressed={console.speed == speed}
+            disabled={@is_over}
+            on.click={console.set_speed(speed)}
+          >
+            {speed.label}
+          </button>
+        }
+      </div>
+      <button disabled={@is_over} on.click={console.skip_ahead()}>
+        <Icon name={icons.skip_forward}/>
+        "Skip ahead"
+      </button>
+    </div>
+  </header>
+}

@@ -1,0 +1,25 @@
+// The yard, seen from above.
+import ../console
+import ../rules/yard { Bed }
+import ./beds { BedFrame, Layer, Sheet }
+import ./scenery { Ground, Patterns, ShadeNet, Store, Trees, map_height, map_width }
+
+pub view YardMap() {
+  live lots = console.station.register.lots
+
+  <svg viewBox="0 0 {map_width} {map_height}" role="group" aria-label="The drying yard">
+    <Patterns/>
+    <Ground/>
+    <Store
+      sacks={@lots.count(lot => lot.stage is :in_sacks)}
+      stored={@lots.count(lot => lot.stage is :stored(_, _))}
+    />
+    for bed in Bed.all { <BedFrame bed={bed}/> }
+    for lot in @lots key lot.tag.index() {
+      if lot.plot() is some(plot) { <Layer lot={lot} plot={plot}/> }
+    }
+    for bed in Bed.all { <Sheet bed={bed}/> }
+    <ShadeNet/>
+    <Trees minute={console.station.now} cloud={console.station.cloud()}/>
+  </svg>
+}

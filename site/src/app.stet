@@ -1,4 +1,5 @@
 // A console for drying trial lots of coffee on raised beds, with three workers and showers about.
+import ./views/sky { Sky }
 import ./views/top_bar { TopBar }
 import ./views/yard_map { YardMap }
 
@@ -7,7 +8,7 @@ view Page() {
     <TopBar/>
     <div class="workspace">
       <div class="outdoors">
-        <div class="scene"><YardMap/></div>
+        <div class="scene"><Sky/><YardMap/></div>
       </div>
     </div>
   </main>

@@ -1,4 +1,4 @@
-import test_tabs { BrowserTab, css, open_tab, wait }
+import test_tabs { BrowserTab, becomes_true, css, open_tab, wait }
 
 with test_tabs
 
@@ -35,4 +35,21 @@ test "each lot is drawn on its own sections" {
   // L08 is on E3–4, which starts 55 m east and 28 m south, less the bed's half depth and a margin.
   expect tab.attribute(css(".layer[data-lot=L08]"), "transform") == "translate(553 249)"
   expect tab.attribute(css(".layer[data-lot=L03] > rect:first-child"), "width") == "174"
+}
+
+test "the sky builds, rains and clears, and the night passes quickly" {
+  tab = open_tab("/")
+  tab.set_frame_rate(4)
+  expect tab.texts(css("#weather")) == ["Clouds building, 90% chance of rain"]
+  expect tab.count(css(".rain")) == 0
+  tab.click("Fast")
+  expect becomes_true(5s, () => tab.texts(css("#weather")) == ["Raining"])
+  expect tab.count(css(".rain")) == 2
+  expect becomes_true(30s, () => tab.texts(css("#weather")) == ["Clear sky"])
+  expect becomes_true(5s, () => tab.is_visible("Run"))
+
+  tab.click("Fast")
+  expect becomes_true(10s, () => tab.texts(css("#weather")) == ["Resting until 07:00"])
+  wait(5s)
+  expect tab.texts(css("#day")) == ["Day 4 of 14"] and tab.texts(css("#weather")) == ["Clear sky"]
 }

@@ -3,6 +3,7 @@ import ../console
 import ../rules/yard { Bed }
 import ./beds { BedFrame, Layer, Sheet }
 import ./scenery { Ground, Patterns, ShadeNet, Store, Trees, map_height, map_width }
+import ./sky { Weather }
 
 pub view YardMap() {
   live lots = console.station.register.lots
@@ -21,5 +22,6 @@ pub view YardMap() {
     for bed in Bed.all { <Sheet bed={bed}/> }
     <ShadeNet/>
     <Trees minute={console.station.now} cloud={console.station.cloud()}/>
+    <Weather/>
   </svg>
 }

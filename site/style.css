@@ -35,3 +35,17 @@ html, body { background: var(--paper) }
   .console { padding-inline: 10px }
   .workspace { grid-template-columns: minmax(0, 1fr) }
 }
+
+/* Each worker wears one color, on the map and wherever they're named. */
+[data-hand="almaz"] { --hand: #c2306b }
+[data-hand="tolosa"] { --hand: #0d7a78 }
+[data-hand="chaltu"] { --hand: #6746c3 }
+
+.panel {
+  padding: 12px 14px;
+  border: 1px solid var(--border);
+  border-radius: var(--radius);
+  background: var(--card);
+}
+
+[role="menuitem"] small { margin-inline-start: auto; padding-inline-start: 1.2em; color: var(--muted-foreground) }

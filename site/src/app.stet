@@ -1,4 +1,6 @@
 // A console for drying trial lots of coffee on raised beds, with three workers and showers about.
+import widgets/toasts
+import ./views/crew_cards { CrewCards }
 import ./views/sky { Sky }
 import ./views/top_bar { TopBar }
 import ./views/yard_map { YardMap }
@@ -9,7 +11,9 @@ view Page() {
     <div class="workspace">
       <div class="outdoors">
         <div class="scene"><Sky/><YardMap/></div>
+        <CrewCards/>
       </div>
     </div>
+    <toasts.ToastList/>
   </main>
 }

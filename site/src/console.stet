@@ -1,6 +1,7 @@
 // The season that's being played, and the clock that drives it.
+import widgets/toasts
 import ./rules/clock
-import ./rules/season { Season }
+import ./rules/season { Order, Season }
 import ./rules/station { season_ends }
 
 pub table Speed | label: Str | minutes_a_second: F64 {
@@ -31,6 +32,11 @@ live minutes_a_second = if @is_asleep {
   Speed.slow.minutes_a_second
 } else {
   @speed.minutes_a_second
+}
+
+// The views offer only orders that can be carried out, but the clock may have moved on since.
+pub fn give(order: Order) {
+  if not @season.give(order) { toasts.show("That can't be done any more.", kind: :warning) }
 }
 
 pub fn resume() { @is_running = not @station.is_over() }

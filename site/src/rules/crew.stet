@@ -12,6 +12,13 @@ pub table Hand | label: Str {
 
 pub type Job = turn(Tag) | measure(Tag) | cover(Bed) | uncover(Bed)
 
+pub fn Job.target(self) -> Text {
+  match self {
+    :turn(tag) | :measure(tag) => tag.label()
+    :cover(bed) | :uncover(bed) => "bed {bed.label}"
+  }
+}
+
 // A job, with where it's done and how long it takes once someone is there.
 pub data Chore { job: Job, place: Point, minutes: Int }
 
@@ -37,6 +44,19 @@ pub fn Worker.destination(self) -> Point { @duty?.chore.place else resting_place
 
 fn resting_place(hand: Hand) -> Point {
   Point { ..yard.store_door, x: yard.store_door.x + 4 * Int(hand) }
+}
+
+pub fn Worker.activity(self) -> Text {
+  meters = @meters_to(@destination())
+  job = @job() else return if meters == 0 { "Waiting at the store" } else { "Walking back" }
+  (verb, doing) = match job {
+    :turn(_) => ("turn", "Turning")
+    :measure(_) => ("measure", "Measuring")
+    :cover(_) => ("cover", "Covering")
+    :uncover(_) => ("uncover", "Uncovering")
+  }
+
+  if meters == 0 { "{doing} {job.target()}" } else { "Off to {verb} {job.target()}, {meters} m" }
 }
 
 // Returns the job, in the minute that finishes it.

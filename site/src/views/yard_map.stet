@@ -2,6 +2,7 @@
 import ../console
 import ../rules/yard { Bed }
 import ./beds { BedFrame, Layer, Sheet }
+import ./figures { Figure }
 import ./scenery { Ground, Patterns, ShadeNet, Store, Trees, map_height, map_width }
 import ./sky { Weather }
 
@@ -21,6 +22,7 @@ pub view YardMap() {
     }
     for bed in Bed.all { <Sheet bed={bed}/> }
     <ShadeNet/>
+    for worker in console.station.crew.workers key worker.hand { <Figure worker={worker}/> }
     <Trees minute={console.station.now} cloud={console.station.cloud()}/>
     <Weather/>
   </svg>

@@ -49,3 +49,8 @@ html, body { background: var(--paper) }
 }
 
 [role="menuitem"] small { margin-inline-start: auto; padding-inline-start: 1.2em; color: var(--muted-foreground) }
+
+.card-stack { display: grid; grid-template-columns: minmax(0, 1fr); gap: 10px }
+.card-stack :is(h2, h3, p) { margin: 0 }
+.card-stack h2 { display: flex; align-items: center; gap: 0.4em; font-size: 1.25rem }
+.card-stack small:not(.success, .warning, .danger) { color: var(--muted-foreground) }

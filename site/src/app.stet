@@ -1,5 +1,7 @@
 // A console for drying trial lots of coffee on raised beds, with three workers and showers about.
 import widgets/toasts
+import ./console
+import ./views/cover_card { CoverCard }
 import ./views/crew_cards { CrewCards }
 import ./views/sky { Sky }
 import ./views/top_bar { TopBar }
@@ -12,6 +14,9 @@ view Page() {
       <div class="outdoors">
         <div class="scene"><Sky/><YardMap/></div>
         <CrewCards/>
+      </div>
+      <div class="desk">
+        if console.has_clouds { <CoverCard/> }
       </div>
     </div>
     <toasts.ToastList/>

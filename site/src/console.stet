@@ -22,9 +22,12 @@ pub var minute_fraction = 1.0
 
 pub live station = @season.station
 
+pub live has_clouds = @station.sky() != :clear
+pub live cover_plan = if @has_clouds { @station.cover_plan() } else { [] }
+
 // The nights are skipped through, and a race against the clouds is slowed down.
 pub live is_asleep = not clock.is_working_time(@station.now) and @station.crew.is_resting()
-pub live is_slowed = @station.sky() != :clear and not @station.risks(@station.to_cover).is_empty()
+pub live is_slowed = @has_clouds and not @station.risks(@station.to_cover).is_empty()
 
 live minutes_a_second = if @is_asleep {
   night_minutes_a_second
@@ -37,6 +40,11 @@ live minutes_a_second = if @is_asleep {
 // The views offer only orders that can be carried out, but the clock may have moved on since.
 pub fn give(order: Order) {
   if not @season.give(order) { toasts.show("That can't be done any more.", kind: :warning) }
+}
+
+pub fn cover_all() {
+  give(:cover_all)
+  resume()
 }
 
 pub fn resume() { @is_running = not @station.is_over() }

@@ -14,8 +14,8 @@ const near_hills = "M0 100C90 84 170 88 260 98S430 84 540 92S700 106 810 94S1010
 
 // Where each cloud settles, and how large it is. They all come in from the east.
 const clouds: List<(F64, F64, F64)> = [
-  (1030.0, 34.0, 1.5), (880.0, 26.0, 1.1), (740.0, 38.0, 1.4), (590.0, 24.0, 1.2),
-  (450.0, 36.0, 1.5), (290.0, 24.0, 1.2), (130.0, 34.0, 1.5),
+  (1020.0, 46.0, 1.25), (880.0, 34.0, 0.9), (740.0, 48.0, 1.2), (590.0, 34.0, 0.95),
+  (450.0, 46.0, 1.25), (290.0, 34.0, 0.9), (130.0, 46.0, 1.25),
 ]
 
 // This is 0 by day and 1 by night, with an hour or so of dusk between.

@@ -1,9 +1,9 @@
 // The yard, seen from above.
 import ../console
 import ../rules/yard { Bed }
-import ./beds { BedFrame, Layer, Sheet }
+import ./beds { BedFrame, Layer, Sheet, half_depth }
 import ./figures { Figure }
-import ./scenery { Ground, Patterns, ShadeNet, Store, Trees, map_height, map_width }
+import ./scenery { Ground, Patterns, ShadeNet, Store, Trees, map_height, map_width, scale }
 import ./sky { Weather }
 
 pub view YardMap() {
@@ -25,5 +25,18 @@ pub view YardMap() {
     for worker in console.station.crew.workers key worker.hand { <Figure worker={worker}/> }
     <Trees minute={console.station.now} cloud={console.station.cloud()}/>
     <Weather/>
+    for i, step in console.cover_plan key step.trip.bed { <Rank bed={step.trip.bed} rank={i + 1}/> }
   </svg>
+}
+
+// A bed's place in the order of covering.
+view Rank(bed: Bed, rank: Int) {
+  <g
+    class="map-rank"
+    data-bed={bed.label}
+    transform="translate({bed.west * scale - 21} {bed.y * scale - half_depth})"
+  >
+    <circle r="15"/>
+    <text y="6">"{rank}"</text>
+  </g>
 }

@@ -1,0 +1,67 @@
+import test_tabs { BrowserTab, css, open_tab, wait }
+import ../helpers { run_to, time }
+
+with test_tabs
+
+fn beds(tab: BrowserTab) -> List<Text> { tab.texts(css("#cover .bed strong")) }
+
+test "the beds are listed by harm and distance, with when each would be covered" {
+  tab = open_tab("/")
+  expect tab.texts(css(".forecast"))
+    == ["There's a 90% chance of rain, starting between 13:39 and 13:54."]
+
+  // E has more to lose than B, but Almaz is standing at B.
+  expect tab.texts(css("#cover .bed"))
+    == ["Bed D L01, L02", "Bed B L03", "Bed E L05, L08", "Bed C L07", "Bed G L06", "Bed F L04"]
+  expect tab.texts(css("#cover .trip"))[..3]
+    == ["Harm 50 · Tolosa, 6 m", "Harm 38 · Almaz, 3 m", "Harm 48 · Chaltu, 48 m"]
+
+  // Each takes a minute for every 10 m or part of it, and then six minutes at the bed.
+  expect tab.texts(css("#cover .when")) == [
+    "13:27 in time", "13:27 in time", "13:31 in time", "13:37 in time", "13:38 in time",
+    "13:41 close call",
+  ]
+  expect tab.texts(css(".map-rank[data-bed=E]")) == ["3"]
+}
+
+test "giving the order starts the clock slowly, and covers every bed when it said" {
+  tab = open_tab("/")
+  tab.double_click("Cover in this order")
+  wait(1900ms)
+  expect time(tab) == "13:24"
+  run_to(tab, "13:40")
+  expect beds(tab) == ["Bed F"] and tab.count(css(".sheet.on")) == 5
+  run_to(tab, "13:41")
+  expect tab.count(css(".all-covered")) == 1 and tab.count(css(".sheet.on")) == 6
+}
+
+test "dithering makes the last beds too late" {
+  tab = open_tab("/")
+  run_to(tab, "13:40")
+  expect tab.count(css(".sheet.on")) == 0
+  outlooks = tab.texts(css("#cover .when small"))
+  expect outlooks.first() == "close call" and outlooks.last() == "too late"
+}
+
+test "a worker who's sent to a bed keeps it when the order is given, and the rest share the others" {
+  tab = open_tab("/")
+  tab.click("Send someone to bed F")
+  tab.click("Send Almaz")
+  expect beds(tab)[0] == "Bed F" and beds(tab).size == 6
+  expect tab.texts(css(".activity"))[0] == "Off to cover bed F, 53 m"
+
+  // The order also starts the clock, so everyone has walked for a minute.
+  tab.click("Cover in this order")
+  expect tab.texts(css(".activity"))
+    == ["Off to cover bed F, 43 m", "Covering bed D", "Off to cover bed E, 38 m"]
+}
+
+test "calling it off has the sheets taken off again" {
+  tab = open_tab("/")
+  tab.click("Cover in this order")
+  run_to(tab, "13:28")
+  expect tab.count(css(".sheet.on")) == 2
+  tab.click("Call off the covering")
+  run_to(tab, "13:40")
+  expect tab.count(css(".sheet.on")) == 0 and tab.is_visible("Cover in this order")
+}

@@ -1,4 +1,5 @@
 // A console for drying trial lots of coffee on raised beds, with three workers and showers about.
+import widgets/dialog
 import widgets/toasts
 import ./console
 import ./views/cover_card { CoverCard }
@@ -19,6 +20,20 @@ view Page() {
         if console.has_clouds { <CoverCard/> }
       </div>
     </div>
+    if console.is_behind { <OtherTab/> }
+    <dialog.ConfirmDialog/>
     <toasts.ToastList/>
   </main>
+}
+
+view OtherTab() {
+  <dialog.AlertDialog
+    class="card-stack"
+    aria-label="Open in another tab"
+    on.close={console.catch_up()}
+  >
+    <h2>"This season has moved on in another tab"</h2>
+    <p>"There's only one set of records, so this tab will pick up where that one has got to."</p>
+    <button class="primary" on.click={console.catch_up()}>"Continue here"</button>
+  </dialog.AlertDialog>
 }

@@ -1,7 +1,8 @@
 // The season that's being played, and the clock that drives it.
+import storage
 import widgets/toasts
 import ./rules/clock
-import ./rules/season { Order, Season }
+import ./rules/season { Order, Saved, Season }
 import ./rules/station { season_ends }
 
 pub table Speed | label: Str | minutes_a_second: F64 {
@@ -12,7 +13,12 @@ pub table Speed | label: Str | minutes_a_second: F64 {
 
 const night_minutes_a_second = 300.0
 
-var season = Season(Random.below(1_000_000))
+live slot = storage.slot<Saved?>("season", none, on.outside_change: give_way())
+
+var season = saved_season(@slot.value) else fresh_season()
+
+// Another tab has played on since this one loaded the season.
+pub var is_behind = false
 
 pub var is_running = false
 pub var speed = Speed.steady
@@ -37,9 +43,35 @@ live minutes_a_second = if @is_asleep {
   @speed.minutes_a_second
 }
 
+fn fresh_season() -> Season { Season(Random.below(1_000_000)) }
+
+fn saved_season(saved: Saved?) -> Season? { Season.restore(try saved) }
+
+fn save() { @slot.set(@season.saved()) }
+
+// If this tab went on from where it was, it would erase whatever the other has put on record.
+fn give_way() {
+  @is_running = false
+  @is_behind = true
+}
+
+pub fn catch_up() {
+  @season = saved_season(@slot.value) else fresh_season()
+  @is_behind = false
+}
+
+pub fn start_new_season() {
+  @season = fresh_season()
+  pause()
+}
+
 // The views offer only orders that can be carried out, but the clock may have moved on since.
 pub fn give(order: Order) {
-  if not @season.give(order) { toasts.show("That can't be done any more.", kind: :warning) }
+  if @season.give(order) {
+    save()
+  } else {
+    toasts.show("That can't be done any more.", kind: :warning)
+  }
 }
 
 pub fn cover_all() {
@@ -52,6 +84,7 @@ pub fn resume() { @is_running = not @station.is_over() }
 pub fn pause() {
   @is_running = false
   @minute_fraction = 1.0
+  save()
 }
 
 pub fn set_speed(chosen: Speed) {
@@ -64,7 +97,10 @@ pub fn skip_ahead() { advance(season_ends) }
 
 fn advance(minutes: Int) {
   events = @season.advance(minutes)
-  if @station.is_over() or events.any(event => event.needs_attention()) { pause() }
+  if @station.is_over() or events.any(event => event.needs_attention()) { return pause() }
+
+  // Every event and every minute of cloud is saved at once, so that a reload can't undo a wetting.
+  if not events.is_empty() or @has_clouds or @station.now % clock.hour == 0 { save() }
 }
 
 task run_clock {

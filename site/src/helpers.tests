@@ -1,4 +1,14 @@
-import test_tabs { BrowserTab, css, wait }
+import json
+import test_tabs { BrowserTab, css, open_blank_tab, wait }
+import ./rules/season { Season }
+
+// Opens the page partway through a season.
+pub fn open_season(season: Season) -> BrowserTab {
+  tab = open_blank_tab()
+  tab.store(:local, "season", json.encode(season.saved()))
+  tab.visit("/")
+  tab
+}
 
 pub fn time(tab: BrowserTab) -> Text { tab.texts(css("#time"))[0] }
 

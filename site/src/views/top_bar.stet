@@ -1,5 +1,7 @@
 // The title, the station's clock, and the controls that run it.
 import icons { Icon }
+import widgets/dialog
+import widgets/menus
 import ../console { Speed }
 import ../rules/clock
 import ../rules/weather
@@ -44,6 +46,24 @@ pub view TopBar() {
         <Icon name={icons.skip_forward}/>
         "Skip ahead"
       </button>
+      <menus.Menu class="icon" aria-label="More">
+        view label() { <Icon name={icons.ellipsis}/> }
+        <menus.MenuItem on.click={ask_to_start_over()}>"New season…"</menus.MenuItem>
+      </menus.Menu>
     </div>
   </header>
+}
+
+pub action ask_to_start_over() {
+  skip if running
+
+  console.pause()
+  is_sure = await dialog.confirm(
+    "Start a new season?",
+    detail: "The weather will be different, and this season's records will be discarded.",
+    accept: "Start over",
+    is_destructive: true,
+  )
+
+  if is_sure { console.start_new_season() }
 }

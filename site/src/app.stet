@@ -4,6 +4,7 @@ import widgets/toasts
 import ./console
 import ./views/cover_card { CoverCard }
 import ./views/crew_cards { CrewCards }
+import ./views/lot_panel { LotPanel }
 import ./views/sky { Sky }
 import ./views/top_bar { TopBar }
 import ./views/yard_map { YardMap }
@@ -17,6 +18,7 @@ view Page() {
         <CrewCards/>
       </div>
       <div class="desk">
+        if console.selected is some(tag) { <LotPanel tag={tag}/> }
         if console.has_clouds { <CoverCard/> }
       </div>
     </div>

@@ -4,6 +4,7 @@ import widgets/toasts
 import ./rules/clock
 import ./rules/season { Order, Saved, Season }
 import ./rules/station { season_ends }
+import ./rules/trials { Tag }
 
 pub table Speed | label: Str | minutes_a_second: F64 {
   slow          | "Slow"     | 2.0
@@ -19,6 +20,9 @@ var season = saved_season(@slot.value) else fresh_season()
 
 // Another tab has played on since this one loaded the season.
 pub var is_behind = false
+
+// The lot whose record is open.
+pub var selected: Tag? = none
 
 pub var is_running = false
 pub var speed = Speed.steady
@@ -62,8 +66,16 @@ pub fn catch_up() {
 
 pub fn start_new_season() {
   @season = fresh_season()
+  @selected = none
   pause()
 }
+
+pub fn select(tag: Tag) {
+  @selected = tag
+  Window.focus("lot")
+}
+
+pub fn deselect() { @selected = none }
 
 // The views offer only orders that can be carried out, but the clock may have moved on since.
 pub fn give(order: Order) {
@@ -97,7 +109,11 @@ pub fn skip_ahead() { advance(season_ends) }
 
 fn advance(minutes: Int) {
   events = @season.advance(minutes)
-  if @station.is_over() or events.any(event => event.needs_attention()) { return pause() }
+  if @station.is_over() or events.any(event => event.needs_attention()) {
+    // An open record would push the news down the desk, unless the news is about that lot.
+    @selected = if events.last() is some(:ready(tag)) { tag } else { none }
+    return pause()
+  }
 
   // Every event and every minute of cloud is saved at once, so that a reload can't undo a wetting.
   if not events.is_empty() or @has_clouds or @station.now % clock.hour == 0 { save() }

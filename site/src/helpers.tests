@@ -1,6 +1,8 @@
 import json
 import test_tabs { BrowserTab, css, open_blank_tab, wait }
+import ./rules/clock
 import ./rules/season { Season }
+import ./rules/trials { Tag }
 
 // Opens the page partway through a season.
 pub fn open_season(season: Season) -> BrowserTab {
@@ -22,4 +24,25 @@ pub fn run_to(tab: BrowserTab, time_of_day: Str) {
   }
 
   if tab.is_visible("Pause") { tab.click("Pause") }
+}
+
+// The lot with this number, which counts from 1 as its label does.
+pub fn lot(number: Int) -> Tag { Tag.from_index(number - 1) }
+
+pub fn play_until(edit season: Season, is_reached: fn(Season) -> Bool) {
+  while not is_reached(season) {
+    expect not season.station.is_over()
+    _ = season.advance(1)
+  }
+}
+
+// A season in which nobody has given any orders.
+pub fn left_alone_until(is_reached: fn(Season) -> Bool) -> Season {
+  var season = Season(1)
+  play_until(edit season, is_reached)
+  season
+}
+
+pub fn left_alone_to(day: Int, hours: Int, minutes: Int = 0) -> Season {
+  left_alone_until(season => season.station.now == clock.at(day, hours, minutes: minutes))
 }

@@ -84,4 +84,7 @@ pub fn Estimate.pass_minute(edit self, conditions: Conditions) {
   @margin += step.abs() * drift_margin
 }
 
+// An estimate is always written with this sign, so that nobody takes it for a reading.
+pub fn Estimate.text(self) -> Text { "≈{percent_text(@percent)}" }
+
 pub fn percent_text(percent: F64) -> Text { "{percent.to_fixed(1)}%" }

@@ -3,6 +3,7 @@ import ../console
 import ../rules/yard { Bed }
 import ./beds { BedFrame, Layer, Sheet, half_depth }
 import ./figures { Figure }
+import ./lot_tag { LotTag }
 import ./scenery { Ground, Patterns, ShadeNet, Store, Trees, map_height, map_width, scale }
 import ./sky { Weather }
 
@@ -25,6 +26,9 @@ pub view YardMap() {
     for worker in console.station.crew.workers key worker.hand { <Figure worker={worker}/> }
     <Trees minute={console.station.now} cloud={console.station.cloud()}/>
     <Weather/>
+    for lot in @lots key lot.tag.index() {
+      if lot.plot() is some(plot) { <LotTag lot={lot} plot={plot}/> }
+    }
     for i, step in console.cover_plan key step.trip.bed { <Rank bed={step.trip.bed} rank={i + 1}/> }
   </svg>
 }

@@ -1,0 +1,133 @@
+// One lot's record, with what can be done to it.
+import icons { Icon }
+import ../console
+import ../rules/clock
+import ../rules/history
+import ../rules/lot { Lot }
+import ../rules/moisture { percent_text }
+import ../rules/trials { Tag }
+import ../rules/yard { Plot }
+import ./send_menu { SendMenu }
+
+pub view LotPanel(tag: Tag) {
+  live record = console.station.register.lot(tag)
+  live protocol = tag.protocol()
+
+  <section class="panel card-stack" id="lot" tabindex="-1" aria-label="The record of {tag.label()}">
+    <header>
+      <h2>"{tag.label()} · {tag.treatment()}"</h2>
+      <button class="ghost icon small" aria-label="Close the record" on.click={console.deselect()}>
+        <Icon name={icons.x}/>
+      </button>
+    </header>
+    <small>
+      "{@protocol.process.label} {@protocol.variety}, compared with "
+      <button class="link" aria-label="Open its partner" on.click={console.select(tag.partner())}>
+        {tag.partner().label()}
+      </button>
+      " in “{tag.trial.title}”."
+    </small>
+    match @record.stage {
+      :unpicked => <p>"It's due from the field on {clock.date_text(tag.trial.arrives)}."</p>
+      :in_sacks => <p>"It's in sacks by the store, waiting to be spread."</p>
+      :drying(spread) => {
+        <Moisture record={@record}/>
+        <Care record={@record} plot={spread.plot}/>
+        <Clearance record={@record}/>
+        <History record={@record}/>
+      }
+      :stored(_, _) => {
+        <Moisture record={@record}/>
+        <History record={@record}/>
+      }
+    }
+  </section>
+}
+
+view Moisture(record: Lot) {
+  live estimate = console.station.estimate(record.tag)
+
+  <dl>
+    <div id="measured">
+      <dt>"Last measured"</dt>
+      if record.readings.last() is some(reading) {
+        <dd class="figure">{percent_text(reading.percent())}</dd>
+        <dd><small>{clock.date_text(reading.minute)}</small></dd>
+      } else {
+        <dd class="figure">"Not yet"</dd>
+      }
+    </div>
+    <div id="estimated">
+      <dt>"Estimated"</dt>
+      <dd class="figure"><i>{@estimate.text()}</i></dd>
+      <dd><small>"give or take {@estimate.margin.to_fixed(1)}"</small></dd>
+    </div>
+  </dl>
+}
+
+view Care(record: Lot, plot: Plot) {
+  live (tag, bed) = (record.tag, plot.bed)
+  live wait = record.minutes_to_turning()
+
+  <p id="turning-due">
+    if @wait > 0 {
+      "Its next turning is in {clock.span_text(@wait)} of work."
+    } else if @wait == 0 {
+      "Its turning is due now."
+    } else {
+      <span class="warning">"Its turning is {clock.span_text(-@wait)} overdue."</span>
+    }
+  </p>
+  <div class="row">
+    <SendMenu job={:turn(@tag)} text="Turn" description="Turn {@tag.label()}"/>
+    <SendMenu job={:measure(@tag)} text="Measure" description="Measure {@tag.label()}"/>
+    if console.station.covered.has(@bed) {
+      <SendMenu
+        job={:uncover(@bed)}
+        text="Uncover bed {@bed.label}"
+        description="Uncover bed {@bed.label}"
+      />
+    } else {
+      <SendMenu
+        job={:cover(@bed)}
+        text="Cover bed {@bed.label}"
+        description="Cover bed {@bed.label}"
+      />
+    }
+  </div>
+}
+
+view Clearance(record: Lot) {
+  live is_too_dry = record.readings.last() is some(it) and it.tenths < lot.driest_tenths
+
+  <div class="clearance" class.ready={record.can_be_cleared()}>
+    <p>
+      <strong id="good-readings">"{record.good_readings()} of 2 readings"</strong>
+      <small>
+        if @is_too_dry {
+          "Too dry. It regains moisture under a sheet."
+        } else {
+          "in 10–12%. Estimates never count."
+        }
+      </small>
+    </p>
+    <button
+      class="small"
+      class.primary={record.can_be_cleared()}
+      disabled={not record.can_be_cleared()}
+      on.click={console.give(:clear(record.tag))}
+    >
+      "Clear for storage"
+    </button>
+  </div>
+}
+
+view History(record: Lot) {
+  <ol class="history" aria-label="Everything on its record" tabindex="0">
+    for i, line in history.lines(record) key i {
+      <li data-kind={line.kind.name}>
+        <span>{line.text}</span> " " <small>{clock.date_text(line.minute)}</small>
+      </li>
+    }
+  </ol>
+}

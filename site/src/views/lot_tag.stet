@@ -1,0 +1,47 @@
+// The label that stands over a lot on the map. Pressing it, or the coffee, opens the lot's record.
+import ../console
+import ../rules/lot { Lot }
+import ../rules/yard { Plot }
+import ./beds { half_depth, section_width }
+import ./scenery { scale }
+
+pub view LotTag(lot: Lot, plot: Plot) {
+  live half_width = plot.size * section_width / 2
+  live estimate = console.station.estimate(lot.tag)
+  live turning_due = min(1.0, F64(lot.minutes_unturned) / F64(lot.tag.protocol().turn_every))
+
+  <g
+    class="lot-tag"
+    class.selected={console.selected == lot.tag}
+    class.ready={lot.can_be_cleared()}
+    data-lot={lot.tag.label()}
+    transform="translate({plot.west() * scale + @half_width} {plot.bed.y * scale - half_depth})"
+    role="button"
+    tabindex="0"
+    aria-label="{lot.tag.label()} on {plot.label()}"
+    on.click={console.select(lot.tag)}
+    on.keydown.enter.prevent={console.select(lot.tag)}
+    on.keydown.space.prevent={console.select(lot.tag)}
+  >
+    <rect class="outline" x={-@half_width} width={2 * @half_width} height={2 * half_depth} rx="4"/>
+    <path
+      class="card"
+      d="M-22 -54h44q6 0 6 6v34q0 6 -6 6h-16l-6 8l-6 -8h-16q-6 0 -6 -6v-34q0 -6 6 -6z"
+    />
+    <text class="name" y="-37">{lot.tag.label()}</text>
+    <text class="estimate" y="-20">"≈{@estimate.percent.to_fixed(0)}%"</text>
+    <path class="track" d="M-20 -13h40"/>
+    <path
+      class="turning"
+      class.due={@turning_due == 1.0}
+      d="M-20 -13h{(40.0 * @turning_due).round()}"
+    />
+    if not lot.wet_minutes.is_empty() {
+      <path class="drop" d="M-22 -68q-7 9 -7 13a7 7 0 0 0 14 0q0 -4 -7 -13z"/>
+    }
+    if not lot.missed_turns.is_empty() {
+      <circle class="missed" cx="21" cy="-58" r="9"/>
+      <text class="missed-count" x="21" y="-54">"{lot.missed_turns.size}"</text>
+    }
+  </g>
+}

@@ -2,8 +2,10 @@
 import widgets/dialog
 import widgets/toasts
 import ./console
+import ./spreading
 import ./views/cover_card { CoverCard }
 import ./views/crew_cards { CrewCards }
+import ./views/harvest_card { HarvestCard }
 import ./views/lot_panel { LotPanel }
 import ./views/sky { Sky }
 import ./views/top_bar { TopBar }
@@ -20,6 +22,9 @@ view Page() {
       <div class="desk">
         if console.selected is some(tag) { <LotPanel tag={tag}/> }
         if console.has_clouds { <CoverCard/> }
+        if spreading.tag is some(tag) and spreading.size is some(size) {
+          <HarvestCard tag={tag} size={size}/>
+        }
       </div>
     </div>
     if console.is_behind { <OtherTab/> }

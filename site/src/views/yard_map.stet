@@ -1,8 +1,10 @@
 // The yard, seen from above.
 import ../console
 import ../rules/yard { Bed }
+import ../spreading
 import ./beds { BedFrame, Layer, Sheet, half_depth }
 import ./figures { Figure }
+import ./free_sections { FreeSections }
 import ./lot_tag { LotTag }
 import ./scenery { Ground, Patterns, ShadeNet, Store, Trees, map_height, map_width, scale }
 import ./sky { Weather }
@@ -23,6 +25,7 @@ pub view YardMap() {
     }
     for bed in Bed.all { <Sheet bed={bed}/> }
     <ShadeNet/>
+    if spreading.tag is some(tag) { <FreeSections label={tag.label()}/> }
     for worker in console.station.crew.workers key worker.hand { <Figure worker={worker}/> }
     <Trees minute={console.station.now} cloud={console.station.cloud()}/>
     <Weather/>

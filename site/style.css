@@ -54,3 +54,7 @@ html, body { background: var(--paper) }
 .card-stack :is(h2, h3, p) { margin: 0 }
 .card-stack h2 { display: flex; align-items: center; gap: 0.4em; font-size: 1.25rem }
 .card-stack small:not(.success, .warning, .danger) { color: var(--muted-foreground) }
+
+/* In charts, a trial's two lots are told apart by these. */
+[data-arm="control"] { --arm: light-dark(#a4401f, #f29a72) }
+[data-arm="treatment"] { --arm: light-dark(#17695c, #62cdb9) }

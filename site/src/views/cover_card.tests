@@ -26,7 +26,7 @@ test "the beds are listed by harm and distance, with when each would be covered"
 
 test "giving the order starts the clock slowly, and covers every bed when it said" {
   tab = open_tab("/")
-  tab.double_click("Cover in this order")
+  tab.click("Cover in this order")
   wait(1900ms)
   expect time(tab) == "13:24"
   run_to(tab, "13:40")
@@ -64,4 +64,10 @@ test "calling it off has the sheets taken off again" {
   tab.click("Call off the covering")
   run_to(tab, "13:40")
   expect tab.count(css(".sheet.on")) == 0 and tab.is_visible("Cover in this order")
+}
+
+test "a double click on the order doesn't call it off" {
+  tab = open_tab("/")
+  tab.double_click("Cover in this order")
+  expect tab.is_visible("Call off the covering")
 }

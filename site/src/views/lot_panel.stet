@@ -7,6 +7,7 @@ import ../rules/lot { Lot }
 import ../rules/moisture { percent_text }
 import ../rules/trials { Tag }
 import ../rules/yard { Plot }
+import ./chart { Chart, Legend }
 import ./send_menu { SendMenu }
 
 pub view LotPanel(tag: Tag) {
@@ -63,6 +64,13 @@ view Moisture(record: Lot) {
       <dd><small>"give or take {@estimate.margin.to_fixed(1)}"</small></dd>
     </div>
   </dl>
+  <Chart tags={[record.tag]}/>
+  <Legend/>
+  if console.station.is_over() {
+    <small>
+      "The solid line is what the moisture really was, which nobody could see at the time."
+    </small>
+  }
 }
 
 view Care(record: Lot, plot: Plot) {

@@ -50,8 +50,10 @@ html, body { background: var(--paper) }
 
 [role="menuitem"] small { margin-inline-start: auto; padding-inline-start: 1.2em; color: var(--muted-foreground) }
 
-.card-stack { display: grid; grid-template-columns: minmax(0, 1fr); gap: 10px }
+.card-stack { display: grid; grid-template-columns: minmax(0, 1fr); align-content: start; gap: 10px }
 .card-stack :is(h2, h3, p) { margin: 0 }
+.card-stack[tabindex] { outline: none; scroll-margin-top: 70px }
+.card-stack > header { display: flex; align-items: center; justify-content: space-between; gap: 6px }
 .card-stack h2 { display: flex; align-items: center; gap: 0.4em; font-size: 1.25rem }
 .card-stack small:not(.success, .warning, .danger) { color: var(--muted-foreground) }
 

@@ -9,6 +9,8 @@ import ./views/harvest_card { HarvestCard }
 import ./views/lot_panel { LotPanel }
 import ./views/sky { Sky }
 import ./views/top_bar { TopBar }
+import ./views/trial_list { TrialList }
+import ./views/trial_panel { TrialPanel }
 import ./views/yard_map { YardMap }
 
 view Page() {
@@ -20,11 +22,13 @@ view Page() {
         <CrewCards/>
       </div>
       <div class="desk">
-        if console.selected is some(tag) { <LotPanel tag={tag}/> }
+        if console.selected is some(:lot(tag)) { <LotPanel tag={tag}/> }
+        if console.selected is some(:trial(trial)) { <TrialPanel trial={trial}/> }
         if console.has_clouds { <CoverCard/> }
         if spreading.tag is some(tag) and spreading.size is some(size) {
           <HarvestCard tag={tag} size={size}/>
         }
+        <TrialList/>
       </div>
     </div>
     if console.is_behind { <OtherTab/> }

@@ -4,13 +4,15 @@ import widgets/toasts
 import ./rules/clock
 import ./rules/season { Order, Saved, Season }
 import ./rules/station { season_ends }
-import ./rules/trials { Tag }
+import ./rules/trials { Tag, Trial }
 
 pub table Speed | label: Str | minutes_a_second: F64 {
   slow          | "Slow"     | 2.0
   steady        | "Steady"   | 8.0
   fast          | "Fast"     | 30.0
 }
+
+pub type Subject = lot(Tag) | trial(Trial)
 
 const night_minutes_a_second = 300.0
 
@@ -21,8 +23,8 @@ var season = saved_season(@slot.value) else fresh_season()
 // Another tab has played on since this one loaded the season.
 pub var is_behind = false
 
-// The lot whose record is open.
-pub var selected: Tag? = none
+// What's open at the top of the desk.
+pub var selected: Subject? = none
 
 pub var is_running = false
 pub var speed = Speed.steady
@@ -70,9 +72,9 @@ pub fn start_new_season() {
   pause()
 }
 
-pub fn select(tag: Tag) {
-  @selected = tag
-  Window.focus("lot")
+pub fn select(subject: Subject) {
+  @selected = subject
+  Window.focus(if subject is :lot(_) { "lot" } else { "trial" })
 }
 
 pub fn deselect() { @selected = none }
@@ -111,7 +113,7 @@ fn advance(minutes: Int) {
   events = @season.advance(minutes)
   if @station.is_over() or events.any(event => event.needs_attention()) {
     // An open record would push the news down the desk, unless the news is about that lot.
-    @selected = if events.last() is some(:ready(tag)) { tag } else { none }
+    @selected = if events.last() is some(:ready(tag)) { Subject.lot(tag) } else { none }
     return pause()
   }
 

@@ -15,14 +15,14 @@ pub table Verdict | label: Str {
 }
 
 // The gap between the two lots that makes a comparison doubtful, and the gap that spoils it.
-pub table Aspect | label: Str        | doubtful_at: Int | spoiled_at: Int {
-  rain           | "Rain"            | 1                | 10
-  turning        | "Missed turnings" | 2                | 4
-  depth          | "Layer depth"     | 1                | 1
-  net            | "Shade net"       | 1                | 1
-  trees          | "Tree shade"      | 6 * clock.hour   | 15 * clock.hour
-  sheets         | "Under a sheet"   | 2 * clock.hour   | 5 * clock.hour
-  start          | "Spread"          | 1 * clock.hour   | 4 * clock.hour
+pub table Aspect | label: Str        | fault: Str          | doubtful_at: Int | spoiled_at: Int {
+  rain           | "Rain"            | "uneven wetting"    | 1                | 10
+  turning        | "Missed turnings" | "uneven turning"    | 2                | 4
+  depth          | "Layer depth"     | "the wrong depth"   | 1                | 1
+  net            | "Shade net"       | "the wrong bed"     | 1                | 1
+  trees          | "Tree shade"      | "uneven tree shade" | 6 * clock.hour   | 15 * clock.hour
+  sheets         | "Under a sheet"   | "uneven covering"   | 2 * clock.hour   | 5 * clock.hour
+  start          | "Spread"          | "a late start"      | 1 * clock.hour   | 4 * clock.hour
 }
 
 // `control` and `treatment` say in words what each lot got.
@@ -41,6 +41,16 @@ pub fn Comparison.verdict(self) -> Verdict {
 
   if @checks.any(check => check.verdict() == :spoiled) { return :spoiled }
   if @checks.any(check => check.verdict() == :doubtful) { :doubtful } else { :sound }
+}
+
+// Names the faults that decided the verdict.
+pub fn Comparison.summary(self) -> Text {
+  faults = @checks.filter(check => check.verdict() == @verdict()).map(check => check.aspect.fault)
+  match @verdict() {
+    :sound => "Handled evenly"
+    :doubtful => "Weakened by {faults.join(" and ")}"
+    :spoiled => "Confounded by {faults.join(" and ")}"
+  }
 }
 
 // There's nothing to compare until both lots have been spread.

@@ -63,6 +63,8 @@ test "lost sun and a late start count, and the worst check decides" {
   late = spread(:variety, :treatment, at: 60)
   expect faults(shaded, late) == ["trees doubtful", "sheets spoiled", "start doubtful"]
   expect compare(shaded, late)?.verdict() == Verdict.spoiled
+  expect compare(shaded, late)?.summary() == "Confounded by uneven covering"
+  expect compare(control, late)?.summary() == "Weakened by a late start"
   expect compare(control, late)?.verdict() == Verdict.doubtful
 }
 

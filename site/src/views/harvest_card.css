@@ -1,6 +1,6 @@
 section { border-top: 4px solid var(--primary) }
 h2 :global(svg) { color: var(--primary-text) }
-header { display: flex; flex-wrap: wrap; align-items: center; justify-content: space-between; gap: 6px }
+header { flex-wrap: wrap }
 .segmented { flex-wrap: wrap }
 
 .field { display: grid; grid-template-columns: 3.4em minmax(0, 1fr); align-items: center }

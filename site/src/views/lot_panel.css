@@ -1,5 +1,5 @@
-section { gap: 8px; outline: none; scroll-margin-top: 70px }
-header { display: flex; align-items: center; justify-content: space-between; margin-bottom: -6px }
+section { gap: 8px }
+header { margin-bottom: -6px }
 .link { font-size: inherit }
 .row { --gap: 6px }
 

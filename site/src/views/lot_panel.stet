@@ -23,10 +23,18 @@ pub view LotPanel(tag: Tag) {
     </header>
     <small>
       "{@protocol.process.label} {@protocol.variety}, compared with "
-      <button class="link" aria-label="Open its partner" on.click={console.select(tag.partner())}>
+      <button
+        class="link"
+        aria-label="Open its partner"
+        on.click={console.select(:lot(tag.partner()))}
+      >
         {tag.partner().label()}
       </button>
-      " in “{tag.trial.title}”."
+      " in "
+      <button class="link" aria-label="Open its trial" on.click={console.select(:trial(tag.trial))}>
+        {tag.trial.title}
+      </button>
+      "."
     </small>
     match @record.stage {
       :unpicked => <p>"It's due from the field on {clock.date_text(tag.trial.arrives)}."</p>

@@ -1,0 +1,86 @@
+// One trial: how its two lots have dried, and each way in which their handling is compared.
+import fields
+import icons { Icon }
+import extra/data_table
+import ../console
+import ../rules/clock
+import ../rules/comparison { Comparison, Verdict }
+import ../rules/lot { Lot }
+import ../rules/trials { Trial }
+import ./chart { Chart, Legend }
+import ./trial_list { TrialBadge, standing, tone }
+
+pub view TrialPanel(trial: Trial) {
+  <section class="panel card-stack" id="trial" tabindex="-1" aria-label="The trial {trial.title}">
+    <header>
+      <h2>{trial.title}</h2>
+      <button class="ghost icon small" aria-label="Close the trial" on.click={console.deselect()}>
+        <Icon name={icons.x}/>
+      </button>
+    </header>
+    <Outcome trial={trial}/>
+    if console.station.comparison(trial) is some(comparison) {
+      <Legend/>
+      <Checks comparison={comparison}/>
+      <small>
+        "Tree shade and sheets are counted in working time, while both lots are on the beds."
+      </small>
+    }
+  </section>
+}
+
+// The verdict, each lot's drying time, and the chart of both.
+pub view Outcome(trial: Trial) {
+  <p class="standing"><TrialBadge trial={trial}/> " " {standing(trial)}</p>
+  <ul class="arms">
+    for tag in trial.tags() key tag.index() {
+      <li data-arm={tag.arm.name}>
+        <button class="link" on.click={console.select(:lot(tag))}>{tag.label()}</button>
+        " {tag.treatment()} "
+        <strong>{result_text(console.station.register.lot(tag))}</strong>
+      </li>
+    }
+  </ul>
+  <Chart tags={trial.tags()}/>
+}
+
+fn result_text(record: Lot) -> Text {
+  if comparison.drying_time(record) is some(minutes) { return "dry in {clock.span_text(minutes)}" }
+  if record.spread() is none { "not spread" } else { "not yet dry" }
+}
+
+data CheckRow { aspect: Text, control: Text, treatment: Text, verdict: Verdict }
+CheckRow is fields.Fields
+
+view Checks(comparison: Comparison) {
+  live tags = comparison.trial.tags()
+  live rows = comparison.checks.map(check => CheckRow {
+    aspect: check.aspect.label,
+    control: check.control,
+    treatment: check.treatment,
+    verdict: check.verdict(),
+  })
+
+  live columns = [
+    data_table.column("aspect", "Handling", sortable: false),
+    data_table.column("control", @tags[0].label(), sortable: false),
+    data_table.column("treatment", @tags[1].label(), sortable: false),
+  ]
+  live table = data_table.table(@rows, row => row.aspect, @columns, is_paged: false)
+
+  <data_table.Table
+    table={@table}
+    label="How the two lots were handled"
+    cards={false}
+    class="checks"
+  >
+    view cell(row, field) {
+      if field == "aspect" {
+        <span class="status {tone(row.verdict)}">{row.aspect}</span>
+        if row.verdict != :sound { <span class="sr-only">" ({row.verdict.name})"</span> }
+      } else {
+        {@table.cell_text(row, field)}
+      }
+    }
+  </data_table.Table>
+}

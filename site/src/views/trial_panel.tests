@@ -1,0 +1,63 @@
+import test_tabs { BrowserTab, css }
+import ../helpers { left_alone_to, left_alone_until, lot, open_season, play_until }
+import ../rules/clock
+import ../rules/season { Season }
+import ../rules/yard { Plot }
+
+with test_tabs
+
+fn standings(tab: BrowserTab) -> List<Text> { tab.texts(css("#standings li")) }
+
+test "at first every trial that's under way is sound" {
+  tab = open_season(Season(1))
+  expect standings(tab)[3..5]
+    == ["Two varieties Handled evenly Sound", "Washed or honey Harvest due Day 3, 15:45"]
+  tab.click("Open Washed or honey")
+  expect tab.texts(css("#trial .arms li")) == ["L09 Washed not spread", "L10 Honey not spread"]
+  expect tab.count(css("#trial .chart")) == 0
+}
+
+test "a shower that's ignored spoils the trials whose lots were covered at different times" {
+  season = left_alone_to(3, 15)
+  wet = season.station.register.lots[..8].map(record => record.wet_minutes.size)
+  expect wet == [11, 11, 13, 24, 11, 22, 22, 11]
+
+  // The first two lots share a bed, so they were wetted alike.
+  tab = open_season(season)
+  expect standings(tab)[..2] == [
+    "Turning of cherry Handled evenly Sound",
+    "Depth of parchment Confounded by uneven wetting Spoiled",
+  ]
+  expect tab.texts(css("#standings .badge")) == ["Sound", "Spoiled", "Spoiled", "Spoiled"]
+
+  tab.click("Open Depth of parchment")
+  expect tab.texts(css("#trial td"))[..12] == [
+    "Rain (spoiled)", "13 min", "24 min", "Missed turnings", "0", "0",
+    "Layer depth", "2 cm", "6 cm", "Shade net", "No", "No",
+  ]
+  expect tab.count(css("#trial .wetting")) == 2 and tab.count(css(".lot-tag.selected")) == 2
+}
+
+test "tree shade and sheets count against a lot only while its partner is out too" {
+  var season = left_alone_to(4, 7)
+  expect season.give(:spread(lot(9), Plot { bed: :a, first: 0, size: 2 }))
+  play_until(edit season, it => it.station.now == clock.at(4, 22))
+  expect season.give(:spread(lot(10), Plot { bed: :c, first: 2, size: 2 }))
+  tab = open_season(season)
+  tab.click("Open Washed or honey")
+  expect tab.texts(css("#trial td"))[12..] == [
+    "Tree shade", "None", "None", "Under a sheet", "None", "None",
+    "Spread (spoiled)", "Day 4, 07:00", "Day 4, 22:00",
+  ]
+}
+
+test "a trial shows each lot's drying time once it has been measured dry" {
+  season = left_alone_until(it => it.station.register.lot(lot(3)).good_readings() == 1)
+
+  // L03 was spread at 10:00 on day 1, so this is about 94 hours later.
+  expect clock.at(5, 7) < season.station.now < clock.at(5, 8, minutes: 30)
+  tab = open_season(season)
+  tab.click("Open Depth of parchment")
+  expect tab.texts(css("#trial .arms li"))
+    == ["L03 2 cm deep dry in 3.9 days", "L04 6 cm deep not yet dry"]
+}

@@ -6,7 +6,7 @@
   --font-heading: "Iowan Old Style", "Palatino Linotype", Palatino, Georgia, "Liberation Serif", serif;
   --font-size: 14px;
   --radius: 10px;
-  --paper: light-dark(#f6f0e4, #171411);
+  --paper: light-dark(#f6f0e4, #0d0b09);
   --water: light-dark(#1f6db3, #7dbcf2);
 }
 
@@ -22,18 +22,31 @@ html, body { background: var(--paper) }
 
 .workspace {
   display: grid;
-  grid-template-columns: minmax(0, 1fr) 370px;
+  grid-template: "outdoors desk" auto "records desk" 1fr / minmax(0, 1fr) 370px;
   gap: 14px;
   align-items: start;
 }
 
 .outdoors, .desk { display: grid; grid-template-columns: minmax(0, 1fr); gap: 10px }
 
+.outdoors { grid-area: outdoors }
+
+/* The desk stays in view, so that a record which is opened from far down the page can be seen. */
+.desk {
+  position: sticky;
+  top: 68px;
+  grid-area: desk;
+  max-height: calc(100dvh - 78px);
+  overflow-y: auto;
+  scrollbar-width: thin;
+}
+
 .scene { overflow: hidden; border-radius: var(--radius); box-shadow: 0 1px 4px #0003 }
 
 @media (max-width: 980px) {
   .console { padding-inline: 10px }
-  .workspace { grid-template-columns: minmax(0, 1fr) }
+  .workspace { grid-template: "outdoors" "desk" "records" / minmax(0, 1fr) }
+  .desk { position: static; max-height: none }
 }
 
 /* Each worker wears one color, on the map and wherever they're named. */
@@ -45,7 +58,7 @@ html, body { background: var(--paper) }
   padding: 12px 14px;
   border: 1px solid var(--border);
   border-radius: var(--radius);
-  background: var(--card);
+  background: var(--background);
 }
 
 [role="menuitem"] small { margin-inline-start: auto; padding-inline-start: 1.2em; color: var(--muted-foreground) }

@@ -7,6 +7,7 @@ import ./views/cover_card { CoverCard }
 import ./views/crew_cards { CrewCards }
 import ./views/harvest_card { HarvestCard }
 import ./views/lot_panel { LotPanel }
+import ./views/records { Records }
 import ./views/sky { Sky }
 import ./views/top_bar { TopBar }
 import ./views/trial_list { TrialList }
@@ -30,6 +31,7 @@ view Page() {
         }
         <TrialList/>
       </div>
+      <Records/>
     </div>
     if console.is_behind { <OtherTab/> }
     <dialog.ConfirmDialog/>

@@ -8,7 +8,7 @@ text { fill: var(--muted-foreground); font-size: 10px }
 .margin { fill: var(--arm); opacity: 0.18 }
 .estimate { fill: none; stroke: var(--arm); stroke-width: 1.5; stroke-dasharray: 3 2 }
 .truth { fill: none; stroke: var(--foreground) }
-.reading { fill: var(--arm); stroke: var(--card) }
+.reading { fill: var(--arm); stroke: var(--background) }
 .wetting { fill: var(--water) }
 .missed { stroke: var(--arm); stroke-width: 1.5; stroke-linecap: round }
 

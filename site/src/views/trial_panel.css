@@ -5,4 +5,4 @@
 .arms .link { color: var(--arm) }
 
 .checks :global(:is(td, th)) { height: auto; padding: 4px 6px; font-size: 0.82rem }
-.checks { --background: var(--card); margin-inline: 0; padding-inline: 0 }
+.checks { margin-inline: 0; padding-inline: 0 }

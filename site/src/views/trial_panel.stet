@@ -66,7 +66,7 @@ view Checks(comparison: Comparison) {
     data_table.column("control", @tags[0].label(), sortable: false),
     data_table.column("treatment", @tags[1].label(), sortable: false),
   ]
-  live table = data_table.table(@rows, row => row.aspect, @columns, is_paged: false)
+  live table = data_table.table(@rows, row => row.aspect, @columns)
 
   <data_table.Table
     table={@table}

@@ -1,0 +1,2 @@
+.wet { color: var(--water) }
+.ghost { margin-top: 8px }

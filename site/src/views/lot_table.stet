@@ -1,0 +1,108 @@
+// Every lot that has been harvested, in a table that can be sorted and downloaded.
+import browser
+import csv
+import fields
+import icons { Icon }
+import extra/data_table { column }
+import ../console
+import ../rules/clock
+import ../rules/history
+import ../rules/lot { Lot }
+import ../rules/moisture { percent_text }
+import ../rules/trials { Tag }
+
+data Row {
+  tag: Tag,
+  lot: Text,
+  treatment: Text,
+  place: Text,
+  estimate: F64?,
+  measured: F64?,
+  wet_minutes: Int,
+  missed_turns: Int,
+  status: Text,
+}
+
+Row is fields.Fields
+
+const columns: List<data_table.Column> = [
+  column("lot", "Lot"),
+  column("treatment", "Treatment"),
+  column("place", "Bed"),
+  column("estimate", "Estimated"),
+  column("measured", "Measured"),
+  column("wet_minutes", "Rain"),
+  column("missed_turns", "Missed turns"),
+  column("status", "Status"),
+]
+
+fn row_for(record: Lot) -> Row {
+  estimate = console.station.estimate(record.tag).percent
+  Row {
+    tag: record.tag,
+    lot: record.tag.label(),
+    treatment: record.tag.treatment(),
+    place: record.plot()?.label() else "",
+    estimate: if record.stage is :drying(_) { (estimate * 10.0).round() / 10.0 } else { none },
+    measured: record.readings.last()?.percent(),
+    wet_minutes: record.wet_minutes.size,
+    missed_turns: record.missed_turns.size,
+    status: status_of(record),
+  }
+}
+
+fn status_of(record: Lot) -> Text {
+  match record.stage {
+    :unpicked | :in_sacks => "In sacks"
+    :stored(_, _) => "Stored"
+    :drying(_) => ["Drying", "1 reading in range", "Ready to clear"][record.good_readings()]
+  }
+}
+
+pub view LotTable() {
+  live rows = console.station.register.lots.filter(it => it.stage is not :unpicked).map(row_for)
+  live table = data_table.table(@rows, row => row.lot, columns)
+
+  <data_table.Table table={@table} label="Lots" id="lots">
+    view cell(row, field) {
+      match field {
+        "lot" => <button
+          class="link"
+          aria-label="Open {row.lot}"
+          on.click={console.select(:lot(row.tag))}
+        >
+          {row.lot}
+        </button>
+        "estimate" => if row.estimate is some(percent) { <i>"≈{percent_text(percent)}"</i> }
+        "measured" => if row.measured is some(percent) { <strong>{percent_text(percent)}</strong> }
+        "wet_minutes" => if row.wet_minutes > 0 {
+          <span class="wet">{clock.span_text(row.wet_minutes)}</span>
+        } else {
+          "None"
+        }
+        "missed_turns" => <span class.warning={row.missed_turns > 0}>"{row.missed_turns}"</span>
+        else => "{@table.cell_text(row, field)}"
+      }
+    }
+  </data_table.Table>
+  <button class="ghost" on.click={Files.download(File([records_csv()], "lot-records.csv"))}>
+    <Icon name={icons.download}/>
+    "Download the records"
+  </button>
+}
+
+// Each line of each lot's record, from the earliest. Estimates aren't part of the record.
+fn records_csv() -> Text {
+  var sheet = csv.Writer.for_people(',')
+  sheet.write_row(["Lot", "Trial", "Treatment", "Day", "Time", "Entry"])
+  for record in console.station.register.lots {
+    tag = record.tag
+    for line in history.lines(record).reversed() {
+      (day, time) = ("{clock.day_of(line.minute)}", clock.time_text(line.minute))
+      sheet.write_row([tag.label(), tag.trial.title, tag.treatment(), day, time, line.text])
+    }
+  }
+
+  // Without this mark, Excel doesn't read the file as UTF-8.
+  "\u{feff}{sheet.take_text()}"
+}

@@ -1,0 +1,59 @@
+import test_tabs { BrowserTab, css }
+import ../helpers { left_alone_to, open_season }
+
+with test_tabs
+
+fn column(tab: BrowserTab, number: Int) -> List<Text> {
+  cells = tab.texts(css("#lots td"))
+  List.filled_by(cells.size / 8, row => cells[8 * row + number - 1])
+}
+
+test "there's a curve for each lot that has been spread" {
+  tab = open_season(left_alone_to(3, 16))
+  expect tab.texts(css(".curves h3")).size == 5
+  expect tab.count(css(".curves polyline.estimate")) == 8
+}
+
+test "the table has each harvested lot, and sorts by rain as a number" {
+  season = left_alone_to(3, 16)
+  tab = open_season(season)
+  tab.click("Lots")
+  expect column(tab, 3) == ["D1–2", "D3–4", "B1–3", "F1", "E1–2", "G3–4", "C1–2", "E3–4", "", ""]
+  expect column(tab, 4)[3] == season.station.batches[3].estimate.text()
+  expect column(tab, 5)[3] == "{F64(season.station.register.lots[3].readings[0].tenths) / 10.0}%"
+  expect column(tab, 8)[7..] == ["Drying", "In sacks", "In sacks"]
+
+  tab.click("Rain")
+  expect column(tab, 1) == ["L09", "L10", "L01", "L02", "L05", "L08", "L03", "L06", "L07", "L04"]
+  expect column(tab, 6).last() == "24 min"
+  tab.click("Open L04")
+  expect tab.texts(css("#lot h2")) == ["L04 · 6 cm deep"]
+}
+
+test "the download has every line of every record, and no estimate" {
+  tab = open_season(left_alone_to(3, 16))
+  tab.click("Lots")
+  tab.click("Download the records")
+  lines = tab.downloads()[0].text().lines()
+  expect lines[0].ends_with("Lot,Trial,Treatment,Day,Time,Entry")
+
+  // Eight lots have been spread and wetted, and the first four have been measured.
+  expect lines.size == 1 + 8 + 8 + 4
+  expect lines.filter(line => line.starts_with("L07")) == [
+    "L07,Two varieties,Variety 74110,2,14:00,Spread 3 cm deep on C1–2",
+    "L07,Two varieties,Variety 74110,3,13:44,Rained on for 22 min",
+  ]
+}
+
+test "the logbook starts with the latest entry, and can be searched" {
+  tab = open_season(left_alone_to(3, 16))
+  tab.click("Logbook")
+  expect tab.texts(css("#logbook td"))[..2]
+    == ["Day 3, 15:45", "L09 and L10 came in from the field."]
+  tab.type(css("input[type=search]"), "L07")
+  expect tab.texts(css("#logbook td:last-child")) == [
+    "L07 was caught in the rain.",
+    "L07 was spread on C1–2.",
+    "L07 and L08 came in from the field.",
+  ]
+}

@@ -73,3 +73,5 @@ html, body { background: var(--paper) }
 /* In charts, a trial's two lots are told apart by these. */
 [data-arm="control"] { --arm: light-dark(#a4401f, #f29a72) }
 [data-arm="treatment"] { --arm: light-dark(#17695c, #62cdb9) }
+
+.toasts { --toasts-inset: auto auto 1rem 1rem }

@@ -7,7 +7,9 @@ import ./views/cover_card { CoverCard }
 import ./views/crew_cards { CrewCards }
 import ./views/harvest_card { HarvestCard }
 import ./views/lot_panel { LotPanel }
+import ./views/ready_card { ReadyCard }
 import ./views/records { Records }
+import ./views/season_report { SeasonReport }
 import ./views/sky { Sky }
 import ./views/top_bar { TopBar }
 import ./views/trial_list { TrialList }
@@ -22,21 +24,28 @@ view Page() {
         <div class="scene"><Sky/><YardMap/></div>
         <CrewCards/>
       </div>
-      <div class="desk">
-        if console.selected is some(:lot(tag)) { <LotPanel tag={tag}/> }
-        if console.selected is some(:trial(trial)) { <TrialPanel trial={trial}/> }
-        if console.has_clouds { <CoverCard/> }
-        if spreading.tag is some(tag) and spreading.size is some(size) {
-          <HarvestCard tag={tag} size={size}/>
-        }
-        <TrialList/>
-      </div>
+      <Desk/>
       <Records/>
     </div>
     if console.is_behind { <OtherTab/> }
     <dialog.ConfirmDialog/>
     <toasts.ToastList/>
   </main>
+}
+
+// Whatever calls for a decision now, with the most pressing first.
+view Desk() {
+  <div class="desk" id="desk">
+    if console.selected is some(:lot(tag)) { <LotPanel tag={tag}/> }
+    if console.selected is some(:trial(trial)) { <TrialPanel trial={trial}/> }
+    if console.station.is_over() { <SeasonReport/> }
+    if console.has_clouds { <CoverCard/> }
+    if spreading.tag is some(tag) and spreading.size is some(size) {
+      <HarvestCard tag={tag} size={size}/>
+    }
+    <ReadyCard/>
+    <TrialList/>
+  </div>
 }
 
 view OtherTab() {

@@ -23,6 +23,7 @@ test "the clock waits to be started, runs at the chosen speed, and can be paused
 test "skipping ahead stops when a harvest comes in" {
   tab = open_tab("/")
   expect tab.count(css(".sack")) == 0
+  tab.click("Cover in this order")
   tab.click("Skip ahead")
   expect time(tab) == "Day 3 of 14, 15:45"
   expect tab.count(css(".sack")) == 2
@@ -52,4 +53,14 @@ test "the sky builds, rains and clears, and the night passes quickly" {
   expect becomes_true(10s, () => tab.texts(css("#weather")) == ["Resting until 07:00"])
   wait(5s)
   expect tab.texts(css("#day")) == ["Day 4 of 14"] and tab.texts(css("#weather")) == ["Clear sky"]
+}
+
+test "skipping over a shower with the beds open has to be confirmed, and the harm is announced" {
+  tab = open_tab("/")
+  tab.click("Skip ahead")
+  tab.click("Cancel")
+  expect time(tab) == "Day 3 of 14, 13:20"
+  tab.click("Skip ahead")
+  tab.click("Take the chance")
+  expect tab.is_visible("Caught in the rain: L01, L02, L03, L04, L05, L06, L07, L08")
 }

@@ -2,6 +2,7 @@
 import storage
 import widgets/toasts
 import ./rules/clock
+import ./rules/logbook { Event }
 import ./rules/season { Order, Saved, Season }
 import ./rules/station { season_ends }
 import ./rules/trials { Tag, Trial }
@@ -34,12 +35,15 @@ pub var minute_fraction = 1.0
 
 pub live station = @season.station
 
-pub live has_clouds = @station.sky() != :clear
+pub live has_clouds = @station.sky() != :clear and not @station.is_over()
 pub live cover_plan = if @has_clouds { @station.cover_plan() } else { [] }
 
+// There are clouds about, and coffee in the open that nobody has been told to cover.
+pub live is_exposed = @cover_plan.any(step => not @station.to_cover.has(step.trip.bed))
+
 // The nights are skipped through, and a race against the clouds is slowed down.
-pub live is_asleep = not clock.is_working_time(@station.now) and @station.crew.is_resting()
-pub live is_slowed = @has_clouds and not @station.risks(@station.to_cover).is_empty()
+live is_asleep = not clock.is_working_time(@station.now) and @station.crew.is_resting()
+live is_slowed = @has_clouds and not @station.risks(@station.to_cover).is_empty()
 
 live minutes_a_second = if @is_asleep {
   night_minutes_a_second
@@ -81,11 +85,11 @@ pub fn deselect() { @selected = none }
 
 // The views offer only orders that can be carried out, but the clock may have moved on since.
 pub fn give(order: Order) {
-  if @season.give(order) {
-    save()
-  } else {
-    toasts.show("That can't be done any more.", kind: :warning)
+  if not @season.give(order) {
+    return toasts.show("That can't be done any more.", kind: :warning)
   }
+
+  if @station.is_over() { stop_for(none) } else { save() }
 }
 
 pub fn cover_all() {
@@ -111,14 +115,20 @@ pub fn skip_ahead() { advance(season_ends) }
 
 fn advance(minutes: Int) {
   events = @season.advance(minutes)
+  for notice in logbook.harm_notices(events) { toasts.show(notice, kind: :warning) }
   if @station.is_over() or events.any(event => event.needs_attention()) {
-    // An open record would push the news down the desk, unless the news is about that lot.
-    @selected = if events.last() is some(:ready(tag)) { Subject.lot(tag) } else { none }
-    return pause()
+    return stop_for(events.last())
   }
 
   // Every event and every minute of cloud is saved at once, so that a reload can't undo a wetting.
   if not events.is_empty() or @has_clouds or @station.now % clock.hour == 0 { save() }
+}
+
+// An open record would push the news down the desk, so it's closed unless the news is about it.
+fn stop_for(news: Event?) {
+  @selected = if news is some(:ready(tag)) and not @is_exposed { Subject.lot(tag) } else { none }
+  Window.scroll("desk", 0, 0)
+  pause()
 }
 
 task run_clock {

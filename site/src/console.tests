@@ -17,6 +17,7 @@ test "a tab that has fallen behind has to catch up before it can play" {
   first = open_tab("/")
   first.click("Run")
   second = open_tab("/")
+  second.click("Cover in this order")
   second.click("Skip ahead")
   wait(5s)
   expect first.is_visible("This season has moved on in another tab")

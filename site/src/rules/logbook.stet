@@ -42,3 +42,23 @@ pub fn Event.sentence(self) -> Text {
     :stored(tag) => "{tag.label()} was cleared for storage."
   }
 }
+
+// A sentence for each kind of harm among these events, which names every lot that suffered it.
+pub fn harm_notices(events: [Event]) -> List<Text> {
+  wetted = events.filter_map(event => if event is :wetted(tag) { some(tag.label()) } else { none })
+  missed =
+    events.filter_map(event => if event is :missed_turning(tag) { some(tag.label()) } else { none })
+  var notices = List<Text>()
+  if not wetted.is_empty() { notices.push("Caught in the rain: {each_once(wetted)}") }
+  if not missed.is_empty() { notices.push("Missed a turning: {each_once(missed)}") }
+  notices
+}
+
+fn each_once(labels: [Text]) -> Text { Set.of(labels).keys().sorted().join(", ") }
+
+test "the harm of many events is summed up by lot" {
+  (first, second) = (Tag.from_index(0), Tag.from_index(1))
+  expect harm_notices([:rain, :stored(first)]).is_empty()
+  expect harm_notices([:wetted(second), :missed_turning(first), :wetted(first), :wetted(second)])
+    == ["Caught in the rain: L01, L02", "Missed a turning: L01"]
+}

@@ -1,5 +1,4 @@
 // The horizon above the map, and the light and the rain that fall on the map itself.
-import math
 import ../console
 import ../rules/clock
 import ../rules/sun
@@ -21,7 +20,11 @@ const clouds: List<(F64, F64, F64)> = [
 // This is 0 by day and 1 by night, with an hour or so of dusk between.
 fn darkness(minute: Int) -> F64 { ((sun.lean(minute).abs() - 0.85) * 4.0).clamp(0.0, 1.0) }
 
+// The arc is flattened, which keeps the sun above the hills for the whole working day.
+fn sun_height(lean: F64) -> F64 { (26.0 + 74.0 * lean * lean * lean * lean).round() }
+
 fn headline() -> Text {
+  if console.station.is_over() { return "The season is over" }
   match console.station.sky() {
     :building(forecast) => "Clouds building, {forecast.chance}% chance of rain"
     :raining => "Raining"
@@ -49,10 +52,7 @@ pub view Sky() {
         height="100%"
         opacity={(@lean.abs() * 2.5 - 1.6).clamp(0.0, 0.8)}
       />
-      <g
-        class="sun"
-        transform="translate({(550.0 - 500.0 * @lean).round()} {(100.0 - 74.0 * (@lean * math.pi / 2.0).cos()).round()})"
-      >
+      <g class="sun" transform="translate({(550.0 - 500.0 * @lean).round()} {sun_height(@lean)})">
         <circle r="25" opacity="0.35"/>
         <circle r="15"/>
       </g>

@@ -1,7 +1,7 @@
 // The title, the station's clock, and the controls that run it.
 import icons { Icon }
-import widgets/dialog
 import widgets/menus
+import ../confirmed
 import ../console { Speed }
 import ../rules/clock
 import ../rules/weather
@@ -42,28 +42,14 @@ pub view TopBar() {
           </button>
         }
       </div>
-      <button disabled={@is_over} on.click={console.skip_ahead()}>
+      <button disabled={@is_over} on.click={confirmed.skip_ahead()}>
         <Icon name={icons.skip_forward}/>
         "Skip ahead"
       </button>
       <menus.Menu class="icon" aria-label="More">
         view label() { <Icon name={icons.ellipsis}/> }
-        <menus.MenuItem on.click={ask_to_start_over()}>"New season…"</menus.MenuItem>
+        <menus.MenuItem on.click={confirmed.start_over()}>"New season…"</menus.MenuItem>
       </menus.Menu>
     </div>
   </header>
-}
-
-pub action ask_to_start_over() {
-  skip if running
-
-  console.pause()
-  is_sure = await dialog.confirm(
-    "Start a new season?",
-    detail: "The weather will be different, and this season's records will be discarded.",
-    accept: "Start over",
-    is_destructive: true,
-  )
-
-  if is_sure { console.start_new_season() }
 }

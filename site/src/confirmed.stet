@@ -1,0 +1,35 @@
+// The steps that the technician is asked about first.
+import widgets/dialog
+import ./console
+
+// Skipping over a shower can't be undone, so it's never done by one careless press.
+pub action skip_ahead() {
+  skip if running
+
+  if console.is_exposed {
+    console.pause()
+    is_sure = await dialog.confirm(
+      "Leave the beds open?",
+      detail: "If it rains, the crew will only start covering once the coffee is already getting wet.",
+      accept: "Take the chance",
+    )
+
+    if not is_sure { return }
+  }
+
+  console.skip_ahead()
+}
+
+pub action start_over() {
+  skip if running
+
+  console.pause()
+  is_sure = await dialog.confirm(
+    "Start a new season?",
+    detail: "The weather will be different, and this season's records will be discarded.",
+    accept: "Start over",
+    is_destructive: true,
+  )
+
+  if is_sure { console.start_new_season() }
+}

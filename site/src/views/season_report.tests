@@ -1,0 +1,43 @@
+import test_tabs { css }
+import ../helpers { left_alone_to, left_alone_until, lot, open_season }
+import ../rules/season { Season, play }
+
+with test_tabs
+
+test "a lot that's ready is listed with its two readings, until it's cleared" {
+  season = left_alone_until(it => it.station.register.lot(lot(3)).can_be_cleared())
+  expect season.station.register.lot(lot(3)).readings.map(it => it.tenths) == [160, 117, 113]
+  tab = open_season(season)
+  expect tab.texts(css("#ready p")) == ["L03 measured 11.7%, then 11.3%"]
+  tab.click("Clear L03 for storage")
+  expect tab.count(css("#ready")) == 0 and tab.is_visible("1 lot cleared")
+}
+
+test "clearing the last lot ends the season, and the report adds it up" {
+  var saved = play(1, true).saved()
+  last = saved.orders.pop()
+  :clear(tag) =
+    (last else panic("there were orders")).order else panic("the last order clears a lot")
+  season = Season.restore(saved) else panic("it's a season that was played")
+  tab = open_season(season)
+  expect tab.count(css("#report")) == 0
+  tab.click("Clear {tag.label()} for storage")
+
+  expect tab.texts(css("#standings .badge"))
+    == ["Sound", "Doubtful", "Sound", "Sound", "Sound", "Doubtful", "Sound"]
+  expect tab.texts(css(".score strong")) == ["5 of 7"]
+  expect tab.texts(css("#report dd"))
+    == ["14 of 14", "0", "{season.station.log.count(it => it.event is :missed_turning(_))}"]
+  expect tab.is_disabled("Run") and tab.is_disabled("Skip ahead")
+
+  tab.click("Start a new season")
+  tab.click("Start over")
+  expect tab.count(css("#report")) == 0 and tab.is_visible("Cover in this order")
+}
+
+test "a season that's neglected runs out of days, with its later harvests still in sacks" {
+  tab = open_season(left_alone_to(14, 18))
+  expect tab.texts(css("#report dd"))[..2] == ["0 of 14", "8"]
+  expect tab.texts(css("#standings small"))[4..] == List.filled(3, "Never got under way")
+  expect tab.count(css("#harvest")) == 0
+}

@@ -1,11 +1,14 @@
 // A console for drying trial lots of coffee on raised beds, with three workers and showers about.
 import widgets/dialog
 import widgets/toasts
+import widgets/tooltips
+import ./commands
 import ./console
 import ./spreading
 import ./views/cover_card { CoverCard }
 import ./views/crew_cards { CrewCards }
 import ./views/harvest_card { HarvestCard }
+import ./views/help { Help }
 import ./views/lot_panel { LotPanel }
 import ./views/ready_card { ReadyCard }
 import ./views/records { Records }
@@ -17,7 +20,7 @@ import ./views/trial_panel { TrialPanel }
 import ./views/yard_map { YardMap }
 
 view Page() {
-  <main class="console">
+  <main class="console" on.keydown={commands.press(event)}>
     <TopBar/>
     <div class="workspace">
       <div class="outdoors">
@@ -28,6 +31,8 @@ view Page() {
       <Records/>
     </div>
     if console.is_behind { <OtherTab/> }
+    if commands.is_help_open { <Help/> }
+    <tooltips.Tooltips/>
     <dialog.ConfirmDialog/>
     <toasts.ToastList/>
   </main>

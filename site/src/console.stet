@@ -97,12 +97,16 @@ pub fn cover_all() {
   resume()
 }
 
-pub fn resume() { @is_running = not @station.is_over() }
+fn resume() { @is_running = not @station.is_over() }
 
 pub fn pause() {
   @is_running = false
   @minute_fraction = 1.0
   save()
+}
+
+pub fn run_or_pause() {
+  if @is_running { pause() } else { resume() }
 }
 
 pub fn set_speed(chosen: Speed) {

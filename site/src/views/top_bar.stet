@@ -1,6 +1,7 @@
 // The title, the station's clock, and the controls that run it.
 import icons { Icon }
 import widgets/menus
+import ../commands
 import ../confirmed
 import ../console { Speed }
 import ../rules/clock
@@ -13,18 +14,14 @@ pub view TopBar() {
   <header>
     <hgroup>
       <h1>"Coffee Beds Before Rain"</h1>
-      <p>"Drying trials at a research station near Jimma, Ethiopia"</p>
+      <p>"Dry 14 trial lots at an Ethiopian research station, and keep each comparison fair."</p>
     </hgroup>
     <p class="clock">
       <strong id="time">{clock.time_text(@now)}</strong>
       <span id="day">"Day {clock.day_of(@now)} of {weather.last_day}"</span>
     </p>
     <div class="controls">
-      <button
-        class="run"
-        disabled={@is_over}
-        on.click={if console.is_running { console.pause() } else { console.resume() }}
-      >
+      <button class="run" disabled={@is_over} on.click={console.run_or_pause()}>
         if console.is_running {
           <Icon name={icons.pause}/> "Pause"
         } else {
@@ -42,9 +39,21 @@ pub view TopBar() {
           </button>
         }
       </div>
-      <button disabled={@is_over} on.click={confirmed.skip_ahead()}>
+      <button
+        disabled={@is_over}
+        data-tip="To the next clouds, harvest or dry lot"
+        on.click={confirmed.skip_ahead()}
+      >
         <Icon name={icons.skip_forward}/>
         "Skip ahead"
+      </button>
+      <button
+        class="icon"
+        aria-label="How it works"
+        data-tip="How it works"
+        on.click={commands.open_help()}
+      >
+        <Icon name={icons.circle_question_mark}/>
       </button>
       <menus.Menu class="icon" aria-label="More">
         view label() { <Icon name={icons.ellipsis}/> }

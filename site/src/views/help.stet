@@ -1,0 +1,47 @@
+// How the station works.
+import widgets/dialog
+import widgets/shortcuts
+import ../commands
+
+pub view Help() {
+  <dialog.Dialog class="help card-stack" aria-label="How it works" on.close={commands.close_help()}>
+    <header>
+      <h2>"How it works"</h2>
+      <button class="primary" on.click={commands.close_help()}>"Back to the beds"</button>
+    </header>
+    <p>
+      "You're the technician. Seven trials each compare two lots of coffee that should differ in one "
+      "way only. Get all fourteen into the store by day 14, and handle each pair alike."
+    </p>
+    <div class="topics">
+      <section>
+        <h3>"The crew"</h3>
+        <p>
+          "From 07:00 to 17:00 they turn lots as they come due, and take a reading now and then with "
+          "the only meter. They cover the beds at night. For clouds they wait for your word, or for "
+          "the rain itself."
+        </p>
+        <h3>"Clouds"</h3>
+        <p>
+          "A bed's harm is the moisture that rain would put back, so dry, thin layers come first. It "
+          "counts double for a trial that isn't yet spoiled. Some clouds pass dry, and a turning "
+          "that's an hour late under a sheet is still missed."
+        </p>
+        <h3>"Storage"</h3>
+        <p>
+          "A figure with ≈ is an estimate, and never counts. A lot can be cleared once its latest two "
+          "readings are both from 10% to 12%, with no rain on it since."
+        </p>
+      </section>
+      <section>
+        <h3>"On the map"</h3>
+        <p>
+          "Press a lot to open its record. The bar on its label fills as a turning comes due. A drop "
+          "means that it has been rained on, and an orange number counts its missed turnings."
+        </p>
+        <h3>"Keys"</h3>
+        <shortcuts.Sheet commands={commands.all}/>
+      </section>
+    </div>
+  </dialog.Dialog>
+}

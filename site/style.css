@@ -22,30 +22,32 @@ html, body { background: var(--paper) }
 
 .workspace {
   display: grid;
-  grid-template: "outdoors desk" auto "records desk" 1fr / minmax(0, 1fr) 370px;
-  gap: 14px;
+  grid-template: "scene desk" auto "crew desk" auto "records desk" 1fr / minmax(0, 1fr) 370px;
+  gap: 12px;
   align-items: start;
 }
-
-.outdoors, .desk { display: grid; grid-template-columns: minmax(0, 1fr); gap: 10px }
-
-.outdoors { grid-area: outdoors }
 
 /* The desk stays in view, so that a record which is opened from far down the page can be seen. */
 .desk {
   position: sticky;
   top: 68px;
+  display: grid;
   grid-area: desk;
+  grid-template-columns: minmax(0, 1fr);
+  gap: 12px;
   max-height: calc(100dvh - 78px);
   overflow-y: auto;
   scrollbar-width: thin;
 }
 
-.scene { overflow: hidden; border-radius: var(--radius); box-shadow: 0 1px 4px #0003 }
+.scene { grid-area: scene; overflow: hidden; border-radius: var(--radius); box-shadow: 0 1px 4px #0003 }
+
+/* This keeps the buttons that zoom the map from hiding a bed. */
+.above-buttons { padding-bottom: 48px }
 
 @media (max-width: 980px) {
   .console { padding-inline: 10px }
-  .workspace { grid-template: "outdoors" "desk" "records" / minmax(0, 1fr) }
+  .workspace { grid-template: "scene" "desk" "crew" "records" / minmax(0, 1fr) }
   .desk { position: static; max-height: none }
 }
 

@@ -1,4 +1,5 @@
 // A console for drying trial lots of coffee on raised beds, with three workers and showers about.
+import extra/zoomable { Zoomable }
 import widgets/dialog
 import widgets/toasts
 import widgets/tooltips
@@ -23,10 +24,8 @@ view Page() {
   <main class="console" on.keydown={commands.press(event)}>
     <TopBar/>
     <div class="workspace">
-      <div class="outdoors">
-        <div class="scene"><Sky/><YardMap/></div>
-        <CrewCards/>
-      </div>
+      <Scene/>
+      <CrewCards/>
       <Desk/>
       <Records/>
     </div>
@@ -36,6 +35,29 @@ view Page() {
     <dialog.ConfirmDialog/>
     <toasts.ToastList/>
   </main>
+}
+
+// On a phone the map is too small to press accurately, so there it can be zoomed.
+view Scene() {
+  var is_small = false
+
+  task follow_the_window {
+    loop {
+      @is_small = Window.matches_media("(max-width: 700px)")
+      await Window.wait_for(["resize"])
+    }
+  }
+
+  <div class="scene">
+    <Sky/>
+    if @is_small {
+      <Zoomable label="Map of the yard" most={3.0}>
+        <div class="above-buttons"><YardMap/></div>
+      </Zoomable>
+    } else {
+      <YardMap/>
+    }
+  </div>
 }
 
 // Whatever calls for a decision now, with the most pressing first.

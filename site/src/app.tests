@@ -1,4 +1,4 @@
-import test_tabs { BrowserTab, becomes_true, css, open_tab, wait }
+import test_tabs { BrowserTab, becomes_true, css, open_blank_tab, open_tab, wait }
 
 with test_tabs
 
@@ -63,4 +63,17 @@ test "skipping over a shower with the beds open has to be confirmed, and the har
   tab.click("Skip ahead")
   tab.click("Take the chance")
   expect tab.is_visible("Caught in the rain: L01, L02, L03, L04, L05, L06, L07, L08")
+}
+
+test "on a phone the page fits, and a lot can be tapped on the map" {
+  tab = open_blank_tab()
+  tab.resize(360, 740)
+  tab.add_touch_screen()
+  tab.visit("/")
+  expect not tab.overflows_horizontally(css("html"))
+  tab.tap("L08 on E3–4")
+  expect tab.texts(css("#lot h2")) == ["L08 · Variety 74158"]
+  tab.click("Open its trial")
+  tab.click("Lots")
+  expect not tab.overflows_horizontally(css("html"))
 }

@@ -1,5 +1,6 @@
 ul {
   display: grid;
+  grid-area: crew;
   grid-template-columns: repeat(auto-fit, minmax(200px, 1fr));
   gap: 10px;
   margin: 0;

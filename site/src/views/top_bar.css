@@ -24,4 +24,7 @@ hgroup p { margin: 0; color: var(--muted-foreground); font-size: 0.8rem }
 
 @media (max-width: 700px) {
   header { position: static }
+  .controls { width: 100% }
+  .segmented { order: 1; width: 100% }
+  .run, .segmented button { flex: 1 }
 }

@@ -1,6 +1,7 @@
 // The steps that the technician is asked about first.
 import widgets/dialog
 import ./console
+import ./spreading
 
 // Skipping over a shower can't be undone, so it's never done by one careless press.
 pub action skip_ahead() {
@@ -31,5 +32,7 @@ pub action start_over() {
     is_destructive: true,
   )
 
-  if is_sure { console.start_new_season() }
+  if not is_sure { return }
+  spreading.forget_choice()
+  console.start_new_season()
 }

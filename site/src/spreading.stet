@@ -57,5 +57,7 @@ pub fn choose_section(bed: Bed, section: Int) {
 
 pub fn spread() {
   console.give(:spread(@tag else return, @plot else return))
-  @chosen = none
+  forget_choice()
 }
+
+pub fn forget_choice() { @chosen = none }

@@ -46,14 +46,16 @@ pub view CoverCard() {
         }
       </ol>
     }
-    if not @is_ordered {
+    if not @is_ordered and not console.cover_plan.is_empty() {
       <button class="primary" on.click={console.cover_all()}>"Cover in this order"</button>
       <small>
         "The order weighs likely harm against the walk, and its times hold if you give it now. "
         "Covered coffee hardly dries, and can't be turned."
       </small>
     } else if @sky is :building(_) {
-      <p>"The order has been given. The clock runs slowly for as long as a bed is open."</p>
+      if not console.cover_plan.is_empty() {
+        <p>"The order has been given. The clock runs slowly for as long as a bed is open."</p>
+      }
       <button class="link" on.click={console.give(:uncover_all)}>"Call off the covering"</button>
     }
   </section>

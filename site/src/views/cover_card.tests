@@ -1,5 +1,8 @@
 import test_tabs { BrowserTab, css, open_tab, wait }
-import ../helpers { run_to, time }
+import ../helpers { open_season, play_until, run_to, time }
+import ../rules/crew { Hand }
+import ../rules/season { Season }
+import ../rules/yard { Bed }
 
 with test_tabs
 
@@ -70,4 +73,15 @@ test "a double click on the order doesn't call it off" {
   tab = open_tab("/")
   tab.double_click("Cover in this order")
   expect tab.is_visible("Call off the covering")
+}
+
+test "once every bed has been covered by hand, there's no order left to give" {
+  var season = Season(1)
+  for beds in [[Bed.b, :d, :g], [Bed.c, :e, :f]] {
+    for i, bed in beds { expect season.give(:send(Hand.all[i], :cover(bed))) }
+    play_until(edit season, it => beds.all(bed => it.station.covered.has(bed)))
+  }
+
+  tab = open_season(season)
+  expect tab.count(css(".all-covered")) == 1 and not tab.is_visible("Cover in this order")
 }

@@ -61,3 +61,14 @@ test "when no bed has room for a layer, the card says so" {
   expect tab.has_text(css("#harvest"), "No bed has room for this layer.")
   expect tab.count(css("#harvest .primary")) == 0 and tab.count(css(".preview")) == 0
 }
+
+test "a half-made choice isn't carried into a new season" {
+  tab = at_harvest()
+  tab.click("6 cm")
+  tab.click("More")
+  tab.click("New season…")
+  tab.click("Start over")
+  tab.click("Cover in this order")
+  tab.click("Skip ahead")
+  expect tab.is_visible("Spread L09 on A3–4")
+}

@@ -39,11 +39,11 @@ pub view LotTag(lot: Lot, plot: Plot) {
       d="M-20 -13h{(40.0 * @turning_due).round()}"
     />
     if not lot.wet_minutes.is_empty() {
-      <path class="drop" d="M-22 -68q-7 9 -7 13a7 7 0 0 0 14 0q0 -4 -7 -13z"/>
+      <path class="drop" d="M-24 -64q-7 9 -7 13a7 7 0 0 0 14 0q0 -4 -7 -13z"/>
     }
     if not lot.missed_turns.is_empty() {
-      <circle class="missed" cx="21" cy="-58" r="9"/>
-      <text class="missed-count" x="21" y="-54">"{lot.missed_turns.size}"</text>
+      <circle class="missed" cx="23" cy="-55" r="9"/>
+      <text class="missed-count" x="23" y="-51">"{lot.missed_turns.size}"</text>
     }
   </g>
 }

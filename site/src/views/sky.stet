@@ -50,13 +50,14 @@ pub view Sky() {
         class="glow"
         width="100%"
         height="100%"
-        opacity={(@lean.abs() * 2.5 - 1.6).clamp(0.0, 0.8)}
+        opacity={(0.8 - 2.5 * (@lean.abs() - 1.0).abs()).clamp(0.0, 0.8)}
       />
       <g class="sun" transform="translate({(550.0 - 500.0 * @lean).round()} {sun_height(@lean)})">
         <circle r="25" opacity="0.35"/>
         <circle r="15"/>
       </g>
       <rect class="gloom" width="100%" height="100%" opacity={0.8 * @cloud * @cloud}/>
+      <rect class="night" width="100%" height="100%" opacity={0.6 * darkness(@now)}/>
       <Clouds cloud={@cloud}/>
       <path class="far-hills" d={far_hills}/>
       <path class="near-hills" d={near_hills}/>

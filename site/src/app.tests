@@ -77,3 +77,10 @@ test "on a phone the page fits, and a lot can be tapped on the map" {
   tab.click("Lots")
   expect not tab.overflows_horizontally(css("html"))
 }
+
+test "no run of clicks, keys and reloads makes the page panic" {
+  set_time_limit(120s)
+  tab = open_tab("/")
+  tab.set_frame_rate(4)
+  tab.run_random_steps(80)
+}

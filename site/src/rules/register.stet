@@ -39,6 +39,7 @@ spec fn was_measured_dry(lot: Lot) -> Bool {
 
 pub spec fn keeps_record(was: Lot, now: Lot) -> Bool {
   now.tag == was.tag
+    and (was.spread() is none or now.spread() == was.spread())
     and begins_with(now.wet_minutes, was.wet_minutes)
     and begins_with(now.missed_turns, was.missed_turns)
     and begins_with(now.readings, was.readings)
@@ -122,6 +123,8 @@ pub fn Register.note_working_minute(edit self, minute: Int) {
       @lots[i].missed_turns == was.missed_turns + [minute]
     }
   }
+
+  claim every i, was in old @lots { @lots[i].wet_minutes == was.wet_minutes }
 
   // A lot is never blamed before it's an hour overdue.
   claim every i, was in old @lots {

@@ -156,16 +156,36 @@ pub fn Station.cover_plan(self) -> List<cover.Step> {
 pub fn Station.is_covering_all(self) -> Bool { @to_cover.size == Bed.all.size }
 
 pub fn Station.pass_minute(edit self) {
+  // Rain never falls on a lot without going on its record.
+  claim if old (@sky() == :raining and not @is_over()) {
+    every i, was in old @register.lots {
+      if was.stage is :drying(spread) and not (old @covered).has(spread.plot.bed) {
+        @register.lots[i].wet_minutes == was.wet_minutes + [old @now]
+      }
+    }
+  }
+
   if @is_over() { return }
 
   @share_out_work()
   @record_harm()
+  @log_harm()
   @dry()
   @now += 1
-  for finished in @crew.pass_minute() { @finish(finished) }
+  spec recorded = @register
+  for finished in @crew.pass_minute() {
+    invariant has_same_wettings(recorded, @register)
+
+    @finish(finished)
+  }
+
   @drop_impossible_jobs()
   @receive_harvests()
   @watch_the_sky()
+}
+
+spec fn has_same_wettings(was: Register, now: Register) -> Bool {
+  every i, record in was.lots { now.lots[i].wet_minutes == record.wet_minutes }
 }
 
 pub fn Station.run_until(edit self, minute: Int) {
@@ -187,6 +207,9 @@ fn Station.share_out_work(edit self) {
 fn Station.record_harm(edit self) {
   if @sky() == :raining { @register.note_rain(@now, @covered) }
   if clock.is_working_time(@now) { @register.note_working_minute(@now) }
+}
+
+fn Station.log_harm(edit self) {
   for record in @register.lots {
     if record.wet_minutes.last() == @now and not record.wet_minutes.has(@now - 1) {
       @log.push(Entry { minute: @now, event: :wetted(record.tag) })

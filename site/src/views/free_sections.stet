@@ -12,6 +12,7 @@ pub view FreeSections(label: Str) {
   for section in @free key section.label() {
     <rect
       class="free"
+      role="presentation"
       data-section={section.label()}
       x={section.west() * scale + 3}
       y={section.bed.y * scale - half_depth + 3}

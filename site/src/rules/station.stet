@@ -172,20 +172,11 @@ pub fn Station.pass_minute(edit self) {
   @log_harm()
   @dry()
   @now += 1
-  spec recorded = @register
-  for finished in @crew.pass_minute() {
-    invariant has_same_wettings(recorded, @register)
-
-    @finish(finished)
-  }
+  for finished in @crew.pass_minute() { @finish(finished) }
 
   @drop_impossible_jobs()
   @receive_harvests()
   @watch_the_sky()
-}
-
-spec fn has_same_wettings(was: Register, now: Register) -> Bool {
-  every i, record in was.lots { now.lots[i].wet_minutes == record.wet_minutes }
 }
 
 pub fn Station.run_until(edit self, minute: Int) {

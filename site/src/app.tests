@@ -38,6 +38,15 @@ test "each lot is drawn on its own sections" {
   expect tab.attribute(css(".layer[data-lot=L03] > rect:first-child"), "width") == "174"
 }
 
+test "a tree's shadow moves east through the afternoon" {
+  // The west tree stands at 2.5 m, and its shadow goes 26 m further by sunset.
+  tab = open_tab("/")
+  expect tab.attribute(css(".tree-shadow:first-child"), "cx") == "83"
+  tab.click("Cover in this order")
+  tab.click("Skip ahead")
+  expect tab.attribute(css(".tree-shadow:first-child"), "cx") == "188"
+}
+
 test "the sky builds, rains and clears, and the night passes quickly" {
   tab = open_tab("/")
   tab.set_frame_rate(4)

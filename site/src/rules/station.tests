@@ -52,6 +52,10 @@ test "a lot that's kept under a sheet can't be turned, and its record says so" {
   expect station.register.lot(cherry).missed_turns
     == [clock.at(1, 10, minutes: 29), clock.at(1, 11, minutes: 59)]
   expect station.register.lot(other_cherry).missed_turns.is_empty()
+
+  // Almaz walked 49 m and then took six minutes, so the sheet has been on since 08:11.
+  expect station.batches[cherry.index()].sun_lost().to_sheets == 4 * 60 + 19
+  expect station.batches[other_cherry.index()].sun_lost().to_sheets == 0
 }
 
 test "an estimate in range clears nothing until the meter has agreed twice" {

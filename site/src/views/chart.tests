@@ -33,5 +33,6 @@ test "the true moisture is hidden until the season is over" {
   expect tab.count(css("#lot .estimate")) == 1 and tab.count(css("#lot .truth")) == 0
   tab.click("Skip ahead")
   tab.click("L04 on F1")
-  expect tab.count(css("#lot .truth")) == 1
+  truth = tab.attribute(css("#lot .truth"), "points") else ""
+  expect truth.starts_with("41,29.6 ") and truth != tab.attribute(css("#lot .estimate"), "points")
 }

@@ -49,6 +49,7 @@ test "dithering makes the last beds too late" {
 test "a worker who's sent to a bed keeps it when the order is given, and the rest share the others" {
   tab = open_tab("/")
   tab.click("Send someone to bed F")
+  expect tab.texts(css("[role=menuitem] small")) == ["53 m away", "58 m away", "48 m away"]
   tab.click("Send Almaz")
   expect beds(tab)[0] == "Bed F" and beds(tab).size == 6
   expect tab.texts(css(".activity"))[0] == "Off to cover bed F, 53 m"

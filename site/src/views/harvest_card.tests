@@ -22,6 +22,8 @@ test "only free sections are offered, and one with no room beside it is refused"
   tab = at_harvest()
   expect tab.texts(css("#harvest option")).map(text => text.cut(' ').0)
     == ["A1–2", "A2–3", "A3–4", "C3–4", "F2–3", "F3–4", "G1–2", "H1–2", "H2–3", "H3–4"]
+  expect tab.texts(css("#harvest option"))[5..7]
+    == ["F3–4 · 3 h 33 min of tree shade", "G1–2 · under the net"]
   expect tab.count(css(".free")) == 32 - 16
   tab.click(css("[data-section=B4]"))
   expect tab.is_visible("A layer of 3 cm needs 2 free sections in a row.")

@@ -19,6 +19,23 @@ test "a lot's record opens from the map, leads to its partner, and closes" {
   expect tab.count(css("#lot")) == 0
 }
 
+test "each label on the map has its own lot's estimate" {
+  season = Season(1)
+  expected = season.station.batches[..8].map(batch => "≈{batch.estimate.percent.round()}%")
+  expect open_season(season).texts(css(".lot-tag .estimate")) == expected
+}
+
+test "a lot that's left out too long stops being ready, and its record says why" {
+  tab = open_season(
+    left_alone_until(
+      it => it.station.register.lot(lot(3)).readings.any(reading => reading.tenths < 100)
+    )
+  )
+  tab.click("L03 on B1–3")
+  expect tab.is_visible("Too dry. It regains moisture under a sheet.")
+  expect tab.is_disabled("Clear for storage")
+}
+
 test "a reading that's asked for goes on the record, and corrects the estimate" {
   tab = open_season(Season(1))
   tab.click("L03 on B1–3")

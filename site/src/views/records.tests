@@ -1,5 +1,6 @@
 import test_tabs { BrowserTab, css }
 import ../helpers { left_alone_to, open_season }
+import ../rules/season { Season }
 
 with test_tabs
 
@@ -56,4 +57,18 @@ test "the logbook starts with the latest entry, and can be searched" {
     "L07 was spread on C1–2.",
     "L07 and L08 came in from the field.",
   ]
+}
+
+test "covering for the first shower costs the two lots that were overdue a turning each" {
+  var season = Season(1)
+  expect season.give(:cover_all)
+  _ = season.advance(180)
+  tab = open_season(season)
+  tab.click("Lots")
+  expect column(tab, 7) == ["0", "1", "1", "0", "0", "0", "0", "0", "0", "0"]
+  expect column(tab, 6).all(rain => rain == "None")
+
+  // L03 was 8 minutes overdue at 13:20, so it was an hour late at 14:11. That's 2.591 days along.
+  tab.click("Open L03")
+  expect (tab.attribute(css("#lot .missed"), "d") else "").starts_with("M227.6 ")
 }

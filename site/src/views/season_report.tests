@@ -1,6 +1,7 @@
 import test_tabs { css }
-import ../helpers { left_alone_to, left_alone_until, lot, open_season }
+import ../helpers { left_alone_to, left_alone_until, lot, open_season, play_until }
 import ../rules/season { Season, play }
+import ../rules/yard { Plot }
 
 with test_tabs
 
@@ -40,4 +41,15 @@ test "a season that's neglected runs out of days, with its later harvests still 
   expect tab.texts(css("#report dd"))[..2] == ["0 of 14", "8"]
   expect tab.texts(css("#standings small"))[4..] == List.filled(3, "Never got under way")
   expect tab.count(css("#harvest")) == 0
+}
+
+test "a trial that was handled evenly gives no result until both lots are dry" {
+  var season = left_alone_to(14, 17)
+  expect season.give(:spread(lot(13), Plot { bed: :a, first: 0, size: 3 }))
+  expect season.give(:spread(lot(14), Plot { bed: :c, first: 2, size: 2 }))
+  play_until(edit season, it => it.station.is_over())
+  tab = open_season(season)
+  badges = tab.texts(css("#standings .badge"))
+  expect badges.last() == "Sound"
+  expect tab.texts(css(".score strong")) == ["{badges.count(badge => badge == "Sound") - 1} of 7"]
 }

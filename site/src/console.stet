@@ -119,7 +119,7 @@ pub fn skip_ahead() { advance(season_ends) }
 
 fn advance(minutes: Int) {
   events = @season.advance(minutes)
-  for notice in logbook.harm_notices(events) { toasts.show(notice, kind: :warning) }
+  for notice in logbook.harm_notices(events) { toasts.show(notice, kind: :warning, duration: 3s) }
   if @station.is_over() or events.any(event => event.needs_attention()) {
     return stop_for(events.last())
   }

@@ -6,8 +6,8 @@ header {
   flex-wrap: wrap;
   align-items: center;
   gap: 6px 22px;
-  margin-block: -8px;
-  padding-block: 8px;
+  margin: -8px;
+  padding: 8px;
   background: var(--paper);
 }
 

@@ -25,19 +25,15 @@ p {
 .overcast { fill: #273446 }
 .night { fill: #0b1233 }
 
-.rain path {
-  stroke: #e5f1ffa6;
-  stroke-width: 1.6;
-  stroke-dasharray: 18 72;
-  animation: fall 1.1s linear infinite;
-}
+.rain { stroke: #e5f1ffa6; stroke-width: 1.6; stroke-dasharray: 18 72; animation: fall 0.16s linear infinite }
 
+/* This moves each streak along itself by one dash and its gap, so that the loop has no seam. */
 @keyframes fall {
-  to { stroke-dashoffset: -630 }
+  to { transform: translate(-25.2px, 86.4px) }
 }
 
 @media (prefers-reduced-motion: reduce) {
-  .rain path { animation: none }
+  .rain { animation: none }
 }
 
 @media (max-width: 700px) {

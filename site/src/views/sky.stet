@@ -101,11 +101,8 @@ pub view Weather(height: Int = map_height) {
     />
     if console.station.sky() == :raining {
       <g class="rain">
-        for streak in 0..60 {
-          <path
-            d="M{streak * 21} -20l{-height / 4} {height + 40}"
-            stroke-dashoffset={streak * 53 % 90}
-          />
+        for streak in 0..64 {
+          <path d="M{streak * 21} -100l-210 720" stroke-dashoffset={streak * 53 % 90}/>
         }
       </g>
     }

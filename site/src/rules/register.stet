@@ -1,6 +1,6 @@
 // The register of lots, which keeps the station's three rules. Other files can read it, and can
 // change it only through the methods here, each of which has to keep the claims on its type.
-import ./lot { Lot, Spread, is_turning_missed }
+import ./lot { Lot, Spread, Stage, is_turning_missed }
 import ./moisture { Reading }
 import ./trials { Tag, lot_count }
 import ./yard { Bed, Plot }
@@ -17,9 +17,15 @@ pub type Register { pub readonly lots: List<Lot> }
   claim every lot in @lots {
     if lot.stage is :stored(_, _) { was_measured_dry(lot) }
   }
-  // Nothing is ever taken off a record.
+  // Nothing is ever taken off a record, and a stored lot's record is closed.
   claim every method {
     every i, lot in old @lots { keeps_record(lot, @lots[i]) }
+  }
+  // A lot comes onto a bed only by being spread, and leaves it only by being cleared.
+  claim every method except [spread, clear] {
+    every i, lot in old @lots {
+      @lots[i].plot() == lot.plot() and @lots[i].spread() == lot.spread()
+    }
   }
 
 spec fn are_apart(one: Lot, other: Lot) -> Bool {
@@ -39,10 +45,21 @@ spec fn was_measured_dry(lot: Lot) -> Bool {
 
 pub spec fn keeps_record(was: Lot, now: Lot) -> Bool {
   now.tag == was.tag
+    and progress(was.stage) <= progress(now.stage)
+    and (was.stage is not :stored(_, _) or now == was)
     and (was.spread() is none or now.spread() == was.spread())
     and begins_with(now.wet_minutes, was.wet_minutes)
     and begins_with(now.missed_turns, was.missed_turns)
     and begins_with(now.readings, was.readings)
+}
+
+spec fn progress(stage: Stage) -> Int {
+  match stage {
+    :unpicked => 0
+    :in_sacks => 1
+    :drying(_) => 2
+    :stored(_, _) => 3
+  }
 }
 
 spec fn begins_with<T: Equal>(whole: [T], start: [T]) -> Bool {
@@ -78,6 +95,7 @@ pub fn Register.receive(edit self, tag: Tag) {
 pub fn Register.spread(edit self, tag: Tag, plot: Plot, minute: Int) {
   claim succeeds == old (@lot(tag).stage is :in_sacks and @is_free(plot))
   claim if fails { identical(self, old self) } else { @lot(tag).plot() == plot }
+  claim every i, was in old @lots { was.tag == tag or @lots[i] == was }
 
   if @lot(tag).stage is not :in_sacks { fail Refusal.not_waiting }
   if not @is_free(plot) { fail Refusal.sections_taken }
@@ -88,6 +106,7 @@ pub fn Register.spread(edit self, tag: Tag, plot: Plot, minute: Int) {
 pub fn Register.clear(edit self, tag: Tag, minute: Int) {
   claim succeeds == old (@lot(tag).stage is :drying(_) and was_measured_dry(@lot(tag)))
   claim if fails { identical(self, old self) } else { @lot(tag).stage is :stored(_, _) }
+  claim every i, was in old @lots { was.tag == tag or @lots[i] == was }
 
   :drying(spread) = copy @lot(tag).stage else fail Refusal.not_on_a_bed
   if not @lot(tag).can_be_cleared() { fail Refusal.needs_readings }
@@ -102,7 +121,9 @@ pub fn Register.note_reading(edit self, tag: Tag, reading: Reading) {
   if @lot(tag).stage is :drying(_) { @lots[tag.index()].readings.push(reading) }
 }
 
-pub fn Register.note_turning(edit self, tag: Tag) { @lots[tag.index()].minutes_unturned = 0 }
+pub fn Register.note_turning(edit self, tag: Tag) {
+  if @lot(tag).stage is :drying(_) { @lots[tag.index()].minutes_unturned = 0 }
+}
 
 // Records a minute of rain against every lot that's out in it, and against no other.
 pub fn Register.note_rain(edit self, minute: Int, covered: [Bed]) {

@@ -67,3 +67,18 @@ test "a neglected lot misses a turning every two hours, and turning it erases no
   expect register.lot(first).missed_turns == [180, 300, 420]
   expect register.lot(first).minutes_to_turning() == 120
 }
+
+test "nothing more goes on a stored lot's record, and it can't go back on a bed" {
+  var register = with_readings([115, 112])
+  register.note_working_minute(8)
+  register.clear(first, 9)
+  stored = copy register.lot(first)
+
+  register.receive(first)
+  expect register.spread(first, middle_of_a, 10) fails :not_waiting
+  register.note_rain(10, [])
+  register.note_working_minute(10)
+  register.note_turning(first)
+  register.note_reading(first, reading_of(300, minute: 11))
+  expect register.lot(first) == stored
+}

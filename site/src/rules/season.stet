@@ -3,6 +3,7 @@
 import json { Json }
 import ./crew { Hand, Job }
 import ./logbook { Event }
+import ./register { keeps_record }
 import ./station { Station }
 import ./trials { Tag }
 import ./weather
@@ -16,6 +17,10 @@ pub data Saved { seed: Int, now: Int, orders: List<Given> }
 pub Saved is Json
 
 pub type Season { seed: Int, pub readonly station: Station, orders: List<Given> = [] }
+  // A season is never wound back, as an undo would do by putting back an earlier station.
+  claim every method {
+    every i, was in old @station.register.lots { keeps_record(was, @station.register.lots[i]) }
+  }
 
 // Where the lots of the first two days were spread, in the order of their tags.
 const opening_plots: List<Plot> = [
@@ -44,6 +49,8 @@ pub fn Season.new(seed: Int) -> Season {
 
 // Returns false, and changes nothing, if the order can't be carried out.
 pub fn Season.give(edit self, order: Order) -> Bool {
+  claim result or identical(self, old self)
+
   @carry_out(order) catch _ { return false }
   @orders.push(Given { minute: @station.now, order })
   true

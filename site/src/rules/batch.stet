@@ -3,7 +3,7 @@
 import ./comparison { SunLost }
 import ./moisture { Beans, Conditions, Estimate, Reading }
 import ./sun
-import ./trials { Process }
+import ./trials { Tag }
 import ./yard { Plot }
 
 pub data Sample { minute: Int, estimate: Estimate, true_percent: F64 }
@@ -16,8 +16,8 @@ pub data Batch {
   minutes_under_sheets: Int = 0,
 }
 
-pub fn Batch.new(process: Process, pace: F64) -> Batch {
-  Batch { beans: Beans(process, pace), estimate: Estimate(process) }
+pub fn Batch.new(tag: Tag, pace: F64) -> Batch {
+  Batch { beans: Beans(tag, pace), estimate: Estimate(tag.protocol().process) }
 }
 
 pub fn Batch.pass_minute(edit self, conditions: Conditions) {

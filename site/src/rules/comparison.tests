@@ -70,8 +70,11 @@ test "lost sun and a late start count, and the worst check decides" {
 
 test "drying time runs from the spreading to the first dry reading" {
   var record = spread(:variety, :control, at: 100).lot
-  record.readings.push(reading_of(121, minute: 400))
+  record.readings.push(reading_of(record.tag, 121, minute: 400))
   expect drying_time(record) is none
-  record.readings += [reading_of(120, minute: 700), reading_of(110, minute: 900)]
+  record.readings += [
+    reading_of(record.tag, 120, minute: 700),
+    reading_of(record.tag, 110, minute: 900),
+  ]
   expect drying_time(record) == 600
 }

@@ -14,7 +14,7 @@ pub type Event =
   | sky_cleared
   | wetted(Tag)
   | missed_turning(Tag)
-  | measured(Tag, Hand, Reading)
+  | measured(Hand, Reading)
   | ready(Tag)
   | stored(Tag)
 
@@ -36,8 +36,7 @@ pub fn Event.sentence(self) -> Text {
     :sky_cleared => "The sky cleared."
     :wetted(tag) => "{tag.label()} was caught in the rain."
     :missed_turning(tag) => "{tag.label()} missed a turning."
-    :measured(tag, hand, it) =>
-      "{hand.label} measured {tag.label()} at {percent_text(it.percent())}."
+    :measured(hand, it) => "{hand.label} measured {it.tag.label()} at {percent_text(it.percent())}."
     :ready(tag) => "{tag.label()} has two readings in range."
     :stored(tag) => "{tag.label()} was cleared for storage."
   }

@@ -1,6 +1,6 @@
 // How coffee dries, and the two ways of knowing how far it has got: a reading and an estimate.
 // Moisture is a percentage of the wet weight. The rates are plausible, but they aren't field data.
-import ./trials { Process }
+import ./trials { Process, Tag }
 
 // What a lot goes through in one minute. `light` is 1 under a clear noon sun.
 pub data Conditions {
@@ -43,10 +43,10 @@ fn change(percent: F64, conditions: Conditions, pace: F64) -> F64 {
 }
 
 // The coffee itself. Each lot dries at a pace of its own, which the technician isn't told.
-pub type Beans { pub readonly percent: F64, pace: F64 }
+pub type Beans { pub readonly tag: Tag, pub readonly percent: F64, pace: F64 }
 
-pub fn Beans.new(process: Process, pace: F64) -> Beans {
-  Beans { percent: process.fresh_moisture, pace }
+pub fn Beans.new(tag: Tag, pace: F64) -> Beans {
+  Beans { tag, percent: tag.protocol().process.fresh_moisture, pace }
 }
 
 pub fn Beans.pass_minute(edit self, conditions: Conditions) {
@@ -55,11 +55,11 @@ pub fn Beans.pass_minute(edit self, conditions: Conditions) {
 
 // What the meter showed, in tenths of a percent. Other files can only get one by measuring Beans,
 // so an estimate can't be passed off as a reading.
-pub type Reading { pub readonly minute: Int, pub readonly tenths: Int }
+pub type Reading { pub readonly tag: Tag, pub readonly minute: Int, pub readonly tenths: Int }
 
 // `error` is how many tenths the meter is out by this time.
 pub fn Beans.measure(self, minute: Int, error: Int) -> Reading {
-  Reading { minute, tenths: (@percent * 10.0).round().to_int_clamped(0, 1000) + error }
+  Reading { tag: @tag, minute, tenths: (@percent * 10.0).round().to_int_clamped(0, 1000) + error }
 }
 
 pub fn Reading.percent(self) -> F64 { F64(@tenths) / 10.0 }

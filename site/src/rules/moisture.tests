@@ -1,13 +1,16 @@
+const washed = Tag { trial: :variety, arm: :control }
 const sunny = Conditions { process: :washed, depth_mm: 30, light: 1.0, minutes_unturned: 0 }
 
 fn after_an_hour(conditions: Conditions, from: F64 = 30.0) -> F64 {
-  var beans = Beans { percent: from, pace: 1.0 }
+  var beans = Beans { tag: washed, percent: from, pace: 1.0 }
   for _ in 0..60 { beans.pass_minute(conditions) }
   beans.percent
 }
 
 // A reading of exactly this many tenths, for the tests of other files.
-pub fn reading_of(tenths: Int, minute: Int = 0) -> Reading { Reading { minute, tenths } }
+pub fn reading_of(tag: Tag, tenths: Int, minute: Int = 0) -> Reading {
+  Reading { tag, minute, tenths }
+}
 
 test "an hour of full sun takes 30% down to 28.2%" {
   // The 22 points above the open air's level shrink by 0.00125 × 1.15 in each minute.
@@ -36,7 +39,7 @@ test "coffee that's too dry regains moisture under a sheet" {
 }
 
 test "an estimate drifts within its margin, and a reading brings it back" {
-  var beans = Beans(:washed, 1.15), estimate = Estimate(:washed)
+  var beans = Beans(washed, 1.15), estimate = Estimate(:washed)
   for _ in 0..600 {
     beans.pass_minute(sunny)
     estimate.pass_minute(sunny)

@@ -13,6 +13,13 @@ pub type Register { pub readonly lots: List<Lot> }
   claim every i, one in @lots {
     every j, other in @lots { i == j or are_apart(one, other) }
   }
+  // A record holds only readings of its own lot, and each of them once, in the order of time.
+  claim every lot in @lots {
+    every reading in lot.readings { reading.tag == lot.tag }
+  }
+  claim every lot in @lots {
+    every i in 1..lot.readings.size { lot.readings[i - 1].minute < lot.readings[i].minute }
+  }
   // Whatever is in the store was measured dry twice, and hasn't been rained on since.
   claim every lot in @lots {
     if lot.stage is :stored(_, _) { was_measured_dry(lot) }
@@ -37,10 +44,14 @@ spec fn are_apart(one: Lot, other: Lot) -> Bool {
 }
 
 spec fn was_measured_dry(lot: Lot) -> Bool {
-  lot.readings.size >= 2 and every i in lot.readings.size - 2..lot.readings.size {
-    100 <= lot.readings[i].tenths <= 120
-      and every wet in lot.wet_minutes { wet < lot.readings[i].minute }
-  }
+  [.., first, second] = lot.readings else return false
+  first.minute < second.minute and shows_dry(first, lot) and shows_dry(second, lot)
+}
+
+spec fn shows_dry(reading: Reading, lot: Lot) -> Bool {
+  reading.tag == lot.tag
+    and 100 <= reading.tenths <= 120
+    and every wet in lot.wet_minutes { wet < reading.minute }
 }
 
 pub spec fn keeps_record(was: Lot, now: Lot) -> Bool {
@@ -113,12 +124,18 @@ pub fn Register.clear(edit self, tag: Tag, minute: Int) {
   @lots[tag.index()].stage = :stored(spread, minute)
 }
 
-pub fn Register.note_reading(edit self, tag: Tag, reading: Reading) {
-  claim if old @lot(tag).stage is :drying(_) {
-    @lot(tag).readings == old @lot(tag).readings + [reading]
+// A reading goes on the record of the lot that it was taken from, unless that has one as late.
+pub fn Register.note_reading(edit self, reading: Reading) {
+  claim every i, was in old @lots {
+    is_news = was.tag == reading.tag
+      and was.stage is :drying(_)
+      and (was.readings.last() is not some(last) or last.minute < reading.minute)
+    @lots[i].readings == if is_news { was.readings + [reading] } else { was.readings }
   }
 
-  if @lot(tag).stage is :drying(_) { @lots[tag.index()].readings.push(reading) }
+  edit record = @lots[reading.tag.index()]
+  if record.readings.last() is some(last) and last.minute >= reading.minute { return }
+  if record.stage is :drying(_) { record.readings.push(reading) }
 }
 
 pub fn Register.note_turning(edit self, tag: Tag) {

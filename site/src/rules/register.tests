@@ -16,7 +16,7 @@ fn with_one_spread() -> Register {
 fn with_readings(tenths: [Int]) -> Register {
   var register = with_one_spread()
   for minute, value in tenths {
-    register.note_reading(first, reading_of(value, minute: minute))
+    register.note_reading(reading_of(first, value, minute: minute))
   }
 
   register
@@ -43,10 +43,10 @@ test "rain voids the readings before it, and stays on the record after storage" 
   var register = with_readings([115, 112])
   for minute in [5, 6, 9] { register.note_rain(minute, [Bed.b]) }
   register.note_rain(10, [Bed.a])
-  register.note_reading(first, reading_of(118, minute: 11))
+  register.note_reading(reading_of(first, 118, minute: 11))
   expect register.clear(first, 12) fails :needs_readings
 
-  register.note_reading(first, reading_of(117, minute: 13))
+  register.note_reading(reading_of(first, 117, minute: 13))
   register.clear(first, 14)
   expect register.lot(first).wettings()
     == [Wetting { from: 5, minutes: 2 }, Wetting { from: 9, minutes: 1 }]
@@ -79,6 +79,25 @@ test "nothing more goes on a stored lot's record, and it can't go back on a bed"
   register.note_rain(10, [])
   register.note_working_minute(10)
   register.note_turning(first)
-  register.note_reading(first, reading_of(300, minute: 11))
+  register.note_reading(reading_of(first, 300, minute: 11))
   expect register.lot(first) == stored
+}
+
+test "one reading that's noted twice is still one, and an older one isn't taken for the latest" {
+  var register = with_readings([300, 115])
+  register.note_reading(copy register.lot(first).readings[1])
+  register.note_reading(reading_of(first, 112, minute: 0))
+  expect register.lot(first).readings.map(it => it.tenths) == [300, 115]
+  expect register.clear(first, 9) fails :needs_readings
+}
+
+test "a partner's readings clear only the partner" {
+  var register = with_one_spread()
+  register.spread(second, Plot { bed: :a, first: 3, size: 1 }, 0)
+  for minute in [1, 2] {
+    register.note_reading(reading_of(second, 115, minute: minute))
+  }
+
+  expect register.clear(first, 9) fails :needs_readings
+  expect register.clear(second, 9) succeeds
 }

@@ -34,6 +34,9 @@ pub type Station {
   weather: Weather,
   meter_errors: Rng,
 }
+  // Each lot has its own coffee, so measuring one lot gives no reading for another.
+  claim @batches.size == @register.lots.size
+  claim every i, batch in @batches { batch.beans.tag == @register.lots[i].tag }
   // Neither time nor any order takes anything off a lot's record.
   claim every method {
     every i, was in old @register.lots { keeps_record(was, @register.lots[i]) }
@@ -42,7 +45,7 @@ pub type Station {
 pub fn Station.new(seed: Int) -> Station {
   var paces = random.stream(seed, 1)
   register = Register()
-  batches = register.lots.map(it => Batch(it.tag.protocol().process, 0.88 + 0.24 * paces.float()))
+  batches = register.lots.map(it => Batch(it.tag, 0.88 + 0.24 * paces.float()))
   Station {
     now: clock.work_starts,
     register,
@@ -246,8 +249,8 @@ fn Station.finish(edit self, finished: Finished) {
 fn Station.measure(edit self, tag: Tag, hand: Hand) {
   was_ready = @register.lot(tag).can_be_cleared()
   reading = @batches[tag.index()].measure(@now, @meter_errors.below(5) - 2)
-  @register.note_reading(tag, reading)
-  @note(:measured(tag, hand, reading))
+  @register.note_reading(reading)
+  @note(:measured(hand, reading))
   if @register.lot(tag).can_be_cleared() and not was_ready { @note(:ready(tag)) }
 }
 

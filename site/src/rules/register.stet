@@ -20,6 +20,10 @@ pub type Register { pub readonly lots: List<Lot> }
   claim every lot in @lots {
     every i in 1..lot.readings.size { lot.readings[i - 1].minute < lot.readings[i].minute }
   }
+  // However long a lot is left alone, its record is never more than an hour behind its neglect.
+  claim every lot in @lots {
+    0 <= lot.minutes_unturned < (lot.missed_turns.size + 1) * lot.tag.protocol().turn_every + 60
+  }
   // Whatever is in the store was measured dry twice, and hasn't been rained on since.
   claim every lot in @lots {
     if lot.stage is :stored(_, _) { was_measured_dry(lot) }
@@ -33,6 +37,19 @@ pub type Register { pub readonly lots: List<Lot> }
     every i, lot in old @lots {
       @lots[i].plot() == lot.plot() and @lots[i].spread() == lot.spread()
     }
+  }
+  // Each part of a record is written by the methods that are meant for it, and by no other.
+  claim every method except [note_reading] {
+    every i, lot in old @lots { @lots[i].readings == lot.readings }
+  }
+  claim every method except [note_rain] {
+    every i, lot in old @lots { @lots[i].wet_minutes == lot.wet_minutes }
+  }
+  claim every method except [note_working_minute] {
+    every i, lot in old @lots { @lots[i].missed_turns == lot.missed_turns }
+  }
+  claim every method except [note_working_minute, note_turning] {
+    every i, lot in old @lots { @lots[i].minutes_unturned == lot.minutes_unturned }
   }
 
 spec fn are_apart(one: Lot, other: Lot) -> Bool {
@@ -62,6 +79,12 @@ pub spec fn keeps_record(was: Lot, now: Lot) -> Bool {
     and begins_with(now.wet_minutes, was.wet_minutes)
     and begins_with(now.missed_turns, was.missed_turns)
     and begins_with(now.readings, was.readings)
+}
+
+// A turning is missed when it's an hour late, and again after each further interval.
+pub spec fn misses_next_minute(lot: Lot) -> Bool {
+  past_first_miss = lot.minutes_unturned + 1 - (lot.tag.protocol().turn_every + 60)
+  past_first_miss >= 0 and past_first_miss % lot.tag.protocol().turn_every == 0
 }
 
 spec fn progress(stage: Stage) -> Int {
@@ -139,6 +162,11 @@ pub fn Register.note_reading(edit self, reading: Reading) {
 }
 
 pub fn Register.note_turning(edit self, tag: Tag) {
+  claim every i, was in old @lots {
+    is_turned = was.tag == tag and was.stage is :drying(_)
+    @lots[i].minutes_unturned == if is_turned { 0 } else { was.minutes_unturned }
+  }
+
   if @lot(tag).stage is :drying(_) { @lots[tag.index()].minutes_unturned = 0 }
 }
 
@@ -157,12 +185,13 @@ pub fn Register.note_rain(edit self, minute: Int, covered: [Bed]) {
 // Counts a minute of working time against every drying lot, and records the turnings now missed.
 pub fn Register.note_working_minute(edit self, minute: Int) {
   claim every i, was in old @lots {
-    if was.stage is :drying(_) and was.minutes_unturned + 1 == was.tag.protocol().turn_every + 60 {
-      @lots[i].missed_turns == was.missed_turns + [minute]
-    }
+    @lots[i].minutes_unturned == was.minutes_unturned + if was.stage is :drying(_) { 1 } else { 0 }
   }
 
-  claim every i, was in old @lots { @lots[i].wet_minutes == was.wet_minutes }
+  claim every i, was in old @lots {
+    is_missed = was.stage is :drying(_) and misses_next_minute(was)
+    @lots[i].missed_turns == if is_missed { was.missed_turns + [minute] } else { was.missed_turns }
+  }
 
   // A lot is never blamed before it's an hour overdue.
   claim every i, was in old @lots {

@@ -1,5 +1,5 @@
 // The order in which beds are covered when there isn't time to spare.
-import ./crew { Chore, Crew, Hand, meters_a_minute }
+import ./crew { Chore, Crew, Hand, meters_a_minute, only_idle_hands_changed }
 import ./yard { Bed }
 
 const minutes_to_cover = 6
@@ -39,6 +39,8 @@ fn most_urgent(trips: [Trip]) -> Trip? {
 }
 
 fn trip_by_nearest(crew: Crew, risk: Risk) -> Trip? {
+  claim if result is some(trip) { trip.bed == risk.bed and crew.worker(trip.hand).duty is none }
+
   worker = try crew.nearest_idle(risk.bed.stand())
   Trip {
     bed: risk.bed,
@@ -50,8 +52,12 @@ fn trip_by_nearest(crew: Crew, risk: Risk) -> Trip? {
 
 // Sends the idle workers to the most urgent beds that nobody is covering yet.
 pub fn dispatch(edit crew: Crew, risks: [Risk]) -> ignorable List<Trip> {
+  claim only_idle_hands_changed(old crew, crew)
+
   var sent = List<Trip>()
   loop {
+    invariant only_idle_hands_changed(old crew, crew)
+
     waiting = risks.filter(risk => crew.worker_on(:cover(risk.bed)) is none)
     trip = most_urgent(waiting.filter_map(risk => trip_by_nearest(crew, risk))) else return sent
     crew.send(trip.hand, covering(trip.bed))

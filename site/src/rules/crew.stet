@@ -20,7 +20,8 @@ pub fn Job.target(self) -> Text {
 }
 
 // A job, with where it's done and how long it takes once someone is there.
-pub data Chore { job: Job, place: Point, minutes: Int }
+// None is so quick that it's over in the minute in which it's handed out.
+pub data Chore { job: Job, place: Point, minutes: Int } where minutes >= 2
 
 pub data Duty { chore: Chore, minutes_worked: Int = 0 }
 
@@ -59,6 +60,14 @@ pub fn Worker.activity(self) -> Text {
   if meters == 0 { "{doing} {job.target()}" } else { "Off to {verb} {job.target()}, {meters} m" }
 }
 
+// The worker is at the job's place, with only its last minute still to do.
+spec fn Worker.is_finishing(self, job: Job) -> Bool {
+  duty = @duty else return false
+  duty.chore.job == job
+    and @position == duty.chore.place
+    and duty.minutes_worked + 1 >= duty.chore.minutes
+}
+
 // Returns the job, in the minute that finishes it.
 fn Worker.pass_minute(edit self) -> Job? {
   @came_from = @position
@@ -78,6 +87,19 @@ fn clash(one: Job, other: Job) -> Bool {
 }
 
 pub type Crew { pub readonly workers: List<Worker> }
+  claim @workers.size == Hand.all.size
+  claim every i, worker in @workers { Int(worker.hand) == i }
+
+pub spec fn Crew.is_finishing(self, job: Job) -> Bool {
+  any worker in @workers { worker.is_finishing(job) }
+}
+
+// Nobody has been moved or interrupted, and any new job is starting from its beginning.
+pub spec fn only_idle_hands_changed(was: Crew, now: Crew) -> Bool {
+  every i, worker in was.workers {
+    now.workers[i] == worker or (worker.duty is none and now.workers[i].duty?.minutes_worked == 0)
+  }
+}
 
 pub fn Crew.new() -> Crew {
   workers = Hand.all.map(hand => Worker {
@@ -107,6 +129,8 @@ pub fn Crew.nearest_idle(self, place: Point) -> Worker? {
 
 // Gives each chore in turn to the nearest idle worker, for as long as there is one.
 pub fn Crew.share_out(edit self, chores: [Chore]) {
+  claim only_idle_hands_changed(old self, self)
+
   for chore in chores {
     if @workers.any(worker => worker.job() is some(job) and clash(job, chore.job)) { continue }
     nearest = @nearest_idle(chore.place) else return
@@ -116,6 +140,15 @@ pub fn Crew.share_out(edit self, chores: [Chore]) {
 
 // The worker drops whatever they were doing, and takes over from anyone who had this job.
 pub fn Crew.send(edit self, hand: Hand, chore: Chore) {
+  claim every i, was in old @workers {
+    is_relieved = was.job() is some(job) and clash(job, chore.job)
+    was.hand == hand or is_relieved or @workers[i] == was
+  }
+
+  // Work on one job never counts toward another.
+  claim @worker(hand).duty?.chore == chore
+  claim old @worker(hand).job() == chore.job or @worker(hand).duty?.minutes_worked == 0
+
   worked = if @worker(hand).job() == chore.job { @worker(hand).duty?.minutes_worked } else { none }
   @call_off(job => clash(job, chore.job))
   @workers[Int(hand)].duty = Duty { chore, minutes_worked: worked else 0 }
@@ -130,6 +163,10 @@ pub fn Crew.call_off(edit self, is_called_off: fn(Job) -> Bool) {
 pub data Finished { hand: Hand, job: Job }
 
 pub fn Crew.pass_minute(edit self) -> List<Finished> {
+  claim every job: Job {
+    result.any(it => it.job == job) == (old self).is_finishing(job)
+  }
+
   var finished = List<Finished>()
   for edit worker in @workers {
     if worker.pass_minute() is some(job) { finished.push(Finished { hand: worker.hand, job }) }

@@ -5,11 +5,11 @@ import ./batch { Batch }
 import ./clock
 import ./comparison { Comparison, Handling }
 import ./cover { Risk }
-import ./crew { Chore, Crew, Finished, Hand, Job }
+import ./crew { Chore, Crew, Finished, Hand, Job, only_idle_hands_changed }
 import ./logbook { Entry, Event }
 import ./lot { Lot }
 import ./moisture { Conditions, Estimate }
-import ./register { Register, keeps_record }
+import ./register { Register, keeps_record, misses_next_minute }
 import ./routine
 import ./sun
 import ./trials { Tag, Trial }
@@ -41,6 +41,19 @@ pub type Station {
   claim every method {
     every i, was in old @register.lots { keeps_record(was, @register.lots[i]) }
   }
+  // No order makes time pass, puts a sheet on, writes on a record or restarts a turning clock.
+  claim every pub method except [pass_minute, run_until] {
+    @now == old @now
+      and @covered == old @covered
+      and every i, was in old @register.lots { has_same_entries(was, @register.lots[i]) }
+  }
+
+spec fn has_same_entries(was: Lot, now: Lot) -> Bool {
+  now.readings == was.readings
+    and now.wet_minutes == was.wet_minutes
+    and now.missed_turns == was.missed_turns
+    and now.minutes_unturned == was.minutes_unturned
+}
 
 pub fn Station.new(seed: Int) -> Station {
   var paces = random.stream(seed, 1)
@@ -159,13 +172,18 @@ pub fn Station.cover_plan(self) -> List<cover.Step> {
 pub fn Station.is_covering_all(self) -> Bool { @to_cover.size == Bed.all.size }
 
 pub fn Station.pass_minute(edit self) {
-  // Rain never falls on a lot without going on its record.
-  claim if old (@sky() == :raining and not @is_over()) {
-    every i, was in old @register.lots {
-      if was.stage is :drying(spread) and not (old @covered).has(spread.plot.bed) {
-        @register.lots[i].wet_minutes == was.wet_minutes + [old @now]
-      }
-    }
+  claim if (old self).is_over() { identical(self, old self) } else { @now == old @now + 1 }
+  claim if not (old self).is_over() {
+    every i, was in old @register.lots { records_rain(old self, was, @register.lots[i]) }
+  }
+
+  claim if not (old self).is_over() {
+    every i, was in old @register.lots { records_neglect(old self, was, @register.lots[i]) }
+  }
+
+  // A bed counts as covered only once someone has finished covering it.
+  claim every bed in @covered {
+    (old @covered).has(bed) or (old @crew).is_finishing(:cover(bed))
   }
 
   if @is_over() { return }
@@ -175,14 +193,36 @@ pub fn Station.pass_minute(edit self) {
   @log_harm()
   @dry()
   @now += 1
-  for finished in @crew.pass_minute() { @finish(finished) }
-
+  @do_jobs()
   @drop_impossible_jobs()
   @receive_harvests()
   @watch_the_sky()
 }
 
+// Rain never falls on a lot without going on its record, and no other minute is recorded as wet.
+spec fn records_rain(station: Station, was: Lot, now: Lot) -> Bool {
+  is_wetted = station.sky() == :raining
+    and was.stage is :drying(spread)
+    and not station.covered.has(spread.plot.bed)
+  now.wet_minutes == if is_wetted { was.wet_minutes + [station.now] } else { was.wet_minutes }
+}
+
+// Every minute from 07:00 to 17:00 counts against a drying lot. Only a worker who finishes turning
+// that lot restarts its clock, and that doesn't excuse a turning that's missed in the same minute.
+spec fn records_neglect(station: Station, was: Lot, now: Lot) -> Bool {
+  is_drying = was.stage is :drying(_)
+  is_counted = is_drying and 7 * 60 <= station.now % (24 * 60) < 17 * 60
+  is_missed = is_counted and misses_next_minute(was)
+  is_turned = is_drying and station.crew.is_finishing(:turn(was.tag))
+  waited = was.minutes_unturned + if is_counted { 1 } else { 0 }
+  missed = if is_missed { was.missed_turns + [station.now] } else { was.missed_turns }
+  now.missed_turns == missed and now.minutes_unturned == if is_turned { 0 } else { waited }
+}
+
 pub fn Station.run_until(edit self, minute: Int) {
+  // No minute is jumped over.
+  claim @now - old @now == Station.pass_minute.calls.size
+
   while @now < minute and not @is_over() { @pass_minute() }
 }
 
@@ -190,6 +230,8 @@ fn Station.note(edit self, event: Event) { @log.push(Entry { minute: @now, event
 
 // Covering comes first, then uncovering, and then the day's routine.
 fn Station.share_out_work(edit self) {
+  claim only_idle_hands_changed(old @crew, @crew)
+
   if not @crew.has_idle_hands() { return }
   cover.dispatch(edit @crew, @risks(@to_cover))
 
@@ -235,6 +277,32 @@ fn Station.dry(edit self) {
       batch.count_lost_sun(plot, is_covered, @now)
     }
   }
+}
+
+fn Station.do_jobs(edit self) {
+  claim @now == old @now
+  claim every bed in @covered {
+    (old @covered).has(bed) or (old @crew).is_finishing(:cover(bed))
+  }
+
+  claim every i, was in old @register.lots {
+    shows_turning(was, @register.lots[i], (old @crew).is_finishing(:turn(was.tag)))
+  }
+
+  jobs = @crew.pass_minute()
+  for done, finished in jobs {
+    invariant every i, was in old @register.lots {
+      shows_turning(was, @register.lots[i], jobs[..done].any(it => it.job == Job.turn(was.tag)))
+    }
+
+    @finish(finished)
+  }
+}
+
+// Apart from its readings, all that a job can change on a record is the turning clock.
+spec fn shows_turning(was: Lot, now: Lot, is_turned: Bool) -> Bool {
+  minutes_unturned = if is_turned and was.stage is :drying(_) { 0 } else { was.minutes_unturned }
+  now == Lot { ..was, readings: now.readings, minutes_unturned }
 }
 
 fn Station.finish(edit self, finished: Finished) {

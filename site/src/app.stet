@@ -5,6 +5,9 @@ import widgets/toasts
 import widgets/tooltips
 import ./commands
 import ./console
+import ./rules/batch { Batch }
+import ./rules/moisture { Beans }
+import ./rules/station { Station }
 import ./spreading
 import ./views/cover_card { CoverCard }
 import ./views/crew_cards { CrewCards }
@@ -19,6 +22,10 @@ import ./views/top_bar { TopBar }
 import ./views/trial_list { TrialList }
 import ./views/trial_panel { TrialPanel }
 import ./views/yard_map { YardMap }
+
+// There's no coffee but what a station starts with, so none can be made up to be measured.
+claim never uses Beans.new except [Station.new]
+claim never uses Beans.after_minute except [Batch.pass_minute]
 
 view Page() {
   <main class="console" on.keydown={commands.press(event)}>

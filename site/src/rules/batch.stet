@@ -1,27 +1,31 @@
-// The simulated side of a lot: the coffee, the estimate of it, and the history of both. None of
-// this is on the register, so none of it can clear a lot.
+// The simulated side of a lot: the coffee, the estimate of it, and the history of both. Only
+// a reading of the coffee goes on the register, so nothing else here can clear a lot.
 import ./comparison { SunLost }
-import ./moisture { Beans, Conditions, Estimate, Reading }
+import ./moisture { Beans, Conditions, Estimate, MeterError, Reading }
 import ./sun
 import ./trials { Tag }
 import ./yard { Plot }
 
 pub data Sample { minute: Int, estimate: Estimate, true_percent: F64 }
 
-pub data Batch {
-  beans: Beans,
-  estimate: Estimate,
-  samples: List<Sample> = [],
+pub type Batch {
+  pub readonly beans: Beans,
+  pub readonly estimate: Estimate,
+  pub readonly samples: List<Sample> = [],
   minutes_under_trees: F64 = 0.0,
   minutes_under_sheets: Int = 0,
 }
+  // The coffee changes only with time, and never to suit the estimate.
+  claim every method except [pass_minute] { identical(@beans, old @beans) }
 
 pub fn Batch.new(tag: Tag, pace: F64) -> Batch {
   Batch { beans: Beans(tag, pace), estimate: Estimate(tag.protocol().process) }
 }
 
 pub fn Batch.pass_minute(edit self, conditions: Conditions) {
-  @beans.pass_minute(conditions)
+  claim identical(@beans, (old @beans).after_minute(conditions))
+
+  @beans = @beans.after_minute(conditions)
   @estimate.pass_minute(conditions)
 }
 
@@ -32,7 +36,7 @@ pub fn Batch.sample(self, minute: Int) -> Sample {
 pub fn Batch.keep_sample(edit self, minute: Int) { @samples.push(@sample(minute)) }
 
 // The history gets the estimate from before and after, so that a chart shows the correction.
-pub fn Batch.measure(edit self, minute: Int, error: Int) -> Reading {
+pub fn Batch.measure(edit self, minute: Int, error: MeterError) -> Reading {
   reading = @beans.measure(minute, error)
   @keep_sample(minute)
   @estimate = Estimate.from_reading(reading)

@@ -49,17 +49,22 @@ pub fn Beans.new(tag: Tag, pace: F64) -> Beans {
   Beans { tag, percent: tag.protocol().process.fresh_moisture, pace }
 }
 
-pub fn Beans.pass_minute(edit self, conditions: Conditions) {
-  @percent += change(@percent, conditions, @pace)
+pub fn Beans.after_minute(self, conditions: Conditions) -> Beans {
+  Beans { ..self, percent: @percent + change(@percent, conditions, @pace) }
 }
 
-// What the meter showed, in tenths of a percent. Other files can only get one by measuring Beans,
-// so an estimate can't be passed off as a reading.
+// What a perfect meter would show.
+pub fn Beans.tenths(self) -> Int { (@percent * 10.0).round().to_int_clamped(0, 1000) }
+
+// What the meter showed, in tenths of a percent. Other files can only get one by measuring Beans.
+// That they're the lot's real ones is claimed by Station.pass_minute.
 pub type Reading { pub readonly tag: Tag, pub readonly minute: Int, pub readonly tenths: Int }
 
-// `error` is how many tenths the meter is out by this time.
-pub fn Beans.measure(self, minute: Int, error: Int) -> Reading {
-  Reading { tag: @tag, minute, tenths: (@percent * 10.0).round().to_int_clamped(0, 1000) + error }
+// How many tenths the meter is out by, on one occasion.
+pub type MeterError = Int where -2 <= it <= 2
+
+pub fn Beans.measure(self, minute: Int, error: MeterError) -> Reading {
+  Reading { tag: @tag, minute, tenths: @tenths() + error }
 }
 
 pub fn Reading.percent(self) -> F64 { F64(@tenths) / 10.0 }

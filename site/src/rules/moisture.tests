@@ -3,7 +3,7 @@ const sunny = Conditions { process: :washed, depth_mm: 30, light: 1.0, minutes_u
 
 fn after_an_hour(conditions: Conditions, from: F64 = 30.0) -> F64 {
   var beans = Beans { tag: washed, percent: from, pace: 1.0 }
-  for _ in 0..60 { beans.pass_minute(conditions) }
+  for _ in 0..60 { beans = beans.after_minute(conditions) }
   beans.percent
 }
 
@@ -41,7 +41,7 @@ test "coffee that's too dry regains moisture under a sheet" {
 test "an estimate drifts within its margin, and a reading brings it back" {
   var beans = Beans(washed, 1.15), estimate = Estimate(:washed)
   for _ in 0..600 {
-    beans.pass_minute(sunny)
+    beans = beans.after_minute(sunny)
     estimate.pass_minute(sunny)
   }
 

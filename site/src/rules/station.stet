@@ -37,6 +37,14 @@ pub type Station {
   // Each lot has its own coffee, so measuring one lot gives no reading for another.
   claim @batches.size == @register.lots.size
   claim every i, batch in @batches { batch.beans.tag == @register.lots[i].tag }
+  // No reading is dated in the future, where later rain wouldn't void it.
+  claim every lot in @register.lots {
+    every reading in lot.readings { reading.minute <= @now }
+  }
+  // The coffee changes only as it dries.
+  claim every method except [dry, pass_minute, run_until] {
+    every i, was in old @batches { identical(@batches[i].beans, was.beans) }
+  }
   // Neither time nor any order takes anything off a lot's record.
   claim every method {
     every i, was in old @register.lots { keeps_record(was, @register.lots[i]) }
@@ -181,6 +189,12 @@ pub fn Station.pass_minute(edit self) {
     every i, was in old @register.lots { records_neglect(old self, was, @register.lots[i]) }
   }
 
+  claim if not (old self).is_over() {
+    every was in old @register.lots {
+      shows_measuring(was, self, (old @crew).is_finishing(:measure(was.tag)))
+    }
+  }
+
   // A bed counts as covered only once someone has finished covering it.
   claim every bed in @covered {
     (old @covered).has(bed) or (old @crew).is_finishing(:cover(bed))
@@ -217,6 +231,17 @@ spec fn records_neglect(station: Station, was: Lot, now: Lot) -> Bool {
   waited = was.minutes_unturned + if is_counted { 1 } else { 0 }
   missed = if is_missed { was.missed_turns + [station.now] } else { was.missed_turns }
   now.missed_turns == missed and now.minutes_unturned == if is_turned { 0 } else { waited }
+}
+
+// A lot gains one reading when a worker finishes measuring it, and otherwise none. That reading is
+// dated now, and is within 0.2 points of the lot's own coffee, whatever the estimate may say.
+spec fn shows_measuring(was: Lot, station: Station, is_measured: Bool) -> Bool {
+  readings = station.register.lots[was.tag.index()].readings
+  if not is_measured or was.stage is not :drying(_) { return readings == was.readings }
+  reading = readings.last() else return false
+  readings == was.readings + [reading]
+    and reading.minute == station.now
+    and -2 <= reading.tenths - station.batches[was.tag.index()].beans.tenths() <= 2
 }
 
 pub fn Station.run_until(edit self, minute: Int) {
@@ -280,6 +305,10 @@ fn Station.dry(edit self) {
 }
 
 fn Station.do_jobs(edit self) {
+  proved require every lot in @register.lots {
+    every reading in lot.readings { reading.minute < @now }
+  }
+
   claim @now == old @now
   claim every bed in @covered {
     (old @covered).has(bed) or (old @crew).is_finishing(:cover(bed))
@@ -289,10 +318,18 @@ fn Station.do_jobs(edit self) {
     shows_turning(was, @register.lots[i], (old @crew).is_finishing(:turn(was.tag)))
   }
 
+  claim every was in old @register.lots {
+    shows_measuring(was, self, (old @crew).is_finishing(:measure(was.tag)))
+  }
+
   jobs = @crew.pass_minute()
   for done, finished in jobs {
     invariant every i, was in old @register.lots {
       shows_turning(was, @register.lots[i], jobs[..done].any(it => it.job == Job.turn(was.tag)))
+    }
+
+    invariant every was in old @register.lots {
+      shows_measuring(was, self, jobs[..done].any(it => it.job == Job.measure(was.tag)))
     }
 
     @finish(finished)

@@ -1,7 +1,9 @@
 // A lot's record as a list of dated lines.
+import csv
 import ./clock
-import ./lot { Lot }
+import ./lot
 import ./moisture { percent_text }
+import ./transcript { Transcript }
 import ./trials
 
 pub type Kind = handling | reading | good_reading | wetting | missed_turning
@@ -9,9 +11,9 @@ pub type Kind = handling | reading | good_reading | wetting | missed_turning
 pub data Line { minute: Int, kind: Kind, text: Text }
 
 // The latest line comes first.
-pub fn lines(record: Lot) -> List<Line> {
+pub fn lines(record: Transcript) -> List<Line> {
   var found = List<Line>()
-  if record.spread() is some(spread) {
+  if record.spread is some(spread) {
     depth = trials.depth_text(spread.plot.size)
     found.push(Line {
       minute: spread.minute,
@@ -21,15 +23,15 @@ pub fn lines(record: Lot) -> List<Line> {
   }
 
   for reading in record.readings {
-    kind: Kind = if lot.is_in_range(reading) { :good_reading } else { :reading }
+    kind: Kind = if lot.is_in_range(reading.tenths) { :good_reading } else { :reading }
     found.push(Line {
       minute: reading.minute,
       kind,
-      text: "Measured {percent_text(reading.percent())}",
+      text: "Measured {percent_text(F64(reading.tenths) / 10.0)}",
     })
   }
 
-  for wetting in record.wettings() {
+  for wetting in lot.wettings(record.wet_minutes) {
     found.push(Line {
       minute: wetting.from,
       kind: :wetting,
@@ -41,9 +43,25 @@ pub fn lines(record: Lot) -> List<Line> {
     found.push(Line { minute, kind: :missed_turning, text: "Missed a turning" })
   }
 
-  if record.stage is :stored(_, minute) {
+  if record.stored_at is some(minute) {
     found.push(Line { minute, kind: :handling, text: "Cleared for storage" })
   }
 
   found.sorted_by(line => line.minute).reversed()
+}
+
+// Each line of each lot's record, from the earliest. Estimates aren't part of the record.
+pub fn csv_of(records: [Transcript]) -> Text {
+  var sheet = csv.Writer.for_people(',')
+  sheet.write_row(["Lot", "Trial", "Treatment", "Day", "Time", "Entry"])
+  for record in records {
+    tag = record.tag
+    for line in lines(record).reversed() {
+      (day, time) = ("{clock.day_of(line.minute)}", clock.time_text(line.minute))
+      sheet.write_row([tag.label(), tag.trial.title, tag.treatment(), day, time, line.text])
+    }
+  }
+
+  // Without this mark, Excel doesn't read the file as UTF-8.
+  "\u{feff}{sheet.take_text()}"
 }

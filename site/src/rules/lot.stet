@@ -39,11 +39,11 @@ pub fn Lot.spread(self) -> Spread? {
   }
 }
 
-pub fn is_in_range(reading: Reading) -> Bool { driest_tenths <= reading.tenths <= wettest_tenths }
+pub fn is_in_range(tenths: Int) -> Bool { driest_tenths <= tenths <= wettest_tenths }
 
 // A reading stops counting toward storage if rain has fallen on the lot since.
 fn Lot.counts(self, reading: Reading) -> Bool {
-  is_in_range(reading) and @wet_minutes.all(minute => minute < reading.minute)
+  is_in_range(reading.tenths) and @wet_minutes.all(minute => minute < reading.minute)
 }
 
 // How many of the two readings that storage needs are in hand. They have to be the latest ones.
@@ -65,10 +65,14 @@ pub fn is_turning_missed(minutes_unturned: Int, turn_every: Int) -> Bool {
 
 pub data Wetting { from: Int, minutes: Int }
 
+pub fn Lot.wettings(self) -> List<Wetting> { wettings(@wet_minutes) }
+
 // The wet minutes, joined into unbroken spells.
-pub fn Lot.wettings(self) -> List<Wetting> {
+pub fn wettings(wet_minutes: [Int]) -> List<Wetting> {
+  claim result.sum(spell => spell.minutes) == wet_minutes.size
+
   var spells = List<Wetting>()
-  for minute in @wet_minutes {
+  for minute in wet_minutes {
     if spells.last() is some(last) and last.from + last.minutes == minute {
       spells[spells.size - 1].minutes += 1
     } else {

@@ -2,6 +2,7 @@
 // change it only through the methods here, each of which has to keep the claims on its type.
 import ./lot { Lot, Spread, Stage, is_turning_missed }
 import ./moisture { Reading }
+import ./transcript { Transcript }
 import ./trials { Tag, lot_count }
 import ./yard { Bed, Plot }
 
@@ -111,6 +112,8 @@ pub fn Register.lot(self, tag: Tag) -> read Lot {
 
   @lots[tag.index()]
 }
+
+pub fn Register.transcripts(self) -> List<Transcript> { @lots.map(transcript.of) }
 
 pub fn Register.is_free(self, plot: Plot) -> Bool {
   not @lots.any(lot => lot.plot() is some(taken) and taken.overlaps(plot))

@@ -1,10 +1,12 @@
-// A season is a station and the orders that it has been given. It's saved as just its seed and
-// those orders, and loaded by playing them again, so nothing that's loaded can have broken a rule.
+// A season is a station and the orders that it has been given. It's loaded by playing those again
+// from its seed, so nothing that's loaded can have broken a rule. The save has the lots' records
+// too, so that a replay which comes out differently can't pass for the same season.
 import json { Json }
 import ./crew { Hand, Job }
 import ./logbook { Event }
-import ./register { keeps_record }
+import ./register { Register, keeps_record }
 import ./station { Station }
+import ./transcript { Transcript }
 import ./trials { Tag }
 import ./weather
 import ./yard { Plot }
@@ -13,7 +15,8 @@ pub type Order = spread(Tag, Plot) | clear(Tag) | send(Hand, Job) | cover_all | 
 
 pub data Given { minute: Int, order: Order }
 
-pub data Saved { seed: Int, now: Int, orders: List<Given> }
+// The first release's saves have no records.
+pub data Saved { seed: Int, now: Int, orders: List<Given>, records: List<Transcript>? = none }
 pub Saved is Json
 
 pub type Season { seed: Int, pub readonly station: Station, orders: List<Given> = [] }
@@ -79,10 +82,33 @@ pub fn Season.advance(edit self, minutes: Int) -> List<Event> {
   events
 }
 
-pub fn Season.saved(self) -> Saved { Saved { seed: @seed, now: @station.now, orders: @orders } }
+pub fn Season.saved(self) -> Saved {
+  claim result.records is some(records) and are_transcripts(records, @station.register)
 
-// This is none if the orders couldn't have been given.
+  Saved {
+    seed: @seed,
+    now: @station.now,
+    orders: @orders,
+    records: @station.register.transcripts(),
+  }
+}
+
+spec fn are_transcripts(records: [Transcript], register: Register) -> Bool {
+  records.size == register.lots.size and every i, lot in register.lots {
+    records[i].tag == lot.tag
+      and records[i].wet_minutes == lot.wet_minutes
+      and records[i].missed_turns == lot.missed_turns
+      and records[i].readings.map(it => (it.minute, it.tenths))
+        == lot.readings.map(it => (it.minute, it.tenths))
+  }
+}
+
+// This is none if the orders couldn't have been given, or no longer lead to the saved records.
 pub fn Season.restore(saved: Saved) -> Season? {
+  claim if result is some(season) and saved.records is some(records) {
+    are_transcripts(records, season.station.register)
+  }
+
   var season = Season(saved.seed)
   for given in saved.orders {
     season.station.run_until(given.minute)
@@ -90,5 +116,7 @@ pub fn Season.restore(saved: Saved) -> Season? {
   }
 
   season.station.run_until(saved.now)
+  if season.station.now != saved.now { return none }
+  if saved.records is not none and season.saved().records != saved.records { return none }
   season
 }

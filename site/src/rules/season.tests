@@ -162,3 +162,33 @@ test "a save that clears an unmeasured lot, or turns time back, isn't loaded" {
     expect Season.restore(Saved { seed: 1, now, orders: [given] }) is none
   }
 }
+
+test "a save whose time can't be reached isn't loaded" {
+  now = each(weather.first_clouds - 1, clock.at(14, 18) + 1)
+  expect Season.restore(Saved { seed: 1, now, orders: [] }) is none
+}
+
+type Difference = less_rain | more_rain | other_miss | other_reading | other_place | stored | no_lot
+
+// A change to the drying or the crew would make a replay differ from its save in such ways.
+test "a save isn't loaded if playing it again would alter any record" {
+  var season = Season(1)
+  _ = season.advance(30)
+  expect season.give(:send(:almaz, :cover(:b)))
+  _ = season.advance(100)
+  saved = season.saved()
+  expect Season.restore(saved) is not none
+
+  var records = copy saved.records else panic("a new save has records")
+  match each(Difference.all) {
+    :less_rain => _ = records[2].wet_minutes.pop()
+    :more_rain => records[2].wet_minutes.push(saved.now - 1)
+    :other_miss => records[2].missed_turns.push(saved.now - 1)
+    :other_reading => records[2].readings[0].tenths += 1
+    :other_place => records[2].spread = records[3].spread
+    :stored => records[2].stored_at = saved.now
+    :no_lot => _ = records.pop()
+  }
+
+  expect Season.restore(Saved { ..saved, records }) is none
+}

@@ -5,6 +5,7 @@ import ../rules/clock
 import ../rules/history
 import ../rules/lot { Lot }
 import ../rules/moisture { percent_text }
+import ../rules/transcript
 import ../rules/trials { Tag }
 import ../rules/yard { Plot }
 import ./chart { Chart, Legend }
@@ -140,7 +141,7 @@ view Clearance(record: Lot) {
 
 view History(record: Lot) {
   <ol class="history" aria-label="Everything on its record" tabindex="0">
-    for i, line in history.lines(record) key i {
+    for i, line in history.lines(transcript.of(record)) key i {
       <li data-kind={line.kind.name}>
         <span>{line.text}</span> " " <small>{clock.date_text(line.minute)}</small>
       </li>

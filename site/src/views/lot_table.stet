@@ -1,6 +1,5 @@
 // Every lot that has been harvested, in a table that can be sorted and downloaded.
 import browser
-import csv
 import fields
 import icons { Icon }
 import extra/data_table { column }
@@ -9,6 +8,7 @@ import ../rules/clock
 import ../rules/history
 import ../rules/lot { Lot }
 import ../rules/moisture { percent_text }
+import ../rules/transcript { Transcript }
 import ../rules/trials { Tag }
 
 data Row {
@@ -85,24 +85,12 @@ pub view LotTable() {
       }
     }
   </data_table.Table>
-  <button class="ghost" on.click={Files.download(File([records_csv()], "lot-records.csv"))}>
+  <button class="ghost" on.click={download(console.station.register.transcripts())}>
     <Icon name={icons.download}/>
     "Download the records"
   </button>
 }
 
-// Each line of each lot's record, from the earliest. Estimates aren't part of the record.
-fn records_csv() -> Text {
-  var sheet = csv.Writer.for_people(',')
-  sheet.write_row(["Lot", "Trial", "Treatment", "Day", "Time", "Entry"])
-  for record in console.station.register.lots {
-    tag = record.tag
-    for line in history.lines(record).reversed() {
-      (day, time) = ("{clock.day_of(line.minute)}", clock.time_text(line.minute))
-      sheet.write_row([tag.label(), tag.trial.title, tag.treatment(), day, time, line.text])
-    }
-  }
-
-  // Without this mark, Excel doesn't read the file as UTF-8.
-  "\u{feff}{sheet.take_text()}"
+pub fn download(records: [Transcript]) {
+  Files.download(File([history.csv_of(records)], "lot-records.csv"))
 }

@@ -17,6 +17,7 @@ test "a lot that's ready is listed with its two readings, until it's cleared" {
 test "clearing the last lot ends the season, and the report adds it up" {
   var saved = play(1, true).saved()
   last = saved.orders.pop()
+  saved.records = none  // They have the last lot as stored.
   :clear(tag) =
     (last else panic("there were orders")).order else panic("the last order clears a lot")
   season = Season.restore(saved) else panic("it's a season that was played")

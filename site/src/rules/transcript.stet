@@ -1,0 +1,26 @@
+// A lot's record written out as plain figures, to be saved or printed. Anyone can write one, so
+// nothing is ever read back from it onto the register.
+import ./lot { Lot, Spread }
+import ./trials { Tag }
+
+pub data Measured { minute: Int, tenths: Int }
+
+pub data Transcript {
+  tag: Tag,
+  spread: Spread?,
+  stored_at: Int?,
+  readings: List<Measured>,
+  wet_minutes: List<Int>,
+  missed_turns: List<Int>,
+}
+
+pub fn of(record: Lot) -> Transcript {
+  Transcript {
+    tag: record.tag,
+    spread: record.spread(),
+    stored_at: if record.stage is :stored(_, minute) { minute } else { none },
+    readings: record.readings.map(it => Measured { minute: it.minute, tenths: it.tenths }),
+    wet_minutes: record.wet_minutes,
+    missed_turns: record.missed_turns,
+  }
+}

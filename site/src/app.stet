@@ -4,6 +4,7 @@ import widgets/dialog
 import widgets/toasts
 import widgets/tooltips
 import ./commands
+import ./confirmed
 import ./console
 import ./rules/batch { Batch }
 import ./rules/moisture { Beans }
@@ -21,13 +22,23 @@ import ./views/sky { Sky }
 import ./views/top_bar { TopBar }
 import ./views/trial_list { TrialList }
 import ./views/trial_panel { TrialPanel }
+import ./views/unplayable_save { UnplayableSave }
 import ./views/yard_map { YardMap }
 
 // There's no coffee but what a station starts with, so none can be made up to be measured.
 claim never uses Beans.new except [Station.new]
 claim never uses Beans.after_minute except [Batch.pass_minute]
 
+// Nothing writes to storage but `save`, and the step that asks before it discards a season.
+claim never uses console.start_new_season except [confirmed.start_over]
+claim never uses Storage.set except [console.save, console.start_new_season]
+
 view Page() {
+  if console.is_unplayable { <UnplayableSave/> } else { <Workplace/> }
+  <dialog.ConfirmDialog/>
+}
+
+view Workplace() {
   <main class="console" on.keydown={commands.press(event)}>
     <TopBar/>
     <div class="workspace">
@@ -39,7 +50,6 @@ view Page() {
     if console.is_behind { <OtherTab/> }
     if commands.is_help_open { <Help/> }
     <tooltips.Tooltips/>
-    <dialog.ConfirmDialog/>
     <toasts.ToastList/>
   </main>
 }

@@ -17,12 +17,27 @@ pub type Subject = lot(Tag) | trial(Trial)
 
 const night_minutes_a_second = 300.0
 
-live slot = storage.slot<Saved?>("season", none, on.outside_change: give_way())
+pub const save_key = "season"
+
+live slot = storage.slot<Saved?>(save_key, none, on.outside_change: give_way())
 
 var season = saved_season(@slot.value) else fresh_season()
 
 // Another tab has played on since this one loaded the season.
 pub var is_behind = false
+
+// What's saved is never replaced by a season that lacks any of it, except on the technician's word.
+live can_replace_save =
+  not @slot.is_unreadable and (@slot.value is not some(saved) or @season.saved().continues(saved))
+
+// There's a save that couldn't be loaded, so the season here is only a stand-in.
+pub live is_unplayable = not @is_behind and not @can_replace_save
+pub live saved_records = @slot.value?.records
+
+// A reload loses nothing that's on a record.
+tested claim if @can_replace_save and not @is_behind and @saved_records is some(records) {
+  records == @station.register.transcripts()
+}
 
 // What's open at the top of the desk.
 pub var selected: Subject? = none
@@ -57,7 +72,9 @@ fn fresh_season() -> Season { Season(Random.below(1_000_000)) }
 
 fn saved_season(saved: Saved?) -> Season? { Season.restore(try saved) }
 
-fn save() { @slot.set(@season.saved()) }
+fn save() {
+  if @can_replace_save { @slot.set(@season.saved()) }
+}
 
 // If this tab went on from where it was, it would erase whatever the other has put on record.
 fn give_way() {
@@ -72,6 +89,7 @@ pub fn catch_up() {
 
 pub fn start_new_season() {
   @season = fresh_season()
+  @slot.set(@season.saved())
   @selected = none
   pause()
 }

@@ -38,11 +38,3 @@ test "a new season starts only once that's confirmed" {
   tab.reload()
   expect time(tab) == "13:20"
 }
-
-test "a damaged save gives a fresh season" {
-  text = each("nonsense", `{"seed":1,"now":9,"orders":[{"minute":0,"order":"cover_all"}]}`)
-  tab = open_tab("/")
-  tab.store(:local, "season", text)
-  tab.reload()
-  expect time(tab) == "13:20"
-}

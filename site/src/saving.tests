@@ -1,4 +1,7 @@
-import test_tabs { BrowserTab, open_blank_tab }
+import json
+import test_tabs { BrowserTab, css, open_blank_tab, open_tab, wait }
+import ./helpers { time }
+import ./rules/season { Saved, Season }
 
 with test_tabs
 
@@ -30,4 +33,86 @@ pub fn records_shown(tab: BrowserTab) -> List<Text> {
 
 test "a season that the first release saved still has every line of its records" {
   expect records_shown(open_save(first_save)) == lines_of(its_records)
+}
+
+const refusal = "Your saved season can't be continued"
+
+// The fixed save, as it's written now that saves have their records.
+fn with_records() -> Saved {
+  (Season.restore(json.decode<Saved>(first_save)) else panic("it has to play back")).saved()
+}
+
+test "a save that plays back differently is kept, and its records can still be downloaded" {
+  // With another seed the orders fail. With none, they work but give other records.
+  saved = each(Saved { ..with_records(), seed: 3 }, Saved { ..with_records(), orders: [] })
+  tab = open_save(json.encode(saved))
+  expect tab.is_visible(refusal) and tab.count(css("#time")) == 0
+  tab.click("Download its records")
+  expect last_download(tab) == lines_of(its_records)
+
+  tab.press("p")
+  tab.click("Start a new season")
+  tab.click("Cancel")
+  wait(5s)
+  tab.reload()
+  expect tab.is_visible(refusal) and tab.stored(:local, "season") == json.encode(saved)
+}
+
+test "a damaged save is kept until a new season is asked for and confirmed" {
+  text = each("nonsense", `{"seed":1,"now":9,"orders":[{"minute":0,"order":"cover_all"}]}`)
+  tab = open_save(text)
+  expect tab.is_visible(refusal) and not tab.is_visible("Download its records")
+  tab.click("Download the save")
+  expect last_download(tab) == [text]
+
+  tab.click("Start a new season")
+  expect tab.stored(:local, "season") == text
+  tab.click("Start over")
+  expect time(tab) == "13:20"
+  tab.reload()
+  expect time(tab) == "13:20" and not tab.is_visible(refusal)
+}
+
+test "catching up with another tab's save doesn't overwrite one that can't be played" {
+  tab = open_tab("/")
+  tab.click("Run")
+  text = json.encode(Saved { ..with_records(), seed: 3 })
+  tab.store(:local, "season", text)
+  tab.click("Continue here")
+  wait(5s)
+  expect tab.is_visible(refusal) and tab.stored(:local, "season") == text
+}
+
+test "no key in a tab that has fallen behind erases the other tab's wettings" {
+  first = open_tab("/")
+  first.click("Run")
+  second = open_tab("/")
+  second.click("Skip ahead")
+  second.click("Take the chance")
+  wait(1s)
+  saved = second.stored(:local, "season")
+  for key in ["c", "n", "?", "p"] { first.press(key) }
+  wait(2s)
+  expect second.stored(:local, "season") == saved
+}
+
+test "a reload in the middle of a shower undoes no minute of it" {
+  tab = open_tab("/")
+  tab.set_frame_rate(10)
+  tab.click("Fast")
+  while time(tab) < "13:50" { wait(100ms) }
+  before = records_shown(tab)
+  expect before.count(line => line.contains("Rained on")) == 8
+  tab.reload()
+  expect records_shown(tab) == before
+}
+
+test "when storage is full the season goes on, and a new one can be started" {
+  tab = open_save(first_save)
+  tab.set_storage_full(true)
+  tab.click("Start a new season")
+  tab.click("Start over")
+  tab.click("Cover in this order")
+  tab.click("Skip ahead")
+  expect time(tab) == "15:45"
 }

@@ -93,6 +93,24 @@ pub fn Season.saved(self) -> Saved {
   }
 }
 
+// Whether this save can take the place of an earlier one, with nothing lost.
+pub fn Saved.continues(self, earlier: Saved) -> Bool {
+  claim if result and earlier.records is some(records) {
+    @records is some(later) and later.size == records.size and every i, was in records {
+      later[i].wet_minutes.starts_with(was.wet_minutes)
+        and later[i].missed_turns.starts_with(was.missed_turns)
+    }
+  }
+
+  if @seed != earlier.seed or @now < earlier.now or not @orders.starts_with(earlier.orders) {
+    return false
+  }
+
+  records = earlier.records else return true
+  later = @records else return false
+  later.size == records.size and every i in 0..records.size { records[i].leads_to(later[i]) }
+}
+
 spec fn are_transcripts(records: [Transcript], register: Register) -> Bool {
   records.size == register.lots.size and every i, lot in register.lots {
     records[i].tag == lot.tag

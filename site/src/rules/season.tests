@@ -141,6 +141,7 @@ test "whatever is ordered, the crew stays consistent and a save plays back" (
     before = copy season
     if not season.give(order) { expect are_alike(season, before) }
     _ = season.advance(pause)
+    expect season.saved().continues(before.saved())
 
     station = season.station
     jobs = station.crew.workers.filter_map(worker => worker.job())
@@ -180,7 +181,8 @@ test "a save isn't loaded if playing it again would alter any record" {
   expect Season.restore(saved) is not none
 
   var records = copy saved.records else panic("a new save has records")
-  match each(Difference.all) {
+  difference = each(Difference.all)
+  match difference {
     :less_rain => _ = records[2].wet_minutes.pop()
     :more_rain => records[2].wet_minutes.push(saved.now - 1)
     :other_miss => records[2].missed_turns.push(saved.now - 1)
@@ -191,4 +193,17 @@ test "a save isn't loaded if playing it again would alter any record" {
   }
 
   expect Season.restore(Saved { ..saved, records }) is none
+
+  // Nor may it be saved over, unless the season only has more.
+  expect saved.continues(Saved { ..saved, records }) == (difference == :less_rain)
+}
+
+test "a save isn't continued by another seed, an earlier time or other orders" {
+  var season = Season(1)
+  expect season.give(:cover_all)
+  saved = Saved { ..season.saved(), records: none }
+  expect season.saved().continues(saved)
+  expect not Saved { ..saved, seed: 2 }.continues(saved)
+  expect not Saved { ..saved, now: saved.now - 1 }.continues(saved)
+  expect not Saved { ..saved, orders: [] }.continues(saved)
 }

@@ -24,3 +24,13 @@ pub fn of(record: Lot) -> Transcript {
     missed_turns: record.missed_turns,
   }
 }
+
+// Whether the later transcript has all that this one has.
+pub fn Transcript.leads_to(self, later: Transcript) -> Bool {
+  later.tag == @tag
+    and (@spread is none or later.spread == @spread)
+    and (@stored_at is none or later.stored_at == @stored_at)
+    and later.readings.starts_with(@readings)
+    and later.wet_minutes.starts_with(@wet_minutes)
+    and later.missed_turns.starts_with(@missed_turns)
+}

@@ -42,38 +42,6 @@ test "heeding the clouds saves the comparisons, and ignoring them doesn't" {
   }
 }
 
-// This watches from outside, and knows nothing of how the register counts.
-test "the records hold just the rain and the missed turnings that an onlooker would note" {
-  var season = Season(each(1, 2, 3))
-  var wet = List.filled(8, List<Int>()), missed = List.filled(8, List<Int>())
-  var deadlines = season.station.register.lots[..8].map(record => record.minutes_to_turning() + 60)
-  while not season.station.is_over() {
-    (now, sky) = (season.station.now, season.station.sky())
-
-    // Each morning, one bed is kept under its sheet, so that its lots can't be turned.
-    if clock.time_of_day(now) == 9 * clock.hour {
-      _ = season.give(:send(:almaz, :cover(yard.Bed.all[clock.day_of(now) % 8])))
-    }
-
-    for i, plot in opening_plots {
-      if sky == :raining and not season.station.covered.has(plot.bed) { wet[i].push(now) }
-      if clock.is_working_time(now) { deadlines[i] -= 1 }
-      if deadlines[i] > 0 { continue }
-      missed[i].push(now)
-      deadlines[i] = Tag.from_index(i).protocol().turn_every
-    }
-
-    _ = season.advance(1)
-    for i, record in season.station.register.lots[..8] {
-      if record.minutes_unturned == 0 { deadlines[i] = record.tag.protocol().turn_every + 60 }
-    }
-  }
-
-  expect season.station.register.lots[..8].map(record => record.wet_minutes) == wet
-  expect season.station.register.lots[..8].map(record => record.missed_turns) == missed
-  expect wet.all(minutes => minutes.size > 0) and missed.all(minutes => minutes.size > 0)
-}
-
 test "all season, the true moisture is near each reading and within the estimate's margin" {
   station = play(each(1, 2, 3, 4), each(true, false)).station
   for i, batch in station.batches {

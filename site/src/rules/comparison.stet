@@ -38,6 +38,7 @@ pub data Comparison { trial: Trial, checks: List<Check> }
 // A comparison is only as good as its worst check.
 pub fn Comparison.verdict(self) -> Verdict {
   claim (result == :spoiled) == @checks.any(check => check.gap >= check.aspect.spoiled_at)
+  claim (result == :sound) == @checks.all(check => check.gap < check.aspect.doubtful_at)
 
   if @checks.any(check => check.verdict() == :spoiled) { return :spoiled }
   if @checks.any(check => check.verdict() == :doubtful) { :doubtful } else { :sound }
@@ -55,6 +56,14 @@ pub fn Comparison.summary(self) -> Text {
 
 // There's nothing to compare until both lots have been spread.
 pub fn compare(control: Handling, treatment: Handling) -> Comparison? {
+  // A trial is never called sound if rain fell on just one of its lots, or if one of them missed
+  // two more turnings than the other.
+  claim if result is some(comparison) and comparison.verdict() == :sound {
+    (every minute in control.lot.wet_minutes { treatment.lot.wet_minutes.has(minute) })
+      and (every minute in treatment.lot.wet_minutes { control.lot.wet_minutes.has(minute) })
+      and -2 < control.lot.missed_turns.size - treatment.lot.missed_turns.size < 2
+  }
+
   (one, other) = (try control.lot.spread(), try treatment.lot.spread())
   trial = control.lot.tag.trial
   checks: List<Check> = [

@@ -28,8 +28,6 @@ pub data Duty { chore: Chore, minutes_worked: Int = 0 }
 // `came_from` is where the worker was a minute ago.
 pub data Worker { hand: Hand, position: Point, came_from: Point, duty: Duty? = none }
 
-pub fn minutes_to_walk(meters: Int) -> Int { meters.ceil_div(meters_a_minute) }
-
 pub fn Worker.job(self) -> Job? { @duty?.chore.job }
 
 // How much of the job in hand is done, from 0 to 1.
@@ -124,6 +122,13 @@ pub fn Crew.is_resting(self) -> Bool {
 }
 
 pub fn Crew.nearest_idle(self, place: Point) -> Worker? {
+  claim (result is none) == @workers.all(worker => worker.duty is not none)
+  claim if result is some(nearest) {
+    nearest.duty is none and @workers.has(nearest) and every other in @workers {
+      other.duty is not none or nearest.meters_to(place) <= other.meters_to(place)
+    }
+  }
+
   @workers.filter(worker => worker.duty is none).min_by(worker => worker.meters_to(place))
 }
 

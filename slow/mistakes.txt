@@ -222,3 +222,203 @@ stet test site/src/views/season_report.tests
 @ views/season_report.stet
 - (tag)) is not none)
 + (tag)) != -1)
+
+# Mistakes in what's only tested.
+
+Work on one job counts toward the next
+stet test site/src/rules/onlooker.tests
+@ rules/crew.stet
+- if @worker(hand).job() == chore.job { @worker(hand).duty?.minutes_worked } else { none }
++ @worker(hand).duty?.minutes_worked
+
+A lot's record panel shows the first reading as the last
+stet test site/src/views/lot_panel.tests
+@ views/lot_panel.stet
+- if record.readings.last() is some(reading) {
++ if record.readings.first() is some(reading) {
+
+The table of lots shows the first reading as the last
+stet test site/src/views/agreement.tests
+@ views/lot_table.stet
+- record.readings.last()?.percent()
++ record.readings.first()?.percent()
+
+The table calls a lot ready after one reading
+stet test site/src/views/agreement.tests
+@ views/lot_table.stet
+- "1 reading in range", "Ready to clear"
++ "Ready to clear", "Ready to clear"
+
+The table shows an estimate where there's no reading
+stet test site/src/views/agreement.tests
+@ views/lot_table.stet
+- record.readings.last()?.percent()
++ record.readings.last()?.percent() else estimate
+
+A stored lot's panel hides its history of mishaps
+stet test site/src/views/agreement.tests
+@ views/lot_panel.stet
+- history.lines(transcript.of(record)) key i {
++ history.lines(transcript.of(record)) key i {\n      if record.stage is :stored(_, _) and line.kind == :wetting { continue }
+
+A reading out of range is marked as good
+stet test site/src/views/lot_panel.tests
+@ rules/history.stet
+- if lot.is_in_range(reading.tenths)
++ if reading.tenths <= lot.wettest_tenths
+
+The chart draws only a lot's first wetting
+stet test site/src/views/agreement.tests
+@ views/chart.stet
+- for wetting in @record.wettings() key
++ for wetting in @record.wettings()[..min(1, @record.wettings().size)] key
+
+The chart draws only a lot's first missed turning
+stet test site/src/views/agreement.tests
+@ views/chart.stet
+- for minute in @record.missed_turns {
++ for minute in @record.missed_turns[..min(1, @record.missed_turns.size)] {
+
+A label counts at most one missed turning
+stet test site/src/views/agreement.tests
+@ views/lot_tag.stet
+- "{lot.missed_turns.size}"
++ "{min(1, lot.missed_turns.size)}"
+
+A label is marked ready after one reading
+stet test site/src/views/agreement.tests
+@ views/lot_tag.stet
+- class.ready={lot.can_be_cleared()}
++ class.ready={lot.good_readings() >= 1}
+
+Every label has a drop once any lot is wet
+stet test site/src/views/agreement.tests
+@ views/lot_tag.stet
+- if not lot.wet_minutes.is_empty() {
++ if console.station.register.lots.any(it => not it.wet_minutes.is_empty()) {
+
+The ready card clears the first lot, whichever is pressed
+stet test site/src/views/season_report.tests
+@ views/ready_card.stet
+- :clear(lot.tag)
++ :clear(@ready[0].tag)
+
+The report counts only unstored lots as wetted
+stet test site/src/views/agreement.tests
+@ views/season_report.stet
+- lot => not lot.wet_minutes.is_empty()
++ lot => not lot.wet_minutes.is_empty() and lot.plot() is not none
+
+The logbook notes only a lot's first wetting
+stet test site/src/views/agreement.tests
+@ rules/station.stet
+- not record.wet_minutes.has(@now - 1)
++ record.wet_minutes.size == 1
+
+The logbook names the partner for a missed turning
+stet test site/src/views/agreement.tests
+@ rules/logbook.stet
+- "{tag.label()} missed a turning."
++ "{tag.partner().label()} missed a turning."
+
+The logbook names the partner for a reading
+stet test site/src/views/agreement.tests
+@ rules/logbook.stet
+- {it.tag.label()}
++ {it.tag.partner().label()}
+
+The logbook names the partner for storage
+stet test site/src/views/agreement.tests
+@ rules/logbook.stet
+- "{tag.label()} was cleared
++ "{tag.partner().label()} was cleared
+
+The logbook names the partner as ready
+stet test site/src/views/agreement.tests
+@ rules/logbook.stet
+- "{tag.label()} has two
++ "{tag.partner().label()} has two
+
+A comparison takes the partner's lost sun
+stet test site/src/rules/station.tests
+@ rules/station.stet
+- sun_lost: @batches[tag.index()]
++ sun_lost: @batches[tag.partner().index()]
+
+Lost sun is counted after the partner is stored
+stet test site/src/saving.tests
+@ rules/station.stet
+- @register.lot(record.tag.partner()).plot() is not none
++ @register.lot(record.tag.partner()).spread() is not none
+
+Tree shade counts for half
+stet test site/src/views/season_report.tests
+@ rules/batch.stet
+- += sun.tree_shade(plot, minute)
++ += 0.5 * sun.tree_shade(plot, minute)
+
+A bed's harm is that of its worst lot
+stet test site/src/views/cover_card.tests
+@ rules/station.stet
+- @register.tags_on(bed).sum(tag => @harm_to(tag))
++ @register.tags_on(bed).map(tag => @harm_to(tag)).max() else 0
+
+The harm goes by the true moisture
+stet test site/src/saving.tests
+@ rules/station.stet
+- moisture.soaking(@estimate(tag).percent
++ moisture.soaking(@batches[tag.index()].beans.percent
+
+The walk always takes the west lane
+stet test site/src/rules/yard.tests
+@ rules/yard.stet
+- { west_lane } else { east_lane }
++ { west_lane } else { west_lane }
+
+A close call is shown as in time
+stet test site/src/views/cover_card.tests
+@ views/cover_card.stet
+- step.done_at <= forecast.earliest
++ step.done_at <= forecast.earliest + 1
+
+An order isn't saved until later
+stet test site/src/views/lot_panel.tests
+@ console.stet
+- { stop_for(none) } else { save() }
++ { stop_for(none) }
+
+Events aren't saved until the hour
+stet test site/src/views/lot_panel.tests
+@ console.stet
+- not events.is_empty() or @has_clouds
++ @has_clouds
+
+Spreading in the rain gives no warning
+stet test site/src/views/harvest_card.tests
+@ views/harvest_card.stet
+- console.station.sky() == :raining and not
++ console.station.sky() == :raining and
+
+The trial's table swaps its two lots
+stet test site/src/views/trial_panel.tests
+@ views/trial_panel.stet
+- control: check.control,\n    treatment: check.treatment,
++ control: check.treatment,\n    treatment: check.control,
+
+A lot's panel turns its partner
+stet test site/src/views/lot_panel.tests
+@ views/lot_panel.stet
+- job={:turn(@tag)}
++ job={:turn(@tag.partner())}
+
+A save may be replaced by one without its readings
+stet test site/src/rules/season.tests
+@ rules/transcript.stet
+-     and later.readings.starts_with(@readings)\n
++
+
+A trial's drying time is its partner's
+stet test site/src/views/trial_panel.tests
+@ views/trial_panel.stet
+- result_text(console.station.register.lot(tag))
++ result_text(console.station.register.lot(tag.partner()))

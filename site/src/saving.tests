@@ -8,7 +8,7 @@ with test_tabs
 // A whole season as the first release saved it, and the records that it then had. It has every kind
 // of order. If a change to the drying, the weather or the crew makes these disagree, people's saved
 // seasons won't play back either. So don't write the files again to get past that.
-const first_save: Str = embed "fixed/first_save.json"
+pub const first_save: Str = embed "fixed/first_save.json"
 const its_records: Str = embed "fixed/records.csv"
 
 pub fn open_save(text: Str) -> BrowserTab {

@@ -1,7 +1,9 @@
 import test_tabs { BrowserTab, css, open_tab, wait }
 import ../helpers { open_season, play_until, run_to, time }
+import ../rules/cover { Trip }
 import ../rules/crew { Hand }
 import ../rules/season { Season }
+import ../rules/weather { Forecast }
 import ../rules/yard { Bed }
 
 with test_tabs
@@ -85,4 +87,12 @@ test "once every bed has been covered by hand, there's no order left to give" {
 
   tab = open_season(season)
   expect tab.count(css(".all-covered")) == 1 and not tab.is_visible("Cover in this order")
+}
+
+test "a bed is in time only if it's covered by the first minute in which rain may fall" {
+  forecast = Forecast { chance: 50, earliest: 100, latest: 115 }
+  trip = Trip { bed: :a, harm: 1, hand: :almaz, meters: 0 }
+  expect [100, 101, 114, 115].map(
+    done_at => outlook_for(Step { trip, done_at }, :building(forecast))
+  ) == [Outlook.in_time, :close, :close, :too_late]
 }

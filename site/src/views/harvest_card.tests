@@ -1,5 +1,6 @@
 import test_tabs { BrowserTab, css }
-import ../helpers { left_alone_to, open_season }
+import ../helpers { left_alone_to, left_alone_until, open_season }
+import ../rules/clock
 import ../rules/placing
 
 with test_tabs
@@ -73,4 +74,18 @@ test "a half-made choice isn't carried into a new season" {
   tab.click("Cover in this order")
   tab.click("Skip ahead")
   expect tab.is_visible("Spread L09 on A3–4")
+}
+
+test "spreading on an open bed in the rain is warned of, and on a covered one it isn't" {
+  tab = open_season(
+    left_alone_until(
+      it => clock.day_of(it.station.now) > 3
+        and it.station.sky() == :raining
+        and it.station.covered.has(:c)
+    )
+  )
+  tab.type("Place", "A1–2")
+  expect tab.is_visible("It's raining on this bed.")
+  tab.type("Place", "C3–4")
+  expect not tab.is_visible("It's raining on this bed.")
 }

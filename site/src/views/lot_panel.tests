@@ -33,6 +33,7 @@ test "a lot that's left out too long stops being ready, and its record says why"
   )
   tab.click("L03 on B1–3")
   expect tab.is_visible("Too dry. It regains moisture under a sheet.")
+  expect tab.attribute(css(".history li:first-child"), "data-kind") == "reading"
   expect tab.is_disabled("Clear for storage")
 }
 
@@ -48,6 +49,14 @@ test "a reading that's asked for goes on the record, and corrects the estimate" 
   measured = tab.texts(css("#measured .figure"))[0]
   expect history(tab)[0] == "Measured {measured} Day 3, 13:32"
   expect tab.texts(css("#estimated dd")) == ["≈{measured}", "give or take 0.3"]
+}
+
+test "a turning that's asked for is done to that lot" {
+  tab = open_season(Season(1))
+  tab.click("L07 on C1–2")
+  tab.click("Turn L07")
+  tab.click("Send Almaz")
+  expect tab.texts(css(".activity"))[0].starts_with("Off to turn L07")
 }
 
 test "a wetting and a missed turning stay on the record, through a turning and a reload" {

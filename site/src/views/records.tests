@@ -4,7 +4,7 @@ import ../rules/season { Season }
 
 with test_tabs
 
-fn column(tab: BrowserTab, number: Int) -> List<Text> {
+pub fn column(tab: BrowserTab, number: Int) -> List<Text> {
   cells = tab.texts(css("#lots td"))
   List.filled_by(cells.size / 8, row => cells[8 * row + number - 1])
 }

@@ -14,6 +14,14 @@ test "a lot that's ready is listed with its two readings, until it's cleared" {
   expect tab.count(css("#ready")) == 0 and tab.is_visible("1 lot cleared")
 }
 
+test "of several ready lots, only the one that's pressed is cleared" {
+  season = left_alone_until(it => it.station.register.lots.count(one => one.can_be_cleared()) == 2)
+  ready = season.station.register.lots.filter(it => it.can_be_cleared()).map(it => it.tag.label())
+  tab = open_season(season)
+  tab.click("Clear {ready[1]} for storage")
+  expect tab.texts(css("#ready strong")) == ready[..1]
+}
+
 test "clearing the last lot ends the season, and the report adds it up" {
   var saved = play(1, true).saved()
   last = saved.orders.pop()

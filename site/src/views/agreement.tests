@@ -1,0 +1,115 @@
+// Every view of a lot has to agree with the register. The season here is the fixed save's, in which
+// lots have several wettings, missed turnings and readings, and partners differ in all of those.
+import json
+import test_tabs { css }
+import ../helpers { open_season }
+import ../rules/clock
+import ../rules/lot { Lot }
+import ../rules/season { Saved, Season }
+import ../rules/station { Station }
+import ../saving { first_save, open_save }
+import ./records { column }
+
+with test_tabs
+
+fn season_at(minute: Int) -> Season {
+  saved = json.decode<Saved>(first_save)
+  orders = saved.orders.filter(given => given.minute < minute)
+  Season.restore(Saved { ..saved, now: minute, orders }) else panic("it has to play back")
+}
+
+// Some lots have no reading at the first of these, and one good reading or two at the next ones.
+const moments = [clock.at(3, 16), clock.at(7, 15), clock.at(11, 12, minutes: 1), clock.at(14, 11)]
+
+fn figure(tenths: Int) -> Text { "{tenths / 10}.{tenths % 10}%" }
+
+fn status(record: Lot) -> Text {
+  match (record.stage, record.good_readings()) {
+    (:stored(_, _), _) => "Stored"
+    (:drying(_), 0) => "Drying"
+    (:drying(_), 1) => "1 reading in range"
+    (:drying(_), _) => "Ready to clear"
+    else => "In sacks"
+  }
+}
+
+test "the moments have lots of every status, and drying ones with many mishaps or none" {
+  lots = moments.flat_map(minute => copy season_at(minute).station.register.lots)
+  expect Set.of(lots.map(status)).size == 5
+  drying = lots.filter(record => record.stage is :drying(_))
+  expect drying.any(record => record.wettings().size > 1 and record.missed_turns.size > 1)
+  expect drying.any(record => record.wet_minutes.is_empty())
+  expect drying.any(record => record.readings.is_empty())
+}
+
+test "the table has each lot's latest reading, its mishaps and its status" {
+  season = season_at(each(moments))
+  lots = season.station.register.lots.filter(record => record.stage is not :unpicked)
+  tab = open_season(season)
+  tab.click("Lots")
+  expect column(tab, 1) == lots.map(it => it.tag.label())
+  expect column(tab, 5)
+    == lots.map(it => it.readings.last().map(last => figure(last.tenths)) else "")
+  expect column(tab, 6)
+    == lots.map(it => if it.wet_minutes.is_empty() { "None" } else { "{it.wet_minutes.size} min" })
+  expect column(tab, 7) == lots.map(it => "{it.missed_turns.size}")
+  expect column(tab, 8) == lots.map(status)
+}
+
+test "each lot's panel lists and charts all that's on its record, even once it's stored" {
+  set_time_limit(120s)
+  season = season_at(moments[2])
+  tab = open_season(season)
+  tab.click("Lots")
+  for record in season.station.register.lots {
+    if record.spread() is none { continue }
+    tab.click("Open {record.tag.label()}")
+    (wettings, missed) = (record.wettings().size, record.missed_turns.size)
+    expect tab.count(css("[data-kind=wetting]")) == wettings
+    expect tab.count(css("#lot .wetting")) == wettings
+    expect tab.count(css("[data-kind=missed_turning]")) == missed
+    expect tab.count(css("#lot .chart .missed")) == missed
+    expect tab.count(css("#lot .chart .reading")) == record.readings.size
+
+    good = record.readings.filter(it => 100 <= it.tenths <= 120).reversed()
+    expect tab.texts(css("[data-kind=good_reading] span"))
+      == good.map(it => "Measured {figure(it.tenths)}")
+  }
+}
+
+test "the labels on the map mark the wetted, the neglected and the ready, and no others" {
+  season = season_at(each(moments))
+  lots = season.station.register.lots.filter(record => record.stage is :drying(_))
+  tab = open_season(season)
+  expect tab.texts(css(".lot-tag.ready .name"))
+    == lots.filter(it => it.can_be_cleared()).map(it => it.tag.label())
+  expect tab.texts(css(".lot-tag:has(.drop) .name"))
+    == lots.filter(it => it.wet_minutes.size > 0).map(it => it.tag.label())
+  expect tab.texts(css(".lot-tag .missed-count"))
+    == lots.filter(it => it.missed_turns.size > 0).map(it => "{it.missed_turns.size}")
+}
+
+test "the logbook has every wetting, missed turning and reading, under the right lot" {
+  station = season_at(moments[3]).station
+  for record in station.register.lots {
+    label = record.tag.label()
+    expect logged(station, "{label} was caught in the rain.")
+      == record.wettings().map(it => it.from)
+    expect logged(station, "{label} missed a turning.") == record.missed_turns
+    expect logged(station, " measured {label} at ") == record.readings.map(it => it.minute)
+    if record.stage is :stored(_, minute) {
+      expect logged(station, "{label} has two readings in range.").last()
+        == record.readings.last()?.minute
+      expect logged(station, "{label} was cleared for storage.") == [minute]
+    }
+  }
+}
+
+fn logged(station: Station, words: Str) -> List<Int> {
+  station.log.filter(entry => entry.event.sentence().contains(words)).map(entry => entry.minute)
+}
+
+test "the report counts the mishaps of the lots in the store" {
+  tab = open_save(first_save)
+  expect tab.texts(css("#report dd")) == ["14 of 14", "12", "42"]
+}

@@ -61,7 +61,7 @@ spec fn are_apart(one: Lot, other: Lot) -> Bool {
     or b.plot.first + b.plot.size <= a.plot.first
 }
 
-spec fn was_measured_dry(lot: Lot) -> Bool {
+pub spec fn was_measured_dry(lot: Lot) -> Bool {
   [.., first, second] = lot.readings else return false
   first.minute < second.minute and shows_dry(first, lot) and shows_dry(second, lot)
 }

@@ -4,8 +4,8 @@
 import json { Json }
 import ./crew { Hand, Job }
 import ./logbook { Event }
-import ./register { Register, keeps_record }
-import ./station { Station }
+import ./register { Register, keeps_record, was_measured_dry }
+import ./station { Station, has_same_entries }
 import ./transcript { Transcript }
 import ./trials { Tag }
 import ./weather
@@ -52,7 +52,20 @@ pub fn Season.new(seed: Int) -> Season {
 
 // Returns false, and changes nothing, if the order can't be carried out.
 pub fn Season.give(edit self, order: Order) -> Bool {
+  spec register = old @station.register
   claim result or identical(self, old self)
+  claim every i, was in register.lots { has_same_entries(was, @station.register.lots[i]) }
+
+  // An order to spread or to clear is refused only by the rules, and acts on the lot that it names.
+  claim if order is :spread(tag, plot) {
+    result == (register.lot(tag).stage is :in_sacks and register.is_free(plot))
+      and (not result or @station.register.lot(tag).plot() == plot)
+  }
+
+  claim if order is :clear(tag) {
+    result == (register.lot(tag).stage is :drying(_) and was_measured_dry(register.lot(tag)))
+      and (not result or @station.register.lot(tag).stage is :stored(_, _))
+  }
 
   @carry_out(order) catch _ { return false }
   @orders.push(Given { minute: @station.now, order })

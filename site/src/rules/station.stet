@@ -56,7 +56,7 @@ pub type Station {
       and every i, was in old @register.lots { has_same_entries(was, @register.lots[i]) }
   }
 
-spec fn has_same_entries(was: Lot, now: Lot) -> Bool {
+pub spec fn has_same_entries(was: Lot, now: Lot) -> Bool {
   now.readings == was.readings
     and now.wet_minutes == was.wet_minutes
     and now.missed_turns == was.missed_turns

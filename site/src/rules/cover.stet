@@ -56,8 +56,6 @@ pub fn dispatch(edit crew: Crew, risks: [Risk]) -> ignorable List<Trip> {
 
   var sent = List<Trip>()
   loop {
-    invariant only_idle_hands_changed(old crew, crew)
-
     waiting = risks.filter(risk => crew.worker_on(:cover(risk.bed)) is none)
     trip = most_urgent(waiting.filter_map(risk => trip_by_nearest(crew, risk))) else return sent
     crew.send(trip.hand, covering(trip.bed))

@@ -96,11 +96,11 @@ stet prove
 - (minutes_unturned - turning_grace) % turn_every == 0
 + minutes_unturned - turning_grace == turn_every
 
-Catching up jumps over the rain
+A new method jumps over the rain
 stet prove
 @ rules/station.stet
-- not @is_over() { @pass_minute() }
-+ not @is_over() {\n    if @sky() == :raining { @now += 1 } else { @pass_minute() }\n  }
+- fn Station.note(
++ pub fn Station.wait_out_rain(edit self) {\n  while @sky() == :raining { @now += 1 }\n}\n\nfn Station.note(
 
 The order to cover puts the sheets on at once
 stet prove
@@ -113,6 +113,12 @@ stet prove
 @ rules/register.stet
 - pub fn Register.receive
 + pub fn Register.put_back(edit self, tag: Tag) {\n  :stored(spread, _) = copy @lot(tag).stage else return\n  if @is_free(spread.plot) { @lots[tag.index()].stage = :drying(spread) }\n}\n\npub fn Register.receive
+
+An order to clear a lot clears its partner
+stet prove
+@ rules/station.stet
+- @register.clear(tag, @now)
++ @register.clear(tag.partner(), @now)
 
 A new method winds the season back
 stet prove

@@ -37,16 +37,21 @@ const opening_plots: List<Plot> = [
   Plot { bed: :e, first: 2, size: 2 },
 ]
 
+// This is kept out of the station's file, where it could get round the claims of `pass_minute`.
+pub fn run_until(edit station: Station, minute: Int) {
+  while station.now < minute and not station.is_over() { station.pass_minute() }
+}
+
 // The technician takes over on the third day, just as the first clouds appear.
 pub fn Season.new(seed: Int) -> Season {
   var station = Station(seed)
   for index, plot in opening_plots {
     tag = Tag.from_index(index)
-    station.run_until(tag.trial.arrives)
+    run_until(edit station, tag.trial.arrives)
     station.spread(tag, plot) catch _ { panic("the opening's plots don't overlap") }
   }
 
-  station.run_until(weather.first_clouds)
+  run_until(edit station, weather.first_clouds)
   Season { seed, station }
 }
 
@@ -142,11 +147,11 @@ pub fn Season.restore(saved: Saved) -> Season? {
 
   var season = Season(saved.seed)
   for given in saved.orders {
-    season.station.run_until(given.minute)
+    run_until(edit season.station, given.minute)
     if season.station.now != given.minute or not season.give(given.order) { return none }
   }
 
-  season.station.run_until(saved.now)
+  run_until(edit season.station, saved.now)
   if season.station.now != saved.now { return none }
   if saved.records is not none and season.saved().records != saved.records { return none }
   season

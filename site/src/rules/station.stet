@@ -42,7 +42,7 @@ pub type Station {
     every reading in lot.readings { reading.minute <= @now }
   }
   // The coffee changes only as it dries.
-  claim every method except [dry, pass_minute, run_until] {
+  claim every method except [dry, pass_minute] {
     every i, was in old @batches { identical(@batches[i].beans, was.beans) }
   }
   // Neither time nor any order takes anything off a lot's record.
@@ -50,7 +50,7 @@ pub type Station {
     every i, was in old @register.lots { keeps_record(was, @register.lots[i]) }
   }
   // No order makes time pass, puts a sheet on, writes on a record or restarts a turning clock.
-  claim every pub method except [pass_minute, run_until] {
+  claim every pub method except [pass_minute] {
     @now == old @now
       and @covered == old @covered
       and every i, was in old @register.lots { has_same_entries(was, @register.lots[i]) }
@@ -242,13 +242,6 @@ spec fn shows_measuring(was: Lot, station: Station, is_measured: Bool) -> Bool {
   readings == was.readings + [reading]
     and reading.minute == station.now
     and -2 <= reading.tenths - station.batches[was.tag.index()].beans.tenths() <= 2
-}
-
-pub fn Station.run_until(edit self, minute: Int) {
-  // No minute is jumped over.
-  claim @now - old @now == Station.pass_minute.calls.size
-
-  while @now < minute and not @is_over() { @pass_minute() }
 }
 
 fn Station.note(edit self, event: Event) { @log.push(Entry { minute: @now, event }) }

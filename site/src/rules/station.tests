@@ -1,10 +1,12 @@
+import ./season { run_until }
+
 const cherry = Tag { trial: :cherry_turning, arm: :control }
 const other_cherry = Tag { trial: :cherry_turning, arm: :treatment }
 
 // The first two lots, spread as they arrive, with one near the store and one far from it.
 fn two_lots() -> Station {
   var station = Station(1)
-  station.run_until(Trial.cherry_turning.arrives)
+  run_until(edit station, Trial.cherry_turning.arrives)
   station.spread(cherry, Plot { bed: :e, first: 0, size: 2 })
   station.spread(other_cherry, Plot { bed: :c, first: 0, size: 2 })
   station
@@ -12,9 +14,9 @@ fn two_lots() -> Station {
 
 test "left alone, the crew turns, covers for the night, uncovers and measures" {
   var station = two_lots()
-  station.run_until(clock.at(1, 22))
+  run_until(edit station, clock.at(1, 22))
   expect station.covered.size == 2 and station.covered.has(:c) and station.covered.has(:e)
-  station.run_until(clock.at(3, 9))
+  run_until(edit station, clock.at(3, 9))
   expect station.covered.is_empty()
   for tag in [cherry, other_cherry] {
     expect station.register.lot(tag).missed_turns.is_empty()
@@ -24,13 +26,13 @@ test "left alone, the crew turns, covers for the night, uncovers and measures" {
 
 test "a bed that's open when the rain starts is wet until its sheet is on" {
   var station = two_lots()
-  station.run_until(weather.first_clouds)
+  run_until(edit station, weather.first_clouds)
   station.send(:almaz, :cover(:e))
-  station.run_until(weather.first_clouds + 24)
+  run_until(edit station, weather.first_clouds + 24)
   plan = station.cover_plan()
   expect plan.map(step => step.trip.bed) == [Bed.c]
 
-  station.run_until(clock.at(3, 16))
+  run_until(edit station, clock.at(3, 16))
   expect station.register.lot(cherry).wet_minutes.is_empty()
   expect station.register.lot(other_cherry).wettings() == [
     lot.Wetting {
@@ -45,7 +47,7 @@ test "a bed that's open when the rain starts is wet until its sheet is on" {
 test "a lot that's kept under a sheet can't be turned, and its record says so" {
   var station = two_lots()
   station.send(:almaz, :cover(:e))
-  station.run_until(clock.at(1, 12, minutes: 30))
+  run_until(edit station, clock.at(1, 12, minutes: 30))
   expect station.send(:almaz, :turn(cherry)) fails CannotBeDone {}
 
   // It was due at 09:30, and so was an hour late as the minute 10:29 ran out.

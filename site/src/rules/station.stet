@@ -64,6 +64,8 @@ pub spec fn has_same_entries(was: Lot, now: Lot) -> Bool {
 }
 
 pub fn Station.new(seed: Int) -> Station {
+  claim every record in result.register.lots { record == Lot { tag: record.tag } }
+
   var paces = random.stream(seed, 1)
   register = Register()
   batches = register.lots.map(it => Batch(it.tag, 0.88 + 0.24 * paces.float()))

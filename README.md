@@ -33,29 +33,62 @@ The brief leaves these open, so they were decided here:
 - A lot stays where it's spread until it's stored.
 - The gaps that weaken or spoil a comparison are in the table `Aspect`, in site/src/rules/comparison.stet. Uneven rain can't be made up for, but uneven turning, shade and covering can be evened out later.
 
+## Saving
+
+A season is saved as its seed, its orders and its lots' records. It's loaded by playing the orders again, and only if that leads to the very same records. If it doesn't, or the save is damaged, the page says so and leaves the save as it is. The technician can download its records, or start a new season, which discards the old one after asking.
+
+- A reload can lose up to an hour of the station's time in which nothing went on a record.
+- The first release saved no records. Such a save is refused if its orders don't work, but otherwise has nothing to be compared with, until it's next saved.
+- A change to the drying, the weather or the crew ends people's saved seasons. The fixed save in site/src/fixed is there to warn of that, so don't write it again just to get its test to pass.
+
 ## What's proved
 
-These hold for any season and any orders. They're in register.stet, station.stet and cover.stet, in site/src/rules.
+These hold for any season and any orders. The claims are in site/src/rules, mostly in register.stet and station.stet. Those about a record bind any method that's added later too.
 
-- No two lots on the beds share a section. Each of the fourteen lots is on the register exactly once, under its own tag. Spreading a waiting lot on free sections is never refused.
-- Every stored lot's last two readings are in range, and later than any rain on its record. A drying lot with such readings is never refused.
-- Neither time nor any order removes or alters a reading, a wet minute or a missed turning, or moves a lot that has been spread.
-- Each minute of rain goes on the record of every lot that's on an uncovered bed.
-- When the register counts a working minute, a turning that has just become an hour late is recorded as missed, and none is recorded sooner. That the station counts every working minute, and the further misses of a lot that's still left alone, are only tested.
-- Of the trips that are on offer, the one that's chosen prevents the most harm for its time, and is never one to a bed with less to lose than another that's as near. Working out the harm, the distances and the trips on offer is only tested.
+**Sections and identities**
 
-That estimates never count is kept by the types. The register accepts only a `Reading`, and only measuring the simulated beans makes one.
+- No two lots on the beds share a section. Each of the fourteen lots is on the register exactly once, under its own tag.
+- An order to spread a waiting lot on free sections is never refused, and puts that lot there. It's never moved, and once it's stored it stays stored and its record is closed.
+
+**Storage**
+
+- Every stored lot's last two readings are its own, were taken at different minutes, are in range, and are later than any rain on its record. An order to clear a drying lot with such readings is never refused.
+- Every record starts blank. A lot gains one reading when a worker finishes measuring that lot, and at no other time. The reading has that minute's date, and is within 0.2 points of the lot's own simulated moisture, rounded to a tenth. So an estimate can't take its place.
+- No order or job changes that moisture. The compiler checks that no coffee is made except with a new station.
+
+**Wettings and missed turnings**
+
+- Neither time nor any order removes or alters a reading, a wet minute or a missed turning. No order adds one, makes time pass or restarts a turning clock.
+- Each minute of rain goes on the record of every lot that's on an uncovered bed, and no other minute does. A bed becomes covered only when a worker finishes covering it.
+- Every minute from 07:00 to 17:00 counts against every drying lot, until the season is over. A lot's clock restarts only when a worker finishes turning that lot.
+- A turning is recorded as missed when it's an hour late, again after each further interval, and at no other time.
+- A save has each lot's readings, wet minutes and missed turnings.
+
+**Advice and verdicts**
+
+- Of the trips that are on offer, the one that's chosen prevents the most harm for its time, and is never one to a bed with less to lose than another that's as near. The search for the nearest idle worker finds one if there is one, and none is nearer.
+- A trial is never called sound if rain fell on just one of its lots in some minute, or if one missed two more turnings than the other.
+
+**Where the proofs stop.** They take as given when it rains, when the season is over, each lot's interval between turnings, and the model of drying with its rounding. A worker "finishes" a job by being at its place for its last minute, so that the place and the length are the right ones is only tested. So are the sheets' coming off, the harm, the distances, the trips on offer and the other gaps behind a verdict. No proof covers the page's vars, or what it draws.
+
+## What's checked as it runs
+
+- At each load, the replay is compared with the saved records. It's proved that a season which passes has just the saved readings, wet minutes and missed turnings. That a good save does pass is only tested.
+- Before each save, the season is checked to have all that's in the save that it replaces. It's proved that this check passes no loss of a wet minute or a missed turning. The compiler checks that the only other write to storage is the start of a new season, and that only the step which asks first can start one. That the check is made, and the answer heeded, is only tested.
 
 ## What's only tested
 
-Everything else: the drying, the weather, the sun, the crew's walking, the times in the covering order, the gaps behind each verdict, saving, and all that the page draws. Whole seasons are checked against an onlooker who keeps separate records, and generated orders are checked to play back the same from a save. Page tests read back the lists, the figures and the charts.
+Everything else, including the drying, the weather, the sun, the crew's walking, the times in the covering order, and all that the page draws.
 
-A season is saved as its seed and its orders, and is loaded by playing them again. So a reload can lose up to an hour of the station's time in which nothing was logged, and a change to the model changes a saved season, or replaces it with a new one if its orders no longer work. Starting a new season discards the old records, after asking.
+- An onlooker watches the sky and the workers and keeps separate records, through whole seasons and under generated orders. Generated orders are also checked to play back the same from a save.
+- A fixed save of a whole season is held against every line of its records. The map, the table, each lot's panel and the logbook are compared with the register at points in that season.
+- After each event of a page test, a `tested claim` checks that what's saved has all that's on the records. Two tabs that save within a few milliseconds can still lose one's change, since a browser has no lock.
+- `slow/plant_mistakes.py` plants each mistake of slow/mistakes.txt in a copy of the project, and fails unless the compiler, a proof or a test refuses it. It takes about a quarter of an hour, so the gate doesn't run it.
 
 ## The code
 
 - site/src/rules has the station, with no vars or views. Start at register.stet, and then station.stet.
-- console.stet holds the season and runs its clock, and spreading.stet holds a half-made choice of place.
+- console.stet holds the season, saves it and runs its clock, and spreading.stet holds a half-made choice of place.
 - site/src/views draws it, with a style sheet beside each view.
 
 It uses Stet's look, icons, data tables, tabs, menus, dialogs, toasts, tooltips and shortcuts, and extra/zoomable for the map on a phone. It leaves out extra/sortable, since the covering order is worked out afresh as the workers move, and would undo a dragged one. Sending a worker overrides it instead. It leaves out extra/panes too, since the map has fixed proportions and there's nothing to gain by resizing it.

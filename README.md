@@ -83,7 +83,7 @@ Everything else, including the drying, the weather, the sun, the crew's walking,
 - An onlooker watches the sky and the workers and keeps separate records, through whole seasons and under generated orders. Generated orders are also checked to play back the same from a save.
 - A fixed save of a whole season is held against every line of its records. The map, the table, each lot's panel and the logbook are compared with the register at points in that season.
 - After each event of a page test, a `tested claim` checks that what's saved has all that's on the records. Two tabs that save within a few milliseconds can still lose one's change, since a browser has no lock.
-- `slow/plant_mistakes.py` plants each mistake of slow/mistakes.txt in a copy of the project, and fails unless the compiler, a proof or a test refuses it. It takes about a quarter of an hour, so the gate doesn't run it.
+- `slow/plant_mistakes.py` plants each mistake of slow/mistakes.txt in a copy of the project, and fails unless the compiler, a proof or a test refuses it. It takes about ten minutes, so the gate doesn't run it.
 
 ## The code
 

@@ -96,3 +96,20 @@ test "a bed is in time only if it's covered by the first minute in which rain ma
     done_at => outlook_for(Step { trip, done_at }, :building(forecast))
   ) == [Outlook.in_time, :close, :close, :too_late]
 }
+
+test "calling it off when every sheet is on still leaves a warning, and a way to change her mind" {
+  var season = Season(1)
+  expect season.give(:cover_all)
+  _ = season.advance(21)
+  tab = open_season(season)
+  tab.click("Call off the covering")
+  tab.click("Skip ahead")
+  expect time(tab) == "13:41"
+
+  tab.click("Cancel")
+  expect tab.count(css(".all-covered")) == 0
+  tab.click("Keep the sheets on")
+  expect tab.count(css(".all-covered")) == 1
+  tab.click("Skip ahead")
+  expect time(tab) == "15:45" and tab.count(css(".drop")) == 0
+}

@@ -1,9 +1,9 @@
 import test_tabs { BrowserTab, css, open_tab, wait }
-import ../helpers { open_season, play_until, run_to, time }
+import ../helpers { lot, open_season, play_until, run_to, time }
 import ../rules/cover { Trip }
 import ../rules/crew { Hand }
-import ../rules/season { Season }
-import ../rules/weather { Forecast }
+import ../rules/season { Order, Season }
+import ../rules/weather { Forecast, first_clouds }
 import ../rules/yard { Bed }
 
 with test_tabs
@@ -112,4 +112,46 @@ test "calling it off when every sheet is on still leaves a warning, and a way to
   expect tab.count(css(".all-covered")) == 1
   tab.click("Skip ahead")
   expect time(tab) == "15:45" and tab.count(css(".drop")) == 0
+}
+
+// The rain starts 24 minutes after the first clouds, and the order has every sheet on in 21.
+fn after_second_thoughts(order: Order, minutes_before: Int, minutes_after: Int) -> Season {
+  var season = Season(1)
+  expect season.give(:cover_all)
+  _ = season.advance(minutes_before)
+  _ = season.give(order)
+  _ = season.advance(minutes_after)
+  season
+}
+
+// Whether any sheet comes off, or any bed is still open, before the shower ends.
+fn ends_up_open(take season: Season) -> Bool {
+  while season.station.now < first_clouds + 69 {
+    sheets = copy season.station.covered
+    _ = season.advance(1)
+    if not sheets.all(bed => season.station.covered.has(bed)) { return true }
+  }
+
+  not season.station.risks(Bed.all).is_empty()
+}
+
+test "whatever she has ordered, coffee isn't left open unless she's warned and can prevent it" {
+  set_time_limit(120s)
+  order = each(
+    Order.cover_all,
+    Order.uncover_all,
+    Order.send(:almaz, :uncover(:b)),
+    Order.send(:chaltu, :cover(:c)),
+    Order.send(:tolosa, :measure(lot(4))),
+  )
+  (minutes_before, minutes_after) = each((8, 2), (21, 0), (30, 12))
+  season = after_second_thoughts(order, minutes_before, minutes_after)
+  tab = open_season(season)
+  is_reassured = tab.count(css(".all-covered")) == 1
+  can_order = tab.count(css("#cover .primary")) == 1
+  tab.click("Skip ahead")
+  is_asked = tab.is_visible("Take the chance")
+
+  if ends_up_open(season) { expect is_asked and can_order and not is_reassured }
+  if order == :cover_all { expect not is_asked and not can_order }
 }

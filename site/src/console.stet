@@ -6,6 +6,7 @@ import ./rules/logbook { Event }
 import ./rules/season { Order, Saved, Season }
 import ./rules/station { season_ends }
 import ./rules/trials { Tag, Trial }
+import ./rules/yard { Bed }
 
 pub table Speed | label: Str | minutes_a_second: F64 {
   slow          | "Slow"     | 2.0
@@ -53,8 +54,8 @@ pub live station = @season.station
 pub live has_clouds = @station.sky() != :clear and not @station.is_over()
 pub live cover_plan = if @has_clouds { @station.cover_plan() } else { [] }
 
-// There are clouds about, and coffee in the open that nobody has been told to cover.
-pub live is_exposed = @cover_plan.any(step => not @station.to_cover.has(step.trip.bed))
+// There are clouds about, and coffee that the crew will leave in the open, or is about to uncover.
+pub live is_exposed = @has_clouds and Bed.all.any(bed => @station.register.is_in_use(bed) and not @station.to_cover.has(bed))
 
 // The nights are skipped through, and a race against the clouds is slowed down.
 live is_asleep = not clock.is_working_time(@station.now) and @station.crew.is_resting()

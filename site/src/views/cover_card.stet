@@ -35,7 +35,9 @@ pub view CoverCard() {
     } else {
       <h2><Icon name={icons.cloud_rain}/>"It's raining"</h2>
     }
-    if console.cover_plan.is_empty() {
+    if console.cover_plan.is_empty() and console.is_exposed {
+      <p class="alert warning">"Sheets are coming off, which will leave coffee in the open."</p>
+    } else if console.cover_plan.is_empty() {
       <p class="all-covered">
         "All the coffee on the beds is covered. The sheets come off when the sky clears."
       </p>
@@ -52,6 +54,8 @@ pub view CoverCard() {
         "The order weighs likely harm against the walk, and its times hold if you give it now. "
         "Covered coffee hardly dries, and can't be turned."
       </small>
+    } else if console.is_exposed {
+      <button class="primary" on.click={console.cover_all()}>"Keep the sheets on"</button>
     } else if @sky is :building(_) {
       if not console.cover_plan.is_empty() {
         <p>"The order has been given. The clock runs slowly for as long as a bed is open."</p>

@@ -96,3 +96,21 @@ test "a lot can't be cleared on an estimate or on one reading, and can on two" {
   expect history(tab)[0].starts_with("Cleared for storage")
   expect tab.count(css(".layer[data-lot=L03]")) == 0 and tab.is_visible("1 lot cleared")
 }
+
+// The clock stops at that reading, and opens the record of L03 in place of any other.
+fn just_before_a_lot_is_ready() -> Season {
+  ready = left_alone_until(it => it.station.register.lot(lot(3)).can_be_cleared())
+  left_alone_until(it => it.station.now == ready.station.now - 3)
+}
+
+test "a menu that was opened to cover one lot's bed doesn't cover another's" {
+  tab = open_season(just_before_a_lot_is_ready())
+  tab.set_frame_rate(4)
+  tab.click("L07 on C1–2")
+  tab.click("Slow")
+  tab.click("Cover bed C")
+  expect tab.is_visible("Send Almaz")
+  wait(2s)
+  expect tab.texts(css("#lot h2")) == ["L03 · 2 cm deep"]
+  expect not tab.is_visible("Send Almaz")
+}

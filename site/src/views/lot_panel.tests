@@ -114,3 +114,19 @@ test "a menu that was opened to cover one lot's bed doesn't cover another's" {
   expect tab.texts(css("#lot h2")) == ["L03 · 2 cm deep"]
   expect not tab.is_visible("Send Almaz")
 }
+
+test "no menu that's open while the clock runs comes to be about something else" {
+  set_time_limit(120s)
+  tab = open_season(just_before_a_lot_is_ready())
+  tab.set_frame_rate(4)
+  tab.click("L07 on C1–2")
+  tab.click("Slow")
+  menus = ["Turn L07", "Measure L07", "Cover bed C", "Redirect Tolosa"]
+  expect tab.count(css("#lot [aria-haspopup]")) == 3
+
+  (menu, open) = (each(menus), css("[aria-haspopup][aria-expanded=true]"))
+  tab.click(menu)
+  expect tab.attribute(open, "aria-label") == menu
+  wait(2s)
+  expect tab.count(open) == 0 or tab.attribute(open, "aria-label") == menu
+}

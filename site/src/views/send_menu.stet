@@ -6,7 +6,9 @@ import ../rules/crew { Job }
 pub view SendMenu(job: Job, text: Str, description: Str) {
   live chore = console.station.chore_for(job)
 
+  // The key closes the menu if the clock puts another lot's record in place of this one.
   <menus.Menu
+    key={job}
     class="small"
     aria-label={description}
     disabled={@chore is none or console.station.is_over()}

@@ -61,3 +61,14 @@ test "a trial shows each lot's drying time once it has been measured dry" {
   expect tab.texts(css("#trial .arms li"))
     == ["L03 2 cm deep dry in 3.9 days", "L04 6 cm deep not yet dry"]
 }
+
+test "a result is put down to the depth that the lot really had" {
+  var season = left_alone_to(7, 9)
+  expect season.give(:spread(lot(13), Plot { bed: :a, first: 0, size: 4 }))
+  expect season.give(:spread(lot(14), Plot { bed: :b, first: 3, size: 1 }))
+  tab = open_season(season)
+  tab.click("Open Depth of honey")
+  expect tab.texts(css("#trial .badge")) == ["Sound"]
+  expect tab.texts(css("#trial .arms li"))
+    == ["L13 1.5 cm deep not yet dry", "L14 6 cm deep not yet dry"]
+}

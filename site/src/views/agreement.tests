@@ -2,12 +2,13 @@
 // lots have several wettings, missed turnings and readings, and partners differ in all of those.
 import json
 import test_tabs { css }
-import ../helpers { open_season }
+import ../helpers { left_alone_to, open_season }
 import ../rules/clock
 import ../rules/lot { Lot }
 import ../rules/season { Saved, Season }
 import ../rules/station { Station }
-import ../saving { first_save, open_save }
+import ../rules/yard { Plot }
+import ../saving { first_save, open_save, records_shown }
 import ./records { column }
 
 with test_tabs
@@ -112,4 +113,27 @@ fn logged(station: Station, words: Str) -> List<Int> {
 test "the report counts the mishaps of the lots in the store" {
   tab = open_save(first_save)
   expect tab.texts(css("#report dd")) == ["14 of 14", "12", "42"]
+}
+
+test "wherever a lot is spread, every view names the treatment that it really gets" {
+  set_time_limit(120s)
+  (number, plot, treatment) = each(
+    (13, Plot { bed: :a, first: 0, size: 4 }, "1.5 cm deep"),
+    (13, Plot { bed: :h, first: 0, size: 3 }, "2 cm deep"),
+    (14, Plot { bed: :a, first: 0, size: 1 }, "6 cm deep"),
+    (11, Plot { bed: :h, first: 0, size: 2 }, "Under the net"),
+    (12, Plot { bed: :a, first: 0, size: 2 }, "Open sun"),
+    (10, Plot { bed: :h, first: 0, size: 1 }, "Honey"),
+  )
+  var season = left_alone_to(7, 9)
+  expect season.give(:spread(helpers.lot(number), plot))
+  (tab, label) = (open_season(season), helpers.lot(number).label())
+
+  expect tab.texts(css(".arms li")).has("{label} {treatment} not yet dry")
+  expect records_shown(tab).last() is some(line)
+    and line.starts_with(label)
+    and line.contains(",{treatment},")
+  expect column(tab, 2)[number - 1] == treatment
+  tab.click("Open {label}")
+  expect tab.texts(css("#lot h2")) == ["{label} · {treatment}"]
 }

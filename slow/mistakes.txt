@@ -426,5 +426,5 @@ stet test site/src/rules/season.tests
 A trial's drying time is its partner's
 stet test site/src/views/trial_panel.tests
 @ views/trial_panel.stet
-- result_text(console.station.register.lot(tag))
+- result_text(record)
 + result_text(console.station.register.lot(tag.partner()))

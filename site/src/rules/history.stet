@@ -55,10 +55,10 @@ pub fn csv_of(records: [Transcript]) -> Text {
   var sheet = csv.Writer.for_people(',')
   sheet.write_row(["Lot", "Trial", "Treatment", "Day", "Time", "Entry"])
   for record in records {
-    tag = record.tag
+    (tag, treatment) = (record.tag, record.tag.treatment(record.spread?.plot))
     for line in lines(record).reversed() {
       (day, time) = ("{clock.day_of(line.minute)}", clock.time_text(line.minute))
-      sheet.write_row([tag.label(), tag.trial.title, tag.treatment(), day, time, line.text])
+      sheet.write_row([tag.label(), tag.trial.title, treatment, day, time, line.text])
     }
   }
 

@@ -39,6 +39,8 @@ pub fn Lot.spread(self) -> Spread? {
   }
 }
 
+pub fn Lot.treatment(self) -> Text { @tag.treatment(@spread()?.plot) }
+
 pub fn is_in_range(tenths: Int) -> Bool { driest_tenths <= tenths <= wettest_tenths }
 
 // A reading stops counting toward storage if rain has fallen on the lot since.

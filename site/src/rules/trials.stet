@@ -1,6 +1,6 @@
 // The season's plan: which lots are harvested, and how each one is meant to be handled.
 import ./clock
-import ./yard { SectionCount }
+import ./yard { Plot, SectionCount }
 
 // Every lot weighs the same, so its depth depends only on how many sections it's spread over.
 pub const lot_kilograms = 60
@@ -83,12 +83,13 @@ table protocol_of(trial: Trial, arm: Arm) -> Protocol {
 
 pub fn Tag.protocol(self) -> Protocol { protocol_of(@trial, @arm) }
 
-// What sets this lot apart from its partner, in a few words.
-pub fn Tag.treatment(self) -> Text {
+// What sets this lot apart from its partner, in a few words. Once it has been spread on a plot,
+// that's what it really gets, whatever its protocol asked for.
+pub fn Tag.treatment(self, plot: Plot?) -> Text {
   protocol = @protocol()
   match @trial.factor {
-    :depth => "{depth_text(protocol.sections)} deep"
-    :shade => if protocol.is_netted { "Under the net" } else { "Open sun" }
+    :depth => "{depth_text(plot?.size else protocol.sections)} deep"
+    :shade => if plot?.bed.has_net else protocol.is_netted { "Under the net" } else { "Open sun" }
     :turning => "Turned every {clock.span_text(protocol.turn_every)}"
     :variety => "Variety {protocol.variety}"
     :process => protocol.process.label
@@ -106,5 +107,5 @@ test "a trial's two lots differ in its factor, and in nothing else" {
   }
 }
 
-expect Trial.washed_depth.tags().map(tag => "{tag.label()} {tag.treatment()}")
+expect Trial.washed_depth.tags().map(tag => "{tag.label()} {tag.treatment(none)}")
   == ["L03 2 cm deep", "L04 6 cm deep"]

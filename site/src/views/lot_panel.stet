@@ -17,7 +17,7 @@ pub view LotPanel(tag: Tag) {
 
   <section class="panel card-stack" id="lot" tabindex="-1" aria-label="The record of {tag.label()}">
     <header>
-      <h2>"{tag.label()} · {tag.treatment()}"</h2>
+      <h2>"{tag.label()} · {@record.treatment()}"</h2>
       <button class="ghost icon small" aria-label="Close the record" on.click={console.deselect()}>
         <Icon name={icons.x}/>
       </button>

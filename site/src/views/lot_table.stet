@@ -41,7 +41,7 @@ fn row_for(record: Lot) -> Row {
   Row {
     tag: record.tag,
     lot: record.tag.label(),
-    treatment: record.tag.treatment(),
+    treatment: record.treatment(),
     place: record.plot()?.label() else "",
     estimate: if record.stage is :drying(_) { (estimate * 10.0).round() / 10.0 } else { none },
     measured: record.readings.last()?.percent(),

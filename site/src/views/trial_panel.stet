@@ -34,10 +34,11 @@ pub view Outcome(trial: Trial) {
   <p class="standing"><TrialBadge trial={trial}/> " " {standing(trial)}</p>
   <ul class="arms">
     for tag in trial.tags() key tag.index() {
+      record = console.station.register.lot(tag)
       <li data-arm={tag.arm.name}>
         <button class="link" on.click={console.select(:lot(tag))}>{tag.label()}</button>
-        " {tag.treatment()} "
-        <strong>{result_text(console.station.register.lot(tag))}</strong>
+        " {record.treatment()} "
+        <strong>{result_text(record)}</strong>
       </li>
     }
   </ul>

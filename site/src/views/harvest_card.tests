@@ -89,3 +89,13 @@ test "spreading on an open bed in the rain is warned of, and on a covered one it
   tab.type("Place", "C3–4")
   expect not tab.is_visible("It's raining on this bed.")
 }
+
+test "a depth that would spoil the comparison with the partner is pointed out" {
+  tab = at_harvest()
+  tab.click("6 cm")
+  tab.click(css("#harvest .primary"))
+  expect tab.texts(css("#harvest .alert"))
+    == ["L09 is 6 cm deep, so this depth would spoil the comparison."]
+  tab.click("6 cm")
+  expect tab.texts(css("#harvest .alert")) == ["The protocol asks for a layer of 3 cm."]
+}

@@ -1,3 +1,5 @@
+import ./comparison { Handling, Verdict }
+
 const first = Tag { trial: :honey_shade, arm: :control }
 const netted = Tag { trial: :honey_shade, arm: :treatment }
 
@@ -28,4 +30,20 @@ test "each departure from the protocol or the partner is pointed out" {
     "The protocol asks for the shade net.",
     "Its tree shade would differ from L11's by 4 h a day.",
   ]
+}
+
+test "she's told that a place will spoil the comparison just when it will" (
+  tag: Tag,
+  plot: Plot,
+  partners_plot: Plot,
+) {
+  var register = Register()
+  for each_tag in tag.trial.tags() { register.receive(each_tag) }
+  register.spread(tag.partner(), partners_plot, 0)
+  if not register.is_free(plot) { return }
+  is_told = cautions(register, tag, plot).any(caution => caution.contains("would spoil"))
+
+  register.spread(tag, plot, 0)
+  lots = tag.trial.tags().map(it => Handling { lot: register.lot(it) })
+  expect is_told == (comparison.compare(lots[0], lots[1])?.verdict() == Verdict.spoiled)
 }

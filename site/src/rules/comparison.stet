@@ -2,6 +2,7 @@
 import ./clock
 import ./lot { Lot, Spread }
 import ./trials { Factor, Trial, depth_text }
+import ./yard { Plot }
 
 // Working time that a lot spent out of the sun while its partner was on a bed too.
 pub data SunLost { to_trees: Int = 0, to_sheets: Int = 0 }
@@ -92,18 +93,25 @@ fn check_turning(control: Lot, treatment: Lot) -> Check {
 }
 
 // In a trial of depth the control has to be the thinner layer, and in any other they have to match.
+pub fn has_fair_depths(factor: Factor, control: Plot, treatment: Plot) -> Bool {
+  if factor == :depth { control.size > treatment.size } else { control.size == treatment.size }
+}
+
 fn check_depth(factor: Factor, control: Spread, treatment: Spread) -> Check {
   (one, other) = (control.plot.size, treatment.plot.size)
-  is_fair = if factor == :depth { one > other } else { one == other }
-  gap = if is_fair { 0 } else { 1 }
+  gap = if has_fair_depths(factor, control.plot, treatment.plot) { 0 } else { 1 }
   Check { aspect: :depth, gap, control: depth_text(one), treatment: depth_text(other) }
 }
 
 // In a trial of shade only the treatment goes under the net, and in any other they have to match.
+pub fn has_fair_nets(factor: Factor, control: Plot, treatment: Plot) -> Bool {
+  (one, other) = (control.bed.has_net, treatment.bed.has_net)
+  if factor == :shade { other and not one } else { one == other }
+}
+
 fn check_net(factor: Factor, control: Spread, treatment: Spread) -> Check {
   (one, other) = (control.plot.bed.has_net, treatment.plot.bed.has_net)
-  is_fair = if factor == :shade { other and not one } else { one == other }
-  gap = if is_fair { 0 } else { 1 }
+  gap = if has_fair_nets(factor, control.plot, treatment.plot) { 0 } else { 1 }
   Check { aspect: :net, gap, control: yes_or_no(one), treatment: yes_or_no(other) }
 }
 

@@ -1,5 +1,6 @@
 // Advice on where to spread a new lot. The technician is free to ignore it.
 import ./clock
+import ./comparison
 import ./register { Register }
 import ./sun
 import ./trials { Tag, depth_text }
@@ -44,12 +45,35 @@ pub fn cautions(register: Register, tag: Tag, plot: Plot) -> List<Text> {
   }
 
   if register.lot(tag.partner()).spread() is some(partner) {
-    gap = (sun.daily_tree_shade(plot) - sun.daily_tree_shade(partner.plot)).abs()
-    if gap >= clock.hour {
-      found.push(
-        "Its tree shade would differ from {tag.partner().label()}'s by {clock.span_text(gap)} a day."
-      )
-    }
+    found += mismatches(tag, plot, partner.plot)
+  }
+
+  found
+}
+
+// The verdict goes by where the partner really is, which may not be where its protocol put it.
+fn mismatches(tag: Tag, plot: Plot, partners_plot: Plot) -> List<Text> {
+  partner = tag.partner().label()
+  (control, treatment) = if tag.arm == :control {
+    (plot, partners_plot)
+  } else {
+    (partners_plot, plot)
+  }
+
+  var found = List<Text>()
+  if not comparison.has_fair_depths(tag.trial.factor, control, treatment) {
+    depth = depth_text(partners_plot.size)
+    found.push("{partner} is {depth} deep, so this depth would spoil the comparison.")
+  }
+
+  if not comparison.has_fair_nets(tag.trial.factor, control, treatment) {
+    place = if partners_plot.bed.has_net { "under the net" } else { "in open sun" }
+    found.push("{partner} is {place}, so this bed would spoil the comparison.")
+  }
+
+  gap = (sun.daily_tree_shade(plot) - sun.daily_tree_shade(partners_plot)).abs()
+  if gap >= clock.hour {
+    found.push("Its tree shade would differ from {partner}'s by {clock.span_text(gap)} a day.")
   }
 
   found

@@ -28,6 +28,8 @@ test "each departure from the protocol or the partner is pointed out" {
   expect cautions(register, netted, Plot { bed: :a, first: 0, size: 1 }) == [
     "The protocol asks for a layer of 3 cm.",
     "The protocol asks for the shade net.",
+    "L11 is 3 cm deep, so this depth would spoil the comparison.",
+    "L11 is in open sun, so this bed would spoil the comparison.",
     "Its tree shade would differ from L11's by 4 h a day.",
   ]
 }

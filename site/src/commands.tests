@@ -1,5 +1,6 @@
-import test_tabs { css, open_tab, wait }
-import ./helpers { time }
+import test_tabs { BrowserTab, css, open_tab, wait }
+import ./helpers { open_season, time }
+import ./rules/season { Season }
 
 with test_tabs
 
@@ -43,4 +44,35 @@ test "typing to find an item in a menu runs no shortcut" {
   tab.click("Redirect Almaz")
   tab.press("c")
   expect tab.is_focused("Cover") and tab.is_visible("Cover in this order")
+}
+
+fn with_the_order_given() -> BrowserTab {
+  var season = Season(1)
+  expect season.give(:cover_all)
+  open_season(season)
+}
+
+test "a double click on Skip ahead stops at the first decision" {
+  tab = with_the_order_given()
+  tab.double_click("Skip ahead")
+  expect time(tab) == "15:45"
+}
+
+test "holding N stops at the first decision" {
+  tab = with_the_order_given()
+  tab.key_down("n")
+  tab.key_repeat("n")
+  expect time(tab) == "15:45"
+}
+
+test "a yes to one shower doesn't skip a decision that another tab has reached since" {
+  first = open_season(Season(1))
+  first.click("Skip ahead")
+  second = open_tab("/")
+  second.click("Cover in this order")
+  second.click("Skip ahead")
+  wait(1s)
+  first.click("Continue here")
+  first.click("Take the chance")
+  expect time(first) == "15:45"
 }

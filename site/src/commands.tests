@@ -1,6 +1,7 @@
+import json
 import test_tabs { BrowserTab, css, open_tab, wait }
-import ./helpers { open_season, time }
-import ./rules/season { Season }
+import ./helpers { left_alone_to, left_alone_until, open_season, time }
+import ./rules/season { Order, Saved, Season }
 
 with test_tabs
 
@@ -75,4 +76,60 @@ test "a yes to one shower doesn't skip a decision that another tab has reached s
   first.click("Continue here")
   first.click("Take the chance")
   expect time(first) == "15:45"
+}
+
+type Press = once | double_click | held_enter
+
+fn saved_after(season: Season, button: Str, how: Press) -> Saved {
+  tab = open_season(season)
+  match how {
+    :once => tab.click(button)
+    :double_click => tab.double_click(button)
+    :held_enter => {
+      tab.focus(button)
+      tab.key_down("enter")
+      for _ in 0..2 { tab.key_repeat("enter") }
+    }
+  }
+
+  saved = json.decode<Saved>(tab.stored(:local, "season") else panic("a season was saved"))
+  tab.close()
+  saved
+}
+
+fn under_sheets(last_order: Order) -> Season {
+  var season = Season(1)
+  expect season.give(:cover_all)
+  _ = season.advance(21)
+  expect season.give(last_order)
+  season
+}
+
+type Step = cover | call_off | keep_covered | skip | spread | clear
+
+fn ready_for(step: Step) -> (Season, Text) {
+  match step {
+    :cover => (Season(1), "Cover in this order")
+    :call_off => (under_sheets(:cover_all), "Call off the covering")
+    :keep_covered => (under_sheets(:uncover_all), "Keep the sheets on")
+    :skip => (under_sheets(:cover_all), "Skip ahead")
+    :spread => (left_alone_to(4, 10), css("#harvest .primary"))
+    :clear => (
+      left_alone_until(it => it.station.register.lots.count(lot => lot.can_be_cleared()) == 2),
+      css("#ready .row:first-of-type button"),
+    )
+  }
+}
+
+test "a double click or a held key does what one press does, and no more" {
+  set_time_limit(240s)
+  (season, button) = ready_for(each(Step.all))
+  once = saved_after(season, button, :once)
+  expect once != season.saved()
+  for how in [Press.double_click, :held_enter] {
+    saved = saved_after(season, button, how)
+
+    // An order to cover starts the clock, so a minute of it may have been saved too.
+    expect saved.orders == once.orders and (saved.now - once.now).abs() <= 1
+  }
 }

@@ -21,6 +21,12 @@ pub const all: List<Command<Action>> = [
 ]
 
 pub fn press(key: KeyEvent) {
+  // A held key would act again on whatever its first press brought up, before she has seen it.
+  if key.repeat {
+    if key.key == "Enter" { key.prevent_default() }
+    return
+  }
+
   pressed = @listener.press(key, all) else return
   match pressed {
     :run_or_pause => console.run_or_pause()

@@ -9,13 +9,15 @@ pub action skip_ahead() {
 
   if console.is_exposed {
     console.pause()
+    asked_at = console.station.now
     is_sure = await dialog.confirm(
       "Leave the beds open?",
       detail: "If it rains, the crew will only start covering once the coffee is already getting wet.",
       accept: "Take the chance",
     )
 
-    if not is_sure { return }
+    // Meanwhile this tab may have caught up with another, and the answer is about the old shower.
+    if not is_sure or console.station.now != asked_at { return }
   }
 
   console.skip_ahead()

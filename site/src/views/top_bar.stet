@@ -42,7 +42,7 @@ pub view TopBar() {
       <button
         disabled={@is_over}
         data-tip="To the next clouds, harvest or dry lot"
-        on.click={confirmed.skip_ahead()}
+        on.click={if event.click_count < 2 { confirmed.skip_ahead() }}
       >
         <Icon name={icons.skip_forward}/>
         "Skip ahead"

@@ -116,3 +116,22 @@ test "when storage is full the season goes on, and a new one can be started" {
   tab.click("Skip ahead")
   expect time(tab) == "15:45"
 }
+
+test "a season that's open isn't lost when its save is removed from the browser" {
+  tab = open_save(first_save)
+  tab.store(:local, "season", none)
+  if tab.is_visible("Continue here") { tab.click("Continue here") }
+  expect records_shown(tab) == lines_of(its_records)
+  tab.reload()
+  expect records_shown(tab) == lines_of(its_records)
+}
+
+test "a tab that has fallen behind keeps its own season if the other's save is removed" {
+  tab = open_save(first_save)
+  tab.store(:local, "season", json.encode(Season(1).saved()))
+  tab.store(:local, "season", none)
+  expect tab.stored(:local, "season") is none
+  tab.click("Continue here")
+  tab.reload()
+  expect records_shown(tab) == lines_of(its_records)
+}

@@ -33,6 +33,9 @@ claim never uses Beans.after_minute except [Batch.pass_minute]
 claim never uses console.start_new_season except [confirmed.start_over]
 claim never uses Storage.set except [console.save, console.start_new_season]
 
+// Once the page has opened, that step is also the only way to a new season.
+claim never uses console.fresh_season except [console.season, console.start_new_season]
+
 view Page() {
   if console.is_unplayable { <UnplayableSave/> } else { <Workplace/> }
   <dialog.ConfirmDialog/>

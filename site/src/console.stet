@@ -20,7 +20,7 @@ const night_minutes_a_second = 300.0
 
 pub const save_key = "season"
 
-live slot = storage.slot<Saved?>(save_key, none, on.outside_change: give_way())
+live slot = storage.slot<Saved?>(save_key, none, on.outside_change: follow_storage())
 
 var season = saved_season(@slot.value) else fresh_season()
 
@@ -55,7 +55,8 @@ pub live has_clouds = @station.sky() != :clear and not @station.is_over()
 pub live cover_plan = if @has_clouds { @station.cover_plan() } else { [] }
 
 // There are clouds about, and coffee that the crew will leave in the open, or is about to uncover.
-pub live is_exposed = @has_clouds and Bed.all.any(bed => @station.register.is_in_use(bed) and not @station.to_cover.has(bed))
+pub live is_exposed = @has_clouds
+  and Bed.all.any(bed => @station.register.is_in_use(bed) and not @station.to_cover.has(bed))
 
 // The nights are skipped through, and a race against the clouds is slowed down.
 live is_asleep = not clock.is_working_time(@station.now) and @station.crew.is_resting()
@@ -77,14 +78,20 @@ fn save() {
   if @can_replace_save { @slot.set(@season.saved()) }
 }
 
-// If this tab went on from where it was, it would erase whatever the other has put on record.
-fn give_way() {
-  @is_running = false
-  @is_behind = true
+fn follow_storage() {
+  if @slot.value is not none or @slot.is_unreadable {
+    // If this tab went on from where it was, it would erase whatever the other has put on record.
+    @is_running = false
+    @is_behind = true
+  } else if not @is_behind {
+    // The save has been removed, so the season here may be the only copy.
+    save()
+  }
 }
 
+// If there's nothing to catch up with, this tab keeps the season that it has.
 pub fn catch_up() {
-  @season = saved_season(@slot.value) else fresh_season()
+  if saved_season(@slot.value) is some(latest) { @season = latest } else { save() }
   @is_behind = false
 }
 

@@ -64,3 +64,23 @@ test "a trial isn't sound if just one lot is left open at night" {
   expect summary([habit]) == "Weakened by uneven covering at night"
   expect summary([habit, Habit { ..habit, arm: :treatment }]) == "Handled evenly"
 }
+
+// How far the control is ahead. Coffee dries toward 8% by a share of what's left, so on this scale
+// an hour of the same sun counts the same however wet it is.
+fn lead(station: Station) -> F64 {
+  left = station.batches[..2].map(batch => batch.beans.percent - 8.0)
+  (left[1] / left[0]).ln()
+}
+
+// That's 120 minutes at 0.00125 × 1.15 for the sun and the breeze, × 0.78 for cherry.
+const two_hours_of_noon_sun = 0.135
+
+test "no habit of hers moves a sound trial's result by more than two hours of sun would" {
+  set_time_limit(120s)
+  (from_hour, to_hour, interval) = each((7, 16, 30), (7, 16, 180), (11, 11, 60), (18, 18, 60))
+  station =
+    dried_with([Habit { arm: each(Arm.all), chore: each(Chore.all), from_hour, to_hour, interval }])
+  if station.comparison(:cherry_turning)?.verdict() == Verdict.sound {
+    expect (lead(station) - lead(dried_with([]))).abs() < two_hours_of_noon_sun
+  }
+}

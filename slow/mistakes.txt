@@ -353,9 +353,9 @@ stet test site/src/rules/station.tests
 
 Lost sun is counted after the partner is stored
 stet test site/src/saving.tests
-@ rules/station.stet
-- @register.lot(record.tag.partner()).plot() is not none
-+ @register.lot(record.tag.partner()).spread() is not none
+@ rules/register.stet
+- @lot(tag.partner()).plot() is not none
++ @lot(tag.partner()).spread() is not none
 
 Tree shade counts for half
 stet test site/src/views/season_report.tests

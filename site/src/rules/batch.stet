@@ -1,6 +1,6 @@
 // The simulated side of a lot: the coffee, the estimate of it, and the history of both. Only
 // a reading of the coffee goes on the register, so nothing else here can clear a lot.
-import ./comparison { SunLost }
+import ./comparison { Extras, SunLost }
 import ./moisture { Beans, Conditions, Estimate, MeterError, Reading }
 import ./sun
 import ./trials { Tag }
@@ -14,6 +14,8 @@ pub type Batch {
   pub readonly samples: List<Sample> = [],
   minutes_under_trees: F64 = 0.0,
   minutes_under_sheets: Int = 0,
+  minutes_open_at_night: Int = 0,
+  minutes_turned_early: Int = 0,
 }
   // The coffee changes only with time, and never to suit the estimate.
   claim every method except [pass_minute] { identical(@beans, old @beans) }
@@ -56,5 +58,18 @@ pub fn Batch.sun_lost(self) -> SunLost {
   SunLost {
     to_trees: @minutes_under_trees.round().to_int() else panic("a count of minutes is a number"),
     to_sheets: @minutes_under_sheets,
+  }
+}
+
+pub fn Batch.count_open_night_minute(edit self) { @minutes_open_at_night += 1 }
+
+pub fn Batch.count_turning(edit self, minutes_early: Int) {
+  @minutes_turned_early += max(0, minutes_early)
+}
+
+pub fn Batch.extras(self) -> Extras {
+  Extras {
+    turnings: @minutes_turned_early / @beans.tag.protocol().turn_every,
+    minutes_open_at_night: @minutes_open_at_night,
   }
 }

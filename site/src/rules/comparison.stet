@@ -7,7 +7,10 @@ import ./yard { Plot }
 // Working time that a lot spent out of the sun while its partner was on a bed too.
 pub data SunLost { to_trees: Int = 0, to_sheets: Int = 0 }
 
-pub data Handling { lot: Lot, sun_lost: SunLost = SunLost {} }
+// What a lot got beyond the routine in that time. Early turnings add up to extra ones.
+pub data Extras { turnings: Int = 0, minutes_open_at_night: Int = 0 }
+
+pub data Handling { lot: Lot, sun_lost: SunLost = SunLost {}, extras: Extras = Extras {} }
 
 pub table Verdict | label: Str {
   sound           | "Sound"
@@ -16,14 +19,16 @@ pub table Verdict | label: Str {
 }
 
 // The gap between the two lots that makes a comparison doubtful, and the gap that spoils it.
-pub table Aspect | label: Str        | fault: Str          | doubtful_at: Int | spoiled_at: Int {
-  rain           | "Rain"            | "uneven wetting"    | 1                | 10
-  turning        | "Missed turnings" | "uneven turning"    | 2                | 4
-  depth          | "Layer depth"     | "the wrong depth"   | 1                | 1
-  net            | "Shade net"       | "the wrong bed"     | 1                | 1
-  trees          | "Tree shade"      | "uneven tree shade" | 6 * clock.hour   | 15 * clock.hour
-  sheets         | "Under a sheet"   | "uneven covering"   | 2 * clock.hour   | 5 * clock.hour
-  start          | "Spread"          | "a late start"      | 1 * clock.hour   | 4 * clock.hour
+pub table Aspect | label: Str        | fault: Str                 | doubtful_at: Int | spoiled_at: Int {
+  rain           | "Rain"            | "uneven wetting"           | 1                | 10
+  turning        | "Missed turnings" | "uneven turning"           | 2                | 4
+  extra_turning  | "Extra turnings"  | "extra turning"            | 4                | 8
+  depth          | "Layer depth"     | "the wrong depth"          | 1                | 1
+  net            | "Shade net"       | "the wrong bed"            | 1                | 1
+  trees          | "Tree shade"      | "uneven tree shade"        | 6 * clock.hour   | 15 * clock.hour
+  sheets         | "Under a sheet"   | "uneven covering"          | 2 * clock.hour   | 5 * clock.hour
+  night          | "Open at night"   | "uneven covering at night" | 12 * clock.hour  | 30 * clock.hour
+  start          | "Spread"          | "a late start"             | 1 * clock.hour   | 4 * clock.hour
 }
 
 // `control` and `treatment` say in words what each lot got.
@@ -43,6 +48,12 @@ pub fn Comparison.verdict(self) -> Verdict {
 
   if @checks.any(check => check.verdict() == :spoiled) { return :spoiled }
   if @checks.any(check => check.verdict() == :doubtful) { :doubtful } else { :sound }
+}
+
+// Whether the crew should care less about this trial's beds. Saved seasons were played without the
+// checks of Extras, so those mustn't change whom the crew covers first.
+pub fn Comparison.is_written_off(self) -> Bool {
+  @checks.any(check => check.verdict() == :spoiled and check.aspect is not :extra_turning | :night)
 }
 
 // Names the faults that decided the verdict.
@@ -69,11 +80,15 @@ pub fn compare(control: Handling, treatment: Handling) -> Comparison? {
   trial = control.lot.tag.trial
   checks: List<Check> = [
     check_rain(control.lot, treatment.lot),
-    check_turning(control.lot, treatment.lot),
+    check_count(:turning, control.lot.missed_turns.size, treatment.lot.missed_turns.size),
+    check_count(:extra_turning, control.extras.turnings, treatment.extras.turnings),
     check_depth(trial.factor, one, other),
     check_net(trial.factor, one, other),
     check_time(:trees, control.sun_lost.to_trees, treatment.sun_lost.to_trees),
     check_time(:sheets, control.sun_lost.to_sheets, treatment.sun_lost.to_sheets),
+    check_time(
+      :night, control.extras.minutes_open_at_night, treatment.extras.minutes_open_at_night,
+    ),
     check_start(one, other),
   ]
 
@@ -87,9 +102,8 @@ fn check_rain(control: Lot, treatment: Lot) -> Check {
   Check { aspect: :rain, gap, control: time_text(one.size), treatment: time_text(other.size) }
 }
 
-fn check_turning(control: Lot, treatment: Lot) -> Check {
-  (one, other): (Int, Int) = (control.missed_turns.size, treatment.missed_turns.size)
-  Check { aspect: :turning, gap: (one - other).abs(), control: "{one}", treatment: "{other}" }
+fn check_count(aspect: Aspect, one: Int, other: Int) -> Check {
+  Check { aspect, gap: (one - other).abs(), control: "{one}", treatment: "{other}" }
 }
 
 // In a trial of depth the control has to be the thinner layer, and in any other they have to match.

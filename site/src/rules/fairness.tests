@@ -84,3 +84,14 @@ test "no habit of hers moves a sound trial's result by more than two hours of su
     expect (lead(station) - lead(dried_with([]))).abs() < two_hours_of_noon_sun
   }
 }
+
+test "extra handling doesn't change a bed's harm, which saved seasons are played back by" {
+  station =
+    dried_with([Habit { arm: :treatment, chore: :turn, from_hour: 7, to_hour: 16, interval: 90 }])
+  expect station.comparison(:cherry_turning)?.verdict() == Verdict.spoiled
+
+  // At about 23%, 3 cm deep, half an hour of rain adds 39 × 0.0011 × 30 = 1.3 points.
+  control = Tag { trial: :cherry_turning, arm: :control }
+  expect station.estimate(control).percent.round() == 23.0
+  expect station.harm_to(control) == 2 * 13
+}

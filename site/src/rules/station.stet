@@ -97,7 +97,11 @@ pub fn Station.comparison(self, trial: Trial) -> Comparison? {
 }
 
 fn Station.handling(self, tag: Tag) -> Handling {
-  Handling { lot: @register.lot(tag), sun_lost: @batches[tag.index()].sun_lost() }
+  Handling {
+    lot: @register.lot(tag),
+    sun_lost: @batches[tag.index()].sun_lost(),
+    extras: @batches[tag.index()].extras(),
+  }
 }
 
 // The harm is what half an hour of rain would put back into the lot, in tenths of a point. So dry,
@@ -106,7 +110,7 @@ pub fn Station.harm_to(self, tag: Tag) -> Size {
   plot = @register.lot(tag).plot() else return 0
   regained = 300.0 * moisture.soaking(@estimate(tag).percent, trials.depth_mm(plot.size))
   tenths = regained.round().to_int_clamped(1, 1000)
-  if @comparison(tag.trial)?.verdict() == comparison.Verdict.spoiled { tenths } else { 2 * tenths }
+  if @comparison(tag.trial) is some(it) and it.is_written_off() { tenths } else { 2 * tenths }
 }
 
 // Those of these beds that are open and have coffee on them.
@@ -293,8 +297,11 @@ fn Station.dry(edit self) {
       is_raining,
     })
 
-    if clock.is_working_time(@now) and @register.lot(record.tag.partner()).plot() is not none {
+    if not @register.has_partner_out(record.tag) { continue }
+    if clock.is_working_time(@now) {
       batch.count_lost_sun(plot, is_covered, @now)
+    } else if not is_covered {
+      batch.count_open_night_minute()
     }
   }
 }
@@ -339,11 +346,19 @@ spec fn shows_turning(was: Lot, now: Lot, is_turned: Bool) -> Bool {
 
 fn Station.finish(edit self, finished: Finished) {
   match finished.job {
-    :turn(tag) => @register.note_turning(tag)
+    :turn(tag) => @turn(tag)
     :measure(tag) => @measure(tag, finished.hand)
     :cover(bed) => @covered.push(bed)
     :uncover(bed) => @covered.retain(other => other != bed)
   }
+}
+
+fn Station.turn(edit self, tag: Tag) {
+  if @register.has_partner_out(tag) {
+    @batches[tag.index()].count_turning(@register.lot(tag).minutes_to_turning())
+  }
+
+  @register.note_turning(tag)
 }
 
 fn Station.measure(edit self, tag: Tag, hand: Hand) {

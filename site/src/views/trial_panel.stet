@@ -23,7 +23,8 @@ pub view TrialPanel(trial: Trial) {
       <Legend/>
       <Checks comparison={comparison}/>
       <small>
-        "Tree shade and sheets are counted in working time, while both lots are on the beds."
+        "Extra turnings, tree shade, sheets and nights are counted while both lots are on the beds. "
+        "A night is from 17:00 to 07:00, and shade and sheets are counted by day."
       </small>
     }
   </section>

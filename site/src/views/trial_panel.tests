@@ -31,8 +31,8 @@ test "a shower that's ignored spoils the trials whose lots were covered at diffe
   expect tab.texts(css("#standings .badge")) == ["Sound", "Spoiled", "Spoiled", "Spoiled"]
 
   tab.click("Open Depth of parchment")
-  expect tab.texts(css("#trial td"))[..12] == [
-    "Rain (spoiled)", "13 min", "24 min", "Missed turnings", "0", "0",
+  expect tab.texts(css("#trial td"))[..15] == [
+    "Rain (spoiled)", "13 min", "24 min", "Missed turnings", "0", "0", "Extra turnings", "0", "0",
     "Layer depth", "2 cm", "6 cm", "Shade net", "No", "No",
   ]
   expect tab.count(css("#trial .wetting")) == 2 and tab.count(css(".lot-tag.selected")) == 2
@@ -45,8 +45,8 @@ test "tree shade and sheets count against a lot only while its partner is out to
   expect season.give(:spread(lot(10), Plot { bed: :c, first: 2, size: 2 }))
   tab = open_season(season)
   tab.click("Open Washed or honey")
-  expect tab.texts(css("#trial td"))[12..] == [
-    "Tree shade", "None", "None", "Under a sheet", "None", "None",
+  expect tab.texts(css("#trial td"))[15..] == [
+    "Tree shade", "None", "None", "Under a sheet", "None", "None", "Open at night", "None", "None",
     "Spread (spoiled)", "Day 4, 07:00", "Day 4, 22:00",
   ]
 }

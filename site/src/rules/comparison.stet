@@ -66,14 +66,18 @@ pub fn Comparison.summary(self) -> Text {
   }
 }
 
+// A trial is never called sound if rain fell on just one of its lots, or if one of them missed two
+// more turnings than the other.
+pub spec fn had_like_mishaps(one: Lot, other: Lot) -> Bool {
+  (every minute in one.wet_minutes { other.wet_minutes.has(minute) })
+    and (every minute in other.wet_minutes { one.wet_minutes.has(minute) })
+    and -2 < one.missed_turns.size - other.missed_turns.size < 2
+}
+
 // There's nothing to compare until both lots have been spread.
 pub fn compare(control: Handling, treatment: Handling) -> Comparison? {
-  // A trial is never called sound if rain fell on just one of its lots, or if one of them missed
-  // two more turnings than the other.
   claim if result is some(comparison) and comparison.verdict() == :sound {
-    (every minute in control.lot.wet_minutes { treatment.lot.wet_minutes.has(minute) })
-      and (every minute in treatment.lot.wet_minutes { control.lot.wet_minutes.has(minute) })
-      and -2 < control.lot.missed_turns.size - treatment.lot.missed_turns.size < 2
+    had_like_mishaps(control.lot, treatment.lot)
   }
 
   (one, other) = (try control.lot.spread(), try treatment.lot.spread())

@@ -116,6 +116,12 @@ pub fn Register.lot(self, tag: Tag) -> read Lot {
 pub fn Register.transcripts(self) -> List<Transcript> { @lots.map(transcript.of) }
 
 pub fn Register.is_free(self, plot: Plot) -> Bool {
+  claim result == every lot in @lots {
+    lot.stage is not :drying(spread) or every section in 0..4 {
+      not (plot.has(plot.bed, section) and spread.plot.has(plot.bed, section))
+    }
+  }
+
   not @lots.any(lot => lot.plot() is some(taken) and taken.overlaps(plot))
 }
 

@@ -90,6 +90,13 @@ pub fn Station.is_over(self) -> Bool {
 }
 
 pub fn Station.comparison(self, trial: Trial) -> Comparison? {
+  spec control = @register.lot(Tag { trial, arm: :control })
+  spec treatment = @register.lot(Tag { trial, arm: :treatment })
+  claim (result is none) == (control.spread() is none or treatment.spread() is none)
+  claim if result is some(it) and it.verdict() == :sound {
+    comparison.had_like_mishaps(control, treatment)
+  }
+
   comparison.compare(
     @handling(Tag { trial, arm: :control }),
     @handling(Tag { trial, arm: :treatment }),

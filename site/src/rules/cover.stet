@@ -66,7 +66,8 @@ pub fn dispatch(edit crew: Crew, risks: [Risk]) -> ignorable List<Trip> {
 pub data Step { trip: Trip, done_at: Int }
 
 // What will happen if the crew goes on covering until every bed is safe. This rehearses it with
-// the same code that sends the real crew, so the times that it gives are the ones to expect.
+// the same code that sends the real crew, so the times that it gives are the ones to expect. Later
+// beds can still swap places if their harm changes meanwhile, as it does in the rain.
 pub fn plan(take crew: Crew, take risks: List<Risk>, now: Int) -> List<Step> {
   var trips = risks.filter_map(risk => trip_under_way(crew, risk))
   trips.sort_by(trip => -trip.harm)

@@ -51,7 +51,7 @@ pub view CoverCard() {
     if not @is_ordered and not console.cover_plan.is_empty() {
       <button class="primary" on.click={console.cover_all()}>"Cover in this order"</button>
       <small>
-        "The order weighs likely harm against the walk, and its times hold if you give it now. "
+        "The order weighs likely harm against the walk, and its times assume that you give it now. "
         "Covered coffee hardly dries, and can't be turned."
       </small>
     } else if console.is_exposed {

@@ -428,3 +428,41 @@ stet test site/src/views/trial_panel.tests
 @ views/trial_panel.stet
 - result_text(record)
 + result_text(console.station.register.lot(tag.partner()))
+
+# Mistakes that a review found, or found that the claims allowed.
+
+Free sections are refused if their bed is in use
+stet prove
+@ rules/register.stet
+- taken.overlaps(plot))
++ (taken.overlaps(plot) or taken.bed == plot.bed))
+
+A trial's control is compared with itself
+stet prove
+@ rules/station.stet
+- @handling(Tag { trial, arm: :treatment }),
++ @handling(Tag { trial, arm: :control }),
+
+Catching up with nothing starts a new season
+stet check
+@ console.stet
+- { @season = latest } else { save() }
++ { @season = latest } else { @season = fresh_season() }
+
+A held Enter presses the next button too
+stet test site/src/commands.tests
+@ commands.stet
+-     if key.key == "Enter" { key.prevent_default() }\n
++
+
+A lot that's left open at night isn't counted
+stet test site/src/rules/fairness.tests
+@ rules/batch.stet
+- @minutes_open_at_night += 1
++ @minutes_open_at_night += 0
+
+Extra turnings change whom the crew covers first
+stet test site/src/rules/fairness.tests
+@ rules/comparison.stet
+- is not :extra_turning | :night
++ is not :night

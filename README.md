@@ -8,6 +8,17 @@ A coffee drying console, in a web page with no server. You're the technician at 
 
 It's written in Stet, whose pages are experimental, and it has only been tried in Chromium. The drying rates and the walking pace are made up to play well. They aren't field data.
 
+## Open questions for the owner
+
+The brief doesn't settle these. Changing any of them could end some saved seasons.
+
+1. **Should readings expire?** They don't, so a lot that's left out after two good ones can be cleared when it's really down to 9.1%. The alternative is that the latest has to be from the last few working hours.
+2. **Should the two readings be further apart?** They can be 12 minutes apart. The alternative is the hour that the crew leaves by itself.
+3. **Should a spoiled trial stay spoiled?** Only rain and the spreading are final. Keep one lot under a sheet for a day, and its partner for the next, and the trial goes from spoiled back to "Handled evenly". The alternative is to keep each trial's worst verdict.
+4. **Which part of a lot's drying should be compared?** Rain and missed turnings count until each lot is stored, even after both have been measured dry. Shade, sheets, nights and extra turnings stop counting when the first is stored. The alternative is to count them all until each lot's first dry reading.
+5. **Should the report be final?** A lot that's ready when day 14 ends can still be cleared, which raises the count of lots stored. The alternative is to refuse that.
+6. **Should waiting in sacks do harm?** It does none, and Skip ahead doesn't ask about it. Only a gap between the two lots' starts counts. The alternative is to put a long wait on the record.
+
 ## How to use it
 
 The season opens on day 3, as the first clouds build. The clock stops whenever there's something to decide, and **Skip ahead** goes straight to the next such moment.
@@ -31,13 +42,17 @@ The brief leaves these open, so they were decided here:
 - The range is 10.0% to 12.0%. The two readings have to be the lot's latest, with no rain on it since the first of them. They may be taken one straight after the other.
 - A turning is missed once it's an hour of working time late, even under a sheet, and again for each further interval of the lot's protocol.
 - A lot stays where it's spread until it's stored.
-- The gaps that weaken or spoil a comparison are in the table `Aspect`, in site/src/rules/comparison.stet. Uneven rain can't be made up for, but uneven turning, shade and covering can be evened out later.
+- The gaps that weaken or spoil a comparison are in the table `Aspect`, in site/src/rules/comparison.stet. Turnings that are done early add up to extra ones, and those and nights left open count too, though they don't change a bed's harm.
+- A lot's treatment is named by the depth and the bed that it really got.
+- The covering times go by each bed's harm at that minute. Now and then, mostly in the rain, later beds swap places.
 
 ## Saving
 
 A season is saved as its seed, its orders and its lots' records. It's loaded by playing the orders again, and only if that leads to the very same records. If it doesn't, or the save is damaged, the page says so and leaves the save as it is. The technician can download its records, or start a new season, which discards the old one after asking.
 
-- A reload can lose up to an hour of the station's time in which nothing went on a record.
+- A reload can lose up to an hour of the station's time in which no order was given and nothing went on a record.
+- If the browser's storage is full, the page says so and plays on. A reload then goes back to the last save, without what has gone on the records since.
+- If the save is removed while the page is open, the season is saved again.
 - The first release saved no records. Such a save is refused if its orders don't work, but otherwise has nothing to be compared with, until it's next saved.
 - A change to the drying, the weather or the crew ends people's saved seasons. The fixed save in site/src/fixed is there to warn of that, so don't write it again just to get its test to pass.
 
@@ -66,15 +81,15 @@ These hold for any season and any orders. The claims are in site/src/rules, most
 
 **Advice and verdicts**
 
-- Of the trips that are on offer, the one that's chosen prevents the most harm for its time, and is never one to a bed with less to lose than another that's as near. The search for the nearest idle worker finds one if there is one, and none is nearer.
-- A trial is never called sound if rain fell on just one of its lots in some minute, or if one missed two more turnings than the other.
+- The search for the most urgent trip finds the one on offer that prevents the most harm for its time, and never one to a bed with less to lose than another that's as near. The search for the nearest idle worker finds one if there is one, and none is nearer. That workers are sent where these say is only tested.
+- A trial has a verdict once both its lots are spread. It's never called sound if rain fell on just one of its lots in some minute, or if one missed two more turnings than the other.
 
-**Where the proofs stop.** They take as given when it rains, when the season is over, each lot's interval between turnings, and the model of drying with its rounding. A worker "finishes" a job by being at its place for its last minute, so that the place and the length are the right ones is only tested. So are the sheets' coming off, the harm, the distances, the trips on offer and the other gaps behind a verdict. No proof covers the page's vars, or what it draws.
+**Where the proofs stop.** They take as given when it rains, when the season is over, each lot's interval between turnings, and the model of drying with its rounding. A worker "finishes" a job by being at its place for its last minute, so that the place and the length are the right ones is only tested. So are the sheets' coming off, the harm, the distances, the trips on offer and the other gaps behind a verdict. No proof covers the page's vars, or what it draws. The claims that nothing is taken off a record bind methods, so a plain function that's added to register.stet, station.stet or season.stet could go around them.
 
 ## What's checked as it runs
 
 - At each load, the replay is compared with the saved records. It's proved that a season which passes has just the saved readings, wet minutes and missed turnings. That a good save does pass is only tested.
-- Before each save, the season is checked to have all that's in the save that it replaces. It's proved that this check passes no loss of a wet minute or a missed turning. The compiler checks that the only other write to storage is the start of a new season, and that only the step which asks first can start one. That the check is made, and the answer heeded, is only tested.
+- Before each save, the season is checked to have all that's in the save that it replaces. It's proved that this check passes no loss of a wet minute or a missed turning. The compiler checks that the only other write to storage is the start of a new season, and that once the page has opened, only the step which asks first can start one. That the check is made, and the answer heeded, is only tested.
 
 ## What's only tested
 
@@ -82,6 +97,7 @@ Everything else, including the drying, the weather, the sun, the crew's walking,
 
 - An onlooker watches the sky and the workers and keeps separate records, through whole seasons and under generated orders. Generated orders are also checked to play back the same from a save.
 - A fixed save of a whole season is held against every line of its records. The map, the table, each lot's panel and the logbook are compared with the register at points in that season.
+- A sound verdict is held against what each kind of job really did to the coffee, the harvest card's cautions against the verdict that follows, and the warning about open beds against what the crew goes on to do.
 - After each event of a page test, a `tested claim` checks that what's saved has all that's on the records. Two tabs that save within a few milliseconds can still lose one's change, since a browser has no lock.
 - `slow/plant_mistakes.py` plants each mistake of slow/mistakes.txt in a copy of the project, and fails unless the compiler, a proof or a test refuses it. It takes about ten minutes, so the gate doesn't run it.
 

@@ -449,11 +449,11 @@ stet check
 - { @season = latest } else { save() }
 + { @season = latest } else { @season = fresh_season() }
 
-A held Enter presses the next button too
+A held N skips the next decision too
 stet test site/src/commands.tests
 @ commands.stet
--     if key.key == "Enter" { key.prevent_default() }\n
-+
+- if key.repeat { return }
++ if key.repeat and key.ctrl { return }
 
 A lot that's left open at night isn't counted
 stet test site/src/rules/fairness.tests

@@ -22,10 +22,7 @@ pub const all: List<Command<Action>> = [
 
 pub fn press(key: KeyEvent) {
   // A held key would act again on whatever its first press brought up, before she has seen it.
-  if key.repeat {
-    if key.key == "Enter" { key.prevent_default() }
-    return
-  }
+  if key.repeat { return }
 
   pressed = @listener.press(key, all) else return
   match pressed {

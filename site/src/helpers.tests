@@ -46,3 +46,24 @@ pub fn left_alone_until(is_reached: fn(Season) -> Bool) -> Season {
 pub fn left_alone_to(day: Int, hours: Int, minutes: Int = 0) -> Season {
   left_alone_until(season => season.station.now == clock.at(day, hours, minutes: minutes))
 }
+
+// Plays on to this minute. She has all the beds covered as clouds begin to build, except on one day.
+pub fn heed_clouds_until(edit season: Season, minute: Int, except_day: Int? = none) {
+  while season.station.now < minute {
+    expect not season.station.is_over()
+    has_new_clouds = season.station.log.last() is some(entry)
+      and entry.minute == season.station.now
+      and entry.event is :clouds(_)
+    if has_new_clouds and clock.day_of(season.station.now) != except_day {
+      expect season.give(:cover_all)
+    }
+
+    _ = season.advance(minute - season.station.now)
+  }
+}
+
+pub fn heeding_clouds(seed: Int, minute: Int, except_day: Int? = none) -> Season {
+  var season = Season(seed)
+  heed_clouds_until(edit season, minute, except_day: except_day)
+  season
+}

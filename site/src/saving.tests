@@ -35,6 +35,24 @@ test "a season that the first release saved still has every line of its records"
   expect records_shown(open_save(first_save)) == lines_of(its_records)
 }
 
+// Saved before readings could expire, with L03 cleared on one that was a day old.
+const cleared_late: Str = embed "fixed/cleared_late.json"
+
+test "a season in which a lot was cleared on an old reading opens, and again once it's played on" {
+  cleared = "L03,Depth of parchment,2 cm deep,6,15:00,Cleared for storage"
+  saved = json.decode<Saved>(cleared_late)
+  expect Season.restore(saved)?.saved() == saved
+  expect Season.restore(Saved { ..saved, records: none })?.saved() == saved
+
+  tab = open_save(cleared_late)
+  expect records_shown(tab).has(cleared)
+  tab.click("Skip ahead")
+  (later, records) = (time(tab), records_shown(tab))
+  expect later != "15:00" and records.has(cleared)
+  tab.reload()
+  expect time(tab) == later and records_shown(tab) == records
+}
+
 const refusal = "Your saved season can't be continued"
 
 // The fixed save, as it's written now that saves have their records.

@@ -47,7 +47,8 @@ pub fn left_alone_to(day: Int, hours: Int, minutes: Int = 0) -> Season {
   left_alone_until(season => season.station.now == clock.at(day, hours, minutes: minutes))
 }
 
-// Plays on to this minute. She has all the beds covered as clouds begin to build, except on one day.
+// Plays on to this minute. She has all the beds covered as clouds begin to build, except on one
+// day.
 pub fn heed_clouds_until(edit season: Season, minute: Int, except_day: Int? = none) {
   while season.station.now < minute {
     expect not season.station.is_over()

@@ -17,6 +17,12 @@ pub fn time_of_day(minute: Int) -> Int { minute % day }
 
 pub fn is_working_time(minute: Int) -> Bool { work_starts <= time_of_day(minute) < work_ends }
 
+// Counts the minutes from 07:00 to 17:00 one by one, for claims to go by.
+pub spec fn minutes_worked(from: Int, to: Int) -> Int {
+  if to <= from { return 0 }
+  minutes_worked(from, to - 1) + if 7 * 60 <= (to - 1).floor_mod(24 * 60) < 17 * 60 { 1 } else { 0 }
+}
+
 pub fn time_text(minute: Int) -> Text {
   "{(time_of_day(minute) / hour).zero_pad(2)}:{(minute % hour).zero_pad(2)}"
 }

@@ -2,8 +2,10 @@
 // from its seed, so nothing that's loaded can have broken a rule. The save has the lots' records
 // too, so that a replay which comes out differently can't pass for the same season.
 import json { Json }
+import ./clock
 import ./crew { Hand, Job }
 import ./logbook { Event }
+import ./lot { Lot }
 import ./register { Register, keeps_record, was_measured_dry }
 import ./station { Station, has_same_entries }
 import ./transcript { Transcript }
@@ -24,6 +26,18 @@ pub type Season { seed: Int, pub readonly station: Station, orders: List<Given> 
   claim every method {
     every i, was in old @station.register.lots { keeps_record(was, @station.register.lots[i]) }
   }
+  // Whatever she does, no lot goes into the store on an old reading.
+  claim every pub method {
+    every i, was in old @station.register.lots {
+      if was.stage is not :stored(_, _) and @station.register.lots[i].stage is :stored(_, _) {
+        was_measured_lately(was, @station.now)
+      }
+    }
+  }
+
+spec fn was_measured_lately(record: Lot, now: Int) -> Bool {
+  record.readings.last() is some(latest) and clock.minutes_worked(latest.minute, now) <= 2 * 60
+}
 
 // Where the lots of the first two days were spread, in the order of their tags.
 const opening_plots: List<Plot> = [

@@ -12,12 +12,8 @@ It's written in Stet, whose pages are experimental, and it has only been tried i
 
 The brief doesn't settle these. Changing any of them could end some saved seasons.
 
-1. **Should readings expire?** They don't, so a lot that's left out after two good ones can be cleared when it's really down to 9.1%. The alternative is that the latest has to be from the last few working hours.
-2. **Should the two readings be further apart?** They can be 12 minutes apart. The alternative is the hour that the crew leaves by itself.
-3. **Should a spoiled trial stay spoiled?** Only rain and the spreading are final. Keep one lot under a sheet for a day, and its partner for the next, and the trial goes from spoiled back to "Handled evenly". The alternative is to keep each trial's worst verdict.
-4. **Which part of a lot's drying should be compared?** Rain and missed turnings count until each lot is stored, even after both have been measured dry. Shade, sheets, nights and extra turnings stop counting when the first is stored. The alternative is to count them all until each lot's first dry reading.
-5. **Should the report be final?** A lot that's ready when day 14 ends can still be cleared, which raises the count of lots stored. The alternative is to refuse that.
-6. **Should waiting in sacks do harm?** It does none, and Skip ahead doesn't ask about it. Only a gap between the two lots' starts counts. The alternative is to put a long wait on the record.
+1. **Should a spoiled trial stay spoiled?** Only rain and the spreading are final. Keep one lot under a sheet for a day, and its partner for the next, and the trial goes from spoiled back to "Handled evenly". The alternative is to keep each trial's worst verdict.
+2. **Which part of a lot's drying should be compared?** Rain and missed turnings count until each lot is stored, even after both have been measured dry. Shade, sheets, nights and extra turnings stop counting when the first is stored. The alternative is to count them all until each lot's first dry reading.
 
 ## How to use it
 
@@ -36,10 +32,14 @@ Press `?` for the keys. The season is saved in the browser, and the Lots tab dow
 1. Two lots never share a bed section, and no lot loses its identity.
 2. A lot is cleared for storage only after two measured readings in range. Estimates never count.
 3. Any wetting or missed turning stays on that lot's record.
+4. A lot can never be cleared while its latest reading is more than two working hours old.
 
-The brief leaves these open, so they were decided here:
+In more detail:
 
 - The range is 10.0% to 12.0%. The two readings have to be the lot's latest, with no rain on it since the first of them. They may be taken one straight after the other.
+- Working time is 07:00 to 17:00. The latest reading may be exactly two working hours old, and the one before it any age. After that the lot needs a fresh reading. One more in range makes it ready again, and the clock stops for that. Left alone, the crew measures such a lot once a day.
+- A lot that's ready when day 14 ends may be cleared after the report, which raises its count of lots stored. One that needs a fresh reading by then stays on its bed.
+- Waiting in sacks does no harm, and Skip ahead doesn't ask about it. Only a gap between the two lots' starts counts.
 - A turning is missed once it's an hour of working time late, even under a sheet, and again for each further interval of the lot's protocol.
 - A lot stays where it's spread until it's stored.
 - The gaps that weaken or spoil a comparison are in the table `Aspect`, in site/src/rules/comparison.stet. Turnings that are done early add up to extra ones, and those and nights left open count too, though they don't change a bed's harm.
@@ -54,6 +54,7 @@ A season is saved as its seed, its orders and its lots' records. It's loaded by 
 - If the browser's storage is full, the page says so and plays on. A reload then goes back to the last save, without what has gone on the records since.
 - If the save is removed while the page is open, the season is saved again.
 - The first release saved no records. Such a save is refused if its orders don't work, but otherwise has nothing to be compared with, until it's next saved.
+- A season in which a lot was cleared on an older reading still opens, with that lot stored. A save doesn't say which release wrote it, so no saved clearing is checked for the age of its reading.
 - A change to the drying, the weather or the crew ends people's saved seasons. The fixed save in site/src/fixed is there to warn of that, so don't write it again just to get its test to pass.
 
 ## What's proved
@@ -67,7 +68,8 @@ These hold for any season and any orders. The claims are in site/src/rules, most
 
 **Storage**
 
-- Every stored lot's last two readings are its own, were taken at different minutes, are in range, and are later than any rain on its record. An order to clear a drying lot with such readings is never refused.
+- Every stored lot's last two readings are its own, were taken at different minutes, are in range, and are later than any rain on its record.
+- Nothing that she does stores a lot whose latest reading is more than two working hours old. An order to clear a drying lot with two such readings, the latest no older than that, is never refused.
 - Every record starts blank. A lot gains one reading when a worker finishes measuring that lot, and at no other time. The reading has that minute's date, and is within 0.2 points of the lot's own simulated moisture, rounded to a tenth. So an estimate can't take its place.
 - No order or job changes that moisture. The compiler checks that no coffee is made except with a new station.
 

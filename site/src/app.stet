@@ -15,7 +15,7 @@ import ./views/crew_cards { CrewCards }
 import ./views/harvest_card { HarvestCard }
 import ./views/help { Help }
 import ./views/lot_panel { LotPanel }
-import ./views/ready_card { ReadyCard }
+import ./views/ready_card { ReadyCard, StaleCard }
 import ./views/records { Records }
 import ./views/season_report { SeasonReport }
 import ./views/sky { Sky }
@@ -91,6 +91,7 @@ view Desk() {
       <HarvestCard tag={tag} size={size}/>
     }
     <ReadyCard/>
+    <StaleCard/>
     <TrialList/>
   </div>
 }

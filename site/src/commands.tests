@@ -1,6 +1,6 @@
 import json
 import test_tabs { BrowserTab, css, open_tab, wait }
-import ./helpers { left_alone_to, left_alone_until, open_season, time }
+import ./helpers { left_alone_to, left_alone_until, open_season, ready_lots, time }
 import ./rules/season { Order, Saved, Season }
 
 with test_tabs
@@ -114,10 +114,8 @@ fn ready_for(step: Step) -> (Season, Text) {
     :keep_covered => (under_sheets(:uncover_all), "Keep the sheets on")
     :skip => (under_sheets(:cover_all), "Skip ahead")
     :spread => (left_alone_to(4, 10), css("#harvest .primary"))
-    :clear => (
-      left_alone_until(it => it.station.register.lots.count(lot => lot.can_be_cleared()) == 2),
-      css("#ready .row:first-of-type button"),
-    )
+    :clear =>
+      (left_alone_until(it => ready_lots(it).size == 2), css("#ready .row:first-of-type button"))
   }
 }
 

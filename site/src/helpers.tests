@@ -68,3 +68,8 @@ pub fn heeding_clouds(seed: Int, minute: Int, except_day: Int? = none) -> Season
   heed_clouds_until(edit season, minute, except_day: except_day)
   season
 }
+
+pub fn ready_lots(season: Season) -> List<Tag> {
+  station = season.station
+  station.register.lots.filter(record => record.can_be_cleared(station.now)).map(it => it.tag)
+}

@@ -17,8 +17,17 @@ pub fn time_of_day(minute: Int) -> Int { minute % day }
 
 pub fn is_working_time(minute: Int) -> Bool { work_starts <= time_of_day(minute) < work_ends }
 
+// How much working time has gone by since day 1 began.
+pub fn working_minutes_until(minute: Int) -> Int {
+  today = minute.floor_mod(day).clamp(work_starts, work_ends) - work_starts
+  minute.floor_div(day) * (work_ends - work_starts) + today
+}
+
 // Counts the minutes from 07:00 to 17:00 one by one, for claims to go by.
 pub spec fn minutes_worked(from: Int, to: Int) -> Int {
+  claim result == max(0, working_minutes_until(to) - working_minutes_until(from))
+  decreases max(0, to - from)
+
   if to <= from { return 0 }
   minutes_worked(from, to - 1) + if 7 * 60 <= (to - 1).floor_mod(24 * 60) < 17 * 60 { 1 } else { 0 }
 }

@@ -8,6 +8,9 @@ import ./yard { Plot }
 pub const driest_tenths = 100
 pub const wettest_tenths = 120
 
+// A lot can be cleared for this much working time after its latest reading.
+const reading_lasts = 2 * clock.hour
+
 // A turning is missed once it's this late.
 pub const turning_grace = clock.hour
 
@@ -55,7 +58,19 @@ pub fn Lot.good_readings(self) -> Int {
   if taken < 2 or not @counts(@readings[taken - 2]) { 1 } else { 2 }
 }
 
-pub fn Lot.can_be_cleared(self) -> Bool { @stage is :drying(_) and @good_readings() == 2 }
+// The lot is still on its bed, with both of the readings that storage needs, however old they are.
+pub fn Lot.awaits_storage(self) -> Bool { @stage is :drying(_) and @good_readings() == 2 }
+
+fn Lot.has_fresh_reading(self, now: Int) -> Bool {
+  latest = @readings.last() else return false
+  clock.working_minutes_until(now) - clock.working_minutes_until(latest.minute) <= reading_lasts
+}
+
+pub fn Lot.can_be_cleared(self, now: Int) -> Bool { @awaits_storage() and @has_fresh_reading(now) }
+
+pub fn Lot.needs_fresh_reading(self, now: Int) -> Bool {
+  @awaits_storage() and not @has_fresh_reading(now)
+}
 
 // This is zero or less once a turning is due.
 pub fn Lot.minutes_to_turning(self) -> Int { @tag.protocol().turn_every - @minutes_unturned }

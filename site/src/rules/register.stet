@@ -147,14 +147,15 @@ pub fn Register.spread(edit self, tag: Tag, plot: Plot, minute: Int) {
   @lots[tag.index()].stage = :drying(Spread { plot, minute })
 }
 
-// Clears a lot for storage, which frees its sections.
+// Clears a lot for storage, which frees its sections. How old its readings may be is left to
+// Season.give, since a saved season may have a clearing from before they could expire.
 pub fn Register.clear(edit self, tag: Tag, minute: Int) {
   claim succeeds == old (@lot(tag).stage is :drying(_) and was_measured_dry(@lot(tag)))
   claim if fails { identical(self, old self) } else { @lot(tag).stage is :stored(_, _) }
   claim every i, was in old @lots { was.tag == tag or @lots[i] == was }
 
   :drying(spread) = copy @lot(tag).stage else fail Refusal.not_on_a_bed
-  if not @lot(tag).can_be_cleared() { fail Refusal.needs_readings }
+  if not @lot(tag).awaits_storage() { fail Refusal.needs_readings }
   @lots[tag.index()].stage = :stored(spread, minute)
 }
 

@@ -32,7 +32,7 @@ test "a lot can go beside another, but not on top of it, and only once" {
 test "storage needs the latest two readings to be from 10.0% to 12.0%" {
   accepted: List<List<Int>> = [[100, 120], [300, 119, 115]]
   refused: List<List<Int>> = [[], [110], [121, 120], [100, 99], [110, 125, 110], [110, 110, 125]]
-  for tenths in accepted { expect with_readings(tenths).lot(first).can_be_cleared() }
+  for tenths in accepted { expect with_readings(tenths).lot(first).can_be_cleared(9) }
   for tenths in refused {
     var register = with_readings(tenths)
     expect register.clear(first, 9) fails :needs_readings

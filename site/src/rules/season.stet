@@ -82,10 +82,21 @@ pub fn Season.give(edit self, order: Order) -> Bool {
   }
 
   claim if order is :clear(tag) {
-    result == (register.lot(tag).stage is :drying(_) and was_measured_dry(register.lot(tag)))
+    record = register.lot(tag)
+    is_measured = was_measured_dry(record) and was_measured_lately(record, @station.now)
+    result == (record.stage is :drying(_) and is_measured)
       and (not result or @station.register.lot(tag).stage is :stored(_, _))
   }
 
+  if order is :clear(tag) and @station.register.lot(tag).needs_fresh_reading(@station.now) {
+    return false
+  }
+
+  @put_through(order)
+}
+
+// A saved order comes straight here, since it may be from before readings could expire.
+fn Season.put_through(edit self, order: Order) -> Bool {
   @carry_out(order) catch _ { return false }
   @orders.push(Given { minute: @station.now, order })
   true
@@ -105,6 +116,10 @@ fn Season.carry_out(edit self, order: Order) {
 pub fn Season.advance(edit self, minutes: Int) -> List<Event> {
   var events = List<Event>()
   for _ in 0..minutes {
+    invariant every i, was in old @station.register.lots {
+      was.stage is :stored(_, _) or @station.register.lots[i].stage is not :stored(_, _)
+    }
+
     logged = @station.log.size
     @station.pass_minute()
     events += @station.log[logged..].map(entry => entry.event)
@@ -162,7 +177,7 @@ pub fn Season.restore(saved: Saved) -> Season? {
   var season = Season(saved.seed)
   for given in saved.orders {
     run_until(edit season.station, given.minute)
-    if season.station.now != given.minute or not season.give(given.order) { return none }
+    if season.station.now != given.minute or not season.put_through(given.order) { return none }
   }
 
   run_until(edit season.station, saved.now)

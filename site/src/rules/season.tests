@@ -1,4 +1,3 @@
-import ./clock
 import ./comparison { Verdict }
 import ./placing
 import ./trials { Trial }
@@ -9,7 +8,7 @@ pub fn play(seed: Int, heeds_clouds: Bool) -> Season {
   while not season.station.is_over() {
     if heeds_clouds and season.station.sky() is :building(_) { expect season.give(:cover_all) }
     for record in copy season.station.register.lots {
-      if record.can_be_cleared() { expect season.give(:clear(record.tag)) }
+      if record.can_be_cleared(season.station.now) { expect season.give(:clear(record.tag)) }
       if record.stage is not :in_sacks { continue }
       size = record.tag.protocol().sections
       plot = placing.suggest(season.station.register, record.tag, size) else continue

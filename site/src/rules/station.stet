@@ -208,6 +208,11 @@ pub fn Station.pass_minute(edit self) {
     }
   }
 
+  // Time alone stores no lot.
+  claim every i, was in old @register.lots {
+    was.stage is :stored(_, _) or @register.lots[i].stage is not :stored(_, _)
+  }
+
   // A bed counts as covered only once someone has finished covering it.
   claim every bed in @covered {
     (old @covered).has(bed) or (old @crew).is_finishing(:cover(bed))
@@ -369,11 +374,11 @@ fn Station.turn(edit self, tag: Tag) {
 }
 
 fn Station.measure(edit self, tag: Tag, hand: Hand) {
-  was_ready = @register.lot(tag).can_be_cleared()
+  was_ready = @register.lot(tag).can_be_cleared(@now)
   reading = @batches[tag.index()].measure(@now, @meter_errors.below(5) - 2)
   @register.note_reading(reading)
   @note(:measured(hand, reading))
-  if @register.lot(tag).can_be_cleared() and not was_ready { @note(:ready(tag)) }
+  if @register.lot(tag).can_be_cleared(@now) and not was_ready { @note(:ready(tag)) }
 }
 
 fn Station.drop_impossible_jobs(edit self) {

@@ -13,7 +13,7 @@ import ./records { column }
 
 with test_tabs
 
-fn season_at(minute: Int) -> Season {
+pub fn season_at(minute: Int) -> Season {
   saved = json.decode<Saved>(first_save)
   orders = saved.orders.filter(given => given.minute < minute)
   Season.restore(Saved { ..saved, now: minute, orders }) else panic("it has to play back")
@@ -83,7 +83,7 @@ test "the labels on the map mark the wetted, the neglected and the ready, and no
   lots = season.station.register.lots.filter(record => record.stage is :drying(_))
   tab = open_season(season)
   expect tab.texts(css(".lot-tag.ready .name"))
-    == lots.filter(it => it.can_be_cleared()).map(it => it.tag.label())
+    == lots.filter(it => it.can_be_cleared(season.station.now)).map(it => it.tag.label())
   expect tab.texts(css(".lot-tag:has(.drop) .name"))
     == lots.filter(it => it.wet_minutes.size > 0).map(it => it.tag.label())
   expect tab.texts(css(".lot-tag .missed-count"))

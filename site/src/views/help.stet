@@ -30,7 +30,8 @@ pub view Help() {
         <h3>"Storage"</h3>
         <p>
           "A figure with ≈ is an estimate, and never counts. A lot can be cleared once its latest two "
-          "readings are both from 10% to 12%, with no rain on it since."
+          "readings are both from 10% to 12%, with no rain on it since. The later one has to be at "
+          "most two working hours old. After that, it takes one more reading in range."
         </p>
       </section>
       <section>

@@ -116,13 +116,19 @@ view Care(record: Lot, plot: Plot) {
 
 view Clearance(record: Lot) {
   live is_too_dry = record.readings.last() is some(it) and it.tenths < lot.driest_tenths
+  live is_ready = record.can_be_cleared(console.station.now)
+  live is_stale = record.needs_fresh_reading(console.station.now)
 
-  <div class="clearance" class.ready={record.can_be_cleared()}>
+  <div class="clearance" class.ready={@is_ready}>
     <p>
-      <strong id="good-readings">"{record.good_readings()} of 2 readings"</strong>
+      <strong id="good-readings">
+        if @is_stale { "Needs a fresh reading" } else { "{record.good_readings()} of 2 readings" }
+      </strong>
       <small>
         if @is_too_dry {
           "Too dry. It regains moisture under a sheet."
+        } else if @is_stale {
+          "Its latest is over two working hours old."
         } else {
           "in 10–12%. Estimates never count."
         }
@@ -130,8 +136,8 @@ view Clearance(record: Lot) {
     </p>
     <button
       class="small"
-      class.primary={record.can_be_cleared()}
-      disabled={not record.can_be_cleared()}
+      class.primary={@is_ready}
+      disabled={not @is_ready}
       on.click={console.give(:clear(record.tag))}
     >
       "Clear for storage"

@@ -1,5 +1,7 @@
 import test_tabs { BrowserTab, becomes_true, css, wait }
-import ../helpers { left_alone_to, left_alone_until, lot, open_season, play_until, run_to }
+import ../helpers {
+  left_alone_to, left_alone_until, lot, open_season, play_until, ready_lots, run_to,
+}
 import ../rules/season { Season }
 
 with test_tabs
@@ -99,7 +101,7 @@ test "a lot can't be cleared on an estimate or on one reading, and can on two" {
 
 // The clock stops at that reading, and opens the record of L03 in place of any other.
 fn just_before_a_lot_is_ready() -> Season {
-  ready = left_alone_until(it => it.station.register.lot(lot(3)).can_be_cleared())
+  ready = left_alone_until(it => ready_lots(it).has(lot(3)))
   left_alone_until(it => it.station.now == ready.station.now - 3)
 }
 

@@ -55,6 +55,7 @@ fn status_of(record: Lot) -> Text {
   match record.stage {
     :unpicked | :in_sacks => "In sacks"
     :stored(_, _) => "Stored"
+    :drying(_) if record.needs_fresh_reading(console.station.now) => "Needs a fresh reading"
     :drying(_) => ["Drying", "1 reading in range", "Ready to clear"][record.good_readings()]
   }
 }

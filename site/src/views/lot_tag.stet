@@ -15,7 +15,7 @@ pub view LotTag(lot: Lot, plot: Plot) {
   <g
     class="lot-tag"
     class.selected={@is_selected}
-    class.ready={lot.can_be_cleared()}
+    class.ready={lot.can_be_cleared(console.station.now)}
     data-lot={lot.tag.label()}
     transform="translate({plot.west() * scale + @half_width} {plot.bed.y * scale - half_depth})"
     role="button"

@@ -1,6 +1,7 @@
-import test_tabs { BrowserTab, css }
-import ../helpers { heeding_clouds, open_season }
+import test_tabs { BrowserTab, css, wait }
+import ../helpers { heed_clouds_until, heeding_clouds, lot, open_season, play_until, run_to, time }
 import ../rules/clock { at }
+import ./agreement { season_at }
 
 with test_tabs
 
@@ -33,6 +34,35 @@ test "a lot is ready for exactly two hours after its latest reading" {
   expect calling_it_ready(too_late, "L03").is_empty()
 }
 
+test "a lot whose time runs out asks for one more reading, and the clock stops for that" {
+  tab = open_season(heeding_clouds(1, at(4, 15, minutes: 30)))
+  expect tab.count(css("#stale")) == 0
+  run_to(tab, "15:31")
+  expect calling_it_ready(tab, "L03").is_empty()
+  expect tab.texts(css("#good-readings, #stale h2, #lots tr:nth-child(3) td:last-child"))
+    == List.filled(3, "Needs a fresh reading")
+  expect tab.texts(css("#stale p")) == ["L03 last measured Day 4, 13:30"]
+
+  // She can send someone from the desk, or from the lot's panel.
+  tab.click(each("Measure L03 again", "Measure L03"))
+  tab.click("Send Almaz")
+  tab.click("Fast")
+  wait(5s)
+  expect time(tab) == "15:50" and tab.is_visible("Run") and tab.count(css("#stale")) == 0
+  expect tab.texts(css("#ready p")) == ["L03 measured 11.3%, then 10.8%"]
+  expect calling_it_ready(tab, "L03") == every_part
+  tab.click("Clear for storage")
+  expect tab.is_visible("1 lot cleared")
+}
+
+test "the crew measures such a lot again only after a day, and the clock stops for that too" {
+  tab = open_season(heeding_clouds(2, at(5, 14, minutes: 30)))
+  expect calling_it_ready(tab, "L03").is_empty()
+  expect tab.texts(css("#measured dd")) == ["11.4%", "Day 4, 13:51"]
+  tab.click("Skip ahead")
+  expect time(tab) == "14:37" and calling_it_ready(tab, "L03") == every_part
+}
+
 test "the night doesn't age a reading" {
   in_time = open_season(heeding_clouds(1, at(7, 8, minutes: 53)))
   expect calling_it_ready(in_time, "L08") == every_part
@@ -49,4 +79,17 @@ test "a lot can't be cleared on yesterday's reading" {
   tab = open_season(heeding_clouds(2, at(6, 15)))
   expect calling_it_ready(tab, "L03").is_empty()
   expect tab.texts(css("#measured dd")) == ["10.0%", "Day 5, 14:37"]
+}
+
+test "after the report a lot can still be cleared, but only on a fresh reading" {
+  is_fresh = each(true, false)
+  var season = season_at(at(14, 11))
+  heed_clouds_until(edit season, at(14, 15))
+  if is_fresh { expect season.give(:send(:almaz, :measure(lot(14)))) }
+  play_until(edit season, it => it.station.is_over())
+
+  tab = open_season(season)
+  expect calling_it_ready(tab, "L14") == if is_fresh { every_part } else { [] }
+  expect tab.is_visible("The season is over, so no more readings can be taken.") == not is_fresh
+  expect season.give(:clear(lot(14))) == is_fresh
 }

@@ -1,12 +1,12 @@
 import test_tabs { css }
-import ../helpers { left_alone_to, left_alone_until, lot, open_season, play_until }
+import ../helpers { left_alone_to, left_alone_until, lot, open_season, play_until, ready_lots }
 import ../rules/season { Season, play }
 import ../rules/yard { Plot }
 
 with test_tabs
 
 test "a lot that's ready is listed with its two readings, until it's cleared" {
-  season = left_alone_until(it => it.station.register.lot(lot(3)).can_be_cleared())
+  season = left_alone_until(it => ready_lots(it).has(lot(3)))
   expect season.station.register.lot(lot(3)).readings.map(it => it.tenths) == [160, 117, 113]
   tab = open_season(season)
   expect tab.texts(css("#ready p")) == ["L03 measured 11.7%, then 11.3%"]
@@ -15,8 +15,8 @@ test "a lot that's ready is listed with its two readings, until it's cleared" {
 }
 
 test "of several ready lots, only the one that's pressed is cleared" {
-  season = left_alone_until(it => it.station.register.lots.count(one => one.can_be_cleared()) == 2)
-  ready = season.station.register.lots.filter(it => it.can_be_cleared()).map(it => it.tag.label())
+  season = left_alone_until(it => ready_lots(it).size == 2)
+  ready = ready_lots(season).map(tag => tag.label())
   tab = open_season(season)
   tab.click("Clear {ready[1]} for storage")
   expect tab.texts(css("#ready strong")) == ready[..1]

@@ -1,8 +1,12 @@
 import test_tabs { BrowserTab, css }
-import ../helpers { left_alone_to, left_alone_until, lot, open_season, play_until }
+import ../helpers {
+  heed_clouds_until, heeding_clouds, left_alone_to, left_alone_until, lot, open_season, play_until,
+}
 import ../rules/clock
 import ../rules/season { Season }
 import ../rules/yard { Plot }
+import ../saving { records_shown }
+import ./records { column }
 
 with test_tabs
 
@@ -71,4 +75,44 @@ test "a result is put down to the depth that the lot really had" {
   expect tab.texts(css("#trial .badge")) == ["Sound"]
   expect tab.texts(css("#trial .arms li"))
     == ["L13 1.5 cm deep not yet dry", "L14 6 cm deep not yet dry"]
+}
+
+fn open_trial(season: Season, trial: Trial) -> BrowserTab {
+  tab = open_season(season)
+  tab.click("Open {trial.title}")
+  tab
+}
+
+fn verdict(tab: BrowserTab) -> Text { tab.texts(css("#trial .standing"))[0] }
+
+test "a shower after both results goes on the records, and leaves the verdict and its table alone" {
+  at_the_result = open_trial(heeding_clouds(1, clock.at(7, 12, minutes: 19)), :variety)
+  cells = at_the_result.texts(css("#trial td"))
+  expect cells[..3] == ["Rain", "None", "None"]
+  at_the_result.close()
+
+  tab = open_trial(heeding_clouds(1, clock.at(11, 17), except_day: 11), :variety)
+  expect verdict(tab) == "Sound Handled evenly" and tab.texts(css("#trial td")) == cells
+  expect tab.count(css("#trial .wetting")) == 2
+  expect records_shown(tab).count(it => it.contains("Two varieties") and it.contains("Rained")) == 2
+  expect column(tab, 6)[6..8] == ["20 min", "9 min"]
+}
+
+test "the same rain on both lots is uneven if only one was still drying" {
+  tab = open_trial(heeding_clouds(3, clock.at(7, 16), except_day: 7), :cherry_turning)
+  expect verdict(tab) == "Spoiled Confounded by uneven wetting"
+  expect tab.texts(css("#trial td"))[..3] == ["Rain (spoiled)", "None", "11 min"]
+  tab.click("Lots")
+  expect column(tab, 6)[..2] == ["11 min", "11 min"]
+}
+
+test "a doubtful trial can become sound, but not once both its lots have been measured dry" {
+  doubtful = "Doubtful Weakened by uneven turning"
+  (minute, expected) = each(
+    (clock.at(4, 14, minutes: 18), doubtful),
+    (clock.at(4, 14, minutes: 46), "Sound Handled evenly"),
+    (clock.at(8, 13, minutes: 51), doubtful),
+    (clock.at(12, 15), doubtful),
+  )
+  expect verdict(open_trial(heeding_clouds(2, minute), :cherry_turning)) == expected
 }

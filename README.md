@@ -13,7 +13,6 @@ It's written in Stet, whose pages are experimental, and it has only been tried i
 The brief doesn't settle these. Changing any of them could end some saved seasons.
 
 1. **Should a spoiled trial stay spoiled?** Only rain and the spreading are final. Keep one lot under a sheet for a day, and its partner for the next, and the trial goes from spoiled back to "Handled evenly". The alternative is to keep each trial's worst verdict.
-2. **Which part of a lot's drying should be compared?** Rain and missed turnings count until each lot is stored, even after both have been measured dry. Shade, sheets, nights and extra turnings stop counting when the first is stored. The alternative is to count them all until each lot's first dry reading.
 
 ## How to use it
 
@@ -33,6 +32,7 @@ Press `?` for the keys. The season is saved in the browser, and the Lots tab dow
 2. A lot is cleared for storage only after two measured readings in range. Estimates never count.
 3. Any wetting or missed turning stays on that lot's record.
 4. A lot can never be cleared while its latest reading is more than two working hours old.
+5. No verdict changes once both its lots have been measured dry.
 
 In more detail:
 
@@ -42,9 +42,12 @@ In more detail:
 - Waiting in sacks does no harm, and Skip ahead doesn't ask about it. Only a gap between the two lots' starts counts.
 - A turning is missed once it's an hour of working time late, even under a sheet, and again for each further interval of the lot's protocol.
 - A lot stays where it's spread until it's stored.
-- The gaps that weaken or spoil a comparison are in the table `Aspect`, in site/src/rules/comparison.stet. Turnings that are done early add up to extra ones, and those and nights left open count too, though they don't change a bed's harm.
+- The gaps that weaken or spoil a comparison are in the table `Aspect`, in site/src/rules/comparison.stet. Turnings that are done early add up to extra ones, and a gap of 4 weakens a trial and 8 spoils it. For time left open at night, the limits are 12 and 30 hours.
+- A lot is measured dry at its first reading of 12.0% or less, and its rain and missed turnings count toward its trial only if they came before that. Later ones still go on its record, and rain still voids readings for storage.
+- Extra turnings, tree shade, sheets and nights count while both lots are on the beds. Once both have been measured dry, the verdict and its table are final, as they stand at the end of that minute. Until then a doubtful trial can become sound.
+- A lot's harm counts double unless its trial now has a gap that's wide enough to spoil it. That goes by the lots' whole records, and leaves out extra turnings and open nights, so it can differ from the verdict.
 - A lot's treatment is named by the depth and the bed that it really got.
-- The covering times go by each bed's harm at that minute. Now and then, mostly in the rain, later beds swap places.
+- The covering times are estimates, which go by each bed's harm at that minute. Now and then, mostly in the rain, later beds swap places.
 
 ## Saving
 

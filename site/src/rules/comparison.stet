@@ -39,7 +39,7 @@ pub fn Check.verdict(self) -> Verdict {
   if @gap >= @aspect.doubtful_at { :doubtful } else { :sound }
 }
 
-pub data Comparison { trial: Trial, checks: List<Check> }
+pub data Comparison { trial: Trial, checks: List<Check>, is_final: Bool = false }
 
 // A comparison is only as good as its worst check.
 pub fn Comparison.verdict(self) -> Verdict {
@@ -66,20 +66,48 @@ pub fn Comparison.summary(self) -> Text {
   }
 }
 
-// A trial is never called sound if rain fell on just one of its lots, or if one of them missed two
-// more turnings than the other.
-pub spec fn had_like_mishaps(one: Lot, other: Lot) -> Bool {
-  (every minute in one.wet_minutes { other.wet_minutes.has(minute) })
-    and (every minute in other.wet_minutes { one.wet_minutes.has(minute) })
-    and -2 < one.missed_turns.size - other.missed_turns.size < 2
+spec fn before_result(record: Lot, minutes: [Int]) -> [Int] {
+  dry_at = record.measured_dry_at() else return minutes
+  minutes.filter(minute => minute < dry_at)
 }
 
-// There's nothing to compare until both lots have been spread.
-pub fn compare(control: Handling, treatment: Handling) -> Comparison? {
-  claim if result is some(comparison) and comparison.verdict() == :sound {
-    had_like_mishaps(control.lot, treatment.lot)
-  }
+// A trial is never called sound if a minute of rain bore on just one of its results, or if two more
+// missed turnings bore on one than on the other.
+spec fn had_like_mishaps(one: Lot, other: Lot) -> Bool {
+  (wet, other_wet) = (before_result(one, one.wet_minutes), before_result(other, other.wet_minutes))
+  (every minute in wet { other_wet.has(minute) })
+    and (every minute in other_wet { wet.has(minute) })
+    and -2
+      < before_result(one, one.missed_turns).size - before_result(other, other.missed_turns).size
+      < 2
+}
 
+pub spec fn fits_records(comparison: Comparison?, one: Lot, other: Lot) -> Bool {
+  are_spread = one.spread() is not none and other.spread() is not none
+  it = comparison else return not are_spread
+  are_spread
+    and it.is_final == (one.measured_dry_at() is not none and other.measured_dry_at() is not none)
+    and (it.verdict() != :sound or had_like_mishaps(one, other))
+}
+
+// Compares two lots by what could have shaped their results.
+pub fn judge(take control: Handling, take treatment: Handling) -> Comparison? {
+  claim fits_records(result, control.lot, treatment.lot)
+
+  is_final =
+    control.lot.measured_dry_at() is not none and treatment.lot.measured_dry_at() is not none
+  Comparison { ..try compare(until_dry(control), until_dry(treatment)), is_final }
+}
+
+fn until_dry(take handling: Handling) -> Handling {
+  dry_at = handling.lot.measured_dry_at() else return handling
+  handling.lot.wet_minutes.retain(minute => minute < dry_at)
+  handling.lot.missed_turns.retain(minute => minute < dry_at)
+  handling
+}
+
+// The gaps between two lots, over all of this handling. There are none until both have been spread.
+pub fn compare(control: Handling, treatment: Handling) -> Comparison? {
   (one, other) = (try control.lot.spread(), try treatment.lot.spread())
   trial = control.lot.tag.trial
   checks: List<Check> = [
@@ -156,6 +184,5 @@ fn yes_or_no(is_so: Bool) -> Text {
 
 // What a trial measures: the time from spreading until the meter first showed 12.0% or less.
 pub fn drying_time(record: Lot) -> Int? {
-  dry = try record.readings.first_where(reading => reading.tenths <= lot.wettest_tenths)
-  dry.minute - (try record.spread()).minute
+  (try record.measured_dry_at()) - (try record.spread()).minute
 }

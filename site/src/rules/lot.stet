@@ -44,7 +44,23 @@ pub fn Lot.spread(self) -> Spread? {
 
 pub fn Lot.treatment(self) -> Text { @tag.treatment(@spread()?.plot) }
 
+pub fn Lot.entry_count(self) -> Int { @readings.size + @wet_minutes.size + @missed_turns.size }
+
 pub fn is_in_range(tenths: Int) -> Bool { driest_tenths <= tenths <= wettest_tenths }
+
+// The minute of its first reading of 12.0% or less, which fixes the lot's result.
+pub fn Lot.measured_dry_at(self) -> Int? {
+  claim (result is none) == @readings.all(reading => reading.tenths > 120)
+  claim if result is some(minute) {
+    any i, reading in @readings {
+      reading.minute == minute
+        and reading.tenths <= 120
+        and @readings[..i].all(it => it.tenths > 120)
+    }
+  }
+
+  @readings.first_where(reading => reading.tenths <= wettest_tenths)?.minute
+}
 
 // A reading stops counting toward storage if rain has fallen on the lot since.
 fn Lot.counts(self, reading: Reading) -> Bool {

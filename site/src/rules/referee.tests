@@ -1,7 +1,7 @@
 // A referee follows whole seasons of erratic orders a minute at a time, and keeps her own account
 // of what each verdict should go by.
 import random { Rng }
-import ./comparison { Comparison }
+import ./comparison { Comparison, Handling }
 import ./crew { Hand, Job }
 import ./placing
 import ./season { Order, Season }
@@ -32,6 +32,18 @@ fn give_orders(edit season: Season, edit rng: Rng) {
 // What a lot has suffered. She stops writing when she sees the meter show 12.0% or less.
 data Account { wet: List<Int> = [], missed: Int = 0, is_dry: Bool = false }
 
+fn gaps_now(station: Station, trial: Trial) -> List<Int> {
+  lots = trial.tags().map(tag => Handling {
+    lot: station.register.lot(tag),
+    sun_lost: station.batches[tag.index()].sun_lost(),
+    extras: station.batches[tag.index()].extras(),
+  })
+
+  (comparison.compare(lots[0], lots[1]) else panic("both are spread")).checks.map(
+    check => check.gap
+  )
+}
+
 data Referee { accounts: List<Account>, finals: List<Comparison?> }
 
 fn Referee.look(edit self, station: Station) {
@@ -55,6 +67,8 @@ fn Referee.look(edit self, station: Station) {
     shared = one.wet.count(minute => other.wet.has(minute))
     expect now.checks[0].gap == one.wet.size + other.wet.size - 2 * shared
     expect now.checks[1].gap == (one.missed - other.missed).abs()
+    expect now.checks[2..].map(check => check.gap) == gaps_now(station, trial)[2..]
+    expect now.is_final == (one.is_dry and other.is_dry)
     if one.is_dry and other.is_dry { @finals[i] = now }
   }
 }

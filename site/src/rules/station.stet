@@ -3,7 +3,7 @@
 import random { Rng }
 import ./batch { Batch }
 import ./clock
-import ./comparison { Comparison, Handling }
+import ./comparison { Comparison, Handling, fits_records }
 import ./cover { Risk }
 import ./crew { Chore, Crew, Finished, Hand, Job, only_idle_hands_changed }
 import ./logbook { Entry, Event }
@@ -31,12 +31,15 @@ pub type Station {
   pub readonly covered: List<Bed> = [],
   pub readonly to_cover: List<Bed> = [],
   pub readonly log: List<Entry> = [],
+  // Each trial as it was last judged.
+  comparisons: List<Comparison?>,
   weather: Weather,
   meter_errors: Rng,
 }
   // Each lot has its own coffee, so measuring one lot gives no reading for another.
   claim @batches.size == @register.lots.size
   claim every i, batch in @batches { batch.beans.tag == @register.lots[i].tag }
+  claim @comparisons.size == Trial.all.size
   // No reading is dated in the future, where later rain wouldn't void it.
   claim every lot in @register.lots {
     every reading in lot.readings { reading.minute <= @now }
@@ -55,6 +58,26 @@ pub type Station {
       and @covered == old @covered
       and every i, was in old @register.lots { has_same_entries(was, @register.lots[i]) }
   }
+  // A final verdict never changes, and neither does its table.
+  claim every method {
+    every i, was in old @comparisons {
+      if was is some(it) and it.is_final { identical(@comparisons[i], was) }
+    }
+  }
+  // Every other verdict keeps up with the records.
+  claim every pub method {
+    every trial: Trial {
+      if (old self).is_judged(trial) and not (old self).is_final(trial) { @is_judged(trial) }
+    }
+  }
+
+spec fn Station.is_judged(self, trial: Trial) -> Bool {
+  fits_records(
+    @comparisons[Int(trial)],
+    @register.lots[2 * Int(trial)],
+    @register.lots[2 * Int(trial) + 1],
+  )
+}
 
 pub spec fn has_same_entries(was: Lot, now: Lot) -> Bool {
   now.readings == was.readings
@@ -65,6 +88,7 @@ pub spec fn has_same_entries(was: Lot, now: Lot) -> Bool {
 
 pub fn Station.new(seed: Int) -> Station {
   claim every record in result.register.lots { record == Lot { tag: record.tag } }
+  claim every trial: Trial { result.is_judged(trial) }
 
   var paces = random.stream(seed, 1)
   register = Register()
@@ -74,6 +98,7 @@ pub fn Station.new(seed: Int) -> Station {
     register,
     batches,
     crew: Crew(),
+    comparisons: List.filled(Trial.all.size, none),
     weather: Weather(seed),
     meter_errors: random.stream(seed, 2),
   }
@@ -89,18 +114,39 @@ pub fn Station.is_over(self) -> Bool {
   @now >= season_ends or @register.lots.all(record => record.stage is :stored(_, _))
 }
 
-pub fn Station.comparison(self, trial: Trial) -> Comparison? {
-  spec control = @register.lot(Tag { trial, arm: :control })
-  spec treatment = @register.lot(Tag { trial, arm: :treatment })
-  claim (result is none) == (control.spread() is none or treatment.spread() is none)
-  claim if result is some(it) and it.verdict() == :sound {
-    comparison.had_like_mishaps(control, treatment)
-  }
+pub fn Station.comparison(self, trial: Trial) -> read Comparison? { @comparisons[Int(trial)] }
 
-  comparison.compare(
+fn Station.is_final(self, trial: Trial) -> Bool { @comparison(trial) is some(it) and it.is_final }
+
+fn Station.judge(edit self, trial: Trial) {
+  if @is_final(trial) { return }
+  @comparisons[Int(trial)] = comparison.judge(
     @handling(Tag { trial, arm: :control }),
     @handling(Tag { trial, arm: :treatment }),
   )
+}
+
+// How much there is to judge a trial by. Most minutes add nothing, and judging it in every one
+// would make a season take twice as long to load.
+data Evidence { entries: Int, minutes_counted: F64 }
+
+fn Station.evidence(self, trial: Trial) -> Evidence {
+  one = Tag { trial, arm: :control }.index()
+  other = Tag { trial, arm: :treatment }.index()
+  Evidence {
+    entries: @register.lots[one].entry_count() + @register.lots[other].entry_count(),
+    minutes_counted: @batches[one].minutes_counted() + @batches[other].minutes_counted(),
+  }
+}
+
+// This goes by the gaps as they are now, over the lots' whole records, and not by the verdict.
+// Saved seasons were played that way, and would come out differently by any other.
+fn Station.is_written_off(self, trial: Trial) -> Bool {
+  gaps = comparison.compare(
+    @handling(Tag { trial, arm: :control }),
+    @handling(Tag { trial, arm: :treatment }),
+  )
+  gaps is some(it) and it.is_written_off()
 }
 
 fn Station.handling(self, tag: Tag) -> Handling {
@@ -117,7 +163,7 @@ pub fn Station.harm_to(self, tag: Tag) -> Size {
   plot = @register.lot(tag).plot() else return 0
   regained = 300.0 * moisture.soaking(@estimate(tag).percent, trials.depth_mm(plot.size))
   tenths = regained.round().to_int_clamped(1, 1000)
-  if @comparison(tag.trial) is some(it) and it.is_written_off() { tenths } else { 2 * tenths }
+  if @is_written_off(tag.trial) { tenths } else { 2 * tenths }
 }
 
 // Those of these beds that are open and have coffee on them.
@@ -153,6 +199,7 @@ pub fn Station.spread(edit self, tag: Tag, plot: Plot) {
   @register.spread(tag, plot, @now)
   @batches[tag.index()].keep_sample(@now)
   @note(:spread(tag, plot))
+  @judge(tag.trial)
 }
 
 pub fn Station.clear(edit self, tag: Tag) {
@@ -220,6 +267,7 @@ pub fn Station.pass_minute(edit self) {
 
   if @is_over() { return }
 
+  evidence = Trial.all.map(trial => @evidence(trial))
   @share_out_work()
   @record_harm()
   @log_harm()
@@ -229,6 +277,9 @@ pub fn Station.pass_minute(edit self) {
   @drop_impossible_jobs()
   @receive_harvests()
   @watch_the_sky()
+  for i, trial in Trial.all {
+    if @evidence(trial) != evidence[i] { @judge(trial) }
+  }
 }
 
 // Rain never falls on a lot without going on its record, and no other minute is recorded as wet.

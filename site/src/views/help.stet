@@ -24,8 +24,10 @@ pub view Help() {
         <h3>"Clouds"</h3>
         <p>
           "A bed's harm is the moisture that rain would put back, so dry, thin layers come first. It "
-          "counts double for a trial that isn't yet spoiled. Some clouds pass dry, and a turning "
-          "that's an hour late under a sheet is still missed."
+          "counts double unless the trial's two lots now have a gap wide enough to spoil it. That "
+          "takes in handling after they were measured dry, and leaves out extra turnings, open "
+          "nights and gaps that have closed, so it can differ from the verdict. Some clouds pass "
+          "dry, and a turning that's an hour late under a sheet is still missed."
         </p>
         <h3>"Storage"</h3>
         <p>
@@ -35,6 +37,11 @@ pub view Help() {
         </p>
       </section>
       <section>
+        <h3>"Verdicts"</h3>
+        <p>
+          "A lot is measured dry at its first reading of 12% or less. Later rain and missed turnings "
+          "don't count toward its trial, and once both lots are measured dry the verdict is final."
+        </p>
         <h3>"On the map"</h3>
         <p>
           "Press a lot to open its record. The bar on its label fills as a turning comes due. A drop "

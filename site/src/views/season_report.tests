@@ -33,9 +33,10 @@ test "clearing the last lot ends the season, and the report adds it up" {
   expect tab.count(css("#report")) == 0
   tab.click("Clear {tag.label()} for storage")
 
+  // L03 missed two turnings and L04 none, but the second came after L03 was measured dry.
   expect tab.texts(css("#standings .badge"))
-    == ["Sound", "Doubtful", "Sound", "Sound", "Sound", "Doubtful", "Sound"]
-  expect tab.texts(css(".score strong")) == ["5 of 7"]
+    == ["Sound", "Sound", "Sound", "Sound", "Sound", "Doubtful", "Sound"]
+  expect tab.texts(css(".score strong")) == ["6 of 7"]
   expect tab.texts(css("#report dd"))
     == ["14 of 14", "0", "{season.station.log.count(it => it.event is :missed_turning(_))}"]
   expect tab.is_disabled("Run") and tab.is_disabled("Skip ahead")

@@ -21,9 +21,16 @@ pub view TrialPanel(trial: Trial) {
     <Outcome trial={trial}/>
     if console.station.comparison(trial) is some(comparison) {
       <Legend/>
+      if comparison.is_final {
+        <p id="final">
+          "Both lots have been measured dry, so the verdict and this table are final."
+        </p>
+      }
       <Checks comparison={comparison}/>
       <small>
-        "Extra turnings, tree shade, sheets and nights are counted while both lots are on the beds. "
+        "A lot's rain and missed turnings count until it's measured dry. "
+        "Extra turnings, tree shade, sheets and nights are counted while both lots are on the beds, "
+        "until both are measured dry. "
         "A night is from 17:00 to 07:00, and shade and sheets are counted by day."
       </small>
     }

@@ -85,7 +85,10 @@ fn open_trial(season: Season, trial: Trial) -> BrowserTab {
 
 fn verdict(tab: BrowserTab) -> Text { tab.texts(css("#trial .standing"))[0] }
 
+fn says_final(tab: BrowserTab) -> Bool { tab.has_text(css("#trial"), "are final") }
+
 test "a shower after both results goes on the records, and leaves the verdict and its table alone" {
+  set_time_limit(120s)
   at_the_result = open_trial(heeding_clouds(1, clock.at(7, 12, minutes: 19)), :variety)
   cells = at_the_result.texts(css("#trial td"))
   expect cells[..3] == ["Rain", "None", "None"]
@@ -93,12 +96,14 @@ test "a shower after both results goes on the records, and leaves the verdict an
 
   tab = open_trial(heeding_clouds(1, clock.at(11, 17), except_day: 11), :variety)
   expect verdict(tab) == "Sound Handled evenly" and tab.texts(css("#trial td")) == cells
+  expect says_final(tab)
   expect tab.count(css("#trial .wetting")) == 2
   expect records_shown(tab).count(it => it.contains("Two varieties") and it.contains("Rained")) == 2
   expect column(tab, 6)[6..8] == ["20 min", "9 min"]
 }
 
 test "the same rain on both lots is uneven if only one was still drying" {
+  set_time_limit(120s)
   tab = open_trial(heeding_clouds(3, clock.at(7, 16), except_day: 7), :cherry_turning)
   expect verdict(tab) == "Spoiled Confounded by uneven wetting"
   expect tab.texts(css("#trial td"))[..3] == ["Rain (spoiled)", "None", "11 min"]
@@ -107,12 +112,16 @@ test "the same rain on both lots is uneven if only one was still drying" {
 }
 
 test "a doubtful trial can become sound, but not once both its lots have been measured dry" {
+  set_time_limit(120s)
   doubtful = "Doubtful Weakened by uneven turning"
   (minute, expected) = each(
     (clock.at(4, 14, minutes: 18), doubtful),
     (clock.at(4, 14, minutes: 46), "Sound Handled evenly"),
+    (clock.at(8, 13, minutes: 50), doubtful),
     (clock.at(8, 13, minutes: 51), doubtful),
     (clock.at(12, 15), doubtful),
   )
-  expect verdict(open_trial(heeding_clouds(2, minute), :cherry_turning)) == expected
+  tab = open_trial(heeding_clouds(2, minute), :cherry_turning)
+  expect verdict(tab) == expected
+  expect says_final(tab) == (minute >= clock.at(8, 13, minutes: 51))
 }

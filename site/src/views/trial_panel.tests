@@ -1,10 +1,11 @@
-import test_tabs { BrowserTab, css }
+import test_tabs { BrowserTab, css, wait }
 import ../helpers {
   heed_clouds_until, heeding_clouds, left_alone_to, left_alone_until, lot, open_season, play_until,
+  time,
 }
 import ../rules/clock
 import ../rules/season { Season }
-import ../rules/yard { Plot }
+import ../rules/yard { Bed, Plot }
 import ../saving { records_shown }
 import ./records { column }
 
@@ -124,4 +125,46 @@ test "a doubtful trial can become sound, but not once both its lots have been me
   tab = open_trial(heeding_clouds(2, minute), :cherry_turning)
   expect verdict(tab) == expected
   expect says_final(tab) == (minute >= clock.at(8, 13, minutes: 51))
+}
+
+// L08 is kept under a sheet on day 5, and its partner L07 on day 6.
+fn covered_in_turn(until: Int) -> Season {
+  var season = Season(1)
+  for (minute, bed) in [
+    (clock.at(5, 7, minutes: 20), Bed.e),
+    (clock.at(6, 7, minutes: 30), Bed.c),
+  ] {
+    if minute > until { break }
+    heed_clouds_until(edit season, minute)
+    expect season.give(:send(:almaz, :cover(bed)))
+  }
+
+  heed_clouds_until(edit season, until)
+  season
+}
+
+test "neglecting the other lot doesn't mend a spoiled trial, and neither does a reload" {
+  set_time_limit(120s)
+  season = covered_in_turn(clock.at(6, 11, minutes: 16))
+  sheets = season.station.comparison(:variety)?.checks.first_where(it => it.aspect == :sheets)
+  expect sheets?.gap == 119
+
+  tab = open_trial(season, :variety)
+  expect verdict(tab) == "Spoiled Confounded by uneven covering"
+  tab.reload()
+  tab.click("Open Two varieties")
+  expect verdict(tab) == "Spoiled Confounded by uneven covering"
+}
+
+test "the report doesn't trust a trial that was ever spoiled" {
+  set_time_limit(120s)
+  var season = covered_in_turn(clock.at(6, 11, minutes: 16))
+
+  // Taking this sheet off now leaves the gap closed for good.
+  expect season.give(:send(:almaz, :uncover(:c)))
+  heed_clouds_until(edit season, clock.at(14, 18))
+  tab = open_season(season)
+  badges = tab.texts(css("#standings .badge"))
+  expect badges[3] == "Spoiled"
+  expect tab.texts(css(".score strong")) == ["{badges[..3].count(it => it == "Sound")} of 7"]
 }

@@ -1,7 +1,7 @@
 // A referee follows whole seasons of erratic orders a minute at a time, and keeps her own account
 // of what each verdict should go by.
 import random { Rng }
-import ./comparison { Comparison, Handling }
+import ./comparison { Aspect, Comparison, Handling }
 import ./crew { Hand, Job }
 import ./placing
 import ./season { Order, Season }
@@ -44,7 +44,12 @@ fn gaps_now(station: Station, trial: Trial) -> List<Int> {
   )
 }
 
-data Referee { accounts: List<Account>, finals: List<Comparison?> }
+data Referee {
+  accounts: List<Account>,
+  finals: List<Comparison?>,
+  // When she first saw each gap at its spoiling limit.
+  spoilings: Map<(Trial, Aspect), Int> = Map(),
+}
 
 fn Referee.look(edit self, station: Station) {
   for i, record in station.register.lots {
@@ -70,7 +75,21 @@ fn Referee.look(edit self, station: Station) {
     expect now.checks[2..].map(check => check.gap) == gaps_now(station, trial)[2..]
     expect now.is_final == (one.is_dry and other.is_dry)
     if one.is_dry and other.is_dry { @finals[i] = now }
+    @look_for_spoilings(now, station.now)
   }
+}
+
+fn Referee.look_for_spoilings(edit self, now: Comparison, minute: Int) {
+  for check in now.checks {
+    if check.gap >= check.aspect.spoiled_at {
+      _ = @spoilings.get_or_insert((now.trial, check.aspect), minute)
+    }
+  }
+
+  aspects = Aspect.all.filter(aspect => @spoilings.has((now.trial, aspect)))
+  expect (now.verdict() == :spoiled) == not aspects.is_empty()
+  if aspects.is_empty() { return }
+  expect now.summary() == "Confounded by {aspects.map(aspect => aspect.fault).join(" and ")}"
 }
 
 test "in every minute of a season, each verdict goes by what the referee has seen" {

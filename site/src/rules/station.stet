@@ -3,7 +3,7 @@
 import random { Rng }
 import ./batch { Batch }
 import ./clock
-import ./comparison { Comparison, Handling, fits_records }
+import ./comparison { Comparison, Handling, Verdict, fits_records }
 import ./cover { Risk }
 import ./crew { Chore, Crew, Finished, Hand, Job, only_idle_hands_changed }
 import ./logbook { Entry, Event }
@@ -64,7 +64,13 @@ pub type Station {
       if was is some(it) and it.is_final { identical(@comparisons[i], was) }
     }
   }
-  // Every other verdict keeps up with the records.
+  // A spoiled trial stays spoiled.
+  claim every method {
+    every i, was in old @comparisons {
+      if was?.verdict() == Verdict.spoiled { @comparisons[i]?.verdict() == Verdict.spoiled }
+    }
+  }
+  // Until it's final, a verdict keeps up with the records.
   claim every pub method {
     every trial: Trial {
       if (old self).is_judged(trial) and not (old self).is_final(trial) { @is_judged(trial) }

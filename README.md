@@ -8,12 +8,6 @@ A coffee drying console, in a web page with no server. You're the technician at 
 
 It's written in Stet, whose pages are experimental, and it has only been tried in Chromium. The drying rates and the walking pace are made up to play well. They aren't field data.
 
-## Open questions for the owner
-
-The brief doesn't settle these. Changing any of them could end some saved seasons.
-
-1. **Should a spoiled trial stay spoiled?** Only rain and the spreading are final. Keep one lot under a sheet for a day, and its partner for the next, and the trial goes from spoiled back to "Handled evenly". The alternative is to keep each trial's worst verdict.
-
 ## How to use it
 
 The season opens on day 3, as the first clouds build. The clock stops whenever there's something to decide, and **Skip ahead** goes straight to the next such moment.
@@ -32,7 +26,7 @@ Press `?` for the keys. The season is saved in the browser, and the Lots tab dow
 2. A lot is cleared for storage only after two measured readings in range. Estimates never count.
 3. Any wetting or missed turning stays on that lot's record.
 4. A lot can never be cleared while its latest reading is more than two working hours old.
-5. No verdict changes once both its lots have been measured dry.
+5. A spoiled trial stays spoiled, and no verdict changes once both its lots have been measured dry.
 
 In more detail:
 
@@ -45,7 +39,8 @@ In more detail:
 - The gaps that weaken or spoil a comparison are in the table `Aspect`, in site/src/rules/comparison.stet. Turnings that are done early add up to extra ones, and a gap of 4 weakens a trial and 8 spoils it. For time left open at night, the limits are 12 and 30 hours.
 - A lot is measured dry at its first reading of 12.0% or less, and its rain and missed turnings count toward its trial only if they came before that. Later ones still go on its record, and rain still voids readings for storage.
 - Extra turnings, tree shade, sheets and nights count while both lots are on the beds. Once both have been measured dry, the verdict and its table are final, as they stand at the end of that minute. Until then a doubtful trial can become sound.
-- A lot's harm counts double unless its trial now has a gap that's wide enough to spoil it. That goes by the lots' whole records, and leaves out extra turnings and open nights, so it can differ from the verdict.
+- A trial that's spoiled in any minute stays spoiled. Its panel says since when, and its summary and its table name every aspect that has reached its spoiling limit, even if that gap has closed.
+- A lot's harm counts double unless its trial now has a gap that's wide enough to spoil it. That goes by the lots' whole records, and leaves out extra turnings, open nights and gaps that have closed, so it can differ from the verdict.
 - A lot's treatment is named by the depth and the bed that it really got.
 - The covering times are estimates, which go by each bed's harm at that minute. Now and then, mostly in the rain, later beds swap places.
 
@@ -53,7 +48,8 @@ In more detail:
 
 A season is saved as its seed, its orders and its lots' records. It's loaded by playing the orders again, and only if that leads to the very same records. If it doesn't, or the save is damaged, the page says so and leaves the save as it is. The technician can download its records, or start a new season, which discards the old one after asking.
 
-- A reload can lose up to an hour of the station's time in which no order was given and nothing went on a record.
+- A reload can lose up to an hour of the station's time in which no order was given, nothing went on a record and no gap spoiled a trial.
+- Verdicts aren't saved. They're reached again as the orders are played, so every saved season gets them by the rules above.
 - If the browser's storage is full, the page says so and plays on. A reload then goes back to the last save, without what has gone on the records since.
 - If the save is removed while the page is open, the season is saved again.
 - The first release saved no records. Such a save is refused if its orders don't work, but otherwise has nothing to be compared with, until it's next saved.

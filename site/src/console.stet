@@ -40,6 +40,11 @@ tested claim if @can_replace_save and not @is_behind and @saved_records is some(
   records == @station.register.transcripts()
 }
 
+// Nor does it mend a spoiled trial.
+tested claim if @can_replace_save and not @is_behind and @slot.value is some(saved) {
+  not has_spoiling_after(saved.now)
+}
+
 // What's open at the top of the desk.
 pub var selected: Subject? = none
 
@@ -144,14 +149,20 @@ pub fn set_speed(chosen: Speed) {
 pub fn skip_ahead() { advance(season_ends) }
 
 fn advance(minutes: Int) {
+  began = @station.now
   events = @season.advance(minutes)
   for notice in logbook.harm_notices(events) { toasts.show(notice, kind: :warning, duration: 3s) }
   if @station.is_over() or events.any(event => event.needs_attention()) {
     return stop_for(events.last())
   }
 
-  // Every event and every minute of cloud is saved at once, so that a reload can't undo a wetting.
-  if not events.is_empty() or @has_clouds or @station.now % clock.hour == 0 { save() }
+  // These are saved at once, so that a reload can't undo a wetting or a spoiling.
+  has_news = not events.is_empty() or @has_clouds or has_spoiling_after(began)
+  if has_news or @station.now % clock.hour == 0 { save() }
+}
+
+fn has_spoiling_after(minute: Int) -> Bool {
+  Trial.all.any(trial => @station.spoilings(trial).any(spoiling => spoiling.minute > minute))
 }
 
 // An open record would push the news down the desk, so it's closed unless the news is about it.

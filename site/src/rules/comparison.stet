@@ -39,16 +39,31 @@ pub fn Check.verdict(self) -> Verdict {
   if @gap >= @aspect.doubtful_at { :doubtful } else { :sound }
 }
 
-pub data Comparison { trial: Trial, checks: List<Check>, is_final: Bool = false }
+// The first minute in which an aspect's gap was at its spoiling limit.
+pub data Spoiling { aspect: Aspect, minute: Int }
 
-// A comparison is only as good as its worst check.
+pub data Comparison {
+  trial: Trial,
+  checks: List<Check>,
+  spoilings: List<Spoiling> = [],
+  is_final: Bool = false,
+}
+
+// A comparison is only as good as its worst check, and closing a gap doesn't undo a spoiling.
 pub fn Comparison.verdict(self) -> Verdict {
-  claim (result == :spoiled) == @checks.any(check => check.gap >= check.aspect.spoiled_at)
-  claim (result == :sound) == @checks.all(check => check.gap < check.aspect.doubtful_at)
+  claim (result == :spoiled) == (@spoilings.size > 0 or @checks.any(check => check.gap >= check.aspect.spoiled_at))
+  claim (result == :sound) == (@spoilings.size == 0 and @checks.all(check => check.gap < check.aspect.doubtful_at))
 
+  if not @spoilings.is_empty() { return :spoiled }
   if @checks.any(check => check.verdict() == :spoiled) { return :spoiled }
   if @checks.any(check => check.verdict() == :doubtful) { :doubtful } else { :sound }
 }
+
+pub fn Comparison.verdict_on(self, check: Check) -> Verdict {
+  if @spoilings.any(it => it.aspect == check.aspect) { :spoiled } else { check.verdict() }
+}
+
+pub fn Comparison.spoiled_since(self) -> Int? { @spoilings.first()?.minute }
 
 // Whether the crew should care less about this trial's beds. Saved seasons were played without the
 // checks of Extras, so those mustn't change whom the crew covers first.
@@ -58,7 +73,7 @@ pub fn Comparison.is_written_off(self) -> Bool {
 
 // Names the faults that decided the verdict.
 pub fn Comparison.summary(self) -> Text {
-  faults = @checks.filter(check => check.verdict() == @verdict()).map(check => check.aspect.fault)
+  faults = @checks.filter(check => @verdict_on(check) == @verdict()).map(check => check.aspect.fault)
   match @verdict() {
     :sound => "Handled evenly"
     :doubtful => "Weakened by {faults.join(" and ")}"
@@ -90,13 +105,22 @@ pub spec fn fits_records(comparison: Comparison?, one: Lot, other: Lot) -> Bool 
     and (it.verdict() != :sound or had_like_mishaps(one, other))
 }
 
-// Compares two lots by what could have shaped their results.
-pub fn judge(take control: Handling, take treatment: Handling) -> Comparison? {
-  claim fits_records(result, control.lot, treatment.lot)
+// If it's spoiled, it has a spoiling to show for that, which will outlast the gap.
+pub spec fn Comparison.has_noted_spoiling(self) -> Bool {
+  @verdict() != :spoiled or @spoilings.size > 0
+}
 
-  is_final =
-    control.lot.measured_dry_at() is not none and treatment.lot.measured_dry_at() is not none
-  Comparison { ..try compare(until_dry(control), until_dry(treatment)), is_final }
+// Compares two lots by what could have shaped their results, and adds to the spoilings so far.
+pub fn judge(take control: Handling, take treatment: Handling, earlier: [Spoiling], now: Int) -> Comparison? {
+  claim fits_records(result, control.lot, treatment.lot)
+  claim if result is some(it) { it.has_noted_spoiling() and it.spoilings.starts_with(earlier) }
+
+  is_final = control.lot.measured_dry_at() is not none and treatment.lot.measured_dry_at() is not none
+  gaps = try compare(until_dry(control), until_dry(treatment))
+  at_limit = gaps.checks.filter(check => check.verdict() == :spoiled)
+  news = at_limit.filter(check => not earlier.any(it => it.aspect == check.aspect))
+  spoilings = earlier + news.map(check => Spoiling { aspect: check.aspect, minute: now })
+  Comparison { ..gaps, spoilings, is_final }
 }
 
 fn until_dry(take handling: Handling) -> Handling {

@@ -88,6 +88,7 @@ fn Referee.look_for_spoilings(edit self, now: Comparison, minute: Int) {
 
   aspects = Aspect.all.filter(aspect => @spoilings.has((now.trial, aspect)))
   expect (now.verdict() == :spoiled) == not aspects.is_empty()
+  expect now.spoiled_since() == aspects.filter_map(it => @spoilings.get((now.trial, it))).min()
   if aspects.is_empty() { return }
   expect now.summary() == "Confounded by {aspects.map(aspect => aspect.fault).join(" and ")}"
 }

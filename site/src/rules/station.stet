@@ -3,7 +3,7 @@
 import random { Rng }
 import ./batch { Batch }
 import ./clock
-import ./comparison { Comparison, Handling, Verdict, fits_records }
+import ./comparison { Comparison, Handling, Spoiling, Verdict, fits_records }
 import ./cover { Risk }
 import ./crew { Chore, Crew, Finished, Hand, Job, only_idle_hands_changed }
 import ./logbook { Entry, Event }
@@ -122,6 +122,8 @@ pub fn Station.is_over(self) -> Bool {
 
 pub fn Station.comparison(self, trial: Trial) -> read Comparison? { @comparisons[Int(trial)] }
 
+pub fn Station.spoilings(self, trial: Trial) -> List<Spoiling> { @comparison(trial)?.spoilings else [] }
+
 fn Station.is_final(self, trial: Trial) -> Bool { @comparison(trial) is some(it) and it.is_final }
 
 fn Station.judge(edit self, trial: Trial) {
@@ -129,6 +131,8 @@ fn Station.judge(edit self, trial: Trial) {
   @comparisons[Int(trial)] = comparison.judge(
     @handling(Tag { trial, arm: :control }),
     @handling(Tag { trial, arm: :treatment }),
+    @spoilings(trial),
+    @now,
   )
 }
 

@@ -40,7 +40,8 @@ pub view Help() {
         <h3>"Verdicts"</h3>
         <p>
           "A lot is measured dry at its first reading of 12% or less. Later rain and missed turnings "
-          "don't count toward its trial, and once both lots are measured dry the verdict is final."
+          "don't count toward its trial, and once both lots are measured dry the verdict is final. "
+          "Until then a doubtful trial can become sound, but a spoiled one stays spoiled."
         </p>
         <h3>"On the map"</h3>
         <p>

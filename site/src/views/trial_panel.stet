@@ -21,6 +21,11 @@ pub view TrialPanel(trial: Trial) {
     <Outcome trial={trial}/>
     if console.station.comparison(trial) is some(comparison) {
       <Legend/>
+      if comparison.spoiled_since() is some(minute) {
+        <p id="spoiled-since">
+          "It was first spoiled on {clock.date_text(minute)}, and stays spoiled."
+        </p>
+      }
       if comparison.is_final {
         <p id="final">
           "Both lots have been measured dry, so the verdict and this table are final."
@@ -67,7 +72,7 @@ view Checks(comparison: Comparison) {
     aspect: check.aspect.label,
     control: check.control,
     treatment: check.treatment,
-    verdict: check.verdict(),
+    verdict: comparison.verdict_on(check),
   })
 
   live columns = [

@@ -143,6 +143,12 @@ fn covered_in_turn(until: Int) -> Season {
   season
 }
 
+fn expect_spoiled_by_covering(tab: BrowserTab) {
+  expect verdict(tab) == "Spoiled Confounded by uneven covering"
+  expect tab.is_visible("It was first spoiled on Day 5, 13:07, and stays spoiled.")
+  expect tab.texts(css("#trial td")).has("Under a sheet (spoiled)")
+}
+
 test "neglecting the other lot doesn't mend a spoiled trial, and neither does a reload" {
   set_time_limit(120s)
   season = covered_in_turn(clock.at(6, 11, minutes: 16))
@@ -150,10 +156,40 @@ test "neglecting the other lot doesn't mend a spoiled trial, and neither does a 
   expect sheets?.gap == 119
 
   tab = open_trial(season, :variety)
-  expect verdict(tab) == "Spoiled Confounded by uneven covering"
+  expect_spoiled_by_covering(tab)
   tab.reload()
   tab.click("Open Two varieties")
-  expect verdict(tab) == "Spoiled Confounded by uneven covering"
+  expect_spoiled_by_covering(tab)
+}
+
+test "a reload just after a trial is spoiled, with the clock still running, doesn't mend it" {
+  set_time_limit(120s)
+  tab = open_trial(covered_in_turn(clock.at(5, 13, minutes: 6)), :variety)
+  expect verdict(tab).starts_with("Doubtful") and tab.count(css("#spoiled-since")) == 0
+  tab.click("Slow")
+  wait(200ms)
+  expect time(tab) == "13:07"
+  expect_spoiled_by_covering(tab)
+  tab.reload()
+  tab.click("Open Two varieties")
+  expect_spoiled_by_covering(tab)
+}
+
+// What half an hour of rain would put back into a layer of 3 cm, in tenths of a point.
+fn single_harm(season: Season, number: Int) -> F64 {
+  ((62.0 - season.station.estimate(lot(number)).percent) * 0.33).round()
+}
+
+test "a bed's harm goes by the gaps over the whole records, even where the verdict differs" {
+  set_time_limit(120s)
+  for (season, number, expected, times) in [
+    (heeding_clouds(1, clock.at(11, 17), except_day: 11), 7, Verdict.sound, 1.0),
+    (heeding_clouds(3, clock.at(7, 16), except_day: 7), 2, Verdict.spoiled, 2.0),
+    (covered_in_turn(clock.at(6, 11, minutes: 16)), 8, Verdict.spoiled, 2.0),
+  ] {
+    expect season.station.comparison(lot(number).trial)?.verdict() == expected
+    expect F64(season.station.harm_to(lot(number))) == times * single_harm(season, number)
+  }
 }
 
 test "the report doesn't trust a trial that was ever spoiled" {

@@ -162,7 +162,7 @@ fn advance(minutes: Int) {
 }
 
 fn has_spoiling_after(minute: Int) -> Bool {
-  Trial.all.any(trial => @station.spoilings(trial).any(spoiling => spoiling.minute > minute))
+  @station.standings.any(it => it.spoilings().any(spoiling => spoiling.minute > minute))
 }
 
 // An open record would push the news down the desk, so it's closed unless the news is about it.

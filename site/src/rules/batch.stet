@@ -73,8 +73,3 @@ pub fn Batch.extras(self) -> Extras {
     minutes_open_at_night: @minutes_open_at_night,
   }
 }
-
-// This grows whenever any of the counts behind `sun_lost` and `extras` does.
-pub fn Batch.minutes_counted(self) -> F64 {
-  @minutes_under_trees + F64(@minutes_under_sheets + @minutes_open_at_night + @minutes_turned_early)
-}

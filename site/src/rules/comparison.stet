@@ -51,8 +51,10 @@ pub data Comparison {
 
 // A comparison is only as good as its worst check, and closing a gap doesn't undo a spoiling.
 pub fn Comparison.verdict(self) -> Verdict {
-  claim (result == :spoiled) == (@spoilings.size > 0 or @checks.any(check => check.gap >= check.aspect.spoiled_at))
-  claim (result == :sound) == (@spoilings.size == 0 and @checks.all(check => check.gap < check.aspect.doubtful_at))
+  claim (result == :spoiled)
+    == (@spoilings.size > 0 or @checks.any(check => check.gap >= check.aspect.spoiled_at))
+  claim (result == :sound)
+    == (@spoilings.size == 0 and @checks.all(check => check.gap < check.aspect.doubtful_at))
 
   if not @spoilings.is_empty() { return :spoiled }
   if @checks.any(check => check.verdict() == :spoiled) { return :spoiled }
@@ -73,7 +75,8 @@ pub fn Comparison.is_written_off(self) -> Bool {
 
 // Names the faults that decided the verdict.
 pub fn Comparison.summary(self) -> Text {
-  faults = @checks.filter(check => @verdict_on(check) == @verdict()).map(check => check.aspect.fault)
+  faults =
+    @checks.filter(check => @verdict_on(check) == @verdict()).map(check => check.aspect.fault)
   match @verdict() {
     :sound => "Handled evenly"
     :doubtful => "Weakened by {faults.join(" and ")}"
@@ -111,11 +114,19 @@ pub spec fn Comparison.has_noted_spoiling(self) -> Bool {
 }
 
 // Compares two lots by what could have shaped their results, and adds to the spoilings so far.
-pub fn judge(take control: Handling, take treatment: Handling, earlier: [Spoiling], now: Int) -> Comparison? {
+pub fn judge(
+  take control: Handling,
+  take treatment: Handling,
+  earlier: [Spoiling],
+  now: Int,
+) -> Comparison? {
   claim fits_records(result, control.lot, treatment.lot)
-  claim if result is some(it) { it.has_noted_spoiling() and it.spoilings.starts_with(earlier) }
+  claim if result is some(it) {
+    it.has_noted_spoiling() and it.spoilings.starts_with(earlier)
+  }
 
-  is_final = control.lot.measured_dry_at() is not none and treatment.lot.measured_dry_at() is not none
+  is_final =
+    control.lot.measured_dry_at() is not none and treatment.lot.measured_dry_at() is not none
   gaps = try compare(until_dry(control), until_dry(treatment))
   at_limit = gaps.checks.filter(check => check.verdict() == :spoiled)
   news = at_limit.filter(check => not earlier.any(it => it.aspect == check.aspect))

@@ -44,8 +44,6 @@ pub fn Lot.spread(self) -> Spread? {
 
 pub fn Lot.treatment(self) -> Text { @tag.treatment(@spread()?.plot) }
 
-pub fn Lot.entry_count(self) -> Int { @readings.size + @wet_minutes.size + @missed_turns.size }
-
 pub fn is_in_range(tenths: Int) -> Bool { driest_tenths <= tenths <= wettest_tenths }
 
 // The minute of its first reading of 12.0% or less, which fixes the lot's result.

@@ -3,7 +3,7 @@
 import random { Rng }
 import ./batch { Batch }
 import ./clock
-import ./comparison { Comparison, Handling, Spoiling, Verdict, fits_records }
+import ./comparison { Comparison, Handling, fits_records }
 import ./cover { Risk }
 import ./crew { Chore, Crew, Finished, Hand, Job, only_idle_hands_changed }
 import ./logbook { Entry, Event }
@@ -11,6 +11,7 @@ import ./lot { Lot }
 import ./moisture { Conditions, Estimate }
 import ./register { Register, keeps_record, misses_next_minute }
 import ./routine
+import ./standing { Standing, keeps_verdict }
 import ./sun
 import ./trials { Tag, Trial }
 import ./weather { Sky, Weather }
@@ -31,15 +32,18 @@ pub type Station {
   pub readonly covered: List<Bed> = [],
   pub readonly to_cover: List<Bed> = [],
   pub readonly log: List<Entry> = [],
-  // Each trial as it was last judged.
-  comparisons: List<Comparison?>,
+  pub readonly standings: List<Standing>,
   weather: Weather,
   meter_errors: Rng,
 }
   // Each lot has its own coffee, so measuring one lot gives no reading for another.
   claim @batches.size == @register.lots.size
   claim every i, batch in @batches { batch.beans.tag == @register.lots[i].tag }
-  claim @comparisons.size == Trial.all.size
+  // No trial has a verdict until both its lots have been spread.
+  claim @standings.size == Trial.all.size
+  claim every i, record in @register.lots {
+    @standings[i / 2].comparison is none or record.spread() is not none
+  }
   // No reading is dated in the future, where later rain wouldn't void it.
   claim every lot in @register.lots {
     every reading in lot.readings { reading.minute <= @now }
@@ -52,36 +56,36 @@ pub type Station {
   claim every method {
     every i, was in old @register.lots { keeps_record(was, @register.lots[i]) }
   }
+  // Only the order to clear a lot stores one.
+  claim every method except [clear] {
+    every i, was in old @register.lots {
+      was.stage is :stored(_, _) or @register.lots[i].stage is not :stored(_, _)
+    }
+  }
   // No order makes time pass, puts a sheet on, writes on a record or restarts a turning clock.
   claim every pub method except [pass_minute] {
     @now == old @now
       and @covered == old @covered
       and every i, was in old @register.lots { has_same_entries(was, @register.lots[i]) }
   }
-  // A final verdict never changes, and neither does its table.
+  // Neither time nor any order mends a spoiled trial, or changes a final verdict.
   claim every method {
-    every i, was in old @comparisons {
-      if was is some(it) and it.is_final { identical(@comparisons[i], was) }
-    }
-  }
-  // A spoiled trial stays spoiled.
-  claim every method {
-    every i, was in old @comparisons {
-      if was?.verdict() == Verdict.spoiled { @comparisons[i]?.verdict() == Verdict.spoiled }
-    }
+    every i, was in old @standings { keeps_verdict(was.comparison, @standings[i].comparison) }
   }
   // Until it's final, a verdict keeps up with the records.
   claim every pub method {
-    every trial: Trial {
-      if (old self).is_judged(trial) and not (old self).is_final(trial) { @is_judged(trial) }
+    every i, was in old @standings {
+      if (old self).is_judged(i) and not was.is_final() { @is_judged(i) }
     }
   }
 
-spec fn Station.is_judged(self, trial: Trial) -> Bool {
+spec fn Station.is_judged(self, trial: Int) -> Bool {
+  require 0 <= trial < Trial.all.size
+
   fits_records(
-    @comparisons[Int(trial)],
-    @register.lots[2 * Int(trial)],
-    @register.lots[2 * Int(trial) + 1],
+    @standings[trial].comparison,
+    @register.lots[2 * trial],
+    @register.lots[2 * trial + 1],
   )
 }
 
@@ -94,7 +98,7 @@ pub spec fn has_same_entries(was: Lot, now: Lot) -> Bool {
 
 pub fn Station.new(seed: Int) -> Station {
   claim every record in result.register.lots { record == Lot { tag: record.tag } }
-  claim every trial: Trial { result.is_judged(trial) }
+  claim every i in 0..Trial.all.size { result.is_judged(i) }
 
   var paces = random.stream(seed, 1)
   register = Register()
@@ -104,7 +108,7 @@ pub fn Station.new(seed: Int) -> Station {
     register,
     batches,
     crew: Crew(),
-    comparisons: List.filled(Trial.all.size, none),
+    standings: Trial.all.map(trial => Standing(trial)),
     weather: Weather(seed),
     meter_errors: random.stream(seed, 2),
   }
@@ -120,32 +124,20 @@ pub fn Station.is_over(self) -> Bool {
   @now >= season_ends or @register.lots.all(record => record.stage is :stored(_, _))
 }
 
-pub fn Station.comparison(self, trial: Trial) -> read Comparison? { @comparisons[Int(trial)] }
-
-pub fn Station.spoilings(self, trial: Trial) -> List<Spoiling> { @comparison(trial)?.spoilings else [] }
-
-fn Station.is_final(self, trial: Trial) -> Bool { @comparison(trial) is some(it) and it.is_final }
-
-fn Station.judge(edit self, trial: Trial) {
-  if @is_final(trial) { return }
-  @comparisons[Int(trial)] = comparison.judge(
-    @handling(Tag { trial, arm: :control }),
-    @handling(Tag { trial, arm: :treatment }),
-    @spoilings(trial),
-    @now,
-  )
+pub fn Station.comparison(self, trial: Trial) -> read Comparison? {
+  @standings[Int(trial)].comparison
 }
 
-// How much there is to judge a trial by. Most minutes add nothing, and judging it in every one
-// would make a season take twice as long to load.
-data Evidence { entries: Int, minutes_counted: F64 }
+fn Station.judge_trials(edit self) {
+  claim identical(self, Station { ..old self, standings: @standings })
+  claim every i, was in old @standings { was.is_final() or @is_judged(i) }
 
-fn Station.evidence(self, trial: Trial) -> Evidence {
-  one = Tag { trial, arm: :control }.index()
-  other = Tag { trial, arm: :treatment }.index()
-  Evidence {
-    entries: @register.lots[one].entry_count() + @register.lots[other].entry_count(),
-    minutes_counted: @batches[one].minutes_counted() + @batches[other].minutes_counted(),
+  for i, trial in Trial.all {
+    @standings[i].update(
+      @handling(Tag { trial, arm: :control }),
+      @handling(Tag { trial, arm: :treatment }),
+      @now,
+    )
   }
 }
 
@@ -209,7 +201,7 @@ pub fn Station.spread(edit self, tag: Tag, plot: Plot) {
   @register.spread(tag, plot, @now)
   @batches[tag.index()].keep_sample(@now)
   @note(:spread(tag, plot))
-  @judge(tag.trial)
+  @judge_trials()
 }
 
 pub fn Station.clear(edit self, tag: Tag) {
@@ -265,11 +257,6 @@ pub fn Station.pass_minute(edit self) {
     }
   }
 
-  // Time alone stores no lot.
-  claim every i, was in old @register.lots {
-    was.stage is :stored(_, _) or @register.lots[i].stage is not :stored(_, _)
-  }
-
   // A bed counts as covered only once someone has finished covering it.
   claim every bed in @covered {
     (old @covered).has(bed) or (old @crew).is_finishing(:cover(bed))
@@ -277,19 +264,17 @@ pub fn Station.pass_minute(edit self) {
 
   if @is_over() { return }
 
-  evidence = Trial.all.map(trial => @evidence(trial))
   @share_out_work()
   @record_harm()
   @log_harm()
   @dry()
   @now += 1
   @do_jobs()
+  prove every i, was in old @register.lots { records_neglect(old self, was, @register.lots[i]) }
   @drop_impossible_jobs()
   @receive_harvests()
   @watch_the_sky()
-  for i, trial in Trial.all {
-    if @evidence(trial) != evidence[i] { @judge(trial) }
-  }
+  @judge_trials()
 }
 
 // Rain never falls on a lot without going on its record, and no other minute is recorded as wet.

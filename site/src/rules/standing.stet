@@ -1,0 +1,48 @@
+// How one trial stands as the season goes on.
+import ./comparison { Comparison, Handling, Spoiling, fits_records }
+import ./lot { Lot }
+import ./trials { Tag, Trial }
+
+// `control` and `treatment` are the handling that the trial was last judged by.
+pub type Standing { control: Handling, treatment: Handling, pub readonly comparison: Comparison? }
+  claim fits_records(@comparison, @control.lot, @treatment.lot)
+  claim if @comparison is some(it) { it.has_noted_spoiling() }
+  claim every method { keeps_verdict(old @comparison, @comparison) }
+
+// A spoiled trial stays spoiled, and a final verdict never changes, nor does its table.
+pub spec fn keeps_verdict(was: Comparison?, now: Comparison?) -> Bool {
+  earlier = was else return true
+  later = now else return false
+  (earlier.verdict() != :spoiled or later.verdict() == :spoiled)
+    and later.spoilings.starts_with(earlier.spoilings)
+    and (not earlier.is_final or identical(later, earlier))
+}
+
+pub fn Standing.new(trial: Trial) -> Standing {
+  Standing {
+    control: Handling { lot: Lot { tag: Tag { trial, arm: :control } } },
+    treatment: Handling { lot: Lot { tag: Tag { trial, arm: :treatment } } },
+    comparison: none,
+  }
+}
+
+pub fn Standing.is_final(self) -> Bool { @comparison is some(it) and it.is_final }
+
+pub fn Standing.spoilings(self) -> List<Spoiling> { @comparison?.spoilings else [] }
+
+pub fn Standing.update(edit self, take control: Handling, take treatment: Handling, now: Int) {
+  proved require @comparison is none
+    or (control.lot.spread() is not none and treatment.lot.spread() is not none)
+  claim old @is_final() or fits_records(@comparison, old control.lot, old treatment.lot)
+
+  if @is_final() { return }
+
+  // In most minutes only the turning clocks move, and they're no part of a verdict. Judging every
+  // minute afresh would make a season take twice as long to load.
+  control.lot.minutes_unturned = 0
+  treatment.lot.minutes_unturned = 0
+  if control == @control and treatment == @treatment { return }
+
+  judged = comparison.judge(control, treatment, @spoilings(), now)
+  self = Standing { control, treatment, comparison: judged }
+}

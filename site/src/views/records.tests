@@ -1,5 +1,5 @@
 import test_tabs { BrowserTab, css }
-import ../helpers { left_alone_to, open_season }
+import ../helpers { left_alone_to, left_alone_until, lot, open_season, ready_lots }
 import ../rules/season { Season }
 
 with test_tabs
@@ -29,6 +29,14 @@ test "the table has each harvested lot, and sorts by rain as a number" {
   expect column(tab, 6).last() == "24 min"
   tab.click("Open L04")
   expect tab.texts(css("#lot h2")) == ["L04 · 6 cm deep"]
+}
+
+test "the table says where a stored lot dried" {
+  var season = left_alone_until(it => ready_lots(it).has(lot(3)))
+  expect season.give(:clear(lot(3)))
+  tab = open_season(season)
+  tab.click("Lots")
+  expect column(tab, 3)[1..4] == ["D3–4", "was B1–3", "F1"]
 }
 
 test "the download has every line of every record, and no estimate" {

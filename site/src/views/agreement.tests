@@ -34,6 +34,11 @@ fn status(record: Lot) -> Text {
   }
 }
 
+fn place(record: Lot) -> Text {
+  label = record.spread()?.plot.label() else return ""
+  if status(record) == "Stored" { "was {label}" } else { label }
+}
+
 test "the moments have lots of every status, and drying ones with many mishaps or none" {
   lots = moments.flat_map(minute => copy season_at(minute).station.register.lots)
   expect Set.of(lots.map(status)).size == 5
@@ -43,12 +48,13 @@ test "the moments have lots of every status, and drying ones with many mishaps o
   expect drying.any(record => record.readings.is_empty())
 }
 
-test "the table has each lot's latest reading, its mishaps and its status" {
+test "the table has each lot's place, its latest reading, its mishaps and its status" {
   season = season_at(each(moments))
   lots = season.station.register.lots.filter(record => record.stage is not :unpicked)
   tab = open_season(season)
   tab.click("Lots")
   expect column(tab, 1) == lots.map(it => it.tag.label())
+  expect column(tab, 3) == lots.map(place)
   expect column(tab, 5)
     == lots.map(it => it.readings.last().map(last => figure(last.tenths)) else "")
   expect column(tab, 6)

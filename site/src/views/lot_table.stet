@@ -42,12 +42,20 @@ fn row_for(record: Lot) -> Row {
     tag: record.tag,
     lot: record.tag.label(),
     treatment: record.treatment(),
-    place: record.plot()?.label() else "",
+    place: place_of(record),
     estimate: if record.stage is :drying(_) { (estimate * 10.0).round() / 10.0 } else { none },
     measured: record.readings.last()?.percent(),
     wet_minutes: record.wet_minutes.size,
     missed_turns: record.missed_turns.size,
     status: status_of(record),
+  }
+}
+
+fn place_of(record: Lot) -> Text {
+  match record.stage {
+    :unpicked | :in_sacks => ""
+    :drying(spread) => spread.plot.label()
+    :stored(spread, _) => "was {spread.plot.label()}"
   }
 }
 

@@ -1,0 +1,24 @@
+import test_tabs { BrowserTab, css }
+import ../helpers { lot, open_season }
+import ../rules/crew { Hand }
+import ../rules/season { Season }
+
+with test_tabs
+
+// The workers whose letters have someone else's body, hat or meter across them.
+fn hidden_letters(tab: BrowserTab) -> List<Hand> {
+  Hand.all.filter(hand => {
+    letter = tab.bounding_box(css(".worker[data-hand={hand.name}] text"))
+    others = css(".worker:not([data-hand={hand.name}]) :is(.shirt, .head, .hat, .meter)")
+    tab.bounding_boxes(others).any(part => part.overlaps(letter))
+  })
+}
+
+test "two workers at one lot both show their letters" {
+  var season = Season(1)
+  expect season.give(:send(:tolosa, :measure(lot(3))))
+  _ = season.advance(6)
+  tab = open_season(season)
+  expect tab.texts(css(".activity"))[..2] == ["Turning L03", "Measuring L03"]
+  expect hidden_letters(tab).is_empty()
+}

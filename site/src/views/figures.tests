@@ -1,6 +1,6 @@
-import test_tabs { BrowserTab, css }
+import test_tabs { BrowserTab, css, wait }
 import ../helpers { lot, open_season }
-import ../rules/crew { Hand }
+import ../rules/crew { Hand, Job }
 import ../rules/season { Season }
 
 with test_tabs
@@ -21,4 +21,22 @@ test "two workers at one lot both show their letters" {
   tab = open_season(season)
   expect tab.texts(css(".activity"))[..2] == ["Turning L03", "Measuring L03"]
   expect hidden_letters(tab).is_empty()
+}
+
+test "every letter shows as the whole crew walks to one bed and works there, whoever does what" {
+  set_time_limit(120s)
+  jobs = [Job.turn(lot(3)), :measure(lot(3)), :cover(:b)]
+  (first, step) = (each(0..3), each(1, 2))
+  var season = Season(1)
+  for i, hand in Hand.all {
+    expect season.give(:send(hand, jobs[(first + i * step) % 3]))
+  }
+
+  tab = open_season(season)
+  tab.set_frame_rate(4)
+  tab.click("Slow")
+  for _ in 0..8 {
+    wait(750ms)
+    expect hidden_letters(tab).is_empty()
+  }
 }

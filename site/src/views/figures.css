@@ -1,4 +1,4 @@
-.worker { pointer-events: none }
+.worker, .route { pointer-events: none }
 .route { fill: none; stroke: var(--hand); stroke-width: 4; stroke-dasharray: 0 10; stroke-linecap: round }
 .cast { fill: #0003 }
 .shirt { fill: var(--hand); stroke: #fff; stroke-width: 2 }

@@ -40,3 +40,23 @@ test "every letter shows as the whole crew walks to one bed and works there, who
     expect hidden_letters(tab).is_empty()
   }
 }
+
+type Near = Int where 0 <= it <= 8
+
+test "wherever they stand, figures are apart and close to their places" (
+  places: [(Near, Near); 3],
+) {
+  workers = Hand.all.map(hand => {
+    position = Point { x: places[Int(hand)].0, y: places[Int(hand)].1 }
+    Worker { hand, position, came_from: position }
+  })
+
+  spots = side_by_side(workers, 1.0)
+  for worker in workers {
+    (x, y) = spots.get(worker.hand) else panic("everyone has a spot")
+    expect (x - F64(10 * worker.position.x)).abs() <= 60.0 and y == F64(10 * worker.position.y)
+
+    // A figure is 30 across at its hat, and 40 tall.
+    expect spots.count((_, it) => (it.0 - x).abs() < 30.0 and (it.1 - y).abs() < 40.0) == 1
+  }
+}

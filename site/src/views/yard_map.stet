@@ -3,7 +3,7 @@ import ../console
 import ../rules/yard { Bed }
 import ../spreading
 import ./beds { BedFrame, Layer, Sheet, half_depth }
-import ./figures { Figure }
+import ./figures { Figures }
 import ./free_sections { FreeSections }
 import ./lot_tag { LotTag }
 import ./scenery { Ground, Patterns, ShadeNet, Store, Trees, map_height, map_width, scale }
@@ -26,8 +26,8 @@ pub view YardMap() {
     for bed in Bed.all { <Sheet bed={bed}/> }
     <ShadeNet/>
     if spreading.tag is some(tag) { <FreeSections label={tag.label()}/> }
-    for worker in console.station.crew.workers key worker.hand { <Figure worker={worker}/> }
     <Trees minute={console.station.now} cloud={console.station.cloud()}/>
+    <Figures/>
     <Weather/>
     for lot in @lots key lot.tag.index() {
       if lot.plot() is some(plot) { <LotTag lot={lot} plot={plot}/> }

@@ -18,7 +18,7 @@ The season opens on day 3, as the first clouds build. The clock stops whenever t
 - **Press a lot** for its chart and its record, and to clear it for storage. A figure with ≈ is an estimate.
 - **Trial comparisons** shows which ones uneven handling has weakened or spoiled, and why.
 
-Press `?` for the keys. The season is saved in the browser, and the Lots tab downloads the records as CSV.
+Press `?` for the keys. The season is saved in the browser, and the Lots tab downloads the records as CSV. On a phone the map's labels leave out the estimate, and a lot on one section shows just its number, as in "04".
 
 ## The rules that it keeps
 

@@ -42,8 +42,8 @@ html, body { background: var(--paper) }
 
 .scene { grid-area: scene; overflow: hidden; border-radius: var(--radius); box-shadow: 0 1px 4px #0003 }
 
-/* This keeps the buttons that zoom the map from hiding a bed. */
-.above-buttons { padding-bottom: 48px }
+/* This fills the frame, and keeps the buttons that zoom the map from hiding a bed. */
+.above-buttons { width: 100vw; max-width: 100%; padding-bottom: 48px }
 
 @media (max-width: 980px) {
   .console { padding-inline: 10px }

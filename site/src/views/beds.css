@@ -9,3 +9,8 @@
 .cloth rect { fill: #3b86c9; opacity: 0.86 }
 .cloth path { fill: none; stroke: #fff5; stroke-width: 2 }
 .roll { fill: #2d6ca6 }
+
+/* The pale edge keeps a letter readable against a tree, and at night. */
+@media (max-width: 700px) {
+  .letter { translate: -7px 18px; font-size: 44px; stroke: #fffaf0; stroke-width: 8; stroke-linejoin: round; paint-order: stroke }
+}

@@ -16,8 +16,11 @@ pub view BedFrame(bed: Bed) {
     for section in 1..yard.sections_per_bed {
       <path class="divider" d="M{section * section_width} 0v{2 * half_depth}"/>
     }
-    <text class="letter" x="-21" y={half_depth + 8}>{bed.label}</text>
   </g>
+}
+
+pub view BedLetter(bed: Bed) {
+  <text class="letter" x={bed.west * scale - 21} y={bed.y * scale + 8}>{bed.label}</text>
 }
 
 // Coffee changes color as it dries. This goes by the estimate, as everything on the map does.

@@ -4,6 +4,7 @@ import ../console
 import ../rules/yard { Bed, Plot }
 import ../spreading
 import ./beds { half_depth, section_width }
+import ./lot_tag { LotName }
 import ./scenery { scale }
 
 pub view FreeSections(label: Str) {
@@ -27,7 +28,7 @@ pub view FreeSections(label: Str) {
       transform="translate({plot.west() * scale} {plot.bed.y * scale - half_depth})"
     >
       <rect width={plot.size * section_width} height={2 * half_depth} rx="4"/>
-      <text x={plot.size * section_width / 2} y={half_depth + 7}>"{label}?"</text>
+      <text x={plot.size * section_width / 2} y={half_depth + 7}><LotName label={label} plot={plot}/>"?"</text>
     </g>
   }
 }

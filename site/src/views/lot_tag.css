@@ -17,3 +17,13 @@ text { fill: #33261a; font-size: 15px; text-anchor: middle }
 .lot-tag:hover .outline { stroke: #fffa }
 .selected .outline, .lot-tag:focus-visible .outline { stroke: #fff }
 .selected .card, .lot-tag:focus-visible .card { stroke: #33261a; stroke-width: 2.5 }
+
+/* On a phone the name takes the estimate's room. */
+@media (max-width: 700px) {
+  .name { translate: 0 19px; font-size: 38px }
+  .estimate, .spare { display: none }
+  .wide .card { scale: 1.6 1 }
+  .drop, .missed, .missed-count { translate: 0 -4px }
+  .wide .drop { translate: -18px 0 }
+  .wide :is(.missed, .missed-count) { translate: 18px 0 }
+}

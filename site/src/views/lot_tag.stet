@@ -16,6 +16,7 @@ pub view LotTag(lot: Lot, plot: Plot) {
     class="lot-tag"
     class.selected={@is_selected}
     class.ready={lot.can_be_cleared(console.station.now)}
+    class.wide={plot.size > 1}
     data-lot={lot.tag.label()}
     transform="translate({plot.west() * scale + @half_width} {plot.bed.y * scale - half_depth})"
     role="button"
@@ -30,7 +31,7 @@ pub view LotTag(lot: Lot, plot: Plot) {
       class="card"
       d="M-22 -54h44q6 0 6 6v34q0 6 -6 6h-16l-6 8l-6 -8h-16q-6 0 -6 -6v-34q0 -6 6 -6z"
     />
-    <text class="name" y="-37">{lot.tag.label()}</text>
+    <text class="name" y="-37"><LotName label={lot.tag.label()} plot={plot}/></text>
     <text class="estimate" y="-20">"≈{@estimate.percent.to_fixed(0)}%"</text>
     <path class="track" d="M-20 -13h40"/>
     <path
@@ -46,4 +47,9 @@ pub view LotTag(lot: Lot, plot: Plot) {
       <text class="missed-count" x="23" y="-51">"{lot.missed_turns.size}"</text>
     }
   </g>
+}
+
+// On a phone, one section has room for only the number.
+pub view LotName(label: Str, plot: Plot) {
+  <tspan class.spare={plot.size == 1}>{label[..1]}</tspan>{label[1..]}
 }

@@ -2,7 +2,7 @@
 import ../console
 import ../rules/yard { Bed }
 import ../spreading
-import ./beds { BedFrame, Layer, Sheet, half_depth }
+import ./beds { BedFrame, BedLetter, Layer, Sheet, half_depth }
 import ./figures { Figures }
 import ./free_sections { FreeSections }
 import ./lot_tag { LotTag }
@@ -27,8 +27,9 @@ pub view YardMap() {
     <ShadeNet/>
     if spreading.tag is some(tag) { <FreeSections label={tag.label()}/> }
     <Trees minute={console.station.now} cloud={console.station.cloud()}/>
-    <Figures/>
     <Weather/>
+    for bed in Bed.all { <BedLetter bed={bed}/> }
+    <Figures/>
     for lot in @lots key lot.tag.index() {
       if lot.plot() is some(plot) { <LotTag lot={lot} plot={plot}/> }
     }

@@ -294,7 +294,7 @@ stet test site/src/views/agreement.tests
 A label is marked ready after one reading
 stet test site/src/views/agreement.tests
 @ views/lot_tag.stet
-- class.ready={lot.can_be_cleared()}
+- class.ready={lot.can_be_cleared(console.station.now)}
 + class.ready={lot.good_readings() >= 1}
 
 Every label has a drop once any lot is wet
@@ -440,8 +440,8 @@ stet prove
 A trial's control is compared with itself
 stet prove
 @ rules/station.stet
-- @handling(Tag { trial, arm: :treatment }),
-+ @handling(Tag { trial, arm: :control }),
+- @handling(Tag { trial, arm: :treatment }),\n      @now
++ @handling(Tag { trial, arm: :control }),\n      @now
 
 Catching up with nothing starts a new season
 stet check
@@ -466,3 +466,65 @@ stet test site/src/rules/fairness.tests
 @ rules/comparison.stet
 - is not :extra_turning | :night
 + is not :night
+
+# Mistakes in fresh readings, and in verdicts that last.
+
+A reading lasts a minute too long
+stet prove
+@ rules/lot.stet
+- reading_lasts = 2 * clock.hour
++ reading_lasts = 2 * clock.hour + 1
+
+The night ages a reading
+stet prove
+@ rules/clock.stet
+- * (work_ends - work_starts) + today
++ * day + today
+
+A saved clearing has to have had a fresh reading
+stet test site/src/saving.tests
+@ rules/season.stet
+- season.put_through(given.order)
++ season.give(given.order)
+
+The clock doesn't stop for a fresh reading
+stet test site/src/views/ready_card.tests
+@ rules/station.stet
+- was_ready = @register.lot(tag).can_be_cleared(@now)
++ was_ready = @register.lot(tag).awaits_storage()
+
+Rain just after a dry reading counts toward the verdict
+stet prove
+@ rules/comparison.stet
+- wet_minutes.retain(minute => minute < dry_at)
++ wet_minutes.retain(minute => minute <= dry_at)
+
+A final verdict is judged again
+stet prove
+@ rules/standing.stet
+-   if @is_final() { return }\n
++
+
+A verdict forgets its spoilings
+stet prove
+@ rules/standing.stet
+- treatment, @spoilings(), now)
++ treatment, [], now)
+
+A trial has no verdict until the minute after it's spread
+stet prove
+@ rules/station.stet
+-   @note(:spread(tag, plot))\n  @judge_trials()
++   @note(:spread(tag, plot))
+
+A spoiling isn't saved until the hour
+stet test site/src/views/trial_panel.tests --only reload
+@ console.stet
+-  or has_spoiling_after(began)
++  or has_spoiling_after(began + 1)
+
+A bed's harm goes by the verdict
+stet test site/src/views/trial_panel.tests --only harm
+@ rules/station.stet
+- gaps is some(it) and
++ gaps is not none and @comparison(trial) is some(it) and

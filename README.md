@@ -50,15 +50,15 @@ A season is saved as its seed, its orders and its lots' records. It's loaded by 
 
 - A reload can lose up to an hour of the station's time in which no order was given, nothing went on a record and no gap spoiled a trial.
 - Verdicts aren't saved. They're reached again as the orders are played, so every saved season gets them by the rules above.
-- If the browser's storage is full, the page says so and plays on. A reload then goes back to the last save, without what has gone on the records since.
+- If the browser's storage is full, the page says so and plays on. A reload then goes back to the last save, without what has gone on the records since, or spoiled a trial.
 - If the save is removed while the page is open, the season is saved again.
-- The first release saved no records. Such a save is refused if its orders don't work, but otherwise has nothing to be compared with, until it's next saved.
+- The first release saved no records. Such a save still loads, unless its orders don't work. It has nothing to be compared with, until it's next saved.
 - A season in which a lot was cleared on an older reading still opens, with that lot stored. A save doesn't say which release wrote it, so no saved clearing is checked for the age of its reading.
-- A change to the drying, the weather or the crew ends people's saved seasons. The fixed save in site/src/fixed is there to warn of that, so don't write it again just to get its test to pass.
+- A change to the drying, the weather or the crew ends people's saved seasons. The fixed saves in site/src/fixed are there to warn of that, so don't write them again just to get their tests to pass.
 
 ## What's proved
 
-These hold for any season and any orders. The claims are in site/src/rules, mostly in register.stet and station.stet. Those about a record bind any method that's added later too.
+These hold for any season and any orders. The claims are in site/src/rules, mostly in register.stet, station.stet and standing.stet. Those about a record, a fresh reading or a verdict bind any method that's added later too.
 
 **Sections and identities**
 
@@ -83,9 +83,11 @@ These hold for any season and any orders. The claims are in site/src/rules, most
 **Advice and verdicts**
 
 - The search for the most urgent trip finds the one on offer that prevents the most harm for its time, and never one to a bed with less to lose than another that's as near. The search for the nearest idle worker finds one if there is one, and none is nearer. That workers are sent where these say is only tested.
-- A trial has a verdict once both its lots are spread. It's never called sound if rain fell on just one of its lots in some minute, or if one missed two more turnings than the other.
+- A trial has a verdict once both its lots are spread. It's never called sound if some minute of rain counts against just one of its lots, or if two more missed turnings count against one than the other. Those count only before the lot was measured dry.
+- A verdict becomes final just when both its lots have been measured dry, and from then on neither it nor its table changes.
+- A spoiled trial stays spoiled, and keeps each aspect and minute that has been noted as spoiling it. That every such aspect is noted, in the right minute, is only tested.
 
-**Where the proofs stop.** They take as given when it rains, when the season is over, each lot's interval between turnings, and the model of drying with its rounding. A worker "finishes" a job by being at its place for its last minute, so that the place and the length are the right ones is only tested. So are the sheets' coming off, the harm, the distances, the trips on offer and the other gaps behind a verdict. No proof covers the page's vars, or what it draws. The claims that nothing is taken off a record bind methods, so a plain function that's added to register.stet, station.stet or season.stet could go around them.
+**Where the proofs stop.** They take as given when it rains, when the season is over, each lot's interval between turnings, and the model of drying with its rounding. A worker "finishes" a job by being at its place for its last minute, so that the place and the length are the right ones is only tested. So are the sheets' coming off, the harm, the distances, the trips on offer and the other gaps behind a verdict. No proof covers the page's vars, or what it draws. The claims about how things may change bind methods, so a plain function that's added to register.stet, station.stet, standing.stet or season.stet could go around them. Loading a save does that on purpose, for the age of a reading.
 
 ## What's checked as it runs
 
@@ -98,9 +100,12 @@ Everything else, including the drying, the weather, the sun, the crew's walking,
 
 - An onlooker watches the sky and the workers and keeps separate records, through whole seasons and under generated orders. Generated orders are also checked to play back the same from a save.
 - A fixed save of a whole season is held against every line of its records. The map, the table, each lot's panel and the logbook are compared with the register at points in that season.
+- A second fixed save has a lot that was cleared on a reading a day old, and has to open. A bed's harm is checked in seasons where it differs from the verdict.
+- A referee follows six seasons of erratic orders, and in every minute holds each verdict, its gaps and its summary against her own account.
+- The size and the room of the names on a phone's map, and of the workers' letters, are measured in Chromium.
 - A sound verdict is held against what each kind of job really did to the coffee, the harvest card's cautions against the verdict that follows, and the warning about open beds against what the crew goes on to do.
-- After each event of a page test, a `tested claim` checks that what's saved has all that's on the records. Two tabs that save within a few milliseconds can still lose one's change, since a browser has no lock.
-- `slow/plant_mistakes.py` plants each mistake of slow/mistakes.txt in a copy of the project, and fails unless the compiler, a proof or a test refuses it. It takes about ten minutes, so the gate doesn't run it.
+- After each event of a page test, a `tested claim` checks that what's saved has all that's on the records, and another that it's no earlier than any spoiling. Two tabs that save within a few milliseconds can still lose one's change, since a browser has no lock.
+- `slow/plant_mistakes.py` plants each mistake of slow/mistakes.txt in a copy of the project, and fails unless the compiler, a proof or a test refuses it. It takes about a quarter of an hour, so the gate doesn't run it.
 
 ## The code
 

@@ -67,7 +67,7 @@ pub fn Comparison.verdict_on(self, check: Check) -> Verdict {
 
 pub fn Comparison.spoiled_since(self) -> Int? { @spoilings.first()?.minute }
 
-// Whether the crew should care less about this trial's beds. Saved seasons were played without the
+// Whether these gaps make the crew care less about the beds. Saved seasons were played without the
 // checks of Extras, so those mustn't change whom the crew covers first.
 pub fn Comparison.is_written_off(self) -> Bool {
   @checks.any(check => check.verdict() == :spoiled and check.aspect is not :extra_turning | :night)

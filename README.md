@@ -105,7 +105,7 @@ Everything else, including the drying, the weather, the sun, the crew's walking,
 - The size and the room of the names on a phone's map, and of the workers' letters, are measured in Chromium.
 - A sound verdict is held against what each kind of job really did to the coffee, the harvest card's cautions against the verdict that follows, and the warning about open beds against what the crew goes on to do.
 - After each event of a page test, a `tested claim` checks that what's saved has all that's on the records, and another that it's no earlier than any spoiling. Two tabs that save within a few milliseconds can still lose one's change, since a browser has no lock.
-- `slow/plant_mistakes.py` plants each mistake of slow/mistakes.txt in a copy of the project, and fails unless the compiler, a proof or a test refuses it. It takes about a quarter of an hour, so the gate doesn't run it.
+- `slow/plant_mistakes.py` plants each mistake of slow/mistakes.txt in a copy of the project, and fails unless the compiler, a proof or a test refuses it. It can take half an hour, so the gate doesn't run it.
 
 ## The code
 

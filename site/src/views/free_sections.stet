@@ -28,7 +28,9 @@ pub view FreeSections(label: Str) {
       transform="translate({plot.west() * scale} {plot.bed.y * scale - half_depth})"
     >
       <rect width={plot.size * section_width} height={2 * half_depth} rx="4"/>
-      <text x={plot.size * section_width / 2} y={half_depth + 7}><LotName label={label} plot={plot}/>"?"</text>
+      <text x={plot.size * section_width / 2} y={half_depth + 7}>
+        <LotName label={label} plot={plot}/>"?"
+      </text>
     </g>
   }
 }

@@ -13,20 +13,22 @@ It's written in Stet, whose pages are experimental, and it has only been tried i
 The season opens on day 3, as the first clouds build. The clock stops whenever there's something to decide, and **Skip ahead** goes straight to the next such moment.
 
 - **When clouds build,** the page orders the open beds by likely harm and walking distance, and says when each would be covered. Give the order, send people yourself, or take the chance. Covered coffee hardly dries and can't be turned, and some clouds pass dry.
-- **Redirect** sends a worker to turn, measure, cover or uncover. Left alone, the crew keeps up the routine and covers the beds at night, but in a shower it waits until the rain is falling.
+- **Redirect** sends a worker to turn, measure, move, cover or uncover. Left alone, the crew keeps up the routine and covers the beds at night, but in a shower it waits until the rain is falling.
 - **When a harvest comes in,** choose a depth and pick free sections. Mind the trees' shadows.
 - **Press a lot** for its chart and its record, and to clear it for storage. A figure with ≈ is an estimate.
+- **Move,** in a drying lot's panel, orders it to another place, which you pick on the map or from a list. **Worth moving** appears on the desk when a move would even out a trial's tree shade.
 - **Trial comparisons** shows which ones uneven handling has weakened or spoiled, and why.
 
 Press `?` for the keys. The season is saved in the browser, and the Lots tab downloads the records as CSV. On a phone the map's labels leave out the estimate, and a lot on one section shows just its number, as in "04".
 
 ## The rules that it keeps
 
-1. Two lots never share a bed section, and no lot loses its identity.
+1. Two lots never share a bed section, one that's held never goes to another lot, and no lot loses its identity.
 2. A lot is cleared for storage only after two measured readings in range. Estimates never count.
 3. Any wetting or missed turning stays on that lot's record.
 4. A lot can never be cleared while its latest reading is more than two working hours old.
 5. A spoiled trial stays spoiled, and no verdict changes once both its lots have been measured dry.
+6. A lot changes place only when a worker finishes moving it, and every move stays on its record.
 
 In more detail:
 
@@ -35,7 +37,6 @@ In more detail:
 - A lot that's ready when day 14 ends may be cleared after the report, which raises its count of lots stored. One that needs a fresh reading by then stays on its bed.
 - Waiting in sacks does no harm, and Skip ahead doesn't ask about it. Only a gap between the two lots' starts counts.
 - A turning is missed once it's an hour of working time late, even under a sheet, and again for each further interval of the lot's protocol.
-- A lot stays where it's spread until it's stored.
 - The gaps that weaken or spoil a comparison are in the table `Aspect`, in site/src/rules/comparison.stet. Turnings that are done early add up to extra ones, and a gap of 4 weakens a trial and 8 spoils it. For time left open at night, the limits are 12 and 30 hours.
 - A lot is measured dry at its first reading of 12.0% or less, and its rain and missed turnings count toward its trial only if they came before that. Later ones still go on its record, and rain still voids readings for storage.
 - Extra turnings, tree shade, sheets and nights count while both lots are on the beds. Once both have been measured dry, the verdict and its table are final, as they stand at the end of that minute. Until then a doubtful trial can become sound.
@@ -44,11 +45,23 @@ In more detail:
 - A lot's treatment is named by the depth and the bed that it really got.
 - The covering times are estimates, which go by each bed's harm at that minute. Now and then, mostly in the rain, later beds swap places.
 
+### Moving a lot
+
+- The new place has as many sections as the lot has now, and is under the net just if the lot is. It may overlap the lot's present place, but not equal it. A move can be ordered until the season ends, even at night or under sheets.
+- A lot has at most one move on order, so to change the place, cancel it first. Its new sections are held from the order on. Cancelling the move, or clearing the lot, frees them and records nothing.
+- In working time the crew takes up moves, oldest first, after covering and uncovering, and before turnings and readings. A move that has to wait doesn't hold up a later one. As with a turning, one that's under way at 17:00 goes on, and a worker can be sent to one at night.
+- The worker walks to the lot, gathers it for 5 minutes a section, walks to the new place, and spreads it for 5 minutes a section. Until that last minute ends, the lot is in its old place for every purpose, rain included.
+- Nobody works on a move while either bed is covered. Nobody turns or measures a lot while someone is moving it, or the reverse, and the walk there counts as part of each job. The crew waits, but a worker who's sent takes over.
+- Those things interrupt a move, and so do Redirect and the order to cover all the beds, which the crew gives itself when rain catches it out. The move stays on order, and starts again from the beginning. Sending a worker to the move that they're already on loses nothing.
+- A finished move goes on the lot's record, in the CSV and in the logbook, and doesn't stop the clock. It counts as a turning, and as an extra one so far as it's early. The lot's spreading still fixes its start and its drying time, and its readings still count.
+- Everything else goes by where the lot is in each minute, or where it last was. That includes the place that's suggested for its partner's spreading, and the cautions about it.
+- Worth moving lists a trial that's neither final nor spoiled, with both lots drying and no move on order, if their daily tree shade differs by an hour or more and moving the shadier lot would bring that under an hour. It names the place that leaves the least difference, then the shortest carry, then the first by bed and section. It lists nothing once the season is over.
+
 ## Saving
 
 A season is saved as its seed, its orders and its lots' records. It's loaded by playing the orders again, and only if that leads to the very same records. If it doesn't, or the save is damaged, the page says so and leaves the save as it is. The technician can download its records, or start a new season, which discards the old one after asking.
 
-- A reload can lose up to an hour of the station's time in which no order was given, nothing went on a record and no gap spoiled a trial.
+- A reload can lose up to an hour of the station's time in which no order was given, nobody was moving a lot, nothing went on a record and no gap spoiled a trial.
 - Verdicts aren't saved. They're reached again as the orders are played, so every saved season gets them by the rules above.
 - If the browser's storage is full, the page says so and plays on. A reload then goes back to the last save, without what has gone on the records since, or spoiled a trial.
 - If the save is removed while the page is open, the season is saved again.

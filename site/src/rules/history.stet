@@ -22,6 +22,14 @@ pub fn lines(record: Transcript) -> List<Line> {
     })
   }
 
+  for move in record.moves {
+    found.push(Line {
+      minute: move.minute,
+      kind: :handling,
+      text: "Moved from {move.from.label()} to {move.to.label()}",
+    })
+  }
+
   for reading in record.readings {
     kind: Kind = if lot.is_in_range(reading.tenths) { :good_reading } else { :reading }
     found.push(Line {

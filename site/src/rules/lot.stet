@@ -16,11 +16,15 @@ pub const turning_grace = clock.hour
 
 pub data Spread { plot: Plot, minute: Int }
 
+// A finished move, dated at the end of its last minute.
+pub data Move { from: Plot, to: Plot, minute: Int }
+
 pub type Stage = unpicked | in_sacks | drying(Spread) | stored(spread: Spread, minute: Int)
 
 pub data Lot {
   tag: Tag,
   stage: Stage = :unpicked,
+  moves: List<Move> = [],
   readings: List<Reading> = [],
   // Each minute in which rain fell on the lot, and each at which a turning was missed.
   wet_minutes: List<Int> = [],
@@ -31,10 +35,16 @@ pub data Lot {
 
 // The sections that the lot takes up now.
 pub fn Lot.plot(self) -> Plot? {
-  if @stage is :drying(spread) { spread.plot } else { none }
+  if @stage is :drying(_) { @last_plot() } else { none }
 }
 
-// Where and when the lot was spread, even if it has been stored since.
+// Where the lot is, or where it was when it was stored.
+pub fn Lot.last_plot(self) -> Plot? {
+  spread = try @spread()
+  @moves.last()?.to else spread.plot
+}
+
+// Where and when the lot was spread, even if it has been moved or stored since.
 pub fn Lot.spread(self) -> Spread? {
   match @stage {
     :drying(spread) | :stored(spread, _) => spread

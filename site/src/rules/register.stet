@@ -1,18 +1,38 @@
 // The register of lots, which keeps the station's three rules. Other files can read it, and can
 // change it only through the methods here, each of which has to keep the claims on its type.
-import ./lot { Lot, Spread, Stage, is_turning_missed }
+import ./lot { Lot, Move, Spread, Stage, is_turning_missed }
 import ./moisture { Reading }
 import ./transcript { Transcript }
 import ./trials { Tag, lot_count }
 import ./yard { Bed, Plot }
 
-pub type Register { pub readonly lots: List<Lot> }
+pub type Register {
+  pub readonly lots: List<Lot>,
+  // The place that's held for each lot with a move on order, from the oldest order.
+  pub readonly held: Map<Tag, Plot> = Map(),
+}
   // No lot is ever lost, duplicated or given another's tag.
   claim @lots.size == lot_count
   claim every i, lot in @lots { lot.tag.index() == i }
   // Two lots never share a bed section.
   claim every i, one in @lots {
-    every j, other in @lots { i == j or are_apart(one, other) }
+    every j, other in @lots { i == j or are_apart(one.plot(), other.plot()) }
+  }
+  // A section that's held for one lot has no other on it, and is held for no other.
+  claim every tag, place in @held {
+    every lot in @lots { lot.tag == tag or are_apart(lot.plot(), place) }
+  }
+  claim every tag, place in @held {
+    every other, others_place in @held { other == tag or are_apart(others_place, place) }
+  }
+  // Only a drying lot has a move on order, and no move changes its depth or its shade net.
+  claim every tag, place in @held { is_like_place(@lots[tag.index()].plot(), place) }
+  claim every lot in @lots {
+    every move in lot.moves {
+      lot.spread() is some(spread)
+        and move.to.size == spread.plot.size
+        and move.to.bed.has_net == spread.plot.bed.has_net
+    }
   }
   // A record holds only readings of its own lot, and each of them once, in the order of time.
   claim every lot in @lots {
@@ -33,13 +53,20 @@ pub type Register { pub readonly lots: List<Lot> }
   claim every method {
     every i, lot in old @lots { keeps_record(lot, @lots[i]) }
   }
-  // A lot comes onto a bed only by being spread, and leaves it only by being cleared.
-  claim every method except [spread, clear] {
+  // A lot's place changes only as it's spread, moved or cleared.
+  claim every method except [spread, finish_move, clear] {
     every i, lot in old @lots {
       @lots[i].plot() == lot.plot() and @lots[i].spread() == lot.spread()
     }
   }
+  // Sections stay held until their move is finished or cancelled, or their lot is cleared.
+  claim every method except [finish_move, cancel_move, clear] {
+    every tag, place in old @held { @held.get(tag) == place }
+  }
   // Each part of a record is written by the methods that are meant for it, and by no other.
+  claim every method except [finish_move] {
+    every i, lot in old @lots { @lots[i].moves == lot.moves }
+  }
   claim every method except [note_reading] {
     every i, lot in old @lots { @lots[i].readings == lot.readings }
   }
@@ -53,12 +80,15 @@ pub type Register { pub readonly lots: List<Lot> }
     every i, lot in old @lots { @lots[i].minutes_unturned == lot.minutes_unturned }
   }
 
-spec fn are_apart(one: Lot, other: Lot) -> Bool {
-  :drying(a) = one.stage else return true
-  :drying(b) = other.stage else return true
-  a.plot.bed != b.plot.bed
-    or a.plot.first + a.plot.size <= b.plot.first
-    or b.plot.first + b.plot.size <= a.plot.first
+spec fn are_apart(one: Plot?, other: Plot?) -> Bool {
+  a = one else return true
+  b = other else return true
+  a.bed != b.bed or a.first + a.size <= b.first or b.first + b.size <= a.first
+}
+
+spec fn is_like_place(present: Plot?, place: Plot) -> Bool {
+  plot = present else return false
+  place != plot and place.size == plot.size and place.bed.has_net == plot.bed.has_net
 }
 
 pub spec fn was_measured_dry(lot: Lot) -> Bool {
@@ -77,6 +107,7 @@ pub spec fn keeps_record(was: Lot, now: Lot) -> Bool {
     and progress(was.stage) <= progress(now.stage)
     and (was.stage is not :stored(_, _) or now == was)
     and (was.spread() is none or now.spread() == was.spread())
+    and begins_with(now.moves, was.moves)
     and begins_with(now.wet_minutes, was.wet_minutes)
     and begins_with(now.missed_turns, was.missed_turns)
     and begins_with(now.readings, was.readings)
@@ -101,7 +132,13 @@ spec fn begins_with<T: Equal>(whole: [T], start: [T]) -> Bool {
   start.size <= whole.size and every i in 0..start.size { whole[i] == start[i] }
 }
 
-pub type Refusal = not_waiting | sections_taken | not_on_a_bed | needs_readings
+pub type Refusal =
+  | not_waiting
+  | sections_taken
+  | not_on_a_bed
+  | needs_readings
+  | cannot_move
+  | no_move
 
 pub fn Register.new() -> Register {
   Register { lots: List.filled_by(lot_count, index => Lot { tag: Tag.from_index(index) }) }
@@ -116,13 +153,30 @@ pub fn Register.lot(self, tag: Tag) -> read Lot {
 pub fn Register.transcripts(self) -> List<Transcript> { @lots.map(transcript.of) }
 
 pub fn Register.is_free(self, plot: Plot) -> Bool {
-  claim result == every lot in @lots {
-    lot.stage is not :drying(spread) or every section in 0..4 {
-      not (plot.has(plot.bed, section) and spread.plot.has(plot.bed, section))
+  spec is_empty = every lot in @lots {
+    lot.plot() is not some(taken) or every section in 0..4 {
+      not (plot.has(plot.bed, section) and taken.has(plot.bed, section))
     }
   }
 
-  not @lots.any(lot => lot.plot() is some(taken) and taken.overlaps(plot))
+  claim result == (is_empty and every _, place in @held { are_apart(place, plot) })
+
+  not @lots.any(lot => lot.plot() is some(taken) and taken.overlaps(plot)) and not @is_held(plot)
+}
+
+fn Register.is_held(self, plot: Plot) -> Bool { @held.any((_, place) => place.overlaps(plot)) }
+
+// Whether the lot can be ordered to this place, which may take in some of its own sections.
+pub fn Register.can_move(self, tag: Tag, to: Plot) -> Bool {
+  claim result
+    == (is_like_place(@lot(tag).plot(), to)
+      and (every lot in @lots { lot.tag == tag or are_apart(lot.plot(), to) })
+      and (every other, place in @held { other != tag and are_apart(place, to) }))
+
+  from = @lot(tag).plot() else return false
+  if to == from or to.size != from.size or to.bed.has_net != from.bed.has_net { return false }
+  if @held.has(tag) or @is_held(to) { return false }
+  not @lots.any(lot => lot.tag != tag and lot.plot() is some(taken) and taken.overlaps(to))
 }
 
 pub fn Register.is_in_use(self, bed: Bed) -> Bool { @lots.any(lot => lot.plot()?.bed == bed) }
@@ -147,8 +201,45 @@ pub fn Register.spread(edit self, tag: Tag, plot: Plot, minute: Int) {
   @lots[tag.index()].stage = :drying(Spread { plot, minute })
 }
 
-// Clears a lot for storage, which frees its sections. How old its readings may be is left to
-// Season.give, since a saved season may have a clearing from before they could expire.
+pub fn Register.order_move(edit self, tag: Tag, to: Plot) {
+  claim succeeds == old @can_move(tag, to)
+  claim if fails { identical(self, old self) } else { @held.get(tag) == to }
+  claim identical(@lots, old @lots)
+
+  if not @can_move(tag, to) { fail Refusal.cannot_move }
+  @held[tag] = to
+}
+
+pub fn Register.cancel_move(edit self, tag: Tag) {
+  claim succeeds == (old @held).has(tag)
+  claim if fails { identical(self, old self) } else { not @held.has(tag) }
+  claim identical(@lots, old @lots)
+
+  if not @held.has(tag) { fail Refusal.no_move }
+  @held.retain((other, _) => other != tag)
+}
+
+// Puts the lot in the place that's held for it, which frees the sections that it leaves.
+pub fn Register.finish_move(edit self, tag: Tag, minute: Int) -> Move? {
+  claim (result is not none) == (old @held).has(tag) and not @held.has(tag)
+  claim if result is some(move) {
+    move.from == old @lot(tag).plot() and move.to == (old @held).get(tag) and move.minute == minute
+  }
+
+  claim every i, was in old @lots {
+    moves = if was.tag == tag and result is some(move) { was.moves + [move] } else { was.moves }
+    @lots[i].moves == moves and @lots[i].stage == was.stage
+  }
+
+  move = Move { from: try @lot(tag).plot(), to: try @held.get(tag), minute }
+  @held.retain((other, _) => other != tag)
+  @lots[tag.index()].moves.push(move)
+  move
+}
+
+// Clears a lot for storage, which frees its sections and any that are held for it. How old its
+// readings may be is left to Season.give, since a saved season may have a clearing from before they
+// could expire.
 pub fn Register.clear(edit self, tag: Tag, minute: Int) {
   claim succeeds == old (@lot(tag).stage is :drying(_) and was_measured_dry(@lot(tag)))
   claim if fails { identical(self, old self) } else { @lot(tag).stage is :stored(_, _) }
@@ -156,6 +247,7 @@ pub fn Register.clear(edit self, tag: Tag, minute: Int) {
 
   :drying(spread) = copy @lot(tag).stage else fail Refusal.not_on_a_bed
   if not @lot(tag).awaits_storage() { fail Refusal.needs_readings }
+  @held.retain((other, _) => other != tag)
   @lots[tag.index()].stage = :stored(spread, minute)
 }
 
@@ -185,7 +277,7 @@ pub fn Register.note_turning(edit self, tag: Tag) {
 // Records a minute of rain against every lot that's out in it, and against no other.
 pub fn Register.note_rain(edit self, minute: Int, covered: [Bed]) {
   claim every i, was in old @lots {
-    is_exposed = was.stage is :drying(spread) and not covered.has(spread.plot.bed)
+    is_exposed = was.plot() is some(plot) and not covered.has(plot.bed)
     @lots[i].wet_minutes == if is_exposed { was.wet_minutes + [minute] } else { was.wet_minutes }
   }
 

@@ -1,3 +1,4 @@
+import ./history
 import ./lot { Wetting }
 import ./moisture { reading_of }
 
@@ -100,4 +101,68 @@ test "a partner's readings clear only the partner" {
 
   expect register.clear(first, 9) fails :needs_readings
   expect register.clear(second, 9) succeeds
+}
+
+const west_of_a = Plot { bed: :a, first: 0, size: 2 }
+const west_of_b = Plot { bed: :b, first: 0, size: 2 }
+
+test "a lot can be ordered to a like place, even one that overlaps its own, and to one at a time" {
+  var register = with_one_spread()
+  register.spread(second, Plot { bed: :a, first: 3, size: 1 }, 0)
+  for place in [
+    middle_of_a,
+    Plot { bed: :a, first: 2, size: 2 },
+    Plot { bed: :b, first: 0, size: 3 },
+    Plot { bed: :g, first: 0, size: 2 },
+  ] {
+    expect register.order_move(first, place) fails :cannot_move
+  }
+
+  register.order_move(first, west_of_a)
+  expect register.order_move(first, west_of_b) fails :cannot_move
+}
+
+test "held sections go to no other lot, until the move is cancelled" {
+  var register = with_one_spread()
+  overlapping = Plot { bed: :b, first: 1, size: 2 }
+  register.order_move(first, west_of_b)
+  expect register.spread(second, overlapping, 0) fails :sections_taken
+  register.spread(second, Plot { bed: :b, first: 2, size: 2 }, 0)
+  expect register.order_move(second, overlapping) fails :cannot_move
+
+  register.cancel_move(first)
+  expect register.cancel_move(first) fails :no_move
+  expect register.finish_move(first, 5) is none and register.lot(first).moves.is_empty()
+  expect register.order_move(second, overlapping) succeeds
+}
+
+test "a lot is in its old place, and rained on there, until its move is finished" {
+  var register = with_one_spread()
+  register.order_move(first, west_of_b)
+  register.note_rain(1, [Bed.b])
+  register.note_rain(2, [Bed.a])
+  expect not register.is_free(middle_of_a) and not register.is_in_use(:b)
+
+  expect register.finish_move(first, 3) == Move { from: middle_of_a, to: west_of_b, minute: 3 }
+  register.note_rain(3, [Bed.a])
+  register.note_rain(4, [Bed.b])
+  expect register.is_free(middle_of_a) and register.tags_on(:b) == [first]
+  expect register.lot(first).wet_minutes == [1, 3] and register.held.is_empty()
+}
+
+test "a moved lot keeps its readings and its spreading, and clearing it cancels its next move" {
+  var register = with_readings([115, 112])
+  register.order_move(first, west_of_b)
+  _ = register.finish_move(first, 9)
+  register.order_move(first, west_of_a)
+  register.clear(first, 9)
+  expect register.is_free(west_of_a) and register.is_free(west_of_b)
+  expect register.order_move(first, west_of_a) fails :cannot_move
+  expect history.lines(transcript.of(register.lot(first))).map(line => line.text) == [
+    "Cleared for storage",
+    "Moved from A2–3 to B1–2",
+    "Measured 11.2%",
+    "Measured 11.5%",
+    "Spread 3 cm deep on A2–3",
+  ]
 }

@@ -280,8 +280,8 @@ pub fn Station.pass_minute(edit self) {
 // Rain never falls on a lot without going on its record, and no other minute is recorded as wet.
 spec fn records_rain(station: Station, was: Lot, now: Lot) -> Bool {
   is_wetted = station.sky() == :raining
-    and was.stage is :drying(spread)
-    and not station.covered.has(spread.plot.bed)
+    and was.plot() is some(plot)
+    and not station.covered.has(plot.bed)
   now.wet_minutes == if is_wetted { was.wet_minutes + [station.now] } else { was.wet_minutes }
 }
 

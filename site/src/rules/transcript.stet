@@ -1,6 +1,6 @@
 // A lot's record written out as plain figures, to be saved or printed. Anyone can write one, so
 // nothing is ever read back from it onto the register.
-import ./lot { Lot, Spread }
+import ./lot { Lot, Move, Spread }
 import ./trials { Tag }
 
 pub data Measured { minute: Int, tenths: Int }
@@ -12,6 +12,7 @@ pub data Transcript {
   readings: List<Measured>,
   wet_minutes: List<Int>,
   missed_turns: List<Int>,
+  moves: List<Move> = [],
 }
 
 pub fn of(record: Lot) -> Transcript {
@@ -22,6 +23,7 @@ pub fn of(record: Lot) -> Transcript {
     readings: record.readings.map(it => Measured { minute: it.minute, tenths: it.tenths }),
     wet_minutes: record.wet_minutes,
     missed_turns: record.missed_turns,
+    moves: record.moves,
   }
 }
 
@@ -33,4 +35,5 @@ pub fn Transcript.leads_to(self, later: Transcript) -> Bool {
     and later.readings.starts_with(@readings)
     and later.wet_minutes.starts_with(@wet_minutes)
     and later.missed_turns.starts_with(@missed_turns)
+    and later.moves.starts_with(@moves)
 }

@@ -3,6 +3,7 @@ import test_tabs { BrowserTab, css, open_blank_tab, wait }
 import ./rules/clock
 import ./rules/season { Season }
 import ./rules/trials { Tag }
+import ./rules/yard { Plot }
 
 // Opens the page partway through a season.
 pub fn open_season(season: Season) -> BrowserTab {
@@ -72,4 +73,28 @@ pub fn heeding_clouds(seed: Int, minute: Int, except_day: Int? = none) -> Season
 pub fn ready_lots(season: Season) -> List<Tag> {
   station = season.station
   station.register.lots.filter(record => record.can_be_cleared(station.now)).map(it => it.tag)
+}
+
+// The place with this label, such as "B3–4".
+pub fn place(label: Str) -> Plot {
+  plots = [1, 2, 3, 4].flat_map(size => yard.plots_of_size(size))
+  plots.first_where(plot => plot.label() == label) else panic("there's no such place")
+}
+
+// She heeds the clouds and spreads the next four lots, with L11 on F2–3, under a tree. On seed 3,
+// L03 is first ready on Day 4 at 15:59.
+pub fn with_l11_shaded(seed: Int, minute: Int) -> Season {
+  var season = heeding_clouds(seed, clock.at(3, 15, minutes: 45))
+  expect season.give(:spread(lot(9), place("A3–4"))) and season.give(:spread(lot(10), place("C3–4")))
+  heed_clouds_until(edit season, clock.at(4, 10))
+  expect season.give(:spread(lot(11), place("F2–3"))) and season.give(:spread(lot(12), place("G1–2")))
+  heed_clouds_until(edit season, minute)
+  season
+}
+
+// Seed 3 on Day 4 at 15:59, just after she has cleared L03 from B1–3.
+pub fn with_bed_b_free() -> Season {
+  var season = with_l11_shaded(3, clock.at(4, 15, minutes: 59))
+  expect season.give(:clear(lot(3)))
+  season
 }

@@ -10,20 +10,28 @@ pub table Hand | label: Str {
   chaltu       | "Chaltu"
 }
 
-pub type Job = turn(Tag) | measure(Tag) | cover(Bed) | uncover(Bed)
+pub type Job = turn(Tag) | measure(Tag) | move(Tag) | cover(Bed) | uncover(Bed)
 
 pub fn Job.target(self) -> Text {
   match self {
-    :turn(tag) | :measure(tag) => tag.label()
+    :turn(tag) | :measure(tag) | :move(tag) => tag.label()
     :cover(bed) | :uncover(bed) => "bed {bed.label}"
   }
 }
 
 // A job, with where it's done and how long it takes once someone is there.
 // None is so quick that it's over in the minute in which it's handed out.
-pub data Chore { job: Job, place: Point, minutes: Int } where minutes >= 2
+// If there's a load to carry, the second half of the work is done where it's carried to.
+pub data Chore { job: Job, place: Point, minutes: Int, carry_to: Point? = none } where minutes >= 2
 
 pub data Duty { chore: Chore, minutes_worked: Int = 0 }
+
+fn Duty.has_gathered(self) -> Bool { 2 * @minutes_worked >= @chore.minutes }
+
+// Where the next minute's work has to be done.
+fn Duty.place(self) -> Point {
+  if @chore.carry_to is some(end) and @has_gathered() { end } else { @chore.place }
+}
 
 // `came_from` is where the worker was a minute ago.
 pub data Worker { hand: Hand, position: Point, came_from: Point, duty: Duty? = none }
@@ -39,7 +47,7 @@ pub fn Worker.progress(self) -> F64 {
 pub fn Worker.meters_to(self, place: Point) -> Int { yard.walking_distance(@position, place) }
 
 // Someone with nothing to do goes back to wait at the store.
-pub fn Worker.destination(self) -> Point { @duty?.chore.place else resting_place(@hand) }
+pub fn Worker.destination(self) -> Point { @duty?.place() else resting_place(@hand) }
 
 fn resting_place(hand: Hand) -> Point {
   Point { ..yard.store_door, x: yard.store_door.x + 4 * Int(hand) }
@@ -48,9 +56,14 @@ fn resting_place(hand: Hand) -> Point {
 pub fn Worker.activity(self) -> Text {
   meters = @meters_to(@destination())
   job = @job() else return if meters == 0 { "Waiting at the store" } else { "Walking back" }
+  if job is :move(tag) and @duty is some(duty) and duty.has_gathered() {
+    return if meters == 0 { "Spreading {tag.label()}" } else { "Carrying {tag.label()}, {meters} m" }
+  }
+
   (verb, doing) = match job {
     :turn(_) => ("turn", "Turning")
     :measure(_) => ("measure", "Measuring")
+    :move(_) => ("move", "Gathering")
     :cover(_) => ("cover", "Covering")
     :uncover(_) => ("uncover", "Uncovering")
   }
@@ -62,7 +75,7 @@ pub fn Worker.activity(self) -> Text {
 spec fn Worker.is_finishing(self, job: Job) -> Bool {
   duty = @duty else return false
   duty.chore.job == job
-    and @position == duty.chore.place
+    and @position == duty.place()
     and duty.minutes_worked + 1 >= duty.chore.minutes
 }
 
@@ -79,9 +92,15 @@ fn Worker.pass_minute(edit self) -> Job? {
   if duty.minutes_worked < duty.chore.minutes { none } else { @duty.take()?.chore.job }
 }
 
-// Two workers can't do the same job, and the station has only one meter.
+// Two workers can't do the same job, and the station has only one meter. Nor can a lot be turned or
+// measured while it's being moved.
 fn clash(one: Job, other: Job) -> Bool {
-  one == other or (one is :measure(_) and other is :measure(_))
+  match (one, other) {
+    (:measure(_), :measure(_)) => true
+    (:move(moved), :turn(tag) | :measure(tag)) => moved == tag
+    (:turn(tag) | :measure(tag), :move(moved)) => moved == tag
+    else => one == other
+  }
 }
 
 pub type Crew { pub readonly workers: List<Worker> }

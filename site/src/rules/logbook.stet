@@ -1,6 +1,7 @@
 // What has happened at the station, in order.
 import ./clock
 import ./crew { Hand }
+import ./lot { Move }
 import ./moisture { Reading, percent_text }
 import ./trials { Tag, Trial }
 import ./weather { Forecast }
@@ -9,6 +10,7 @@ import ./yard { Plot }
 pub type Event =
   | harvest(Trial)
   | spread(Tag, Plot)
+  | moved(Tag, Move)
   | clouds(Forecast)
   | rain
   | sky_cleared
@@ -30,6 +32,7 @@ pub fn Event.sentence(self) -> Text {
     :harvest(trial) =>
       "{trial.tags().map(tag => tag.label()).join(" and ")} came in from the field."
     :spread(tag, plot) => "{tag.label()} was spread on {plot.label()}."
+    :moved(tag, it) => "{tag.label()} was moved from {it.from.label()} to {it.to.label()}."
     :clouds(it) =>
       "Clouds built, with a {it.chance}% chance of rain from {clock.time_text(it.earliest)}."
     :rain => "It began to rain."

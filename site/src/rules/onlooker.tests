@@ -23,9 +23,13 @@ fn onlooker_at(station: Station) -> Onlooker {
   }
 }
 
-// Where a job has to be done, and for how many minutes.
+// Where a job has to be finished, and how many minutes of it are done there.
 fn effort(station: Station, job: Job) -> (Point, Int) {
   match job {
+    :move(tag) => {
+      plot = station.register.held.get(tag) else panic("the move isn't on order")
+      (plot.stand(), 5 * plot.size)
+    }
     :cover(bed) => (bed.stand(), 6)
     :uncover(bed) => (bed.stand(), 4)
     :turn(tag) | :measure(tag) => {
@@ -38,6 +42,7 @@ fn effort(station: Station, job: Job) -> (Point, Int) {
 fn Onlooker.watch_a_minute(edit self, edit season: Season) {
   if season.station.is_over() { return }
   (now, workers) = (season.station.now, copy season.station.crew.workers)
+  efforts = workers.map(worker => worker.job().map(job => effort(season.station, job)))
   for i, record in season.station.register.lots {
     plot = record.plot() else continue
     edit notes = @notes[i]
@@ -53,12 +58,13 @@ fn Onlooker.watch_a_minute(edit self, edit season: Season) {
     is_still = season.station.crew.workers[i].position == worker.position
     @minutes_still[i] = if is_still { @minutes_still[i] + 1 } else { 0 }
     duty = worker.duty else continue
-    (place, minutes) = effort(season.station, duty.chore.job)
-    if worker.position != place or duty.minutes_worked + 1 != minutes { continue }
+    (place, minutes) = efforts[i] else continue
+    whole = if duty.chore.job is :move(_) { 2 * minutes } else { minutes }
+    if worker.position != place or duty.minutes_worked + 1 != whole { continue }
 
     expect @minutes_still[i] >= minutes
     match duty.chore.job {
-      :turn(tag) => @notes[tag.index()].deadline = tag.protocol().turn_every + 60
+      :turn(tag) | :move(tag) => @notes[tag.index()].deadline = tag.protocol().turn_every + 60
       :measure(tag) => @notes[tag.index()].measured.push(now + 1)
       :cover(bed) => _ = @sheets.add(bed)
       :uncover(bed) => _ = @sheets.swap_remove(bed)

@@ -13,7 +13,14 @@ import ./trials { Tag }
 import ./weather
 import ./yard { Plot }
 
-pub type Order = spread(Tag, Plot) | clear(Tag) | send(Hand, Job) | cover_all | uncover_all
+pub type Order =
+  | spread(Tag, Plot)
+  | move(Tag, Plot)
+  | cancel_move(Tag)
+  | clear(Tag)
+  | send(Hand, Job)
+  | cover_all
+  | uncover_all
 
 pub data Given { minute: Int, order: Order }
 
@@ -75,10 +82,19 @@ pub fn Season.give(edit self, order: Order) -> Bool {
   claim result or identical(self, old self)
   claim every i, was in register.lots { has_same_entries(was, @station.register.lots[i]) }
 
-  // An order to spread or to clear is refused only by the rules, and acts on the lot that it names.
+  // An order to spread, move or clear is refused only by the rules, and acts on the lot it names.
   claim if order is :spread(tag, plot) {
     result == (register.lot(tag).stage is :in_sacks and register.is_free(plot))
       and (not result or @station.register.lot(tag).plot() == plot)
+  }
+
+  claim if order is :move(tag, to) {
+    result == (register.can_move(tag, to) and not (old @station).is_over())
+      and (not result or @station.register.held.get(tag) == to)
+  }
+
+  claim if order is :cancel_move(tag) {
+    result == register.held.has(tag) and not @station.register.held.has(tag)
   }
 
   claim if order is :clear(tag) {
@@ -105,6 +121,8 @@ fn Season.put_through(edit self, order: Order) -> Bool {
 fn Season.carry_out(edit self, order: Order) {
   match order {
     :spread(tag, plot) => @station.spread(tag, plot)
+    :move(tag, to) => @station.order_move(tag, to)
+    :cancel_move(tag) => @station.cancel_move(tag)
     :clear(tag) => @station.clear(tag)
     :send(hand, job) => @station.send(hand, job)
     :cover_all => @station.cover_all()
@@ -146,6 +164,7 @@ pub fn Saved.continues(self, earlier: Saved) -> Bool {
     @records is some(later) and later.size == records.size and every i, was in records {
       later[i].wet_minutes.starts_with(was.wet_minutes)
         and later[i].missed_turns.starts_with(was.missed_turns)
+        and later[i].moves.starts_with(was.moves)
     }
   }
 
@@ -163,6 +182,7 @@ spec fn are_transcripts(records: [Transcript], register: Register) -> Bool {
     records[i].tag == lot.tag
       and records[i].wet_minutes == lot.wet_minutes
       and records[i].missed_turns == lot.missed_turns
+      and records[i].moves == lot.moves
       and records[i].readings.map(it => (it.minute, it.tenths))
         == lot.readings.map(it => (it.minute, it.tenths))
   }

@@ -7,7 +7,7 @@ import ./comparison { Comparison, Handling, fits_records }
 import ./cover { Risk }
 import ./crew { Chore, Crew, Finished, Hand, Job, only_idle_hands_changed }
 import ./logbook { Entry, Event }
-import ./lot { Lot }
+import ./lot { Lot, Move }
 import ./moisture { Conditions, Estimate }
 import ./register { Register, keeps_record, misses_next_minute }
 import ./routine
@@ -21,6 +21,7 @@ pub const season_ends = clock.at(weather.last_day, 18)
 
 const minutes_to_turn_a_section = 5
 const minutes_to_measure = 12
+const minutes_to_gather_or_spread_a_section = 5
 const minutes_to_uncover = 4
 
 pub type Station {
@@ -62,7 +63,8 @@ pub type Station {
       was.stage is :stored(_, _) or @register.lots[i].stage is not :stored(_, _)
     }
   }
-  // No order makes time pass, puts a sheet on, writes on a record or restarts a turning clock.
+  // No order makes time pass, puts a sheet on, moves a lot, writes on a record or restarts a turning
+  // clock.
   claim every pub method except [pass_minute] {
     @now == old @now
       and @covered == old @covered
@@ -90,7 +92,8 @@ spec fn Station.is_judged(self, trial: Int) -> Bool {
 }
 
 pub spec fn has_same_entries(was: Lot, now: Lot) -> Bool {
-  now.readings == was.readings
+  now.moves == was.moves
+    and now.readings == was.readings
     and now.wet_minutes == was.wet_minutes
     and now.missed_turns == was.missed_turns
     and now.minutes_unturned == was.minutes_unturned
@@ -187,6 +190,12 @@ pub fn Station.chore_for(self, job: Job) -> Chore? {
       place: (try @register.lot(tag).plot()).stand(),
       minutes: minutes_to_measure,
     }
+    :move(tag) => {
+      (from, to) = (try @register.lot(tag).plot(), try @register.held.get(tag))
+      if @covered.has(from.bed) or @covered.has(to.bed) { return none }
+      minutes = 2 * from.size * minutes_to_gather_or_spread_a_section
+      Chore { job, place: from.stand(), minutes, carry_to: to.stand() }
+    }
     :cover(bed) if @register.is_in_use(bed) and not @covered.has(bed) => cover.covering(bed)
     :uncover(bed) if @covered.has(bed) => Chore {
       job,
@@ -212,6 +221,16 @@ pub fn Station.clear(edit self, tag: Tag) {
 }
 
 pub data CannotBeDone {}
+
+pub fn Station.order_move(edit self, tag: Tag, to: Plot) {
+  if @is_over() { fail CannotBeDone {} }
+  @register.order_move(tag, to)
+}
+
+pub fn Station.cancel_move(edit self, tag: Tag) {
+  @register.cancel_move(tag)
+  @drop_impossible_jobs()
+}
 
 pub fn Station.send(edit self, hand: Hand, job: Job) {
   chore = @chore_for(job) else fail CannotBeDone {}
@@ -257,6 +276,12 @@ pub fn Station.pass_minute(edit self) {
     }
   }
 
+  claim if not (old self).is_over() {
+    every was in old @register.lots {
+      shows_moving(was, old @register, self, (old @crew).is_finishing(:move(was.tag)))
+    }
+  }
+
   // A bed counts as covered only once someone has finished covering it.
   claim every bed in @covered {
     (old @covered).has(bed) or (old @crew).is_finishing(:cover(bed))
@@ -286,12 +311,14 @@ spec fn records_rain(station: Station, was: Lot, now: Lot) -> Bool {
 }
 
 // Every minute from 07:00 to 17:00 counts against a drying lot. Only a worker who finishes turning
-// that lot restarts its clock, and that doesn't excuse a turning that's missed in the same minute.
+// or moving that lot restarts its clock, and that doesn't excuse a turning that's missed in the same
+// minute.
 spec fn records_neglect(station: Station, was: Lot, now: Lot) -> Bool {
   is_drying = was.stage is :drying(_)
   is_counted = is_drying and 7 * 60 <= station.now % (24 * 60) < 17 * 60
   is_missed = is_counted and misses_next_minute(was)
-  is_turned = is_drying and station.crew.is_finishing(:turn(was.tag))
+  is_moved = station.register.held.has(was.tag) and station.crew.is_finishing(:move(was.tag))
+  is_turned = is_moved or (is_drying and station.crew.is_finishing(:turn(was.tag)))
   waited = was.minutes_unturned + if is_counted { 1 } else { 0 }
   missed = if is_missed { was.missed_turns + [station.now] } else { was.missed_turns }
   now.missed_turns == missed and now.minutes_unturned == if is_turned { 0 } else { waited }
@@ -308,9 +335,23 @@ spec fn shows_measuring(was: Lot, station: Station, is_measured: Bool) -> Bool {
     and -2 <= reading.tenths - station.batches[was.tag.index()].beans.tenths() <= 2
 }
 
+// A lot goes to the place that was held for it when a worker finishes moving it, and its record
+// gains that move, dated now. Otherwise it stays where it was, and so does what's held for it.
+spec fn shows_moving(was: Lot, earlier: Register, station: Station, is_moved: Bool) -> Bool {
+  now = station.register.lots[was.tag.index()]
+  held = station.register.held.get(was.tag)
+  if is_moved and was.plot() is some(from) and earlier.held.get(was.tag) is some(to) {
+    now.plot() == to
+      and now.moves == was.moves + [Move { from, to, minute: station.now }]
+      and held is none
+  } else {
+    now.plot() == was.plot() and now.moves == was.moves and held == earlier.held.get(was.tag)
+  }
+}
+
 fn Station.note(edit self, event: Event) { @log.push(Entry { minute: @now, event }) }
 
-// Covering comes first, then uncovering, and then the day's routine.
+// Covering comes first, then uncovering, then moves, and then the day's routine.
 fn Station.share_out_work(edit self) {
   claim only_idle_hands_changed(old @crew, @crew)
 
@@ -318,7 +359,11 @@ fn Station.share_out_work(edit self) {
   cover.dispatch(edit @crew, @risks(@to_cover))
 
   var jobs = @covered.filter(bed => not @to_cover.has(bed)).map(bed => Job.uncover(bed))
-  if clock.is_working_time(@now) { jobs += routine.jobs_due(@register.lots, @batches, @now) }
+  if clock.is_working_time(@now) {
+    jobs += @register.held.map((tag, _) => Job.move(tag))
+    jobs += routine.jobs_due(@register.lots, @batches, @now)
+  }
+
   @crew.share_out(jobs.filter_map(job => @chore_for(job)))
 }
 
@@ -406,6 +451,7 @@ fn Station.finish(edit self, finished: Finished) {
   match finished.job {
     :turn(tag) => @turn(tag)
     :measure(tag) => @measure(tag, finished.hand)
+    :move(tag) => @move(tag)
     :cover(bed) => @covered.push(bed)
     :uncover(bed) => @covered.retain(other => other != bed)
   }
@@ -417,6 +463,12 @@ fn Station.turn(edit self, tag: Tag) {
   }
 
   @register.note_turning(tag)
+}
+
+fn Station.move(edit self, tag: Tag) {
+  move = @register.finish_move(tag, @now) else return
+  @turn(tag)
+  @note(:moved(tag, move))
 }
 
 fn Station.measure(edit self, tag: Tag, hand: Hand) {

@@ -1,10 +1,12 @@
 // An onlooker watches the sky and the workers, and keeps records of her own. She takes nothing from
 // the register but where the lots are, so she'd notice a clock or a sheet that no work accounts
 // for.
+import random
 import ./clock
 import ./crew { Job }
 import ./season { Order, Season }
 import ./station { Station }
+import ./steward { whim }
 import ./yard { Bed, Point }
 
 data Notes { deadline: Int, wet: List<Int> = [], missed: List<Int> = [], measured: List<Int> = [] }
@@ -102,6 +104,20 @@ test "the records hold just the rain and the missed turnings that an onlooker wo
 
   onlooker.expect_agreement(season.station)
   expect onlooker.notes[..8].all(notes => notes.wet.size > 0 and notes.missed.size > 0)
+}
+
+test "the records agree with the onlooker's through a season of moves" {
+  set_time_limit(120s)
+  seed = each(1, 2)
+  var season = Season(seed), rng = random.new(seed)
+  var onlooker = onlooker_at(season.station)
+  while not season.station.is_over() {
+    if rng.chance(0.1) { _ = season.give(whim(edit rng, season)) }
+    onlooker.watch_a_minute(edit season)
+  }
+
+  onlooker.expect_agreement(season.station)
+  expect season.station.register.lots.sum(record => record.moves.size) >= 20
 }
 
 type Pause = Int where 0 <= it <= 600

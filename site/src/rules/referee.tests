@@ -6,6 +6,7 @@ import ./crew { Hand, Job }
 import ./placing
 import ./season { Order, Season }
 import ./station { Station }
+import ./steward
 import ./trials { Tag, Trial, lot_count }
 
 // Any order that bears on one lot, which may well be refused.
@@ -95,7 +96,7 @@ fn Referee.look_for_spoilings(edit self, now: Comparison, minute: Int) {
 
 test "in every minute of a season, each verdict goes by what the referee has seen" {
   set_time_limit(240s)
-  seed = each(1..=6)
+  seed = each(1..=8)
   var season = Season(seed), rng = random.new(seed)
   var referee = Referee {
     accounts: List.filled(lot_count, Account {}),
@@ -104,6 +105,9 @@ test "in every minute of a season, each verdict goes by what the referee has see
 
   while not season.station.is_over() {
     give_orders(edit season, edit rng)
+
+    // In the last two seasons, lots are moved about too.
+    if seed > 6 and rng.chance(0.05) { _ = season.give(steward.whim(edit rng, season)) }
     referee.look(season.station)
     _ = season.advance(1)
   }

@@ -94,6 +94,7 @@ fn are_alike(one: Season, other: Season) -> Bool {
   (a, b) = (one.station, other.station)
   one.saved() == other.saved()
     and (a.register.lots, a.crew.workers, a.log) == (b.register.lots, b.crew.workers, b.log)
+    and a.register.held.map((tag, to) => (tag, to)) == b.register.held.map((tag, to) => (tag, to))
     and (a.batches, a.covered, a.to_cover) == (b.batches, b.covered, b.to_cover)
 }
 
@@ -136,7 +137,15 @@ test "a save whose time can't be reached isn't loaded" {
   expect Season.restore(Saved { seed: 1, now, orders: [] }) is none
 }
 
-type Difference = less_rain | more_rain | other_miss | other_reading | other_place | stored | no_lot
+type Difference =
+  | less_rain
+  | more_rain
+  | other_miss
+  | other_reading
+  | other_place
+  | moved
+  | stored
+  | no_lot
 
 // A change to the drying or the crew would make a replay differ from its save in such ways.
 test "a save isn't loaded if playing it again would alter any record" {
@@ -155,6 +164,11 @@ test "a save isn't loaded if playing it again would alter any record" {
     :other_miss => records[2].missed_turns.push(saved.now - 1)
     :other_reading => records[2].readings[0].tenths += 1
     :other_place => records[2].spread = records[3].spread
+    :moved => records[2].moves.push(lot.Move {
+      from: Plot { bed: :b, first: 0, size: 3 },
+      to: Plot { bed: :b, first: 1, size: 3 },
+      minute: saved.now,
+    })
     :stored => records[2].stored_at = saved.now
     :no_lot => _ = records.pop()
   }

@@ -153,12 +153,13 @@ fn advance(minutes: Int) {
   events = @season.advance(minutes)
   for notice in logbook.harm_notices(events) { toasts.show(notice, kind: :warning, duration: 3s) }
   if @station.is_over() or events.any(event => event.needs_attention()) {
-    return stop_for(events.last())
+    return stop_for(events.last_where(event => event is not :moved(_, _)))
   }
 
-  // These are saved at once, so that a reload can't undo a wetting or a spoiling.
+  // These are saved at once, so that a reload can't undo a wetting, a spoiling or work on a move.
+  is_moving = @station.crew.workers.any(worker => worker.job() is some(:move(_)))
   has_news = not events.is_empty() or @has_clouds or has_spoiling_after(began)
-  if has_news or @station.now % clock.hour == 0 { save() }
+  if has_news or is_moving or @station.now % clock.hour == 0 { save() }
 }
 
 fn has_spoiling_after(minute: Int) -> Bool {

@@ -13,7 +13,7 @@ pub fn free_plots(register: Register, size: SectionCount) -> List<Plot> {
 // The free plot that best suits the lot's protocol and matches its partner's shade. Among equals,
 // it's one on the partner's bed, and then one that leaves the other free sections together.
 pub fn suggest(register: Register, tag: Tag, size: SectionCount) -> Plot? {
-  partner = register.lot(tag.partner()).spread()?.plot
+  partner = register.lot(tag.partner()).last_plot()
   wanted_shade = partner.map(sun.daily_tree_shade) else 0
   free_plots(register, size).min_by(
     plot => (
@@ -44,8 +44,8 @@ pub fn cautions(register: Register, tag: Tag, plot: Plot) -> List<Text> {
     )
   }
 
-  if register.lot(tag.partner()).spread() is some(partner) {
-    found += mismatches(tag, plot, partner.plot)
+  if register.lot(tag.partner()).last_plot() is some(partners_plot) {
+    found += mismatches(tag, plot, partners_plot)
   }
 
   found

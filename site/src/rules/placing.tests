@@ -49,3 +49,18 @@ test "she's told that a place will spoil the comparison just when it will" (
   lots = tag.trial.tags().map(it => Handling { lot: register.lot(it) })
   expect is_told == (comparison.compare(lots[0], lots[1])?.verdict() == Verdict.spoiled)
 }
+
+test "the suggestion and the cautions go by where the partner has been moved to" {
+  moved = Tag { trial: :variety, arm: :control }
+  var register = Register()
+  register.receive(moved)
+  register.spread(moved, Plot { bed: :a, first: 0, size: 2 }, 0)
+  register.order_move(moved, Plot { bed: :e, first: 0, size: 2 })
+  beside = Plot { bed: :e, first: 2, size: 2 }
+  expect cautions(register, moved.partner(), beside)
+    == ["Its tree shade would differ from L07's by 3 h 28 min a day."]
+
+  _ = register.finish_move(moved, 30)
+  expect cautions(register, moved.partner(), beside).is_empty()
+  expect suggest(register, moved.partner(), 2) == beside
+}

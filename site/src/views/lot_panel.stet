@@ -40,9 +40,9 @@ pub view LotPanel(tag: Tag) {
     match @record.stage {
       :unpicked => <p>"It's due from the field on {clock.date_text(tag.trial.arrives)}."</p>
       :in_sacks => <p>"It's in sacks by the store, waiting to be spread."</p>
-      :drying(spread) => {
+      :drying(_) => {
         <Moisture record={@record}/>
-        <Care record={@record} plot={spread.plot}/>
+        if @record.plot() is some(plot) { <Care record={@record} plot={plot}/> }
         <Clearance record={@record}/>
         <History record={@record}/>
       }

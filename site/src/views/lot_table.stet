@@ -52,11 +52,8 @@ fn row_for(record: Lot) -> Row {
 }
 
 fn place_of(record: Lot) -> Text {
-  match record.stage {
-    :unpicked | :in_sacks => ""
-    :drying(spread) => spread.plot.label()
-    :stored(spread, _) => "was {spread.plot.label()}"
-  }
+  plot = record.last_plot() else return ""
+  if record.stage is :stored(_, _) { "was {plot.label()}" } else { plot.label() }
 }
 
 fn status_of(record: Lot) -> Text {

@@ -195,7 +195,7 @@ stet test site/src/views/cover_card.tests
 
 A place's tree shade is halved
 stet test site/src/views/harvest_card.tests
-@ views/harvest_card.stet
+@ views/place_list.stet
 - minutes = sun.daily_tree_shade(plot)
 + minutes = sun.daily_tree_shade(plot) / 2
 

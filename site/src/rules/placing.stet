@@ -1,4 +1,4 @@
-// Advice on where to spread a new lot. The technician is free to ignore it.
+// Advice on where to spread a new lot, or move a drying one. The technician is free to ignore it.
 import ./clock
 import ./comparison
 import ./register { Register }
@@ -21,6 +21,24 @@ pub fn suggest(register: Register, tag: Tag, size: SectionCount) -> Plot? {
       (sun.daily_tree_shade(plot) - wanted_shade).abs() / clock.hour,
       plot.bed != partner?.bed,
       min(plot.first, yard.sections_per_bed - plot.first - plot.size),
+    )
+  )
+}
+
+// The places that a lot can be ordered to, by bed and section.
+pub fn places_to_move(register: Register, tag: Tag) -> List<Plot> {
+  from = register.lot(tag).plot() else return []
+  yard.plots_of_size(from.size).filter(plot => register.can_move(tag, plot))
+}
+
+// The one that's most like its partner's in tree shade, then the nearest, and then the first.
+pub fn suggest_move(register: Register, tag: Tag) -> Plot? {
+  from = try register.lot(tag).plot()
+  wanted_shade = register.lot(tag.partner()).last_plot().map(sun.daily_tree_shade) else 0
+  places_to_move(register, tag).min_by(
+    plot => (
+      (sun.daily_tree_shade(plot) - wanted_shade).abs(),
+      yard.walking_distance(from.stand(), plot.stand()),
     )
   )
 }

@@ -28,6 +28,7 @@ view Redirect(worker: Worker) {
     view label() { "Redirect" }
     <Jobs title="Turn" worker={worker} jobs={@tags.map(tag => Job.turn(tag))}/>
     <Jobs title="Measure" worker={worker} jobs={@tags.map(tag => Job.measure(tag))}/>
+    <Jobs title="Move" worker={worker} jobs={@tags.map(tag => Job.move(tag))}/>
     <Jobs title="Cover" worker={worker} jobs={Bed.all.map(bed => Job.cover(bed))}/>
     <Jobs title="Uncover" worker={worker} jobs={Bed.all.map(bed => Job.uncover(bed))}/>
   </menus.Menu>

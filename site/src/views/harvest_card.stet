@@ -1,12 +1,11 @@
 // The lots that are waiting in sacks, and the form that spreads one of them.
 import icons { Icon }
 import ../console
-import ../rules/clock
 import ../rules/placing
-import ../rules/sun
 import ../rules/trials { Tag, depth_text }
 import ../rules/yard { Plot, SectionCount }
 import ../spreading
+import ./place_list { PlaceList }
 
 const sizes: List<SectionCount> = [4, 3, 2, 1]
 
@@ -58,22 +57,13 @@ pub view HarvestCard(tag: Tag, size: SectionCount) {
 }
 
 view Placement(tag: Tag, plot: Plot, plots: List<Plot>) {
-  live options = plots.map(it => (it.label(), shade_text(it)))
   live cautions = placing.cautions(console.station.register, tag, plot)
-
-  fn choose(label: Str) {
-    spreading.choose_plot(plots.first_where(it => it.label() == label) else return)
-  }
 
   <div class="field">
     <span>"Place"</span>
-    <select aria-label="Place" value={plot.label()} on.change={choose(value)}>
-      for (label, shade) in @options key label {
-        <option value={label}>"{label} · {shade}"</option>
-      }
-    </select>
+    <PlaceList name="Place" plot={plot} plots={plots} on.choose={spreading.choose_plot(value)}/>
   </div>
-  <small>"Or pick a free section on the map. Once it's spread, a lot stays where it is."</small>
+  <small>"Or pick a free section on the map. A lot can be moved later, at the same depth."</small>
   for caution in @cautions { <p class="alert warning">{caution}</p> }
   if console.station.sky() == :raining and not console.station.covered.has(plot.bed) {
     <p class="alert danger">"It's raining on this bed."</p>
@@ -83,10 +73,4 @@ view Placement(tag: Tag, plot: Plot, plots: List<Plot>) {
   <button class="primary" on.click={if event.click_count < 2 { spreading.spread() }}>
     "Spread {tag.label()} on {plot.label()}"
   </button>
-}
-
-fn shade_text(plot: Plot) -> Text {
-  if plot.bed.has_net { return "under the net" }
-  minutes = sun.daily_tree_shade(plot)
-  if minutes == 0 { "sun all day" } else { "{clock.span_text(minutes)} of tree shade" }
 }

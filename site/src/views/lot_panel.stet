@@ -1,6 +1,7 @@
 // One lot's record, with what can be done to it.
 import icons { Icon }
 import ../console
+import ../moving
 import ../rules/clock
 import ../rules/history
 import ../rules/lot { Lot }
@@ -9,6 +10,7 @@ import ../rules/transcript
 import ../rules/trials { Tag }
 import ../rules/yard { Plot }
 import ./chart { Chart, Legend }
+import ./move_form { MoveForm, MoveOnOrder }
 import ./send_menu { SendMenu }
 
 pub view LotPanel(tag: Tag) {
@@ -111,7 +113,20 @@ view Care(record: Lot, plot: Plot) {
         description="Cover bed {@bed.label}"
       />
     }
+    <button
+      class="small"
+      aria-label="Move {@tag.label()}"
+      aria-expanded={moving.tag == @tag}
+      disabled={not moving.can_choose(@tag)}
+      on.click={moving.begin(@tag)}
+    >
+      "Move"
+    </button>
   </div>
+  if moving.tag == @tag { <MoveForm tag={@tag}/> }
+  if console.station.register.held.get(@tag) is some(to) {
+    <MoveOnOrder tag={@tag} from={plot} to={to}/>
+  }
 }
 
 view Clearance(record: Lot) {

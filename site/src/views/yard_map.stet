@@ -1,10 +1,11 @@
 // The yard, seen from above.
 import ../console
+import ../moving
 import ../rules/yard { Bed }
 import ../spreading
 import ./beds { BedFrame, BedLetter, Layer, Sheet, half_depth }
 import ./figures { Figures }
-import ./free_sections { FreeSections }
+import ./free_sections { FreeSections, HeldPlace, SectionsToMoveTo }
 import ./lot_tag { LotTag }
 import ./scenery { Ground, Patterns, ShadeNet, Store, Trees, map_height, map_width, scale }
 import ./sky { Weather }
@@ -25,14 +26,20 @@ pub view YardMap() {
     }
     for bed in Bed.all { <Sheet bed={bed}/> }
     <ShadeNet/>
-    if spreading.tag is some(tag) { <FreeSections label={tag.label()}/> }
+    if spreading.tag is some(tag) and moving.tag is none { <FreeSections label={tag.label()}/> }
     <Trees minute={console.station.now} cloud={console.station.cloud()}/>
     <Weather/>
     for bed in Bed.all { <BedLetter bed={bed}/> }
+    for tag, plot in console.station.register.held key tag.index() {
+      <HeldPlace label={tag.label()} plot={plot}/>
+    }
     <Figures/>
     for lot in @lots key lot.tag.index() {
       if lot.plot() is some(plot) { <LotTag lot={lot} plot={plot}/> }
     }
+
+    // These go over the labels, which would take a press on the lot's own sections.
+    if moving.tag is some(tag) { <SectionsToMoveTo label={tag.label()}/> }
     for i, step in console.cover_plan key step.trip.bed { <Rank bed={step.trip.bed} rank={i + 1}/> }
   </svg>
 }

@@ -1,7 +1,13 @@
-import test_tabs { BrowserTab, css }
-import ../helpers { left_alone_to, lot, open_season, play_until }
+import json
+import test_tabs { BrowserTab, css, open_blank_tab }
+import ../helpers {
+  heed_clouds_until, left_alone_to, lot, open_season, place, play_until, run_to, with_bed_b_free,
+}
+import ../rules/clock { at }
 import ../rules/season { Season }
 import ../rules/yard { Plot }
+import ./move_form { choose_move }
+import ./moved_lots { with_l11_ordered }
 
 with test_tabs
 
@@ -43,5 +49,64 @@ test "however crowded a phone's map is, each name on it is readable, whole and c
     expect box.height >= readable
     expect map.x <= box.x and box.x + box.width <= map.x + map.width and map.y <= box.y
     expect boxes.count(other => other.overlaps(box)) == 1
+  }
+}
+
+fn section(label: Str) -> Text { css("[data-section={label}]") }
+
+test "the map shows a held place until its move is finished or cancelled" {
+  tab = open_season(with_l11_ordered(at(4, 16, minutes: 29)))
+  expect tab.attribute(css(".held"), "aria-label") == "B3–4 is held for L11"
+  expect tab.attribute(css(".held"), "transform") == "translate(550 66)"
+  if each(true, false) {
+    run_to(tab, "16:30")
+  } else {
+    tab.click("L11 on F2–3")
+    tab.click("Cancel the move")
+  }
+
+  expect tab.count(css(".held")) == 0
+}
+
+test "while she's choosing a move, the map picks for it and not for a waiting harvest" {
+  var season = with_bed_b_free()
+  heed_clouds_until(edit season, at(7, 9))
+  tab = open_season(season)
+  choose_move(tab, "L11")
+  expect tab.texts(css(".preview")) == ["L11?"]
+
+  // Those are A1–2, B1–4 and F3–4.
+  expect tab.count(css(".free")) == 8
+  for (label, picked) in [("A2", "A1–2"), ("B2", "B2–3"), ("F3", "F3–4"), ("B1", "B1–2")] {
+    tab.click(section(label))
+    expect tab.value("New place") == picked
+  }
+
+  tab.click("Move L11 to B1–2")
+  expect tab.texts(css(".preview")) == ["L13?"]
+  expect tab.count(section("B2")) == 0 and tab.count(section("B3")) == 1
+}
+
+test "on a phone a move can be picked on the lot's own section, and held places can be read" {
+  set_time_limit(120s)
+  var season = with_bed_b_free()
+  expect season.give(:move(lot(4), place("B1")))
+  tab = open_blank_tab()
+  tab.resize(360, 740)
+  tab.add_touch_screen()
+  tab.store(:local, "season", json.encode(season.saved()))
+  tab.visit("/")
+  tab.tap("L11 on F2–3")
+  tab.tap("Move L11")
+  tab.tap(section("F3"))
+  expect not tab.overflows_horizontally(css("html"))
+  tab.tap("Move L11 to F3–4")
+  expect not tab.overflows_horizontally(css("html"))
+
+  tab.resize(390, 800)
+  expect tab.count(css(".held")) == 2
+  boxes = tab.bounding_boxes(css(".lot-tag .name, .letter, .held .name"))
+  for box in boxes {
+    expect box.height >= readable and boxes.count(other => other.overlaps(box)) == 1
   }
 }

@@ -10,6 +10,7 @@ import ./rules/batch { Batch }
 import ./rules/moisture { Beans }
 import ./rules/station { Station }
 import ./spreading
+import ./views/advice_card { AdviceCard }
 import ./views/cover_card { CoverCard }
 import ./views/crew_cards { CrewCards }
 import ./views/harvest_card { HarvestCard }
@@ -92,6 +93,7 @@ view Desk() {
     }
     <ReadyCard/>
     <StaleCard/>
+    <AdviceCard/>
     <TrialList/>
   </div>
 }

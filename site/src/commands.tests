@@ -33,6 +33,7 @@ test "the help stops the clock, and keeps the keys from acting behind it" {
   tab = open_tab("/")
   tab.click("Run")
   tab.click("How it works")
+  expect tab.is_visible("Moving a lot")
   opened_at = time(tab)
   tab.press("p")
   wait(2s)

@@ -85,9 +85,11 @@ pub fn place(label: Str) -> Plot {
 // L03 is first ready on Day 4 at 15:59.
 pub fn with_l11_shaded(seed: Int, minute: Int) -> Season {
   var season = heeding_clouds(seed, clock.at(3, 15, minutes: 45))
-  expect season.give(:spread(lot(9), place("A3–4"))) and season.give(:spread(lot(10), place("C3–4")))
+  expect season.give(:spread(lot(9), place("A3–4")))
+    and season.give(:spread(lot(10), place("C3–4")))
   heed_clouds_until(edit season, clock.at(4, 10))
-  expect season.give(:spread(lot(11), place("F2–3"))) and season.give(:spread(lot(12), place("G1–2")))
+  expect season.give(:spread(lot(11), place("F2–3")))
+    and season.give(:spread(lot(12), place("G1–2")))
   heed_clouds_until(edit season, minute)
   season
 }

@@ -1,4 +1,5 @@
-// Where the technician means to move the lot whose record is open. The map and its panel both show it.
+// Where the technician means to move the lot whose record is open. The map and its panel both show
+// it.
 import ./console { Subject }
 import ./rules/placing
 import ./rules/trials { Tag }
@@ -11,8 +12,12 @@ var chosen: Choice? = none
 live register = console.station.register
 
 pub live tag = if @chosen is some(it)
-  and console.selected == Subject.lot(it.tag)
-  and can_choose(it.tag) { some(it.tag) } else { none }
+    and console.selected == Subject.lot(it.tag)
+    and can_choose(it.tag) {
+  some(it.tag)
+} else {
+  none
+}
 
 pub live plots = if @tag is some(lot) { placing.places_to_move(@register, lot) } else { [] }
 
@@ -25,11 +30,15 @@ pub live plot = if @chosen?.plot is some(it) and @plots.has(it) {
 }
 
 pub fn can_choose(lot: Tag) -> Bool {
-  @register.lot(lot).stage is :drying(_) and not @register.held.has(lot) and not console.station.is_over()
+  @register.lot(lot).stage is :drying(_)
+    and not @register.held.has(lot)
+    and not console.station.is_over()
 }
 
 // The suggestion is kept, so that it doesn't change under her hand if a better place comes free.
-pub fn begin(lot: Tag) { @chosen = Choice { tag: lot, plot: placing.suggest_move(@register, lot) } }
+pub fn begin(lot: Tag) {
+  @chosen = Choice { tag: lot, plot: placing.suggest_move(@register, lot) }
+}
 
 pub fn choose_plot(place: Plot) { @chosen = Choice { tag: @tag else return, plot: place } }
 

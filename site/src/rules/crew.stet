@@ -57,7 +57,11 @@ pub fn Worker.activity(self) -> Text {
   meters = @meters_to(@destination())
   job = @job() else return if meters == 0 { "Waiting at the store" } else { "Walking back" }
   if job is :move(tag) and @duty is some(duty) and duty.has_gathered() {
-    return if meters == 0 { "Spreading {tag.label()}" } else { "Carrying {tag.label()}, {meters} m" }
+    return if meters == 0 {
+      "Spreading {tag.label()}"
+    } else {
+      "Carrying {tag.label()}, {meters} m"
+    }
   }
 
   (verb, doing) = match job {

@@ -63,8 +63,8 @@ pub type Station {
       was.stage is :stored(_, _) or @register.lots[i].stage is not :stored(_, _)
     }
   }
-  // No order makes time pass, puts a sheet on, moves a lot, writes on a record or restarts a turning
-  // clock.
+  // No order makes time pass, puts a sheet on, moves a lot, writes on a record or restarts a
+  // turning clock.
   claim every pub method except [pass_minute] {
     @now == old @now
       and @covered == old @covered
@@ -304,15 +304,14 @@ pub fn Station.pass_minute(edit self) {
 
 // Rain never falls on a lot without going on its record, and no other minute is recorded as wet.
 spec fn records_rain(station: Station, was: Lot, now: Lot) -> Bool {
-  is_wetted = station.sky() == :raining
-    and was.plot() is some(plot)
-    and not station.covered.has(plot.bed)
+  is_wetted =
+    station.sky() == :raining and was.plot() is some(plot) and not station.covered.has(plot.bed)
   now.wet_minutes == if is_wetted { was.wet_minutes + [station.now] } else { was.wet_minutes }
 }
 
 // Every minute from 07:00 to 17:00 counts against a drying lot. Only a worker who finishes turning
-// or moving that lot restarts its clock, and that doesn't excuse a turning that's missed in the same
-// minute.
+// or moving that lot restarts its clock, and that doesn't excuse a turning that's missed in the
+// same minute.
 spec fn records_neglect(station: Station, was: Lot, now: Lot) -> Bool {
   is_drying = was.stage is :drying(_)
   is_counted = is_drying and 7 * 60 <= station.now % (24 * 60) < 17 * 60

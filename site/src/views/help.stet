@@ -35,6 +35,15 @@ pub view Help() {
           "readings are both from 10% to 12%, with no rain on it since. The later one has to be at "
           "most two working hours old. After that, it takes one more reading in range."
         </p>
+        <h3>"Moving a lot"</h3>
+        <p>
+          "Choose Move in a drying lot's record, and pick a place of the same size, under the net just "
+          "if the lot is. Its sections are held until the move is finished or cancelled. A worker "
+          "gathers the lot, carries it and spreads it, and until that's done it's in its old place, "
+          "rain and all. A sheet on either bed, Redirect, an order to cover, or sending someone to turn or measure "
+          "the lot makes the move start again. A finished move counts as a turning, so early ones add "
+          "up to extra turnings. “Worth moving” lists the moves that would even out a trial's tree shade."
+        </p>
       </section>
       <section>
         <h3>"Verdicts"</h3>

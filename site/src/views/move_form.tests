@@ -27,7 +27,7 @@ test "a lot is offered the like places that are neither taken nor held" {
   expect tab.texts(css("#move option"))[..2]
     == ["A1–2 · 3 h 28 min of tree shade", "B1–2 · sun all day"]
 
-  tab.click("Move L11 to B3–4")
+  tab.click(css("#move button", text: "Move L11 to B3–4"))
   expect tab.is_disabled("Move L11") and tab.count(css("#move")) == 0
   expect offered(tab, "L09") == ["A1–2", "A2–3", "B1–2"]
   run_to(tab, "16:30")
@@ -95,7 +95,7 @@ test "a harvest isn't offered held sections, even after a reload, until the move
   expect in_open_sun(tab) == on_bed_b
 
   choose_move(tab, "L11")
-  tab.click("Move L11 to B3–4")
+  tab.click(css("#move button", text: "Move L11 to B3–4"))
   expect in_open_sun(tab) == []
   tab.reload()
   expect in_open_sun(tab) == []

@@ -6,7 +6,9 @@ import ../rules/yard { Plot }
 pub view PlaceList(name: Str, plot: Plot, plots: List<Plot>, on.choose: Plot) {
   live options = plots.map(it => (it.label(), shade_text(it)))
 
-  fn choose(label: Str) { on.choose(plots.first_where(it => it.label() == label) else return) }
+  fn choose(label: Str) {
+    on.choose(plots.first_where(it => it.label() == label) else return)
+  }
 
   <select aria-label={name} value={plot.label()} on.change={choose(value)}>
     for (label, shade) in @options key label {

@@ -9,7 +9,7 @@
 .preview text { fill: #6d2810; font-size: 19px; font-weight: 700; text-anchor: middle }
 
 .held rect { fill: #1d2b3a80; stroke: #fffaf0; stroke-width: 3; stroke-dasharray: 9 6 }
-.held text { fill: #fffaf0; text-anchor: middle }
+.held text { fill: #fffaf0; stroke: #1d2b3a; stroke-width: 5; stroke-linejoin: round; paint-order: stroke; text-anchor: middle }
 .held .caption { font-size: 14px }
 .held .name { font-size: 19px; font-weight: 700 }
 

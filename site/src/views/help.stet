@@ -55,7 +55,8 @@ pub view Help() {
         <h3>"On the map"</h3>
         <p>
           "Press a lot to open its record. The bar on its label fills as a turning comes due. A drop "
-          "means that it has been rained on, and an orange number counts its missed turnings."
+          "means that it has been rained on, and an orange number counts its missed turnings. "
+          "Dark sections with a dashed edge are held for the lot that they name."
         </p>
         <h3>"Keys"</h3>
         <shortcuts.Sheet commands={commands.all}/>

@@ -30,15 +30,15 @@ pub view YardMap() {
     <Trees minute={console.station.now} cloud={console.station.cloud()}/>
     <Weather/>
     for bed in Bed.all { <BedLetter bed={bed}/> }
-    for tag, plot in console.station.register.held key tag.index() {
-      <HeldPlace label={tag.label()} plot={plot}/>
-    }
     <Figures/>
     for lot in @lots key lot.tag.index() {
       if lot.plot() is some(plot) { <LotTag lot={lot} plot={plot}/> }
     }
 
-    // These go over the labels, which would take a press on the lot's own sections.
+    // These can take in a lot's own sections, so they go over its outline.
+    for tag, plot in console.station.register.held key tag.index() {
+      <HeldPlace label={tag.label()} plot={plot}/>
+    }
     if moving.tag is some(tag) { <SectionsToMoveTo label={tag.label()}/> }
     for i, step in console.cover_plan key step.trip.bed { <Rank bed={step.trip.bed} rank={i + 1}/> }
   </svg>

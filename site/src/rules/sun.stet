@@ -49,6 +49,16 @@ pub fn tree_shade(plot: Plot, minute: Int) -> F64 {
 
 // How many minutes of a working day a plot spends in the trees' shade.
 pub fn daily_tree_shade(plot: Plot) -> Int {
+  daily_shades.get(plot) else panic("every plot is in the table")
+}
+
+// The desk asks for these in every minute, so they're worked out once, as the page is built.
+const daily_shades: Map<Plot, Int> = Map.of(
+  [1, 2, 3, 4].flat_map(size => yard.plots_of_size(size)),
+  plot => (plot, add_up_shade(plot)),
+)
+
+fn add_up_shade(plot: Plot) -> Int {
   var minutes = 0.0
   for minute in clock.work_starts..clock.work_ends by 5 {
     minutes += 5.0 * tree_shade(plot, minute)
@@ -78,4 +88,8 @@ test "the net lets less than half of the light through, and there's none at nigh
   expect light_on(Plot { bed: :e, first: 0, size: 1 }, clock.at(2, 12)) == 1.0
   expect light_on(Plot { bed: :g, first: 0, size: 1 }, clock.at(2, 12)).to_fixed(2) == "0.45"
   expect strength(clock.at(2, 3)) == 0.0 and strength(clock.at(2, 21)) == 0.0
+}
+
+test "every plot has its own daily shade in the table" (plot: Plot) {
+  expect daily_tree_shade(plot) == add_up_shade(plot)
 }

@@ -26,7 +26,7 @@ pub data Chore { job: Job, place: Point, minutes: Int, carry_to: Point? = none }
 
 pub data Duty { chore: Chore, minutes_worked: Int = 0 }
 
-fn Duty.has_gathered(self) -> Bool { 2 * @minutes_worked >= @chore.minutes }
+fn Duty.has_gathered(self) -> Bool { @minutes_worked >= @chore.minutes / 2 }
 
 // Where the next minute's work has to be done.
 fn Duty.place(self) -> Point {
@@ -110,6 +110,15 @@ fn clash(one: Job, other: Job) -> Bool {
 pub type Crew { pub readonly workers: List<Worker> }
   claim @workers.size == Hand.all.size
   claim every i, worker in @workers { Int(worker.hand) == i }
+  // Nobody else has a job on a lot that someone is moving.
+  claim every i, one in @workers {
+    every j, other in @workers { i == j or not gets_in_the_way(one.job(), other.job()) }
+  }
+
+spec fn gets_in_the_way(one: Job?, other: Job?) -> Bool {
+  some(:move(tag)) = one else return false
+  other == Job.move(tag) or other == Job.turn(tag) or other == Job.measure(tag)
+}
 
 pub spec fn Crew.is_finishing(self, job: Job) -> Bool {
   any worker in @workers { worker.is_finishing(job) }

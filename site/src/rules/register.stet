@@ -63,6 +63,9 @@ pub type Register {
   claim every method except [finish_move, cancel_move, clear] {
     every tag, place in old @held { @held.get(tag) == place }
   }
+  claim every method except [order_move, finish_move, cancel_move, clear] {
+    identical(@held, old @held)
+  }
   // Each part of a record is written by the methods that are meant for it, and by no other.
   claim every method except [finish_move] {
     every i, lot in old @lots { @lots[i].moves == lot.moves }
@@ -213,6 +216,7 @@ pub fn Register.order_move(edit self, tag: Tag, to: Plot) {
 pub fn Register.cancel_move(edit self, tag: Tag) {
   claim succeeds == (old @held).has(tag)
   claim if fails { identical(self, old self) } else { not @held.has(tag) }
+  claim every other: Tag { other == tag or @held.get(other) == (old @held).get(other) }
   claim identical(@lots, old @lots)
 
   if not @held.has(tag) { fail Refusal.no_move }
@@ -226,6 +230,7 @@ pub fn Register.finish_move(edit self, tag: Tag, minute: Int) -> Move? {
     move.from == old @lot(tag).plot() and move.to == (old @held).get(tag) and move.minute == minute
   }
 
+  claim every other: Tag { other == tag or @held.get(other) == (old @held).get(other) }
   claim every i, was in old @lots {
     moves = if was.tag == tag and result is some(move) { was.moves + [move] } else { was.moves }
     @lots[i].moves == moves and @lots[i].stage == was.stage
@@ -243,6 +248,7 @@ pub fn Register.finish_move(edit self, tag: Tag, minute: Int) -> Move? {
 pub fn Register.clear(edit self, tag: Tag, minute: Int) {
   claim succeeds == old (@lot(tag).stage is :drying(_) and was_measured_dry(@lot(tag)))
   claim if fails { identical(self, old self) } else { @lot(tag).stage is :stored(_, _) }
+  claim every other: Tag { other == tag or @held.get(other) == (old @held).get(other) }
   claim every i, was in old @lots { was.tag == tag or @lots[i] == was }
 
   :drying(spread) = copy @lot(tag).stage else fail Refusal.not_on_a_bed

@@ -294,7 +294,26 @@ pub fn Station.pass_minute(edit self) {
   @log_harm()
   @dry()
   @now += 1
+  prove every i, was in old @register.lots {
+    @register.lots[i].plot() == was.plot() and @register.lots[i].moves == was.moves
+  }
+
+  prove every tag: Tag {
+    @crew.is_finishing(:move(tag)) == (old @crew).is_finishing(:move(tag))
+      and @crew.is_finishing(:turn(tag)) == (old @crew).is_finishing(:turn(tag))
+  }
+
+  prove identical(@register.held, old @register.held)
+  prove every tag: Tag { @finishes_turning(tag) == (old self).finishes_turning(tag) }
+  prove every i, was in old @register.lots {
+    @register.lots[i].tag == was.tag and @register.lots[i].stage == was.stage
+  }
+
   @do_jobs()
+  prove every was in old @register.lots {
+    shows_moving(was, old @register, self, (old @crew).is_finishing(:move(was.tag)))
+  }
+
   prove every i, was in old @register.lots { records_neglect(old self, was, @register.lots[i]) }
   @drop_impossible_jobs()
   @receive_harvests()
@@ -316,11 +335,17 @@ spec fn records_neglect(station: Station, was: Lot, now: Lot) -> Bool {
   is_drying = was.stage is :drying(_)
   is_counted = is_drying and 7 * 60 <= station.now % (24 * 60) < 17 * 60
   is_missed = is_counted and misses_next_minute(was)
-  is_moved = station.register.held.has(was.tag) and station.crew.is_finishing(:move(was.tag))
-  is_turned = is_moved or (is_drying and station.crew.is_finishing(:turn(was.tag)))
+  is_turned = is_drying and station.finishes_turning(was.tag)
   waited = was.minutes_unturned + if is_counted { 1 } else { 0 }
   missed = if is_missed { was.missed_turns + [station.now] } else { was.missed_turns }
   now.missed_turns == missed and now.minutes_unturned == if is_turned { 0 } else { waited }
+}
+
+// A finished move counts as a turning.
+spec fn Station.finishes_turning(self, tag: Tag) -> Bool {
+  opaque
+
+  @crew.is_finishing(:turn(tag)) or (@register.held.has(tag) and @crew.is_finishing(:move(tag)))
 }
 
 // A lot gains one reading when a worker finishes measuring it, and otherwise none. That reading is
@@ -353,6 +378,7 @@ fn Station.note(edit self, event: Event) { @log.push(Entry { minute: @now, event
 // Covering comes first, then uncovering, then moves, and then the day's routine.
 fn Station.share_out_work(edit self) {
   claim only_idle_hands_changed(old @crew, @crew)
+  claim identical(self, Station { ..old self, crew: @crew })
 
   if not @crew.has_idle_hands() { return }
   cover.dispatch(edit @crew, @risks(@to_cover))
@@ -367,11 +393,29 @@ fn Station.share_out_work(edit self) {
 }
 
 fn Station.record_harm(edit self) {
+  claim identical(self, Station { ..old self, register: @register })
+  claim identical(@register.held, old @register.held)
+  claim every i, was in old @register.lots {
+    @register.lots[i].stage == was.stage and @register.lots[i].moves == was.moves
+  }
+
+  claim every i, was in old @register.lots { records_rain(old self, was, @register.lots[i]) }
+  claim every i, was in old @register.lots {
+    is_counted = was.stage is :drying(_) and 7 * 60 <= @now % (24 * 60) < 17 * 60
+    is_missed = is_counted and misses_next_minute(was)
+    missed = if is_missed { was.missed_turns + [@now] } else { was.missed_turns }
+    @register.lots[i].missed_turns == missed
+      and @register.lots[i].minutes_unturned
+        == was.minutes_unturned + if is_counted { 1 } else { 0 }
+  }
+
   if @sky() == :raining { @register.note_rain(@now, @covered) }
   if clock.is_working_time(@now) { @register.note_working_minute(@now) }
 }
 
 fn Station.log_harm(edit self) {
+  claim identical(self, Station { ..old self, log: @log })
+
   for record in @register.lots {
     if record.wet_minutes.last() == @now and not record.wet_minutes.has(@now - 1) {
       @log.push(Entry { minute: @now, event: :wetted(record.tag) })
@@ -384,6 +428,8 @@ fn Station.log_harm(edit self) {
 }
 
 fn Station.dry(edit self) {
+  claim identical(self, Station { ..old self, batches: @batches })
+
   (is_raining, through_cloud) = (@sky() == :raining, 1.0 - 0.85 * @cloud())
   for i, record in @register.lots {
     plot = record.plot() else continue
@@ -419,7 +465,11 @@ fn Station.do_jobs(edit self) {
   }
 
   claim every i, was in old @register.lots {
-    shows_turning(was, @register.lots[i], (old @crew).is_finishing(:turn(was.tag)))
+    shows_turning(was, @register.lots[i], (old self).finishes_turning(was.tag))
+  }
+
+  claim every was in old @register.lots {
+    shows_moving(was, old @register, self, (old @crew).is_finishing(:move(was.tag)))
   }
 
   claim every was in old @register.lots {
@@ -429,7 +479,14 @@ fn Station.do_jobs(edit self) {
   jobs = @crew.pass_minute()
   for done, finished in jobs {
     invariant every i, was in old @register.lots {
-      shows_turning(was, @register.lots[i], jobs[..done].any(it => it.job == Job.turn(was.tag)))
+      is_moved =
+        (old @register).held.has(was.tag) and jobs[..done].any(it => it.job == Job.move(was.tag))
+      is_turned = jobs[..done].any(it => it.job == Job.turn(was.tag))
+      shows_turning(was, @register.lots[i], is_moved or is_turned)
+    }
+
+    invariant every was in old @register.lots {
+      shows_moving(was, old @register, self, jobs[..done].any(it => it.job == Job.move(was.tag)))
     }
 
     invariant every was in old @register.lots {
@@ -440,13 +497,29 @@ fn Station.do_jobs(edit self) {
   }
 }
 
-// Apart from its readings, all that a job can change on a record is the turning clock.
+// Apart from its readings and its moves, all that a job can change on a record is the turning
+// clock.
 spec fn shows_turning(was: Lot, now: Lot, is_turned: Bool) -> Bool {
   minutes_unturned = if is_turned and was.stage is :drying(_) { 0 } else { was.minutes_unturned }
-  now == Lot { ..was, readings: now.readings, minutes_unturned }
+  now == Lot { ..was, moves: now.moves, readings: now.readings, minutes_unturned }
 }
 
 fn Station.finish(edit self, finished: Finished) {
+  claim @now == old @now
+  claim every bed in @covered { (old @covered).has(bed) or finished.job == Job.cover(bed) }
+  claim every i, was in old @register.lots {
+    is_moved = (old @register).held.has(was.tag) and finished.job == Job.move(was.tag)
+    shows_turning(was, @register.lots[i], is_moved or finished.job == Job.turn(was.tag))
+  }
+
+  claim every was in old @register.lots {
+    shows_moving(was, old @register, self, finished.job == Job.move(was.tag))
+  }
+
+  claim every i, was in old @register.lots {
+    finished.job == Job.measure(was.tag) or @register.lots[i].readings == was.readings
+  }
+
   match finished.job {
     :turn(tag) => @turn(tag)
     :measure(tag) => @measure(tag, finished.hand)
@@ -485,6 +558,11 @@ fn Station.drop_impossible_jobs(edit self) {
 }
 
 fn Station.receive_harvests(edit self) {
+  claim identical(@register.held, old @register.held)
+  claim every i, was in old @register.lots {
+    @register.lots[i].plot() == was.plot() and has_same_entries(was, @register.lots[i])
+  }
+
   trial = Trial.all.first_where(it => it.arrives == @now) else return
   @register.receive(Tag { trial, arm: :control })
   @register.receive(Tag { trial, arm: :treatment })
@@ -493,6 +571,8 @@ fn Station.receive_harvests(edit self) {
 
 // The crew needs no telling at dawn or at dusk, or once the rain is actually falling.
 fn Station.watch_the_sky(edit self) {
+  claim identical(self, Station { ..old self, crew: @crew, to_cover: @to_cover, log: @log })
+
   if clock.time_of_day(@now) == clock.work_starts { @uncover_all() }
   if clock.time_of_day(@now) == clock.work_ends { @to_cover = Bed.all }
   if @sky() == @weather.sky(@now - 1) { return }

@@ -294,27 +294,16 @@ pub fn Station.pass_minute(edit self) {
   @log_harm()
   @dry()
   @now += 1
-  prove every i, was in old @register.lots {
-    @register.lots[i].plot() == was.plot() and @register.lots[i].moves == was.moves
-  }
 
+  // Nobody who was handed a job just now can finish it in this minute.
   prove every tag: Tag {
     @crew.is_finishing(:move(tag)) == (old @crew).is_finishing(:move(tag))
       and @crew.is_finishing(:turn(tag)) == (old @crew).is_finishing(:turn(tag))
   }
 
-  prove identical(@register.held, old @register.held)
   prove every tag: Tag { @finishes_turning(tag) == (old self).finishes_turning(tag) }
-  prove every i, was in old @register.lots {
-    @register.lots[i].tag == was.tag and @register.lots[i].stage == was.stage
-  }
 
   @do_jobs()
-  prove every was in old @register.lots {
-    shows_moving(was, old @register, self, (old @crew).is_finishing(:move(was.tag)))
-  }
-
-  prove every i, was in old @register.lots { records_neglect(old self, was, @register.lots[i]) }
   @drop_impossible_jobs()
   @receive_harvests()
   @watch_the_sky()
@@ -516,8 +505,9 @@ fn Station.finish(edit self, finished: Finished) {
     shows_moving(was, old @register, self, finished.job == Job.move(was.tag))
   }
 
-  claim every i, was in old @register.lots {
-    finished.job == Job.measure(was.tag) or @register.lots[i].readings == was.readings
+  claim every was in old @register.lots {
+    has_reading_now = was.readings.last() is some(last) and last.minute == @now
+    shows_measuring(was, self, finished.job == Job.measure(was.tag) and not has_reading_now)
   }
 
   match finished.job {

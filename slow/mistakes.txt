@@ -528,3 +528,113 @@ stet test site/src/views/trial_panel.tests --only harm
 @ rules/station.stet
 - gaps is some(it) and
 + gaps is not none and @comparison(trial) is some(it) and
+
+# Mistakes in moving a lot.
+
+A harvest can be spread on held sections
+stet prove
+@ rules/register.stet
+- taken.overlaps(plot)) and not @is_held(plot)
++ taken.overlaps(plot))
+
+Two lots can be ordered to move to one place
+stet prove
+@ rules/register.stet
+- if @held.has(tag) or @is_held(to) {
++ if @held.has(tag) {
+
+A lot can be moved out from under the net
+stet prove
+@ rules/register.stet
+-  or to.bed.has_net != from.bed.has_net {
++  {
+
+Clearing a lot leaves its move on order
+stet prove
+@ rules/register.stet
+-   @held.retain((other, _) => other != tag)\n  @lots[tag.index()].stage
++   @lots[tag.index()].stage
+
+A move takes the place of the earlier ones on the record
+stet prove
+@ rules/register.stet
+- @lots[tag.index()].moves.push(move)
++ @lots[tag.index()].moves = [move]
+
+The order to move a lot moves it at once
+stet prove
+@ rules/station.stet
+-   @register.order_move(tag, to)
++   @register.order_move(tag, to)\n  _ = @register.finish_move(tag, @now)
+
+A move doesn't restart the turning clock
+stet prove
+@ rules/station.stet
+-   @turn(tag)\n  @note(:moved
++   @note(:moved
+
+A lot can be measured while it's being moved
+stet prove
+@ rules/crew.stet
+- (:move(moved), :turn(tag) | :measure(tag)) =>
++ (:move(moved), :turn(tag)) =>
+
+A save leaves out the moves
+stet prove
+@ rules/transcript.stet
+- moves: record.moves,
++ moves: [],
+
+A lot can be moved onto a covered bed
+stet test site/src/rules/steward.tests
+@ rules/station.stet
+-  or @covered.has(to.bed) {
++  {
+
+A cancelled move keeps its worker
+stet test site/src/rules/steward.tests
+@ rules/station.stet
+-   @register.cancel_move(tag)\n  @drop_impossible_jobs()
++   @register.cancel_move(tag)
+
+A move is spread where it was gathered
+stet test site/src/rules/steward.tests
+@ rules/station.stet
+- carry_to: to.stand()
++ carry_to: from.stand()
+
+The newest move goes first
+stet test site/src/rules/moves.tests
+@ rules/station.stet
+- Job.move(tag))\n    jobs
++ Job.move(tag)).reversed()\n    jobs
+
+An early move isn't an extra turning
+stet test site/src/views/moved_lots.tests
+@ rules/station.stet
+-   @turn(tag)\n  @note(:moved
++   @register.note_turning(tag)\n  @note(:moved
+
+A move hides that a lot is ready
+stet test site/src/views/moved_lots.tests
+@ console.stet
+- events.last_where(event => event is not :moved(_, _))
++ events.last()
+
+Work on a move isn't saved until the hour
+stet test site/src/views/moved_lots.tests
+@ console.stet
+- has_news or is_moving or
++ has_news or (is_moving and @has_clouds) or
+
+The advised move has the longest carry
+stet test site/src/rules/advice.tests
+@ rules/placing.stet
+- yard.walking_distance(from.stand(), plot.stand())
++ -yard.walking_distance(from.stand(), plot.stand())
+
+A move is advised for a trial that's final
+stet test site/src/rules/advice.tests
+@ rules/advice.stet
+-  and not it.is_final
++

@@ -67,6 +67,7 @@ A season is saved as its seed, its orders and its lots' records. It's loaded by 
 - If the save is removed while the page is open, the season is saved again.
 - The first release saved no records. Such a save still loads, unless its orders don't work. It has nothing to be compared with, until it's next saved.
 - A season in which a lot was cleared on an older reading still opens, with that lot stored. A save doesn't say which release wrote it, so no saved clearing is checked for the age of its reading.
+- A move that's waiting or half done comes back as the orders are played. An earlier release can't open a season in which a move was ever ordered, and leaves its save as it is.
 - A change to the drying, the weather or the crew ends people's saved seasons. The fixed saves in site/src/fixed are there to warn of that, so don't write them again just to get their tests to pass.
 
 ## What's proved
@@ -75,8 +76,15 @@ These hold for any season and any orders. The claims are in site/src/rules, most
 
 **Sections and identities**
 
-- No two lots on the beds share a section. Each of the fourteen lots is on the register exactly once, under its own tag.
-- An order to spread a waiting lot on free sections is never refused, and puts that lot there. It's never moved, and once it's stored it stays stored and its record is closed.
+- No two lots on the beds share a section. One that's held for a lot has no other lot on it, and is held for no other. Each of the fourteen lots is on the register exactly once, under its own tag.
+- An order to spread a waiting lot on free sections is never refused, and puts that lot there. Once it's stored it stays stored and its record is closed.
+
+**Moves**
+
+- An order to move a drying lot is accepted just if the season isn't over, the lot has no move on order, and the place is a different one, of the same size and under the net just if the lot is, with no other lot on it or waiting for it. So no move changes a lot's depth or its net.
+- The place stays held until the move is finished, she cancels it or she clears that lot. Only a drying lot has a place held.
+- A drying lot changes place when a worker finishes moving it, and at no other time. It goes to the place that was held, and its record gains that move, dated that minute. No move is ever removed or altered, nor is the lot's spreading.
+- Nobody else is turning, measuring or moving a lot that someone is moving. That nobody works on a move under a sheet, the order in which moves are taken up, and their starting again are only tested.
 
 **Storage**
 
@@ -89,13 +97,14 @@ These hold for any season and any orders. The claims are in site/src/rules, most
 
 - Neither time nor any order removes or alters a reading, a wet minute or a missed turning. No order adds one, makes time pass or restarts a turning clock.
 - Each minute of rain goes on the record of every lot that's on an uncovered bed, and no other minute does. A bed becomes covered only when a worker finishes covering it.
-- Every minute from 07:00 to 17:00 counts against every drying lot, until the season is over. A lot's clock restarts only when a worker finishes turning that lot.
+- Every minute from 07:00 to 17:00 counts against every drying lot, until the season is over. A lot's clock restarts only when a worker finishes turning or moving that lot.
 - A turning is recorded as missed when it's an hour late, again after each further interval, and at no other time.
-- A save has each lot's readings, wet minutes and missed turnings.
+- A save has each lot's readings, wet minutes, missed turnings and moves.
 
 **Advice and verdicts**
 
 - The search for the most urgent trip finds the one on offer that prevents the most harm for its time, and never one to a bed with less to lose than another that's as near. The search for the nearest idle worker finds one if there is one, and none is nearer. That workers are sent where these say is only tested.
+- Every move on the Worth moving card can be ordered. That it lists the right trials, with the best place and the right figures, is only tested.
 - A trial has a verdict once both its lots are spread. It's never called sound if some minute of rain counts against just one of its lots, or if two more missed turnings count against one than the other. Those count only before the lot was measured dry.
 - A verdict becomes final just when both its lots have been measured dry, and from then on neither it nor its table changes.
 - A spoiled trial stays spoiled, and keeps each aspect and minute that has been noted as spoiling it. That every such aspect is noted, in the right minute, is only tested.
@@ -104,8 +113,8 @@ These hold for any season and any orders. The claims are in site/src/rules, most
 
 ## What's checked as it runs
 
-- At each load, the replay is compared with the saved records. It's proved that a season which passes has just the saved readings, wet minutes and missed turnings. That a good save does pass is only tested.
-- Before each save, the season is checked to have all that's in the save that it replaces. It's proved that this check passes no loss of a wet minute or a missed turning. The compiler checks that the only other write to storage is the start of a new season, and that once the page has opened, only the step which asks first can start one. That the check is made, and the answer heeded, is only tested.
+- At each load, the replay is compared with the saved records. It's proved that a season which passes has just the saved readings, wet minutes, missed turnings and moves. That a good save does pass is only tested.
+- Before each save, the season is checked to have all that's in the save that it replaces. It's proved that this check passes no loss of a wet minute, a missed turning or a move. The compiler checks that the only other write to storage is the start of a new season, and that once the page has opened, only the step which asks first can start one. That the check is made, and the answer heeded, is only tested.
 
 ## What's only tested
 
@@ -114,7 +123,8 @@ Everything else, including the drying, the weather, the sun, the crew's walking,
 - An onlooker watches the sky and the workers and keeps separate records, through whole seasons and under generated orders. Generated orders are also checked to play back the same from a save.
 - A fixed save of a whole season is held against every line of its records. The map, the table, each lot's panel and the logbook are compared with the register at points in that season.
 - A second fixed save has a lot that was cleared on a reading a day old, and has to open. A bed's harm is checked in seasons where it differs from the verdict.
-- A referee follows six seasons of erratic orders, and in every minute holds each verdict, its gaps and its summary against her own account.
+- A steward keeps her own plan of the yard through eight seasons of erratic moves, by the orders and by where the workers stand, and in every minute holds each lot's place, its moves and the held sections against it. The advice is compared with trying every place.
+- A referee follows eight seasons of erratic orders, and in every minute holds each verdict, its gaps and its summary against her own account.
 - The size and the room of the names on a phone's map, and of the workers' letters, are measured in Chromium.
 - A sound verdict is held against what each kind of job really did to the coffee, the harvest card's cautions against the verdict that follows, and the warning about open beds against what the crew goes on to do.
 - After each event of a page test, a `tested claim` checks that what's saved has all that's on the records, and another that it's no earlier than any spoiling. Two tabs that save within a few milliseconds can still lose one's change, since a browser has no lock.
@@ -123,7 +133,7 @@ Everything else, including the drying, the weather, the sun, the crew's walking,
 ## The code
 
 - site/src/rules has the station, with no vars or views. Start at register.stet, and then station.stet.
-- console.stet holds the season, saves it and runs its clock, and spreading.stet holds a half-made choice of place.
+- console.stet holds the season, saves it and runs its clock, and spreading.stet and moving.stet each hold a half-made choice of place.
 - site/src/views draws it, with a style sheet beside each view.
 
 It uses Stet's look, icons, data tables, tabs, menus, dialogs, toasts, tooltips and shortcuts, and extra/zoomable for the map on a phone. It leaves out extra/sortable, since the covering order is worked out afresh as the workers move, and would undo a dragged one. Sending a worker overrides it instead. It leaves out extra/panes too, since the map has fixed proportions and there's nothing to gain by resizing it.

@@ -93,6 +93,13 @@ pub fn Season.give(edit self, order: Order) -> Bool {
       and (not result or @station.register.held.get(tag) == to)
   }
 
+  // A move stays on order, with its sections held, unless she cancels it or clears that lot.
+  claim every tag, place in register.held {
+    order == Order.cancel_move(tag)
+      or order == Order.clear(tag)
+      or @station.register.held.get(tag) == place
+  }
+
   claim if order is :cancel_move(tag) {
     result == register.held.has(tag) and not @station.register.held.has(tag)
   }

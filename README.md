@@ -17,6 +17,7 @@ The season opens on day 3, as the first clouds build. The clock stops whenever t
 - **When a harvest comes in,** choose a depth and pick free sections. Mind the trees' shadows.
 - **Press a lot** for its chart and its record, and to clear it for storage. A figure with ≈ is an estimate.
 - **Move,** in a drying lot's panel, orders it to another place, which you pick on the map or from a list. **Worth moving** appears on the desk when a move would even out a trial's tree shade.
+- **Take back,** or `u`, undoes a slip: the clock goes back to just before your latest order. Its tip names that order, or says why it can't be taken back.
 - **Trial comparisons** shows which ones uneven handling has weakened or spoiled, and why.
 
 Press `?` for the keys. The season is saved in the browser, and the Lots tab downloads the records as CSV. On a phone the map's labels leave out the estimate, and a lot on one section shows just its number, as in "04".
@@ -57,6 +58,15 @@ In more detail:
 - Everything else goes by where the lot is in each minute, or where it last was. That includes the place that's suggested for its partner's spreading, and the cautions about it.
 - Worth moving lists a trial that's neither final nor spoiled, with both lots drying and no move on order, if their daily tree shade differs by an hour or more and moving the shadier lot would bring that under an hour. It names the place that leaves the least difference, then the shortest carry, then the first by bed and section. It lists nothing once the season is over.
 
+### Taking an order back
+
+- She can take back her latest order, if it sent a worker, had the beds covered or called that off, or ordered or cancelled a move. A spreading or a clearing can't be taken back, nor can an order from before one. What the crew does unasked isn't an order.
+- She has 30 minutes of the station's time, so an order from 16:18 can be taken back at 16:48 but not at 16:49. Nothing can be taken back once the season is over.
+- The clock goes back to the order's minute and pauses, and the season goes on as if she had never given it. Another press is for the order before, counting from the new time. A double click or a held key is one press, and there's no redo.
+- Rules 3, 5 and 6 come first. So an order can't be taken back if, since she gave it, a lot has been rained on, missed a turning or finished a move, a gap has reached its spoiling limit, or a verdict has become final. It makes no difference whether the order was to blame.
+- All else in those minutes is undone, including a turning, a harvest's arrival, and a reading that made no verdict final.
+- A press that's refused only says why. It doesn't stop the clock.
+
 ## Saving
 
 A season is saved as its seed, its orders and its lots' records. It's loaded by playing the orders again, and only if that leads to the very same records. If it doesn't, or the save is damaged, the page says so and leaves the save as it is. The technician can download its records, or start a new season, which discards the old one after asking.
@@ -67,6 +77,7 @@ A season is saved as its seed, its orders and its lots' records. It's loaded by 
 - If the save is removed while the page is open, the season is saved again.
 - The first release saved no records. Such a save still loads, unless its orders don't work. It has nothing to be compared with, until it's next saved.
 - A season in which a lot was cleared on an older reading still opens, with that lot stored. A save doesn't say which release wrote it, so no saved clearing is checked for the age of its reading.
+- An order that's taken back is dropped from the save at once. A reload leaves her the same orders to take back, by the time at which it opens.
 - A move that's waiting or half done comes back as the orders are played. An earlier release can't open a season in which a move was ever ordered, and leaves its save as it is.
 - A change to the drying, the weather or the crew ends people's saved seasons. The fixed saves in site/src/fixed are there to warn of that, so don't write them again just to get their tests to pass.
 

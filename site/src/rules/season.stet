@@ -8,6 +8,7 @@ import ./logbook { Event }
 import ./lot { Lot }
 import ./register { Register, keeps_record, was_measured_dry }
 import ./station { Station, has_same_entries }
+import ./taking_back { Obstacle }
 import ./transcript { Transcript }
 import ./trials { Tag }
 import ./weather
@@ -28,9 +29,15 @@ pub data Given { minute: Int, order: Order }
 pub data Saved { seed: Int, now: Int, orders: List<Given>, records: List<Transcript>? = none }
 pub Saved is Json
 
-pub type Season { seed: Int, pub readonly station: Station, orders: List<Given> = [] }
-  // A season is never wound back, as an undo would do by putting back an earlier station.
-  claim every method {
+pub type Season {
+  seed: Int,
+  pub readonly station: Station,
+  pub readonly orders: List<Given> = [],
+  // The station as it was just before each of those orders.
+  before_orders: List<Station> = [],
+}
+  // Only taking an order back winds a season back.
+  claim every method except [take_back] {
     every i, was in old @station.register.lots { keeps_record(was, @station.register.lots[i]) }
   }
   // Whatever she does, no lot goes into the store on an old reading.
@@ -120,8 +127,10 @@ pub fn Season.give(edit self, order: Order) -> Bool {
 
 // A saved order comes straight here, since it may be from before readings could expire.
 fn Season.put_through(edit self, order: Order) -> Bool {
+  before = copy @station
   @carry_out(order) catch _ { return false }
   @orders.push(Given { minute: @station.now, order })
+  @before_orders.push(before)
   true
 }
 
@@ -135,6 +144,21 @@ fn Season.carry_out(edit self, order: Order) {
     :cover_all => @station.cover_all()
     :uncover_all => @station.uncover_all()
   }
+}
+
+// This is none if the latest order can be taken back.
+pub fn Season.obstacle_to_taking_back(self) -> Obstacle? {
+  if @station.is_over() { return :season_over }
+  latest = @orders.last() else return :no_order
+  taking_back.obstacle(latest, @before_orders[@orders.size - 1], @station)
+}
+
+// Goes back to just before the latest order. Returns false, and changes nothing, if it can't.
+pub fn Season.take_back(edit self) -> Bool {
+  if @obstacle_to_taking_back() is not none { return false }
+  @station = @before_orders.pop() else panic("each order has the station from before it")
+  _ = @orders.pop()
+  true
 }
 
 // Lets this many minutes pass, or fewer if something needs attention. Returns what happened.

@@ -90,12 +90,13 @@ test "time stops for a harvest, and for good at the season's end" {
   expect season.advance(5).is_empty() and season.station.now == clock.at(14, 18)
 }
 
-fn are_alike(one: Season, other: Season) -> Bool {
+pub fn are_alike(one: Season, other: Season) -> Bool {
   (a, b) = (one.station, other.station)
   one.saved() == other.saved()
     and (a.register.lots, a.crew.workers, a.log) == (b.register.lots, b.crew.workers, b.log)
     and a.register.held.map((tag, to) => (tag, to)) == b.register.held.map((tag, to) => (tag, to))
     and (a.batches, a.covered, a.to_cover) == (b.batches, b.covered, b.to_cover)
+    and a.standings == b.standings
 }
 
 type Pause = Int where 0 <= it <= 600

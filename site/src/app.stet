@@ -30,9 +30,10 @@ import ./views/yard_map { YardMap }
 claim never uses Beans.new except [Station.new]
 claim never uses Beans.after_minute except [Batch.pass_minute]
 
-// Nothing writes to storage but `save`, and the step that asks before it discards a season.
+// Nothing writes to storage but `save`, taking an order back, and the step that asks before it
+// discards a season.
 claim never uses console.start_new_season except [confirmed.start_over]
-claim never uses Storage.set except [console.save, console.start_new_season]
+claim never uses Storage.set except [console.save, console.take_back, console.start_new_season]
 
 // Once the page has opened, that step is also the only way to a new season.
 claim never uses console.fresh_season except [console.season, console.start_new_season]

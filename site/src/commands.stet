@@ -3,7 +3,7 @@ import widgets/shortcuts { Command }
 import ./confirmed
 import ./console { Speed }
 
-pub type Action = run_or_pause | set_speed(Speed) | skip_ahead | cover | close | help
+pub type Action = run_or_pause | set_speed(Speed) | skip_ahead | take_back | cover | close | help
 
 pub var is_help_open = false
 
@@ -15,6 +15,7 @@ pub const all: List<Command<Action>> = [
   Command { id: :set_speed(:steady), label: "Run steadily", keys: "2" },
   Command { id: :set_speed(:fast), label: "Run fast", keys: "3" },
   Command { id: :skip_ahead, label: "Skip to the next decision", keys: "n" },
+  Command { id: :take_back, label: "Take back your latest order", keys: "u" },
   Command { id: :cover, label: "Cover the beds, if there are clouds", keys: "c" },
   Command { id: :close, label: "Close the open record", keys: "escape" },
   Command { id: :help, label: "Show this help", keys: "?" },
@@ -29,6 +30,7 @@ pub fn press(key: KeyEvent) {
     :run_or_pause => console.run_or_pause()
     :set_speed(speed) => console.set_speed(speed)
     :skip_ahead => confirmed.skip_ahead()
+    :take_back => console.take_back()
     :cover => if console.has_clouds { console.cover_all() }
     :close => console.deselect()
     :help => open_help()

@@ -27,7 +27,8 @@ var season = saved_season(@slot.value) else fresh_season()
 // Another tab has played on since this one loaded the season.
 pub var is_behind = false
 
-// What's saved is never replaced by a season that lacks any of it, except on the technician's word.
+// What's saved is never replaced by a season that lacks any of it, except on the technician's word,
+// as she starts a new season or takes an order back.
 live can_replace_save =
   not @slot.is_unreadable and (@slot.value is not some(saved) or @season.saved().continues(saved))
 
@@ -62,6 +63,15 @@ pub live cover_plan = if @has_clouds { @station.cover_plan() } else { [] }
 // There are clouds about, and coffee that the crew will leave in the open, or is about to uncover.
 pub live is_exposed = @has_clouds
   and Bed.all.any(bed => @station.register.is_in_use(bed) and not @station.to_cover.has(bed))
+
+pub live can_take_back = @season.obstacle_to_taking_back() is none
+
+// This names the order that would be taken back, or says why none can be.
+pub live take_back_tip = if @season.obstacle_to_taking_back() is some(obstacle) {
+  obstacle.sentence()
+} else {
+  "Take back: {(@season.orders.last() else panic("having no order is an obstacle")).order.phrase()}"
+}
 
 // The nights are skipped through, and a race against the clouds is slowed down.
 live is_asleep = not clock.is_working_time(@station.now) and @station.crew.is_resting()
@@ -121,6 +131,16 @@ pub fn give(order: Order) {
   }
 
   if @station.is_over() { stop_for(none) } else { save() }
+}
+
+pub fn take_back() {
+  // The save has the order that's about to go, so it has to be compared with the season first.
+  if not @can_replace_save { return }
+  if not @season.take_back() { return toasts.show(@take_back_tip) }
+
+  @slot.set(@season.saved())
+  pause()
+  toasts.show("Order taken back. It's {clock.time_text(@station.now)} again.")
 }
 
 pub fn cover_all() {

@@ -19,6 +19,16 @@ pub fn Job.target(self) -> Text {
   }
 }
 
+pub fn Job.verb(self) -> Str {
+  match self {
+    :turn(_) => "turn"
+    :measure(_) => "measure"
+    :move(_) => "move"
+    :cover(_) => "cover"
+    :uncover(_) => "uncover"
+  }
+}
+
 // A job, with where it's done and how long it takes once someone is there.
 // None is so quick that it's over in the minute in which it's handed out.
 // If there's a load to carry, the second half of the work is done where it's carried to.
@@ -64,15 +74,16 @@ pub fn Worker.activity(self) -> Text {
     }
   }
 
-  (verb, doing) = match job {
-    :turn(_) => ("turn", "Turning")
-    :measure(_) => ("measure", "Measuring")
-    :move(_) => ("move", "Gathering")
-    :cover(_) => ("cover", "Covering")
-    :uncover(_) => ("uncover", "Uncovering")
+  if meters > 0 { return "Off to {job.verb()} {job.target()}, {meters} m" }
+  doing = match job {
+    :turn(_) => "Turning"
+    :measure(_) => "Measuring"
+    :move(_) => "Gathering"
+    :cover(_) => "Covering"
+    :uncover(_) => "Uncovering"
   }
 
-  if meters == 0 { "{doing} {job.target()}" } else { "Off to {verb} {job.target()}, {meters} m" }
+  "{doing} {job.target()}"
 }
 
 // The worker is at the job's place, with only its last minute still to do.

@@ -23,6 +23,18 @@ pub type Order =
   | cover_all
   | uncover_all
 
+pub fn Order.phrase(self) -> Text {
+  match self {
+    :spread(tag, plot) => "spread {tag.label()} on {plot.label()}"
+    :move(tag, to) => "move {tag.label()} to {to.label()}"
+    :cancel_move(tag) => "cancel the move of {tag.label()}"
+    :clear(tag) => "clear {tag.label()} for storage"
+    :send(hand, job) => "send {hand.label} to {job.verb()} {job.target()}"
+    :cover_all => "cover the beds"
+    :uncover_all => "call off the covering"
+  }
+}
+
 pub data Given { minute: Int, order: Order }
 
 // The first release's saves have no records.

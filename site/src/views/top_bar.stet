@@ -47,6 +47,16 @@ pub view TopBar() {
         <Icon name={icons.skip_forward}/>
         "Skip ahead"
       </button>
+
+      // It isn't `disabled`, so that a finger or the keyboard can still ask it why.
+      <button
+        aria-disabled={not console.can_take_back}
+        data-tip={console.take_back_tip}
+        on.click={if event.click_count < 2 { console.take_back() }}
+      >
+        <Icon name={icons.undo_2}/>
+        "Take back"
+      </button>
       <button
         class="icon"
         aria-label="How it works"

@@ -1,0 +1,216 @@
+// Taking an order back. The numbered cases are the ticket's.
+import test_tabs { BrowserTab, css, wait }
+import ../helpers {
+  heed_clouds_until, lot, open_season, place, run_to, time, with_bed_b_free, with_l11_shaded,
+}
+import ../rules/clock { at }
+import ../rules/season { Season }
+import ../saving { records_shown }
+import ./moved_lots { with_l11_ordered }
+
+with test_tabs
+
+pub fn tip(tab: BrowserTab) -> Text {
+  tab.attribute("Take back", "data-tip") else panic("the button has a tip")
+}
+
+pub fn activity(tab: BrowserTab, hand: Str) -> Text {
+  tab.texts(css("li[data-hand={hand}] .activity"))[0]
+}
+
+fn redirect(tab: BrowserTab, name: Str, kind: Str, job: Str) {
+  tab.click("Redirect {name}")
+  tab.click(kind)
+  tab.click(tab.texts(css("[role=menuitem]")).first_where(it => it.starts_with(job)) else job)
+}
+
+fn covered(tab: BrowserTab) -> Text {
+  ["A", "B", "C", "D", "E", "F", "G", "H"]
+    .filter(bed => tab.count(css(".sheet.on[data-bed={bed}]")) == 1)
+    .join("")
+}
+
+// Neither the button nor its key changes anything, and each says why.
+pub fn expect_refusal(tab: BrowserTab, why: Str) {
+  before = (time(tab), tab.stored(:local, "season"))
+  expect tab.attribute("Take back", "aria-disabled") == "true" and tip(tab) == why
+  tab.press("u")
+  expect tab.is_visible(why)
+  wait(6s)
+  expect not tab.is_visible(why)
+  tab.click("Take back")
+  expect tab.is_visible(why) and (time(tab), tab.stored(:local, "season")) == before
+}
+
+test "case 1: the order to cover is taken back, and offered again" {
+  tab = open_season(Season(3))
+  expect_refusal(tab, "There's no order to take back.")
+  plan = tab.texts(css("#cover li"))
+  tab.click("Cover in this order")
+  run_to(tab, "13:35")
+  expect covered(tab) == "BDE" and tip(tab) == "Take back: cover the beds"
+  expect tab.attribute("Take back", "aria-disabled") == "false"
+
+  tab.click("Take back")
+  expect time(tab) == "13:20" and tab.is_visible("Run") and covered(tab) == ""
+  expect tab.texts(css(".activity"))[..2] == ["Turning L03", "Turning L02"]
+  expect tab.is_visible("Cover in this order") and tab.texts(css("#cover li")) == plan
+  expect plan[5].starts_with("Bed F") and plan[5].contains("13:41")
+}
+
+test "case 2: calling off the covering is taken back with the key" {
+  tab = open_season(Season(3))
+  tab.click("Cover in this order")
+  run_to(tab, "13:35")
+  tab.click("Call off the covering")
+  run_to(tab, "13:43")
+  expect covered(tab) == "D" and tip(tab) == "Take back: call off the covering"
+
+  tab.press("u")
+  expect time(tab) == "13:35" and covered(tab) == "BDE"
+  run_to(tab, "13:40")
+  expect covered(tab) == "BCDEG"
+  run_to(tab, "13:41")
+  expect covered(tab) == "BCDEFG"
+}
+
+pub fn with_tolosa_redirected() -> BrowserTab {
+  tab = open_season(with_l11_ordered(at(4, 16, minutes: 25)))
+  expect activity(tab, "tolosa") == "Spreading L11"
+  redirect(tab, "Tolosa", "Turn", "Turn L07")
+  run_to(tab, "16:29")
+  tab
+}
+
+fn moves_shown(tab: BrowserTab) -> List<Text> {
+  records_shown(tab).filter(line => line.contains("Moved"))
+}
+
+test "case 3: left alone, the slip holds the move up until 16:59" {
+  tab = with_tolosa_redirected()
+  run_to(tab, "16:59")
+  expect moves_shown(tab) == ["L11,Shade on honey,Open sun,4,16:59,Moved from F2–3 to B3–4"]
+}
+
+test "cases 3 and 4: a redirected worker is back on the move, with or without reloads" {
+  reloads = each(false, true)
+  tab = with_tolosa_redirected()
+  if reloads { tab.reload() }
+  expect time(tab) == "16:29" and tip(tab) == "Take back: send Tolosa to turn L07"
+
+  tab.click("Take back")
+  expect tab.is_visible("Order taken back. It's 16:25 again.")
+  if reloads { tab.reload() }
+  expect time(tab) == "16:25" and activity(tab, "tolosa") == "Spreading L11"
+  run_to(tab, "16:30")
+  expect tab.is_visible("L11 on B3–4")
+  expect moves_shown(tab) == ["L11,Shade on honey,Open sun,4,16:30,Moved from F2–3 to B3–4"]
+}
+
+fn with_move_cancelled(until: Str) -> BrowserTab {
+  tab = open_season(with_l11_ordered(at(4, 16, minutes: 18)))
+  tab.click("L11 on F2–3")
+  tab.click("Cancel the move")
+  run_to(tab, until)
+  tab
+}
+
+test "case 5: a cancelled move is back on order after 30 minutes" {
+  tab = with_move_cancelled("16:48")
+  expect tab.count(css(".held")) == 0 and tip(tab) == "Take back: cancel the move of L11"
+  tab.click("Take back")
+  expect time(tab) == "16:18" and activity(tab, "tolosa") == "Carrying L11, 14 m"
+  expect tab.attribute(css(".held"), "aria-label") == "B3–4 is held for L11"
+}
+
+test "case 5: after 31 minutes it's too old" {
+  tab = with_move_cancelled("16:49")
+  expect_refusal(tab, "Too old to take back: it's been over 30 minutes.")
+  expect tab.count(css(".held")) == 0
+}
+
+test "case 6: another press is for the order before" {
+  tab = open_season(with_l11_ordered(at(4, 16, minutes: 10)))
+  redirect(tab, "Almaz", "Measure", "Measure L11")
+  run_to(tab, "16:20")
+  expect tip(tab) == "Take back: send Almaz to measure L11"
+  tab.click("Take back")
+  expect time(tab) == "16:10" and activity(tab, "tolosa") == "Gathering L11"
+  expect tip(tab) == "Take back: move L11 to B3–4"
+
+  tab.click("Take back")
+  expect time(tab) == "15:59" and tab.count(css(".held")) == 0
+  expect tab.texts(css("#worth-moving button")).has("Move L11 to B3–4")
+  tab.click("L11 on F2–3")
+  tab.click("Move L11")
+  tab.type("New place", "B1–2")
+  tab.click("Move L11 to B1–2")
+  run_to(tab, "16:31")
+  expect moves_shown(tab) == ["L11,Shade on honey,Open sun,4,16:31,Moved from F2–3 to B1–2"]
+}
+
+test "case 7: a clearing can't be taken back" {
+  tab = open_season(with_l11_shaded(3, at(4, 15, minutes: 59)))
+  tab.click("Clear L03 for storage")
+  expect_refusal(tab, "A clearing can't be taken back.")
+  expect records_shown(tab).has("L03,Depth of parchment,2 cm deep,4,15:59,Cleared for storage")
+}
+
+test "case 7: nor can a spreading" {
+  tab = open_season(with_l11_shaded(3, at(4, 10)))
+  expect_refusal(tab, "A spreading can't be taken back.")
+  expect tab.is_visible("L12 on G1–2")
+}
+
+test "case 8: a turning that came of the order is undone" {
+  var season = with_bed_b_free()
+  heed_clouds_until(edit season, at(4, 16, minutes: 5))
+  tab = open_season(season)
+  tab.click("L05 on E1–2")
+  expect tab.texts(css("#turning-due")) == ["Its next turning is in 35 min of work."]
+  redirect(tab, "Almaz", "Turn", "Turn L05")
+  run_to(tab, "16:22")
+  expect tab.texts(css("#turning-due")) == ["Its next turning is in 1 h 58 min of work."]
+
+  tab.click("Take back")
+  expect time(tab) == "16:05"
+    and tab.texts(css(".activity")).all(it => it == "Waiting at the store")
+  expect tab.texts(css("#turning-due")) == ["Its next turning is in 35 min of work."]
+}
+
+test "taking back pauses a running clock, and a refusal doesn't" {
+  tab = open_season(Season(3))
+  tab.click("Run")
+  tab.press("u")
+  expect tab.is_visible("Pause")
+  tab.press("c")
+  ordered_at = time(tab)
+  wait(2s)
+  expect time(tab) != ordered_at
+  tab.press("u")
+  wait(2s)
+  expect time(tab) == ordered_at and tab.is_visible("Run")
+}
+
+test "a wetting stays on the record, and so the order before it stays too" {
+  tab = open_season(Season(3))
+  redirect(tab, "Almaz", "Turn", "Turn L07")
+  run_to(tab, "13:46")
+  records = records_shown(tab)
+  expect_refusal(tab, "Can't take back: L01 has since been rained on.")
+  expect records_shown(tab) == records and records.count(it => it.contains("Rained on")) == 8
+}
+
+test "a double click or a held key takes back one order" {
+  var season = with_l11_ordered(at(4, 16, minutes: 10))
+  expect season.give(:cancel_move(lot(11)))
+  tab = open_season(season)
+  if each(true, false) {
+    tab.double_click("Take back")
+  } else {
+    tab.key_down("u")
+    tab.key_repeat("u")
+  }
+
+  expect time(tab) == "16:10" and tip(tab) == "Take back: move L11 to B3–4"
+}

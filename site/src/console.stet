@@ -28,21 +28,23 @@ var season = saved_season(@slot.value) else fresh_season()
 pub var is_behind = false
 
 // What's saved is never replaced by a season that lacks any of it, except on the technician's word,
-// as she starts a new season or takes an order back.
-live can_replace_save =
-  not @slot.is_unreadable and (@slot.value is not some(saved) or @season.saved().continues(saved))
+// as she starts a new season or takes an order back. Nor is it by a tab that's behind, whose season
+// may only seem to be ahead because it has an order that another tab has taken back.
+live can_replace_save = not @is_behind
+  and not @slot.is_unreadable
+  and (@slot.value is not some(saved) or @season.saved().continues(saved))
 
 // There's a save that couldn't be loaded, so the season here is only a stand-in.
 pub live is_unplayable = not @is_behind and not @can_replace_save
 pub live saved_records = @slot.value?.records
 
 // A reload loses nothing that's on a record.
-tested claim if @can_replace_save and not @is_behind and @saved_records is some(records) {
+tested claim if @can_replace_save and @saved_records is some(records) {
   records == @station.register.transcripts()
 }
 
 // Nor does it mend a spoiled trial.
-tested claim if @can_replace_save and not @is_behind and @slot.value is some(saved) {
+tested claim if @can_replace_save and @slot.value is some(saved) {
   not has_spoiling_after(saved.now)
 }
 
@@ -106,8 +108,8 @@ fn follow_storage() {
 
 // If there's nothing to catch up with, this tab keeps the season that it has.
 pub fn catch_up() {
-  if saved_season(@slot.value) is some(latest) { @season = latest } else { save() }
   @is_behind = false
+  if saved_season(@slot.value) is some(latest) { @season = latest } else { save() }
 }
 
 pub fn start_new_season() {

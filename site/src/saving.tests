@@ -1,7 +1,9 @@
 import json
 import test_tabs { BrowserTab, css, open_blank_tab, open_tab, wait }
-import ./helpers { time }
+import ./helpers { lot, open_season, run_to, time }
+import ./rules/crew { Hand }
 import ./rules/season { Saved, Season }
+import ./views/top_bar { tip }
 
 with test_tabs
 
@@ -152,4 +154,70 @@ test "a tab that has fallen behind keeps its own season if the other's save is r
   tab.click("Continue here")
   tab.reload()
   expect records_shown(tab) == lines_of(its_records)
+}
+
+// Almaz was sent off at 13:20 and Tolosa at 13:25, and it's now 13:30.
+fn with_two_slips() -> BrowserTab {
+  var season = Season(3)
+  for hand in [Hand.almaz, :tolosa] {
+    expect season.give(:send(hand, :turn(lot(7))))
+    _ = season.advance(5)
+  }
+
+  open_season(season)
+}
+
+test "a tab that has fallen behind doesn't bring back an order that another has taken back" {
+  first = with_two_slips()
+  first.click("Skip ahead")
+  second = open_tab("/")
+  second.press("u")
+  wait(1s)
+  saved = second.stored(:local, "season")
+  expect first.is_visible("This season has moved on in another tab")
+  for key in ["u", "c", "n", "?", "p"] { first.press(key) }
+  first.hide()
+  first.show()
+  wait(2s)
+  expect second.stored(:local, "season") == saved
+
+  first.click("Continue here")
+  first.click("Take the chance")
+  expect time(first) == "13:25" and tip(first) == "Take back: send Almaz to turn L07"
+}
+
+test "a reload while the clock is running leaves her both orders to take back" {
+  tab = with_two_slips()
+  tab.click("Run")
+  wait(500ms)
+  for minute in ["13:25", "13:20"] {
+    tab.reload()
+    tab.press("u")
+    expect time(tab) == minute
+  }
+
+  tab.reload()
+  expect time(tab) == "13:20" and tip(tab) == "There's no order to take back."
+}
+
+test "an order can be taken back when storage is full" {
+  tab = with_two_slips()
+  tab.set_storage_full(true)
+  tab.press("u")
+  expect time(tab) == "13:25"
+  tab.set_storage_full(false)
+  run_to(tab, "13:27")
+  tab.reload()
+  expect time(tab) == "13:27" and tip(tab) == "Take back: send Almaz to turn L07"
+}
+
+test "taking an order back keeps a lot that was cleared on an old reading" {
+  var season = Season.restore(json.decode<Saved>(cleared_late)) else panic("it has to play back")
+  before = season.saved()
+  expect season.give(:cover_all)
+  tab = open_season(season)
+  tab.press("u")
+  tab.reload()
+  expect tab.stored(:local, "season") == json.encode(before)
+  expect tip(tab) == "A clearing can't be taken back."
 }

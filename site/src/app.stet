@@ -54,7 +54,9 @@ view Workplace() {
     </div>
     if console.is_behind { <OtherTab/> }
     if commands.is_help_open { <Help/> }
-    <tooltips.Tooltips/>
+
+    // A tip keeps the text that it opened with, so the key closes one that's no longer true.
+    <tooltips.Tooltips key={console.take_back_tip}/>
     <toasts.ToastList/>
   </main>
 }

@@ -52,6 +52,15 @@ pub view Help() {
           "don't count toward its trial, and once both lots are measured dry the verdict is final. "
           "Until then a doubtful trial can become sound, but a spoiled one stays spoiled."
         </p>
+        <h3>"Taking an order back"</h3>
+        <p>
+          "For 30 minutes of the station's time, Take back undoes your latest order: sending a worker, "
+          "covering the beds or calling that off, or ordering or cancelling a move. The clock goes "
+          "back to that minute and pauses, and any turning or reading since is undone. Press again for "
+          "the order before. There's no redo, and no going back past a spreading, a clearing, a "
+          "wetting, a missed turning, a finished move, a spoiling or a final verdict, or once the "
+          "season is over. The button's tip names the order, or says why it has to stay."
+        </p>
         <h3>"On the map"</h3>
         <p>
           "Press a lot to open its record. The bar on its label fills as a turning comes due. A drop "

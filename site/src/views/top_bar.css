@@ -11,7 +11,7 @@ header {
   background: var(--paper);
 }
 
-hgroup { margin-inline-end: auto }
+hgroup { flex: 1 1 20rem }
 h1 { margin: 0; font-size: 1.65rem; line-height: 1.1 }
 hgroup p { margin: 0; color: var(--muted-foreground); font-size: 0.8rem }
 
@@ -22,9 +22,14 @@ hgroup p { margin: 0; color: var(--muted-foreground); font-size: 0.8rem }
 .controls { display: flex; flex-wrap: wrap; align-items: center; gap: 6px }
 .run { min-width: 6.2em }
 
+/* A finger can't rest on a button for its tip, so on a phone this one is written out. */
+#take-back-tip { display: none; width: 100%; color: var(--muted-foreground) }
+
 @media (max-width: 700px) {
   header { position: static }
   .controls { width: 100% }
-  .segmented { order: 1; width: 100% }
-  .run, .segmented button { flex: 1 }
+  .controls > button:not(.icon) { flex: 1 0 30%; gap: 4px; padding-inline: 2px; font-size: min(1rem, 4vw) }
+  .segmented, .controls .icon { order: 1 }
+  .segmented, .segmented button { flex: 1 }
+  #take-back-tip { display: block }
 }

@@ -50,6 +50,7 @@ pub view TopBar() {
 
       // It isn't `disabled`, so that a finger or the keyboard can still ask it why.
       <button
+        aria-describedby="take-back-tip"
         aria-disabled={not console.can_take_back}
         data-tip={console.take_back_tip}
         on.click={if event.click_count < 2 { console.take_back() }}
@@ -70,5 +71,6 @@ pub view TopBar() {
         <menus.MenuItem on.click={confirmed.start_over()}>"New season…"</menus.MenuItem>
       </menus.Menu>
     </div>
+    <small id="take-back-tip">{console.take_back_tip}</small>
   </header>
 }

@@ -1,5 +1,6 @@
 // Taking an order back. The numbered cases are the ticket's.
-import test_tabs { BrowserTab, css, wait }
+import json
+import test_tabs { BrowserTab, css, open_blank_tab, wait }
 import ../helpers {
   heed_clouds_until, lot, open_season, place, run_to, time, with_bed_b_free, with_l11_shaded,
 }
@@ -213,4 +214,41 @@ test "a double click or a held key takes back one order" {
   }
 
   expect time(tab) == "16:10" and tip(tab) == "Take back: move L11 to B3–4"
+}
+
+test "a tip doesn't go on offering an order that has become too old" {
+  tab = with_move_cancelled("16:44")
+  tab.click("Slow")
+  tab.hover("Take back")
+  wait(1s)
+  expect tab.texts(css("[role=tooltip]")) == ["Take back: cancel the move of L11"]
+  wait(2s)
+  expect not tab.is_visible("Take back: cancel the move of L11")
+  tab.hover(css("#time"))
+  tab.hover("Take back")
+  wait(1s)
+  expect tab.texts(css("[role=tooltip]")) == ["Too old to take back: it's been over 30 minutes."]
+}
+
+test "the help explains it, and the key doesn't act behind the help" {
+  tab = open_season(with_l11_ordered(at(4, 16, minutes: 10)))
+  tab.click("How it works")
+  expect tab.is_visible("Taking an order back") and tab.is_visible("Take back your latest order")
+  tab.press("u")
+  tab.click("Back to the beds")
+  expect time(tab) == "16:10"
+}
+
+test "on a phone it's beside Skip ahead, with its tip written out" {
+  tab = open_blank_tab()
+  tab.resize(each(320, 390), 740)
+  tab.add_touch_screen()
+  tab.store(:local, "season", json.encode(with_l11_ordered(at(4, 16, minutes: 10)).saved()))
+  tab.visit("/")
+  expect tab.bounding_box("Take back").y == tab.bounding_box("Skip ahead").y
+  expect not tab.overflows_horizontally(css("html"))
+  expect tab.is_visible("Take back: move L11 to B3–4")
+  tab.tap("Take back")
+  expect time(tab) == "15:59" and tab.is_visible("Order taken back. It's 15:59 again.")
+  expect tab.is_visible("A clearing can't be taken back.")
 }

@@ -20,7 +20,7 @@ The season opens on day 3, as the first clouds build. The clock stops whenever t
 - **Take back,** or `u`, undoes a slip: the clock goes back to just before your latest order. Its tip names that order, or says why it can't be taken back.
 - **Trial comparisons** shows which ones uneven handling has weakened or spoiled, and why.
 
-Press `?` for the keys. The season is saved in the browser, and the Lots tab downloads the records as CSV. On a phone the map's labels leave out the estimate, and a lot on one section shows just its number, as in "04".
+Press `?` for the keys. The season is saved in the browser, and the Lots tab downloads the records as CSV. On a phone the map's labels leave out the estimate, and a lot on one section shows just its number, as in "04". There, Take back's tip is written under the buttons.
 
 ## The rules that it keeps
 
@@ -83,7 +83,7 @@ A season is saved as its seed, its orders and its lots' records. It's loaded by 
 
 ## What's proved
 
-These hold for any season and any orders. The claims are in site/src/rules, mostly in register.stet, station.stet and standing.stet. Those about a record, a fresh reading or a verdict bind any method that's added later too.
+These hold for any season and any orders. The claims are in site/src/rules, mostly in register.stet, station.stet, standing.stet and season.stet. Taking an order back returns to an earlier station, so it undoes the held sections, sheets, readings, turning clocks and drying of the minutes since. What it can't undo has its own heading below. The claims about a record, a fresh reading or a verdict bind any method that's added later too.
 
 **Sections and identities**
 
@@ -120,12 +120,18 @@ These hold for any season and any orders. The claims are in site/src/rules, most
 - A verdict becomes final just when both its lots have been measured dry, and from then on neither it nor its table changes.
 - A spoiled trial stays spoiled, and keeps each aspect and minute that has been noted as spoiling it. That every such aspect is noted, in the right minute, is only tested.
 
+**Taking an order back**
+
+- Once an order has been taken back, the season is identical to what it was just before she gave it, down to the weather and the meter's errors to come. So is it after each further press.
+- It never removes or alters a wetting, a missed turning or a move, undoes a spreading or a clearing, mends a spoiled trial or changes a final verdict.
+- It's accepted just if her latest order is neither a spreading nor a clearing, is at most 30 minutes old, the season isn't over, and going back would do none of those things. A refusal changes nothing. The reason that she's given, and what a reload leaves her, are only tested.
+
 **Where the proofs stop.** They take as given when it rains, when the season is over, each lot's interval between turnings, and the model of drying with its rounding. A worker "finishes" a job by being at its place for its last minute, so that the place and the length are the right ones is only tested. So are the sheets' coming off, the harm, the distances, the trips on offer and the other gaps behind a verdict. No proof covers the page's vars, or what it draws. The claims about how things may change bind methods, so a plain function that's added to register.stet, station.stet, standing.stet or season.stet could go around them. Loading a save does that on purpose, for the age of a reading.
 
 ## What's checked as it runs
 
 - At each load, the replay is compared with the saved records. It's proved that a season which passes has just the saved readings, wet minutes, missed turnings and moves. That a good save does pass is only tested.
-- Before each save, the season is checked to have all that's in the save that it replaces. It's proved that this check passes no loss of a wet minute, a missed turning or a move. The compiler checks that the only other write to storage is the start of a new season, and that once the page has opened, only the step which asks first can start one. That the check is made, and the answer heeded, is only tested.
+- Before each save, the season is checked to have all that's in the save that it replaces. It's proved that this check passes no loss of a wet minute, a missed turning or a move. When an order is taken back, that check is made just before, and the earlier season is then saved. The compiler checks that the only other write to storage is the start of a new season, and that once the page has opened, only the step which asks first can start one. That the check is made, and the answer heeded, is only tested.
 
 ## What's only tested
 
@@ -136,6 +142,7 @@ Everything else, including the drying, the weather, the sun, the crew's walking,
 - A second fixed save has a lot that was cleared on a reading a day old, and has to open. A bed's harm is checked in seasons where it differs from the verdict.
 - A steward keeps her own plan of the yard through eight seasons of erratic moves, by the orders and by where the workers stand, and in every minute holds each lot's place, its moves and the held sections against it. The advice is compared with trying every place.
 - A referee follows eight seasons of erratic orders, and in every minute holds each verdict, its gaps and its summary against her own account.
+- Through four seasons of erratic orders, over a thousand are taken back, and the season is held against a twin that was never given them. Each refusal is held against the dates on the records.
 - The size and the room of the names on a phone's map, and of the workers' letters, are measured in Chromium.
 - A sound verdict is held against what each kind of job really did to the coffee, the harvest card's cautions against the verdict that follows, and the warning about open beds against what the crew goes on to do.
 - After each event of a page test, a `tested claim` checks that what's saved has all that's on the records, and another that it's no earlier than any spoiling. Two tabs that save within a few milliseconds can still lose one's change, since a browser has no lock.
@@ -144,6 +151,7 @@ Everything else, including the drying, the weather, the sun, the crew's walking,
 ## The code
 
 - site/src/rules has the station, with no vars or views. Start at register.stet, and then station.stet.
+- A season keeps the station from just before each order, which is what Take back returns to. Those aren't saved, and come back as the orders are played.
 - console.stet holds the season, saves it and runs its clock, and spreading.stet and moving.stet each hold a half-made choice of place.
 - site/src/views draws it, with a style sheet beside each view.
 

@@ -8,7 +8,7 @@ import ./logbook { Event }
 import ./lot { Lot }
 import ./register { Register, keeps_record, was_measured_dry }
 import ./station { Station, has_same_entries }
-import ./taking_back { Obstacle }
+import ./taking_back { Obstacle, could_follow, goes_on, keeps_what_lasts }
 import ./transcript { Transcript }
 import ./trials { Tag }
 import ./weather
@@ -48,6 +48,21 @@ pub type Season {
   // The station as it was just before each of those orders.
   before_orders: List<Station> = [],
 }
+  claim @before_orders.size == @orders.size
+  claim every i, before in @before_orders { before.now == @orders[i].minute }
+  // Each of those stations led on to the next, and the last one to the present.
+  claim every i in 1..@orders.size {
+    could_follow(@before_orders[i - 1], @orders[i - 1].order, @before_orders[i])
+  }
+  claim if @orders.last() is some(latest) {
+    could_follow(@before_orders[@orders.size - 1], latest.order, @station)
+  }
+  // Not even taking an order back undoes any harm, move, spreading, clearing or lasting verdict.
+  claim every method { keeps_what_lasts(old @station, @station) }
+  // What an order goes back to is fixed as it's given, however the season goes on.
+  claim every method except [give, put_through, take_back] {
+    identical(self, Season { ..old self, station: @station })
+  }
   // Only taking an order back winds a season back.
   claim every method except [take_back] {
     every i, was in old @station.register.lots { keeps_record(was, @station.register.lots[i]) }
@@ -79,7 +94,13 @@ const opening_plots: List<Plot> = [
 
 // This is kept out of the station's file, where it could get round the claims of `pass_minute`.
 pub fn run_until(edit station: Station, minute: Int) {
-  while station.now < minute and not station.is_over() { station.pass_minute() }
+  claim goes_on(old station, station)
+
+  while station.now < minute and not station.is_over() {
+    invariant goes_on(old station, station)
+
+    station.pass_minute()
+  }
 }
 
 // The technician takes over on the third day, just as the first clouds appear.
@@ -100,6 +121,12 @@ pub fn Season.give(edit self, order: Order) -> Bool {
   spec register = old @station.register
   claim result or identical(self, old self)
   claim every i, was in register.lots { has_same_entries(was, @station.register.lots[i]) }
+
+  // The order is noted, with the station from before it, and the earlier ones are left as they are.
+  claim if result {
+    @orders == old @orders + [Given { minute: old @station.now, order }]
+      and identical(@before_orders, old @before_orders + [old @station])
+  }
 
   // An order to spread, move or clear is refused only by the rules, and acts on the lot it names.
   claim if order is :spread(tag, plot) {
@@ -140,21 +167,21 @@ pub fn Season.give(edit self, order: Order) -> Bool {
 // A saved order comes straight here, since it may be from before readings could expire.
 fn Season.put_through(edit self, order: Order) -> Bool {
   before = copy @station
-  @carry_out(order) catch _ { return false }
+  carry_out(edit @station, order) catch _ { return false }
   @orders.push(Given { minute: @station.now, order })
   @before_orders.push(before)
   true
 }
 
-fn Season.carry_out(edit self, order: Order) {
+fn carry_out(edit station: Station, order: Order) {
   match order {
-    :spread(tag, plot) => @station.spread(tag, plot)
-    :move(tag, to) => @station.order_move(tag, to)
-    :cancel_move(tag) => @station.cancel_move(tag)
-    :clear(tag) => @station.clear(tag)
-    :send(hand, job) => @station.send(hand, job)
-    :cover_all => @station.cover_all()
-    :uncover_all => @station.uncover_all()
+    :spread(tag, plot) => station.spread(tag, plot)
+    :move(tag, to) => station.order_move(tag, to)
+    :cancel_move(tag) => station.cancel_move(tag)
+    :clear(tag) => station.clear(tag)
+    :send(hand, job) => station.send(hand, job)
+    :cover_all => station.cover_all()
+    :uncover_all => station.uncover_all()
   }
 }
 
@@ -167,6 +194,23 @@ pub fn Season.obstacle_to_taking_back(self) -> Obstacle? {
 
 // Goes back to just before the latest order. Returns false, and changes nothing, if it can't.
 pub fn Season.take_back(edit self) -> Bool {
+  claim result or identical(self, old self)
+
+  // It's refused only by the ticket's limits, or to keep what's there for good.
+  claim result
+    == old (@orders.last() is some(latest)
+      and latest.order is not :spread(_, _) | :clear(_)
+      and @station.now <= latest.minute + 30
+      and not @station.is_over()
+      and keeps_what_lasts(@station, @before_orders[@orders.size - 1]))
+
+  // It undoes what `give` noted, and goes back to that order's minute.
+  claim if result and (old @orders).last() is some(latest) {
+    @station.now == latest.minute
+      and @orders + [latest] == old @orders
+      and identical(@before_orders + [@station], old @before_orders)
+  }
+
   if @obstacle_to_taking_back() is not none { return false }
   @station = @before_orders.pop() else panic("each order has the station from before it")
   _ = @orders.pop()
@@ -177,8 +221,9 @@ pub fn Season.take_back(edit self) -> Bool {
 pub fn Season.advance(edit self, minutes: Int) -> List<Event> {
   var events = List<Event>()
   for _ in 0..minutes {
-    invariant every i, was in old @station.register.lots {
-      was.stage is :stored(_, _) or @station.register.lots[i].stage is not :stored(_, _)
+    invariant goes_on(old @station, @station)
+    invariant if @orders.last() is some(latest) {
+      could_follow(@before_orders[@orders.size - 1], latest.order, @station)
     }
 
     logged = @station.log.size
@@ -188,6 +233,18 @@ pub fn Season.advance(edit self, minutes: Int) -> List<Event> {
   }
 
   events
+}
+
+// Once an order has been taken back, the season is just as if she had never given it.
+pub proof fn taking_back_leaves_no_trace(start: Season, order: Order, minutes: Int) {
+  claim if after_slip(start, order, minutes) is some(season) { identical(season, start) }
+}
+
+fn after_slip(start: Season, order: Order, minutes: Int) -> Season? {
+  var season = copy start
+  if not season.give(order) { return none }
+  _ = season.advance(minutes)
+  if season.take_back() { season } else { none }
 }
 
 pub fn Season.saved(self) -> Saved {

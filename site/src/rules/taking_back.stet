@@ -1,5 +1,8 @@
 // What stops an order from being taken back.
-import ./season { Given }
+import ./register { keeps_record }
+import ./season { Given, Order }
+import ./standing { Standing, keeps_verdict }
+import ./lot { Lot }
 import ./station { Station }
 import ./trials { Tag, Trial }
 
@@ -53,4 +56,44 @@ pub fn obstacle(given: Given, before: Station, station: Station) -> Obstacle? {
   }
 
   none
+}
+
+// Every wetting, missed turning and move is still there, no spreading or clearing is undone, a
+// spoiled trial is still spoiled by all that it was, and a final verdict is unchanged.
+pub spec fn keeps_what_lasts(was: Station, now: Station) -> Bool {
+  (every i, record in was.register.lots { keeps_entries(record, now.register.lots[i]) })
+    and every i, standing in was.standings { keeps_outcome(standing, now.standings[i]) }
+}
+
+spec fn keeps_entries(was: Lot, now: Lot) -> Bool {
+  now.wet_minutes.starts_with(was.wet_minutes)
+    and now.missed_turns.starts_with(was.missed_turns)
+    and now.moves.starts_with(was.moves)
+    and (was.spread() is none or now.spread() == was.spread())
+    and (was.stage is not :stored(_, _) or now == was)
+}
+
+spec fn keeps_outcome(was: Standing, now: Standing) -> Bool {
+  verdict = was.comparison else return true
+  is_lasting = verdict.verdict() == :spoiled or verdict.is_final
+  not is_lasting or keeps_verdict(verdict, now.comparison)
+}
+
+// What holds between the station just before an order and that station until the next order.
+pub spec fn could_follow(before: Station, order: Order, later: Station) -> Bool {
+  order is :spread(_, _) | :clear(_) or goes_on(before, later)
+}
+
+// Nothing is taken off a record or a verdict, and no lot is spread or stored.
+pub spec fn goes_on(before: Station, later: Station) -> Bool {
+  (every i, was in before.register.lots { lot_goes_on(was, later.register.lots[i]) })
+    and every i, was in before.standings {
+      keeps_verdict(was.comparison, later.standings[i].comparison)
+    }
+}
+
+spec fn lot_goes_on(was: Lot, now: Lot) -> Bool {
+  keeps_record(was, now)
+    and now.spread() == was.spread()
+    and (now.stage is :stored(_, _)) == (was.stage is :stored(_, _))
 }

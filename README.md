@@ -73,7 +73,7 @@ A season is saved as its seed, its orders and its lots' records. It's loaded by 
 
 - A reload can lose up to an hour of the station's time in which no order was given, nobody was moving a lot, nothing went on a record and no gap spoiled a trial.
 - Verdicts aren't saved. They're reached again as the orders are played, so every saved season gets them by the rules above.
-- If the browser's storage is full, the page says so and plays on. A reload then goes back to the last save, without what has gone on the records since, or spoiled a trial.
+- If the browser's storage is full, the page says so and plays on. A reload then goes back to the last save, without what has gone on the records since, or spoiled a trial, and with any order that has been taken back since.
 - If the save is removed while the page is open, the season is saved again.
 - The first release saved no records. Such a save still loads, unless its orders don't work. It has nothing to be compared with, until it's next saved.
 - A season in which a lot was cleared on an older reading still opens, with that lot stored. A save doesn't say which release wrote it, so no saved clearing is checked for the age of its reading.

@@ -123,8 +123,8 @@ stet prove
 A new method winds the season back
 stet prove
 @ rules/season.stet
-- fn Season.carry_out
-+ pub fn Season.undo(edit self) { @station = Season(@seed).station }\n\nfn Season.carry_out
+- fn carry_out
++ pub fn Season.undo(edit self) { @station = Season(@seed).station }\n\nfn carry_out
 
 A replay isn't compared with the saved records
 stet prove
@@ -638,3 +638,71 @@ stet test site/src/rules/advice.tests
 @ rules/advice.stet
 -  and not it.is_final
 +
+
+# Mistakes in taking an order back.
+
+Taking back erases a wetting
+stet prove
+@ rules/taking_back.stet
+- if record.wet_minutes != was.wet_minutes { return :wetted(record.tag) }
++
+
+Taking back erases a missed turning
+stet prove
+@ rules/taking_back.stet
+- if record.missed_turns != was.missed_turns { return :missed_turning(record.tag) }
++
+
+Taking back erases a finished move
+stet prove
+@ rules/taking_back.stet
+- if record.moves != was.moves { return :moved(record.tag) }
++
+
+Taking back mends a spoiled trial
+stet prove
+@ rules/taking_back.stet
+- if standing.spoilings() != was.spoilings() { return :spoiled(trial) }
++
+
+Taking back reopens a final verdict
+stet prove
+@ rules/taking_back.stet
+- if standing.is_final() != was.is_final() { return :final(trial) }
++
+
+Taking back undoes a clearing
+stet prove
+@ rules/taking_back.stet
+- if given.order is :clear(_) { return :clearing }
++
+
+Taking back is refused in the thirtieth minute
+stet prove
+@ rules/taking_back.stet
+- > minutes_to_take_back
++ >= minutes_to_take_back
+
+Taking back goes to just after the order
+stet prove
+@ rules/season.stet
+- @before_orders.push(before)
++ @before_orders.push(if order is :cover_all { @station } else { before })
+
+Taking back isn't saved
+stet test site/src/views/top_bar.tests
+@ console.stet
+-   @slot.set(@season.saved())\n  pause()\n  toasts
++   pause()\n  toasts
+
+Taking back leaves the clock running
+stet test site/src/views/top_bar.tests
+@ console.stet
+-   pause()\n  toasts
++   toasts
+
+Taking back twice for a double click
+stet test site/src/views/top_bar.tests
+@ views/top_bar.stet
+- if event.click_count < 2 { console.take_back() }
++ console.take_back()

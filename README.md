@@ -123,7 +123,7 @@ These hold for any season and any orders. The claims are in site/src/rules, most
 **Taking an order back**
 
 - Once an order has been taken back, the season is identical to what it was just before she gave it, down to the weather and the meter's errors to come. So is it after each further press.
-- It never removes or alters a wetting, a missed turning or a move, undoes a spreading or a clearing, mends a spoiled trial or changes a final verdict.
+- It never removes or alters a wetting, a missed turning or a move, undoes a spreading or a clearing, mends a spoiled trial, drops anything that has spoiled one, or changes a final verdict.
 - It's accepted just if her latest order is neither a spreading nor a clearing, is at most 30 minutes old, the season isn't over, and going back would do none of those things. A refusal changes nothing. The reason that she's given, and what a reload leaves her, are only tested.
 
 **Where the proofs stop.** They take as given when it rains, when the season is over, each lot's interval between turnings, and the model of drying with its rounding. A worker "finishes" a job by being at its place for its last minute, so that the place and the length are the right ones is only tested. So are the sheets' coming off, the harm, the distances, the trips on offer and the other gaps behind a verdict. No proof covers the page's vars, or what it draws. The claims about how things may change bind methods, so a plain function that's added to register.stet, station.stet, standing.stet or season.stet could go around them. Loading a save does that on purpose, for the age of a reading.
@@ -151,7 +151,7 @@ Everything else, including the drying, the weather, the sun, the crew's walking,
 ## The code
 
 - site/src/rules has the station, with no vars or views. Start at register.stet, and then station.stet.
-- A season keeps the station from just before each order, which is what Take back returns to. Those aren't saved, and come back as the orders are played.
+- A season keeps the station from just before each order, which is what Take back returns to. Those aren't saved, and come back as the orders are played. Each takes about 16 KB of memory.
 - console.stet holds the season, saves it and runs its clock, and spreading.stet and moving.stet each hold a half-made choice of place.
 - site/src/views draws it, with a style sheet beside each view.
 

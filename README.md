@@ -83,7 +83,10 @@ A season is saved as its seed, its orders and its lots' records. It's loaded by 
 
 ## What's proved
 
-These hold for any season and any orders. The claims are in site/src/rules, mostly in register.stet, station.stet, standing.stet and season.stet. Taking an order back returns to an earlier station, so it undoes the held sections, sheets, readings, turning clocks and drying of the minutes since. What it can't undo has its own heading below. The claims about a record, a fresh reading or a verdict bind any method that's added later too.
+These hold for any season and any orders. Two things can put the clock back, though:
+
+- **Take back** undoes what has happened since the order, including readings, turnings, sheets and held sections. What it can't undo is under "Taking an order back", below.
+- **A reload** goes back to the last save. That the page saves in time to keep every record and every spoiled trial is only tested, and it can't if storage is full.
 
 **Sections and identities**
 
@@ -99,34 +102,41 @@ These hold for any season and any orders. The claims are in site/src/rules, most
 
 **Storage**
 
-- Every stored lot's last two readings are its own, were taken at different minutes, are in range, and are later than any rain on its record.
-- Nothing that she does stores a lot whose latest reading is more than two working hours old. An order to clear a drying lot with two such readings, the latest no older than that, is never refused.
-- Every record starts blank. A lot gains one reading when a worker finishes measuring that lot, and at no other time. The reading has that minute's date, and is within 0.2 points of the lot's own simulated moisture, rounded to a tenth. So an estimate can't take its place.
+- The last two readings on a stored lot's record are its own, were taken at different minutes, are in range, and are later than any rain on that record. A reading that Take back has undone is no longer there, even one that was out of range.
+- Nothing that she does stores a lot whose latest reading is more than two working hours old. An order to clear a drying lot is never refused if its last two readings qualify and the latest is no older than that.
+- Every record starts blank. A lot gains one reading when a worker finishes measuring it, and at no other time. The reading has that minute's date, and is within 0.2 points of the lot's own simulated moisture, rounded to a tenth. So an estimate can't take its place.
 - No order or job changes that moisture. The compiler checks that no coffee is made except with a new station.
 
 **Wettings and missed turnings**
 
 - Neither time nor any order removes or alters a reading, a wet minute or a missed turning. No order adds one, makes time pass or restarts a turning clock.
 - Each minute of rain goes on the record of every lot that's on an uncovered bed, and no other minute does. A bed becomes covered only when a worker finishes covering it.
-- Every minute from 07:00 to 17:00 counts against every drying lot, until the season is over. A lot's clock restarts only when a worker finishes turning or moving that lot.
-- A turning is recorded as missed when it's an hour late, again after each further interval, and at no other time.
+- Each drying lot's turning clock counts every minute from 07:00 to 17:00, until the season is over. It restarts only when a worker finishes turning or moving that lot.
+- A turning is recorded as missed when it's an hour of working time late, again after each further interval, and at no other time.
 - A save has each lot's readings, wet minutes, missed turnings and moves.
 
 **Advice and verdicts**
 
-- The search for the most urgent trip finds the one on offer that prevents the most harm for its time, and never one to a bed with less to lose than another that's as near. The search for the nearest idle worker finds one if there is one, and none is nearer. That workers are sent where these say is only tested.
+- Of the trips to cover a bed, the one that's picked as most urgent prevents the most harm for its time. It's never to a bed with less to lose than another that's as near. Listing the trips, and working out each one's harm and time, are only tested. So it isn't proved that a longer walk counts against a bed.
+- The search for the nearest idle worker finds one if there is one, and none is nearer. That workers are really sent as these two searches say is only tested.
 - Every move on the Worth moving card can be ordered. That it lists the right trials, with the best place and the right figures, is only tested.
-- A trial has a verdict once both its lots are spread. It's never called sound if some minute of rain counts against just one of its lots, or if two more missed turnings count against one than the other. Those count only before the lot was measured dry.
+- A trial has a verdict once both its lots are spread. It's never called sound if a minute of rain counts against just one of its lots, or if one has missed at least two more turnings than the other. Rain and missed turnings count only until the lot is measured dry. The rest of the judging is only tested: the other gaps, which gaps spoil a trial, and that an evenly handled one is called sound.
 - A verdict becomes final just when both its lots have been measured dry, and from then on neither it nor its table changes.
-- A spoiled trial stays spoiled, and keeps each aspect and minute that has been noted as spoiling it. That every such aspect is noted, in the right minute, is only tested.
+- A spoiled trial stays spoiled, and keeps its note of what spoiled it and when. That the note names every cause, with the right minute, is only tested.
 
 **Taking an order back**
 
-- Once an order has been taken back, the season is identical to what it was just before she gave it, down to the weather and the meter's errors to come. So is it after each further press.
+- Once an order has been taken back, the season is identical to what it was just before she gave it, down to the weather and the meter's errors to come. The same goes for each further press.
 - It never removes or alters a wetting, a missed turning or a move, undoes a spreading or a clearing, mends a spoiled trial, drops anything that has spoiled one, or changes a final verdict.
 - It's accepted just if her latest order is neither a spreading nor a clearing, is at most 30 minutes old, the season isn't over, and going back would do none of those things. A refusal changes nothing. The reason that she's given, and what a reload leaves her, are only tested.
 
-**Where the proofs stop.** They take as given when it rains, when the season is over, each lot's interval between turnings, and the model of drying with its rounding. A worker "finishes" a job by being at its place for its last minute, so that the place and the length are the right ones is only tested. So are the sheets' coming off, the harm, the distances, the trips on offer and the other gaps behind a verdict. No proof covers the page's vars, or what it draws. The claims about how things may change bind methods, so a plain function that's added to register.stet, station.stet, standing.stet or season.stet could go around them. Loading a save does that on purpose, for the age of a reading.
+**Where the proofs stop**
+
+- They take as given when it rains, when the season is over, each lot's interval between turnings, and the model of drying with its rounding.
+- A worker "finishes" a job by being at its place for its last minute. That each job has the right place and length is only tested, as are the walking distances and the sheets' coming off.
+- No proof covers the page's controls, or what it draws.
+- A clearing that's loaded from a save isn't checked for the age of its reading, so that older saves still open.
+- The claims are in site/src/rules, mostly in register.stet, station.stet, standing.stet and season.stet. Those about a record, a fresh reading or a verdict also bind any method that's added later. A plain function that's added to one of those four files could go around them.
 
 ## What's checked as it runs
 

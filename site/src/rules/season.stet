@@ -57,7 +57,8 @@ pub type Season {
   claim if @orders.last() is some(latest) {
     could_follow(@before_orders[@orders.size - 1], latest.order, @station)
   }
-  // Not even taking an order back undoes any harm, move, spreading, clearing or lasting verdict.
+  // Not even taking an order back undoes any harm, failed reading, move, spreading, clearing or
+  // lasting verdict.
   claim every method { keeps_what_lasts(old @station, @station) }
   // What an order goes back to is fixed as it's given, however the season goes on.
   claim every method except [give, put_through, take_back] {
@@ -203,6 +204,11 @@ pub fn Season.take_back(edit self) -> Bool {
       and @station.now <= latest.minute + 30
       and not @station.is_over()
       and keeps_what_lasts(@station, @before_orders[@orders.size - 1]))
+
+  // It never gives a lot back the two readings that storage needs.
+  claim every i, was in old @station.register.lots {
+    was_measured_dry(was) or not was_measured_dry(@station.register.lots[i])
+  }
 
   // It undoes what `give` noted, and goes back to that order's minute.
   claim if result and (old @orders).last() is some(latest) {

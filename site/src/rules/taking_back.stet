@@ -3,6 +3,7 @@ import ./register { keeps_record }
 import ./season { Given, Order }
 import ./standing { Standing, keeps_verdict }
 import ./lot { Lot }
+import ./moisture { Reading }
 import ./station { Station }
 import ./trials { Tag, Trial }
 
@@ -58,8 +59,8 @@ pub fn obstacle(given: Given, before: Station, station: Station) -> Obstacle? {
   none
 }
 
-// Every wetting, missed turning and move is still there, no spreading or clearing is undone, a
-// spoiled trial is still spoiled by all that it was, and a final verdict is unchanged.
+// Every wetting, missed turning, move and failed reading is still there, no spreading or clearing
+// is undone, a spoiled trial is still spoiled by all that it was, and a final verdict is unchanged.
 pub spec fn keeps_what_lasts(was: Station, now: Station) -> Bool {
   (every i, record in was.register.lots { keeps_entries(record, now.register.lots[i]) })
     and every i, standing in was.standings { keeps_outcome(standing, now.standings[i]) }
@@ -69,8 +70,17 @@ spec fn keeps_entries(was: Lot, now: Lot) -> Bool {
   now.wet_minutes.starts_with(was.wet_minutes)
     and now.missed_turns.starts_with(was.missed_turns)
     and now.moves.starts_with(was.moves)
+    and keeps_failed_readings(was.readings, now.readings)
     and (was.spread() is none or now.spread() == was.spread())
     and (was.stage is not :stored(_, _) or now == was)
+}
+
+// A reading has failed if it's outside 10.0% to 12.0%, and the one before it was inside.
+spec fn keeps_failed_readings(was: [Reading], now: [Reading]) -> Bool {
+  every i in 1..was.size {
+    has_failed = 100 <= was[i - 1].tenths <= 120 and not 100 <= was[i].tenths <= 120
+    not has_failed or (i < now.size and now[i] == was[i])
+  }
 }
 
 spec fn keeps_outcome(was: Standing, now: Standing) -> Bool {

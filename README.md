@@ -30,6 +30,7 @@ Press `?` for the keys. The season is saved in the browser, and the Lots tab dow
 4. A lot can never be cleared while its latest reading is more than two working hours old.
 5. A spoiled trial stays spoiled, and no verdict changes once both its lots have been measured dry.
 6. A lot changes place only when a worker finishes moving it, and every move stays on its record.
+7. A failed reading stays on its lot's record. That's one out of range, when the lot's reading just before it was in range.
 
 In more detail:
 
@@ -63,8 +64,8 @@ In more detail:
 - She can take back her latest order, if it sent a worker, had the beds covered or called that off, or ordered or cancelled a move. A spreading or a clearing can't be taken back, nor can an order from before one. What the crew does unasked isn't an order.
 - She has 30 minutes of the station's time, so an order from 16:18 can be taken back at 16:48 but not at 16:49. Nothing can be taken back once the season is over.
 - The clock goes back to the order's minute and pauses, and the season goes on as if she had never given it. Another press is for the order before, counting from the new time. A double click or a held key is one press, and there's no redo.
-- Rules 3, 5 and 6 come first. So an order can't be taken back if, since she gave it, a lot has been rained on, missed a turning or finished a move, a gap has reached its spoiling limit, or a verdict has become final. It makes no difference whether the order was to blame.
-- All else in those minutes is undone, including a turning, a harvest's arrival, and a reading that made no verdict final.
+- Rules 3, 5, 6 and 7 come first. So an order can't be taken back if, since she gave it, any lot has been rained on, missed a turning, finished a move or had a failed reading, a gap has reached its spoiling limit, or a verdict has become final. It makes no difference whether the order was to blame.
+- All else in those minutes is undone, including a turning, a harvest's arrival, and any other reading that made no verdict final. So after 11.5%, 9.8% and 9.7%, the 9.7% can be undone and the 9.8% can't.
 - A press that's refused only says why. It doesn't stop the clock.
 
 ## Saving
@@ -85,7 +86,7 @@ A season is saved as its seed, its orders and its lots' records. It's loaded by 
 
 These hold for any season and any orders. Two things can put the clock back, though:
 
-- **Take back** undoes what has happened since the order, including readings, turnings, sheets and held sections. What it can't undo is under "Taking an order back", below.
+- **Take back** undoes what has happened since the order, including turnings, sheets, held sections and most readings. What it can't undo is under "Taking an order back", below.
 - **A reload** goes back to the last save. That the page saves in time to keep every record and every spoiled trial is only tested, and it can't if storage is full.
 
 **Sections and identities**
@@ -102,7 +103,7 @@ These hold for any season and any orders. Two things can put the clock back, tho
 
 **Storage**
 
-- The last two readings on a stored lot's record are its own, were taken at different minutes, are in range, and are later than any rain on that record. A reading that Take back has undone is no longer there, even one that was out of range.
+- The last two readings on a stored lot's record are its own, were taken at different minutes, are in range, and are later than any rain on that record. A reading that Take back has undone is no longer there, but that's never a failed one.
 - Nothing that she does stores a lot whose latest reading is more than two working hours old. An order to clear a drying lot is never refused if its last two readings qualify and the latest is no older than that.
 - Every record starts blank. A lot gains one reading when a worker finishes measuring it, and at no other time. The reading has that minute's date, and is within 0.2 points of the lot's own simulated moisture, rounded to a tenth. So an estimate can't take its place.
 - No order or job changes that moisture. The compiler checks that no coffee is made except with a new station.
@@ -127,7 +128,8 @@ These hold for any season and any orders. Two things can put the clock back, tho
 **Taking an order back**
 
 - Once an order has been taken back, the season is identical to what it was just before she gave it, down to the weather and the meter's errors to come. The same goes for each further press.
-- It never removes or alters a wetting, a missed turning or a move, undoes a spreading or a clearing, mends a spoiled trial, drops anything that has spoiled one, or changes a final verdict.
+- It never removes or alters a wetting, a missed turning, a move or a failed reading, undoes a spreading or a clearing, mends a spoiled trial, drops anything that has spoiled one, or changes a final verdict.
+- It never gives a lot back the two readings that storage needs.
 - It's accepted just if her latest order is neither a spreading nor a clearing, is at most 30 minutes old, the season isn't over, and going back would do none of those things. A refusal changes nothing. The reason that she's given, and what a reload leaves her, are only tested.
 
 **Where the proofs stop**

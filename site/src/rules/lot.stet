@@ -70,6 +70,13 @@ pub fn Lot.measured_dry_at(self) -> Int? {
   @readings.first_where(reading => reading.tenths <= wettest_tenths)?.minute
 }
 
+// Whether a reading after the first `count` is out of range, when the one before it was in range.
+pub fn Lot.has_failed_reading_after(self, count: Int) -> Bool {
+  any i in max(1, count)..@readings.size {
+    is_in_range(@readings[i - 1].tenths) and not is_in_range(@readings[i].tenths)
+  }
+}
+
 // A reading stops counting toward storage if rain has fallen on the lot since.
 fn Lot.counts(self, reading: Reading) -> Bool {
   is_in_range(reading.tenths) and @wet_minutes.all(minute => minute < reading.minute)

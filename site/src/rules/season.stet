@@ -218,6 +218,7 @@ pub fn Season.take_back(edit self) -> Bool {
   }
 
   if @obstacle_to_taking_back() is not none { return false }
+  proof taking_back.stay_dry(@before_orders[@orders.size - 1], @station)
   @station = @before_orders.pop() else panic("each order has the station from before it")
   _ = @orders.pop()
   true

@@ -1,5 +1,5 @@
 // What stops an order from being taken back.
-import ./register { keeps_record }
+import ./register { keeps_record, was_measured_dry }
 import ./season { Given, Order }
 import ./standing { Standing, keeps_verdict }
 import ./lot { Lot }
@@ -18,6 +18,7 @@ pub type Obstacle =
   | wetted(Tag)
   | missed_turning(Tag)
   | moved(Tag)
+  | failed_reading(Tag)
   | spoiled(Trial)
   | final(Trial)
 
@@ -31,6 +32,7 @@ pub fn Obstacle.sentence(self) -> Text {
     :wetted(tag) => "Can't take back: {tag.label()} has since been rained on."
     :missed_turning(tag) => "Can't take back: {tag.label()} has since missed a turning."
     :moved(tag) => "Can't take back: {tag.label()} has since been moved."
+    :failed_reading(tag) => "Can't take back: {tag.label()} has since measured out of range."
     :spoiled(trial) => "Can't take back: a gap has since spoiled “{trial.title}”."
     :final(trial) => "Can't take back: the verdict on “{trial.title}” is now final."
   }
@@ -38,6 +40,13 @@ pub fn Obstacle.sentence(self) -> Text {
 
 // `before` is the station just before the order was given.
 pub fn obstacle(given: Given, before: Station, station: Station) -> Obstacle? {
+  claim if could_follow(before, given.order, station) {
+    (result is none)
+      == (given.order is not :spread(_, _) | :clear(_)
+        and station.now <= given.minute + 30
+        and keeps_what_lasts(station, before))
+  }
+
   if given.order is :spread(_, _) { return :spreading }
   if given.order is :clear(_) { return :clearing }
   if station.now - given.minute > minutes_to_take_back { return :too_old }
@@ -48,6 +57,7 @@ pub fn obstacle(given: Given, before: Station, station: Station) -> Obstacle? {
     if record.wet_minutes != was.wet_minutes { return :wetted(record.tag) }
     if record.missed_turns != was.missed_turns { return :missed_turning(record.tag) }
     if record.moves != was.moves { return :moved(record.tag) }
+    if record.has_failed_reading_after(was.readings.size) { return :failed_reading(record.tag) }
   }
 
   for i, trial in Trial.all {
@@ -106,4 +116,35 @@ spec fn lot_goes_on(was: Lot, now: Lot) -> Bool {
   keeps_record(was, now)
     and now.spread() == was.spread()
     and (now.stage is :stored(_, _)) == (was.stage is :stored(_, _))
+}
+
+// Unless a reading fails or rain falls, a lot that has the two readings for storage keeps them.
+pub proof fn stay_dry(before: Station, later: Station) {
+  require goes_on(before, later) and keeps_what_lasts(later, before)
+  claim every i, now in later.register.lots {
+    was_measured_dry(now) or not was_measured_dry(before.register.lots[i])
+  }
+
+  prove every i, now in later.register.lots {
+    was_measured_dry(now) or not was_measured_dry(before.register.lots[i])
+  } by {
+    if was_measured_dry(before.register.lots[i]) {
+      stays_in_range(before.register.lots[i].readings, now.readings, now.readings.size - 1)
+    }
+  }
+}
+
+proof fn stays_in_range(was: [Reading], now: [Reading], last: Int) {
+  require 2 <= was.size <= last + 1 <= now.size
+    and now.starts_with(was)
+    and keeps_failed_readings(now, was)
+  require 100 <= was[was.size - 1].tenths <= 120
+  require every i in 1..now.size { now[i - 1].minute < now[i].minute }
+  claim every i in was.size - 1..=last {
+    100 <= now[i].tenths <= 120 and now[i].minute >= was[was.size - 1].minute
+  }
+
+  decreases last
+
+  if last >= was.size { stays_in_range(was, now, last - 1) }
 }

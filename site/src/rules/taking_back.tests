@@ -73,6 +73,19 @@ test "a reading is undone with the order that it came of" {
   expect season.take_back() and are_alike(season, start)
 }
 
+test "a failed reading keeps any order before it, and the next one out of range doesn't" {
+  start = after(heeding_clouds(7, at(6, 10)), :send(:almaz, :measure(lot(3))))
+  var season = after(start, :send(:tolosa, :turn(lot(7))))
+  expect_stopped_at(season, at(6, 10, minutes: 17), :failed_reading(lot(3)))
+
+  play_to(edit season, at(6, 10, minutes: 17))
+  expect season.give(:send(:almaz, :measure(lot(3))))
+  play_to(edit season, at(6, 10, minutes: 29))
+  expect season.station.register.lot(lot(3)).readings[3..].map(it => it.tenths) == [101, 97, 98]
+  expect season.take_back()
+  expect season.obstacle_to_taking_back() == Obstacle.failed_reading(lot(3))
+}
+
 test "a harvest that has come in since comes in again" {
   var season = after(heeding_clouds(3, at(3, 15, minutes: 40)), :uncover_all)
   expect season.advance(30).last() == Event.harvest(:process)
@@ -94,6 +107,15 @@ fn reasons_to_keep(station: Station, minute: Int) -> List<Obstacle> {
     if record.wet_minutes.any(it => it >= minute) { reasons.push(:wetted(record.tag)) }
     if record.missed_turns.any(it => it >= minute) { reasons.push(:missed_turning(record.tag)) }
     if record.moves.any(it => it.minute > minute) { reasons.push(:moved(record.tag)) }
+    var was_in_range = false
+    for it in record.readings {
+      is_in_range = 100 <= it.tenths <= 120
+      if was_in_range and not is_in_range and it.minute > minute {
+        reasons.push(:failed_reading(record.tag))
+      }
+
+      was_in_range = is_in_range
+    }
   }
 
   for trial in Trial.all {
@@ -150,7 +172,8 @@ test "through erratic seasons, an order that's taken back leaves no trace, and n
   // Each kind of obstacle has been the only one at some time.
   expect taken_back > 1000
   for word in [
-    "over, so", "spreading", "clearing", "old", "rained", "missed", "moved", "spoiled", "final",
+    "over, so", "spreading", "clearing", "old", "rained", "missed", "moved", "range", "spoiled",
+    "final",
   ] {
     expect sentences.keys().any(it => it.contains(word))
   }

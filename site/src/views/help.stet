@@ -56,10 +56,11 @@ pub view Help() {
         <p>
           "For 30 minutes of the station's time, Take back undoes your latest order: sending a worker, "
           "covering the beds or calling that off, or ordering or cancelling a move. The clock goes "
-          "back to that minute and pauses, and any turning or reading since is undone. Press again for "
-          "the order before. There's no redo, and no going back past a spreading, a clearing, a "
-          "wetting, a missed turning, a finished move, a spoiling or a final verdict, or once the "
-          "season is over. The button's tip names the order, or says why it has to stay."
+          "back to that minute and pauses. Press again for the order before. There's no redo, and no "
+          "going back past a spreading, a clearing, a wetting, a missed turning, a finished move, a "
+          "reading out of range that follows one in range, a spoiling or a final verdict, or once the "
+          "season is over. Any other reading or turning since is undone. The button's tip names the "
+          "order, or says why it has to stay."
         </p>
         <h3>"On the map"</h3>
         <p>

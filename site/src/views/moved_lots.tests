@@ -89,7 +89,7 @@ test "a lot that's moved, ordered back and cleared was last where it was moved t
   expect season.give(:clear(lot(3))) and season.station.register.is_free(place("B1–4"))
 }
 
-fn row(tab: BrowserTab, aspect: Str) -> List<Text> {
+pub fn row(tab: BrowserTab, aspect: Str) -> List<Text> {
   cells = tab.texts(css("#trial td"))
   at_row = cells.find_where(cell => cell.starts_with(aspect)) else panic("there's no such row")
   cells[at_row + 1..at_row + 3]

@@ -78,13 +78,13 @@ test "a result is put down to the depth that the lot really had" {
     == ["L13 1.5 cm deep not yet dry", "L14 6 cm deep not yet dry"]
 }
 
-fn open_trial(season: Season, trial: Trial) -> BrowserTab {
+pub fn open_trial(season: Season, trial: Trial) -> BrowserTab {
   tab = open_season(season)
   tab.click("Open {trial.title}")
   tab
 }
 
-fn verdict(tab: BrowserTab) -> Text { tab.texts(css("#trial .standing"))[0] }
+pub fn verdict(tab: BrowserTab) -> Text { tab.texts(css("#trial .standing"))[0] }
 
 fn says_final(tab: BrowserTab) -> Bool { tab.has_text(css("#trial"), "are final") }
 

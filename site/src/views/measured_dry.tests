@@ -1,10 +1,12 @@
 // What counts toward a trial once one of its lots has been measured dry. These are all on seed 3,
 // where L03 is measured dry on Day 4 at 12:46, and its partner L04 is days behind it.
+import json
 import test_tabs { BrowserTab, css }
-import ../helpers { heed_clouds_until, heeding_clouds, lot, open_season }
+import ../helpers { heed_clouds_until, heeding_clouds, lot, open_season, place }
 import ../rules/clock { at }
 import ../rules/comparison { Verdict }
-import ../rules/season { Order, Season }
+import ../rules/season { Order, Saved, Season }
+import ../saving { open_save }
 import ./moved_lots { row }
 import ./trial_panel { open_trial, verdict }
 
@@ -62,4 +64,47 @@ test "the crew's own covering doesn't count then, nor does its delay" {
   expect verdict(tab) == "Sound Handled evenly"
   expect row(tab, "Under a sheet") == ["1 h 46 min", "1 h 58 min"]
   expect row(tab, "Open at night") == ["53 min", "1 h 6 min"]
+}
+
+const sheltering: List<(Int, Order)> = [(at(5, 7, minutes: 30), :send(:almaz, :cover(:b)))]
+
+test "sheltering a lot that's already dry doesn't count" {
+  tab = open_trial(played(sheltering, at(5, 13)), :washed_depth)
+  expect verdict(tab) == "Sound Handled evenly"
+  expect row(tab, "Under a sheet") == ["1 h 46 min", "1 h 58 min"]
+}
+
+test "that sheet still halves the harm to its partner's bed" {
+  tab = open_season(played(sheltering, at(5, 13, minutes: 49)))
+  expect tab.texts(css("#cover li")).any(it => it.starts_with("Bed F L04 Harm 10 "))
+}
+
+// Saved on Day 5 at 17:00, by the release in which that sheet spoiled the trial.
+const sheltered: Str = embed "../fixed/sheltered_dry_lot.json"
+
+test "a season that was spoiled in that way opens with the same records, and is judged afresh" {
+  saved = json.decode<Saved>(sheltered)
+  expect Season.restore(saved)?.saved() == saved
+  tab = open_save(sheltered)
+  tab.click("Open Depth of parchment")
+  expect verdict(tab) == "Sound Handled evenly"
+}
+
+const into_shade: List<(Int, Order)> = [(at(4, 10), :move(lot(4), place("A1")))]
+
+test "once either lot is measured dry, no move is advised" {
+  (minute, advised) = each(
+    (at(4, 10, minutes: 26), 1),
+    (at(4, 12, minutes: 46), 1),
+    (at(4, 12, minutes: 47), 0),
+    (at(4, 16), 0),
+  )
+  tab = open_season(played(into_shade, minute))
+  expect tab.is_visible("L04 on A1")
+  expect tab.texts(css("#worth-moving button")).count(it => it == "Move L04 to B4") == advised
+}
+
+test "nor does tree shade count any more, for either lot" {
+  tab = open_trial(played(into_shade, at(4, 16)), :washed_depth)
+  expect row(tab, "Tree shade") == ["None", "1 h 28 min"]
 }

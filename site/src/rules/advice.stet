@@ -16,6 +16,11 @@ pub fn worth_moving(station: Station) -> List<Advice> {
     station.register.can_move(it.tag, it.to) and not station.is_over()
   }
 
+  // No move is advised once tree shade has stopped counting.
+  claim every it in result {
+    every tag in [it.tag, it.tag.partner()] { station.register.lot(tag).measured_dry_at() is none }
+  }
+
   if station.is_over() { return [] }
   undecided = Trial.all.filter(
     trial => station.comparison(trial) is some(it) and not it.is_final and it.verdict() != :spoiled

@@ -6,11 +6,12 @@ import ./steward { whim }
 // The card's rule as it's written, which tries an order to every place in the yard.
 fn slow_advice(station: Station, trial: Trial) -> Advice? {
   verdict = try station.comparison(trial)
-  if verdict.is_final or verdict.verdict() == Verdict.spoiled { return none }
+  if verdict.verdict() == Verdict.spoiled { return none }
   var lots = List<(Int, Tag, Plot)>()
   for tag in trial.tags() {
     plot = try station.register.lot(tag).plot()
     if station.register.held.has(tag) { return none }
+    if station.register.lot(tag).readings.any(it => it.tenths <= 120) { return none }
     lots.push((sun.daily_tree_shade(plot), tag, plot))
   }
 

@@ -8,14 +8,19 @@ import ./yard { Plot }
 
 pub data Sample { minute: Int, estimate: Estimate, true_percent: F64 }
 
+// The minutes of a lot's handling that count toward its trial.
+pub data Tally {
+  under_trees: F64 = 0.0,
+  under_sheets: Int = 0,
+  open_at_night: Int = 0,
+  turned_early: Int = 0,
+}
+
 pub type Batch {
   pub readonly beans: Beans,
   pub readonly estimate: Estimate,
   pub readonly samples: List<Sample> = [],
-  minutes_under_trees: F64 = 0.0,
-  minutes_under_sheets: Int = 0,
-  minutes_open_at_night: Int = 0,
-  minutes_turned_early: Int = 0,
+  pub readonly tally: Tally = Tally {},
 }
   // The coffee changes only with time, and never to suit the estimate.
   claim every method except [pass_minute] { identical(@beans, old @beans) }
@@ -48,28 +53,28 @@ pub fn Batch.measure(edit self, minute: Int, error: MeterError) -> Reading {
 
 pub fn Batch.count_lost_sun(edit self, plot: Plot, is_covered: Bool, minute: Int) {
   if is_covered {
-    @minutes_under_sheets += 1
+    @tally.under_sheets += 1
   } else {
-    @minutes_under_trees += sun.tree_shade(plot, minute)
+    @tally.under_trees += sun.tree_shade(plot, minute)
   }
 }
 
 pub fn Batch.sun_lost(self) -> SunLost {
   SunLost {
-    to_trees: @minutes_under_trees.round().to_int() else panic("a count of minutes is a number"),
-    to_sheets: @minutes_under_sheets,
+    to_trees: @tally.under_trees.round().to_int() else panic("a count of minutes is a number"),
+    to_sheets: @tally.under_sheets,
   }
 }
 
-pub fn Batch.count_open_night_minute(edit self) { @minutes_open_at_night += 1 }
+pub fn Batch.count_open_night_minute(edit self) { @tally.open_at_night += 1 }
 
 pub fn Batch.count_turning(edit self, minutes_early: Int) {
-  @minutes_turned_early += max(0, minutes_early)
+  @tally.turned_early += max(0, minutes_early)
 }
 
 pub fn Batch.extras(self) -> Extras {
   Extras {
-    turnings: @minutes_turned_early / @beans.tag.protocol().turn_every,
-    minutes_open_at_night: @minutes_open_at_night,
+    turnings: @tally.turned_early / @beans.tag.protocol().turn_every,
+    minutes_open_at_night: @tally.open_at_night,
   }
 }

@@ -1,13 +1,19 @@
 // A referee follows whole seasons of erratic orders a minute at a time, and keeps her own account
 // of what each verdict should go by.
 import random { Rng }
-import ./comparison { Aspect, Comparison, Handling }
+import ../helpers { heeding_clouds, play_until }
+import ./clock
+import ./comparison { Aspect, Comparison, Extras, Handling, SunLost }
 import ./crew { Hand, Job }
+import ./lot { Lot }
+import ./moisture
 import ./placing
 import ./season { Order, Season }
 import ./station { Station }
 import ./steward
+import ./sun
 import ./trials { Tag, Trial, lot_count }
+import ./yard { Bed }
 
 // Any order that bears on one lot, which may well be refused.
 fn whim(edit rng: Rng, station: Station) -> Order? {
@@ -25,45 +31,130 @@ fn whim(edit rng: Rng, station: Station) -> Order? {
   }
 }
 
-fn give_orders(edit season: Season, edit rng: Rng) {
-  if season.station.sky() is :building(_) and rng.chance(0.3) { expect season.give(:cover_all) }
-  if rng.chance(0.01) and whim(edit rng, season.station) is some(order) { _ = season.give(order) }
+// Minutes of handling, as she has counted them.
+data Count { trees: F64, sheets: Int, nights: Int, early: Int }
+
+fn Count.handling(self, record: Lot) -> Handling {
+  Handling {
+    lot: record,
+    sun_lost: SunLost {
+      to_trees: @trees.round().to_int() else panic("it's finite"),
+      to_sheets: @sheets,
+    },
+    extras: Extras {
+      turnings: @early / record.tag.protocol().turn_every,
+      minutes_open_at_night: @nights,
+    },
+  }
 }
 
 // What a lot has suffered. She stops writing when she sees the meter show 12.0% or less.
-data Account { wet: List<Int> = [], missed: Int = 0, is_dry: Bool = false }
-
-fn gaps_now(station: Station, trial: Trial) -> List<Int> {
-  lots = trial.tags().map(tag => Handling {
-    lot: station.register.lot(tag),
-    sun_lost: station.batches[tag.index()].sun_lost(),
-    extras: station.batches[tag.index()].extras(),
-  })
-
-  (comparison.compare(lots[0], lots[1]) else panic("both are spread")).checks.map(
-    check => check.gap
-  )
-}
+data Account { wet: List<Int> = [], missed: Int = 0, count: Count, is_dry: Bool = false }
 
 data Referee {
   accounts: List<Account>,
-  finals: List<Comparison?>,
+  // A bed's harm goes by the sun that's lost while both lots are on the beds, dry or not.
+  for_harm: List<Count>,
+  // Whether the technician last asked for a bed to be covered, until the routine next takes over.
+  wishes: Map<Bed, Bool> = Map(),
+  finals: List<Comparison?> = Trial.all.map(_ => none),
   // When she first saw each gap at its spoiling limit.
   spoilings: Map<(Trial, Aspect), Int> = Map(),
+  // The minutes in which an order departed from the routine, for a lot whose partner was dry.
+  departures: Int = 0,
+}
+
+// She takes over the station's counts for the two days before the technician's first order.
+fn Referee.new(station: Station) -> Referee {
+  counts = station.batches.map(it => Count {
+    trees: it.tally.under_trees,
+    sheets: it.tally.under_sheets,
+    nights: it.tally.open_at_night,
+    early: it.tally.turned_early,
+  })
+
+  Referee { accounts: counts.map(count => Account { count }), for_harm: counts }
+}
+
+fn Referee.give(edit self, edit season: Season, order: Order) {
+  if not season.give(order) { return }
+  match order {
+    :send(_, :cover(bed)) => @wishes[bed] = true
+    :send(_, :uncover(bed)) => @wishes[bed] = false
+    :cover_all | :uncover_all => @wishes = Map.of(Bed.all, bed => (bed, order == Order.cover_all))
+    else => {}
+  }
+}
+
+fn Referee.watch_a_minute(edit self, edit season: Season) {
+  var hands = copy season.station.crew
+  finishing = hands.pass_minute().map(it => it.job)
+  for record in season.station.register.lots {
+    @count(
+      season.station,
+      record,
+      finishing.has(:turn(record.tag)) or finishing.has(:move(record.tag)),
+    )
+  }
+
+  had_clouds = season.station.sky() != :clear
+  _ = season.advance(1)
+  is_dawn_or_dusk = [7 * 60, 17 * 60].has(season.station.now % (24 * 60))
+  if is_dawn_or_dusk or had_clouds { @wishes = Map() }
+}
+
+// Counts the minute that's about to pass.
+fn Referee.count(edit self, station: Station, record: Lot, is_turned: Bool) {
+  plot = record.plot() else return
+  (is_day, is_covered) =
+    (7 * 60 <= station.now % (24 * 60) < 17 * 60, station.covered.has(plot.bed))
+  is_partner_out = station.register.lot(record.tag.partner()).stage is :drying(_)
+  (sheet, night) =
+    (if is_day and is_covered { 1 } else { 0 }, if is_day or is_covered { 0 } else { 1 })
+  shade = if is_day and not is_covered { sun.tree_shade(plot, station.now) } else { 0.0 }
+  if is_partner_out {
+    @for_harm[record.tag.index()].trees += shade
+    @for_harm[record.tag.index()].sheets += sheet
+  }
+
+  if @accounts[record.tag.index()].is_dry { return }
+  is_partner_dry = @accounts[record.tag.partner().index()].is_dry
+  edit count = @accounts[record.tag.index()].count
+  if is_turned {
+    count.early += max(0, record.minutes_to_turning() - if is_day { 1 } else { 0 })
+  }
+
+  if is_partner_dry {
+    if station.sky() != :clear or @wishes.get(plot.bed) != is_covered { return }
+    @departures += sheet + night
+  } else if is_partner_out {
+    count.trees += shade
+  } else {
+    return
+  }
+
+  count.sheets += sheet
+  count.nights += night
+}
+
+fn gaps(station: Station, trial: Trial, counts: [Count]) -> Comparison {
+  lots = trial.tags().map(tag => counts[tag.index()].handling(station.register.lot(tag)))
+  comparison.compare(lots[0], lots[1]) else panic("both are spread")
 }
 
 fn Referee.look(edit self, station: Station) {
   for i, record in station.register.lots {
-    if @accounts[i].is_dry { continue }
-    @accounts[i] = Account {
-      wet: record.wet_minutes,
-      missed: record.missed_turns.size,
-      is_dry: record.readings.last() is some(it) and it.tenths <= 120,
-    }
+    edit account = @accounts[i]
+    if account.is_dry { continue }
+    account.wet = record.wet_minutes
+    account.missed = record.missed_turns.size
+    account.is_dry = record.readings.last() is some(it) and it.tenths <= 120
   }
 
+  counts = @accounts.map(it => it.count)
   for i, trial in Trial.all {
     now = station.comparison(trial) else continue
+    if station.now % 30 == 0 { @look_at_harm(station, trial) }
     (one, other) = (@accounts[2 * i], @accounts[2 * i + 1])
     if @finals[i] is some(final) {
       expect now == final
@@ -73,10 +164,19 @@ fn Referee.look(edit self, station: Station) {
     shared = one.wet.count(minute => other.wet.has(minute))
     expect now.checks[0].gap == one.wet.size + other.wet.size - 2 * shared
     expect now.checks[1].gap == (one.missed - other.missed).abs()
-    expect now.checks[2..].map(check => check.gap) == gaps_now(station, trial)[2..]
+    expect now.checks[2..] == gaps(station, trial, counts).checks[2..]
     expect now.is_final == (one.is_dry and other.is_dry)
     if one.is_dry and other.is_dry { @finals[i] = now }
     @look_for_spoilings(now, station.now)
+  }
+}
+
+fn Referee.look_at_harm(self, station: Station, trial: Trial) {
+  times = if gaps(station, trial, @for_harm).verdict() == :spoiled { 1.0 } else { 2.0 }
+  for tag in trial.tags() {
+    plot = station.register.lot(tag).plot() else continue
+    regained = 300.0 * moisture.soaking(station.estimate(tag).percent, trials.depth_mm(plot.size))
+    expect F64(station.harm_to(tag)) == times * max(1.0, regained.round())
   }
 }
 
@@ -96,25 +196,55 @@ fn Referee.look_for_spoilings(edit self, now: Comparison, minute: Int) {
 
 test "in every minute of a season, each verdict goes by what the referee has seen" {
   set_time_limit(240s)
-  seed = each(1..=8)
-  var season = Season(seed), rng = random.new(seed)
-  var referee = Referee {
-    accounts: List.filled(lot_count, Account {}),
-    finals: Trial.all.map(_ => none),
-  }
-
+  seed = each(1..=10)
+  var season = Season(seed), rng = random.new(seed), referee = Referee(season.station)
   while not season.station.is_over() {
-    give_orders(edit season, edit rng)
+    if season.station.sky() is :building(_) and rng.chance(0.3) {
+      referee.give(edit season, :cover_all)
+    }
 
-    // In the last two seasons, lots are moved about too.
-    if seed > 6 and rng.chance(0.05) { _ = season.give(steward.whim(edit rng, season)) }
+    if rng.chance(0.01) and whim(edit rng, season.station) is some(order) {
+      referee.give(edit season, order)
+    }
+
+    // In the last four seasons lots are moved about too, and in two all the sheets go on and off.
+    if seed > 6 and rng.chance(0.05) { referee.give(edit season, steward.whim(edit rng, season)) }
+    if seed > 8 and rng.chance(0.002) {
+      referee.give(edit season, if rng.chance(0.5) { :cover_all } else { :uncover_all })
+    }
+
     referee.look(season.station)
-    _ = season.advance(1)
+    referee.watch_a_minute(edit season)
   }
 
   // The season has to have put the rules to the test.
-  expect referee.finals.count(it => it is not none) >= 4
+  expect referee.finals.count(it => it is not none) >= 4 and referee.departures > 0
   expect any i, record in season.station.register.lots {
     record.missed_turns.size > referee.accounts[i].missed
   }
+}
+
+test "a turning that's finished in the minute of the dry reading counts, whoever is first in the crew" {
+  (turner, measurer) = each((Hand.almaz, Hand.chaltu), (Hand.chaltu, Hand.almaz))
+  thin = Tag { trial: :washed_depth, arm: :control }
+
+  // L03 is about to read dry, and its next turning isn't due for an hour.
+  var start = heeding_clouds(3, clock.at(4, 11, minutes: 10))
+  expect start.give(:send(:tolosa, :turn(thin)))
+  _ = start.advance(60)
+  var lags = Set<Int>()
+  for delay in 0..10 {
+    var season = copy start
+    expect season.give(:send(turner, :turn(thin)))
+    _ = season.advance(delay)
+    expect season.give(:send(measurer, :measure(thin)))
+    play_until(edit season, it => it.station.register.lot(thin).minutes_unturned == 0)
+    dry_at = season.station.register.lot(thin).measured_dry_at()
+    lags.add(season.station.now - (dry_at else season.station.now + 1))
+    is_counted = season.station.batches[thin.index()].tally.turned_early
+      > start.station.batches[thin.index()].tally.turned_early
+    expect is_counted == (dry_at is none or dry_at == season.station.now)
+  }
+
+  expect [-1, 0, 1].all(lag => lags.has(lag))
 }

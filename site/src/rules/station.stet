@@ -70,6 +70,21 @@ pub type Station {
       and @covered == old @covered
       and every i, was in old @register.lots { has_same_entries(was, @register.lots[i]) }
   }
+  // Once a lot is measured dry, nothing more is counted against it, nor tree shade against its
+  // partner.
+  claim every pub method {
+    every i, was in old @register.lots {
+      if was.measured_dry_at() is not none {
+        partner = was.tag.partner().index()
+        identical(@batches[i].tally, (old @batches)[i].tally)
+          and identical(@batches[partner].tally.under_trees, (old @batches)[partner].tally.under_trees)
+      }
+    }
+  }
+  // No order adds to what's counted, or takes from it.
+  claim every pub method except [pass_minute] {
+    every i, was in old @batches { identical(@batches[i].tally, was.tally) }
+  }
   // Neither time nor any order mends a spoiled trial, or changes a final verdict.
   claim every method {
     every i, was in old @standings { keeps_verdict(was.comparison, @standings[i].comparison) }
@@ -282,6 +297,10 @@ pub fn Station.pass_minute(edit self) {
     }
   }
 
+  claim if not (old self).is_over() {
+    every i, was in old @register.lots { counts_turning(old self, was, @batches[i]) }
+  }
+
   // A bed counts as covered only once someone has finished covering it.
   claim every bed in @covered {
     (old @covered).has(bed) or (old @crew).is_finishing(:cover(bed))
@@ -328,6 +347,16 @@ spec fn records_neglect(station: Station, was: Lot, now: Lot) -> Bool {
   waited = was.minutes_unturned + if is_counted { 1 } else { 0 }
   missed = if is_missed { was.missed_turns + [station.now] } else { was.missed_turns }
   now.missed_turns == missed and now.minutes_unturned == if is_turned { 0 } else { waited }
+}
+
+// Until a lot is measured dry, each of its turnings counts for all the working time by which it's
+// early, wherever its partner is. That takes in one that's finished in the minute of that reading.
+spec fn counts_turning(station: Station, was: Lot, now: Batch) -> Bool {
+  added = now.tally.turned_early - station.batches[was.tag.index()].tally.turned_early
+  if was.stage is not :drying(_) or was.measured_dry_at() is not none { return true }
+  if not station.finishes_turning(was.tag) { return added == 0 }
+  waited = was.minutes_unturned + if 7 * 60 <= station.now % (24 * 60) < 17 * 60 { 1 } else { 0 }
+  added >= max(0, was.tag.protocol().turn_every - waited)
 }
 
 // A finished move counts as a turning.

@@ -31,6 +31,7 @@ Press `?` for the keys. The season is saved in the browser, and the Lots tab dow
 5. A spoiled trial stays spoiled, and no verdict changes once both its lots have been measured dry.
 6. A lot changes place only when a worker finishes moving it, and every move stays on its record.
 7. A failed reading stays on its lot's record. That's one out of range, when the lot's reading just before it was in range.
+8. Nothing done to a lot after it's measured dry counts toward its trial, and every early turning before that does.
 
 In more detail:
 
@@ -41,9 +42,12 @@ In more detail:
 - A turning is missed once it's an hour of working time late, even under a sheet, and again for each further interval of the lot's protocol.
 - The gaps that weaken or spoil a comparison are in the table `Aspect`, in site/src/rules/comparison.stet. Turnings that are done early add up to extra ones, and a gap of 4 weakens a trial and 8 spoils it. For time left open at night, the limits are 12 and 30 hours.
 - A lot is measured dry at its first reading of 12.0% or less, and its rain and missed turnings count toward its trial only if they came before that. Later ones still go on its record, and rain still voids readings for storage.
-- Extra turnings, tree shade, sheets and nights count while both lots are on the beds. Once both have been measured dry, the verdict and its table are final, as they stand at the end of that minute. Until then a doubtful trial can become sound.
+- A lot's early turnings count from its spreading until it's measured dry, wherever its partner is. One that's finished in the minute of that reading counts.
+- Tree shade, sheets and nights count from when both lots are spread. **Tree shade stops counting for both once either is measured dry,** so a verdict says nothing of the shade that the slower lot gets after that, even if she moves it.
+- A lot's sheets and nights count until it's measured dry. Once its partner has been, they count just where her orders depart from the routine: covered in working time under a clear sky, or open at night. The crew's own covering doesn't count then, nor does its delay in getting round the beds, even when it's on its way to put right an order of hers.
+- Once both lots have been measured dry, the verdict and its table are final, as they stand at the end of that minute. Until then a doubtful trial can become sound.
 - A trial that's spoiled in any minute stays spoiled. Its panel says since when, and its summary and its table name every aspect that has reached its spoiling limit, even if that gap has closed.
-- A lot's harm counts double unless its trial now has a gap that's wide enough to spoil it. That goes by the lots' whole records, and leaves out extra turnings, open nights and gaps that have closed, so it can differ from the verdict.
+- A lot's harm counts double unless its trial now has a gap that's wide enough to spoil it. That goes by the lots' whole records, and by all their tree shade and sheets while both were on the beds, dry or not. It leaves out extra turnings, open nights and gaps that have closed, so it can differ from the verdict.
 - A lot's treatment is named by the depth and the bed that it really got.
 - The covering times are estimates, which go by each bed's harm at that minute. Now and then, mostly in the rain, later beds swap places.
 
@@ -57,7 +61,7 @@ In more detail:
 - Those things interrupt a move, and so do Redirect and the order to cover all the beds, which the crew gives itself when rain catches it out. The move stays on order, and starts again from the beginning. Sending a worker to the move that they're already on loses nothing.
 - A finished move goes on the lot's record, in the CSV and in the logbook, and doesn't stop the clock. It counts as a turning, and as an extra one so far as it's early. The lot's spreading still fixes its start and its drying time, and its readings still count.
 - Everything else goes by where the lot is in each minute, or where it last was. That includes the place that's suggested for its partner's spreading, and the cautions about it.
-- Worth moving lists a trial that's neither final nor spoiled, with both lots drying and no move on order, if their daily tree shade differs by an hour or more and moving the shadier lot would bring that under an hour. It names the place that leaves the least difference, then the shortest carry, then the first by bed and section. It lists nothing once the season is over.
+- Worth moving lists a trial that isn't spoiled, with both lots drying, neither measured dry and no move on order, if their daily tree shade differs by an hour or more and moving the shadier lot would bring that under an hour. It names the place that leaves the least difference, then the shortest carry, then the first by bed and section. It lists nothing once the season is over.
 
 ### Taking an order back
 
@@ -120,8 +124,9 @@ These hold for any season and any orders. Two things can put the clock back, tho
 
 - Of the trips to cover a bed, the one that's picked as most urgent prevents the most harm for its time. It's never to a bed with less to lose than another that's as near. Listing the trips, and working out each one's harm and time, are only tested. So it isn't proved that a longer walk counts against a bed.
 - The search for the nearest idle worker finds one if there is one, and none is nearer. That workers are really sent as these two searches say is only tested.
-- Every move on the Worth moving card can be ordered. That it lists the right trials, with the best place and the right figures, is only tested.
+- Every move on the Worth moving card can be ordered, and is for a trial with neither lot measured dry. That it otherwise lists the right trials, with the best place and the right figures, is only tested.
 - A trial has a verdict once both its lots are spread. It's never called sound if a minute of rain counts against just one of its lots, or if one has missed at least two more turnings than the other. Rain and missed turnings count only until the lot is measured dry. The rest of the judging is only tested: the other gaps, which gaps spoil a trial, and that an evenly handled one is called sound.
+- Once a lot is measured dry, its counts of early turnings, tree shade, sheets and nights never change, nor does its partner's tree shade. Until then each turning or move adds at least the working time by which it's early, wherever its partner is, and nothing else adds to that count. That it adds no more, which sheets and nights count, and that the verdict is worked out from these counts are only tested.
 - A verdict becomes final just when both its lots have been measured dry, and from then on neither it nor its table changes.
 - A spoiled trial stays spoiled, and keeps its note of what spoiled it and when. That the note names every cause, with the right minute, is only tested.
 
@@ -151,9 +156,9 @@ Everything else, including the drying, the weather, the sun, the crew's walking,
 
 - An onlooker watches the sky and the workers and keeps separate records, through whole seasons and under generated orders. Generated orders are also checked to play back the same from a save.
 - A fixed save of a whole season is held against every line of its records. The map, the table, each lot's panel and the logbook are compared with the register at points in that season.
-- A second fixed save has a lot that was cleared on a reading a day old, and has to open. A bed's harm is checked in seasons where it differs from the verdict.
+- A second fixed save has a lot that was cleared on a reading a day old, and has to open. A third has a trial that an earlier release called spoiled, and has to be judged afresh. A bed's harm is checked in seasons where it differs from the verdict.
 - A steward keeps her own plan of the yard through eight seasons of erratic moves, by the orders and by where the workers stand, and in every minute holds each lot's place, its moves and the held sections against it. The advice is compared with trying every place.
-- A referee follows eight seasons of erratic orders, and in every minute holds each verdict, its gaps and its summary against her own account.
+- A referee follows ten seasons of erratic orders, and in every minute holds each verdict, its gaps and its summary against her own account of the rain, turnings, shade, sheets and nights. She checks each lot's harm every half hour.
 - Through four seasons of erratic orders, over a thousand are taken back, and the season is held against a twin that was never given them. Each refusal is held against the dates on the records.
 - The size and the room of the names on a phone's map, and of the workers' letters, are measured in Chromium.
 - A sound verdict is held against what each kind of job really did to the coffee, the harvest card's cautions against the verdict that follows, and the warning about open beds against what the crew goes on to do.

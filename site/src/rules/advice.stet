@@ -22,10 +22,9 @@ pub fn worth_moving(station: Station) -> List<Advice> {
   }
 
   if station.is_over() { return [] }
-  undecided = Trial.all.filter(
-    trial => station.comparison(trial) is some(it) and not it.is_final and it.verdict() != :spoiled
-  )
-  undecided.filter_map(trial => evening_out(station.register, trial))
+  unspoiled =
+    Trial.all.filter(trial => station.comparison(trial) is some(it) and it.verdict() != :spoiled)
+  unspoiled.filter_map(trial => evening_out(station.register, trial))
 }
 
 fn evening_out(register: Register, trial: Trial) -> Advice? {
@@ -35,6 +34,10 @@ fn evening_out(register: Register, trial: Trial) -> Advice? {
 
   control = Tag { trial, arm: :control }
   if register.held.has(control) or register.held.has(control.partner()) { return none }
+  if register.lot(control).is_measured_dry() or register.lot(control.partner()).is_measured_dry() {
+    return none
+  }
+
   one = sun.daily_tree_shade(try register.lot(control).plot())
   other = sun.daily_tree_shade(try register.lot(control.partner()).plot())
   before = (one - other).abs()

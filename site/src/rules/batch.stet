@@ -2,13 +2,14 @@
 // a reading of the coffee goes on the register, so nothing else here can clear a lot.
 import ./comparison { Extras, SunLost }
 import ./moisture { Beans, Conditions, Estimate, MeterError, Reading }
-import ./sun
 import ./trials { Tag }
-import ./yard { Plot }
 
 pub data Sample { minute: Int, estimate: Estimate, true_percent: F64 }
 
-// The minutes of a lot's handling that count toward its trial.
+// How a lot spent a minute. By day, an open lot has some share of its sections in tree shade.
+pub type Exposure = open_by_day(shade: F64) | covered_by_day | open_at_night
+
+// Minutes of a lot's handling.
 pub data Tally {
   under_trees: F64 = 0.0,
   under_sheets: Int = 0,
@@ -16,11 +17,28 @@ pub data Tally {
   turned_early: Int = 0,
 }
 
+fn Tally.add(edit self, exposure: Exposure) {
+  match exposure {
+    :open_by_day(shade) => @under_trees += shade
+    :covered_by_day => @under_sheets += 1
+    :open_at_night => @open_at_night += 1
+  }
+}
+
+pub fn Tally.sun_lost(self) -> SunLost {
+  SunLost {
+    to_trees: @under_trees.round().to_int() else panic("a count of minutes is a number"),
+    to_sheets: @under_sheets,
+  }
+}
+
 pub type Batch {
   pub readonly beans: Beans,
   pub readonly estimate: Estimate,
   pub readonly samples: List<Sample> = [],
+  // What counts toward the lot's trial, and what its bed's harm goes by.
   pub readonly tally: Tally = Tally {},
+  pub readonly harm_tally: Tally = Tally {},
 }
   // The coffee changes only with time, and never to suit the estimate.
   claim every method except [pass_minute] { identical(@beans, old @beans) }
@@ -51,22 +69,9 @@ pub fn Batch.measure(edit self, minute: Int, error: MeterError) -> Reading {
   reading
 }
 
-pub fn Batch.count_lost_sun(edit self, plot: Plot, is_covered: Bool, minute: Int) {
-  if is_covered {
-    @tally.under_sheets += 1
-  } else {
-    @tally.under_trees += sun.tree_shade(plot, minute)
-  }
-}
+pub fn Batch.count_for_trial(edit self, exposure: Exposure) { @tally.add(exposure) }
 
-pub fn Batch.sun_lost(self) -> SunLost {
-  SunLost {
-    to_trees: @tally.under_trees.round().to_int() else panic("a count of minutes is a number"),
-    to_sheets: @tally.under_sheets,
-  }
-}
-
-pub fn Batch.count_open_night_minute(edit self) { @tally.open_at_night += 1 }
+pub fn Batch.count_for_harm(edit self, exposure: Exposure) { @harm_tally.add(exposure) }
 
 pub fn Batch.count_turning(edit self, minutes_early: Int) {
   @tally.turned_early += max(0, minutes_early)

@@ -4,10 +4,10 @@ import ./lot { Lot, Spread }
 import ./trials { Factor, Trial, depth_text }
 import ./yard { Plot }
 
-// Working time that a lot spent out of the sun while its partner was on a bed too.
+// Working time that a lot spent out of the sun.
 pub data SunLost { to_trees: Int = 0, to_sheets: Int = 0 }
 
-// What a lot got beyond the routine in that time. Early turnings add up to extra ones.
+// What a lot got beyond the routine. Early turnings add up to extra ones.
 pub data Extras { turnings: Int = 0, minutes_open_at_night: Int = 0 }
 
 pub data Handling { lot: Lot, sun_lost: SunLost = SunLost {}, extras: Extras = Extras {} }
@@ -66,12 +66,6 @@ pub fn Comparison.verdict_on(self, check: Check) -> Verdict {
 }
 
 pub fn Comparison.spoiled_since(self) -> Int? { @spoilings.first()?.minute }
-
-// Whether these gaps make the crew care less about the beds. Saved seasons were played without the
-// checks of Extras, so those mustn't change whom the crew covers first.
-pub fn Comparison.is_written_off(self) -> Bool {
-  @checks.any(check => check.verdict() == :spoiled and check.aspect is not :extra_turning | :night)
-}
 
 // Names the faults that decided the verdict.
 pub fn Comparison.summary(self) -> Text {

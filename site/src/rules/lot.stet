@@ -70,6 +70,12 @@ pub fn Lot.measured_dry_at(self) -> Int? {
   @readings.first_where(reading => reading.tenths <= wettest_tenths)?.minute
 }
 
+pub fn Lot.is_measured_dry(self) -> Bool { @measured_dry_at() is not none }
+
+pub fn Lot.was_measured_dry_before(self, minute: Int) -> Bool {
+  @readings.any(reading => reading.tenths <= wettest_tenths and reading.minute < minute)
+}
+
 // Whether a reading after the first `count` is out of range, when the one before it was in range.
 pub fn Lot.has_failed_reading_after(self, count: Int) -> Bool {
   any i in max(1, count)..@readings.size {

@@ -1,7 +1,7 @@
 // The whole station, which moves on a minute at a time. The same seed and the same orders always
 // give the same season.
 import random { Rng }
-import ./batch { Batch }
+import ./batch { Batch, Exposure, Tally }
 import ./clock
 import ./comparison { Comparison, Handling, fits_records }
 import ./cover { Risk }
@@ -77,7 +77,10 @@ pub type Station {
       if was.measured_dry_at() is not none {
         partner = was.tag.partner().index()
         identical(@batches[i].tally, (old @batches)[i].tally)
-          and identical(@batches[partner].tally.under_trees, (old @batches)[partner].tally.under_trees)
+          and identical(
+            @batches[partner].tally.under_trees,
+            (old @batches)[partner].tally.under_trees,
+          )
       }
     }
   }
@@ -159,20 +162,25 @@ fn Station.judge_trials(edit self) {
   }
 }
 
-// This goes by the gaps as they are now, over the lots' whole records, and not by the verdict.
-// Saved seasons were played that way, and would come out differently by any other.
+// This goes by the gaps as they are now, over the lots' whole records and without their Extras, and
+// not by the verdict. Saved seasons were played that way, and would come out differently by any
+// other.
 fn Station.is_written_off(self, trial: Trial) -> Bool {
   gaps = comparison.compare(
-    @handling(Tag { trial, arm: :control }),
-    @handling(Tag { trial, arm: :treatment }),
+    @handling_for_harm(Tag { trial, arm: :control }),
+    @handling_for_harm(Tag { trial, arm: :treatment }),
   )
-  gaps is some(it) and it.is_written_off()
+  gaps is some(it) and it.verdict() == :spoiled
+}
+
+fn Station.handling_for_harm(self, tag: Tag) -> Handling {
+  Handling { lot: @register.lot(tag), sun_lost: @batches[tag.index()].harm_tally.sun_lost() }
 }
 
 fn Station.handling(self, tag: Tag) -> Handling {
   Handling {
     lot: @register.lot(tag),
-    sun_lost: @batches[tag.index()].sun_lost(),
+    sun_lost: @batches[tag.index()].tally.sun_lost(),
     extras: @batches[tag.index()].extras(),
   }
 }
@@ -312,6 +320,7 @@ pub fn Station.pass_minute(edit self) {
   @record_harm()
   @log_harm()
   @dry()
+  @count_exposure()
   @now += 1
 
   // Nobody who was handed a job just now can finish it in this minute.
@@ -447,6 +456,7 @@ fn Station.log_harm(edit self) {
 
 fn Station.dry(edit self) {
   claim identical(self, Station { ..old self, batches: @batches })
+  claim every i, was in old @batches { identical(@batches[i].tally, was.tally) }
 
   (is_raining, through_cloud) = (@sky() == :raining, 1.0 - 0.85 * @cloud())
   for i, record in @register.lots {
@@ -462,13 +472,46 @@ fn Station.dry(edit self) {
       is_covered,
       is_raining,
     })
+  }
+}
 
-    if not @register.has_partner_out(record.tag) { continue }
-    if clock.is_working_time(@now) {
-      batch.count_lost_sun(plot, is_covered, @now)
-    } else if not is_covered {
-      batch.count_open_night_minute()
+fn Station.count_exposure(edit self) {
+  claim identical(self, Station { ..old self, batches: @batches })
+  claim every i, was in old @batches { @batches[i].tally.turned_early == was.tally.turned_early }
+  claim every i, record in @register.lots {
+    (was, now) = ((old @batches)[i].tally, @batches[i].tally)
+    (not record.is_measured_dry() or identical(now, was))
+      and (not @register.lot(record.tag.partner()).is_measured_dry()
+        or identical(now.under_trees, was.under_trees))
+  }
+
+  for i, record in @register.lots {
+    plot = record.plot() else continue
+    exposure: Exposure = match (clock.is_working_time(@now), @covered.has(plot.bed)) {
+      (true, false) => :open_by_day(sun.tree_shade(plot, @now))
+      (true, true) => :covered_by_day
+      (false, false) => :open_at_night
+      (false, true) => continue
     }
+
+    if @register.has_partner_out(record.tag) { @batches[i].count_for_harm(exposure) }
+    if @counts_for_trial(record, plot.bed, exposure) { @batches[i].count_for_trial(exposure) }
+  }
+}
+
+// With its partner measured dry, a lot has nothing to be matched against but the routine. So all
+// that counts then is where the technician's orders depart from that.
+fn Station.counts_for_trial(self, record: Lot, bed: Bed, exposure: Exposure) -> Bool {
+  if record.is_measured_dry() { return false }
+  if not @register.lot(record.tag.partner()).is_measured_dry() {
+    return @register.has_partner_out(record.tag)
+  }
+
+  // Only her orders put a bed on `to_cover` on a clear day, or take one off it at night.
+  match exposure {
+    :open_by_day(_) => false
+    :covered_by_day => @sky() == :clear and @to_cover.has(bed)
+    :open_at_night => not @to_cover.has(bed)
   }
 }
 
@@ -494,8 +537,29 @@ fn Station.do_jobs(edit self) {
     shows_measuring(was, self, (old @crew).is_finishing(:measure(was.tag)))
   }
 
+  claim every i, was in old @register.lots {
+    shows_early(
+      was,
+      (old @batches)[i].tally,
+      @batches[i].tally,
+      @now,
+      (old self).finishes_turning(was.tag),
+    )
+  }
+
   jobs = @crew.pass_minute()
   for done, finished in jobs {
+    invariant every i, was in old @register.lots {
+      @register.lots[i].was_measured_dry_before(@now) == was.was_measured_dry_before(@now)
+    }
+
+    invariant every i, was in old @register.lots {
+      is_moved =
+        (old @register).held.has(was.tag) and jobs[..done].any(it => it.job == Job.move(was.tag))
+      is_turned = jobs[..done].any(it => it.job == Job.turn(was.tag))
+      shows_early(was, (old @batches)[i].tally, @batches[i].tally, @now, is_moved or is_turned)
+    }
+
     invariant every i, was in old @register.lots {
       is_moved =
         (old @register).held.has(was.tag) and jobs[..done].any(it => it.job == Job.move(was.tag))
@@ -522,8 +586,30 @@ spec fn shows_turning(was: Lot, now: Lot, is_turned: Bool) -> Bool {
   now == Lot { ..was, moves: now.moves, readings: now.readings, minutes_unturned }
 }
 
+// All that a job can add to a lot's tally is an early turning.
+spec fn shows_early(was: Lot, before: Tally, after: Tally, now: Int, is_turned: Bool) -> Bool {
+  if not is_turned or was.was_measured_dry_before(now) { return identical(after, before) }
+  identical(after, Tally { ..before, turned_early: after.turned_early })
+    and after.turned_early - before.turned_early >= max(0, was.minutes_to_turning())
+}
+
 fn Station.finish(edit self, finished: Finished) {
   claim @now == old @now
+  claim every i, was in old @register.lots {
+    @register.lots[i].was_measured_dry_before(@now) == was.was_measured_dry_before(@now)
+  }
+
+  claim every i, was in old @register.lots {
+    is_moved = (old @register).held.has(was.tag) and finished.job == Job.move(was.tag)
+    shows_early(
+      was,
+      (old @batches)[i].tally,
+      @batches[i].tally,
+      @now,
+      is_moved or finished.job == Job.turn(was.tag),
+    )
+  }
+
   claim every bed in @covered { (old @covered).has(bed) or finished.job == Job.cover(bed) }
   claim every i, was in old @register.lots {
     is_moved = (old @register).held.has(was.tag) and finished.job == Job.move(was.tag)
@@ -549,8 +635,10 @@ fn Station.finish(edit self, finished: Finished) {
 }
 
 fn Station.turn(edit self, tag: Tag) {
-  if @register.has_partner_out(tag) {
-    @batches[tag.index()].count_turning(@register.lot(tag).minutes_to_turning())
+  // A turning counts even if the dry reading is noted just ahead of it, in the same minute.
+  record = @register.lot(tag)
+  if not record.was_measured_dry_before(@now) {
+    @batches[tag.index()].count_turning(record.minutes_to_turning())
   }
 
   @register.note_turning(tag)

@@ -45,10 +45,11 @@ test "the advice passes over a place that's held for another lot" {
 
 test "a trial isn't listed once the shade has spoiled it" {
   var season = with_bed_b_free()
+  expect season.give(:move(lot(11), place("A1–2")))
   while season.station.comparison(:honey_shade)?.spoiled_since() is none {
     heed_clouds_until(edit season, season.station.now + 60)
   }
 
-  expect season.station.comparison(:honey_shade)?.is_final == false
+  expect [11, 12].all(number => not season.station.register.lot(lot(number)).is_measured_dry())
   expect advice(open_season(season)) == []
 }

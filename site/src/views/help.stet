@@ -42,15 +42,19 @@ pub view Help() {
           "gathers the lot, carries it and spreads it, and until that's done it's in its old place, "
           "rain and all. A sheet on either bed, Redirect, an order to cover, or sending someone to turn or measure "
           "the lot makes the move start again. A finished move counts as a turning, so early ones add "
-          "up to extra turnings. “Worth moving” lists the moves that would even out a trial's tree shade."
+          "up to extra turnings. “Worth moving” lists the moves that would even out a trial's tree "
+          "shade, until either of its lots is measured dry."
         </p>
       </section>
       <section>
         <h3>"Verdicts"</h3>
         <p>
-          "A lot is measured dry at its first reading of 12% or less. Later rain and missed turnings "
-          "don't count toward its trial, and once both lots are measured dry the verdict is final. "
-          "Until then a doubtful trial can become sound, but a spoiled one stays spoiled."
+          "A lot is measured dry at its first reading of 12% or less. Nothing that happens to it later "
+          "counts toward its trial, and every early turning before then does. Once one lot is measured "
+          "dry, tree shade stops counting for both, and the other's sheets and nights count only where "
+          "your orders have it covered in working time under a clear sky, or open at night. Once both "
+          "are, the verdict is final. Until then a doubtful trial can become sound, but a spoiled one "
+          "stays spoiled."
         </p>
         <h3>"Taking an order back"</h3>
         <p>

@@ -108,3 +108,11 @@ test "nor does tree shade count any more, for either lot" {
   tab = open_trial(played(into_shade, at(4, 16)), :washed_depth)
   expect row(tab, "Tree shade") == ["None", "1 h 28 min"]
 }
+
+test "the trial's panel and the help say what counts" {
+  tab = open_trial(Season(3), :washed_depth)
+  rule = "your orders have it covered in working time under a clear sky, or open at night"
+  expect tab.has_text(css("#trial"), rule) and tab.has_text(css("#trial"), "until either lot is")
+  tab.click("How it works")
+  expect tab.has_text(css(".help"), rule) and tab.has_text(css(".help"), "stops counting for both")
+}

@@ -33,9 +33,9 @@ pub view TrialPanel(trial: Trial) {
       }
       <Checks comparison={comparison}/>
       <small>
-        "A lot's rain and missed turnings count until it's measured dry. "
-        "Extra turnings, tree shade, sheets and nights are counted while both lots are on the beds, "
-        "until both are measured dry. "
+        "A lot's handling counts until it's measured dry, and tree shade only until either lot is. "
+        "Once its partner is measured dry, sheets and nights count only where your orders have it "
+        "covered in working time under a clear sky, or open at night. "
         "A night is from 17:00 to 07:00, and shade and sheets are counted by day."
       </small>
     }

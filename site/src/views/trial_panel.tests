@@ -43,7 +43,7 @@ test "a shower that's ignored spoils the trials whose lots were covered at diffe
   expect tab.count(css("#trial .wetting")) == 2 and tab.count(css(".lot-tag.selected")) == 2
 }
 
-test "tree shade and sheets count against a lot only while its partner is out too" {
+test "tree shade and sheets count against a lot only once its partner has been spread" {
   var season = left_alone_to(4, 7)
   expect season.give(:spread(lot(9), Plot { bed: :a, first: 0, size: 2 }))
   play_until(edit season, it => it.station.now == clock.at(4, 22))
@@ -54,6 +54,19 @@ test "tree shade and sheets count against a lot only while its partner is out to
     "Tree shade", "None", "None", "Under a sheet", "None", "None", "Open at night", "None", "None",
     "Spread (spoiled)", "Day 4, 07:00", "Day 4, 22:00",
   ]
+}
+
+test "an early turning counts while its partner is still in sacks" {
+  var season = left_alone_to(4, 7)
+  expect season.give(:spread(lot(9), Plot { bed: :a, first: 0, size: 2 }))
+  for _ in 0..3 {
+    expect season.give(:send(:almaz, :turn(lot(9))))
+    _ = season.advance(18)
+  }
+
+  // Each of the three came over 100 minutes early, on a protocol of 120.
+  expect season.give(:spread(lot(10), Plot { bed: :c, first: 2, size: 2 }))
+  expect open_trial(season, :process).texts(css("#trial td"))[6..9] == ["Extra turnings", "2", "0"]
 }
 
 test "a trial shows each lot's drying time once it has been measured dry" {

@@ -32,3 +32,24 @@ test "on a tablet, or a phone held sideways, Take back's tip is written out" {
   expect tab.texts(css("#take-back-tip")) == ["Take back: send Almaz to turn L05"]
   expect is_in_window(tab.bounding_box(css("#take-back-tip")), size)
 }
+
+// These are on both sides of each width at which the layout changes.
+const sizes: List<(Int, Int)> = [
+  (320, 568), (390, 844), (667, 375), (700, 500), (701, 500), (820, 1180), (844, 390), (900, 220),
+  (980, 700), (981, 700), (1024, 768), (1100, 768), (1180, 820), (1279, 300), (1280, 800),
+  (1366, 220), (1920, 1080), (2560, 1440),
+]
+
+test "the tip is under the buttons on a touch screen of any size, and with a mouse if it's narrow" {
+  pointer = each(Pointer.all)
+  tab = open_at(sizes[0], pointer)
+  for size in sizes {
+    tab.resize(size.0, size.1)
+    expect tab.is_visible(css("#take-back-tip")) == (pointer == :finger or size.0 <= 700)
+    if not tab.is_visible(css("#take-back-tip")) { continue }
+
+    (tip, run) = (tab.bounding_box(css("#take-back-tip")), tab.bounding_box("Run"))
+    expect is_in_window(tip, size) and tip.x == run.x
+    expect tab.bounding_boxes(css(".controls button")).all(button => bottom(button) <= tip.y)
+  }
+}

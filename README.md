@@ -20,7 +20,7 @@ The season opens on day 3, as the first clouds build. The clock stops whenever t
 - **Take back,** or `u`, undoes a slip: the clock goes back to just before your latest order. Its tip names that order, or says why it can't be taken back.
 - **Trial comparisons** shows which ones uneven handling has weakened or spoiled, and why.
 
-Press `?` for the keys. The season is saved in the browser, and the Lots tab downloads the records as CSV. On a phone the map's labels leave out the estimate, and a lot on one section shows just its number, as in "04". There, Take back's tip is written under the buttons.
+Press `?` for the keys. The season is saved in the browser, and the Lots tab downloads the records as CSV. On a phone the map's labels leave out the estimate, and a lot on one section shows just its number, as in "04". On a touch screen of any size, or in a window as narrow as a phone, Take back's tip is written under the buttons.
 
 ## The rules that it keeps
 

@@ -22,8 +22,12 @@ hgroup p { margin: 0; color: var(--muted-foreground); font-size: 0.8rem }
 .controls { display: flex; flex-wrap: wrap; align-items: center; gap: 6px }
 .run { min-width: 6.2em }
 
-/* A finger can't rest on a button for its tip, so on a phone this one is written out. */
-#take-back-tip { display: none; width: 100%; color: var(--muted-foreground) }
+/* A finger can't rest on a button for its tip, so this one is written out, as wide as the buttons. */
+#take-back-tip { display: none; order: 2; width: 100%; contain: inline-size; color: var(--muted-foreground) }
+
+@media (any-pointer: coarse), (max-width: 700px) {
+  #take-back-tip { display: block }
+}
 
 @media (max-width: 700px) {
   header { position: static }
@@ -31,5 +35,4 @@ hgroup p { margin: 0; color: var(--muted-foreground); font-size: 0.8rem }
   .controls > button:not(.icon) { flex: 1 0 30%; gap: 4px; padding-inline: 2px; font-size: min(1rem, 4vw) }
   .segmented, .controls .icon { order: 1 }
   .segmented, .segmented button { flex: 1 }
-  #take-back-tip { display: block }
 }

@@ -70,7 +70,7 @@ pub view TopBar() {
         view label() { <Icon name={icons.ellipsis}/> }
         <menus.MenuItem on.click={confirmed.start_over()}>"New season…"</menus.MenuItem>
       </menus.Menu>
+      <small id="take-back-tip">{console.take_back_tip}</small>
     </div>
-    <small id="take-back-tip">{console.take_back_tip}</small>
   </header>
 }

@@ -53,3 +53,36 @@ test "the tip is under the buttons on a touch screen of any size, and with a mou
     expect tab.bounding_boxes(css(".controls button")).all(button => bottom(button) <= tip.y)
   }
 }
+
+fn press(tab: BrowserTab, pointer: Pointer, target: Str) {
+  if pointer == :finger { tab.tap(target) } else { tab.click(target) }
+}
+
+// The name and the Close button are in the window, below the top bar, and not cut off by the desk.
+fn expect_heading(tab: BrowserTab, size: (Int, Int), name: Str) {
+  expect tab.texts(css(":is(#lot, #trial) h2")) == [name]
+  (bar, desk) = (tab.bounding_box(css("main > header")), tab.bounding_box(css("#desk")))
+  for box in tab.bounding_boxes(css(":is(#lot, #trial) > header > *")) {
+    expect is_in_window(box, size) and box.y >= bottom(bar)
+    expect box.y >= desk.y and bottom(box) <= bottom(desk)
+  }
+}
+
+test "a lot that's opened from the foot of the page shows its name, and so does a trial" {
+  (size, pointer) = (each((1024, 768), (1100, 768), (844, 390)), each(Pointer.all))
+  tab = open_at(size, pointer)
+  press(tab, pointer, "Lots")
+  tab.scroll_by("Open L05", 0.0, 9000.0)
+  press(tab, pointer, "Open L05")
+  expect_heading(tab, size, "L05 · Open sun")
+  press(tab, pointer, "Close the record")
+  expect tab.count(css("#lot")) == 0
+
+  press(tab, pointer, "Open Two varieties")
+  expect_heading(tab, size, "Two varieties")
+  press(tab, pointer, "Open L05")
+  press(tab, pointer, "Open its trial")
+  expect_heading(tab, size, "Shade on parchment")
+  press(tab, pointer, "Close the trial")
+  expect tab.count(css("#trial")) == 0
+}

@@ -1,5 +1,6 @@
 // What's in view, as measured in Chromium at many sizes of window.
 import json
+import random
 import test_tabs { BoundingBox, BrowserTab, css, open_blank_tab }
 import ../rules/season { Season }
 
@@ -85,4 +86,34 @@ test "a lot that's opened from the foot of the page shows its name, and so does 
   expect_heading(tab, size, "Shade on parchment")
   press(tab, pointer, "Close the trial")
   expect tab.count(css("#trial")) == 0
+}
+
+// Each way of opening a lot or a trial, some from a panel that the step before has left open.
+const openings: List<(Text, Text)> = [
+  (css("#lots button", text: "L05"), "L05 · Open sun"),
+  (css("#lots button", text: "L05"), "L05 · Open sun"),
+  ("Open its partner", "L06 · Under the net"),
+  ("Open its trial", "Shade on parchment"),
+  (css("#trial button", text: "L05"), "L05 · Open sun"),
+  ("Open Two varieties", "Two varieties"),
+  ("Open Turning of cherry", "Turning of cherry"),
+  ("L08 on E3–4", "L08 · Variety 74158"),
+]
+
+test "whatever she opens shows its name and its Close button, at any size and after any scrolling" {
+  set_time_limit(240s)
+  (size, pointer) = (each(sizes), each(Pointer.all))
+  tab = open_at(size, pointer)
+  press(tab, pointer, "Lots")
+  var rng = random.new(size.0)
+  for (target, name) in openings {
+    // The wheel moves the desk or the page, and the keyboard then presses without scrolling again.
+    tab.focus(target)
+    tab.scroll_by(target, 0.0, [-9000.0, -60.0, 60.0, 9000.0][rng.below(4)])
+    tab.press("enter")
+    expect_heading(tab, size, name)
+  }
+
+  press(tab, pointer, "Open L05")
+  expect_heading(tab, size, "L05 · Open sun")
 }

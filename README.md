@@ -15,7 +15,7 @@ The season opens on day 3, as the first clouds build. The clock stops whenever t
 - **When clouds build,** the page orders the open beds by likely harm and walking distance, and says when each would be covered. Give the order, send people yourself, or take the chance. Covered coffee hardly dries and can't be turned, and some clouds pass dry.
 - **Redirect** sends a worker to turn, measure, move, cover or uncover. Left alone, the crew keeps up the routine and covers the beds at night, but in a shower it waits until the rain is falling.
 - **When a harvest comes in,** choose a depth and pick free sections. Mind the trees' shadows.
-- **Press a lot** for its chart and its record, and to clear it for storage. A figure with ≈ is an estimate.
+- **Press a lot** for its chart and its record, and to clear it for storage. A figure with ≈ is an estimate. A lot or a trial opens with its name and its Close button in view, however the page was scrolled.
 - **Move,** in a drying lot's panel, orders it to another place, which you pick on the map or from a list. **Worth moving** appears on the desk when a move would even out a trial's tree shade.
 - **Take back,** or `u`, undoes a slip: the clock goes back to just before your latest order. Its tip names that order, or says why it can't be taken back.
 - **Trial comparisons** shows which ones uneven handling has weakened or spoiled, and why.
@@ -160,7 +160,7 @@ Everything else, including the drying, the weather, the sun, the crew's walking,
 - A steward keeps her own plan of the yard through eight seasons of erratic moves, by the orders and by where the workers stand, and in every minute holds each lot's place, its moves and the held sections against it. The advice is compared with trying every place.
 - A referee follows ten seasons of erratic orders, and in every minute holds each verdict, its gaps and its summary against her own account of the rain, turnings, shade, sheets and nights. She checks each lot's harm every half hour.
 - Through four seasons of erratic orders, over a thousand are taken back, and the season is held against a twin that was never given them. Each refusal is held against the dates on the records.
-- The size and the room of the names on a phone's map, and of the workers' letters, are measured in Chromium.
+- The size and the room of the names on a phone's map, and of the workers' letters, are measured in Chromium. So are Take back's tip and an opened panel's name, in 18 sizes of window, with a mouse and with an emulated touch screen. The room that's left for the top bar is set in style.css, and isn't measured as the page runs.
 - A sound verdict is held against what each kind of job really did to the coffee, the harvest card's cautions against the verdict that follows, and the warning about open beds against what the crew goes on to do.
 - After each event of a page test, a `tested claim` checks that what's saved has all that's on the records, and another that it's no earlier than any spoiling. Two tabs that save within a few milliseconds can still lose one's change, since a browser has no lock.
 - `slow/plant_mistakes.py` plants each mistake of slow/mistakes.txt in a copy of the project, and fails unless the compiler, a proof or a test refuses it. It can take half an hour, so the gate doesn't run it.

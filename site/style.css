@@ -10,6 +10,14 @@
   --water: light-dark(#1f6db3, #7dbcf2);
 }
 
+/* The top bar's height, which the desk keeps clear of. It takes a second row for its buttons if it's narrow,
+   and a finger gets larger buttons and a tip. In a small window it scrolls away with the page. */
+:root { --bar: 4rem }
+@media (width < 80em) { :root { --bar: 6.4rem } }
+@media (any-pointer: coarse) { :root { --bar: 5.4rem } }
+@media (any-pointer: coarse) and (width < 80em) { :root { --bar: 8.8rem } }
+@media (max-width: 700px), (max-height: 260px) { :root { --bar: 0rem } }
+
 html, body { background: var(--paper) }
 
 .console {
@@ -17,7 +25,7 @@ html, body { background: var(--paper) }
   gap: 14px;
   max-width: 1500px;
   margin-inline: auto;
-  padding: 10px 20px 40px;
+  padding: 10px 20px;
 }
 
 .workspace {
@@ -30,12 +38,12 @@ html, body { background: var(--paper) }
 /* The desk stays in view, so that a record which is opened from far down the page can be seen. */
 .desk {
   position: sticky;
-  top: 68px;
+  top: calc(var(--bar) + 4px);
   display: grid;
   grid-area: desk;
   grid-template-columns: minmax(0, 1fr);
   gap: 12px;
-  max-height: calc(100dvh - 78px);
+  max-height: calc(100dvh - var(--bar) - 14px);
   overflow-y: auto;
   scrollbar-width: thin;
 }
@@ -48,7 +56,7 @@ html, body { background: var(--paper) }
 @media (max-width: 980px) {
   .console { padding-inline: 10px }
   .workspace { grid-template: "scene" "desk" "crew" "records" / minmax(0, 1fr) }
-  .desk { position: static; max-height: none }
+  .desk { position: static; max-height: none; overflow: visible }
 }
 
 /* Each worker wears one color, on the map and wherever they're named. */
@@ -67,7 +75,8 @@ html, body { background: var(--paper) }
 
 .card-stack { display: grid; grid-template-columns: minmax(0, 1fr); align-content: start; gap: 10px }
 .card-stack :is(h2, h3, p) { margin: 0 }
-.card-stack[tabindex] { outline: none; scroll-margin-top: 70px }
+.card-stack[tabindex] { outline: none; scroll-margin-top: calc(var(--bar) + 6px) }
+#opened { scroll-margin-top: calc(var(--bar) + 19px) }
 .card-stack > header { display: flex; align-items: center; justify-content: space-between; gap: 6px }
 .card-stack h2 { display: flex; align-items: center; gap: 0.4em; font-size: 1.25rem }
 .card-stack small:not(.success, .warning, .danger) { color: var(--muted-foreground) }

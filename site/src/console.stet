@@ -122,6 +122,9 @@ pub fn start_new_season() {
 pub fn select(subject: Subject) {
   @selected = subject
   Window.focus(if subject is :lot(_) { "lot" } else { "trial" })
+
+  // The focus brings some part of the panel into view, which may not be the one with its name.
+  Window.scroll_into_view("opened")
 }
 
 pub fn deselect() { @selected = none }

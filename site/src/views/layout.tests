@@ -101,7 +101,7 @@ const openings: List<(Text, Text)> = [
 ]
 
 test "whatever she opens shows its name and its Close button, at any size and after any scrolling" {
-  set_time_limit(240s)
+  set_time_limit(120s)
   (size, pointer) = (each(sizes), each(Pointer.all))
   tab = open_at(size, pointer)
   press(tab, pointer, "Lots")

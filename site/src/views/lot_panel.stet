@@ -18,7 +18,7 @@ pub view LotPanel(tag: Tag) {
   live protocol = tag.protocol()
 
   <section class="panel card-stack" id="lot" tabindex="-1" aria-label="The record of {tag.label()}">
-    <header>
+    <header id="opened">
       <h2>"{tag.label()} · {@record.treatment()}"</h2>
       <button class="ghost icon small" aria-label="Close the record" on.click={console.deselect()}>
         <Icon name={icons.x}/>

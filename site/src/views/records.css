@@ -1,4 +1,5 @@
-section { grid-area: records; padding-top: 4px }
+/* The room at the page's foot is inside the workspace, or it would push the desk under the top bar. */
+section { grid-area: records; margin-bottom: 30px; padding-top: 4px }
 .book { padding-top: 10px }
 
 .curves {

@@ -6,6 +6,7 @@ header {
   flex-wrap: wrap;
   align-items: center;
   gap: 6px 22px;
+  min-height: var(--bar);
   margin: -8px;
   padding: 8px;
   background: var(--paper);
@@ -29,8 +30,12 @@ hgroup p { margin: 0; color: var(--muted-foreground); font-size: 0.8rem }
   #take-back-tip { display: block }
 }
 
-@media (max-width: 700px) {
+/* These are the windows in which style.css leaves no room for it. */
+@media (max-width: 700px), (max-height: 260px) {
   header { position: static }
+}
+
+@media (max-width: 700px) {
   .controls { width: 100% }
   .controls > button:not(.icon) { flex: 1 0 30%; gap: 4px; padding-inline: 2px; font-size: min(1rem, 4vw) }
   .segmented, .controls .icon { order: 1 }

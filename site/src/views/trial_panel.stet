@@ -12,7 +12,7 @@ import ./trial_list { TrialBadge, standing, tone }
 
 pub view TrialPanel(trial: Trial) {
   <section class="panel card-stack" id="trial" tabindex="-1" aria-label="The trial {trial.title}">
-    <header>
+    <header id="opened">
       <h2>{trial.title}</h2>
       <button class="ghost icon small" aria-label="Close the trial" on.click={console.deselect()}>
         <Icon name={icons.x}/>

@@ -38,7 +38,10 @@ In more detail:
 - The range is 10.0% to 12.0%. The two readings have to be the lot's latest, with no rain on it since the first of them. They may be taken one straight after the other.
 - Working time is 07:00 to 17:00. The latest reading may be exactly two working hours old, and the one before it any age. After that the lot needs a fresh reading. One more in range makes it ready again, and the clock stops for that. Left alone, the crew measures such a lot once a day.
 - A lot that's ready when day 14 ends may be cleared after the report, which raises its count of lots stored. One that needs a fresh reading by then stays on its bed.
-- Waiting in sacks does no harm, and Skip ahead doesn't ask about it. Only a gap between the two lots' starts counts.
+- Waiting in sacks does no harm. Only a gap between the two lots' starts counts.
+- Skip ahead asks about neither a late start nor a ready lot. So it can spoil a trial whose second lot is still in sacks, or leave a ready lot to dry too far.
+- The crew takes off her sheets each morning and after clouds, without a notice. That includes one that she put on a lot that's too dry.
+- A lot's drying time runs from its spreading until it's measured dry, so it depends on when the meter came by. Measuring one lot more often can shorten its time, and no verdict counts that.
 - A turning is missed once it's an hour of working time late, even under a sheet, and again for each further interval of the lot's protocol.
 - The gaps that weaken or spoil a comparison are in the table `Aspect`, in site/src/rules/comparison.stet. Turnings that are done early add up to extra ones, and a gap of 4 weakens a trial and 8 spoils it. For time left open at night, the limits are 12 and 30 hours.
 - A lot is measured dry at its first reading of 12.0% or less, and its rain and missed turnings count toward its trial only if they came before that. Later ones still go on its record, and rain still voids readings for storage.
@@ -70,12 +73,14 @@ In more detail:
 - The clock goes back to the order's minute and pauses, and the season goes on as if she had never given it. Another press is for the order before, counting from the new time. A double click or a held key is one press, and there's no redo.
 - Rules 3, 5, 6 and 7 come first. So an order can't be taken back if, since she gave it, any lot has been rained on, missed a turning, finished a move or had a failed reading, a gap has reached its spoiling limit, or a verdict has become final. It makes no difference whether the order was to blame.
 - All else in those minutes is undone, including a turning, a harvest's arrival, and any other reading that made no verdict final. So after 11.5%, 9.8% and 9.7%, the 9.7% can be undone and the 9.8% can't.
+- Take back can show her weather to come, since the same minutes bring the same clouds and rain again.
 - A press that's refused only says why. It doesn't stop the clock.
 
 ## Saving
 
 A season is saved as its seed, its orders and its lots' records. It's loaded by playing the orders again, and only if that leads to the very same records. If it doesn't, or the save is damaged, the page says so and leaves the save as it is. The technician can download its records, or start a new season, which discards the old one after asking.
 
+- A first visit isn't saved until she acts, by giving an order or running the clock. A reload before that opens another season, with other readings.
 - A reload can lose up to an hour of the station's time in which no order was given, nobody was moving a lot, nothing went on a record and no gap spoiled a trial.
 - Verdicts aren't saved. They're reached again as the orders are played, so every saved season gets them by the rules above.
 - If the browser's storage is full, the page says so and plays on. A reload then goes back to the last save, without what has gone on the records since, or spoiled a trial, and with any order that has been taken back since.

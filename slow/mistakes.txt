@@ -176,8 +176,8 @@ stet test site/src/app.tests --only shadow
 Time under a sheet counts double
 stet test site/src/rules/station.tests
 @ rules/batch.stet
-- @minutes_under_sheets += 1
-+ @minutes_under_sheets += 2
+- @under_sheets += 1
++ @under_sheets += 2
 
 The true moisture's line is the estimate's
 stet test site/src/views/chart.tests
@@ -348,11 +348,11 @@ stet test site/src/views/agreement.tests
 A comparison takes the partner's lost sun
 stet test site/src/rules/station.tests
 @ rules/station.stet
-- sun_lost: @batches[tag.index()]
-+ sun_lost: @batches[tag.partner().index()]
+- sun_lost: @batches[tag.index()].tally
++ sun_lost: @batches[tag.partner().index()].tally
 
-Lost sun is counted after the partner is stored
-stet test site/src/saving.tests
+Lost sun is counted toward the harm after the partner is stored
+stet test site/src/rules/referee.tests
 @ rules/register.stet
 - @lot(tag.partner()).plot() is not none
 + @lot(tag.partner()).spread() is not none
@@ -360,8 +360,8 @@ stet test site/src/saving.tests
 Tree shade counts for half
 stet test site/src/views/season_report.tests
 @ rules/batch.stet
-- += sun.tree_shade(plot, minute)
-+ += 0.5 * sun.tree_shade(plot, minute)
+- += shade
++ += 0.5 * shade
 
 A bed's harm is that of its worst lot
 stet test site/src/views/cover_card.tests
@@ -458,14 +458,14 @@ stet test site/src/commands.tests
 A lot that's left open at night isn't counted
 stet test site/src/rules/fairness.tests
 @ rules/batch.stet
-- @minutes_open_at_night += 1
-+ @minutes_open_at_night += 0
+- @open_at_night += 1
++ @open_at_night += 0
 
 Extra turnings change whom the crew covers first
 stet test site/src/rules/fairness.tests
-@ rules/comparison.stet
-- is not :extra_turning | :night
-+ is not :night
+@ rules/station.stet
+- .harm_tally.sun_lost() }
++ .harm_tally.sun_lost(), extras: @batches[tag.index()].extras() }
 
 # Mistakes in fresh readings, and in verdicts that last.
 
@@ -633,11 +633,11 @@ stet test site/src/rules/advice.tests
 - yard.walking_distance(from.stand(), plot.stand())
 + -yard.walking_distance(from.stand(), plot.stand())
 
-A move is advised for a trial that's final
-stet test site/src/rules/advice.tests
+A move is advised until both lots are measured dry
+stet prove
 @ rules/advice.stet
--  and not it.is_final
-+
+- .is_measured_dry() or register
++ .is_measured_dry() and register
 
 # Mistakes in taking an order back.
 
@@ -706,3 +706,53 @@ stet test site/src/views/top_bar.tests
 @ views/top_bar.stet
 - if event.click_count < 2 { console.take_back() }
 + console.take_back()
+
+Taking back erases a failed reading that's too wet
+stet prove
+@ rules/lot.stet
+- not is_in_range(@readings[i].tenths)
++ @readings[i].tenths < driest_tenths
+
+Taking back is refused for any failed reading, however old
+stet prove
+@ rules/taking_back.stet
+- has_failed_reading_after(was.readings.size)
++ has_failed_reading_after(0)
+
+# Mistakes in what counts once a lot is measured dry.
+
+A dry lot's sheets are counted
+stet prove
+@ rules/station.stet
+- if record.is_measured_dry() { return false }
++ if record.is_measured_dry() and exposure is not :covered_by_day { return false }
+
+Tree shade is counted once the partner is dry
+stet prove
+@ rules/station.stet
+- :open_by_day(_) => false
++ :open_by_day(_) => true
+
+A turning isn't counted in the minute of the dry reading
+stet prove
+@ rules/station.stet
+- if not record.was_measured_dry_before(@now) {
++ if not record.is_measured_dry() {
+
+Her covering for clouds is counted once the partner is dry
+stet test site/src/rules/referee.tests
+@ rules/station.stet
+- @sky() == :clear and @to_cover.has(bed)
++ @to_cover.has(bed)
+
+The crew's delay at dusk is counted once the partner is dry
+stet test site/src/rules/referee.tests
+@ rules/station.stet
+- :open_at_night => not @to_cover.has(bed)
++ :open_at_night => true
+
+A bed's harm stops counting sheets once a lot is dry
+stet test site/src/rules/referee.tests
+@ rules/station.stet
+- .harm_tally.sun_lost()
++ .tally.sun_lost()

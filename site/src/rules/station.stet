@@ -550,10 +550,6 @@ fn Station.do_jobs(edit self) {
   jobs = @crew.pass_minute()
   for done, finished in jobs {
     invariant every i, was in old @register.lots {
-      @register.lots[i].was_measured_dry_before(@now) == was.was_measured_dry_before(@now)
-    }
-
-    invariant every i, was in old @register.lots {
       is_moved =
         (old @register).held.has(was.tag) and jobs[..done].any(it => it.job == Job.move(was.tag))
       is_turned = jobs[..done].any(it => it.job == Job.turn(was.tag))

@@ -80,7 +80,7 @@ In more detail:
 
 A season is saved as its seed, its orders and its lots' records. It's loaded by playing the orders again, and only if that leads to the very same records. If it doesn't, or the save is damaged, the page says so and leaves the save as it is. The technician can download its records, or start a new season, which discards the old one after asking.
 
-- A first visit isn't saved until she acts, by giving an order or running the clock. A reload before that opens another season, with other readings.
+- A first visit isn't saved until she acts, as when she gives an order or runs the clock. A reload before that opens another season, with other readings.
 - A reload can lose up to an hour of the station's time in which no order was given, nobody was moving a lot, nothing went on a record and no gap spoiled a trial.
 - Verdicts aren't saved. They're reached again as the orders are played, so every saved season gets them by the rules above.
 - If the browser's storage is full, the page says so and plays on. A reload then goes back to the last save, without what has gone on the records since, or spoiled a trial, and with any order that has been taken back since.

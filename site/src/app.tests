@@ -2,22 +2,24 @@ import test_tabs { BrowserTab, becomes_true, css, open_blank_tab, open_tab, wait
 
 with test_tabs
 
-pub fn time(tab: BrowserTab) -> Text { "{tab.texts(css("#day"))[0]}, {tab.texts(css("#time"))[0]}" }
+fn day_and_time(tab: BrowserTab) -> Text {
+  "{tab.texts(css("#day"))[0]}, {tab.texts(css("#time"))[0]}"
+}
 
 test "the clock waits to be started, runs at the chosen speed, and can be paused" {
   tab = open_tab("/")
   wait(2s)
-  expect time(tab) == "Day 3 of 14, 13:20"
+  expect day_and_time(tab) == "Day 3 of 14, 13:20"
 
   // The first minute passes at once, so the ninth would come at exactly one second.
   tab.click("Run")
   wait(950ms)
   tab.click("Pause")
   wait(2s)
-  expect time(tab) == "Day 3 of 14, 13:28"
+  expect day_and_time(tab) == "Day 3 of 14, 13:28"
   tab.click("Slow")
   wait(1900ms)
-  expect time(tab) == "Day 3 of 14, 13:32"
+  expect day_and_time(tab) == "Day 3 of 14, 13:32"
 }
 
 test "skipping ahead stops when a harvest comes in" {
@@ -25,7 +27,7 @@ test "skipping ahead stops when a harvest comes in" {
   expect tab.count(css(".sack")) == 0
   tab.click("Cover in this order")
   tab.click("Skip ahead")
-  expect time(tab) == "Day 3 of 14, 15:45"
+  expect day_and_time(tab) == "Day 3 of 14, 15:45"
   expect tab.count(css(".sack")) == 2
 }
 
@@ -68,7 +70,7 @@ test "skipping over a shower with the beds open has to be confirmed, and the har
   tab = open_tab("/")
   tab.click("Skip ahead")
   tab.click("Cancel")
-  expect time(tab) == "Day 3 of 14, 13:20"
+  expect day_and_time(tab) == "Day 3 of 14, 13:20"
   tab.click("Skip ahead")
   tab.click("Take the chance")
   expect tab.is_visible("Caught in the rain: L01, L02, L03, L04, L05, L06, L07, L08")

@@ -1,6 +1,7 @@
 import json
 import test_tabs { BrowserTab, css, open_tab, wait }
-import ./helpers { left_alone_to, left_alone_until, open_season, ready_lots, time }
+import ./helpers/page { open_season, time }
+import ./helpers/seasons { left_alone_to, left_alone_until, ready_lots }
 import ./rules/season { Order, Saved, Season }
 
 with test_tabs

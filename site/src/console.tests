@@ -1,5 +1,5 @@
 import test_tabs { css, open_tab, wait }
-import ./helpers { open_season, run_to, time }
+import ./helpers/page { open_season, run_to, time }
 
 with test_tabs
 

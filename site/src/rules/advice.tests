@@ -1,7 +1,7 @@
 import random
+import ../helpers/erratic { moving_order }
 import ./comparison { Verdict }
 import ./season { Season }
-import ./steward { whim }
 
 // The card's rule as it's written, which tries an order to every place in the yard.
 fn slow_advice(station: Station, trial: Trial) -> Advice? {
@@ -40,7 +40,7 @@ test "through seasons of erratic moves, the advice is what trying every place wo
     var season = Season(seed), rng = random.new(seed)
     while not season.station.is_over() {
       if season.station.sky() is :building(_) { expect season.give(:cover_all) }
-      order = whim(edit rng, season)
+      order = moving_order(edit rng, season)
 
       // These would soon spoil every trial.
       if order is not :send(_, _) { _ = season.give(order) }

@@ -1,6 +1,8 @@
 // How the crew goes about moving a lot.
 import json
-import ../helpers { heed_clouds_until, lot, place, play_until, with_bed_b_free, with_l11_shaded }
+import ../helpers/seasons {
+  heed_clouds_until, lot, place, play_until, with_bed_b_free, with_l11_shaded,
+}
 import ./clock { at }
 import ./crew { Hand, Job }
 import ./season { Order, Saved, Season }

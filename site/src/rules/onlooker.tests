@@ -2,11 +2,11 @@
 // the register but where the lots are, so she'd notice a clock or a sheet that no work accounts
 // for.
 import random
+import ../helpers/erratic { moving_order }
 import ./clock
 import ./crew { Job }
 import ./season { Order, Season }
 import ./station { Station }
-import ./steward { whim }
 import ./yard { Bed, Point }
 
 data Notes { deadline: Int, wet: List<Int> = [], missed: List<Int> = [], measured: List<Int> = [] }
@@ -112,7 +112,7 @@ test "the records agree with the onlooker's through a season of moves" {
   var season = Season(seed), rng = random.new(seed)
   var onlooker = onlooker_at(season.station)
   while not season.station.is_over() {
-    if rng.chance(0.1) { _ = season.give(whim(edit rng, season)) }
+    if rng.chance(0.1) { _ = season.give(moving_order(edit rng, season)) }
     onlooker.watch_a_minute(edit season)
   }
 

@@ -1,35 +1,18 @@
 // A referee follows whole seasons of erratic orders a minute at a time, and keeps her own account
 // of what each verdict should go by.
-import random { Rng }
-import ../helpers { heeding_clouds, play_until }
+import random
+import ../helpers/erratic { handling_order, moving_order }
+import ../helpers/seasons { heeding_clouds, play_until }
 import ./clock
 import ./comparison { Aspect, Comparison, Extras, Handling, SunLost }
-import ./crew { Hand, Job }
+import ./crew { Hand }
 import ./lot { Lot }
 import ./moisture
-import ./placing
 import ./season { Order, Season }
 import ./station { Station }
-import ./steward
 import ./sun
-import ./trials { Tag, Trial, lot_count }
+import ./trials { Tag, Trial }
 import ./yard { Bed }
-
-// Any order that bears on one lot, which may well be refused.
-fn whim(edit rng: Rng, station: Station) -> Order? {
-  tag = Tag.from_index(rng.below(lot_count))
-  plot = station.register.lot(tag).plot() else return Order.spread(
-    tag,
-    try placing.suggest(station.register, tag, tag.protocol().sections),
-  )
-
-  jobs = [Job.turn(tag), :measure(tag), :cover(plot.bed), :uncover(plot.bed)]
-  if rng.chance(0.2) {
-    Order.clear(tag)
-  } else {
-    Order.send(Hand.all[rng.below(3)], jobs[rng.below(4)])
-  }
-}
 
 // Minutes of handling, as she has counted them.
 data Count { trees: F64, sheets: Int, nights: Int, early: Int }
@@ -203,12 +186,12 @@ test "in every minute of a season, each verdict goes by what the referee has see
       referee.give(edit season, :cover_all)
     }
 
-    if rng.chance(0.01) and whim(edit rng, season.station) is some(order) {
+    if rng.chance(0.01) and handling_order(edit rng, season.station) is some(order) {
       referee.give(edit season, order)
     }
 
     // In the last four seasons lots are moved about too, and in two all the sheets go on and off.
-    if seed > 6 and rng.chance(0.05) { referee.give(edit season, steward.whim(edit rng, season)) }
+    if seed > 6 and rng.chance(0.05) { referee.give(edit season, moving_order(edit rng, season)) }
     if seed > 8 and rng.chance(0.002) {
       referee.give(edit season, if rng.chance(0.5) { :cover_all } else { :uncover_all })
     }

@@ -1,25 +1,6 @@
+import ../helpers/seasons { are_alike, played_to_the_end }
 import ./comparison { Verdict }
-import ./placing
 import ./trials { Trial }
-
-// Plays a season to its end, spreading and storing promptly, and perhaps heeding the clouds.
-pub fn play(seed: Int, heeds_clouds: Bool) -> Season {
-  var season = Season(seed)
-  while not season.station.is_over() {
-    if heeds_clouds and season.station.sky() is :building(_) { expect season.give(:cover_all) }
-    for record in copy season.station.register.lots {
-      if record.can_be_cleared(season.station.now) { expect season.give(:clear(record.tag)) }
-      if record.stage is not :in_sacks { continue }
-      size = record.tag.protocol().sections
-      plot = placing.suggest(season.station.register, record.tag, size) else continue
-      expect season.give(:spread(record.tag, plot))
-    }
-
-    _ = season.advance(clock.day)
-  }
-
-  season
-}
 
 fn spoiled_count(season: Season) -> Int {
   Trial.all.count(trial => season.station.comparison(trial)?.verdict() == Verdict.spoiled)
@@ -34,15 +15,15 @@ test "the opening is the same in every season, with nothing yet gone wrong" (see
 
 test "heeding the clouds saves the comparisons, and ignoring them doesn't" {
   for seed in 1..=3 {
-    careful = play(seed, true)
+    careful = played_to_the_end(seed, true)
     expect careful.station.register.lots.all(record => record.stage is :stored(_, _))
     expect spoiled_count(careful) == 0
-    expect spoiled_count(play(seed, false)) >= 4
+    expect spoiled_count(played_to_the_end(seed, false)) >= 4
   }
 }
 
 test "all season, the true moisture is near each reading and within the estimate's margin" {
-  station = play(each(1, 2, 3, 4), each(true, false)).station
+  station = played_to_the_end(each(1, 2, 3, 4), each(true, false)).station
   for i, batch in station.batches {
     for sample in batch.samples {
       expect (sample.true_percent - sample.estimate.percent).abs() <= sample.estimate.margin
@@ -88,15 +69,6 @@ test "time stops for a harvest, and for good at the season's end" {
   expect season.station.now == Trial.process.arrives
   while not season.station.is_over() { _ = season.advance(clock.day) }
   expect season.advance(5).is_empty() and season.station.now == clock.at(14, 18)
-}
-
-pub fn are_alike(one: Season, other: Season) -> Bool {
-  (a, b) = (one.station, other.station)
-  one.saved() == other.saved()
-    and (a.register.lots, a.crew.workers, a.log) == (b.register.lots, b.crew.workers, b.log)
-    and a.register.held.map((tag, to) => (tag, to)) == b.register.held.map((tag, to) => (tag, to))
-    and (a.batches, a.covered, a.to_cover) == (b.batches, b.covered, b.to_cover)
-    and a.standings == b.standings
 }
 
 type Pause = Int where 0 <= it <= 600

@@ -1,38 +1,13 @@
 // A steward keeps her own plan of the yard through seasons of erratic orders. She goes by the
 // orders and by where the workers stand, and in every minute holds the register against her plan.
-import random { Rng }
+import random
+import ../helpers/erratic { moving_order }
 import ./clock
-import ./crew { Hand, Job, Worker }
+import ./crew { Job, Worker }
 import ./lot { Move }
 import ./season { Order, Season }
 import ./trials { Tag, lot_count }
 import ./yard { Plot }
-
-// An order that bears on the moving of one lot, which may well be refused.
-pub fn whim(edit rng: Rng, season: Season) -> Order {
-  register = season.station.register
-  tag = if not register.held.is_empty() and rng.chance(0.4) {
-    register.held.keys()[rng.below(register.held.size)]
-  } else {
-    Tag.from_index(rng.below(lot_count))
-  }
-
-  size = if rng.chance(0.8) { tag.protocol().sections } else { 1 }
-  plots = yard.plots_of_size(size)
-  (plot, hand) = (plots[rng.below(plots.size)], Hand.all[rng.below(3)])
-  bed = (register.held.get(tag) else plot).bed
-  match rng.below(24) {
-    0 => :cancel_move(tag)
-    1 => :clear(tag)
-    2 => :send(hand, :move(tag))
-    3 => :send(hand, :turn(tag))
-    4 => :send(hand, :measure(tag))
-    5 => :send(hand, :cover(bed))
-    6..=8 => :send(hand, :uncover(bed))
-    9 => :spread(tag, plot)
-    else => :move(tag, plot)
-  }
-}
 
 // What she has seen one worker do, without a break, toward moving a lot.
 data Haul { tag: Tag, gathered: Int = 0, spread: Int = 0 }
@@ -146,7 +121,7 @@ test "in every minute of a season, the lots and the held sections are where the 
   }
 
   while not season.station.is_over() {
-    if rng.chance(0.2) { steward.give(edit season, whim(edit rng, season)) }
+    if rng.chance(0.2) { steward.give(edit season, moving_order(edit rng, season)) }
     steward.watch_a_minute(edit season)
   }
 

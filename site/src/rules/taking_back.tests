@@ -1,9 +1,11 @@
 import random { Rng }
-import ../helpers { heeding_clouds, left_alone_to, lot, place, play_until, with_bed_b_free }
+import ../helpers/erratic { moving_order }
+import ../helpers/seasons {
+  are_alike, heeding_clouds, left_alone_to, lot, place, play_until, with_bed_b_free,
+}
 import ./clock { at }
 import ./logbook { Event }
-import ./season { Order, Season, are_alike }
-import ./steward { whim }
+import ./season { Order, Season }
 
 fn play_to(edit season: Season, minute: Int) {
   play_until(edit season, it => it.station.now == minute)
@@ -133,7 +135,7 @@ fn slip(edit rng: Rng, season: Season) -> Order {
     return if rng.chance(0.5) { :cover_all } else { :uncover_all }
   }
 
-  whim(edit rng, season)
+  moving_order(edit rng, season)
 }
 
 // The twin is given only the orders that aren't taken back, and is never wound back itself.

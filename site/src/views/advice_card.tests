@@ -1,7 +1,6 @@
 import test_tabs { BrowserTab, css }
-import ../helpers {
-  heed_clouds_until, lot, open_season, place, run_to, with_bed_b_free, with_l11_shaded,
-}
+import ../helpers/page { open_season, run_to }
+import ../helpers/seasons { heed_clouds_until, lot, place, with_bed_b_free, with_l11_shaded }
 import ../rules/clock { at }
 
 with test_tabs

@@ -1,23 +1,15 @@
 // Every view of a lot has to agree with the register. The season here is the fixed save's, in which
 // lots have several wettings, missed turnings and readings, and partners differ in all of those.
-import json
 import test_tabs { css }
-import ../helpers { left_alone_to, open_season }
+import ../helpers/page { column, open_save, open_season, records_shown }
+import ../helpers/seasons { first_save, first_save_at, left_alone_to }
 import ../rules/clock
 import ../rules/lot { Lot }
-import ../rules/season { Saved, Season }
+import ../rules/season
 import ../rules/station { Station }
 import ../rules/yard { Plot }
-import ../saving { first_save, open_save, records_shown }
-import ./records { column }
 
 with test_tabs
-
-pub fn season_at(minute: Int) -> Season {
-  saved = json.decode<Saved>(first_save)
-  orders = saved.orders.filter(given => given.minute < minute)
-  Season.restore(Saved { ..saved, now: minute, orders }) else panic("it has to play back")
-}
 
 // Some lots have no reading at the first of these, and one good reading or two at the next ones.
 const moments = [clock.at(3, 16), clock.at(7, 15), clock.at(11, 12, minutes: 1), clock.at(14, 11)]
@@ -34,13 +26,13 @@ fn status(record: Lot) -> Text {
   }
 }
 
-fn place(record: Lot) -> Text {
+fn place_text(record: Lot) -> Text {
   label = record.spread()?.plot.label() else return ""
   if status(record) == "Stored" { "was {label}" } else { label }
 }
 
 test "the moments have lots of every status, and drying ones with many mishaps or none" {
-  lots = moments.flat_map(minute => copy season_at(minute).station.register.lots)
+  lots = moments.flat_map(minute => copy first_save_at(minute).station.register.lots)
   expect Set.of(lots.map(status)).size == 5
   drying = lots.filter(record => record.stage is :drying(_))
   expect drying.any(record => record.wettings().size > 1 and record.missed_turns.size > 1)
@@ -49,12 +41,12 @@ test "the moments have lots of every status, and drying ones with many mishaps o
 }
 
 test "the table has each lot's place, its latest reading, its mishaps and its status" {
-  season = season_at(each(moments))
+  season = first_save_at(each(moments))
   lots = season.station.register.lots.filter(record => record.stage is not :unpicked)
   tab = open_season(season)
   tab.click("Lots")
   expect column(tab, 1) == lots.map(it => it.tag.label())
-  expect column(tab, 3) == lots.map(place)
+  expect column(tab, 3) == lots.map(place_text)
   expect column(tab, 5)
     == lots.map(it => it.readings.last().map(last => figure(last.tenths)) else "")
   expect column(tab, 6)
@@ -65,7 +57,7 @@ test "the table has each lot's place, its latest reading, its mishaps and its st
 
 test "each lot's panel lists and charts all that's on its record, even once it's stored" {
   set_time_limit(120s)
-  season = season_at(moments[2])
+  season = first_save_at(moments[2])
   tab = open_season(season)
   tab.click("Lots")
   for record in season.station.register.lots {
@@ -85,7 +77,7 @@ test "each lot's panel lists and charts all that's on its record, even once it's
 }
 
 test "the labels on the map mark the wetted, the neglected and the ready, and no others" {
-  season = season_at(each(moments))
+  season = first_save_at(each(moments))
   lots = season.station.register.lots.filter(record => record.stage is :drying(_))
   tab = open_season(season)
   expect tab.texts(css(".lot-tag.ready .name"))
@@ -97,7 +89,7 @@ test "the labels on the map mark the wetted, the neglected and the ready, and no
 }
 
 test "the logbook has every wetting, missed turning and reading, under the right lot" {
-  station = season_at(moments[3]).station
+  station = first_save_at(moments[3]).station
   for record in station.register.lots {
     label = record.tag.label()
     expect logged(station, "{label} was caught in the rain.")
@@ -132,8 +124,8 @@ test "wherever a lot is spread, every view names the treatment that it really ge
     (10, Plot { bed: :h, first: 0, size: 1 }, "Honey"),
   )
   var season = left_alone_to(7, 9)
-  expect season.give(:spread(helpers.lot(number), plot))
-  (tab, label) = (open_season(season), helpers.lot(number).label())
+  expect season.give(:spread(seasons.lot(number), plot))
+  (tab, label) = (open_season(season), seasons.lot(number).label())
 
   expect tab.texts(css(".arms li")).has("{label} {treatment} not yet dry")
   expect records_shown(tab).last() is some(line)

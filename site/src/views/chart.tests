@@ -1,5 +1,6 @@
 import test_tabs { BrowserTab, css }
-import ../helpers { left_alone_to, lot, open_season }
+import ../helpers/page { open_season }
+import ../helpers/seasons { left_alone_to, lot }
 
 with test_tabs
 

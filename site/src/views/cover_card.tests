@@ -1,5 +1,6 @@
 import test_tabs { BrowserTab, css, open_tab, wait }
-import ../helpers { lot, open_season, play_until, run_to, time }
+import ../helpers/page { open_season, run_to, time }
+import ../helpers/seasons { lot, play_until }
 import ../rules/cover { Trip }
 import ../rules/crew { Hand }
 import ../rules/season { Order, Season }

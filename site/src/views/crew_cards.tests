@@ -1,5 +1,5 @@
 import test_tabs { css, open_tab }
-import ../helpers { run_to }
+import ../helpers/page { run_to }
 
 with test_tabs
 

@@ -1,12 +1,9 @@
 // Which readings Take back undoes, and which keep the order before them.
 import test_tabs { BrowserTab }
-import ../helpers {
-  heed_clouds_until, heeding_clouds, lot, open_season, play_until, ready_lots, run_to, time,
-}
+import ../helpers/page { expect_refusal, open_season, records_shown, run_to, time, tip }
+import ../helpers/seasons { heed_clouds_until, heeding_clouds, lot, play_until, ready_lots }
 import ../rules/clock { at }
 import ../rules/season { Season }
-import ../saving { records_shown }
-import ./top_bar { expect_refusal, tip }
 
 with test_tabs
 

@@ -1,5 +1,6 @@
 import test_tabs { BrowserTab, css, wait }
-import ../helpers { lot, open_season }
+import ../helpers/page { open_season }
+import ../helpers/seasons { lot }
 import ../rules/crew { Hand, Job }
 import ../rules/season { Season }
 

@@ -1,5 +1,6 @@
 import test_tabs { BrowserTab, css }
-import ../helpers { left_alone_to, left_alone_until, open_season }
+import ../helpers/page { open_season }
+import ../helpers/seasons { left_alone_to, left_alone_until }
 import ../rules/clock
 import ../rules/placing
 

@@ -1,7 +1,6 @@
 import test_tabs { BrowserTab, becomes_true, css, wait }
-import ../helpers {
-  left_alone_to, left_alone_until, lot, open_season, play_until, ready_lots, run_to,
-}
+import ../helpers/page { open_season, run_to }
+import ../helpers/seasons { left_alone_to, left_alone_until, lot, play_until, ready_lots }
 import ../rules/season { Season }
 
 with test_tabs

@@ -1,14 +1,12 @@
 // What counts toward a trial once one of its lots has been measured dry. These are all on seed 3,
 // where L03 is measured dry on Day 4 at 12:46, and its partner L04 is days behind it.
 import json
-import test_tabs { BrowserTab, css }
-import ../helpers { heed_clouds_until, heeding_clouds, lot, open_season, place }
+import test_tabs { css }
+import ../helpers/page { open_save, open_season, open_trial, row, verdict }
+import ../helpers/seasons { heed_clouds_until, lot, place }
 import ../rules/clock { at }
 import ../rules/comparison { Verdict }
 import ../rules/season { Order, Saved, Season }
-import ../saving { open_save }
-import ./moved_lots { row }
-import ./trial_panel { open_trial, verdict }
 
 with test_tabs
 

@@ -1,16 +1,11 @@
 import test_tabs { BrowserTab, css }
-import ../helpers {
-  heed_clouds_until, lot, open_season, place, run_to, with_bed_b_free, with_l11_shaded,
+import ../helpers/page { choose_move, open_season, run_to }
+import ../helpers/seasons {
+  heed_clouds_until, lot, place, with_bed_b_free, with_l11_ordered, with_l11_shaded,
 }
 import ../rules/clock { at }
-import ./moved_lots { with_l11_ordered }
 
 with test_tabs
-
-pub fn choose_move(tab: BrowserTab, label: Str) {
-  tab.click(css(".lot-tag[data-lot={label}]"))
-  tab.click("Move {label}")
-}
 
 fn offered(tab: BrowserTab, label: Str) -> List<Text> {
   choose_move(tab, label)

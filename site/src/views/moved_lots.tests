@@ -1,21 +1,13 @@
 // What the page shows of lots that have been moved.
-import test_tabs { BrowserTab, css, wait }
-import ../helpers {
-  heed_clouds_until, lot, open_season, place, ready_lots, time, with_bed_b_free, with_l11_shaded,
+import test_tabs { css, wait }
+import ../helpers/page { column, open_season, records_shown, row, time }
+import ../helpers/seasons {
+  heed_clouds_until, lot, place, ready_lots, with_bed_b_free, with_l11_ordered, with_l11_shaded,
 }
 import ../rules/clock { at }
 import ../rules/season { Season }
-import ../saving { records_shown }
-import ./records { column }
 
 with test_tabs
-
-pub fn with_l11_ordered(minute: Int) -> Season {
-  var season = with_bed_b_free()
-  expect season.give(:move(lot(11), place("B3–4")))
-  heed_clouds_until(edit season, minute)
-  season
-}
 
 test "the map, the table, the panel and the records follow a move, which doesn't stop the clock" {
   tab = open_season(with_l11_ordered(at(4, 16, minutes: 29)))
@@ -87,12 +79,6 @@ test "a lot that's moved, ordered back and cleared was last where it was moved t
   expect records_shown(tab).count(line => line.contains("Moved")) == 1
   expect column(tab, 3)[2] == "was B2–4"
   expect season.give(:clear(lot(3))) and season.station.register.is_free(place("B1–4"))
-}
-
-pub fn row(tab: BrowserTab, aspect: Str) -> List<Text> {
-  cells = tab.texts(css("#trial td"))
-  at_row = cells.find_where(cell => cell.starts_with(aspect)) else panic("there's no such row")
-  cells[at_row + 1..at_row + 3]
 }
 
 test "moves that come early add up to extra turnings, and the old place's shade still counts" {

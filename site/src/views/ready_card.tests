@@ -1,7 +1,7 @@
 import test_tabs { BrowserTab, css, wait }
-import ../helpers { heed_clouds_until, heeding_clouds, lot, open_season, play_until, run_to, time }
+import ../helpers/page { open_season, run_to, time }
+import ../helpers/seasons { first_save_at, heed_clouds_until, heeding_clouds, lot, play_until }
 import ../rules/clock { at }
-import ./agreement { season_at }
 
 with test_tabs
 
@@ -83,7 +83,7 @@ test "a lot can't be cleared on yesterday's reading" {
 
 test "after the report a lot can still be cleared, but only on a fresh reading" {
   is_fresh = each(true, false)
-  var season = season_at(at(14, 11))
+  var season = first_save_at(at(14, 11))
   heed_clouds_until(edit season, at(14, 15))
   if is_fresh { expect season.give(:send(:almaz, :measure(lot(14)))) }
   play_until(edit season, it => it.station.is_over())

@@ -1,13 +1,9 @@
-import test_tabs { BrowserTab, css }
-import ../helpers { left_alone_to, left_alone_until, lot, open_season, ready_lots }
+import test_tabs { css }
+import ../helpers/page { column, open_season }
+import ../helpers/seasons { left_alone_to, left_alone_until, lot, ready_lots }
 import ../rules/season { Season }
 
 with test_tabs
-
-pub fn column(tab: BrowserTab, number: Int) -> List<Text> {
-  cells = tab.texts(css("#lots td"))
-  List.filled_by(cells.size / 8, row => cells[8 * row + number - 1])
-}
 
 test "there's a curve for each lot that has been spread" {
   tab = open_season(left_alone_to(3, 16))

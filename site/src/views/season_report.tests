@@ -1,6 +1,9 @@
 import test_tabs { css }
-import ../helpers { left_alone_to, left_alone_until, lot, open_season, play_until, ready_lots }
-import ../rules/season { Season, play }
+import ../helpers/page { open_season }
+import ../helpers/seasons {
+  left_alone_to, left_alone_until, lot, play_until, played_to_the_end, ready_lots,
+}
+import ../rules/season { Season }
 import ../rules/yard { Plot }
 
 with test_tabs
@@ -23,7 +26,7 @@ test "of several ready lots, only the one that's pressed is cleared" {
 }
 
 test "clearing the last lot ends the season, and the report adds it up" {
-  var saved = play(1, true).saved()
+  var saved = played_to_the_end(1, true).saved()
   last = saved.orders.pop()
   saved.records = none  // They have the last lot as stored.
   :clear(tag) =

@@ -1,21 +1,16 @@
 // Taking an order back. The numbered cases are the ticket's.
 import json
 import test_tabs { BrowserTab, css, open_blank_tab, wait }
-import ../helpers {
-  heed_clouds_until, lot, open_season, place, run_to, time, with_bed_b_free, with_l11_shaded,
+import ../helpers/page { expect_refusal, open_season, records_shown, run_to, time, tip }
+import ../helpers/seasons {
+  heed_clouds_until, lot, with_bed_b_free, with_l11_ordered, with_l11_shaded,
 }
 import ../rules/clock { at }
 import ../rules/season { Season }
-import ../saving { records_shown }
-import ./moved_lots { with_l11_ordered }
 
 with test_tabs
 
-pub fn tip(tab: BrowserTab) -> Text {
-  tab.attribute("Take back", "data-tip") else panic("the button has a tip")
-}
-
-pub fn activity(tab: BrowserTab, hand: Str) -> Text {
+fn activity(tab: BrowserTab, hand: Str) -> Text {
   tab.texts(css("li[data-hand={hand}] .activity"))[0]
 }
 
@@ -29,18 +24,6 @@ fn covered(tab: BrowserTab) -> Text {
   ["A", "B", "C", "D", "E", "F", "G", "H"]
     .filter(bed => tab.count(css(".sheet.on[data-bed={bed}]")) == 1)
     .join("")
-}
-
-// Neither the button nor its key changes anything, and each says why.
-pub fn expect_refusal(tab: BrowserTab, why: Str) {
-  before = (time(tab), tab.stored(:local, "season"))
-  expect tab.attribute("Take back", "aria-disabled") == "true" and tip(tab) == why
-  tab.press("u")
-  expect tab.is_visible(why)
-  wait(6s)
-  expect not tab.is_visible(why)
-  tab.click("Take back")
-  expect tab.is_visible(why) and (time(tab), tab.stored(:local, "season")) == before
 }
 
 test "case 1: the order to cover is taken back, and offered again" {
@@ -75,7 +58,7 @@ test "case 2: calling off the covering is taken back with the key" {
   expect covered(tab) == "BCDEFG"
 }
 
-pub fn with_tolosa_redirected() -> BrowserTab {
+fn with_tolosa_redirected() -> BrowserTab {
   tab = open_season(with_l11_ordered(at(4, 16, minutes: 25)))
   expect activity(tab, "tolosa") == "Spreading L11"
   redirect(tab, "Tolosa", "Turn", "Turn L07")

@@ -1,13 +1,11 @@
 import test_tabs { BrowserTab, css, wait }
-import ../helpers {
-  heed_clouds_until, heeding_clouds, left_alone_to, left_alone_until, lot, open_season, play_until,
-  time,
+import ../helpers/page { column, open_season, open_trial, records_shown, time, verdict }
+import ../helpers/seasons {
+  heed_clouds_until, heeding_clouds, left_alone_to, left_alone_until, lot, play_until,
 }
 import ../rules/clock
 import ../rules/season { Season }
 import ../rules/yard { Bed, Plot }
-import ../saving { records_shown }
-import ./records { column }
 
 with test_tabs
 
@@ -90,14 +88,6 @@ test "a result is put down to the depth that the lot really had" {
   expect tab.texts(css("#trial .arms li"))
     == ["L13 1.5 cm deep not yet dry", "L14 6 cm deep not yet dry"]
 }
-
-pub fn open_trial(season: Season, trial: Trial) -> BrowserTab {
-  tab = open_season(season)
-  tab.click("Open {trial.title}")
-  tab
-}
-
-pub fn verdict(tab: BrowserTab) -> Text { tab.texts(css("#trial .standing"))[0] }
 
 fn says_final(tab: BrowserTab) -> Bool { tab.has_text(css("#trial"), "are final") }
 

@@ -1,13 +1,12 @@
 import json
 import test_tabs { BrowserTab, css, open_blank_tab }
-import ../helpers {
-  heed_clouds_until, left_alone_to, lot, open_season, place, play_until, run_to, with_bed_b_free,
+import ../helpers/page { choose_move, open_season, run_to }
+import ../helpers/seasons {
+  heed_clouds_until, left_alone_to, lot, place, play_until, with_bed_b_free, with_l11_ordered,
 }
 import ../rules/clock { at }
 import ../rules/season { Season }
 import ../rules/yard { Plot }
-import ./move_form { choose_move }
-import ./moved_lots { with_l11_ordered }
 
 with test_tabs
 

@@ -1,4 +1,5 @@
-import test_tabs { BrowserTab, becomes_true, css, open_blank_tab, open_tab, wait }
+import test_tabs { BrowserTab, becomes_true, css, open_tab, wait }
+import ./helpers/page { open_save }
 
 with test_tabs
 
@@ -77,10 +78,7 @@ test "skipping over a shower with the beds open has to be confirmed, and the har
 }
 
 test "on a phone the page fits, and a lot can be tapped on the map" {
-  tab = open_blank_tab()
-  tab.resize(360, 740)
-  tab.add_touch_screen()
-  tab.visit("/")
+  tab = open_save(none, size: (360, 740), pointer: :finger)
   expect not tab.overflows_horizontally(css("html"))
   tab.tap("L08 on E3–4")
   expect tab.texts(css("#lot h2")) == ["L08 · Variety 74158"]

@@ -7,6 +7,9 @@ import ../rules/station { Station }
 import ../rules/trials { Tag, lot_count }
 import ../rules/yard
 
+// The minutes that pass after a generated order.
+pub type Pause = Int where 0 <= it <= 600
+
 // An order to spread, turn, measure, cover, uncover or clear one lot.
 pub fn handling_order(edit rng: Rng, station: Station) -> Order? {
   tag = Tag.from_index(rng.below(lot_count))

@@ -4,19 +4,24 @@ import test_tabs { BrowserTab, css, open_blank_tab, wait }
 import ../rules/season { Season }
 import ../rules/trials { Trial }
 
-pub fn open_save(text: Str) -> BrowserTab {
+pub type Pointer = mouse | finger
+
+// Opens the page with this text as its save, or as on a first visit if there's none.
+pub fn open_save(text: Str?, size: (Int, Int)? = none, pointer: Pointer = :mouse) -> BrowserTab {
   tab = open_blank_tab()
+  if size is some((width, height)) { tab.resize(width, height) }
+  if pointer == :finger { tab.add_touch_screen() }
   tab.store(:local, "season", text)
   tab.visit("/")
   tab
 }
 
-// Opens the page partway through a season.
-pub fn open_season(season: Season) -> BrowserTab {
-  tab = open_blank_tab()
-  tab.store(:local, "season", json.encode(season.saved()))
-  tab.visit("/")
-  tab
+pub fn open_season(
+  season: Season,
+  size: (Int, Int)? = none,
+  pointer: Pointer = :mouse,
+) -> BrowserTab {
+  open_save(json.encode(season.saved()), size: size, pointer: pointer)
 }
 
 pub fn open_trial(season: Season, trial: Trial) -> BrowserTab {

@@ -2,18 +2,28 @@
 import json
 import ../rules/clock { at }
 import ../rules/placing
-import ../rules/season { Saved, Season }
+import ../rules/season { Order, Saved, Season }
 import ../rules/trials { Tag }
 import ../rules/yard { Plot }
 
 // The lot with this number, which counts from 1 as its label does.
 pub fn lot(number: Int) -> Tag { Tag.from_index(number - 1) }
 
+// The season once she has given this order.
+pub fn after(take season: Season, order: Order) -> Season {
+  expect season.give(order)
+  season
+}
+
 pub fn play_until(edit season: Season, is_reached: fn(Season) -> Bool) {
   while not is_reached(season) {
     expect not season.station.is_over()
     _ = season.advance(1)
   }
+}
+
+pub fn play_to(edit season: Season, minute: Int) {
+  play_until(edit season, it => it.station.now == minute)
 }
 
 // A season in which nobody has given any orders.
@@ -43,9 +53,21 @@ pub fn heed_clouds_until(edit season: Season, minute: Int, except_day: Int? = no
   }
 }
 
-pub fn heeding_clouds(seed: Int, minute: Int, except_day: Int? = none) -> Season {
+// A new season that's played in that way. She also gives those of `orders` whose minute comes.
+pub fn heeding_clouds(
+  seed: Int,
+  until: Int,
+  except_day: Int? = none,
+  orders: [(Int, Order)] = [],
+) -> Season {
   var season = Season(seed)
-  heed_clouds_until(edit season, minute, except_day: except_day)
+  for (minute, order) in orders {
+    if minute > until { break }
+    heed_clouds_until(edit season, minute, except_day: except_day)
+    expect season.give(order)
+  }
+
+  heed_clouds_until(edit season, until, except_day: except_day)
   season
 }
 

@@ -1,19 +1,12 @@
 // How the crew goes about moving a lot.
 import json
 import ../helpers/seasons {
-  heed_clouds_until, lot, place, play_until, with_bed_b_free, with_l11_shaded,
+  heed_clouds_until, lot, place, play_until, with_bed_b_free, with_l11_ordered, with_l11_shaded,
 }
 import ./clock { at }
 import ./crew { Hand, Job }
 import ./season { Order, Saved, Season }
 import ./yard { Bed }
-
-// Tolosa takes this up at once, and would finish at 16:30.
-fn with_l11_ordered() -> Season {
-  var season = with_bed_b_free()
-  expect season.give(:move(lot(11), place("B3–4")))
-  season
-}
 
 fn mover(season: Season, number: Int) -> Hand? {
   season.station.crew.worker_on(:move(lot(number)))?.hand
@@ -28,7 +21,7 @@ fn reloaded(season: Season) -> Season {
 }
 
 test "a worker walks to the lot, gathers it, carries it and spreads it" {
-  var season = with_l11_ordered()
+  var season = with_l11_ordered(at(4, 15, minutes: 59))
   for (minutes, activity) in [
     (4, "Off to move L11, 3 m"), (5, "Gathering L11"), (14, "Gathering L11"),
     (15, "Carrying L11, 44 m"), (19, "Carrying L11, 4 m"), (20, "Spreading L11"),
@@ -68,7 +61,7 @@ test "rain interrupts a move and falls on the lot's old bed, and a reload change
 }
 
 test "a worker who's sent to measure takes over from the mover, and the crew waits for the reading" {
-  var season = with_l11_ordered()
+  var season = with_l11_ordered(at(4, 15, minutes: 59))
   heed_clouds_until(edit season, at(4, 16, minutes: 10))
   expect season.give(:send(:almaz, :measure(lot(11))))
   while season.station.register.lot(lot(11)).readings.is_empty() {
@@ -85,7 +78,7 @@ test "a worker who's sent to measure takes over from the mover, and the crew wai
 }
 
 test "a worker who's sent to move a lot takes over from both its turner and its measurer" {
-  var season = with_l11_ordered()
+  var season = with_l11_ordered(at(4, 15, minutes: 59))
   expect season.give(:send(:almaz, :turn(lot(11))))
     and season.give(:send(:tolosa, :measure(lot(11))))
   expect season.give(:send(:chaltu, :move(lot(11))))
@@ -93,7 +86,7 @@ test "a worker who's sent to move a lot takes over from both its turner and its 
 }
 
 test "a move that's interrupted in its last minute stays on order, and starts from the beginning" {
-  var season = with_l11_ordered()
+  var season = with_l11_ordered(at(4, 15, minutes: 59))
   heed_clouds_until(edit season, at(4, 16, minutes: 29))
   orders = each(
     [Order.send(:tolosa, :turn(lot(1))), :send(:tolosa, :move(lot(11)))],
@@ -110,7 +103,7 @@ test "a move that's interrupted in its last minute stays on order, and starts fr
 }
 
 test "sending the mover to the same move loses no work" {
-  var season = with_l11_ordered()
+  var season = with_l11_ordered(at(4, 15, minutes: 59))
   heed_clouds_until(edit season, at(4, 16, minutes: each(10, 17, 25)))
   expect season.give(:send(:tolosa, :move(lot(11))))
   heed_clouds_until(edit season, at(4, 17))

@@ -2,7 +2,7 @@
 // the register but where the lots are, so she'd notice a clock or a sheet that no work accounts
 // for.
 import random
-import ../helpers/erratic { moving_order }
+import ../helpers/erratic { Pause, moving_order }
 import ./clock
 import ./crew { Job }
 import ./season { Order, Season }
@@ -119,8 +119,6 @@ test "the records agree with the onlooker's through a season of moves" {
   onlooker.expect_agreement(season.station)
   expect season.station.register.lots.sum(record => record.moves.size) >= 20
 }
-
-type Pause = Int where 0 <= it <= 600
 
 test "whatever is ordered, the records agree with the onlooker's" (
   seed: u8,

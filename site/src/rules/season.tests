@@ -1,3 +1,4 @@
+import ../helpers/erratic { Pause }
 import ../helpers/seasons { are_alike, played_to_the_end }
 import ./comparison { Verdict }
 import ./trials { Trial }
@@ -70,8 +71,6 @@ test "time stops for a harvest, and for good at the season's end" {
   while not season.station.is_over() { _ = season.advance(clock.day) }
   expect season.advance(5).is_empty() and season.station.now == clock.at(14, 18)
 }
-
-type Pause = Int where 0 <= it <= 600
 
 test "whatever is ordered, the crew stays consistent and a save plays back" (
   seed: u8,

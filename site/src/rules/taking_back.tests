@@ -1,15 +1,11 @@
 import random { Rng }
 import ../helpers/erratic { moving_order }
 import ../helpers/seasons {
-  are_alike, heeding_clouds, left_alone_to, lot, place, play_until, with_bed_b_free,
+  after, are_alike, heeding_clouds, left_alone_to, lot, place, play_to, with_bed_b_free,
 }
 import ./clock { at }
 import ./logbook { Event }
 import ./season { Order, Season }
-
-fn play_to(edit season: Season, minute: Int) {
-  play_until(edit season, it => it.station.now == minute)
-}
 
 // Her order can be taken back until the minute before this one, and then it can't.
 fn expect_stopped_at(take season: Season, minute: Int, why: Obstacle) {
@@ -19,11 +15,6 @@ fn expect_stopped_at(take season: Season, minute: Int, why: Obstacle) {
   expect season.obstacle_to_taking_back() == why
   before = copy season
   expect not season.take_back() and are_alike(season, before)
-}
-
-fn after(take season: Season, order: Order) -> Season {
-  expect season.give(order)
-  season
 }
 
 test "she has 30 minutes" {

@@ -1,21 +1,10 @@
 // What's in view, as measured in Chromium at many sizes of window.
-import json
 import random
-import test_tabs { BoundingBox, BrowserTab, css, open_blank_tab }
+import test_tabs { BoundingBox, BrowserTab, css }
+import ../helpers/page { Pointer, open_season }
 import ../rules/season { Season }
 
 with test_tabs
-
-type Pointer = mouse | finger
-
-fn open_at(size: (Int, Int), pointer: Pointer) -> BrowserTab {
-  tab = open_blank_tab()
-  tab.resize(size.0, size.1)
-  if pointer == :finger { tab.add_touch_screen() }
-  tab.store(:local, "season", json.encode(Season(3).saved()))
-  tab.visit("/")
-  tab
-}
 
 fn bottom(box: BoundingBox) -> F64 { box.y + box.height }
 
@@ -25,7 +14,7 @@ fn is_in_window(box: BoundingBox, size: (Int, Int)) -> Bool {
 
 test "on a tablet, or a phone held sideways, Take back's tip is written out" {
   size = each((844, 390), (820, 1180), (1024, 768))
-  tab = open_at(size, :finger)
+  tab = open_season(Season(3), size: size, pointer: :finger)
   expect tab.texts(css("#take-back-tip")) == ["There's no order to take back."]
   tab.tap("L05 on E1–2")
   tab.tap("Turn L05")
@@ -43,7 +32,7 @@ const sizes: List<(Int, Int)> = [
 
 test "the tip is under the buttons on a touch screen of any size, and with a mouse if it's narrow" {
   pointer = each(Pointer.all)
-  tab = open_at(sizes[0], pointer)
+  tab = open_season(Season(3), size: sizes[0], pointer: pointer)
   for size in sizes {
     tab.resize(size.0, size.1)
     expect tab.is_visible(css("#take-back-tip")) == (pointer == :finger or size.0 <= 700)
@@ -71,7 +60,7 @@ fn expect_heading(tab: BrowserTab, size: (Int, Int), name: Str) {
 
 test "a lot that's opened from the foot of the page shows its name, and so does a trial" {
   (size, pointer) = (each((1024, 768), (1100, 768), (844, 390)), each(Pointer.all))
-  tab = open_at(size, pointer)
+  tab = open_season(Season(3), size: size, pointer: pointer)
   press(tab, pointer, "Lots")
   tab.scroll_by("Open L05", 0.0, 9000.0)
   press(tab, pointer, "Open L05")
@@ -103,7 +92,7 @@ const openings: List<(Text, Text)> = [
 test "whatever she opens shows its name and its Close button, at any size and after any scrolling" {
   set_time_limit(120s)
   (size, pointer) = (each(sizes), each(Pointer.all))
-  tab = open_at(size, pointer)
+  tab = open_season(Season(3), size: size, pointer: pointer)
   press(tab, pointer, "Lots")
   var rng = random.new(size.0)
   for (target, name) in openings {

@@ -3,32 +3,19 @@
 import json
 import test_tabs { css }
 import ../helpers/page { open_save, open_season, open_trial, row, verdict }
-import ../helpers/seasons { heed_clouds_until, lot, place }
+import ../helpers/seasons { heeding_clouds, lot, place }
 import ../rules/clock { at }
 import ../rules/comparison { Verdict }
 import ../rules/season { Order, Saved, Season }
 
 with test_tabs
 
-// She heeds the clouds, and gives those of these orders whose time comes.
-fn played(orders: [(Int, Order)], until: Int) -> Season {
-  var season = Season(3)
-  for (minute, order) in orders {
-    if minute > until { break }
-    heed_clouds_until(edit season, minute)
-    expect season.give(order)
-  }
-
-  heed_clouds_until(edit season, until)
-  season
-}
-
 const clearing: List<(Int, Order)> = [(at(4, 14, minutes: 4), :clear(lot(3)))]
 
 // The first minutes in which the trial is doubtful, and spoiled.
 fn expect_decline(orders: [(Int, Order)], doubtful_at: Int, spoiled_at: Int) {
   verdicts = [doubtful_at - 1, doubtful_at, spoiled_at - 1, spoiled_at].filter_map(
-    minute => played(orders, minute).station.comparison(:washed_depth)?.verdict()
+    minute => heeding_clouds(3, minute, orders: orders).station.comparison(:washed_depth)?.verdict()
   )
   expect verdicts == [Verdict.sound, :doubtful, :doubtful, :spoiled]
 }
@@ -36,7 +23,7 @@ fn expect_decline(orders: [(Int, Order)], doubtful_at: Int, spoiled_at: Int) {
 test "early turnings count after the partner is stored" {
   orders =
     clearing + List.filled_by(15, i => (at(5, 8) + 20 * i, Order.send(:chaltu, :turn(lot(4)))))
-  tab = open_trial(played(orders, at(5, 13)), :washed_depth)
+  tab = open_trial(heeding_clouds(3, at(5, 13), orders: orders), :washed_depth)
   expect verdict(tab) == "Spoiled Confounded by extra turning"
   expect row(tab, "Extra turnings") == ["0", "11"]
   expect_decline(orders, at(5, 9, minutes: 52), at(5, 11, minutes: 32))
@@ -44,7 +31,7 @@ test "early turnings count after the partner is stored" {
 
 test "so does a sheet that she orders under a clear sky" {
   orders = clearing + [(at(5, 7, minutes: 30), Order.send(:almaz, :cover(:f)))]
-  tab = open_trial(played(orders, at(5, 13)), :washed_depth)
+  tab = open_trial(heeding_clouds(3, at(5, 13), orders: orders), :washed_depth)
   expect verdict(tab) == "Spoiled Confounded by uneven covering"
   expect row(tab, "Under a sheet") == ["1 h 46 min", "7 h 13 min"]
   expect_decline(orders, at(5, 9, minutes: 33), at(5, 12, minutes: 33))
@@ -52,13 +39,13 @@ test "so does a sheet that she orders under a clear sky" {
 
 test "so does a night for which she has the sheet taken off" {
   orders = clearing + [(at(4, 18), Order.send(:almaz, :uncover(:f)))]
-  tab = open_trial(played(orders, at(5, 7)), :washed_depth)
+  tab = open_trial(heeding_clouds(3, at(5, 7), orders: orders), :washed_depth)
   expect verdict(tab) == "Doubtful Weakened by uneven covering at night"
   expect row(tab, "Open at night") == ["53 min", "13 h 53 min"]
 }
 
 test "the crew's own covering doesn't count then, nor does its delay" {
-  tab = open_trial(played(clearing, at(5, 13)), :washed_depth)
+  tab = open_trial(heeding_clouds(3, at(5, 13), orders: clearing), :washed_depth)
   expect verdict(tab) == "Sound Handled evenly"
   expect row(tab, "Under a sheet") == ["1 h 46 min", "1 h 58 min"]
   expect row(tab, "Open at night") == ["53 min", "1 h 6 min"]
@@ -67,13 +54,13 @@ test "the crew's own covering doesn't count then, nor does its delay" {
 const sheltering: List<(Int, Order)> = [(at(5, 7, minutes: 30), :send(:almaz, :cover(:b)))]
 
 test "sheltering a lot that's already dry doesn't count" {
-  tab = open_trial(played(sheltering, at(5, 13)), :washed_depth)
+  tab = open_trial(heeding_clouds(3, at(5, 13), orders: sheltering), :washed_depth)
   expect verdict(tab) == "Sound Handled evenly"
   expect row(tab, "Under a sheet") == ["1 h 46 min", "1 h 58 min"]
 }
 
 test "that sheet still halves the harm to its partner's bed" {
-  tab = open_season(played(sheltering, at(5, 13, minutes: 49)))
+  tab = open_season(heeding_clouds(3, at(5, 13, minutes: 49), orders: sheltering))
   expect tab.texts(css("#cover li")).any(it => it.starts_with("Bed F L04 Harm 10 "))
 }
 
@@ -97,13 +84,13 @@ test "once either lot is measured dry, no move is advised" {
     (at(4, 12, minutes: 47), 0),
     (at(4, 16), 0),
   )
-  tab = open_season(played(into_shade, minute))
+  tab = open_season(heeding_clouds(3, minute, orders: into_shade))
   expect tab.is_visible("L04 on A1")
   expect tab.texts(css("#worth-moving button")).count(it => it == "Move L04 to B4") == advised
 }
 
 test "nor does tree shade count any more, for either lot" {
-  tab = open_trial(played(into_shade, at(4, 16)), :washed_depth)
+  tab = open_trial(heeding_clouds(3, at(4, 16), orders: into_shade), :washed_depth)
   expect row(tab, "Tree shade") == ["None", "1 h 28 min"]
 }
 

@@ -1,6 +1,5 @@
 // Taking an order back. The numbered cases are the ticket's.
-import json
-import test_tabs { BrowserTab, css, open_blank_tab, wait }
+import test_tabs { BrowserTab, css, wait }
 import ../helpers/page { expect_refusal, open_season, records_shown, run_to, time, tip }
 import ../helpers/seasons {
   heed_clouds_until, lot, with_bed_b_free, with_l11_ordered, with_l11_shaded,
@@ -223,11 +222,8 @@ test "the help explains it, and the key doesn't act behind the help" {
 }
 
 test "on a phone it's beside Skip ahead, with its tip written out" {
-  tab = open_blank_tab()
-  tab.resize(each(320, 390), 740)
-  tab.add_touch_screen()
-  tab.store(:local, "season", json.encode(with_l11_ordered(at(4, 16, minutes: 10)).saved()))
-  tab.visit("/")
+  season = with_l11_ordered(at(4, 16, minutes: 10))
+  tab = open_season(season, size: (each(320, 390), 740), pointer: :finger)
   expect tab.bounding_box("Take back").y == tab.bounding_box("Skip ahead").y
   expect not tab.overflows_horizontally(css("html"))
   expect tab.is_visible("Take back: move L11 to B3–4")

@@ -1,11 +1,11 @@
 import test_tabs { BrowserTab, css, wait }
 import ../helpers/page { column, open_season, open_trial, records_shown, time, verdict }
 import ../helpers/seasons {
-  heed_clouds_until, heeding_clouds, left_alone_to, left_alone_until, lot, play_until,
+  heed_clouds_until, heeding_clouds, left_alone_to, left_alone_until, lot, play_to,
 }
 import ../rules/clock
-import ../rules/season { Season }
-import ../rules/yard { Bed, Plot }
+import ../rules/season { Order, Season }
+import ../rules/yard { Plot }
 
 with test_tabs
 
@@ -44,7 +44,7 @@ test "a shower that's ignored spoils the trials whose lots were covered at diffe
 test "tree shade and sheets count against a lot only once its partner has been spread" {
   var season = left_alone_to(4, 7)
   expect season.give(:spread(lot(9), Plot { bed: :a, first: 0, size: 2 }))
-  play_until(edit season, it => it.station.now == clock.at(4, 22))
+  play_to(edit season, clock.at(4, 22))
   expect season.give(:spread(lot(10), Plot { bed: :c, first: 2, size: 2 }))
   tab = open_season(season)
   tab.click("Open Washed or honey")
@@ -131,20 +131,10 @@ test "a doubtful trial can become sound, but not once both its lots have been me
 }
 
 // L08 is kept under a sheet on day 5, and its partner L07 on day 6.
-fn covered_in_turn(until: Int) -> Season {
-  var season = Season(1)
-  for (minute, bed) in [
-    (clock.at(5, 7, minutes: 20), Bed.e),
-    (clock.at(6, 7, minutes: 30), Bed.c),
-  ] {
-    if minute > until { break }
-    heed_clouds_until(edit season, minute)
-    expect season.give(:send(:almaz, :cover(bed)))
-  }
-
-  heed_clouds_until(edit season, until)
-  season
-}
+const covering_in_turn: List<(Int, Order)> = [
+  (clock.at(5, 7, minutes: 20), :send(:almaz, :cover(:e))),
+  (clock.at(6, 7, minutes: 30), :send(:almaz, :cover(:c))),
+]
 
 fn expect_spoiled_by_covering(tab: BrowserTab) {
   expect verdict(tab) == "Spoiled Confounded by uneven covering"
@@ -154,7 +144,7 @@ fn expect_spoiled_by_covering(tab: BrowserTab) {
 
 test "neglecting the other lot doesn't mend a spoiled trial, and neither does a reload" {
   set_time_limit(120s)
-  season = covered_in_turn(clock.at(6, 11, minutes: 16))
+  season = heeding_clouds(1, clock.at(6, 11, minutes: 16), orders: covering_in_turn)
   sheets = season.station.comparison(:variety)?.checks.first_where(it => it.aspect == :sheets)
   expect sheets?.gap == 119
 
@@ -167,7 +157,10 @@ test "neglecting the other lot doesn't mend a spoiled trial, and neither does a 
 
 test "a reload just after a trial is spoiled, with the clock still running, doesn't mend it" {
   set_time_limit(120s)
-  tab = open_trial(covered_in_turn(clock.at(5, 13, minutes: 6)), :variety)
+  tab = open_trial(
+    heeding_clouds(1, clock.at(5, 13, minutes: 6), orders: covering_in_turn),
+    :variety,
+  )
   expect verdict(tab).starts_with("Doubtful") and tab.count(css("#spoiled-since")) == 0
   tab.click("Slow")
   wait(200ms)
@@ -188,7 +181,12 @@ test "a bed's harm goes by the gaps over the whole records, even where the verdi
   for (season, number, expected, times) in [
     (heeding_clouds(1, clock.at(11, 17), except_day: 11), 7, Verdict.sound, 1.0),
     (heeding_clouds(3, clock.at(7, 16), except_day: 7), 2, Verdict.spoiled, 2.0),
-    (covered_in_turn(clock.at(6, 11, minutes: 16)), 8, Verdict.spoiled, 2.0),
+    (
+      heeding_clouds(1, clock.at(6, 11, minutes: 16), orders: covering_in_turn),
+      8,
+      Verdict.spoiled,
+      2.0,
+    ),
   ] {
     expect season.station.comparison(lot(number).trial)?.verdict() == expected
     expect F64(season.station.harm_to(lot(number))) == times * single_harm(season, number)
@@ -197,7 +195,7 @@ test "a bed's harm goes by the gaps over the whole records, even where the verdi
 
 test "the report doesn't trust a trial that was ever spoiled" {
   set_time_limit(120s)
-  var season = covered_in_turn(clock.at(6, 11, minutes: 16))
+  var season = heeding_clouds(1, clock.at(6, 11, minutes: 16), orders: covering_in_turn)
 
   // Taking this sheet off now leaves the gap closed for good.
   expect season.give(:send(:almaz, :uncover(:c)))

@@ -1,5 +1,4 @@
-import json
-import test_tabs { BrowserTab, css, open_blank_tab }
+import test_tabs { BrowserTab, css }
 import ../helpers/page { choose_move, open_season, run_to }
 import ../helpers/seasons {
   heed_clouds_until, left_alone_to, lot, place, play_until, with_bed_b_free, with_l11_ordered,
@@ -10,6 +9,7 @@ import ../rules/yard { Plot }
 
 with test_tabs
 
+// The page opens in a wide window, so this also sees that the map follows a resizing.
 fn on_a_phone(season: Season) -> BrowserTab {
   tab = open_season(season)
   tab.resize(390, 800)
@@ -90,11 +90,7 @@ test "on a phone a move can be picked on the lot's own section, and held places 
   set_time_limit(120s)
   var season = with_bed_b_free()
   expect season.give(:move(lot(4), place("B1")))
-  tab = open_blank_tab()
-  tab.resize(360, 740)
-  tab.add_touch_screen()
-  tab.store(:local, "season", json.encode(season.saved()))
-  tab.visit("/")
+  tab = open_season(season, size: (360, 740), pointer: :finger)
   tab.tap("L11 on F2–3")
   tab.tap("Move L11")
   tab.tap(section("F3"))

@@ -304,7 +304,7 @@ stet test site/src/views/agreement.tests
 + if console.station.register.lots.any(it => not it.wet_minutes.is_empty()) {
 
 The ready card clears the first lot, whichever is pressed
-stet test site/src/views/season_report.tests
+stet test site/src/views/ready_card.tests
 @ views/ready_card.stet
 - :clear(lot.tag)
 + :clear(@ready[0].tag)
@@ -690,19 +690,19 @@ stet prove
 + @before_orders.push(if order is :cover_all { @station } else { before })
 
 Taking back isn't saved
-stet test site/src/views/top_bar.tests
+stet test site/src/views/take_back.tests
 @ console.stet
 -   @slot.set(@season.saved())\n  pause()\n  toasts
 +   pause()\n  toasts
 
 Taking back leaves the clock running
-stet test site/src/views/top_bar.tests
+stet test site/src/views/take_back.tests
 @ console.stet
 -   pause()\n  toasts
 +   toasts
 
 Taking back twice for a double click
-stet test site/src/views/top_bar.tests
+stet test site/src/views/take_back.tests
 @ views/top_bar.stet
 - if event.click_count < 2 { console.take_back() }
 + console.take_back()

@@ -197,7 +197,8 @@ pub fn Season.obstacle_to_taking_back(self) -> Obstacle? {
 pub fn Season.take_back(edit self) -> Bool {
   claim result or identical(self, old self)
 
-  // It's refused only by the ticket's limits, or to keep what's there for good.
+  // It's refused only for a spreading or a clearing, after 30 minutes, once the season is over, or
+  // to keep what's there for good.
   claim result
     == old (@orders.last() is some(latest)
       and latest.order is not :spread(_, _) | :clear(_)

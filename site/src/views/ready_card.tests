@@ -1,6 +1,8 @@
 import test_tabs { BrowserTab, css, wait }
 import ../helpers/page { open_season, run_to, time }
-import ../helpers/seasons { first_save_at, heed_clouds_until, heeding_clouds, lot, play_until }
+import ../helpers/seasons {
+  first_save_at, heed_clouds_until, heeding_clouds, left_alone_until, lot, play_until, ready_lots,
+}
 import ../rules/clock { at }
 
 with test_tabs
@@ -21,6 +23,23 @@ fn calling_it_ready(tab: BrowserTab, label: Str) -> List<Text> {
 }
 
 const every_part: List<Text> = ["desk", "panel", "map", "table"]
+
+test "a lot that's ready is listed with its two readings, until it's cleared" {
+  season = left_alone_until(it => ready_lots(it).has(lot(3)))
+  expect season.station.register.lot(lot(3)).readings.map(it => it.tenths) == [160, 117, 113]
+  tab = open_season(season)
+  expect tab.texts(css("#ready p")) == ["L03 measured 11.7%, then 11.3%"]
+  tab.click("Clear L03 for storage")
+  expect tab.count(css("#ready")) == 0 and tab.is_visible("1 lot cleared")
+}
+
+test "of several ready lots, only the one that's pressed is cleared" {
+  season = left_alone_until(it => ready_lots(it).size == 2)
+  ready = ready_lots(season).map(tag => tag.label())
+  tab = open_season(season)
+  tab.click("Clear {ready[1]} for storage")
+  expect tab.texts(css("#ready strong")) == ready[..1]
+}
 
 test "a lot is ready for exactly two hours after its latest reading" {
   in_time = open_season(heeding_clouds(1, at(4, 15, minutes: 30)))

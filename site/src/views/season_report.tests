@@ -1,29 +1,10 @@
 import test_tabs { css }
 import ../helpers/page { open_season }
-import ../helpers/seasons {
-  left_alone_to, left_alone_until, lot, play_until, played_to_the_end, ready_lots,
-}
+import ../helpers/seasons { left_alone_to, lot, play_until, played_to_the_end }
 import ../rules/season { Season }
 import ../rules/yard { Plot }
 
 with test_tabs
-
-test "a lot that's ready is listed with its two readings, until it's cleared" {
-  season = left_alone_until(it => ready_lots(it).has(lot(3)))
-  expect season.station.register.lot(lot(3)).readings.map(it => it.tenths) == [160, 117, 113]
-  tab = open_season(season)
-  expect tab.texts(css("#ready p")) == ["L03 measured 11.7%, then 11.3%"]
-  tab.click("Clear L03 for storage")
-  expect tab.count(css("#ready")) == 0 and tab.is_visible("1 lot cleared")
-}
-
-test "of several ready lots, only the one that's pressed is cleared" {
-  season = left_alone_until(it => ready_lots(it).size == 2)
-  ready = ready_lots(season).map(tag => tag.label())
-  tab = open_season(season)
-  tab.click("Clear {ready[1]} for storage")
-  expect tab.texts(css("#ready strong")) == ready[..1]
-}
 
 test "clearing the last lot ends the season, and the report adds it up" {
   var saved = played_to_the_end(1, true).saved()

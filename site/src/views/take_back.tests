@@ -1,4 +1,4 @@
-// Taking an order back. The numbered cases are the ticket's.
+// Taking an order back, by its button and its key.
 import test_tabs { BrowserTab, css, wait }
 import ../helpers/page { expect_refusal, open_season, records_shown, run_to, time, tip }
 import ../helpers/seasons {
@@ -25,7 +25,7 @@ fn covered(tab: BrowserTab) -> Text {
     .join("")
 }
 
-test "case 1: the order to cover is taken back, and offered again" {
+test "the order to cover is taken back, and offered again" {
   tab = open_season(Season(3))
   expect_refusal(tab, "There's no order to take back.")
   plan = tab.texts(css("#cover li"))
@@ -41,7 +41,7 @@ test "case 1: the order to cover is taken back, and offered again" {
   expect plan[5].starts_with("Bed F") and plan[5].contains("13:41")
 }
 
-test "case 2: calling off the covering is taken back with the key" {
+test "calling off the covering is taken back with the key" {
   tab = open_season(Season(3))
   tab.click("Cover in this order")
   run_to(tab, "13:35")
@@ -69,13 +69,13 @@ fn moves_shown(tab: BrowserTab) -> List<Text> {
   records_shown(tab).filter(line => line.contains("Moved"))
 }
 
-test "case 3: left alone, the slip holds the move up until 16:59" {
+test "a redirect that isn't taken back holds the move up until 16:59" {
   tab = with_tolosa_redirected()
   run_to(tab, "16:59")
   expect moves_shown(tab) == ["L11,Shade on honey,Open sun,4,16:59,Moved from F2–3 to B3–4"]
 }
 
-test "cases 3 and 4: a redirected worker is back on the move, with or without reloads" {
+test "a redirected worker is back on the move, with or without reloads" {
   reloads = each(false, true)
   tab = with_tolosa_redirected()
   if reloads { tab.reload() }
@@ -98,7 +98,7 @@ fn with_move_cancelled(until: Str) -> BrowserTab {
   tab
 }
 
-test "case 5: a cancelled move is back on order after 30 minutes" {
+test "a cancelled move is back on order after 30 minutes" {
   tab = with_move_cancelled("16:48")
   expect tab.count(css(".held")) == 0 and tip(tab) == "Take back: cancel the move of L11"
   tab.click("Take back")
@@ -106,13 +106,13 @@ test "case 5: a cancelled move is back on order after 30 minutes" {
   expect tab.attribute(css(".held"), "aria-label") == "B3–4 is held for L11"
 }
 
-test "case 5: after 31 minutes it's too old" {
+test "after 31 minutes a cancelling is too old to take back" {
   tab = with_move_cancelled("16:49")
   expect_refusal(tab, "Too old to take back: it's been over 30 minutes.")
   expect tab.count(css(".held")) == 0
 }
 
-test "case 6: another press is for the order before" {
+test "another press is for the order before" {
   tab = open_season(with_l11_ordered(at(4, 16, minutes: 10)))
   redirect(tab, "Almaz", "Measure", "Measure L11")
   run_to(tab, "16:20")
@@ -132,20 +132,20 @@ test "case 6: another press is for the order before" {
   expect moves_shown(tab) == ["L11,Shade on honey,Open sun,4,16:31,Moved from F2–3 to B1–2"]
 }
 
-test "case 7: a clearing can't be taken back" {
+test "a clearing can't be taken back" {
   tab = open_season(with_l11_shaded(3, at(4, 15, minutes: 59)))
   tab.click("Clear L03 for storage")
   expect_refusal(tab, "A clearing can't be taken back.")
   expect records_shown(tab).has("L03,Depth of parchment,2 cm deep,4,15:59,Cleared for storage")
 }
 
-test "case 7: nor can a spreading" {
+test "a spreading can't be taken back" {
   tab = open_season(with_l11_shaded(3, at(4, 10)))
   expect_refusal(tab, "A spreading can't be taken back.")
   expect tab.is_visible("L12 on G1–2")
 }
 
-test "case 8: a turning that came of the order is undone" {
+test "a turning that came of the order is undone" {
   var season = with_bed_b_free()
   heed_clouds_until(edit season, at(4, 16, minutes: 5))
   tab = open_season(season)

@@ -1,5 +1,6 @@
 import test_tabs { BrowserTab, becomes_true, css, open_tab, wait }
-import ./helpers/page { open_save }
+import ./helpers/page { column, open_save, open_season, records_shown }
+import ./rules/season { Season }
 
 with test_tabs
 
@@ -30,6 +31,36 @@ test "skipping ahead stops when a harvest comes in" {
   tab.click("Skip ahead")
   expect day_and_time(tab) == "Day 3 of 14, 15:45"
   expect tab.count(css(".sack")) == 2
+}
+
+// README.md gives these steps as its example.
+fn expect_first_afternoon(tab: BrowserTab) {
+  expect day_and_time(tab) == "Day 3 of 14, 13:20"
+  expect tab.texts(css("#cover .bed strong"))
+    == ["Bed D", "Bed B", "Bed E", "Bed C", "Bed G", "Bed F"]
+  expect tab.texts(css("#cover .when strong")).last() == "13:41"
+  tab.click("Cover in this order")
+  expect tab.stored(:local, "season") is not none
+
+  tab.click("Skip ahead")
+  expect day_and_time(tab) == "Day 3 of 14, 15:45"
+  tab.click("Lots")
+  expect column(tab, 6) == List.filled(10, "None")
+  expect column(tab, 7) == ["0", "1", "1", "0", "0", "0", "0", "0", "0", "0"]
+  tab.click("Spread L09 on A3–4")
+  tab.click("Spread L10 on C3–4")
+  expect tab.texts(css("#standings li"))[4] == "Washed or honey Handled evenly Sound"
+}
+
+test "a first visit is saved once she gives an order, and not while she only looks" {
+  tab = open_tab("/")
+  tab.click("L05 on E1–2")
+  expect records_shown(tab).size > 1 and tab.stored(:local, "season") is none
+  expect_first_afternoon(tab)
+}
+
+test "the first afternoon goes the same way on other seeds" {
+  expect_first_afternoon(open_season(Season(each(0, 3, 57, 999_999))))
 }
 
 test "each lot is drawn on its own sections" {

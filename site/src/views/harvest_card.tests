@@ -1,6 +1,6 @@
 import test_tabs { BrowserTab, css }
 import ../helpers/page { open_season }
-import ../helpers/seasons { left_alone_to, left_alone_until }
+import ../helpers/seasons { heeding_clouds, left_alone_to, left_alone_until }
 import ../rules/clock
 import ../rules/placing
 
@@ -99,4 +99,14 @@ test "a depth that would spoil the comparison with the partner is pointed out" {
     == ["L09 is 6 cm deep, so this depth would spoil the comparison."]
   tab.click("6 cm")
   expect tab.texts(css("#harvest .alert")) == ["The protocol asks for a layer of 3 cm."]
+}
+
+test "neither Skip ahead nor the card warns of a late start" {
+  tab = open_season(heeding_clouds(3, clock.at(3, 15, minutes: 45)))
+  tab.click("Spread L09 on A3–4")
+  tab.click("Skip ahead")
+  expect tab.texts(css("#time, #day")) == ["10:00", "Day 4 of 14"]
+  expect tab.count(css("#harvest .alert")) == 0
+  tab.click("Spread L10 on C3–4")
+  expect tab.texts(css("#standings li"))[4] == "Washed or honey Confounded by a late start Spoiled"
 }

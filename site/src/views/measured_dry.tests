@@ -1,14 +1,29 @@
-// What counts toward a trial once one of its lots has been measured dry. These are all on seed 3,
-// where L03 is measured dry on Day 4 at 12:46, and its partner L04 is days behind it.
+// What counts toward a trial once one of its lots has been measured dry. Most of these are on
+// seed 3, where L03 is measured dry on Day 4 at 12:46, and its partner L04 is days behind it.
 import json
 import test_tabs { css }
 import ../helpers/page { open_save, open_season, open_trial, row, verdict }
-import ../helpers/seasons { heeding_clouds, lot, place }
+import ../helpers/seasons { heeding_clouds, lot, place, play_to }
 import ../rules/clock { at }
 import ../rules/comparison { Verdict }
 import ../rules/season { Order, Saved, Season }
 
 with test_tabs
+
+test "a lot stays measured dry, even when it can't be stored" {
+  var season = Season(6)
+  play_to(edit season, at(4, 17, minutes: 11))
+  expect season.give(:send(:almaz, :measure(lot(3))))
+  play_to(edit season, at(4, 17, minutes: 28))
+  tab = open_season(season)
+  tab.click("L03 on B1–3")
+  readings = tab.texts(css(".history span")).filter(line => line.starts_with("Measured"))
+  expect readings[..3] == ["Measured 12.1%", "Measured 11.8%", "Measured 12.0%"]
+  expect tab.texts(css("#good-readings")) == ["0 of 2 readings"]
+  expect tab.is_disabled("Clear for storage")
+  tab.click("Open its trial")
+  expect tab.texts(css("#trial .arms li"))[0] == "L03 2 cm deep dry in 3.2 days"
+}
 
 const clearing: List<(Int, Order)> = [(at(4, 14, minutes: 4), :clear(lot(3)))]
 
@@ -42,6 +57,35 @@ test "so does a night for which she has the sheet taken off" {
   tab = open_trial(heeding_clouds(3, at(5, 7), orders: orders), :washed_depth)
   expect verdict(tab) == "Doubtful Weakened by uneven covering at night"
   expect row(tab, "Open at night") == ["53 min", "13 h 53 min"]
+}
+
+fn bed_f_covered_until(hours: Int) -> List<(Int, Order)> {
+  clearing + [
+    (at(5, 7, minutes: 30), Order.send(:almaz, :cover(:f))),
+    (at(5, hours), Order.send(:almaz, :uncover(:f))),
+  ]
+}
+
+test "that sheet counts until she orders it off, and not for the walk there" {
+  orders = bed_f_covered_until(9)
+  minutes = [44, 45, 132, 133].map(it => at(5, 7) + it)
+  expect minutes.map(it => heeding_clouds(3, it, orders: orders).station.covered.has(:f))
+    == [false, true, true, false]
+
+  // L04 had 1 h 58 min before, and gains the 75 minutes from 07:45 to 09:00.
+  tab = open_trial(heeding_clouds(3, at(5, 13), orders: orders), :washed_depth)
+  expect verdict(tab) == "Sound Handled evenly"
+  expect row(tab, "Under a sheet") == ["1 h 46 min", "3 h 13 min"]
+}
+
+test "with the partner stored, a sheet that spoils the trial leaves the bed's harm doubled" {
+  (orders, expected) = each(
+    (bed_f_covered_until(13), "Spoiled Confounded by uneven covering"),
+    (clearing, "Sound Handled evenly"),
+  )
+  tab = open_trial(heeding_clouds(3, at(5, 13, minutes: 49), orders: orders), :washed_depth)
+  expect verdict(tab) == expected
+  expect tab.texts(css("#cover li")).any(it => it.starts_with("Bed F L04 Harm 20 "))
 }
 
 test "the crew's own covering doesn't count then, nor does its delay" {

@@ -1,15 +1,19 @@
 import test_tabs { BrowserTab, css }
 import ../helpers/page { choose_move, open_season, run_to }
 import ../helpers/seasons {
-  heed_clouds_until, lot, place, with_bed_b_free, with_l11_ordered, with_l11_shaded,
+  heed_clouds_until, heeding_clouds, lot, place, with_bed_b_free, with_l11_ordered, with_l11_shaded,
 }
 import ../rules/clock { at }
 
 with test_tabs
 
+fn listed(tab: BrowserTab) -> List<Text> {
+  tab.texts(css("#move option")).map(option => option.cut(' ').0)
+}
+
 fn offered(tab: BrowserTab, label: Str) -> List<Text> {
   choose_move(tab, label)
-  tab.texts(css("#move option")).map(option => option.cut(' ').0)
+  listed(tab)
 }
 
 fn status(tab: BrowserTab) -> List<Text> { tab.texts(css("#move-on-order p")) }
@@ -62,6 +66,20 @@ test "a choice that she leaves doesn't come back" {
   expect tab.count(css("#move")) == 0
   tab.click("L11 on F2–3")
   expect tab.count(css("#move")) == 0 and status(tab) == []
+}
+
+test "when a better place comes free, a harvest's suggestion follows and an open move's doesn't" {
+  tab = open_season(heeding_clouds(3, at(4, 14, minutes: 4)))
+  choose_move(tab, "L07")
+  expect tab.value("New place") == "C2–3" and tab.is_visible("Spread L09 on A3–4")
+
+  tab.click("Clear L03 for storage")
+  expect tab.value("New place") == "C2–3" and tab.is_visible("Spread L09 on B1–2")
+  expect listed(tab).filter(it => it.starts_with("B")) == ["B1–2", "B2–3", "B3–4"]
+
+  tab.click("Leave it here")
+  tab.click("Move L07")
+  expect tab.value("New place") == "B3–4"
 }
 
 test "she can send someone to a move, from its panel or by Redirect" {

@@ -1,11 +1,11 @@
 // Taking an order back, by its button and its key.
 import test_tabs { BrowserTab, css, wait }
-import ../helpers/page { expect_refusal, open_season, records_shown, run_to, time, tip }
+import ../helpers/page { expect_refusal, open_season, open_trial, records_shown, run_to, time, tip }
 import ../helpers/seasons {
-  heed_clouds_until, lot, with_bed_b_free, with_l11_ordered, with_l11_shaded,
+  heed_clouds_until, heeding_clouds, lot, place, with_bed_b_free, with_l11_ordered, with_l11_shaded,
 }
 import ../rules/clock { at }
-import ../rules/season { Season }
+import ../rules/season { Order, Season }
 
 with test_tabs
 
@@ -159,6 +159,21 @@ test "a turning that came of the order is undone" {
   expect time(tab) == "16:05"
     and tab.texts(css(".activity")).all(it => it == "Waiting at the store")
   expect tab.texts(css("#turning-due")) == ["Its next turning is in 35 min of work."]
+}
+
+test "a lot that was measured dry since the order is not yet dry again, and the advice is back" {
+  orders: List<(Int, Order)> = [
+    (at(4, 10), :move(lot(4), place("A1"))),
+    (at(4, 12, minutes: 40), :send(:chaltu, :turn(lot(7)))),
+  ]
+  tab = open_trial(heeding_clouds(3, at(4, 12, minutes: 50), orders: orders), :washed_depth)
+  expect tab.texts(css("#trial .arms li"))[0] == "L03 2 cm deep dry in 3.1 days"
+  expect tab.count(css("#worth-moving")) == 0
+
+  tab.press("u")
+  expect time(tab) == "12:40"
+    and tab.texts(css("#trial .arms li"))[0] == "L03 2 cm deep not yet dry"
+  expect tab.texts(css("#worth-moving button")) == ["Move L04 to B4"]
 }
 
 test "taking back pauses a running clock, and a refusal doesn't" {

@@ -1,7 +1,8 @@
 import test_tabs { BrowserTab, css }
 import ../helpers/page { choose_move, open_season, run_to }
 import ../helpers/seasons {
-  heed_clouds_until, left_alone_to, lot, place, play_until, with_bed_b_free, with_l11_ordered,
+  heed_clouds_until, heeding_clouds, left_alone_to, lot, place, play_until, with_bed_b_free,
+  with_l11_ordered,
 }
 import ../rules/clock { at }
 import ../rules/season { Season }
@@ -84,6 +85,20 @@ test "while she's choosing a move, the map picks for it and not for a waiting ha
   tab.click("Move L11 to B1–2")
   expect tab.texts(css(".preview")) == ["L13?"]
   expect tab.count(section("B2")) == 0 and tab.count(section("B3")) == 1
+}
+
+test "a place that she picked for a harvest gives way to a move, and comes back if that's cancelled" {
+  tab = open_season(heeding_clouds(3, at(3, 15, minutes: 45)))
+  expect tab.is_visible("Spread L09 on A3–4")
+  tab.click(section("F2"))
+  expect tab.is_visible("Spread L09 on F2–3")
+
+  choose_move(tab, "L07")
+  tab.click(section("F4"))
+  tab.click("Move L07 to F3–4")
+  expect tab.is_visible("Spread L09 on A3–4")
+  tab.click("Cancel the move")
+  expect tab.is_visible("Spread L09 on F2–3")
 }
 
 test "on a phone a move can be picked on the lot's own section, and held places can be read" {

@@ -98,7 +98,7 @@ test "the sky builds, rains and clears, and the night passes quickly" {
   expect tab.texts(css("#day")) == ["Day 4 of 14"] and tab.texts(css("#weather")) == ["Clear sky"]
 }
 
-test "skipping over a shower with the beds open has to be confirmed, and the harm is announced" {
+test "skipping over a shower with the beds open has to be confirmed, and the wettings are announced" {
   tab = open_tab("/")
   tab.click("Skip ahead")
   tab.click("Cancel")

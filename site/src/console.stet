@@ -176,7 +176,7 @@ pub fn skip_ahead() { advance(season_ends) }
 fn advance(minutes: Int) {
   began = @station.now
   events = @season.advance(minutes)
-  for notice in logbook.harm_notices(events) { toasts.show(notice, kind: :warning, duration: 3s) }
+  for notice in logbook.mishap_notices(events) { toasts.show(notice, kind: :warning, duration: 3s) }
   if @station.is_over() or events.any(event => event.needs_attention()) {
     return stop_for(events.last_where(event => event is not :moved(_, _)))
   }

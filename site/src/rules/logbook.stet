@@ -25,7 +25,8 @@ pub data Entry { minute: Int, event: Event }
 // These call for a decision, so the console stops its clock at them.
 pub fn Event.needs_attention(self) -> Bool { self is :harvest(_) | :clouds(_) | :ready(_) }
 
-pub fn Event.is_harm(self) -> Bool { self is :wetted(_) | :missed_turning(_) }
+// A mishap is a wetting or a missed turning.
+pub fn Event.is_mishap(self) -> Bool { self is :wetted(_) | :missed_turning(_) }
 
 pub fn Event.sentence(self) -> Text {
   match self {
@@ -45,8 +46,8 @@ pub fn Event.sentence(self) -> Text {
   }
 }
 
-// A sentence for each kind of harm among these events, which names every lot that suffered it.
-pub fn harm_notices(events: [Event]) -> List<Text> {
+// A sentence for each kind of mishap among these events, which names every lot that suffered it.
+pub fn mishap_notices(events: [Event]) -> List<Text> {
   wetted = events.filter_map(event => if event is :wetted(tag) { some(tag.label()) } else { none })
   missed =
     events.filter_map(event => if event is :missed_turning(tag) { some(tag.label()) } else { none })
@@ -58,9 +59,9 @@ pub fn harm_notices(events: [Event]) -> List<Text> {
 
 fn each_once(labels: [Text]) -> Text { Set.of(labels).keys().sorted().join(", ") }
 
-test "the harm of many events is summed up by lot" {
+test "the mishaps among many events are summed up by lot" {
   (first, second) = (Tag.from_index(0), Tag.from_index(1))
-  expect harm_notices([:rain, :stored(first)]).is_empty()
-  expect harm_notices([:wetted(second), :missed_turning(first), :wetted(first), :wetted(second)])
+  expect mishap_notices([:rain, :stored(first)]).is_empty()
+  expect mishap_notices([:wetted(second), :missed_turning(first), :wetted(first), :wetted(second)])
     == ["Caught in the rain: L01, L02", "Missed a turning: L01"]
 }

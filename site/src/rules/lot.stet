@@ -56,7 +56,8 @@ pub fn Lot.treatment(self) -> Text { @tag.treatment(@spread()?.plot) }
 
 pub fn is_in_range(tenths: Int) -> Bool { driest_tenths <= tenths <= wettest_tenths }
 
-// The minute of its first reading of 12.0% or less, which fixes the lot's result.
+// A lot is measured dry at its first reading of 12.0% or less, which fixes its result for good.
+// Whether it can be stored is another matter, for which see `good_readings`.
 pub fn Lot.measured_dry_at(self) -> Int? {
   claim (result is none) == @readings.all(reading => reading.tenths > 120)
   claim if result is some(minute) {
@@ -84,15 +85,15 @@ pub fn Lot.has_failed_reading_after(self, count: Int) -> Bool {
 }
 
 // A reading stops counting toward storage if rain has fallen on the lot since.
-fn Lot.counts(self, reading: Reading) -> Bool {
+fn Lot.counts_toward_storage(self, reading: Reading) -> Bool {
   is_in_range(reading.tenths) and @wet_minutes.all(minute => minute < reading.minute)
 }
 
 // How many of the two readings that storage needs are in hand. They have to be the latest ones.
 pub fn Lot.good_readings(self) -> Int {
   taken = @readings.size
-  if taken < 1 or not @counts(@readings[taken - 1]) { return 0 }
-  if taken < 2 or not @counts(@readings[taken - 2]) { 1 } else { 2 }
+  if taken < 1 or not @counts_toward_storage(@readings[taken - 1]) { return 0 }
+  if taken < 2 or not @counts_toward_storage(@readings[taken - 2]) { 1 } else { 2 }
 }
 
 // The lot is still on its bed, with both of the readings that storage needs, however old they are.

@@ -45,9 +45,9 @@ pub type Register {
   claim every lot in @lots {
     0 <= lot.minutes_unturned < (lot.missed_turns.size + 1) * lot.tag.protocol().turn_every + 60
   }
-  // Whatever is in the store was measured dry twice, and hasn't been rained on since.
+  // Whatever is in the store has two readings in range, and hasn't been rained on since.
   claim every lot in @lots {
-    if lot.stage is :stored(_, _) { was_measured_dry(lot) }
+    if lot.stage is :stored(_, _) { has_storage_readings(lot) }
   }
   // Nothing is ever taken off a record, and a stored lot's record is closed.
   claim every method {
@@ -94,12 +94,15 @@ spec fn is_like_place(present: Plot?, place: Plot) -> Bool {
   place != plot and place.size == plot.size and place.bed.has_net == plot.bed.has_net
 }
 
-pub spec fn was_measured_dry(lot: Lot) -> Bool {
+// The lot's latest two readings are those that storage needs, however old they are.
+pub spec fn has_storage_readings(lot: Lot) -> Bool {
   [.., first, second] = lot.readings else return false
-  first.minute < second.minute and shows_dry(first, lot) and shows_dry(second, lot)
+  first.minute < second.minute
+    and is_storage_reading(first, lot)
+    and is_storage_reading(second, lot)
 }
 
-spec fn shows_dry(reading: Reading, lot: Lot) -> Bool {
+spec fn is_storage_reading(reading: Reading, lot: Lot) -> Bool {
   reading.tag == lot.tag
     and 100 <= reading.tenths <= 120
     and every wet in lot.wet_minutes { wet < reading.minute }
@@ -246,7 +249,7 @@ pub fn Register.finish_move(edit self, tag: Tag, minute: Int) -> Move? {
 // readings may be is left to Season.give, since a saved season may have a clearing from before they
 // could expire.
 pub fn Register.clear(edit self, tag: Tag, minute: Int) {
-  claim succeeds == old (@lot(tag).stage is :drying(_) and was_measured_dry(@lot(tag)))
+  claim succeeds == old (@lot(tag).stage is :drying(_) and has_storage_readings(@lot(tag)))
   claim if fails { identical(self, old self) } else { @lot(tag).stage is :stored(_, _) }
   claim every other: Tag { other == tag or @held.get(other) == (old @held).get(other) }
   claim every i, was in old @lots { was.tag == tag or @lots[i] == was }

@@ -6,7 +6,7 @@ import ./clock
 import ./crew { Hand, Job }
 import ./logbook { Event }
 import ./lot { Lot }
-import ./register { Register, keeps_record, was_measured_dry }
+import ./register { Register, keeps_record, has_storage_readings }
 import ./station { Station, has_same_entries }
 import ./taking_back { Obstacle, could_follow, goes_on, keeps_what_lasts }
 import ./transcript { Transcript }
@@ -57,7 +57,7 @@ pub type Season {
   claim if @orders.last() is some(latest) {
     could_follow(@before_orders[@orders.size - 1], latest.order, @station)
   }
-  // Not even taking an order back undoes any harm, failed reading, move, spreading, clearing or
+  // Not even taking an order back undoes any mishap, failed reading, move, spreading, clearing or
   // lasting verdict.
   claim every method { keeps_what_lasts(old @station, @station) }
   // What an order goes back to is fixed as it's given, however the season goes on.
@@ -153,8 +153,8 @@ pub fn Season.give(edit self, order: Order) -> Bool {
 
   claim if order is :clear(tag) {
     record = register.lot(tag)
-    is_measured = was_measured_dry(record) and was_measured_lately(record, @station.now)
-    result == (record.stage is :drying(_) and is_measured)
+    is_ready = has_storage_readings(record) and was_measured_lately(record, @station.now)
+    result == (record.stage is :drying(_) and is_ready)
       and (not result or @station.register.lot(tag).stage is :stored(_, _))
   }
 
@@ -208,7 +208,7 @@ pub fn Season.take_back(edit self) -> Bool {
 
   // It never gives a lot back the two readings that storage needs.
   claim every i, was in old @station.register.lots {
-    was_measured_dry(was) or not was_measured_dry(@station.register.lots[i])
+    has_storage_readings(was) or not has_storage_readings(@station.register.lots[i])
   }
 
   // It undoes what `give` noted, and goes back to that order's minute.
@@ -219,7 +219,7 @@ pub fn Season.take_back(edit self) -> Bool {
   }
 
   if @obstacle_to_taking_back() is not none { return false }
-  proof taking_back.stay_dry(@before_orders[@orders.size - 1], @station)
+  proof taking_back.storage_readings_still_hold(@before_orders[@orders.size - 1], @station)
   @station = @before_orders.pop() else panic("each order has the station from before it")
   _ = @orders.pop()
   true

@@ -11,7 +11,7 @@ test "the opening is the same in every season, with nothing yet gone wrong" (see
   station = Season(seed).station
   expect station.sky() is :building(_)
   expect station.register.lots.count(record => record.stage is :drying(_)) == 8
-  expect not station.log.any(entry => entry.event.is_harm())
+  expect not station.log.any(entry => entry.event.is_mishap())
 }
 
 test "heeding the clouds saves the comparisons, and ignoring them doesn't" {

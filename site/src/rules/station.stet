@@ -317,8 +317,8 @@ pub fn Station.pass_minute(edit self) {
   if @is_over() { return }
 
   @share_out_work()
-  @record_harm()
-  @log_harm()
+  @record_mishaps()
+  @log_mishaps()
   @dry()
   @count_exposure()
   @now += 1
@@ -419,7 +419,7 @@ fn Station.share_out_work(edit self) {
   @crew.share_out(jobs.filter_map(job => @chore_for(job)))
 }
 
-fn Station.record_harm(edit self) {
+fn Station.record_mishaps(edit self) {
   claim identical(self, Station { ..old self, register: @register })
   claim identical(@register.held, old @register.held)
   claim every i, was in old @register.lots {
@@ -440,7 +440,7 @@ fn Station.record_harm(edit self) {
   if clock.is_working_time(@now) { @register.note_working_minute(@now) }
 }
 
-fn Station.log_harm(edit self) {
+fn Station.log_mishaps(edit self) {
   claim identical(self, Station { ..old self, log: @log })
 
   for record in @register.lots {

@@ -1,5 +1,5 @@
 // What stops an order from being taken back.
-import ./register { keeps_record, was_measured_dry }
+import ./register { keeps_record, has_storage_readings }
 import ./season { Given, Order }
 import ./standing { Standing, keeps_verdict }
 import ./lot { Lot }
@@ -119,16 +119,16 @@ spec fn lot_goes_on(was: Lot, now: Lot) -> Bool {
 }
 
 // Unless a reading fails or rain falls, a lot that has the two readings for storage keeps them.
-pub proof fn stay_dry(before: Station, later: Station) {
+pub proof fn storage_readings_still_hold(before: Station, later: Station) {
   require goes_on(before, later) and keeps_what_lasts(later, before)
   claim every i, now in later.register.lots {
-    was_measured_dry(now) or not was_measured_dry(before.register.lots[i])
+    has_storage_readings(now) or not has_storage_readings(before.register.lots[i])
   }
 
   prove every i, now in later.register.lots {
-    was_measured_dry(now) or not was_measured_dry(before.register.lots[i])
+    has_storage_readings(now) or not has_storage_readings(before.register.lots[i])
   } by {
-    if was_measured_dry(before.register.lots[i]) {
+    if has_storage_readings(before.register.lots[i]) {
       stays_in_range(before.register.lots[i].readings, now.readings, now.readings.size - 1)
     }
   }

@@ -130,7 +130,7 @@ fn slip(edit rng: Rng, season: Season) -> Order {
 }
 
 // The twin is given only the orders that aren't taken back, and is never wound back itself.
-test "through erratic seasons, an order that's taken back leaves no trace, and no harm is undone" {
+test "through erratic seasons, an order that's taken back leaves no trace, and no mishap is undone" {
   set_time_limit(240s)
   var sentences = Set<Text>(), taken_back = 0
   for seed in 1..=4 {

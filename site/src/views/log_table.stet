@@ -4,7 +4,7 @@ import extra/data_table { DataTable, column }
 import ../console
 import ../rules/clock
 
-data Row { number: Int, time: Text, entry: Text, is_harm: Bool }
+data Row { number: Int, time: Text, entry: Text, is_mishap: Bool }
 Row is fields.Fields
 
 const columns: List<data_table.Column> = [
@@ -19,14 +19,14 @@ pub view LogTable() {
       number,
       time: clock.date_text(@log[number].minute),
       entry: @log[number].event.sentence(),
-      is_harm: @log[number].event.is_harm(),
+      is_mishap: @log[number].event.is_mishap(),
     })
     .reversed()
   live table = data_table.table(@rows, row => "{row.number}", columns)
 
   <DataTable table={@table} label="Logbook" id="logbook">
     view cell(row, field) {
-      <span class.danger={row.is_harm and field == "entry"}>{@table.cell_text(row, field)}</span>
+      <span class.danger={row.is_mishap and field == "entry"}>{@table.cell_text(row, field)}</span>
     }
   </DataTable>
 }

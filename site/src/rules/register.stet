@@ -51,7 +51,7 @@ pub type Register {
   }
   // Nothing is ever taken off a record, and a stored lot's record is closed.
   claim every method {
-    every i, lot in old @lots { keeps_record(lot, @lots[i]) }
+    every i, lot in old @lots { record_goes_forward(lot, @lots[i]) }
   }
   // A lot's place changes only as it's spread, moved or cleared.
   claim every method except [spread, finish_move, clear] {
@@ -108,15 +108,25 @@ spec fn is_storage_reading(reading: Reading, lot: Lot) -> Bool {
     and every wet in lot.wet_minutes { wet < reading.minute }
 }
 
-pub spec fn keeps_record(was: Lot, now: Lot) -> Bool {
-  now.tag == was.tag
-    and progress(was.stage) <= progress(now.stage)
-    and (was.stage is not :stored(_, _) or now == was)
-    and (was.spread() is none or now.spread() == was.spread())
-    and begins_with(now.moves, was.moves)
-    and begins_with(now.wet_minutes, was.wet_minutes)
-    and begins_with(now.missed_turns, was.missed_turns)
-    and begins_with(now.readings, was.readings)
+// As time goes forward, a record is only added to, and a stored lot's doesn't change.
+pub spec fn record_goes_forward(earlier: Lot, later: Lot) -> Bool {
+  later.tag == earlier.tag
+    and progress(earlier.stage) <= progress(later.stage)
+    and (earlier.stage is not :stored(_, _) or later == earlier)
+    and (earlier.spread() is none or later.spread() == earlier.spread())
+    and begins_with(later.moves, earlier.moves)
+    and begins_with(later.wet_minutes, earlier.wet_minutes)
+    and begins_with(later.missed_turns, earlier.missed_turns)
+    and begins_with(later.readings, earlier.readings)
+}
+
+// Nothing has been written on the record or taken off it, and its turning clock hasn't moved.
+pub spec fn has_same_entries(one: Lot, other: Lot) -> Bool {
+  other.moves == one.moves
+    and other.readings == one.readings
+    and other.wet_minutes == one.wet_minutes
+    and other.missed_turns == one.missed_turns
+    and other.minutes_unturned == one.minutes_unturned
 }
 
 // A turning is missed when it's an hour late, and again after each further interval.

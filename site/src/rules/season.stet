@@ -6,9 +6,11 @@ import ./clock
 import ./crew { Hand, Job }
 import ./logbook { Event }
 import ./lot { Lot }
-import ./register { Register, keeps_record, has_storage_readings }
-import ./station { Station, has_same_entries }
-import ./taking_back { Obstacle, could_follow, goes_on, keeps_what_lasts }
+import ./register { Register, has_same_entries, has_storage_readings, record_goes_forward }
+import ./station { Station }
+import ./taking_back {
+  Obstacle, goes_forward_from_order, station_goes_forward, station_may_go_back,
+}
 import ./transcript { Transcript }
 import ./trials { Tag }
 import ./weather
@@ -52,21 +54,23 @@ pub type Season {
   claim every i, before in @before_orders { before.now == @orders[i].minute }
   // Each of those stations led on to the next, and the last one to the present.
   claim every i in 1..@orders.size {
-    could_follow(@before_orders[i - 1], @orders[i - 1].order, @before_orders[i])
+    goes_forward_from_order(@before_orders[i - 1], @orders[i - 1].order, @before_orders[i])
   }
   claim if @orders.last() is some(latest) {
-    could_follow(@before_orders[@orders.size - 1], latest.order, @station)
+    goes_forward_from_order(@before_orders[@orders.size - 1], latest.order, @station)
   }
   // Not even taking an order back undoes any mishap, failed reading, move, spreading, clearing or
-  // lasting verdict.
-  claim every method { keeps_what_lasts(old @station, @station) }
+  // lasting verdict. This is the least that's kept, so it holds whichever way the clock has gone.
+  claim every method { station_may_go_back(old @station, @station) }
   // What an order goes back to is fixed as it's given, however the season goes on.
   claim every method except [give, put_through, take_back] {
     identical(self, Season { ..old self, station: @station })
   }
   // Only taking an order back winds a season back.
   claim every method except [take_back] {
-    every i, was in old @station.register.lots { keeps_record(was, @station.register.lots[i]) }
+    every i, was in old @station.register.lots {
+      record_goes_forward(was, @station.register.lots[i])
+    }
   }
   // Whatever she does, no lot goes into the store on an old reading.
   claim every pub method {
@@ -95,10 +99,10 @@ const opening_plots: List<Plot> = [
 
 // This is kept out of the station's file, where it could get round the claims of `pass_minute`.
 pub fn run_until(edit station: Station, minute: Int) {
-  claim goes_on(old station, station)
+  claim station_goes_forward(old station, station)
 
   while station.now < minute and not station.is_over() {
-    invariant goes_on(old station, station)
+    invariant station_goes_forward(old station, station)
 
     station.pass_minute()
   }
@@ -204,7 +208,7 @@ pub fn Season.take_back(edit self) -> Bool {
       and latest.order is not :spread(_, _) | :clear(_)
       and @station.now <= latest.minute + 30
       and not @station.is_over()
-      and keeps_what_lasts(@station, @before_orders[@orders.size - 1]))
+      and station_may_go_back(@station, @before_orders[@orders.size - 1]))
 
   // It never gives a lot back the two readings that storage needs.
   claim every i, was in old @station.register.lots {
@@ -229,9 +233,9 @@ pub fn Season.take_back(edit self) -> Bool {
 pub fn Season.advance(edit self, minutes: Int) -> List<Event> {
   var events = List<Event>()
   for _ in 0..minutes {
-    invariant goes_on(old @station, @station)
+    invariant station_goes_forward(old @station, @station)
     invariant if @orders.last() is some(latest) {
-      could_follow(@before_orders[@orders.size - 1], latest.order, @station)
+      goes_forward_from_order(@before_orders[@orders.size - 1], latest.order, @station)
     }
 
     logged = @station.log.size

@@ -7,15 +7,16 @@ import ./trials { Tag, Trial }
 pub type Standing { control: Handling, treatment: Handling, pub readonly comparison: Comparison? }
   claim fits_records(@comparison, @control.lot, @treatment.lot)
   claim if @comparison is some(it) { it.has_noted_spoiling() }
-  claim every method { keeps_verdict(old @comparison, @comparison) }
+  claim every method { verdict_goes_forward(old @comparison, @comparison) }
 
-// A spoiled trial stays spoiled, and a final verdict never changes, nor does its table.
-pub spec fn keeps_verdict(was: Comparison?, now: Comparison?) -> Bool {
-  earlier = was else return true
-  later = now else return false
-  (earlier.verdict() != :spoiled or later.verdict() == :spoiled)
-    and later.spoilings.starts_with(earlier.spoilings)
-    and (not earlier.is_final or identical(later, earlier))
+// As time goes forward, a spoiled trial stays spoiled, and a final verdict never changes, nor does
+// its table.
+pub spec fn verdict_goes_forward(earlier: Comparison?, later: Comparison?) -> Bool {
+  was = earlier else return true
+  now = later else return false
+  (was.verdict() != :spoiled or now.verdict() == :spoiled)
+    and now.spoilings.starts_with(was.spoilings)
+    and (not was.is_final or identical(now, was))
 }
 
 pub fn Standing.new(trial: Trial) -> Standing {

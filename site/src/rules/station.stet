@@ -9,9 +9,9 @@ import ./crew { Chore, Crew, Finished, Hand, Job, only_idle_hands_changed }
 import ./logbook { Entry, Event }
 import ./lot { Lot, Move }
 import ./moisture { Conditions, Estimate }
-import ./register { Register, keeps_record, misses_next_minute }
+import ./register { Register, has_same_entries, misses_next_minute, record_goes_forward }
 import ./routine
-import ./standing { Standing, keeps_verdict }
+import ./standing { Standing, verdict_goes_forward }
 import ./sun
 import ./trials { Tag, Trial }
 import ./weather { Sky, Weather }
@@ -55,7 +55,7 @@ pub type Station {
   }
   // Neither time nor any order takes anything off a lot's record.
   claim every method {
-    every i, was in old @register.lots { keeps_record(was, @register.lots[i]) }
+    every i, was in old @register.lots { record_goes_forward(was, @register.lots[i]) }
   }
   // Only the order to clear a lot stores one.
   claim every method except [clear] {
@@ -90,7 +90,9 @@ pub type Station {
   }
   // Neither time nor any order mends a spoiled trial, or changes a final verdict.
   claim every method {
-    every i, was in old @standings { keeps_verdict(was.comparison, @standings[i].comparison) }
+    every i, was in old @standings {
+      verdict_goes_forward(was.comparison, @standings[i].comparison)
+    }
   }
   // Until it's final, a verdict keeps up with the records.
   claim every pub method {
@@ -107,14 +109,6 @@ spec fn Station.is_judged(self, trial: Int) -> Bool {
     @register.lots[2 * trial],
     @register.lots[2 * trial + 1],
   )
-}
-
-pub spec fn has_same_entries(was: Lot, now: Lot) -> Bool {
-  now.moves == was.moves
-    and now.readings == was.readings
-    and now.wet_minutes == was.wet_minutes
-    and now.missed_turns == was.missed_turns
-    and now.minutes_unturned == was.minutes_unturned
 }
 
 pub fn Station.new(seed: Int) -> Station {

@@ -1,9 +1,9 @@
 // What stops an order from being taken back.
-import ./register { keeps_record, has_storage_readings }
-import ./season { Given, Order }
-import ./standing { Standing, keeps_verdict }
 import ./lot { Lot }
 import ./moisture { Reading }
+import ./register { has_storage_readings, record_goes_forward }
+import ./season { Given, Order }
+import ./standing { Standing, verdict_goes_forward }
 import ./station { Station }
 import ./trials { Tag, Trial }
 
@@ -38,21 +38,21 @@ pub fn Obstacle.sentence(self) -> Text {
   }
 }
 
-// `before` is the station just before the order was given.
-pub fn obstacle(given: Given, before: Station, station: Station) -> Obstacle? {
-  claim if could_follow(before, given.order, station) {
+// What stops the `present` station from going back to `before`, as it was just before the order.
+pub fn obstacle(given: Given, before: Station, present: Station) -> Obstacle? {
+  claim if goes_forward_from_order(before, given.order, present) {
     (result is none)
       == (given.order is not :spread(_, _) | :clear(_)
-        and station.now <= given.minute + 30
-        and keeps_what_lasts(station, before))
+        and present.now <= given.minute + 30
+        and station_may_go_back(present, before))
   }
 
   if given.order is :spread(_, _) { return :spreading }
   if given.order is :clear(_) { return :clearing }
-  if station.now - given.minute > minutes_to_take_back { return :too_old }
+  if present.now - given.minute > minutes_to_take_back { return :too_old }
 
   // These are there for good, and going back would erase them.
-  for i, record in station.register.lots {
+  for i, record in present.register.lots {
     was = before.register.lots[i]
     if record.wet_minutes != was.wet_minutes { return :wetted(record.tag) }
     if record.missed_turns != was.missed_turns { return :missed_turning(record.tag) }
@@ -61,7 +61,7 @@ pub fn obstacle(given: Given, before: Station, station: Station) -> Obstacle? {
   }
 
   for i, trial in Trial.all {
-    (standing, was) = (station.standings[i], before.standings[i])
+    (standing, was) = (present.standings[i], before.standings[i])
     if standing.spoilings() != was.spoilings() { return :spoiled(trial) }
     if standing.is_final() != was.is_final() { return :final(trial) }
   }
@@ -69,82 +69,91 @@ pub fn obstacle(given: Given, before: Station, station: Station) -> Obstacle? {
   none
 }
 
-// Every wetting, missed turning, move and failed reading is still there, no spreading or clearing
-// is undone, a spoiled trial is still spoiled by all that it was, and a final verdict is unchanged.
-pub spec fn keeps_what_lasts(was: Station, now: Station) -> Bool {
-  (every i, record in was.register.lots { keeps_entries(record, now.register.lots[i]) })
-    and every i, standing in was.standings { keeps_outcome(standing, now.standings[i]) }
-}
+// The spec functions below compare two stations in one of two ways. Those with `goes_forward` in
+// their names say what the passing of time keeps, and take the earlier one first. Those with
+// `may_go_back` say what has to survive when the clock is put back, so they take the later one
+// first, as the one that's being left.
 
-spec fn keeps_entries(was: Lot, now: Lot) -> Bool {
-  now.wet_minutes.starts_with(was.wet_minutes)
-    and now.missed_turns.starts_with(was.missed_turns)
-    and now.moves.starts_with(was.moves)
-    and keeps_failed_readings(was.readings, now.readings)
-    and (was.spread() is none or now.spread() == was.spread())
-    and (was.stage is not :stored(_, _) or now == was)
-}
-
-// A reading has failed if it's outside 10.0% to 12.0%, and the one before it was inside.
-spec fn keeps_failed_readings(was: [Reading], now: [Reading]) -> Bool {
-  every i in 1..was.size {
-    has_failed = 100 <= was[i - 1].tenths <= 120 and not 100 <= was[i].tenths <= 120
-    not has_failed or (i < now.size and now[i] == was[i])
-  }
-}
-
-spec fn keeps_outcome(was: Standing, now: Standing) -> Bool {
-  verdict = was.comparison else return true
-  is_lasting = verdict.verdict() == :spoiled or verdict.is_final
-  not is_lasting or keeps_verdict(verdict, now.comparison)
-}
-
-// What holds between the station just before an order and that station until the next order.
-pub spec fn could_follow(before: Station, order: Order, later: Station) -> Bool {
-  order is :spread(_, _) | :clear(_) or goes_on(before, later)
-}
-
-// Nothing is taken off a record or a verdict, and no lot is spread or stored.
-pub spec fn goes_on(before: Station, later: Station) -> Bool {
-  (every i, was in before.register.lots { lot_goes_on(was, later.register.lots[i]) })
-    and every i, was in before.standings {
-      keeps_verdict(was.comparison, later.standings[i].comparison)
+// Going forward, nothing is taken off a record or a verdict, and no lot is spread or stored.
+pub spec fn station_goes_forward(earlier: Station, later: Station) -> Bool {
+  (every i, was in earlier.register.lots {
+    now = later.register.lots[i]
+    record_goes_forward(was, now) and has_same_spreading_and_clearing(was, now)
+  })
+    and every i, was in earlier.standings {
+      verdict_goes_forward(was.comparison, later.standings[i].comparison)
     }
 }
 
-spec fn lot_goes_on(was: Lot, now: Lot) -> Bool {
-  keeps_record(was, now)
-    and now.spread() == was.spread()
-    and (now.stage is :stored(_, _)) == (was.stage is :stored(_, _))
+spec fn has_same_spreading_and_clearing(one: Lot, other: Lot) -> Bool {
+  other.spread() == one.spread() and (other.stage is :stored(_, _)) == (one.stage is :stored(_, _))
+}
+
+// That holds from just before an order until the next, unless the order spreads or clears a lot.
+pub spec fn goes_forward_from_order(before: Station, order: Order, later: Station) -> Bool {
+  order is :spread(_, _) | :clear(_) or station_goes_forward(before, later)
+}
+
+// Going back loses nothing that's there for good: every wetting, missed turning, move and failed
+// reading of `from` is in `to`, no spreading or clearing is undone, a spoiled trial is still
+// spoiled by all that it was, and a final verdict is unchanged.
+pub spec fn station_may_go_back(from: Station, to: Station) -> Bool {
+  (every i, record in from.register.lots { record_may_go_back(record, to.register.lots[i]) })
+    and every i, standing in from.standings { verdict_may_go_back(standing, to.standings[i]) }
+}
+
+spec fn record_may_go_back(from: Lot, to: Lot) -> Bool {
+  to.wet_minutes.starts_with(from.wet_minutes)
+    and to.missed_turns.starts_with(from.missed_turns)
+    and to.moves.starts_with(from.moves)
+    and readings_may_go_back(from.readings, to.readings)
+    and (from.spread() is none or to.spread() == from.spread())
+    and (from.stage is not :stored(_, _) or to == from)
+}
+
+// Any reading can be lost but a failed one, which is outside 10.0% to 12.0% when the one before it
+// was inside.
+spec fn readings_may_go_back(from: [Reading], to: [Reading]) -> Bool {
+  every i in 1..from.size {
+    has_failed = 100 <= from[i - 1].tenths <= 120 and not 100 <= from[i].tenths <= 120
+    not has_failed or (i < to.size and to[i] == from[i])
+  }
+}
+
+// A spoiled or final verdict has to hold just as it would if time had gone forward.
+spec fn verdict_may_go_back(from: Standing, to: Standing) -> Bool {
+  verdict = from.comparison else return true
+  is_lasting = verdict.verdict() == :spoiled or verdict.is_final
+  not is_lasting or verdict_goes_forward(verdict, to.comparison)
 }
 
 // Unless a reading fails or rain falls, a lot that has the two readings for storage keeps them.
-pub proof fn storage_readings_still_hold(before: Station, later: Station) {
-  require goes_on(before, later) and keeps_what_lasts(later, before)
+pub proof fn storage_readings_still_hold(earlier: Station, later: Station) {
+  require station_goes_forward(earlier, later) and station_may_go_back(later, earlier)
   claim every i, now in later.register.lots {
-    has_storage_readings(now) or not has_storage_readings(before.register.lots[i])
+    has_storage_readings(now) or not has_storage_readings(earlier.register.lots[i])
   }
 
   prove every i, now in later.register.lots {
-    has_storage_readings(now) or not has_storage_readings(before.register.lots[i])
+    has_storage_readings(now) or not has_storage_readings(earlier.register.lots[i])
   } by {
-    if has_storage_readings(before.register.lots[i]) {
-      stays_in_range(before.register.lots[i].readings, now.readings, now.readings.size - 1)
+    if has_storage_readings(earlier.register.lots[i]) {
+      stays_in_range(earlier.register.lots[i].readings, now.readings, now.readings.size - 1)
     }
   }
 }
 
-proof fn stays_in_range(was: [Reading], now: [Reading], last: Int) {
-  require 2 <= was.size <= last + 1 <= now.size
-    and now.starts_with(was)
-    and keeps_failed_readings(now, was)
-  require 100 <= was[was.size - 1].tenths <= 120
-  require every i in 1..now.size { now[i - 1].minute < now[i].minute }
-  claim every i in was.size - 1..=last {
-    100 <= now[i].tenths <= 120 and now[i].minute >= was[was.size - 1].minute
+proof fn stays_in_range(earlier: [Reading], later: [Reading], last: Int) {
+  require 2 <= earlier.size <= last + 1 <= later.size
+    and later.starts_with(earlier)
+    and readings_may_go_back(later, earlier)
+  require 100 <= earlier[earlier.size - 1].tenths <= 120
+  require every i in 1..later.size { later[i - 1].minute < later[i].minute }
+  claim every i in earlier.size - 1..=last {
+    100 <= later[i].tenths <= 120 and later[i].minute >= earlier[earlier.size - 1].minute
   }
 
   decreases last
 
-  if last >= was.size { stays_in_range(was, now, last - 1) }
+  if last >= earlier.size { stays_in_range(earlier, later, last - 1) }
 }

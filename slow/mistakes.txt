@@ -5,7 +5,7 @@
 
 Fresh beans are measured, to pass the estimate off as a reading
 stet check
-@ rules/station.stet
+@ rules/station/jobs.stet
 - @register.note_reading(reading)
 + @register.note_reading(moisture.Beans(tag, 1.0).measure(@now, 0))
 
@@ -14,7 +14,7 @@ stet prove
 @ rules/moisture.stet
 - pub type MeterError = Int where -2 <= it <= 2
 + pub type MeterError = Int
-@ rules/station.stet
+@ rules/station/jobs.stet
 - @meter_errors.below(5) - 2
 + (@estimate(tag).percent * 10.0).to_int_clamped(0, 1000) - @batches[tag.index()].beans.tenths()
 
@@ -23,7 +23,7 @@ stet prove
 @ rules/moisture.stet
 - pub fn Reading.percent
 + pub fn Estimate.as_reading(self, tag: Tag, minute: Int) -> Reading {\n  Reading { tag, minute, tenths: (@percent * 10.0).to_int_clamped(0, 1000) }\n}\n\npub fn Reading.percent
-@ rules/station.stet
+@ rules/station/jobs.stet
 - @register.note_reading(reading)
 + @register.note_reading(@estimate(tag).as_reading(tag, @now))
 
@@ -38,7 +38,7 @@ stet prove
 
 The partner is measured instead
 stet prove
-@ rules/station.stet
+@ rules/station/jobs.stet
 - reading = @batches[tag.index()]
 + reading = @batches[tag.partner().index()]
 
@@ -56,13 +56,13 @@ stet prove
 
 One measuring gives two readings, a minute apart
 stet prove
-@ rules/station.stet
+@ rules/station/jobs.stet
 -   @register.note_reading(reading)
 +   @register.note_reading(@batches[tag.index()].measure(@now - 1, 0))\n  @register.note_reading(reading)
 
 Measuring restarts the turning clock, at the station
 stet prove
-@ rules/station.stet
+@ rules/station/jobs.stet
 -   @register.note_reading(reading)
 +   @register.note_reading(reading)\n  @register.note_turning(tag)
 
@@ -74,13 +74,13 @@ stet prove
 
 Giving the order to turn restarts the clock
 stet prove
-@ rules/station.stet
+@ rules/station/orders.stet
 -   @crew.send(hand, chore)
 +   if job is :turn(tag) { @register.note_turning(tag) }\n  @crew.send(hand, chore)
 
 Working minutes aren't counted in the rain
 stet prove
-@ rules/station.stet
+@ rules/station/minute.stet
 - if clock.is_working_time(@now) { @register.note_working_minute
 + if clock.is_working_time(@now) and @sky() != :raining { @register.note_working_minute
 
@@ -98,13 +98,13 @@ stet prove
 
 A new method jumps over the rain
 stet prove
-@ rules/station.stet
-- fn Station.note(
-+ pub fn Station.wait_out_rain(edit self) {\n  while @sky() == :raining { @now += 1 }\n}\n\nfn Station.note(
+@ rules/station/minute.stet
+- fn Station.dry(
++ pub fn Station.wait_out_rain(edit self) {\n  while @sky() == :raining { @now += 1 }\n}\n\nfn Station.dry(
 
 The order to cover puts the sheets on at once
 stet prove
-@ rules/station.stet
+@ rules/station/orders.stet
 -   @to_cover = Bed.all\n  @crew
 +   @to_cover = Bed.all\n  @covered = Bed.all\n  @crew
 
@@ -116,7 +116,7 @@ stet prove
 
 An order to clear a lot clears its partner
 stet prove
-@ rules/station.stet
+@ rules/station/orders.stet
 - @register.clear(tag, @now)
 + @register.clear(tag.partner(), @now)
 
@@ -317,7 +317,7 @@ stet test site/src/views/agreement.tests
 
 The logbook notes only a lot's first wetting
 stet test site/src/views/agreement.tests
-@ rules/station.stet
+@ rules/station/minute.stet
 - not record.wet_minutes.has(@now - 1)
 + record.wet_minutes.size == 1
 
@@ -347,7 +347,7 @@ stet test site/src/views/agreement.tests
 
 A comparison takes the partner's lost sun
 stet test site/src/rules/station.tests
-@ rules/station.stet
+@ rules/station/judging.stet
 - sun_lost: @batches[tag.index()].tally
 + sun_lost: @batches[tag.partner().index()].tally
 
@@ -365,13 +365,13 @@ stet test site/src/views/season_report.tests
 
 A bed's harm is that of its worst lot
 stet test site/src/views/cover_card.tests
-@ rules/station.stet
+@ rules/station/harm.stet
 - @register.tags_on(bed).sum(tag => @harm_to(tag))
 + @register.tags_on(bed).map(tag => @harm_to(tag)).max() else 0
 
 The harm goes by the true moisture
 stet test site/src/saving.tests
-@ rules/station.stet
+@ rules/station/harm.stet
 - moisture.soaking(@estimate(tag).percent
 + moisture.soaking(@batches[tag.index()].beans.percent
 
@@ -439,7 +439,7 @@ stet prove
 
 A trial's control is compared with itself
 stet prove
-@ rules/station.stet
+@ rules/station/judging.stet
 - @handling(Tag { trial, arm: :treatment }),\n      @now
 + @handling(Tag { trial, arm: :control }),\n      @now
 
@@ -463,7 +463,7 @@ stet test site/src/rules/fairness.tests
 
 Extra turnings change whom the crew covers first
 stet test site/src/rules/fairness.tests
-@ rules/station.stet
+@ rules/station/harm.stet
 - .harm_tally.sun_lost() }
 + .harm_tally.sun_lost(), extras: @batches[tag.index()].extras() }
 
@@ -489,7 +489,7 @@ stet test site/src/saving.tests
 
 The clock doesn't stop for a fresh reading
 stet test site/src/views/ready_card.tests
-@ rules/station.stet
+@ rules/station/jobs.stet
 - was_ready = @register.lot(tag).can_be_cleared(@now)
 + was_ready = @register.lot(tag).awaits_storage()
 
@@ -513,7 +513,7 @@ stet prove
 
 A trial has no verdict until the minute after it's spread
 stet prove
-@ rules/station.stet
+@ rules/station/orders.stet
 -   @note(:spread(tag, plot))\n  @judge_trials()
 +   @note(:spread(tag, plot))
 
@@ -525,7 +525,7 @@ stet test site/src/views/trial_panel.tests --only reload
 
 A bed's harm goes by the verdict
 stet test site/src/views/trial_panel.tests --only harm
-@ rules/station.stet
+@ rules/station/harm.stet
 - gaps is some(it) and
 + gaps is not none and @comparison(trial) is some(it) and
 
@@ -563,13 +563,13 @@ stet prove
 
 The order to move a lot moves it at once
 stet prove
-@ rules/station.stet
+@ rules/station/orders.stet
 -   @register.order_move(tag, to)
 +   @register.order_move(tag, to)\n  _ = @register.finish_move(tag, @now)
 
 A move doesn't restart the turning clock
 stet prove
-@ rules/station.stet
+@ rules/station/jobs.stet
 -   @turn(tag)\n  @note(:moved
 +   @note(:moved
 
@@ -587,31 +587,31 @@ stet prove
 
 A lot can be moved onto a covered bed
 stet test site/src/rules/steward.tests
-@ rules/station.stet
+@ rules/station/work.stet
 -  or @covered.has(to.bed) {
 +  {
 
 A cancelled move keeps its worker
 stet test site/src/rules/steward.tests
-@ rules/station.stet
+@ rules/station/orders.stet
 -   @register.cancel_move(tag)\n  @drop_impossible_jobs()
 +   @register.cancel_move(tag)
 
 A move is spread where it was gathered
 stet test site/src/rules/steward.tests
-@ rules/station.stet
+@ rules/station/work.stet
 - carry_to: to.stand()
 + carry_to: from.stand()
 
 The newest move goes first
 stet test site/src/rules/moves.tests
-@ rules/station.stet
+@ rules/station/work.stet
 - Job.move(tag))\n    jobs
 + Job.move(tag)).reversed()\n    jobs
 
 An early move isn't an extra turning
 stet test site/src/views/moved_lots.tests
-@ rules/station.stet
+@ rules/station/jobs.stet
 -   @turn(tag)\n  @note(:moved
 +   @register.note_turning(tag)\n  @note(:moved
 
@@ -723,36 +723,36 @@ stet prove
 
 A dry lot's sheets are counted
 stet prove
-@ rules/station.stet
+@ rules/station/judging.stet
 - if record.is_measured_dry() { return false }
 + if record.is_measured_dry() and exposure is not :covered_by_day { return false }
 
 Tree shade is counted once the partner is dry
 stet prove
-@ rules/station.stet
+@ rules/station/judging.stet
 - :open_by_day(_) => false
 + :open_by_day(_) => true
 
 A turning isn't counted in the minute of the dry reading
 stet prove
-@ rules/station.stet
+@ rules/station/jobs.stet
 - if not record.was_measured_dry_before(@now) {
 + if not record.is_measured_dry() {
 
 Her covering for clouds is counted once the partner is dry
 stet test site/src/rules/referee.tests
-@ rules/station.stet
+@ rules/station/judging.stet
 - @sky() == :clear and @to_cover.has(bed)
 + @to_cover.has(bed)
 
 The crew's delay at dusk is counted once the partner is dry
 stet test site/src/rules/referee.tests
-@ rules/station.stet
+@ rules/station/judging.stet
 - :open_at_night => not @to_cover.has(bed)
 + :open_at_night => true
 
 A bed's harm stops counting sheets once a lot is dry
 stet test site/src/rules/referee.tests
-@ rules/station.stet
+@ rules/station/harm.stet
 - .harm_tally.sun_lost()
 + .tally.sun_lost()

@@ -1,0 +1,127 @@
+// What a job changes, once a worker has finished it.
+part of station
+
+fn Station.do_jobs(edit self) {
+  proved require every lot in @register.lots {
+    every reading in lot.readings { reading.minute < @now }
+  }
+
+  claim @now == old @now
+  claim every bed in @covered {
+    (old @covered).has(bed) or (old @crew).is_finishing(:cover(bed))
+  }
+
+  claim every i, was in old @register.lots {
+    shows_turning(was, @register.lots[i], (old self).finishes_turning(was.tag))
+  }
+
+  claim every was in old @register.lots {
+    shows_moving(was, old @register, self, (old @crew).is_finishing(:move(was.tag)))
+  }
+
+  claim every was in old @register.lots {
+    shows_measuring(was, self, (old @crew).is_finishing(:measure(was.tag)))
+  }
+
+  claim every i, was in old @register.lots {
+    shows_early(
+      was,
+      (old @batches)[i].tally,
+      @batches[i].tally,
+      @now,
+      (old self).finishes_turning(was.tag),
+    )
+  }
+
+  jobs = @crew.pass_minute()
+  for done, finished in jobs {
+    invariant every i, was in old @register.lots {
+      is_moved =
+        (old @register).held.has(was.tag) and jobs[..done].any(it => it.job == Job.move(was.tag))
+      is_turned = jobs[..done].any(it => it.job == Job.turn(was.tag))
+      shows_early(was, (old @batches)[i].tally, @batches[i].tally, @now, is_moved or is_turned)
+    }
+
+    invariant every i, was in old @register.lots {
+      is_moved =
+        (old @register).held.has(was.tag) and jobs[..done].any(it => it.job == Job.move(was.tag))
+      is_turned = jobs[..done].any(it => it.job == Job.turn(was.tag))
+      shows_turning(was, @register.lots[i], is_moved or is_turned)
+    }
+
+    invariant every was in old @register.lots {
+      shows_moving(was, old @register, self, jobs[..done].any(it => it.job == Job.move(was.tag)))
+    }
+
+    invariant every was in old @register.lots {
+      shows_measuring(was, self, jobs[..done].any(it => it.job == Job.measure(was.tag)))
+    }
+
+    @finish(finished)
+  }
+}
+
+fn Station.finish(edit self, finished: Finished) {
+  claim @now == old @now
+  claim every i, was in old @register.lots {
+    @register.lots[i].was_measured_dry_before(@now) == was.was_measured_dry_before(@now)
+  }
+
+  claim every i, was in old @register.lots {
+    is_moved = (old @register).held.has(was.tag) and finished.job == Job.move(was.tag)
+    shows_early(
+      was,
+      (old @batches)[i].tally,
+      @batches[i].tally,
+      @now,
+      is_moved or finished.job == Job.turn(was.tag),
+    )
+  }
+
+  claim every bed in @covered { (old @covered).has(bed) or finished.job == Job.cover(bed) }
+  claim every i, was in old @register.lots {
+    is_moved = (old @register).held.has(was.tag) and finished.job == Job.move(was.tag)
+    shows_turning(was, @register.lots[i], is_moved or finished.job == Job.turn(was.tag))
+  }
+
+  claim every was in old @register.lots {
+    shows_moving(was, old @register, self, finished.job == Job.move(was.tag))
+  }
+
+  claim every was in old @register.lots {
+    has_reading_now = was.readings.last() is some(last) and last.minute == @now
+    shows_measuring(was, self, finished.job == Job.measure(was.tag) and not has_reading_now)
+  }
+
+  match finished.job {
+    :turn(tag) => @turn(tag)
+    :measure(tag) => @measure(tag, finished.hand)
+    :move(tag) => @move(tag)
+    :cover(bed) => @covered.push(bed)
+    :uncover(bed) => @covered.retain(other => other != bed)
+  }
+}
+
+fn Station.turn(edit self, tag: Tag) {
+  // A turning counts even if the dry reading is noted just ahead of it, in the same minute.
+  record = @register.lot(tag)
+  if not record.was_measured_dry_before(@now) {
+    @batches[tag.index()].count_turning(record.minutes_to_turning())
+  }
+
+  @register.note_turning(tag)
+}
+
+fn Station.move(edit self, tag: Tag) {
+  move = @register.finish_move(tag, @now) else return
+  @turn(tag)
+  @note(:moved(tag, move))
+}
+
+fn Station.measure(edit self, tag: Tag, hand: Hand) {
+  was_ready = @register.lot(tag).can_be_cleared(@now)
+  reading = @batches[tag.index()].measure(@now, @meter_errors.below(5) - 2)
+  @register.note_reading(reading)
+  @note(:measured(hand, reading))
+  if @register.lot(tag).can_be_cleared(@now) and not was_ready { @note(:ready(tag)) }
+}

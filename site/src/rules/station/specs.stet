@@ -1,0 +1,89 @@
+// What the station's claims are stated in. These restate the rules by themselves, so that one slip
+// can't change both a claim and the code that it checks.
+part of station
+
+spec fn Station.is_judged(self, trial: Int) -> Bool {
+  require 0 <= trial < Trial.all.size
+
+  fits_records(
+    @standings[trial].comparison,
+    @register.lots[2 * trial],
+    @register.lots[2 * trial + 1],
+  )
+}
+
+// Rain never falls on a lot without going on its record, and no other minute is recorded as wet.
+spec fn records_rain(station: Station, was: Lot, now: Lot) -> Bool {
+  is_wetted =
+    station.sky() == :raining and was.plot() is some(plot) and not station.covered.has(plot.bed)
+  now.wet_minutes == if is_wetted { was.wet_minutes + [station.now] } else { was.wet_minutes }
+}
+
+// Every minute from 07:00 to 17:00 counts against a drying lot. Only a worker who finishes turning
+// or moving that lot restarts its clock, and that doesn't excuse a turning that's missed in the
+// same minute.
+spec fn records_neglect(station: Station, was: Lot, now: Lot) -> Bool {
+  is_drying = was.stage is :drying(_)
+  is_counted = is_drying and 7 * 60 <= station.now % (24 * 60) < 17 * 60
+  is_missed = is_counted and misses_next_minute(was)
+  is_turned = is_drying and station.finishes_turning(was.tag)
+  waited = was.minutes_unturned + if is_counted { 1 } else { 0 }
+  missed = if is_missed { was.missed_turns + [station.now] } else { was.missed_turns }
+  now.missed_turns == missed and now.minutes_unturned == if is_turned { 0 } else { waited }
+}
+
+// Until a lot is measured dry, each of its turnings counts for all the working time by which it's
+// early, wherever its partner is. That takes in one that's finished in the minute of that reading.
+spec fn counts_turning(station: Station, was: Lot, now: Batch) -> Bool {
+  added = now.tally.turned_early - station.batches[was.tag.index()].tally.turned_early
+  if was.stage is not :drying(_) or was.measured_dry_at() is not none { return true }
+  if not station.finishes_turning(was.tag) { return added == 0 }
+  waited = was.minutes_unturned + if 7 * 60 <= station.now % (24 * 60) < 17 * 60 { 1 } else { 0 }
+  added >= max(0, was.tag.protocol().turn_every - waited)
+}
+
+// A finished move counts as a turning.
+spec fn Station.finishes_turning(self, tag: Tag) -> Bool {
+  opaque
+
+  @crew.is_finishing(:turn(tag)) or (@register.held.has(tag) and @crew.is_finishing(:move(tag)))
+}
+
+// A lot gains one reading when a worker finishes measuring it, and otherwise none. That reading is
+// dated now, and is within 0.2 points of the lot's own coffee, whatever the estimate may say.
+spec fn shows_measuring(was: Lot, station: Station, is_measured: Bool) -> Bool {
+  readings = station.register.lots[was.tag.index()].readings
+  if not is_measured or was.stage is not :drying(_) { return readings == was.readings }
+  reading = readings.last() else return false
+  readings == was.readings + [reading]
+    and reading.minute == station.now
+    and -2 <= reading.tenths - station.batches[was.tag.index()].beans.tenths() <= 2
+}
+
+// A lot goes to the place that was held for it when a worker finishes moving it, and its record
+// gains that move, dated now. Otherwise it stays where it was, and so does what's held for it.
+spec fn shows_moving(was: Lot, earlier: Register, station: Station, is_moved: Bool) -> Bool {
+  now = station.register.lots[was.tag.index()]
+  held = station.register.held.get(was.tag)
+  if is_moved and was.plot() is some(from) and earlier.held.get(was.tag) is some(to) {
+    now.plot() == to
+      and now.moves == was.moves + [Move { from, to, minute: station.now }]
+      and held is none
+  } else {
+    now.plot() == was.plot() and now.moves == was.moves and held == earlier.held.get(was.tag)
+  }
+}
+
+// Apart from its readings and its moves, all that a job can change on a record is the turning
+// clock.
+spec fn shows_turning(was: Lot, now: Lot, is_turned: Bool) -> Bool {
+  minutes_unturned = if is_turned and was.stage is :drying(_) { 0 } else { was.minutes_unturned }
+  now == Lot { ..was, moves: now.moves, readings: now.readings, minutes_unturned }
+}
+
+// All that a job can add to a lot's tally is an early turning.
+spec fn shows_early(was: Lot, before: Tally, after: Tally, now: Int, is_turned: Bool) -> Bool {
+  if not is_turned or was.was_measured_dry_before(now) { return identical(after, before) }
+  identical(after, Tally { ..before, turned_early: after.turned_early })
+    and after.turned_early - before.turned_early >= max(0, was.minutes_to_turning())
+}

@@ -12,7 +12,9 @@ fn Station.do_jobs(edit self) {
   }
 
   claim every i, was in old @register.lots {
-    shows_turning(was, @register.lots[i], (old self).finishes_turning(was.tag))
+    is_turned = (old self).finishes_turning(was.tag)
+    shows_record_after_jobs(was, @register.lots[i], is_turned)
+      and shows_tally_after_jobs(was, (old @batches)[i].tally, @batches[i].tally, @now, is_turned)
   }
 
   claim every was in old @register.lots {
@@ -23,30 +25,12 @@ fn Station.do_jobs(edit self) {
     shows_measuring(was, self, (old @crew).is_finishing(:measure(was.tag)))
   }
 
-  claim every i, was in old @register.lots {
-    shows_early(
-      was,
-      (old @batches)[i].tally,
-      @batches[i].tally,
-      @now,
-      (old self).finishes_turning(was.tag),
-    )
-  }
-
   jobs = @crew.pass_minute()
   for done, finished in jobs {
     invariant every i, was in old @register.lots {
-      is_moved =
-        (old @register).held.has(was.tag) and jobs[..done].any(it => it.job == Job.move(was.tag))
-      is_turned = jobs[..done].any(it => it.job == Job.turn(was.tag))
-      shows_early(was, (old @batches)[i].tally, @batches[i].tally, @now, is_moved or is_turned)
-    }
-
-    invariant every i, was in old @register.lots {
-      is_moved =
-        (old @register).held.has(was.tag) and jobs[..done].any(it => it.job == Job.move(was.tag))
-      is_turned = jobs[..done].any(it => it.job == Job.turn(was.tag))
-      shows_turning(was, @register.lots[i], is_moved or is_turned)
+      is_turned = jobs[..done].any(it => is_turning_of(was.tag, it.job, old @register))
+      shows_record_after_jobs(was, @register.lots[i], is_turned)
+        and shows_tally_after_jobs(was, (old @batches)[i].tally, @batches[i].tally, @now, is_turned)
     }
 
     invariant every was in old @register.lots {
@@ -67,21 +51,11 @@ fn Station.finish(edit self, finished: Finished) {
     @register.lots[i].was_measured_dry_before(@now) == was.was_measured_dry_before(@now)
   }
 
-  claim every i, was in old @register.lots {
-    is_moved = (old @register).held.has(was.tag) and finished.job == Job.move(was.tag)
-    shows_early(
-      was,
-      (old @batches)[i].tally,
-      @batches[i].tally,
-      @now,
-      is_moved or finished.job == Job.turn(was.tag),
-    )
-  }
-
   claim every bed in @covered { (old @covered).has(bed) or finished.job == Job.cover(bed) }
   claim every i, was in old @register.lots {
-    is_moved = (old @register).held.has(was.tag) and finished.job == Job.move(was.tag)
-    shows_turning(was, @register.lots[i], is_moved or finished.job == Job.turn(was.tag))
+    is_turned = is_turning_of(was.tag, finished.job, old @register)
+    shows_record_after_jobs(was, @register.lots[i], is_turned)
+      and shows_tally_after_jobs(was, (old @batches)[i].tally, @batches[i].tally, @now, is_turned)
   }
 
   claim every was in old @register.lots {

@@ -4,11 +4,11 @@ part of station
 pub fn Station.pass_minute(edit self) {
   claim if (old self).is_over() { identical(self, old self) } else { @now == old @now + 1 }
   claim if not (old self).is_over() {
-    every i, was in old @register.lots { records_rain(old self, was, @register.lots[i]) }
+    every i, was in old @register.lots { shows_rain(old self, was, @register.lots[i]) }
   }
 
   claim if not (old self).is_over() {
-    every i, was in old @register.lots { records_neglect(old self, was, @register.lots[i]) }
+    every i, was in old @register.lots { shows_neglect(old self, was, @register.lots[i]) }
   }
 
   claim if not (old self).is_over() {
@@ -24,7 +24,7 @@ pub fn Station.pass_minute(edit self) {
   }
 
   claim if not (old self).is_over() {
-    every i, was in old @register.lots { counts_turning(old self, was, @batches[i]) }
+    every i, was in old @register.lots { shows_early_turning(old self, was, @batches[i]) }
   }
 
   // A bed counts as covered only once someone has finished covering it.
@@ -63,7 +63,7 @@ fn Station.record_mishaps(edit self) {
     @register.lots[i].stage == was.stage and @register.lots[i].moves == was.moves
   }
 
-  claim every i, was in old @register.lots { records_rain(old self, was, @register.lots[i]) }
+  claim every i, was in old @register.lots { shows_rain(old self, was, @register.lots[i]) }
   claim every i, was in old @register.lots {
     is_counted = was.stage is :drying(_) and 7 * 60 <= @now % (24 * 60) < 17 * 60
     is_missed = is_counted and misses_next_minute(was)

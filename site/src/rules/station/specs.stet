@@ -1,5 +1,6 @@
 // What the station's claims are stated in. These restate the rules by themselves, so that one slip
-// can't change both a claim and the code that it checks.
+// can't change both a claim and the code that it checks. Each `shows_` function says whether a
+// later state shows just what should have happened since an earlier one.
 part of station
 
 spec fn Station.is_judged(self, trial: Int) -> Bool {
@@ -13,7 +14,7 @@ spec fn Station.is_judged(self, trial: Int) -> Bool {
 }
 
 // Rain never falls on a lot without going on its record, and no other minute is recorded as wet.
-spec fn records_rain(station: Station, was: Lot, now: Lot) -> Bool {
+spec fn shows_rain(station: Station, was: Lot, now: Lot) -> Bool {
   is_wetted =
     station.sky() == :raining and was.plot() is some(plot) and not station.covered.has(plot.bed)
   now.wet_minutes == if is_wetted { was.wet_minutes + [station.now] } else { was.wet_minutes }
@@ -22,7 +23,7 @@ spec fn records_rain(station: Station, was: Lot, now: Lot) -> Bool {
 // Every minute from 07:00 to 17:00 counts against a drying lot. Only a worker who finishes turning
 // or moving that lot restarts its clock, and that doesn't excuse a turning that's missed in the
 // same minute.
-spec fn records_neglect(station: Station, was: Lot, now: Lot) -> Bool {
+spec fn shows_neglect(station: Station, was: Lot, now: Lot) -> Bool {
   is_drying = was.stage is :drying(_)
   is_counted = is_drying and 7 * 60 <= station.now % (24 * 60) < 17 * 60
   is_missed = is_counted and misses_next_minute(was)
@@ -34,7 +35,7 @@ spec fn records_neglect(station: Station, was: Lot, now: Lot) -> Bool {
 
 // Until a lot is measured dry, each of its turnings counts for all the working time by which it's
 // early, wherever its partner is. That takes in one that's finished in the minute of that reading.
-spec fn counts_turning(station: Station, was: Lot, now: Batch) -> Bool {
+spec fn shows_early_turning(station: Station, was: Lot, now: Batch) -> Bool {
   added = now.tally.turned_early - station.batches[was.tag.index()].tally.turned_early
   if was.stage is not :drying(_) or was.measured_dry_at() is not none { return true }
   if not station.finishes_turning(was.tag) { return added == 0 }
@@ -42,7 +43,12 @@ spec fn counts_turning(station: Station, was: Lot, now: Batch) -> Bool {
   added >= max(0, was.tag.protocol().turn_every - waited)
 }
 
-// A finished move counts as a turning.
+// A finished move counts as a turning, as long as it's still on order.
+spec fn is_turning_of(tag: Tag, job: Job, register: Register) -> Bool {
+  job == Job.turn(tag) or (job == Job.move(tag) and register.held.has(tag))
+}
+
+// Whether someone finishes such a job in the coming minute.
 spec fn Station.finishes_turning(self, tag: Tag) -> Bool {
   opaque
 
@@ -76,13 +82,19 @@ spec fn shows_moving(was: Lot, earlier: Register, station: Station, is_moved: Bo
 
 // Apart from its readings and its moves, all that a job can change on a record is the turning
 // clock.
-spec fn shows_turning(was: Lot, now: Lot, is_turned: Bool) -> Bool {
+spec fn shows_record_after_jobs(was: Lot, now: Lot, is_turned: Bool) -> Bool {
   minutes_unturned = if is_turned and was.stage is :drying(_) { 0 } else { was.minutes_unturned }
   now == Lot { ..was, moves: now.moves, readings: now.readings, minutes_unturned }
 }
 
 // All that a job can add to a lot's tally is an early turning.
-spec fn shows_early(was: Lot, before: Tally, after: Tally, now: Int, is_turned: Bool) -> Bool {
+spec fn shows_tally_after_jobs(
+  was: Lot,
+  before: Tally,
+  after: Tally,
+  now: Int,
+  is_turned: Bool,
+) -> Bool {
   if not is_turned or was.was_measured_dry_before(now) { return identical(after, before) }
   identical(after, Tally { ..before, turned_early: after.turned_early })
     and after.turned_early - before.turned_early >= max(0, was.minutes_to_turning())

@@ -175,7 +175,7 @@ stet test site/src/app.tests --only shadow
 
 Time under a sheet counts double
 stet test site/src/rules/station.tests
-@ rules/batch.stet
+@ rules/handling.stet
 - @under_sheets += 1
 + @under_sheets += 2
 
@@ -348,18 +348,18 @@ stet test site/src/views/agreement.tests
 A comparison takes the partner's lost sun
 stet test site/src/rules/station.tests
 @ rules/station/judging.stet
-- sun_lost: @batches[tag.index()].tally
-+ sun_lost: @batches[tag.partner().index()].tally
+- tally: @batches[tag.index()].trial_tally
++ tally: Tally { ..@batches[tag.index()].trial_tally, under_trees: @batches[tag.partner().index()].trial_tally.under_trees, under_sheets: @batches[tag.partner().index()].trial_tally.under_sheets }
 
 Lost sun is counted toward the harm after the partner is stored
 stet test site/src/rules/referee.tests
-@ rules/register.stet
-- @lot(tag.partner()).plot() is not none
-+ @lot(tag.partner()).spread() is not none
+@ rules/station/judging.stet
+- if partner.plot() is not none
++ if partner.spread() is not none
 
 Tree shade counts for half
 stet test site/src/views/season_report.tests
-@ rules/batch.stet
+@ rules/handling.stet
 - += shade
 + += 0.5 * shade
 
@@ -440,8 +440,8 @@ stet prove
 A trial's control is compared with itself
 stet prove
 @ rules/station/judging.stet
-- @handling(Tag { trial, arm: :treatment }),\n      @now
-+ @handling(Tag { trial, arm: :control }),\n      @now
+- @trial_handling(Tag { trial, arm: :treatment }),\n      @now
++ @trial_handling(Tag { trial, arm: :control }),\n      @now
 
 Catching up with nothing starts a new season
 stet check
@@ -457,15 +457,15 @@ stet test site/src/commands.tests
 
 A lot that's left open at night isn't counted
 stet test site/src/rules/fairness.tests
-@ rules/batch.stet
+@ rules/handling.stet
 - @open_at_night += 1
 + @open_at_night += 0
 
 Extra turnings change whom the crew covers first
 stet test site/src/rules/fairness.tests
 @ rules/station/harm.stet
-- .harm_tally.sun_lost() }
-+ .harm_tally.sun_lost(), extras: @batches[tag.index()].extras() }
+- @batches[tag.index()].harm_tally
++ Tally { ..@batches[tag.index()].harm_tally, turned_early: @batches[tag.index()].trial_tally.turned_early }
 
 # Mistakes in fresh readings, and in verdicts that last.
 
@@ -495,7 +495,7 @@ stet test site/src/views/ready_card.tests
 
 Rain just after a dry reading counts toward the verdict
 stet prove
-@ rules/comparison.stet
+@ rules/handling.stet
 - wet_minutes.retain(minute => minute < dry_at)
 + wet_minutes.retain(minute => minute <= dry_at)
 
@@ -723,36 +723,48 @@ stet prove
 
 A dry lot's sheets are counted
 stet prove
-@ rules/station/judging.stet
+@ rules/handling.stet
 - if record.is_measured_dry() { return false }
 + if record.is_measured_dry() and exposure is not :covered_by_day { return false }
 
 Tree shade is counted once the partner is dry
 stet prove
-@ rules/station/judging.stet
+@ rules/handling.stet
 - :open_by_day(_) => false
 + :open_by_day(_) => true
 
 A turning isn't counted in the minute of the dry reading
 stet prove
-@ rules/station/jobs.stet
-- if not record.was_measured_dry_before(@now) {
-+ if not record.is_measured_dry() {
+@ rules/handling.stet
+- not record.was_measured_dry_before(now)
++ not record.is_measured_dry() or now < 0
 
 Her covering for clouds is counted once the partner is dry
 stet test site/src/rules/referee.tests
-@ rules/station/judging.stet
-- @sky() == :clear and @to_cover.has(bed)
-+ @to_cover.has(bed)
+@ rules/handling.stet
+- sky == :clear and should_be_covered
++ should_be_covered
 
 The crew's delay at dusk is counted once the partner is dry
 stet test site/src/rules/referee.tests
-@ rules/station/judging.stet
-- :open_at_night => not @to_cover.has(bed)
+@ rules/handling.stet
+- :open_at_night => not should_be_covered
 + :open_at_night => true
 
 A bed's harm stops counting sheets once a lot is dry
 stet test site/src/rules/referee.tests
 @ rules/station/harm.stet
-- .harm_tally.sun_lost()
-+ .tally.sun_lost()
+- @batches[tag.index()].harm_tally
++ Tally { ..@batches[tag.index()].trial_tally, open_at_night: 0, turned_early: 0 }
+
+Open nights are counted toward a bed's harm
+stet prove
+@ rules/batch.stet
+- if exposure is not :open_at_night { @harm_tally.add(exposure) }
++ @harm_tally.add(exposure)
+
+Extra turnings go by one interval for every lot
+stet test site/src/rules/referee.tests
+@ rules/comparison.stet
+- / it.lot.tag.protocol().turn_every
++ / 120

@@ -1,45 +1,23 @@
 // The simulated side of a lot: the coffee, the estimate of it, and the history of both. Only
 // a reading of the coffee goes on the register, so nothing else here can clear a lot.
-import ./comparison { Extras, SunLost }
+import ./handling { Exposure, Tally }
 import ./moisture { Beans, Conditions, Estimate, MeterError, Reading }
 import ./trials { Tag }
 
 pub data Sample { minute: Int, estimate: Estimate, true_percent: F64 }
 
-// How a lot spent a minute. By day, an open lot has some share of its sections in tree shade.
-pub type Exposure = open_by_day(shade: F64) | covered_by_day | open_at_night
-
-// Minutes of a lot's handling.
-pub data Tally {
-  under_trees: F64 = 0.0,
-  under_sheets: Int = 0,
-  open_at_night: Int = 0,
-  turned_early: Int = 0,
-}
-
-fn Tally.add(edit self, exposure: Exposure) {
-  match exposure {
-    :open_by_day(shade) => @under_trees += shade
-    :covered_by_day => @under_sheets += 1
-    :open_at_night => @open_at_night += 1
-  }
-}
-
-pub fn Tally.sun_lost(self) -> SunLost {
-  SunLost {
-    to_trees: @under_trees.round().to_int() else panic("a count of minutes is a number"),
-    to_sheets: @under_sheets,
-  }
-}
-
 pub type Batch {
   pub readonly beans: Beans,
   pub readonly estimate: Estimate,
   pub readonly samples: List<Sample> = [],
-  // What counts toward the lot's trial, and what its bed's harm goes by.
-  pub readonly tally: Tally = Tally {},
+  // What counts toward the lot's trial, by the rules in handling.stet.
+  pub readonly trial_tally: Tally = Tally {},
+  // A bed's harm needs counts of its own: all the tree shade and sheets while both lots are on the
+  // beds, measured dry or not, and nothing else. Harm decides which bed the crew covers first, so
+  // saved seasons play back by these counts, and would come out differently by the trial's.
   pub readonly harm_tally: Tally = Tally {},
 }
+  claim @harm_tally.open_at_night == 0 and @harm_tally.turned_early == 0
   // The coffee changes only with time, and never to suit the estimate.
   claim every method except [pass_minute] { identical(@beans, old @beans) }
 
@@ -69,17 +47,12 @@ pub fn Batch.measure(edit self, minute: Int, error: MeterError) -> Reading {
   reading
 }
 
-pub fn Batch.count_for_trial(edit self, exposure: Exposure) { @tally.add(exposure) }
+pub fn Batch.add_trial_exposure(edit self, exposure: Exposure) { @trial_tally.add(exposure) }
 
-pub fn Batch.count_for_harm(edit self, exposure: Exposure) { @harm_tally.add(exposure) }
-
-pub fn Batch.count_turning(edit self, minutes_early: Int) {
-  @tally.turned_early += max(0, minutes_early)
+pub fn Batch.add_early_turning(edit self, minutes_early: Int) {
+  @trial_tally.turned_early += max(0, minutes_early)
 }
 
-pub fn Batch.extras(self) -> Extras {
-  Extras {
-    turnings: @tally.turned_early / @beans.tag.protocol().turn_every,
-    minutes_open_at_night: @tally.open_at_night,
-  }
+pub fn Batch.add_harm_exposure(edit self, exposure: Exposure) {
+  if exposure is not :open_at_night { @harm_tally.add(exposure) }
 }

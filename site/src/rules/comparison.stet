@@ -1,16 +1,9 @@
 // Whether a trial's two lots were handled alike enough for their difference to mean anything.
 import ./clock
+import ./handling { Handling, without_later_mishaps }
 import ./lot { Lot, Spread }
 import ./trials { Factor, Trial, depth_text }
 import ./yard { Plot }
-
-// Working time that a lot spent out of the sun.
-pub data SunLost { to_trees: Int = 0, to_sheets: Int = 0 }
-
-// What a lot got beyond the routine. Early turnings add up to extra ones.
-pub data Extras { turnings: Int = 0, minutes_open_at_night: Int = 0 }
-
-pub data Handling { lot: Lot, sun_lost: SunLost = SunLost {}, extras: Extras = Extras {} }
 
 pub table Verdict | label: Str {
   sound           | "Sound"
@@ -121,18 +114,11 @@ pub fn judge(
 
   is_final =
     control.lot.measured_dry_at() is not none and treatment.lot.measured_dry_at() is not none
-  gaps = try compare(until_dry(control), until_dry(treatment))
+  gaps = try compare(without_later_mishaps(control), without_later_mishaps(treatment))
   at_limit = gaps.checks.filter(check => check.verdict() == :spoiled)
   news = at_limit.filter(check => not earlier.any(it => it.aspect == check.aspect))
   spoilings = earlier + news.map(check => Spoiling { aspect: check.aspect, minute: now })
   Comparison { ..gaps, spoilings, is_final }
-}
-
-fn until_dry(take handling: Handling) -> Handling {
-  dry_at = handling.lot.measured_dry_at() else return handling
-  handling.lot.wet_minutes.retain(minute => minute < dry_at)
-  handling.lot.missed_turns.retain(minute => minute < dry_at)
-  handling
 }
 
 // The gaps between two lots, over all of this handling. There are none until both have been spread.
@@ -142,18 +128,22 @@ pub fn compare(control: Handling, treatment: Handling) -> Comparison? {
   checks: List<Check> = [
     check_rain(control.lot, treatment.lot),
     check_count(:turning, control.lot.missed_turns.size, treatment.lot.missed_turns.size),
-    check_count(:extra_turning, control.extras.turnings, treatment.extras.turnings),
+    check_count(:extra_turning, extra_turnings(control), extra_turnings(treatment)),
     check_depth(trial.factor, one, other),
     check_net(trial.factor, one, other),
-    check_time(:trees, control.sun_lost.to_trees, treatment.sun_lost.to_trees),
-    check_time(:sheets, control.sun_lost.to_sheets, treatment.sun_lost.to_sheets),
-    check_time(
-      :night, control.extras.minutes_open_at_night, treatment.extras.minutes_open_at_night,
-    ),
+    check_time(:trees, minutes_under_trees(control), minutes_under_trees(treatment)),
+    check_time(:sheets, control.tally.under_sheets, treatment.tally.under_sheets),
+    check_time(:night, control.tally.open_at_night, treatment.tally.open_at_night),
     check_start(one, other),
   ]
 
   Comparison { trial, checks }
+}
+
+fn extra_turnings(it: Handling) -> Int { it.tally.turned_early / it.lot.tag.protocol().turn_every }
+
+fn minutes_under_trees(it: Handling) -> Int {
+  it.tally.under_trees.round().to_int() else panic("a count of minutes is a number")
 }
 
 // Rain is even only if it falls on both lots at once, so one shower can't make up for another.

@@ -1,3 +1,4 @@
+import ./handling { Tally }
 import ./moisture { reading_of }
 import ./trials { Arm, Tag }
 import ./yard { Bed, Plot, SectionCount }
@@ -59,7 +60,7 @@ test "depth and the net have to differ in their own trials, and only there" {
 }
 
 test "lost sun and a late start count, and the worst check decides" {
-  shaded = Handling { ..control, sun_lost: SunLost { to_trees: 360, to_sheets: 300 } }
+  shaded = Handling { ..control, tally: Tally { under_trees: 360.0, under_sheets: 300 } }
   late = spread(:variety, :treatment, at: 60)
   expect faults(shaded, late) == ["trees doubtful", "sheets spoiled", "start doubtful"]
   expect compare(shaded, late)?.verdict() == Verdict.spoiled

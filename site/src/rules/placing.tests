@@ -1,4 +1,5 @@
-import ./comparison { Handling, Verdict }
+import ./comparison { Verdict }
+import ./handling { Handling }
 
 const first = Tag { trial: :honey_shade, arm: :control }
 const netted = Tag { trial: :honey_shade, arm: :treatment }

@@ -4,8 +4,9 @@ import random
 import ../helpers/erratic { handling_order, moving_order }
 import ../helpers/seasons { heeding_clouds, play_until }
 import ./clock
-import ./comparison { Aspect, Comparison, Extras, Handling, SunLost }
+import ./comparison { Aspect, Comparison }
 import ./crew { Hand }
+import ./handling { Handling, Tally }
 import ./lot { Lot }
 import ./moisture
 import ./season { Order, Season }
@@ -18,17 +19,39 @@ import ./yard { Bed }
 data Count { trees: F64, sheets: Int, nights: Int, early: Int }
 
 fn Count.handling(self, record: Lot) -> Handling {
-  Handling {
-    lot: record,
-    sun_lost: SunLost {
-      to_trees: @trees.round().to_int() else panic("it's finite"),
-      to_sheets: @sheets,
-    },
-    extras: Extras {
-      turnings: @early / record.tag.protocol().turn_every,
-      minutes_open_at_night: @nights,
-    },
+  tally = Tally {
+    under_trees: @trees,
+    under_sheets: @sheets,
+    open_at_night: @nights,
+    turned_early: @early,
   }
+
+  Handling { lot: record, tally }
+}
+
+// She works out the table's figures herself, in whole turnings and whole minutes.
+fn Count.figures(self, tag: Tag) -> List<(Aspect, Int)> {
+  [
+    (:extra_turning, @early / tag.protocol().turn_every),
+    (:trees, @trees.round().to_int() else panic("it's finite")),
+    (:sheets, @sheets),
+    (:night, @nights),
+  ]
+}
+
+fn expect_figures(now: Comparison, counts: [Count]) {
+  figures = now.trial.tags().map(tag => counts[tag.index()].figures(tag))
+  for i, (aspect, one) in figures[0] {
+    other = figures[1][i].1
+    check = now.checks.first_where(it => it.aspect == aspect) else panic("each aspect is checked")
+    expect check.gap == (one - other).abs()
+    expect [check.control, check.treatment] == [one, other].map(it => figure_text(aspect, it))
+  }
+}
+
+fn figure_text(aspect: Aspect, figure: Int) -> Text {
+  if aspect == :extra_turning { return "{figure}" }
+  if figure == 0 { "None" } else { clock.span_text(figure) }
 }
 
 // What a lot has suffered. She stops writing when she sees the meter show 12.0% or less.
@@ -50,10 +73,10 @@ data Referee {
 // She takes over the station's counts for the two days before the technician's first order.
 fn Referee.new(station: Station) -> Referee {
   counts = station.batches.map(it => Count {
-    trees: it.tally.under_trees,
-    sheets: it.tally.under_sheets,
-    nights: it.tally.open_at_night,
-    early: it.tally.turned_early,
+    trees: it.trial_tally.under_trees,
+    sheets: it.trial_tally.under_sheets,
+    nights: it.trial_tally.open_at_night,
+    early: it.trial_tally.turned_early,
   })
 
   Referee { accounts: counts.map(count => Account { count }), for_harm: counts }
@@ -148,6 +171,7 @@ fn Referee.look(edit self, station: Station) {
     expect now.checks[0].gap == one.wet.size + other.wet.size - 2 * shared
     expect now.checks[1].gap == (one.missed - other.missed).abs()
     expect now.checks[2..] == gaps(station, trial, counts).checks[2..]
+    expect_figures(now, counts)
     expect now.is_final == (one.is_dry and other.is_dry)
     if one.is_dry and other.is_dry { @finals[i] = now }
     @look_for_spoilings(now, station.now)
@@ -224,8 +248,8 @@ test "a turning that's finished in the minute of the dry reading counts, whoever
     play_until(edit season, it => it.station.register.lot(thin).minutes_unturned == 0)
     dry_at = season.station.register.lot(thin).measured_dry_at()
     lags.add(season.station.now - (dry_at else season.station.now + 1))
-    is_counted = season.station.batches[thin.index()].tally.turned_early
-      > start.station.batches[thin.index()].tally.turned_early
+    is_counted = season.station.batches[thin.index()].trial_tally.turned_early
+      > start.station.batches[thin.index()].trial_tally.turned_early
     expect is_counted == (dry_at is none or dry_at == season.station.now)
   }
 

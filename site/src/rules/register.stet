@@ -197,8 +197,6 @@ pub fn Register.can_move(self, tag: Tag, to: Plot) -> Bool {
 
 pub fn Register.is_in_use(self, bed: Bed) -> Bool { @lots.any(lot => lot.plot()?.bed == bed) }
 
-pub fn Register.has_partner_out(self, tag: Tag) -> Bool { @lot(tag.partner()).plot() is not none }
-
 pub fn Register.tags_on(self, bed: Bed) -> List<Tag> {
   @lots.filter_map(lot => if lot.plot()?.bed == bed { some(lot.tag) } else { none })
 }

@@ -1,5 +1,6 @@
 // How one trial stands as the season goes on.
-import ./comparison { Comparison, Handling, Spoiling, fits_records }
+import ./comparison { Comparison, Spoiling, fits_records }
+import ./handling { Handling }
 import ./lot { Lot }
 import ./trials { Tag, Trial }
 
@@ -38,12 +39,18 @@ pub fn Standing.update(edit self, take control: Handling, take treatment: Handli
 
   if @is_final() { return }
 
-  // In most minutes only the turning clocks move, and they're no part of a verdict. Judging every
-  // minute afresh would make a season take twice as long to load.
-  control.lot.minutes_unturned = 0
-  treatment.lot.minutes_unturned = 0
+  // Judging every minute afresh would make a season take twice as long to load.
+  drop_details(edit control)
+  drop_details(edit treatment)
   if control == @control and treatment == @treatment { return }
 
   judged = comparison.judge(control, treatment, @spoilings(), now)
   self = Standing { control, treatment, comparison: judged }
+}
+
+// In most minutes nothing changes but the turning clock or a fraction of a minute's shade, and
+// neither is any part of a verdict.
+fn drop_details(edit it: Handling) {
+  it.lot.minutes_unturned = 0
+  it.tally.under_trees = it.tally.under_trees.round()
 }

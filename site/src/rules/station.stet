@@ -1,11 +1,12 @@
 // The whole station, which moves on a minute at a time. The same seed and the same orders always
 // give the same season.
 import random { Rng }
-import ./batch { Batch, Exposure, Tally }
+import ./batch { Batch }
 import ./clock
-import ./comparison { Comparison, Handling, fits_records }
+import ./comparison { Comparison, fits_records }
 import ./cover { Risk }
 import ./crew { Chore, Crew, Finished, Hand, Job, only_idle_hands_changed }
+import ./handling { Exposure, Handling, Tally, is_exposure_counted, is_turning_counted }
 import ./logbook { Entry, Event }
 import ./lot { Lot, Move }
 import ./moisture { Conditions, Estimate }
@@ -75,17 +76,17 @@ pub type Station {
     every i, was in old @register.lots {
       if was.measured_dry_at() is not none {
         partner = was.tag.partner().index()
-        identical(@batches[i].tally, (old @batches)[i].tally)
+        identical(@batches[i].trial_tally, (old @batches)[i].trial_tally)
           and identical(
-            @batches[partner].tally.under_trees,
-            (old @batches)[partner].tally.under_trees,
+            @batches[partner].trial_tally.under_trees,
+            (old @batches)[partner].trial_tally.under_trees,
           )
       }
     }
   }
   // No order adds to what's counted, or takes from it.
   claim every pub method except [pass_minute] {
-    every i, was in old @batches { identical(@batches[i].tally, was.tally) }
+    every i, was in old @batches { identical(@batches[i].trial_tally, was.trial_tally) }
   }
   // Neither time nor any order mends a spoiled trial, or changes a final verdict.
   claim every method {

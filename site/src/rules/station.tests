@@ -56,8 +56,8 @@ test "a lot that's kept under a sheet can't be turned, and its record says so" {
   expect station.register.lot(other_cherry).missed_turns.is_empty()
 
   // Almaz walked 49 m and then took six minutes, so the sheet has been on since 08:11.
-  expect station.batches[cherry.index()].tally.under_sheets == 4 * 60 + 19
-  expect station.batches[other_cherry.index()].tally.under_sheets == 0
+  expect station.batches[cherry.index()].trial_tally.under_sheets == 4 * 60 + 19
+  expect station.batches[other_cherry.index()].trial_tally.under_sheets == 0
   sheets = station.comparison(:cherry_turning)?.checks.first_where(it => it.aspect == :sheets)
   expect sheets?.control == "4 h 19 min" and sheets?.treatment == "None"
 }

@@ -10,19 +10,19 @@ pub fn Station.harm_to(self, tag: Tag) -> Size {
   if @is_written_off(tag.trial) { tenths } else { 2 * tenths }
 }
 
-// This goes by the gaps as they are now, over the lots' whole records and without their Extras, and
+// This goes by the gaps as they are now, over the lots' whole records and their `harm_tally`, and
 // not by the verdict. Saved seasons were played that way, and would come out differently by any
 // other.
 fn Station.is_written_off(self, trial: Trial) -> Bool {
   gaps = comparison.compare(
-    @handling_for_harm(Tag { trial, arm: :control }),
-    @handling_for_harm(Tag { trial, arm: :treatment }),
+    @harm_handling(Tag { trial, arm: :control }),
+    @harm_handling(Tag { trial, arm: :treatment }),
   )
   gaps is some(it) and it.verdict() == :spoiled
 }
 
-fn Station.handling_for_harm(self, tag: Tag) -> Handling {
-  Handling { lot: @register.lot(tag), sun_lost: @batches[tag.index()].harm_tally.sun_lost() }
+fn Station.harm_handling(self, tag: Tag) -> Handling {
+  Handling { lot: @register.lot(tag), tally: @batches[tag.index()].harm_tally }
 }
 
 // Those of these beds that are open and have coffee on them.

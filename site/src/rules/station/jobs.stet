@@ -14,7 +14,13 @@ fn Station.do_jobs(edit self) {
   claim every i, was in old @register.lots {
     is_turned = (old self).finishes_turning(was.tag)
     shows_record_after_jobs(was, @register.lots[i], is_turned)
-      and shows_tally_after_jobs(was, (old @batches)[i].tally, @batches[i].tally, @now, is_turned)
+      and shows_tally_after_jobs(
+        was,
+        (old @batches)[i].trial_tally,
+        @batches[i].trial_tally,
+        @now,
+        is_turned,
+      )
   }
 
   claim every was in old @register.lots {
@@ -30,7 +36,13 @@ fn Station.do_jobs(edit self) {
     invariant every i, was in old @register.lots {
       is_turned = jobs[..done].any(it => is_turning_of(was.tag, it.job, old @register))
       shows_record_after_jobs(was, @register.lots[i], is_turned)
-        and shows_tally_after_jobs(was, (old @batches)[i].tally, @batches[i].tally, @now, is_turned)
+        and shows_tally_after_jobs(
+          was,
+          (old @batches)[i].trial_tally,
+          @batches[i].trial_tally,
+          @now,
+          is_turned,
+        )
     }
 
     invariant every was in old @register.lots {
@@ -55,7 +67,13 @@ fn Station.finish(edit self, finished: Finished) {
   claim every i, was in old @register.lots {
     is_turned = is_turning_of(was.tag, finished.job, old @register)
     shows_record_after_jobs(was, @register.lots[i], is_turned)
-      and shows_tally_after_jobs(was, (old @batches)[i].tally, @batches[i].tally, @now, is_turned)
+      and shows_tally_after_jobs(
+        was,
+        (old @batches)[i].trial_tally,
+        @batches[i].trial_tally,
+        @now,
+        is_turned,
+      )
   }
 
   claim every was in old @register.lots {
@@ -77,10 +95,9 @@ fn Station.finish(edit self, finished: Finished) {
 }
 
 fn Station.turn(edit self, tag: Tag) {
-  // A turning counts even if the dry reading is noted just ahead of it, in the same minute.
   record = @register.lot(tag)
-  if not record.was_measured_dry_before(@now) {
-    @batches[tag.index()].count_turning(record.minutes_to_turning())
+  if is_turning_counted(record, @now) {
+    @batches[tag.index()].add_early_turning(record.minutes_to_turning())
   }
 
   @register.note_turning(tag)

@@ -11,31 +11,31 @@ fn Station.judge_trials(edit self) {
 
   for i, trial in Trial.all {
     @standings[i].update(
-      @handling(Tag { trial, arm: :control }),
-      @handling(Tag { trial, arm: :treatment }),
+      @trial_handling(Tag { trial, arm: :control }),
+      @trial_handling(Tag { trial, arm: :treatment }),
       @now,
     )
   }
 }
 
-fn Station.handling(self, tag: Tag) -> Handling {
-  Handling {
-    lot: @register.lot(tag),
-    sun_lost: @batches[tag.index()].tally.sun_lost(),
-    extras: @batches[tag.index()].extras(),
-  }
+fn Station.trial_handling(self, tag: Tag) -> Handling {
+  Handling { lot: @register.lot(tag), tally: @batches[tag.index()].trial_tally }
 }
 
-fn Station.count_exposure(edit self) {
+fn Station.tally_exposure(edit self) {
   claim identical(self, Station { ..old self, batches: @batches })
-  claim every i, was in old @batches { @batches[i].tally.turned_early == was.tally.turned_early }
+  claim every i, was in old @batches {
+    @batches[i].trial_tally.turned_early == was.trial_tally.turned_early
+  }
+
   claim every i, record in @register.lots {
-    (was, now) = ((old @batches)[i].tally, @batches[i].tally)
+    (was, now) = ((old @batches)[i].trial_tally, @batches[i].trial_tally)
     (not record.is_measured_dry() or identical(now, was))
       and (not @register.lot(record.tag.partner()).is_measured_dry()
         or identical(now.under_trees, was.under_trees))
   }
 
+  sky = @sky()
   for i, record in @register.lots {
     plot = record.plot() else continue
     exposure: Exposure = match (clock.is_working_time(@now), @covered.has(plot.bed)) {
@@ -45,23 +45,10 @@ fn Station.count_exposure(edit self) {
       (false, true) => continue
     }
 
-    if @register.has_partner_out(record.tag) { @batches[i].count_for_harm(exposure) }
-    if @counts_for_trial(record, plot.bed, exposure) { @batches[i].count_for_trial(exposure) }
-  }
-}
-
-// With its partner measured dry, a lot has nothing to be matched against but the routine. So all
-// that counts then is where the technician's orders depart from that.
-fn Station.counts_for_trial(self, record: Lot, bed: Bed, exposure: Exposure) -> Bool {
-  if record.is_measured_dry() { return false }
-  if not @register.lot(record.tag.partner()).is_measured_dry() {
-    return @register.has_partner_out(record.tag)
-  }
-
-  // Only her orders put a bed on `to_cover` on a clear day, or take one off it at night.
-  match exposure {
-    :open_by_day(_) => false
-    :covered_by_day => @sky() == :clear and @to_cover.has(bed)
-    :open_at_night => not @to_cover.has(bed)
+    partner = @register.lot(record.tag.partner())
+    if partner.plot() is not none { @batches[i].add_harm_exposure(exposure) }
+    if is_exposure_counted(record, partner, exposure, sky, @to_cover.has(plot.bed)) {
+      @batches[i].add_trial_exposure(exposure)
+    }
   }
 }

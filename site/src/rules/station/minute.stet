@@ -38,7 +38,7 @@ pub fn Station.pass_minute(edit self) {
   @record_mishaps()
   @log_mishaps()
   @dry()
-  @count_exposure()
+  @tally_exposure()
   @now += 1
 
   // Nobody who was handed a job just now can finish it in this minute.
@@ -93,7 +93,7 @@ fn Station.log_mishaps(edit self) {
 
 fn Station.dry(edit self) {
   claim identical(self, Station { ..old self, batches: @batches })
-  claim every i, was in old @batches { identical(@batches[i].tally, was.tally) }
+  claim every i, was in old @batches { identical(@batches[i].trial_tally, was.trial_tally) }
 
   (is_raining, through_cloud) = (@sky() == :raining, 1.0 - 0.85 * @cloud())
   for i, record in @register.lots {

@@ -36,7 +36,7 @@ spec fn shows_neglect(station: Station, was: Lot, now: Lot) -> Bool {
 // Until a lot is measured dry, each of its turnings counts for all the working time by which it's
 // early, wherever its partner is. That takes in one that's finished in the minute of that reading.
 spec fn shows_early_turning(station: Station, was: Lot, now: Batch) -> Bool {
-  added = now.tally.turned_early - station.batches[was.tag.index()].tally.turned_early
+  added = now.trial_tally.turned_early - station.batches[was.tag.index()].trial_tally.turned_early
   if was.stage is not :drying(_) or was.measured_dry_at() is not none { return true }
   if not station.finishes_turning(was.tag) { return added == 0 }
   waited = was.minutes_unturned + if 7 * 60 <= station.now % (24 * 60) < 17 * 60 { 1 } else { 0 }

@@ -140,6 +140,12 @@ stet check
 
 # Mistakes in saving.
 
+Pausing writes over the save without checking it
+stet check
+@ console.stet
+-   @minute_fraction = 1.0\n  saving.save()
++   @minute_fraction = 1.0\n  saving.overwrite()
+
 Coffee dries a little faster than it did in saved seasons
 stet test site/src/saving.tests
 @ rules/moisture.stet
@@ -154,14 +160,14 @@ stet test site/src/saving.tests
 
 A save that can't be played is overwritten
 stet test site/src/saving.tests
-@ console.stet
-- if @can_replace_save { @slot.set(@season.saved()) }
-+ @slot.set(@season.saved())
+@ saving.stet
+- if @can_replace_save { overwrite() }
++ overwrite()
 
 Minutes of rain aren't saved as they pass
 stet test site/src/saving.tests
-@ console.stet
-- not events.is_empty() or @has_clouds
+@ saving.stet
+- not events.is_empty() or console.has_clouds
 + not events.is_empty()
 
 # The ten that first got past the tests. They weren't kept, so these are made again from the tests
@@ -390,14 +396,14 @@ stet test site/src/views/cover_card.tests
 An order isn't saved until later
 stet test site/src/views/lot_panel.tests
 @ console.stet
-- { stop_for(none) } else { save() }
+- { stop_for(none) } else { saving.save() }
 + { stop_for(none) }
 
 Events aren't saved until the hour
 stet test site/src/views/lot_panel.tests
-@ console.stet
-- not events.is_empty() or @has_clouds
-+ @has_clouds
+@ saving.stet
+- not events.is_empty() or console.has_clouds
++ console.has_clouds
 
 Spreading in the rain gives no warning
 stet test site/src/views/harvest_card.tests
@@ -446,7 +452,7 @@ stet prove
 Catching up with nothing starts a new season
 stet check
 @ console.stet
-- { @season = latest } else { save() }
+- { @season = latest } else { saving.save() }
 + { @season = latest } else { @season = fresh_season() }
 
 A held N skips the next decision too
@@ -519,7 +525,7 @@ stet prove
 
 A spoiling isn't saved until the hour
 stet test site/src/views/trial_panel.tests --only reload
-@ console.stet
+@ saving.stet
 -  or has_spoiling_after(began)
 +  or has_spoiling_after(began + 1)
 
@@ -623,9 +629,9 @@ stet test site/src/views/moved_lots.tests
 
 Work on a move isn't saved until the hour
 stet test site/src/views/moved_lots.tests
-@ console.stet
+@ saving.stet
 - has_news or is_moving or
-+ has_news or (is_moving and @has_clouds) or
++ has_news or (is_moving and console.has_clouds) or
 
 The advised move has the longest carry
 stet test site/src/rules/advice.tests
@@ -692,7 +698,7 @@ stet prove
 Taking back isn't saved
 stet test site/src/views/take_back.tests
 @ console.stet
--   @slot.set(@season.saved())\n  pause()\n  toasts
+-   saving.overwrite()\n  pause()\n  toasts
 +   pause()\n  toasts
 
 Taking back leaves the clock running

@@ -9,6 +9,7 @@ import ./console
 import ./rules/batch { Batch }
 import ./rules/moisture { Beans }
 import ./rules/station { Station }
+import ./saving
 import ./spreading
 import ./views/advice_card { AdviceCard }
 import ./views/cover_card { CoverCard }
@@ -33,13 +34,13 @@ claim never uses Beans.after_minute except [Batch.pass_minute]
 // Nothing writes to storage but `save`, taking an order back, and the step that asks before it
 // discards a season.
 claim never uses console.start_new_season except [confirmed.start_over]
-claim never uses Storage.set except [console.save, console.take_back, console.start_new_season]
+claim never uses Storage.set except [saving.save, console.take_back, console.start_new_season]
 
 // Once the page has opened, that step is also the only way to a new season.
 claim never uses console.fresh_season except [console.season, console.start_new_season]
 
 view Page() {
-  if console.is_unplayable { <UnplayableSave/> } else { <Workplace/> }
+  if saving.is_unplayable { <UnplayableSave/> } else { <Workplace/> }
   <dialog.ConfirmDialog/>
 }
 
@@ -52,7 +53,7 @@ view Workplace() {
       <Desk/>
       <Records/>
     </div>
-    if console.is_behind { <OtherTab/> }
+    if saving.is_behind { <OtherTab/> }
     if commands.is_help_open { <Help/> }
 
     // A tip keeps the text that it opened with, so the key closes one that's no longer true.

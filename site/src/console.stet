@@ -1,5 +1,4 @@
 // The season that's being played, and the clock that drives it.
-import storage
 import widgets/toasts
 import ./rules/clock
 import ./rules/logbook { Event }
@@ -7,6 +6,7 @@ import ./rules/season { Order, Saved, Season }
 import ./rules/station { season_ends }
 import ./rules/trials { Tag, Trial }
 import ./rules/yard { Bed }
+import ./saving
 
 pub table Speed | label: Str | minutes_a_second: F64 {
   slow          | "Slow"     | 2.0
@@ -18,35 +18,7 @@ pub type Subject = lot(Tag) | trial(Trial)
 
 const night_minutes_a_second = 300.0
 
-pub const save_key = "season"
-
-live slot = storage.slot<Saved?>(save_key, none, on.outside_change: follow_storage())
-
-var season = saved_season(@slot.value) else fresh_season()
-
-// Another tab has played on since this one loaded the season.
-pub var is_behind = false
-
-// What's saved is never replaced by a season that lacks any of it, except on the technician's word,
-// as she starts a new season or takes an order back. Nor is it by a tab that's behind, whose season
-// may only seem to be ahead because it has an order that another tab has taken back.
-live can_replace_save = not @is_behind
-  and not @slot.is_unreadable
-  and (@slot.value is not some(saved) or @season.saved().continues(saved))
-
-// There's a save that couldn't be loaded, so the season here is only a stand-in.
-pub live is_unplayable = not @is_behind and not @can_replace_save
-pub live saved_records = @slot.value?.records
-
-// A reload loses nothing that's on a record.
-tested claim if @can_replace_save and @saved_records is some(records) {
-  records == @station.register.transcripts()
-}
-
-// Nor does it mend a spoiled trial.
-tested claim if @can_replace_save and @slot.value is some(saved) {
-  not has_spoiling_after(saved.now)
-}
+var season = saving.load() else fresh_season()
 
 // What's open at the top of the desk.
 pub var selected: Subject? = none
@@ -89,32 +61,17 @@ live minutes_a_second = if @is_asleep {
 
 fn fresh_season() -> Season { Season(Random.below(1_000_000)) }
 
-fn saved_season(saved: Saved?) -> Season? { Season.restore(try saved) }
-
-fn save() {
-  if @can_replace_save { @slot.set(@season.saved()) }
-}
-
-fn follow_storage() {
-  if @slot.value is not none or @slot.is_unreadable {
-    // If this tab went on from where it was, it would erase whatever the other has put on record.
-    @is_running = false
-    @is_behind = true
-  } else if not @is_behind {
-    // The save has been removed, so the season here may be the only copy.
-    save()
-  }
-}
+pub fn season_to_save() -> Saved { @season.saved() }
 
 // If there's nothing to catch up with, this tab keeps the season that it has.
 pub fn catch_up() {
-  @is_behind = false
-  if saved_season(@slot.value) is some(latest) { @season = latest } else { save() }
+  saving.mark_caught_up()
+  if saving.load() is some(latest) { @season = latest } else { saving.save() }
 }
 
 pub fn start_new_season() {
   @season = fresh_season()
-  @slot.set(@season.saved())
+  saving.overwrite()
   @selected = none
   pause()
 }
@@ -135,15 +92,15 @@ pub fn give(order: Order) {
     return toasts.show("That can't be done any more.", kind: :warning)
   }
 
-  if @station.is_over() { stop_for(none) } else { save() }
+  if @station.is_over() { stop_for(none) } else { saving.save() }
 }
 
 pub fn take_back() {
   // The save has the order that's about to go, so it has to be compared with the season first.
-  if not @can_replace_save { return }
+  if not saving.can_replace_save { return }
   if not @season.take_back() { return toasts.show(@take_back_tip) }
 
-  @slot.set(@season.saved())
+  saving.overwrite()
   pause()
   toasts.show("Order taken back. It's {clock.time_text(@station.now)} again.")
 }
@@ -155,10 +112,12 @@ pub fn cover_all() {
 
 fn resume() { @is_running = not @station.is_over() }
 
+pub fn stop_clock() { @is_running = false }
+
 pub fn pause() {
-  @is_running = false
+  stop_clock()
   @minute_fraction = 1.0
-  save()
+  saving.save()
 }
 
 pub fn run_or_pause() {
@@ -181,14 +140,7 @@ fn advance(minutes: Int) {
     return stop_for(events.last_where(event => event is not :moved(_, _)))
   }
 
-  // These are saved at once, so that a reload can't undo a wetting, a spoiling or work on a move.
-  is_moving = @station.crew.workers.any(worker => worker.job() is some(:move(_)))
-  has_news = not events.is_empty() or @has_clouds or has_spoiling_after(began)
-  if has_news or is_moving or @station.now % clock.hour == 0 { save() }
-}
-
-fn has_spoiling_after(minute: Int) -> Bool {
-  @station.standings.any(it => it.spoilings().any(spoiling => spoiling.minute > minute))
+  saving.save_if_due(events, began)
 }
 
 // An open record would push the news down the desk, so it's closed unless the news is about it.

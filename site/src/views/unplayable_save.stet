@@ -2,12 +2,12 @@
 import browser
 import icons { Icon }
 import ../confirmed
-import ../console
+import ../saving
 import ./lot_table
 
 pub view UnplayableSave() {
   fn download_text() {
-    text = Storage.get(:local, console.save_key) else return
+    text = Storage.get(:local, saving.storage_key) else return
     Files.download(File([text], "season.json"))
   }
 
@@ -19,7 +19,7 @@ pub view UnplayableSave() {
         "stays in this browser, just as it is, until you start a new season."
       </p>
       <div class="row">
-        if console.saved_records is some(records) {
+        if saving.saved_records is some(records) {
           <button class="primary" on.click={lot_table.download(records)}>
             <Icon name={icons.download}/>
             "Download its records"

@@ -142,7 +142,7 @@ stet check
 
 Pausing writes over the save without checking it
 stet check
-@ console.stet
+@ timer.stet
 -   @minute_fraction = 1.0\n  saving.save()
 +   @minute_fraction = 1.0\n  saving.overwrite()
 
@@ -698,13 +698,13 @@ stet prove
 Taking back isn't saved
 stet test site/src/views/take_back.tests
 @ console.stet
--   saving.overwrite()\n  pause()\n  toasts
-+   pause()\n  toasts
+-   saving.overwrite()\n  timer.pause()\n  toasts
++   timer.pause()\n  toasts
 
 Taking back leaves the clock running
 stet test site/src/views/take_back.tests
 @ console.stet
--   pause()\n  toasts
+-   timer.pause()\n  toasts
 +   toasts
 
 Taking back twice for a double click

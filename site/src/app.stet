@@ -6,6 +6,7 @@ import widgets/tooltips
 import ./commands
 import ./confirmed
 import ./console
+import ./panel
 import ./rules/batch { Batch }
 import ./rules/moisture { Beans }
 import ./rules/station { Station }
@@ -88,8 +89,8 @@ view Scene() {
 // Whatever calls for a decision now, with the most pressing first.
 view Desk() {
   <div class="desk" id="desk">
-    if console.selected is some(:lot(tag)) { <LotPanel tag={tag}/> }
-    if console.selected is some(:trial(trial)) { <TrialPanel trial={trial}/> }
+    if panel.subject is some(:lot(tag)) { <LotPanel tag={tag}/> }
+    if panel.subject is some(:trial(trial)) { <TrialPanel trial={trial}/> }
     if console.station.is_over() { <SeasonReport/> }
     if console.has_clouds { <CoverCard/> }
     if spreading.tag is some(tag) and spreading.size is some(size) {

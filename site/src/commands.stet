@@ -1,7 +1,9 @@
 // The keyboard's shortcuts, and whether the help that lists them is open.
 import widgets/shortcuts { Command }
 import ./confirmed
-import ./console { Speed }
+import ./console
+import ./panel
+import ./timer { Speed }
 
 pub type Action = run_or_pause | set_speed(Speed) | skip_ahead | take_back | cover | close | help
 
@@ -27,18 +29,18 @@ pub fn press(key: KeyEvent) {
 
   pressed = @listener.press(key, all) else return
   match pressed {
-    :run_or_pause => console.run_or_pause()
-    :set_speed(speed) => console.set_speed(speed)
+    :run_or_pause => timer.run_or_pause()
+    :set_speed(speed) => timer.set_speed(speed)
     :skip_ahead => confirmed.skip_ahead()
     :take_back => console.take_back()
     :cover => if console.has_clouds { console.cover_all() }
-    :close => console.deselect()
+    :close => panel.close()
     :help => open_help()
   }
 }
 
 pub fn open_help() {
-  console.pause()
+  timer.pause()
   @is_help_open = true
 }
 

@@ -2,13 +2,14 @@
 import widgets/dialog
 import ./console
 import ./spreading
+import ./timer
 
 // Skipping over a shower can't be undone, so it's never done by one careless press.
 pub action skip_ahead() {
   skip if running
 
   if console.is_exposed {
-    console.pause()
+    timer.pause()
     asked_at = console.station.now
     is_sure = await dialog.confirm(
       "Leave the beds open?",
@@ -26,7 +27,7 @@ pub action skip_ahead() {
 pub action start_over() {
   skip if running
 
-  console.pause()
+  timer.pause()
   is_sure = await dialog.confirm(
     "Start a new season?",
     detail: "The weather will be different, and this season's records will be discarded.",

@@ -1,6 +1,7 @@
 // Where the technician means to move the lot whose record is open. The map and its panel both show
 // it.
-import ./console { Subject }
+import ./console
+import ./panel { Subject }
 import ./rules/placing
 import ./rules/trials { Tag }
 import ./rules/yard { Bed, Plot }
@@ -12,7 +13,7 @@ var chosen: Choice? = none
 live register = console.station.register
 
 pub live tag = if @chosen is some(it)
-    and console.selected == Subject.lot(it.tag)
+    and panel.subject == Subject.lot(it.tag)
     and can_choose(it.tag) {
   some(it.tag)
 } else {

@@ -4,6 +4,7 @@ import ./console
 import ./rules/clock
 import ./rules/logbook { Event }
 import ./rules/season { Saved, Season }
+import ./timer
 
 pub const storage_key = "season"
 
@@ -61,7 +62,7 @@ fn has_spoiling_after(minute: Int) -> Bool {
 fn follow_storage() {
   if @slot.value is not none or @slot.is_unreadable {
     // If this tab went on from where it was, it would erase whatever the other has put on record.
-    console.stop_clock()
+    timer.stop()
     @is_behind = true
   } else if not @is_behind {
     // The save has been removed, so the season here may be the only copy.

@@ -1,6 +1,7 @@
 // Where the technician means to spread a waiting lot. The map and the harvest card both show it.
 import widgets/toasts
 import ./console
+import ./panel
 import ./rules/placing
 import ./rules/trials { Tag, depth_text }
 import ./rules/yard { Bed, Plot, SectionCount }
@@ -47,7 +48,7 @@ pub fn choose_plot(place: Plot) {
 
 pub fn choose_section(bed: Bed, section: Int) {
   sections = @size else return
-  console.deselect()
+  panel.close()
   if placing.plot_at(@register, bed, section, sections) is some(place) {
     choose_plot(place)
   } else {

@@ -2,6 +2,7 @@
 import ../console
 import ../rules/crew { Hand, Worker, meters_a_minute }
 import ../rules/yard { Point }
+import ../timer
 import ./scenery { scale }
 
 // Where to draw a worker who's partway through the latest minute's walk.
@@ -58,7 +59,7 @@ fn side_by_side(workers: [Worker], fraction: F64) -> Map<Hand, (F64, F64)> {
 
 pub view Figures() {
   live workers = console.station.crew.workers
-  live spots = side_by_side(@workers, console.minute_fraction)
+  live spots = side_by_side(@workers, timer.minute_fraction)
 
   // The routes come first, so that none is drawn across a letter.
   for worker in @workers key worker.hand {
@@ -74,7 +75,7 @@ pub view Figures() {
 view Figure(worker: Worker, at: (F64, F64)) {
   live is_working = worker.duty is not none and worker.position == worker.destination()
 
-  <g class="worker" class.busy={@is_working and console.is_running} data-hand={worker.hand.name}>
+  <g class="worker" class.busy={@is_working and timer.is_running} data-hand={worker.hand.name}>
     <g class="figure" transform="translate({at.0} {at.1})">
       <ellipse class="cast" cy="13" rx="15" ry="5"/>
       if @is_working and worker.job() is some(:turn(_)) {

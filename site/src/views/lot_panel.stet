@@ -2,6 +2,7 @@
 import icons { Icon }
 import ../console
 import ../moving
+import ../panel
 import ../rules/clock
 import ../rules/history
 import ../rules/lot { Lot }
@@ -20,21 +21,17 @@ pub view LotPanel(tag: Tag) {
   <section class="panel card-stack" id="lot" tabindex="-1" aria-label="The record of {tag.label()}">
     <header id="opened">
       <h2>"{tag.label()} · {@record.treatment()}"</h2>
-      <button class="ghost icon small" aria-label="Close the record" on.click={console.deselect()}>
+      <button class="ghost icon small" aria-label="Close the record" on.click={panel.close()}>
         <Icon name={icons.x}/>
       </button>
     </header>
     <small>
       "{@protocol.process.label} {@protocol.variety}, compared with "
-      <button
-        class="link"
-        aria-label="Open its partner"
-        on.click={console.select(:lot(tag.partner()))}
-      >
+      <button class="link" aria-label="Open its partner" on.click={panel.open(:lot(tag.partner()))}>
         {tag.partner().label()}
       </button>
       " in "
-      <button class="link" aria-label="Open its trial" on.click={console.select(:trial(tag.trial))}>
+      <button class="link" aria-label="Open its trial" on.click={panel.open(:trial(tag.trial))}>
         {tag.trial.title}
       </button>
       "."

@@ -4,6 +4,7 @@ import fields
 import icons { Icon }
 import extra/data_table { column }
 import ../console
+import ../panel
 import ../rules/clock
 import ../rules/history
 import ../rules/lot { Lot }
@@ -75,7 +76,7 @@ pub view LotTable() {
         "lot" => <button
           class="link"
           aria-label="Open {row.lot}"
-          on.click={console.select(:lot(row.tag))}
+          on.click={panel.open(:lot(row.tag))}
         >
           {row.lot}
         </button>

@@ -1,5 +1,6 @@
 // The label that stands over a lot on the map. Pressing it, or the coffee, opens the lot's record.
-import ../console { Subject }
+import ../console
+import ../panel { Subject }
 import ../rules/lot { Lot }
 import ../rules/yard { Plot }
 import ./beds { half_depth, section_width }
@@ -9,7 +10,7 @@ pub view LotTag(lot: Lot, plot: Plot) {
   live half_width = plot.size * section_width / 2
   live estimate = console.station.estimate(lot.tag)
   live is_selected =
-    console.selected == Subject.lot(lot.tag) or console.selected == Subject.trial(lot.tag.trial)
+    panel.subject == Subject.lot(lot.tag) or panel.subject == Subject.trial(lot.tag.trial)
   live turning_due = min(1.0, F64(lot.minutes_unturned) / F64(lot.tag.protocol().turn_every))
 
   <g
@@ -22,9 +23,9 @@ pub view LotTag(lot: Lot, plot: Plot) {
     role="button"
     tabindex="0"
     aria-label="{lot.tag.label()} on {plot.label()}"
-    on.click={console.select(:lot(lot.tag))}
-    on.keydown.enter.prevent={console.select(:lot(lot.tag))}
-    on.keydown.space.prevent={console.select(:lot(lot.tag))}
+    on.click={panel.open(:lot(lot.tag))}
+    on.keydown.enter.prevent={panel.open(:lot(lot.tag))}
+    on.keydown.space.prevent={panel.open(:lot(lot.tag))}
   >
     <rect class="outline" x={-@half_width} width={2 * @half_width} height={2 * half_depth} rx="4"/>
     <path

@@ -3,9 +3,10 @@ import icons { Icon }
 import widgets/menus
 import ../commands
 import ../confirmed
-import ../console { Speed }
+import ../console
 import ../rules/clock
 import ../rules/weather
+import ../timer { Speed }
 
 pub view TopBar() {
   live now = console.station.now
@@ -21,8 +22,8 @@ pub view TopBar() {
       <span id="day">"Day {clock.day_of(@now)} of {weather.last_day}"</span>
     </p>
     <div class="controls">
-      <button class="run" disabled={@is_over} on.click={console.run_or_pause()}>
-        if console.is_running {
+      <button class="run" disabled={@is_over} on.click={timer.run_or_pause()}>
+        if timer.is_running {
           <Icon name={icons.pause}/> "Pause"
         } else {
           <Icon name={icons.play}/> "Run"
@@ -31,9 +32,9 @@ pub view TopBar() {
       <div class="segmented" role="group" aria-label="Speed">
         for speed in Speed.all {
           <button
-            aria-pressed={console.speed == speed}
+            aria-pressed={timer.speed == speed}
             disabled={@is_over}
-            on.click={console.set_speed(speed)}
+            on.click={timer.set_speed(speed)}
           >
             {speed.label}
           </button>

@@ -1,5 +1,6 @@
 // Every trial, with how its comparison stands.
 import ../console
+import ../panel
 import ../rules/clock
 import ../rules/comparison { Verdict }
 import ../rules/trials { Trial }
@@ -13,7 +14,7 @@ pub view TrialList() {
           <button
             class="plain"
             aria-label="Open {trial.title}"
-            on.click={console.select(:trial(trial))}
+            on.click={panel.open(:trial(trial))}
           >
             <span><strong>{trial.title}</strong> " " <small>{standing(trial)}</small></span>
             " "

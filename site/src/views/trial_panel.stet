@@ -3,6 +3,7 @@ import fields
 import icons { Icon }
 import extra/data_table
 import ../console
+import ../panel
 import ../rules/clock
 import ../rules/comparison { Comparison, Verdict }
 import ../rules/lot { Lot }
@@ -14,7 +15,7 @@ pub view TrialPanel(trial: Trial) {
   <section class="panel card-stack" id="trial" tabindex="-1" aria-label="The trial {trial.title}">
     <header id="opened">
       <h2>{trial.title}</h2>
-      <button class="ghost icon small" aria-label="Close the trial" on.click={console.deselect()}>
+      <button class="ghost icon small" aria-label="Close the trial" on.click={panel.close()}>
         <Icon name={icons.x}/>
       </button>
     </header>
@@ -49,7 +50,7 @@ pub view Outcome(trial: Trial) {
     for tag in trial.tags() key tag.index() {
       record = console.station.register.lot(tag)
       <li data-arm={tag.arm.name}>
-        <button class="link" on.click={console.select(:lot(tag))}>{tag.label()}</button>
+        <button class="link" on.click={panel.open(:lot(tag))}>{tag.label()}</button>
         " {record.treatment()} "
         <strong>{result_text(record)}</strong>
       </li>

@@ -710,8 +710,8 @@ stet test site/src/views/take_back.tests
 Taking back twice for a double click
 stet test site/src/views/take_back.tests
 @ views/top_bar.stet
-- if event.click_count < 2 { console.take_back() }
-+ console.take_back()
+- if is_first_click(event) { console.take_back() }
++ if is_first_click(event) or event.click_count >= 2 { console.take_back() }
 
 Taking back erases a failed reading that's too wet
 stet prove

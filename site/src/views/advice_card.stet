@@ -3,6 +3,7 @@ import icons { Icon }
 import ../console
 import ../rules/advice
 import ../rules/clock
+import ./clicks { is_first_click }
 
 pub view AdviceCard() {
   live moves = advice.worth_moving(console.station)
@@ -21,7 +22,7 @@ pub view AdviceCard() {
           </p>
           <button
             class="small"
-            on.click={if event.click_count < 2 { console.give(:move(it.tag, it.to)) }}
+            on.click={if is_first_click(event) { console.give(:move(it.tag, it.to)) }}
           >
             "Move {it.tag.label()} to {it.to.label()}"
           </button>

@@ -5,6 +5,7 @@ import ../rules/placing
 import ../rules/trials { Tag, depth_text }
 import ../rules/yard { Plot, SectionCount }
 import ../spreading
+import ./clicks { is_first_click }
 import ./place_list { PlaceList }
 
 const sizes: List<SectionCount> = [4, 3, 2, 1]
@@ -69,8 +70,7 @@ view Placement(tag: Tag, plot: Plot, plots: List<Plot>) {
     <p class="alert danger">"It's raining on this bed."</p>
   }
 
-  // The next lot takes this one's place at once, so a double click would spread that one unseen.
-  <button class="primary" on.click={if event.click_count < 2 { spreading.spread() }}>
+  <button class="primary" on.click={if is_first_click(event) { spreading.spread() }}>
     "Spread {tag.label()} on {plot.label()}"
   </button>
 }

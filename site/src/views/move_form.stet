@@ -3,6 +3,7 @@ import ../console
 import ../moving
 import ../rules/trials { Tag }
 import ../rules/yard { Plot }
+import ./clicks { is_first_click }
 import ./place_list { PlaceList }
 import ./send_menu { SendMenu }
 
@@ -45,9 +46,7 @@ pub view MoveOnOrder(tag: Tag, from: Plot, to: Plot) {
     </p>
     <div class="row">
       <SendMenu job={:move(tag)} text="Send" description="Send someone to move {tag.label()}"/>
-
-      // This takes the place of the button that ordered it, which a double click would undo.
-      <button class="small" on.click={if event.click_count < 2 { console.give(:cancel_move(tag)) }}>
+      <button class="small" on.click={if is_first_click(event) { console.give(:cancel_move(tag)) }}>
         "Cancel the move"
       </button>
     </div>

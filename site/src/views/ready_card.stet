@@ -3,6 +3,7 @@ import icons { Icon }
 import ../console
 import ../rules/clock
 import ../rules/moisture { percent_text }
+import ./clicks { is_first_click }
 import ./send_menu { SendMenu }
 
 pub view ReadyCard() {
@@ -18,7 +19,7 @@ pub view ReadyCard() {
           <button
             class="small end"
             aria-label="Clear {lot.tag.label()} for storage"
-            on.click={if event.click_count < 2 { console.give(:clear(lot.tag)) }}
+            on.click={if is_first_click(event) { console.give(:clear(lot.tag)) }}
           >
             "Clear"
           </button>

@@ -7,6 +7,7 @@ import ../console
 import ../rules/clock
 import ../rules/weather
 import ../timer { Speed }
+import ./clicks { is_first_click }
 
 pub view TopBar() {
   live now = console.station.now
@@ -43,7 +44,7 @@ pub view TopBar() {
       <button
         disabled={@is_over}
         data-tip="To the next clouds, harvest or dry lot"
-        on.click={if event.click_count < 2 { confirmed.skip_ahead() }}
+        on.click={if is_first_click(event) { confirmed.skip_ahead() }}
       >
         <Icon name={icons.skip_forward}/>
         "Skip ahead"
@@ -54,7 +55,7 @@ pub view TopBar() {
         aria-describedby="take-back-tip"
         aria-disabled={not console.can_take_back}
         data-tip={console.take_back_tip}
-        on.click={if event.click_count < 2 { console.take_back() }}
+        on.click={if is_first_click(event) { console.take_back() }}
       >
         <Icon name={icons.undo_2}/>
         "Take back"

@@ -43,9 +43,8 @@ pub fn begin(lot: Tag) {
 
 pub fn choose_plot(place: Plot) { @chosen = Choice { tag: @tag else return, plot: place } }
 
-// Picks the place that takes in this section, and starts as near to it as it can.
 pub fn choose_section(bed: Bed, section: Int) {
-  choose_plot(@plots.last_where(place => place.has(bed, section)) else return)
+  choose_plot(placing.plot_at(@plots, bed, section) else return)
 }
 
 pub fn order() { console.give(:move(@tag else return, @plot else return)) }

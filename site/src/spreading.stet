@@ -49,7 +49,7 @@ pub fn choose_plot(place: Plot) {
 pub fn choose_section(bed: Bed, section: Int) {
   sections = @size else return
   panel.close()
-  if placing.plot_at(@register, bed, section, sections) is some(place) {
+  if placing.plot_at(placing.free_plots(@register, sections), bed, section) is some(place) {
     choose_plot(place)
   } else {
     toasts.show("A layer of {depth_text(sections)} needs {sections} free sections in a row.")

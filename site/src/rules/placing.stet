@@ -43,9 +43,10 @@ pub fn suggest_move(register: Register, tag: Tag) -> Plot? {
   )
 }
 
-// The free plot that takes in this section, and starts as near to it as it can.
-pub fn plot_at(register: Register, bed: yard.Bed, section: Int, size: SectionCount) -> Plot? {
-  free_plots(register, size).last_where(plot => plot.has(bed, section))
+// The one of these plots that takes in this section, and starts as near to it as it can. They have
+// to be listed by bed and section.
+pub fn plot_at(plots: [Plot], bed: yard.Bed, section: Int) -> Plot? {
+  plots.last_where(plot => plot.has(bed, section))
 }
 
 // The ways in which this plot would put the lot's comparison at risk.

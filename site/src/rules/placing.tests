@@ -17,10 +17,10 @@ test "the suggestion follows the protocol, and keeps out of the trees" {
 }
 
 test "a click on a section picks free sections around it, if there's room" {
-  register = with_first_on(Plot { bed: :b, first: 1, size: 1 })
-  expect plot_at(register, :b, 3, 2)?.label() == "B3–4"
-  expect plot_at(register, :e, 1, 2)?.label() == "E2–3"
-  expect plot_at(register, :b, 0, 2) is none
+  free = free_plots(with_first_on(Plot { bed: :b, first: 1, size: 1 }), 2)
+  expect plot_at(free, :b, 3)?.label() == "B3–4"
+  expect plot_at(free, :e, 1)?.label() == "E2–3"
+  expect plot_at(free, :b, 0) is none
 }
 
 test "each departure from the protocol or the partner is pointed out" {

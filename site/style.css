@@ -75,11 +75,14 @@ html, body { background: var(--paper) }
 
 .card-stack { display: grid; grid-template-columns: minmax(0, 1fr); align-content: start; gap: 10px }
 .card-stack :is(h2, h3, p) { margin: 0 }
-.card-stack[tabindex] { outline: none; scroll-margin-top: calc(var(--bar) + 6px) }
-#opened { scroll-margin-top: calc(var(--bar) + 19px) }
 .card-stack > header { display: flex; align-items: center; justify-content: space-between; gap: 6px }
 .card-stack h2 { display: flex; align-items: center; gap: 0.4em; font-size: 1.25rem }
 .card-stack small:not(.success, .warning, .danger) { color: var(--muted-foreground) }
+
+/* An opened panel is scrolled to 6px below the top bar. Its heading is further down by the panel's
+   border and padding, which are 1px and 12px, so scrolling to that has to leave 19px. */
+.card-stack[tabindex] { outline: none; scroll-margin-top: calc(var(--bar) + 6px) }
+#opened { scroll-margin-top: calc(var(--bar) + 19px) }
 
 /* In charts, a trial's two lots are told apart by these. */
 [data-arm="control"] { --arm: light-dark(#a4401f, #f29a72) }

@@ -17,6 +17,7 @@ pub type Batch {
   // saved seasons play back by these counts, and would come out differently by the trial's.
   pub readonly harm_tally: Tally = Tally {},
 }
+  // So neither open nights nor early turnings ever bear on a bed's harm.
   claim @harm_tally.open_at_night == 0 and @harm_tally.turned_early == 0
   // The coffee changes only with time, and never to suit the estimate.
   claim every method except [pass_minute] { identical(@beans, old @beans) }

@@ -13,14 +13,7 @@ fn Station.do_jobs(edit self) {
 
   claim every i, was in old @register.lots {
     is_turned = (old self).finishes_turning(was.tag)
-    shows_record_after_jobs(was, @register.lots[i], is_turned)
-      and shows_tally_after_jobs(
-        was,
-        (old @batches)[i].trial_tally,
-        @batches[i].trial_tally,
-        @now,
-        is_turned,
-      )
+    shows_turning(was, (old @batches)[i].trial_tally, self, is_turned)
   }
 
   claim every was in old @register.lots {
@@ -35,14 +28,7 @@ fn Station.do_jobs(edit self) {
   for done, finished in jobs {
     invariant every i, was in old @register.lots {
       is_turned = jobs[..done].any(it => is_turning_of(was.tag, it.job, old @register))
-      shows_record_after_jobs(was, @register.lots[i], is_turned)
-        and shows_tally_after_jobs(
-          was,
-          (old @batches)[i].trial_tally,
-          @batches[i].trial_tally,
-          @now,
-          is_turned,
-        )
+      shows_turning(was, (old @batches)[i].trial_tally, self, is_turned)
     }
 
     invariant every was in old @register.lots {
@@ -66,14 +52,7 @@ fn Station.finish(edit self, finished: Finished) {
   claim every bed in @covered { (old @covered).has(bed) or finished.job == Job.cover(bed) }
   claim every i, was in old @register.lots {
     is_turned = is_turning_of(was.tag, finished.job, old @register)
-    shows_record_after_jobs(was, @register.lots[i], is_turned)
-      and shows_tally_after_jobs(
-        was,
-        (old @batches)[i].trial_tally,
-        @batches[i].trial_tally,
-        @now,
-        is_turned,
-      )
+    shows_turning(was, (old @batches)[i].trial_tally, self, is_turned)
   }
 
   claim every was in old @register.lots {

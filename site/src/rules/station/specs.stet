@@ -80,22 +80,17 @@ spec fn shows_moving(was: Lot, earlier: Register, station: Station, is_moved: Bo
   }
 }
 
-// Apart from its readings and its moves, all that a job can change on a record is the turning
-// clock.
-spec fn shows_record_after_jobs(was: Lot, now: Lot, is_turned: Bool) -> Bool {
+// Apart from readings and moves, all that jobs can change on a lot's record is the turning clock,
+// and all that they can add to its tally is an early turning.
+spec fn shows_turning(was: Lot, before: Tally, station: Station, is_turned: Bool) -> Bool {
+  now = station.register.lots[was.tag.index()]
   minutes_unturned = if is_turned and was.stage is :drying(_) { 0 } else { was.minutes_unturned }
-  now == Lot { ..was, moves: now.moves, readings: now.readings, minutes_unturned }
-}
+  if now != Lot { ..was, moves: now.moves, readings: now.readings, minutes_unturned } {
+    return false
+  }
 
-// All that a job can add to a lot's tally is an early turning.
-spec fn shows_tally_after_jobs(
-  was: Lot,
-  before: Tally,
-  after: Tally,
-  now: Int,
-  is_turned: Bool,
-) -> Bool {
-  if not is_turned or was.was_measured_dry_before(now) { return identical(after, before) }
+  after = station.batches[was.tag.index()].trial_tally
+  if not is_turned or was.was_measured_dry_before(station.now) { return identical(after, before) }
   identical(after, Tally { ..before, turned_early: after.turned_early })
     and after.turned_early - before.turned_early >= max(0, was.minutes_to_turning())
 }
